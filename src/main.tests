@@ -1,0 +1,92 @@
+// These tests run the real main on a simulated network, disk and clock.
+import server/scenarios { checkpoint, close, power_loss, send_sigterm, start, write_bytes }
+
+with scenarios
+
+const holders: List<Text> = [
+  "office/supply",
+  "clinic/amani",
+  "clinic/bellevue",
+  "clinic/north",
+  "district/north",
+]
+
+fn token_of(holder: Str) -> Text { "secret-token-of-{holder}" }
+
+fn with_server(scenario: fn()) {
+  tokens = holders.map(holder => "{holder} 0 {token_of(holder)}\n").join("")
+  scenarios.run(
+    main,
+    settings: ["--listen", "127.0.0.1:8090", "--tokens", "tokens"],
+    files: [("tokens", tokens.bytes)],
+    scenario,
+  )
+}
+
+// Sends text on the named connection, which stays open, and returns what arrives.
+fn send(connection: Str, text: Str) -> Text {
+  write_bytes(connection, text, 5s).bytes().utf8_lossy()
+}
+
+// Opens a new connection, which is named after the holder.
+fn log_in(holder: Str) {
+  expect send(holder, "LOGIN {token_of(holder)}\n") == "OK {holder}\n"
+}
+
+fn reconnect(holder: Str) {
+  close(holder)
+  log_in(holder)
+}
+
+fn subscribe(holder: Str, terms: Str) {
+  log_in(holder)
+  expect send(holder, "SUBSCRIBE {terms}\n") == "OK\n"
+}
+
+// ## Signing in and subscribing
+
+test "nothing runs without a known token" {
+  with_server(() => {
+    unsigned = write_bytes("a", "SUBSCRIBE en 160 bytes\n", 1s)
+    expect unsigned.bytes() == "ERR command expected LOGIN token\n" and unsigned.is_closed()
+
+    wrong = write_bytes("b", "LOGIN guess\nSTATUS\n", 1s)
+    expect wrong.bytes() == "ERR token that token isn't known\n" and wrong.is_closed()
+  })
+}
+
+test "a subscription is its holder's alone, and lasts until it's ended" {
+  with_server(() => {
+    subscribe("clinic/north", "SW 140 bytes")
+    power_loss()
+    start([])
+    log_in("district/north")
+    expect send("district/north", "STATUS\n") == "OK unsubscribed\n"
+
+    reconnect("clinic/north")
+    expect send("clinic/north", "STATUS\nUNSUBSCRIBE\nSTATUS\n")
+      == "OK sw 140 bytes\nOK\nOK unsubscribed\n"
+  })
+}
+
+test "a bad command closes the connection, and the lines after it aren't run" {
+  bad = each("HELLO", "SUBSCRIBE en 19 bytes", "SUBSCRIBE en 160 words", "x".repeat(2000))
+  with_server(() => {
+    log_in("clinic/amani")
+    reply = write_bytes("clinic/amani", "{bad}\nSUBSCRIBE en 160 bytes\n", 1s)
+    expect reply.bytes().starts_with("ERR command ") and reply.is_closed()
+
+    log_in("clinic/amani")
+    expect send("clinic/amani", "STATUS\n") == "OK unsubscribed\n"
+  })
+}
+
+test "a shutdown doesn't wait for an idle client" {
+  with_server(() => {
+    log_in("clinic/amani")
+    since = checkpoint()
+    send_sigterm()
+    expect since.exit_codes() == [0]
+    expect checkpoint().at - since.at < 1000
+  })
+}

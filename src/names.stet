@@ -1,0 +1,24 @@
+// The names that clinics, districts and bulletins go by.
+
+const max_name_size = 64
+const name_characters = ascii_set("abcdefghijklmnopqrstuvwxyz0123456789-_.")
+
+// Each name has one spelling. If "North" and "north" were two districts, each would get part of
+// the sum.
+pub type Name = Text
+  where 1 <= it.size <= max_name_size and it.bytes.all(byte => name_characters.has(byte))
+
+pub fn parse(text: Str) -> Name? { Name.of(text.lower_ascii()) }
+
+pub type Level = clinic | district
+
+// Someone who gets a copy. A clinic and a district may have the same name.
+pub data Recipient { level: Level, name: Name }
+
+// The level's name, and then the recipient's.
+pub type RecipientKey = (Text, Name)
+
+pub fn Recipient.key(self) -> RecipientKey { (@level.name, @name) }
+
+expect parse("St-Mary_2") == "st-mary_2"
+expect parse(each("", "two words", "clínica", "a/b", "x".repeat(65))) is none
