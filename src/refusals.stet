@@ -3,6 +3,7 @@
 pub type Code =
   | command  // It isn't a command that this caller has. This closes the connection.
   | token    // The token is wrong. This closes the connection.
+  | table    // The table of figures has a mistake.
   | busy     // Nothing was done, and the request can be sent again later.
   | unsure   // The change may or may not have been saved.
 

@@ -1,0 +1,140 @@
+// The table of figures that an office publishes, read from CSV.
+import csv
+import time
+import unicode
+import ./names { Level, Name }
+import ./refusals { Refusal, refusal }
+
+pub const max_rows = 50_000
+const max_columns = 64
+const max_clinics = 5_000
+
+pub const column_characters = ascii_set("abcdefghijklmnopqrstuvwxyz0123456789_")
+
+// Numbers are exact, and are counted in hundredths. With a third place, "1.200" would be read as
+// 1.2 where its writer may have meant 1,200.
+type Figure = Decimal(2)
+pub type Hundredths = Int where -100_000_000_000_000 < it < 100_000_000_000_000
+
+// Text that a reader can see.
+pub type Words = Text where it.chars.any(c => is_visible(c))
+
+pub type Kind = text | number | date
+pub data Column { name: Text, kind: Kind }
+
+// A cell that doesn't suit its column is `unreadable`. Like a blank, it holds back just the copies
+// that need it.
+pub type Cell = text(Words) | number(Hundredths) | date(time.Date) | blank | unreadable
+
+pub data Row { line: Size, clinic: Name, district: Name, cells: List<Cell> }
+pub data Figures { columns: List<Column>, rows: List<Frozen<Row>> }
+
+pub fn Row.owner(self, level: Level) -> Name {
+  match level {
+    :clinic => @clinic
+    :district => @district
+  }
+}
+
+pub fn is_visible(c: Char) -> Bool {
+  not c.is_space() and not unicode.is_default_ignorable(c) and unicode.category(c) is not :control
+}
+
+// A row that belongs to nobody could be missing from anyone's sum, so it spoils the whole table.
+pub fn parse(text: Str) -> Figures fails Refusal {
+  {
+    var reader = csv.named_reader(text, ',', max_columns)
+    columns = parse_header(reader.names)
+    clinic_at = find_owner_column(columns, :clinic)
+    district_at = find_owner_column(columns, :district)
+
+    var rows = List<Frozen<Row>>()
+    while reader.next() {
+      line = reader.line
+      if rows.size == max_rows { fail problem(line, "a table may have {max_rows} rows") }
+      clinic = parse_owner(reader.row[clinic_at], :clinic, line)
+      district = parse_owner(reader.row[district_at], :district, line)
+      var cells = List.filled_by(columns.size, at => parse_cell(reader.row[at], columns[at].kind))
+      cells[clinic_at] = :text(clinic)
+      cells[district_at] = :text(district)
+      rows.push(Frozen.of(Row { line, clinic, district, cells }))
+    }
+
+    if rows.is_empty() { fail problem(1, "the table has no rows") }
+    check_clinics(rows)
+    Figures { columns, rows }
+  } catch csv.ParseError(e) {
+    fail problem(e.line, "{e.kind.message()}")
+  }
+}
+
+fn problem(line: Int, message: Str) -> Refusal { refusal(:table, "line {line}: {message}") }
+
+fn parse_header(headings: [Text]) -> List<Column> {
+  var columns = List<Column>()
+  for at, heading in headings {
+    column = parse_heading(heading.trim().lower_ascii())
+      else fail problem(1, "column {at + 1} has to be headed name, name:number or name:date")
+    if columns.any(other => other.name == column.name) {
+      fail problem(1, "two columns are named {column.name}")
+    }
+
+    columns.push(column)
+  }
+
+  columns
+}
+
+fn parse_heading(heading: Str) -> Column? {
+  (name, kind) = heading.cut(':')
+  if not (try name.bytes.first()).is_letter() { return none }
+  if not name.bytes.all(byte => column_characters.has(byte)) { return none }
+  Column { name: try names.parse(name), kind: try Kind.from_name(kind else "text") }
+}
+
+fn find_owner_column(columns: [Column], level: Level) -> Size {
+  columns.find(Column { name: level.name, kind: :text })
+    else fail problem(1, "there has to be a text column named {level.name}")
+}
+
+fn parse_owner(cell: Str, level: Level, line: Size) -> Name {
+  names.parse(unicode.trim(cell))
+    else fail problem(line, "the {level.name} has to be 1 to 64 of a-z, 0-9, '-', '_' and '.'")
+}
+
+fn parse_cell(cell: Str, kind: Kind) -> Cell {
+  words = Words.of(unicode.trim(cell)) else return :blank
+  match kind {
+    :text => {
+      if words.chars.any(c => unicode.category(c) is :control) { :unreadable } else { :text(words) }
+    }
+    :number => :number(parse_number(words) else return :unreadable)
+    :date => :date(time.Date.parse(words) else return :unreadable)
+  }
+}
+
+// Reads digits, with an optional minus sign and one or two decimal places.
+pub fn parse_number(text: Str) -> Hundredths? {
+  (whole, fraction) = text.trim_prefix("-").cut('.')
+  _ = try whole.parse_digits(10)
+  if fraction is some(places) and (places.size > 2 or places.parse_digits(10) is none) {
+    return none
+  }
+
+  Hundredths.of((try Figure.read(text)).units)
+}
+
+// A clinic that was split between two districts would be undercounted in both.
+fn check_clinics(rows: [Frozen<Row>]) {
+  var district_of = Map<Name, Name>()
+  for row in rows {
+    district = district_of.get_or_insert(row.clinic, row.district)
+    if district != row.district {
+      fail problem(row.line, "{row.clinic} is in both {district} and {row.district}")
+    }
+
+    if district_of.size > max_clinics {
+      fail problem(row.line, "a table may have {max_clinics} clinics")
+    }
+  }
+}

@@ -1,0 +1,63 @@
+fn problem_with(text: Str) -> Text {
+  _ = parse(text) catch e { return e.detail }
+  "none"
+}
+
+test "a spreadsheet's export is read" {
+  figures = parse(
+    "\u{feff}Clinic, District ,item,Boxes:number,due:date\r\n"
+      + "Amani,NORTH,\"salts, oral\", 12.5 ,2027-01-14\r\n\r\n"
+      + "b,north,,,\r\n"
+  )
+  expect figures.columns.map(column => column.name)
+    == ["clinic", "district", "item", "boxes", "due"]
+
+  due = time.Date { year: 2027, month: 1, day: 14 }
+  expect figures.rows[0].cells
+    == [:text("amani"), :text("north"), :text("salts, oral"), :number(1250), :date(due)]
+  expect figures.rows[1].line == 4
+  expect figures.rows[1].cells[2..] == [:blank, :blank, :blank]
+}
+
+test "a cell with nothing to see is blank" {
+  cell = each("", "  ", "\u{a0}", "\u{200b}", "\u{feff} \u{200f}", "\u{3164}", "\u{0}")
+  expect parse_cell(cell, each(Kind.all)) is :blank
+}
+
+test "a cell that doesn't suit its column is unreadable, and isn't guessed at" {
+  number =
+    each("n/a", "1,200", "1.200", "1 200", "1e3", "+1", "--1", "-", ".5", "5.", "1000000000000")
+  expect parse_cell(number, :number) is :unreadable
+  expect parse_cell(each("2027-02-30", "14/01/2027", "soon"), :date) is :unreadable
+  expect parse_cell("two\nlines", :text) is :unreadable
+}
+
+expect parse_number("007") == 700
+expect parse_number("-0.05") == -5
+expect parse_number("999999999999.99") == 99_999_999_999_999
+
+test "a table whose rows can't all be placed is refused" {
+  expect problem_with("clinic,item\na,x") == "line 1: there has to be a text column named district"
+  expect problem_with("clinic,district\n") == "line 1: the table has no rows"
+  expect problem_with("clinic,district\na,n\n,n").starts_with("line 3: the clinic has to be")
+  expect problem_with("clinic,district\na, ").starts_with("line 2: the district has to be")
+  expect problem_with("clinic,district\na,n\nA,s") == "line 3: a is in both n and s"
+  expect problem_with("clinic,district,x\na,n").starts_with("line 2: ")
+  expect problem_with("").starts_with("line 1: ")
+}
+
+test "a bad heading is refused" {
+  expect problem_with("clinic,district,n:money\na,n,1").starts_with("line 1: column 3 has to be")
+  expect problem_with("clinic,district,2nd\na,n,1").starts_with("line 1: column 3 has to be")
+  expect problem_with("clinic,district,n,N:date\na,n,1,") == "line 1: two columns are named n"
+}
+
+test "a table may be as large as its limits, and no larger" {
+  header = "clinic,district\n"
+  expect parse(header + "a,n\n".repeat(50_000)).rows.size == 50_000
+  expect problem_with(header + "a,n\n".repeat(50_001)) == "line 50002: a table may have 50000 rows"
+
+  clinics = header + List.filled_by(5_000, i => "c{i},n\n").join("")
+  expect problem_with(clinics) == "none"
+  expect problem_with(clinics + "more,n") == "line 5002: a table may have 5000 clinics"
+}
