@@ -20,7 +20,7 @@ pub type Hundredths = Int where -100_000_000_000_000 < it < 100_000_000_000_000
 pub type Words = Text where it.chars.any(c => is_visible(c))
 
 pub type Kind = text | number | date
-pub data Column { name: Text, kind: Kind }
+pub data Column { at: Size, name: Text, kind: Kind }
 
 // A cell that doesn't suit its column is `unreadable`. Like a blank, it holds back just the copies
 // that need it.
@@ -73,7 +73,7 @@ fn problem(line: Int, message: Str) -> Refusal { refusal(:table, "line {line}: {
 fn parse_header(headings: [Text]) -> List<Column> {
   var columns = List<Column>()
   for at, heading in headings {
-    column = parse_heading(heading.trim().lower_ascii())
+    column = parse_heading(at, heading.trim().lower_ascii())
       else fail problem(1, "column {at + 1} has to be headed name, name:number or name:date")
     if columns.any(other => other.name == column.name) {
       fail problem(1, "two columns are named {column.name}")
@@ -85,15 +85,15 @@ fn parse_header(headings: [Text]) -> List<Column> {
   columns
 }
 
-fn parse_heading(heading: Str) -> Column? {
+fn parse_heading(at: Size, heading: Str) -> Column? {
   (name, kind) = heading.cut(':')
   if not (try name.bytes.first()).is_letter() { return none }
   if not name.bytes.all(byte => column_characters.has(byte)) { return none }
-  Column { name: try names.parse(name), kind: try Kind.from_name(kind else "text") }
+  Column { at, name: try names.parse(name), kind: try Kind.from_name(kind else "text") }
 }
 
 fn find_owner_column(columns: [Column], level: Level) -> Size {
-  columns.find(Column { name: level.name, kind: :text })
+  columns.find_where(column => column.name == level.name and column.kind is :text)
     else fail problem(1, "there has to be a text column named {level.name}")
 }
 
@@ -103,7 +103,8 @@ fn parse_owner(cell: Str, level: Level, line: Size) -> Name {
 }
 
 fn parse_cell(cell: Str, kind: Kind) -> Cell {
-  words = Words.of(unicode.trim(cell)) else return :blank
+  // In one normal form, texts that look the same are the same, and are summed together.
+  words = Words.of(unicode.nfc(unicode.trim(cell))) else return :blank
   match kind {
     :text => {
       if words.chars.any(c => unicode.category(c) is :control) { :unreadable } else { :text(words) }

@@ -1,0 +1,6 @@
+// Why a copy couldn't be made. A `line` is a line of the table.
+
+pub type Hold =
+  | missing(column: Text, line: Size)     // The copy needs a cell that's blank.
+  | unreadable(column: Text, line: Size)  // It needs a cell that doesn't suit its column.
+  | ambiguous(column: Text, line: Size)   // It needs one value, and this row has a different one.

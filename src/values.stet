@@ -1,0 +1,81 @@
+// What a column comes to over some rows: a clinic's, a district's, or those of one entry in a list.
+// Clinics and districts share these functions, so a district's figure is never worked out apart.
+//
+// Each fails with a Hold if any of the rows lacks a value, and none of them skips a row.
+import time
+import ./figures { Cell, Column, Row, Words }
+import ./holds { Hold }
+import ./names { Level, Name }
+
+pub type Rows = List<Frozen<Row>>
+
+// A number is in hundredths.
+pub type Value = text(Words) | number(Int) | date(time.Date)
+
+// Returns the rows of each clinic, or of each district.
+pub fn rows_by_owner(rows: [Frozen<Row>], level: Level) -> Map<Name, Rows> {
+  rows.group_by(row => row.owner(level))
+}
+
+fn gap(row: Row, column: Column) -> Hold {
+  if row.cells[column.at] is :blank { return :missing(column.name, row.line) }
+  :unreadable(column.name, row.line)
+}
+
+fn value_in(row: Row, column: Column) -> Value fails Hold {
+  match row.cells[column.at] {
+    :text(words) => :text(words)
+    :number(hundredths) => :number(hundredths)
+    :date(date) => :date(date)
+    :blank | :unreadable => fail gap(row, column)
+  }
+}
+
+pub fn total(rows: [Frozen<Row>], column: Column) -> Int fails Hold {
+  var sum = 0
+  for row in rows {
+    :number(hundredths) = row.cells[column.at] else fail gap(row, column)
+    sum += hundredths
+  }
+
+  sum
+}
+
+// Returns the value that all the rows have. Picking one of several would mislead the reader.
+pub fn common(rows: [Frozen<Row>], column: Column) -> Value fails Hold {
+  require rows.size > 0
+
+  value = value_in(rows[0], column)
+  for row in rows {
+    if row.cells[column.at] is :blank | :unreadable { fail gap(row, column) }
+    if row.cells[column.at] != rows[0].cells[column.at] {
+      fail Hold.ambiguous(column.name, row.line)
+    }
+  }
+
+  value
+}
+
+// Returns the earliest date and the latest.
+pub fn date_range(rows: [Frozen<Row>], column: Column) -> (time.Date, time.Date) fails Hold {
+  require rows.size > 0
+
+  :date(first) = rows[0].cells[column.at] else fail gap(rows[0], column)
+  var earliest = first, latest = first
+  for row in rows {
+    :date(date) = row.cells[column.at] else fail gap(row, column)
+    if date < earliest { earliest = date }
+    if date > latest { latest = date }
+  }
+
+  (earliest, latest)
+}
+
+// Returns the rows that have each of the column's values, in the order that those first appear.
+pub fn groups(rows: [Frozen<Row>], column: Column) -> Map<Cell, Rows> fails Hold {
+  for row in rows {
+    if row.cells[column.at] is :blank | :unreadable { fail gap(row, column) }
+  }
+
+  rows.group_by(row => row.cells[column.at])
+}
