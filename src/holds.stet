@@ -4,3 +4,5 @@ pub type Hold =
   | missing(column: Text, line: Size)     // The copy needs a cell that's blank.
   | unreadable(column: Text, line: Size)  // It needs a cell that doesn't suit its column.
   | ambiguous(column: Text, line: Size)   // It needs one value, and this row has a different one.
+  | empty                                 // It would have no text.
+  | too_long                              // Its text would be over the limit.

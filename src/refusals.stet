@@ -1,11 +1,12 @@
 // Why a request is refused. The client gets `ERR`, the code and a sentence for a person to read.
 
 pub type Code =
-  | command  // It isn't a command that this caller has. This closes the connection.
-  | token    // The token is wrong. This closes the connection.
-  | table    // The table of figures has a mistake.
-  | busy     // Nothing was done, and the request can be sent again later.
-  | unsure   // The change may or may not have been saved.
+  | command   // It isn't a command that this caller has. This closes the connection.
+  | token     // The token is wrong. This closes the connection.
+  | table     // The table of figures has a mistake.
+  | template  // The template has a mistake.
+  | busy      // Nothing was done, and the request can be sent again later.
+  | unsure    // The change may or may not have been saved.
 
 pub data Refusal { code: Code, detail: Text }
 

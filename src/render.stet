@@ -1,0 +1,51 @@
+// Fills a wording in from one recipient's rows.
+import unicode
+import ./figures { Row, Words }
+import ./holds { Hold }
+import ./locales { Locale }
+import ./tags { Node, Operand }
+import ./template { Wording }
+import ./values { Value }
+
+const max_copy_size = 64 << 10
+
+// There's no text unless every value that it needs is there.
+pub fn render(wording: Wording, rows: [Frozen<Row>]) -> Words fails Hold {
+  var draft = Draft { locale: wording.locale }
+  draft.add_nodes(wording.nodes, rows)
+  Words.of(unicode.trim(draft.text)) else fail Hold.empty
+}
+
+type Draft { locale: Locale, text: Text = "" }
+
+fn Draft.add(edit self, text: Str) {
+  if @text.size + text.size > max_copy_size { fail Hold.too_long }
+  @text.add(text)
+}
+
+fn Draft.add_nodes(edit self, nodes: [Node], rows: [Frozen<Row>]) {
+  for node in nodes {
+    match node {
+      :words(words) => @add(words)
+      :show(operand) => @add(text_of(evaluate(operand, rows), @locale))
+    }
+  }
+}
+
+fn evaluate(operand: Operand, rows: [Frozen<Row>]) -> Value fails Hold {
+  match operand {
+    :total(column) => :number(values.total(rows, column))
+    :common(column) => values.common(rows, column)
+    :earliest(column) => :date(values.date_range(rows, column).0)
+    :latest(column) => :date(values.date_range(rows, column).1)
+    :distinct(column) => :number(values.groups(rows, column).size * 100)
+  }
+}
+
+fn text_of(value: Value, locale: Locale) -> Text {
+  match value {
+    :text(words) => words
+    :number(hundredths) => locale.number_text(hundredths)
+    :date(date) => locale.date_text(date)
+  }
+}
