@@ -3,7 +3,7 @@ import unicode
 import ./figures { Row, Words }
 import ./holds { Hold }
 import ./locales { Locale }
-import ./tags { Node, Operand }
+import ./tags { Condition, Node, Operand }
 import ./template { Wording }
 import ./values { Value }
 
@@ -28,7 +28,37 @@ fn Draft.add_nodes(edit self, nodes: [Node], rows: [Frozen<Row>]) {
     match node {
       :words(words) => @add(words)
       :show(operand) => @add(text_of(evaluate(operand, rows), @locale))
+      :choice(condition, then, otherwise) => {
+        @add_nodes(if is_true(condition, rows) { then } else { otherwise }, rows)
+      }
+      :plural(count, forms) => {
+        :number(hundredths) = evaluate(count, rows) else panic("a plural's count is a number")
+        form = @locale.plurals.form_of(hundredths)
+        @add_nodes(forms.get(form) else panic("a plural has all of its language's forms"), rows)
+      }
     }
+  }
+}
+
+// A condition on a missing value is neither true nor false, so it holds the copy back.
+fn is_true(condition: Condition, rows: [Frozen<Row>]) -> Bool fails Hold {
+  left = evaluate(condition.left, rows)
+  right = evaluate(condition.right, rows)
+  match condition.comparison {
+    :equal => left == right
+    :unequal => left != right
+    :below => is_below(left, right)
+    :above => is_below(right, left)
+    :at_most => not is_below(right, left)
+    :at_least => not is_below(left, right)
+  }
+}
+
+fn is_below(left: Value, right: Value) -> Bool {
+  match (left, right) {
+    (:number(a), :number(b)) => a < b
+    (:date(a), :date(b)) => a < b
+    else => panic("a template orders only two numbers or two dates")
   }
 }
 
@@ -39,6 +69,7 @@ fn evaluate(operand: Operand, rows: [Frozen<Row>]) -> Value fails Hold {
     :earliest(column) => :date(values.date_range(rows, column).0)
     :latest(column) => :date(values.date_range(rows, column).1)
     :distinct(column) => :number(values.groups(rows, column).size * 100)
+    :constant(value) => value
   }
 }
 

@@ -45,3 +45,49 @@ test "a copy can't be empty or endless" {
   expect fill(`\`) fails Hold.empty
   expect fill(`{item}{item}`, "a,n,{"x".repeat(40_000)},,") fails Hold.too_long
 }
+
+// ## Conditions and plurals
+
+fn holds(condition: Str, rows: Str = deliveries) -> Bool {
+  fill("\{if {condition}}yes\{else}no\{end}", rows) == "yes"
+}
+
+test "each comparison is right below, at and above its limit" {
+  (sign, expected) = each(
+    ("<", [true, false, false]),
+    ("<=", [true, true, false]),
+    ("=", [false, true, false]),
+    ("!=", [true, false, true]),
+    (">=", [false, true, true]),
+    (">", [false, false, true]),
+  )
+  at = each(0..3)
+  row = ["a,n,x,-1.51,2026-12-31", "a,n,x,-1.5,2027-01-01", "a,n,x,0,2027-01-02"][at]
+  expect holds("boxes {sign} -1.5", row) == expected[at]
+  expect holds("due{sign}2027-01-01", row) == expected[at]
+}
+
+test "a condition can compare texts, or two values from the rows" {
+  expect holds(`district = "n"`) and not holds(`district = "N"`)
+  expect holds("earliest due < latest due") and holds("boxes > distinct item")
+}
+
+test "a missing value isn't taken for zero, but a branch that's left out doesn't need its values" {
+  body = `{if boxes > 0}Due {due}.{else}Nothing.{end}`
+  expect fill(body, "a,n,x,,2027-01-14") fails Hold.missing("boxes", 2)
+  expect fill(body, "a,n,x,1,") fails Hold.missing("due", 2)
+  expect fill(body, "a,n,x,0,") == "Nothing."
+  expect fill(`{if boxes > 0}Soon.{end}`, "a,n,x,0,") fails Hold.empty
+}
+
+test "a plural follows the sum, and the wording's language" {
+  boxes = `{boxes} {plural boxes}{one}box{other}boxes{end}`
+  expect fill(boxes, "a,n,x,1,") == "1 box"
+  expect fill(boxes, "a,n,x,1,\nb,n,x,1,") == "2 boxes"
+  expect fill(boxes, "a,n,x,0,", "fr") == "0 box"
+  expect fill(`{plural boxes}{one}a box{other}boxes{end}`, "a,n,x,,") fails Hold.missing("boxes", 2)
+
+  russian = `{boxes} {plural boxes}{one}коробка{few}коробки{many}коробок{other}коробки{end}`
+  expect fill(russian, "a,n,x,1021,", "ru") == "1 021 коробка"
+  expect fill(russian, "a,n,x,12,", "ru") == "12 коробок"
+}

@@ -1,6 +1,9 @@
 // Reads one wording's text and tags into a tree.
 import scan
-import ./figures { Column, column_characters }
+import time
+import ./figures { Column, column_characters, Kind, Words }
+import ./locales { Form }
+import ./values { Value }
 
 // Something to work out from the rows in hand.
 pub type Operand =
@@ -9,30 +12,97 @@ pub type Operand =
   | earliest(Column)
   | latest(Column)
   | distinct(Column)
+  | constant(Value)
 
-pub type Node = words(Text) | show(Operand)
+// A sign comes after any longer one that begins with it.
+pub table Comparison | sign: Str {
+  at_most            | "<="
+  at_least           | ">="
+  unequal            | "!="
+  below              | "<"
+  above              | ">"
+  equal              | "="
+}
+
+// Both sides are of one kind.
+pub data Condition { left: Operand, comparison: Comparison, right: Operand }
+
+pub type Node =
+  | words(Text)
+  | show(Operand)
+  | choice(condition: Condition, then: List<Node>, otherwise: List<Node>)
+  | plural(count: Operand, forms: Map<Form, List<Node>>)
 
 // Each tag may read every row, so this bounds the work of making all the copies.
 const max_tags = 500
 
 const special_characters = ascii_set(`{}\`)
 
-pub fn is_keyword(word: Str) -> Bool { word is "earliest" | "latest" | "distinct" }
+const literal_characters = ascii_set("0123456789-.")
 
-type Parser { input: scan.Scanner, columns: [Column], tag_count: Int = 0 }
+// Whether a tag with this word ends the block before it.
+fn is_divider(word: Str) -> Bool { word is "end" | "else" or Form.from_name(word) is not none }
 
-pub fn parse(text: Str, columns: [Column]) -> List<Node> fails scan.ParseError {
-  var parser = Parser { input: scan.new(text), columns }
-  parser.block()
+pub fn is_keyword(word: Str) -> Bool {
+  is_divider(word) or word is "if" | "plural" | "earliest" | "latest" | "distinct"
 }
 
+fn Operand.kind(self) -> Kind {
+  match self {
+    :total(_) | :distinct(_) | :constant(:number(_)) => :number
+    :earliest(_) | :latest(_) | :constant(:date(_)) => :date
+    :constant(:text(_)) => :text
+    :common(column) => column.kind
+  }
+}
+
+type Parser { input: scan.Scanner, columns: [Column], forms: [Form], tag_count: Int = 0 }
+
+// `forms` are the plural forms of the wording's language.
+pub fn parse(text: Str, columns: [Column], forms: [Form]) -> List<Node> fails scan.ParseError {
+  var parser = Parser { input: scan.new(text), columns, forms }
+  nodes = parser.block() catch TooDeep(_) { fail parser.input.error("the tags nest too deeply") }
+  if parser.next_divider() is some(word) { fail parser.input.error("\{{word}} is out of place") }
+  nodes
+}
+
+// Reads up to a divider, such as {else}, or to the end of the wording.
 fn Parser.block(edit self) -> List<Node> {
+  max_depth 20
+
   var nodes = List<Node>()
-  while not @input.is_at_end() {
+  while not @input.is_at_end() and @next_divider() is none {
     nodes.push(if @input.eat("\{") { @tag() } else { :words(@words()) })
   }
 
   nodes
+}
+
+fn Parser.next_divider(self) -> Text? {
+  var ahead = @input
+  if not ahead.eat("\{") { return none }
+  word = ahead.eat_word(column_characters)
+  if is_divider(word) { word } else { none }
+}
+
+// Reads the divider `word` if it comes next.
+fn Parser.divider(edit self, word: Str) -> Bool {
+  if @next_divider() != word { return false }
+  @input.expect_token("\{")
+  @input.expect_token(word)
+  @input.expect_token("}")
+  true
+}
+
+// Reads the divider `word` and the block after it, if they come next.
+fn Parser.block_after(edit self, word: Str) -> List<Node>? {
+  if @divider(word) { @block() } else { none }
+}
+
+fn Parser.end(edit self, tag_start: Size) {
+  if @divider("end") { return }
+  word = @next_divider() else fail @input.error_at(tag_start, `this tag has no {end}`)
+  fail @input.error("\{{word}} is out of place")
 }
 
 // Reads up to the next tag.
@@ -55,9 +125,76 @@ fn Parser.tag(edit self) -> Node {
   @tag_count += 1
   if @tag_count > max_tags { fail @input.error("a wording may have {max_tags} tags") }
 
+  start = @input.offset()
+  if @keyword("if") { return @choice(start) }
+  if @keyword("plural") { return @plural(start) }
   operand = @operand()
   @input.expect_token("}")
   :show(operand)
+}
+
+fn Parser.choice(edit self, start: Size) -> Node {
+  condition = @condition()
+  @input.expect_token("}")
+  then = @block()
+  otherwise = @block_after("else") else []
+  @end(start)
+  :choice(condition, then, otherwise)
+}
+
+fn Parser.plural(edit self, start: Size) -> Node {
+  count = @operand()
+  if count.kind() is not :number { fail @input.error("a plural needs a number") }
+  @input.expect_token("}")
+
+  var forms = Map<Form, List<Node>>()
+  for at in 0..@forms.size {
+    form = @forms[at]
+    forms[form] = @block_after(form.name) else {
+      expected = @forms.map(each => "\{{each.name}}").join("")
+      fail @input.error("in this language a plural has {expected}, in that order")
+    }
+  }
+
+  @end(start)
+  :plural(count, forms)
+}
+
+fn Parser.condition(edit self) -> Condition {
+  left = @operand()
+  comparison = @comparison()
+  right = if @constant() is some(value) { Operand.constant(value) } else { @operand() }
+  if left.kind() != right.kind() {
+    fail @input.error("a {left.kind().name} can't be compared with a {right.kind().name}")
+  }
+
+  if left.kind() is :text and comparison is not :equal | :unequal {
+    fail @input.error("texts can be compared only by = and !=")
+  }
+
+  Condition { left, comparison, right }
+}
+
+fn Parser.comparison(edit self) -> Comparison {
+  for comparison in Comparison.all {
+    if @input.eat_token(comparison.sign) { return comparison }
+  }
+
+  fail @input.error("expected =, !=, <, <=, > or >=")
+}
+
+// Reads a number, a date or a quoted text, if one comes next.
+fn Parser.constant(edit self) -> Value? {
+  if @input.eat_token(`"`) {
+    text = @input.eat_until('"')
+    @input.expect_token(`"`)
+    return :text(Words.of(text) else fail @input.error("a blank can't be tested for"))
+  }
+
+  word = @input.eat_word(literal_characters)
+  if word.is_empty() { return none }
+  if time.Date.parse(word) is some(date) { return :date(date) }
+  :number(figures.parse_number(word) else fail @input.error("{word} isn't a number or a date"))
 }
 
 fn Parser.operand(edit self) -> Operand {

@@ -26,7 +26,7 @@ pub fn parse(text: Str, columns: [Column]) -> Template fails Refusal {
 
     if section.body.is_blank() { fail problem(section.line, "this wording is empty") }
 
-    nodes = tags.parse(section.body, columns) catch e {
+    nodes = tags.parse(section.body, columns, section.locale.plurals.forms) catch e {
       fail problem(section.line + e.line, e.message)
     }
 

@@ -43,3 +43,26 @@ test "a mistake in a wording is reported with its line" {
 test "a column can't have a keyword's name" {
   expect parse("[clinic en]\na", columns("latest")) fails Refusal { code: :table, .. }
 }
+
+test "a condition has to make sense" {
+  expect problem_in(`{if boxes}a{end}`) == "expected =, !=, <, <=, > or >="
+  expect problem_in(`{if boxes = "1"}a{end}`) == "a number can't be compared with a text"
+  expect problem_in(`{if item < "m"}a{end}`) == "texts can be compared only by = and !="
+  expect problem_in(`{if item = ""}a{end}`) == "a blank can't be tested for"
+  expect problem_in(`{if due < 2027-02-30}a{end}`) == "2027-02-30 isn't a number or a date"
+}
+
+test "a plural has exactly its language's forms" {
+  expected = `in this language a plural has {one}{other}, in that order`
+  forms = each(`{other}a`, `{one}a`, `{one}a{few}b{other}c`, `x{one}a{other}b`)
+  expect problem_in("\{plural boxes}{forms}\{end}") == expected
+  expect problem_in(`{plural item}{one}a{other}b{end}`) == "a plural needs a number"
+}
+
+test "tags have to nest" {
+  expect problem_in("\{if boxes > 0}\na") == `this tag has no {end}`
+  expect problem_in(`a{end}`) == `{end} is out of place`
+  expect problem_in(`{if boxes > 0}a{else}b{else}c{end}`) == `{else} is out of place`
+  expect problem_in(`{if boxes > 0}`.repeat(19) + `{end}`.repeat(19)) == "none"
+  expect problem_in(`{if boxes > 0}`.repeat(400)) == "the tags nest too deeply"
+}
