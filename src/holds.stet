@@ -4,5 +4,6 @@ pub type Hold =
   | missing(column: Text, line: Size)     // The copy needs a cell that's blank.
   | unreadable(column: Text, line: Size)  // It needs a cell that doesn't suit its column.
   | ambiguous(column: Text, line: Size)   // It needs one value, and this row has a different one.
+  | empty_list(column: Text)              // A list has no entries, and no wording for that.
   | empty                                 // It would have no text.
   | too_long                              // Its text would be over the limit.

@@ -3,7 +3,7 @@ import unicode
 import ./figures { Row, Words }
 import ./holds { Hold }
 import ./locales { Locale }
-import ./tags { Condition, Node, Operand }
+import ./tags { Condition, Listing, Node, Operand }
 import ./template { Wording }
 import ./values { Value }
 
@@ -36,7 +36,34 @@ fn Draft.add_nodes(edit self, nodes: [Node], rows: [Frozen<Row>]) {
         form = @locale.plurals.form_of(hundredths)
         @add_nodes(forms.get(form) else panic("a plural has all of its language's forms"), rows)
       }
+      :list(listing) => @add_list(listing, rows)
     }
+  }
+}
+
+// An entry that comes to nothing is left out, so a condition inside it works as a filter.
+fn Draft.add_list(edit self, listing: Listing, rows: [Frozen<Row>]) {
+  var entries = List<Words>(), size = 0
+  for _, group in values.groups(rows, listing.column) {
+    var draft = Draft { locale: @locale }
+    draft.add_nodes(listing.entry, group)
+    entry = Words.of(draft.text) else continue
+    size += entry.size
+    if size > max_copy_size { fail Hold.too_long }
+    entries.push(entry)
+  }
+
+  // With no wording for it, an empty list would leave a blank in the sentence.
+  if entries.is_empty() {
+    return @add_nodes(listing.otherwise else fail Hold.empty_list(listing.column.name), rows)
+  }
+
+  for at, entry in entries {
+    if at > 0 {
+      @add(if at == entries.size - 1 { listing.last } else { listing.between })
+    }
+
+    @add(entry)
   }
 }
 

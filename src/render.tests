@@ -91,3 +91,30 @@ test "a plural follows the sum, and the wording's language" {
   expect fill(russian, "a,n,x,1021,", "ru") == "1 021 коробка"
   expect fill(russian, "a,n,x,12,", "ru") == "12 коробок"
 }
+
+// ## Lists
+
+const items = `{each item}{if boxes > 0}{boxes} {item}{end}{between}, {last} and `
+
+test "a list has one entry for each value, with the sum of that value's rows" {
+  expect fill(items + `{end}`) == "1,200.5 salts and 1 zinc"
+  expect fill(items + `{end}`, "a,n,x,1,") == "1 x"
+  expect fill(items + `{end}`, "a,n,x,1,\na,n,y,2,\na,n,z,3,") == "1 x, 2 y and 3 z"
+  expect fill(`{each due}{due}={boxes}{between};{end}`) == "14/01/2027=1,201;20/01/2027=0.5"
+}
+
+test "lists nest" {
+  expect fill("\{each clinic}\{clinic}: {items}\{end}\n\{end}")
+    == "a: 1,200 salts and 1 zinc\nb: 0.5 salts"
+}
+
+test "an entry that comes to nothing leaves no gap" {
+  expect fill(items + `{end}`, "a,n,x,1,\na,n,y,2,\na,n,z,0,") == "1 x and 2 y"
+  expect fill(items + `{else}nothing for {clinic}{end}`, "a,n,x,0,") == "nothing for a"
+  expect fill("Expect {items}\{end}.", "a,n,x,0,") fails Hold.empty_list("item")
+}
+
+test "a missing value in one entry holds the whole copy" {
+  expect fill(items + `{end}`, "a,n,x,1,\na,n,y,,") fails Hold.missing("boxes", 3)
+  expect fill(items + `{end}`, "a,n,x,1,\na,n,,2,") fails Hold.missing("item", 3)
+}

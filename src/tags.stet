@@ -32,6 +32,16 @@ pub type Node =
   | show(Operand)
   | choice(condition: Condition, then: List<Node>, otherwise: List<Node>)
   | plural(count: Operand, forms: Map<Form, List<Node>>)
+  | list(Listing)
+
+// A list has an entry for each of its column's values. `last` goes before the last entry.
+pub data Listing {
+  column: Column,
+  entry: List<Node>,
+  between: Text,
+  last: Text,
+  otherwise: List<Node>?,
+}
 
 // Each tag may read every row, so this bounds the work of making all the copies.
 const max_tags = 500
@@ -41,10 +51,12 @@ const special_characters = ascii_set(`{}\`)
 const literal_characters = ascii_set("0123456789-.")
 
 // Whether a tag with this word ends the block before it.
-fn is_divider(word: Str) -> Bool { word is "end" | "else" or Form.from_name(word) is not none }
+fn is_divider(word: Str) -> Bool {
+  word is "end" | "else" | "between" | "last" or Form.from_name(word) is not none
+}
 
 pub fn is_keyword(word: Str) -> Bool {
-  is_divider(word) or word is "if" | "plural" | "earliest" | "latest" | "distinct"
+  is_divider(word) or word is "if" | "plural" | "each" | "earliest" | "latest" | "distinct"
 }
 
 fn Operand.kind(self) -> Kind {
@@ -128,6 +140,7 @@ fn Parser.tag(edit self) -> Node {
   start = @input.offset()
   if @keyword("if") { return @choice(start) }
   if @keyword("plural") { return @plural(start) }
+  if @keyword("each") { return @list(start) }
   operand = @operand()
   @input.expect_token("}")
   :show(operand)
@@ -158,6 +171,23 @@ fn Parser.plural(edit self, start: Size) -> Node {
 
   @end(start)
   :plural(count, forms)
+}
+
+fn Parser.list(edit self, start: Size) -> Node {
+  column = @column()
+  if column.kind is :number { fail @input.error("a list needs a text or date column") }
+  @input.expect_token("}")
+
+  entry = @block()
+  between = if @divider("between") { @words() } else { "" }
+  last = if @divider("last") { @words() } else { between }
+  if not @input.is_at_end() and @next_divider() is none {
+    fail @input.error("what goes between entries can't have tags")
+  }
+
+  otherwise = @block_after("else")
+  @end(start)
+  :list(Listing { column, entry, between, last, otherwise })
 }
 
 fn Parser.condition(edit self) -> Condition {

@@ -66,3 +66,10 @@ test "tags have to nest" {
   expect problem_in(`{if boxes > 0}`.repeat(19) + `{end}`.repeat(19)) == "none"
   expect problem_in(`{if boxes > 0}`.repeat(400)) == "the tags nest too deeply"
 }
+
+test "a list goes by a text or a date, and has plain text between its entries" {
+  expect problem_in(`{each boxes}a{end}`) == "a list needs a text or date column"
+  expect problem_in(`{each item}a{between}{boxes}{end}`)
+    == "what goes between entries can't have tags"
+  expect problem_in(`{each item}a{last}b{between}c{end}`) == `{between} is out of place`
+}
