@@ -1,0 +1,40 @@
+// Puts a bar wherever the text may be cut.
+fn marked(text: Str) -> Text {
+  var pieces = List<Text>(), start = 0
+  for at, cut in find(text) {
+    if cut is :forbidden { continue }
+    pieces.push(text[start..at])
+    start = at
+  }
+
+  pieces.join("|")
+}
+
+test "a number is never cut, however it's written" {
+  number = each(
+    "1200",
+    "1,234,567.5",
+    "1 200,05",
+    "1\u{202f}200",
+    "1'200",
+    "-0.05",
+    "\u{2212}3",
+    "-.5",
+    "50%",
+    "1½",
+    "14/01/2027",
+    "08:30",
+    "+254 712 345 678",
+    "١٬٢٠٠٫٥",
+    "१२,३४५",
+  )
+  expect marked("a{number}b") == "a|{number}|b"
+}
+
+test "a character is never cut, however many code points it has" {
+  character = each("é", "ọ\u{300}", "e\u{301}", "ብ", "بّ", "क्षि", "🇰🇪", "👩🏾\u{200d}⚕\u{fe0f}")
+  expect marked("a{character}{character}b") == "a|{character}|{character}|b"
+}
+
+expect marked("10, 20\n30") == "10,| |20|\n|30"
+expect find("a b") == [:forbidden, :inside_word, :after_space, :after_space]
