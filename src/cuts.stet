@@ -6,7 +6,7 @@ import unicode
 
 pub type Cut = forbidden | inside_word | after_space
 
-// A `mark` is punctuation, a symbol or a no-break space.
+// A `mark` is punctuation, a no-break space or a symbol such as + or €, but not an emoji.
 type Class = digit | mark | space | line_break | other
 
 // Returns the Cut at each byte offset, from 0 through the text's size.
@@ -41,6 +41,7 @@ fn class_of(character: Str) -> Class {
     '\n' | '\r' | '\u{2028}' | '\u{2029}' => :line_break
     '\u{a0}' | '\u{2007}' | '\u{202f}' | '\u{2060}' => :mark
     c if c.is_space() => :space
+    c if unicode.category(c) is :other_symbol => :other
     c if unicode.is_punctuation_or_symbol(c) => :mark
     else => :other
   }

@@ -36,5 +36,6 @@ test "a character is never cut, however many code points it has" {
   expect marked("a{character}{character}b") == "a|{character}|{character}|b"
 }
 
+expect marked("🇰🇪🇰🇪12") == "🇰🇪|🇰🇪|12"
 expect marked("10, 20\n30") == "10,| |20|\n|30"
 expect find("a b") == [:forbidden, :inside_word, :after_space, :after_space]

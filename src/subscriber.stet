@@ -9,7 +9,7 @@ import ./wire
 
 type Command = subscribe(language: Name, gateway: Gateway) | unsubscribe | status
 
-const usage = "expected SUBSCRIBE language size unit, UNSUBSCRIBE or STATUS"
+const usage = "expected SUBSCRIBE language size bytes|sms, UNSUBSCRIBE or STATUS"
 
 fn parse_command(line: Str) -> Command? {
   match line.words().list() {

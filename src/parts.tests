@@ -1,0 +1,97 @@
+import ./gateways { MessageSize, Unit }
+
+fn parts_of(text: Str, size: MessageSize, unit: Unit = :bytes) -> List<Text> {
+  with_labels(divide(text, Gateway { size, unit }))
+}
+
+test "parts are numbered, and end after a space where they can" {
+  expect parts_of("Short", 20) == ["(1/1) Short"]
+  expect parts_of("Vous recevrez 1 200 000 doses", 26)
+    == ["(1/2) Vous recevrez ", "(2/2) 1 200 000 doses"]
+  expect parts_of("hydrochlorothiazide", 20) == ["(1/2) hydrochlorothi", "(2/2) azide"]
+  expect parts_of("amoxicillin:1,200", 20) == ["(1/2) amoxicillin", "(2/2) :1,200"]
+}
+
+test "a number or a character that fits no part holds the copy" {
+  expect parts_of("a 123,456,789.05", 20) == ["(1/2) a ", "(2/2) 123,456,789.05"]
+  expect parts_of("a 1,123,456,789.5", 20) fails Hold.indivisible
+  expect parts_of("e" + "\u{301}".repeat(7), 20) fails Hold.indivisible
+}
+
+test "labels get more room as they get wider, up to 999 parts" {
+  expect parts_of("x".repeat(9 * 14), 20).last() == "(9/9) " + "x".repeat(14)
+  expect parts_of("x".repeat(9 * 14 + 1), 20)[9] == "(10/11) " + "x".repeat(12)
+  expect parts_of("x".repeat(999 * 10), 20).last() == "(999/999) " + "x".repeat(10)
+  expect parts_of("x".repeat(999 * 10 + 1), 20) fails Hold.too_long
+}
+
+test "a text message holds 160 GSM characters, or 70 of any others" {
+  (character, count) =
+    each(("é", 154), ("€", 77), ("[", 77), ("ê", 64), ("`", 64), ("ብ", 64), ("💊", 32))
+  expect parts_of(character.repeat(count), 160, :sms).size == 1
+  expect parts_of(character.repeat(count + 1), 160, :sms).size == 2
+}
+
+// Things that must stay whole. Each number ends in a letter, so that two of them stay apart.
+table Piece  | text: Str {
+  letter     | "a"
+  space      | " "
+  line_break | "\n"
+  comma      | ", "
+  euro       | "€u"
+  accented   | "ọ\u{300}"
+  flag       | "🇰🇪"
+  english    | "-1,200.5"
+  french     | "12 000"
+  date       | "14/01/2027"
+  arabic     | "١٢٣"
+}
+
+// Measures a part as a gateway would, by its characters.
+fn bits_in(part: Str, unit: Unit) -> Int {
+  characters = part.char_list()
+  if unit is :bytes { return 8 * part.size }
+  if characters.all(c => Int(c) < 128 or c == '€') {
+    return characters.sum(c => if c == '€' { 14 } else { 7 })
+  }
+
+  characters.sum(c => if Int(c) > 0xffff { 32 } else { 16 })
+}
+
+type Slack = Int where 0 <= it <= 40
+
+test "any text comes out whole, in parts that fit and that end between its pieces" (
+  pieces: List<Piece>,
+  unit: Unit,
+  slack: Slack,
+  is_long: Bool,
+) {
+  var text = "", ends = Set<Int>()
+  for _ in 0..(if is_long { 12 } else { 1 }) {
+    for piece in pieces {
+      text.add(piece.text)
+      ends.add(text.size)
+      if piece is :comma | :euro { ends.add(text.size - 1) }
+      if piece is :english | :french | :date | :arabic {
+        text.add("x")
+        ends.add(text.size)
+      }
+    }
+  }
+
+  size = slack + if unit is :sms { 60 } else { 28 }
+  parts = parts_of(text, size, unit) catch :too_long {
+    // Each part has at least one piece, so only this many can go over the limit on parts.
+    expect ends.size > 999
+    return
+  }
+
+  var joined = ""
+  for at, part in parts {
+    expect bits_in(part, unit) <= size * if unit is :sms { 7 } else { 8 }
+    joined.add(part.strip_prefix("({at + 1}/{parts.size}) ") else panic("it has no label"))
+    expect ends.has(joined.size)
+  }
+
+  expect joined == text
+}
