@@ -1,6 +1,8 @@
 // Why a copy couldn't be made. A `line` is a line of the table.
 
 pub type Hold =
+  | no_rows  // The table doesn't name this subscriber.
+  | no_wording(language: Text)  // The template has nothing for its level in its language.
   | missing(column: Text, line: Size)  // The copy needs a cell that's blank.
   | unreadable(column: Text, line: Size)  // It needs a cell that doesn't suit its column.
   | ambiguous(column: Text, line: Size)  // It needs one value, and this row has a different one.
