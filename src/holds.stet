@@ -1,6 +1,7 @@
 // Why a copy couldn't be made. A `line` is a line of the table.
 
 pub type Hold =
+  | not_subscribed  // The table names a clinic or a district that hasn't subscribed.
   | no_rows  // The table doesn't name this subscriber.
   | no_wording(language: Text)  // The template has nothing for its level in its language.
   | missing(column: Text, line: Size)  // The copy needs a cell that's blank.
@@ -10,3 +11,21 @@ pub type Hold =
   | empty  // It would have no text.
   | too_long  // It would have too much text, or too many parts.
   | indivisible  // One of its characters or numbers is too wide for a part.
+  | backlog  // It has too many earlier copies that it hasn't confirmed.
+
+// The reason as a report gives it.
+pub fn Hold.words(self) -> Text {
+  match self {
+    :not_subscribed => "not_subscribed"
+    :no_rows => "no_rows"
+    :no_wording(language) => "no_wording {language}"
+    :missing(column, line) => "missing {column} line {line}"
+    :unreadable(column, line) => "unreadable {column} line {line}"
+    :ambiguous(column, line) => "ambiguous {column} line {line}"
+    :empty_list(column) => "empty_list {column}"
+    :empty => "empty"
+    :too_long => "too_long"
+    :indivisible => "indivisible"
+    :backlog => "backlog"
+  }
+}

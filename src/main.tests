@@ -7,6 +7,7 @@ const holders: List<Text> = [
   "office/supply",
   "clinic/amani",
   "clinic/bellevue",
+  "clinic/kisima",
   "clinic/north",
   "district/north",
 ]
@@ -88,5 +89,96 @@ test "a shutdown doesn't wait for an idle client" {
     send_sigterm()
     expect since.exit_codes() == [0]
     expect checkpoint().at - since.at < 1000
+  })
+}
+
+// ## Publishing
+
+const office = "office/supply"
+const example_table: Str = embed "../example/table.csv"
+const example_template: Str = embed "../example/template.txt"
+
+fn publish_request(
+  name: Str,
+  table_text: Str = example_table,
+  wordings: Str = example_template,
+) -> Text {
+  "PUBLISH {name} {table_text.size} {wordings.size}\n{table_text}{wordings}"
+}
+
+fn subscribe_everyone() {
+  subscribe("clinic/amani", "en 160 sms")
+  subscribe("clinic/bellevue", "fr 70 bytes")
+  subscribe("clinic/kisima", "en 160 sms")
+  subscribe("district/north", "en 160 sms")
+  log_in(office)
+}
+
+const example_report = """
+  OK 4
+  clinic amani waiting
+  clinic bellevue waiting
+  clinic kisima held missing due line 7
+  district north waiting
+
+  """
+
+test "the sender learns which copies were held, and can ask again" {
+  with_server(() => {
+    subscribe_everyone()
+    expect send(office, publish_request("jan")) == example_report
+    expect send(office, "REPORT JAN\n") == example_report
+    expect send(office, "REPORT feb\n") == "ERR unknown there's no bulletin named feb\n"
+  })
+}
+
+test "the report covers everyone who subscribes or is in the table" {
+  with_server(() => {
+    subscribe("clinic/amani", "sw 160 sms")
+    subscribe("clinic/bellevue", "fr 20 sms")
+    subscribe("clinic/north", "en 160 sms")
+    log_in(office)
+    expect send(office, publish_request("jan", example_table.replace("Centre", "Hôpital"))).lines()
+      == [
+        "OK 5",
+        "clinic amani held no_wording sw",
+        "clinic bellevue held indivisible",
+        "clinic kisima held not_subscribed",
+        "clinic north held no_rows",
+        "district north held not_subscribed",
+      ]
+  })
+}
+
+test "a bulletin with a mistake makes no copies, and the office can try again" {
+  with_server(() => {
+    subscribe_everyone()
+    expect send(office, publish_request("jan", wordings: "[clinic en]\n\{boxs}"))
+      == "ERR template line 2: the table has no column named boxs\n"
+    expect send(office, publish_request("jan", "")).starts_with("ERR table line 1: ")
+    expect send(office, "REPORT jan\n").starts_with("ERR unknown")
+    expect send(office, publish_request("jan")) == example_report
+  })
+}
+
+test "an upload that's cut short or too large publishes nothing" {
+  with_server(() => {
+    subscribe_everyone()
+    request = publish_request("jan")
+    expect send(office, request[..request.size - 1]) == ""
+    reconnect(office)
+    expect send(office, "REPORT jan\n").starts_with("ERR unknown")
+
+    reply = write_bytes(office, "PUBLISH jan 8388609 1\n", 1s)
+    expect reply.bytes().starts_with("ERR command") and reply.is_closed()
+  })
+}
+
+test "only an office can publish or read a report" {
+  request = each(publish_request("jan"), "REPORT jan\n")
+  with_server(() => {
+    log_in("district/north")
+    reply = write_bytes("district/north", request, 1s)
+    expect reply.bytes().starts_with("ERR command") and reply.is_closed()
   })
 }

@@ -15,10 +15,11 @@ pub type Level = clinic | district
 // Someone who gets a copy. A clinic and a district may have the same name.
 pub data Recipient { level: Level, name: Name }
 
-// The level's name, and then the recipient's.
-pub type RecipientKey = (Text, Name)
+// A Recipient as the store's tables sort it.
+pub data RecipientKey { level: Text, name: Name }
+pub RecipientKey is Ordered
 
-pub fn Recipient.key(self) -> RecipientKey { (@level.name, @name) }
+pub fn Recipient.key(self) -> RecipientKey { RecipientKey { level: @level.name, name: @name } }
 
 expect parse("St-Mary_2") == "st-mary_2"
 expect parse(each("", "two words", "clínica", "a/b", "x".repeat(65))) is none

@@ -5,6 +5,9 @@ pub type Code =
   | token     // The token is wrong. This closes the connection.
   | table     // The table of figures has a mistake.
   | template  // The template has a mistake.
+  | unknown   // There's no such bulletin.
+  | changed   // It would change what was published.
+  | full      // It would go over a quota.
   | busy      // Nothing was done, and the request can be sent again later.
   | unsure    // The change may or may not have been saved.
 

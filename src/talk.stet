@@ -4,6 +4,7 @@ import server/auth_throttle
 import server/config
 import server/listener
 import ./access { Caller }
+import ./office
 import ./refusals { Refusal, refusal }
 import ./subscriber
 import ./wire
@@ -17,7 +18,7 @@ pub const options: listener.Options = listener.Options {
 pub fn handle_connection(edit connection: listener.Connection, tokens: config.Tokens) {
   {
     match log_in(edit connection, tokens) {
-      :office => fail refusal(:command, "an office has no commands yet")
+      :office => office.serve(edit connection)
       :subscriber(recipient) => subscriber.serve(edit connection, recipient)
     }
   } catch Refusal(reason) {

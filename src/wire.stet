@@ -23,6 +23,7 @@ pub fn reply_to(reason: Refusal) -> Text {
 pub fn change<T: Copy + Owned>(apply: pure fn(edit State) -> T fails Refusal uses nothing) -> T {
   database.change(rules.no_caller(), (state, _) => apply(edit state)) catch error.Error(failure) {
     Log.line("can't save a change: {failure}")
+    if failure.was_rejected() { fail refusal(:full, "that's more than can be saved at once") }
     if failure.had_no_effect() { fail refusal(:busy, "nothing was saved, so try again later") }
     fail refusal(:unsure, "it may have been saved, and it's safe to send again")
   }

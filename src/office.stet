@@ -1,0 +1,63 @@
+// The session of a supply office.
+import cores
+import server/listener
+import ./bulletins
+import ./names { Name }
+import ./publishing
+import ./refusals { Refusal, refusal }
+import ./state { database }
+import ./wire
+
+const max_table_size = 8 << 20
+const max_template_size = 256 << 10
+
+type TableSize = Int where 0 <= it <= max_table_size
+type TemplateSize = Int where 0 <= it <= max_template_size
+
+type Command =
+  | publish(name: Name, table_size: TableSize, template_size: TemplateSize)
+  | report(name: Name)
+
+const usage = "expected PUBLISH name table-bytes template-bytes (up to {max_table_size} and "
+  + "{max_template_size}) or REPORT name"
+
+fn parse_command(line: Str) -> Command? {
+  match line.words().list() {
+    ["PUBLISH", name, table_size, template_size] => :publish(
+      try names.parse(name),
+      try TableSize.of(try table_size.parse_digits(10)),
+      try TemplateSize.of(try template_size.parse_digits(10)),
+    )
+    ["REPORT", name] => :report(try names.parse(name))
+    else => none
+  }
+}
+
+pub fn serve(edit connection: listener.Connection) {
+  loop {
+    command = parse_command(wire.read_command(edit connection)) else fail refusal(:command, usage)
+    reply = run(edit connection, command) catch Refusal(reason) { wire.reply_to(reason) }
+    connection.send(reply)
+  }
+}
+
+fn run(edit connection: listener.Connection, command: Command) -> Text {
+  match command {
+    :publish(name, table_size, template_size) => {
+      body = connection.read_exact(table_size + template_size)
+      bulletin = cores.compute(
+        () => Frozen.of(bulletins.parse(body[..table_size], body[table_size..]))
+      ) else fail refusal(:busy, "nothing was saved, so try again later")
+
+      // The copies are made inside the change, so that they suit the subscriptions as they are
+      // then.
+      listing(wire.change(state => {
+        publishing.publish(edit state, name, bulletin)
+        publishing.report(state, name)
+      }))
+    }
+    :report(name) => listing(publishing.report(database.state(), name))
+  }
+}
+
+fn listing(lines: [Text]) -> Text { "OK {lines.size}\n" + lines.map(line => "{line}\n").join("") }
