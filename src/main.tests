@@ -1,5 +1,6 @@
 // These tests run the real main on a simulated network, disk and clock.
-import server/scenarios { checkpoint, close, power_loss, send_sigterm, start, write_bytes }
+import tasks
+import server/scenarios { checkpoint, close, power_loss, send_sigterm, start, wait, write_bytes }
 
 with scenarios
 
@@ -180,5 +181,96 @@ test "only an office can publish or read a report" {
     log_in("district/north")
     reply = write_bytes("district/north", request, 1s)
     expect reply.bytes().starts_with("ERR command") and reply.is_closed()
+  })
+}
+
+// ## Delivery
+
+fn receive(connection: Str) -> Text { send(connection, "") }
+
+const amani_part =
+  `"(1/1) Amani Clinic: on 14/01/2027 you will get 1,200 boxes of ORS and 1 box of zinc."`
+
+test "each subscriber gets its own wording, and a held copy isn't sent" {
+  with_server(() => {
+    subscribe_everyone()
+    expect send("clinic/amani", "LISTEN\n") == "OK\n"
+    expect send(office, publish_request("jan")) == example_report
+
+    expect receive("clinic/amani") == "COPY 1 jan 1\n{amani_part}\n"
+    expect send("clinic/bellevue", "LISTEN\n").lines() == [
+      "OK",
+      "COPY 2 jan 2",
+      `"(1/2) Centre Bellevue : le 20/01/2027, vous recevrez 2 500 cartons "`,
+      `"(2/2) (SRO) et 40 cartons (amoxicilline)."`,
+    ]
+    expect send("district/north", "LISTEN\n").lines() == [
+      "OK",
+      "COPY 3 jan 1",
+      `"(1/1) Boxes for 3 clinics in north:\nORS: 4,000\nzinc: 1\namoxicillin: 40"`,
+    ]
+    expect send("clinic/kisima", "LISTEN\n") == "OK\n"
+  })
+}
+
+test "copies come one at a time, in order, and again until they're confirmed" {
+  with_server(() => {
+    subscribe("clinic/amani", "en 160 sms")
+    log_in(office)
+    for name in ["jan", "feb"] { _ = send(office, publish_request(name)) }
+    expect send("clinic/amani", "LISTEN\n") == "OK\nCOPY 1 jan 1\n{amani_part}\n"
+
+    power_loss()
+    start([])
+    reconnect("clinic/amani")
+    expect send("clinic/amani", "LISTEN\n") == "OK\nCOPY 1 jan 1\n{amani_part}\n"
+    expect send("clinic/amani", "ACK 1\n") == "OK\nCOPY 2 feb 1\n{amani_part}\n"
+    expect send("clinic/amani", "ACK 1\n") == "ERR unknown copy 1 isn't waiting for you\n"
+
+    reconnect(office)
+    expect send(office, "REPORT jan\n").contains("clinic amani delivered\n")
+    expect send(office, "REPORT feb\n").contains("clinic amani waiting\n")
+  })
+}
+
+test "nobody can take or confirm another's copy, even with the same name" {
+  with_server(() => {
+    subscribe_everyone()
+    expect send(office, publish_request("jan")) == example_report
+    log_in("clinic/north")
+    expect send("clinic/north", "LISTEN\nACK 3\n")
+      == "OK\nERR unknown copy 3 isn't waiting for you\n"
+    expect send(office, "REPORT jan\n") == example_report
+  })
+}
+
+test "a listener may be silent for days, and doesn't hold up a shutdown" {
+  with_server(() => {
+    subscribe("clinic/amani", "en 160 sms")
+    expect send("clinic/amani", "LISTEN\n") == "OK\n"
+    wait(72h, jumps: 5)
+    log_in(office)
+    _ = send(office, publish_request("jan"))
+    expect receive("clinic/amani") == "COPY 1 jan 1\n{amani_part}\n"
+
+    since = checkpoint()
+    send_sigterm()
+    expect since.exit_codes() == [0]
+    expect checkpoint().at - since.at < 1000
+  })
+}
+
+test "a clinic that starts to listen as a bulletin is published gets it once" {
+  with_server(() => {
+    subscribe("clinic/amani", "en 160 sms")
+    log_in(office)
+    (heard, _) = simulate(
+      only: [],
+      () => tasks.all(
+        () => send("clinic/amani", "LISTEN\n"),
+        () => send(office, publish_request("jan")),
+      ),
+    )
+    expect heard + receive("clinic/amani") == "OK\nCOPY 1 jan 1\n{amani_part}\n"
   })
 }

@@ -47,7 +47,11 @@ pub fn report(state: State, name: Name) -> List<Text> fails Refusal {
   state.outcomes.all().under(name).map(row => {
     (_, recipient) = row.key()
     status = match row.value() {
-      :made(_) => "waiting"
+      :made(made) => if state.waiting.has((recipient, made.number)) {
+        "waiting"
+      } else {
+        "delivered"
+      }
       :held(reason) => "held {reason.words()}"
     }
 

@@ -5,7 +5,7 @@ pub type Code =
   | token     // The token is wrong. This closes the connection.
   | table     // The table of figures has a mistake.
   | template  // The template has a mistake.
-  | unknown   // There's no such bulletin.
+  | unknown   // There's no such bulletin or copy.
   | changed   // It would change what was published.
   | full      // It would go over a quota.
   | busy      // Nothing was done, and the request can be sent again later.

@@ -69,3 +69,20 @@ pub fn State.queue_copy(edit self, bulletin: Name, recipient: Recipient, take bo
   @waiting.insert((key, @copies_made), WaitingCopy { bulletin, bodies })
   @outcomes.insert((bulletin, key), :made(Made { number: @copies_made }))
 }
+
+// ## Delivery
+
+pub fn State.oldest_waiting(self, recipient: Recipient) -> (CopyNumber, WaitingCopy)? {
+  var queue = @waiting.all().under(recipient.key())
+  row = try queue.next()
+  (row.key().1, row.value())
+}
+
+pub fn State.confirm_copy(edit self, recipient: Recipient, number: CopyNumber) fails Refusal {
+  key = (recipient.key(), number)
+  if not @waiting.has(key) {
+    fail refusal(:unknown, "copy {number} isn't waiting for you")
+  }
+
+  @waiting.remove(key)
+}

@@ -1,15 +1,23 @@
 // The session of a clinic or a district office. No command names a recipient, so a session can
 // reach only what belongs to the holder of its token.
+import json
 import server/listener
 import ./gateways { Gateway, MessageSize, Unit }
 import ./names { Name, Recipient }
+import ./parts
 import ./refusals { Refusal, refusal }
-import ./state { database, Subscription }
+import ./state { CopyNumber, database, Subscription, WaitingCopy }
 import ./wire
 
-type Command = subscribe(language: Name, gateway: Gateway) | unsubscribe | status
+type Command =
+  | subscribe(language: Name, gateway: Gateway)
+  | unsubscribe
+  | status
+  | listen
+  | confirm(CopyNumber)
 
-const usage = "expected SUBSCRIBE language size bytes|sms, UNSUBSCRIBE or STATUS"
+const usage =
+  "expected SUBSCRIBE language size bytes|sms, UNSUBSCRIBE, STATUS, LISTEN or ACK number"
 
 fn parse_command(line: Str) -> Command? {
   match line.words().list() {
@@ -19,19 +27,64 @@ fn parse_command(line: Str) -> Command? {
     })
     ["UNSUBSCRIBE"] => :unsubscribe
     ["STATUS"] => :status
+    ["LISTEN"] => :listen
+    ["ACK", number] => :confirm(try number.to_int())
     else => none
   }
 }
 
+// `offered` is the copy that this connection was sent last, so that it isn't sent it again unasked.
+type Session { recipient: Recipient, is_listening: Bool = false, offered: CopyNumber? = none }
+
 pub fn serve(edit connection: listener.Connection, recipient: Recipient) {
+  var session = Session { recipient }
   loop {
-    command = parse_command(wire.read_command(edit connection)) else fail refusal(:command, usage)
-    reply = run(recipient, command) catch Refusal(reason) { wire.reply_to(reason) }
+    line = if session.is_listening {
+      session.push_until_command(edit connection)
+    } else {
+      wire.read_command(edit connection)
+    }
+
+    command = parse_command(line) else fail refusal(:command, usage)
+    reply = session.run(command) catch Refusal(reason) { wire.reply_to(reason) }
     connection.send(reply)
   }
 }
 
-fn run(recipient: Recipient, command: Command) -> Text {
+// Sends the oldest waiting copy, and again whenever that's a different one, until a line arrives.
+fn Session.push_until_command(edit self, edit connection: listener.Connection) -> Text {
+  // Bulletins may be weeks apart. TCP keepalive drops a dead peer.
+  connection.idle_timeout = forever
+  recipient = @recipient
+  loop {
+    if database.state().oldest_waiting(recipient) is some((number, waiting))
+        and number != @offered {
+      connection.send(copy_lines(number, waiting))
+      @offered = number
+    }
+
+    offered = @offered
+    news = database.watch(state => {
+      state.oldest_waiting(recipient) is some((number, _)) and number != offered
+    }) catch _ {
+      fail listener.EndReason.aborted
+    }
+
+    connection.mark_idle()
+    line = connection.read_line_or(wire.max_line_size, news.key, () => news.is_due()) else continue
+    return line.utf8_lossy()
+  }
+}
+
+// A part may have line breaks, so each is written as a JSON string.
+fn copy_lines(number: CopyNumber, waiting: WaitingCopy) -> Text {
+  var lines = "COPY {number} {waiting.bulletin} {waiting.bodies.size}\n"
+  for part in parts.with_labels(waiting.bodies) { lines.add("{json.quote(part)}\n") }
+  lines
+}
+
+fn Session.run(edit self, command: Command) -> Text {
+  recipient = @recipient
   match command {
     :subscribe(language, gateway) => {
       wire.change(state => state.subscribe(Subscription { recipient, language, gateway }))
@@ -44,6 +97,15 @@ fn run(recipient: Recipient, command: Command) -> Text {
     :status => {
       current = database.state().subscriptions.get(recipient.key()) else return "OK unsubscribed\n"
       "OK {current.language} {current.gateway.size} {current.gateway.unit.name}\n"
+    }
+    :listen => {
+      @is_listening = true
+      @offered = none
+      "OK\n"
+    }
+    :confirm(number) => {
+      wire.change(state => state.confirm_copy(recipient, number))
+      "OK\n"
     }
   }
 }
