@@ -274,3 +274,66 @@ test "a clinic that starts to listen as a bulletin is published gets it once" {
     expect heard + receive("clinic/amani") == "OK\nCOPY 1 jan 1\n{amani_part}\n"
   })
 }
+
+// ## Publishing again
+
+// Confirms every copy that waits for the holder, and returns how many there were.
+fn collect(holder: Str) -> Int {
+  reconnect(holder)
+  var heard = send(holder, "LISTEN\n"), count = 0
+  while heard.words().list() is ["OK", "COPY", number, ..] {
+    heard = send(holder, "ACK {number}\n")
+    count += 1
+  }
+
+  expect heard == "OK\n"
+  count
+}
+
+test "a held copy goes out once its value is filled in" {
+  with_server(() => {
+    subscribe_everyone()
+    expect send(office, publish_request("jan")) == example_report
+    expect send(office, publish_request("jan", example_table.replace("300,", "301,2027-01-21")))
+      == "ERR changed district north already has a different copy of jan\n"
+    expect send(office, "REPORT jan\n") == example_report
+
+    corrected = example_table.replace("300,", "300,2027-01-21")
+    expect send(office, publish_request("jan", corrected)).contains("clinic kisima waiting\n")
+    expect collect("clinic/kisima") == 1 and collect("clinic/amani") == 1
+  })
+}
+
+test "when two offices publish different figures under one name at once, only one's go out" {
+  with_server(() => {
+    subscribe_everyone()
+    expect send("second", "LOGIN {token_of(office)}\n") == "OK {office}\n"
+    (first, second) = simulate(
+      only: [],
+      () => tasks.all(
+        () => send(office, publish_request("jan")),
+        () => send("second", publish_request("jan", example_table.replace("1200", "1300"))),
+      ),
+    )
+    expect [first, second].sorted()
+      == ["ERR changed clinic amani already has a different copy of jan\n", example_report]
+    expect send("district/north", "LISTEN\n")
+      .contains(if first == example_report { "4,000" } else { "4,100" })
+    expect collect("clinic/amani") == 1
+  })
+}
+
+// This runs many times, with a crash, a power loss, a full disk or a failed sync at each write.
+test "whatever fails, a bulletin is published whole or not at all, and a retry repeats nothing" {
+  with_server(() => {
+    subscribe_everyone()
+    reply = simulate(() => send(office, publish_request("jan")))
+
+    reconnect(office)
+    report = send(office, "REPORT jan\n")
+    expect report == example_report
+      or (report.starts_with("ERR unknown") and reply != example_report)
+    expect send(office, publish_request("jan")) == example_report
+    expect collect("clinic/amani") == 1 and collect("district/north") == 1
+  })
+}

@@ -21,5 +21,9 @@ pub RecipientKey is Ordered
 
 pub fn Recipient.key(self) -> RecipientKey { RecipientKey { level: @level.name, name: @name } }
 
+pub fn RecipientKey.recipient(self) -> Recipient {
+  Recipient { level: Level.from_name(@level) else panic("a key has a level's name"), name: @name }
+}
+
 expect parse("St-Mary_2") == "st-mary_2"
 expect parse(each("", "two words", "clínica", "a/b", "x".repeat(65))) is none

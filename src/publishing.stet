@@ -4,23 +4,48 @@ import ./holds { Hold }
 import ./names { Name, Recipient }
 import ./parts
 import ./refusals { Refusal, refusal }
-import ./state { Outcome, State }
+import ./state { State }
 
 // Other writers wait while the copies are made, and one change has to save them all.
 const max_text_per_bulletin = 16 << 20
 
-// Records an outcome for everyone who subscribes or is in the table. If it fails, the caller has to
-// discard the State.
+type Budget { text_left: Int = max_text_per_bulletin }
+
+fn Budget.spend(edit self, text: Str) fails Refusal {
+  @text_left -= text.size
+  if @text_left < 0 {
+    fail refusal(:full, "the copies would have over {max_text_per_bulletin} bytes of text")
+  }
+}
+
+// Records an outcome for everyone who subscribes or is in the table. If the name was published
+// before, only those who have no copy yet get one. If this fails, the State has to be discarded.
 pub fn publish(edit state: State, name: Name, bulletin: Bulletin) fails Refusal {
-  if state.bulletins.has(name) { fail refusal(:changed, "{name} was published already") }
+  var budget = Budget {}
+  check_earlier_copies(state, name, bulletin, edit budget)
   state.open_bulletin(name)
 
-  var audience = Set.of(bulletin.recipients()), text_size = 0
+  var audience = Set.of(bulletin.recipients())
   for row in state.subscriptions.all() { audience.add(row.value().recipient) }
   for recipient in audience {
-    make_copy(edit state, name, bulletin, recipient, edit text_size) catch Hold(reason) {
+    if state.outcomes.has((name, recipient.key())) { continue }
+    make_copy(edit state, name, bulletin, recipient, edit budget) catch Hold(reason) {
       state.hold_copy(name, recipient, reason)
     }
+  }
+}
+
+// All of a bulletin's copies have to agree with one table. Otherwise a district that's released
+// today could add up figures that its clinics were never told.
+fn check_earlier_copies(state: State, name: Name, bulletin: Bulletin, edit budget: Budget)
+    fails Refusal {
+  for row in state.outcomes.all().under(name) {
+    :made(made) = row.value() else continue
+    (_, key) = row.key()
+    changed = refusal(:changed, "{key.level} {key.name} already has a different copy of {name}")
+    text = bulletin.text_for(key.recipient(), made.language) catch _ { fail changed }
+    if not made.has_text(text) { fail changed }
+    budget.spend(text)
   }
 }
 
@@ -29,16 +54,12 @@ fn make_copy(
   name: Name,
   bulletin: Bulletin,
   recipient: Recipient,
-  edit text_size: Int,
+  edit budget: Budget,
 ) fails Hold | Refusal {
   subscription = state.subscriptions.get(recipient.key()) else fail Hold.not_subscribed
   text = bulletin.text_for(recipient, subscription.language)
-  text_size += text.size
-  if text_size > max_text_per_bulletin {
-    fail refusal(:full, "the copies would have over {max_text_per_bulletin} bytes of text")
-  }
-
-  state.queue_copy(name, recipient, parts.divide(text, subscription.gateway))
+  budget.spend(text)
+  state.queue_copy(name, subscription, parts.divide(text, subscription.gateway))
 }
 
 // Returns a line for each recipient, with clinics before districts and each in order of name.

@@ -1,4 +1,5 @@
 // The saved data.
+import sha256
 import server/saved_state
 import server/store
 import ./gateways { Gateway }
@@ -17,7 +18,11 @@ pub type CopyNumber = Int
 // A copy that its recipient hasn't confirmed yet. `bodies` are its parts without their labels.
 pub data WaitingCopy { bulletin: Name, bodies: List<Text> }
 
-pub data Made { number: CopyNumber }
+// What's remembered of a copy, even once it's delivered. `digest` is the SHA-256 of its text.
+pub data Made { number: CopyNumber, language: Name, digest: [u8; 32] }
+
+pub fn Made.has_text(self, text: Str) -> Bool { @digest == sha256.sha256(text) }
+
 pub type Outcome = made(Made) | held(Hold)
 
 pub data Published {}
@@ -35,8 +40,24 @@ pub State is store.Tables
 
 pub const database = saved_state.Database<State>.new()
 
+pub fn State.new() -> State { State {} }
+
 pub State is saved_state.Stored {
-  fn rules(_before: State, _after: State, edit _tx: saved_state.Tx) {}
+  // This runs after every change, and nothing is saved if a rule is broken.
+  fn rules(before: State, after: State, edit tx: saved_state.Tx) {
+    made_is_final = after.outcomes.all_changes(before.outcomes, (_, was, now) => {
+      was is not some(:made(_)) or now == was
+    })
+
+    tx.guard_rule("a copy that was made is never made again", made_is_final)
+
+    waiting_is_reported = after.waiting.all_changes(before.waiting, (key, _, now) => {
+      waiting = now else return true
+      after.outcomes.get((waiting.bulletin, key.0)) is some(:made(made)) and made.number == key.1
+    })
+
+    tx.guard_rule("only a copy that's reported as made can be sent", waiting_is_reported)
+  }
 }
 
 // ## Subscriptions
@@ -49,25 +70,41 @@ pub fn State.unsubscribe(edit self, recipient: Recipient) { @subscriptions.remov
 
 // ## Bulletins
 
+// Adds the bulletin if it's new. Otherwise this forgets its held copies, so they can be tried
+// again.
 pub fn State.open_bulletin(edit self, name: Name) fails Refusal {
-  if @bulletins.size() >= max_bulletins {
+  if @bulletins.size() >= max_bulletins and not @bulletins.has(name) {
     fail refusal(:full, "there are {max_bulletins} bulletins")
   }
 
-  @bulletins.insert(name, Published {})
+  @bulletins.put(name, Published {})
+  for (key, outcome) in @outcomes.all().under(name).to_list() {
+    if outcome is :held(_) { @outcomes.remove(key) }
+  }
 }
 
 pub fn State.hold_copy(edit self, bulletin: Name, recipient: Recipient, reason: Hold) {
   @outcomes.insert((bulletin, recipient.key()), :held(reason))
 }
 
-pub fn State.queue_copy(edit self, bulletin: Name, recipient: Recipient, take bodies: List<Text>)
-    fails Hold {
-  key = recipient.key()
+pub fn State.queue_copy(
+  edit self,
+  bulletin: Name,
+  subscription: Subscription,
+  take bodies: List<Text>,
+) fails Hold {
+  key = subscription.recipient.key()
   if @waiting.count_under(key) >= max_waiting_per_recipient { fail Hold.backlog }
+
   @copies_made += 1
-  @waiting.insert((key, @copies_made), WaitingCopy { bulletin, bodies })
-  @outcomes.insert((bulletin, key), :made(Made { number: @copies_made }))
+  made = Made {
+    number: @copies_made,
+    language: subscription.language,
+    digest: sha256.sha256(bodies.join("")),
+  }
+
+  @waiting.insert((key, made.number), WaitingCopy { bulletin, bodies })
+  @outcomes.insert((bulletin, key), :made(made))
 }
 
 // ## Delivery

@@ -1,0 +1,117 @@
+import ./gateways { Gateway }
+import ./names { Level }
+import ./state { Subscription }
+
+const wordings =
+  "[clinic en]\n\{boxes} boxes\n[clinic fr]\n\{boxes} cartons\n[district en]\n\{boxes} in all"
+
+const clinic_a = Recipient { level: :clinic, name: "a" }
+const clinic_b = Recipient { level: :clinic, name: "b" }
+const district = Recipient { level: :district, name: "n" }
+
+fn State.join(edit self, recipient: Recipient, language: Name = "en") {
+  @subscribe(Subscription { recipient, language, gateway: Gateway { size: 160, unit: :sms } })
+}
+
+fn state_with_everyone() -> State {
+  var state = State.new()
+  for recipient in [clinic_a, clinic_b, district] { state.join(recipient) }
+  state
+}
+
+// As in the store, a refusal leaves the State as it was.
+fn State.try_publish(edit self, rows: Str, name: Name = "jan") -> List<Text> {
+  var draft = copy self
+  publish(edit draft, name, bulletins.parse("clinic,district,boxes:number\n{rows}", wordings))
+  self = draft
+  report(self, name)
+}
+
+// Confirms all of a recipient's copies, and returns their texts.
+fn State.collect(edit self, recipient: Recipient) -> List<Text> {
+  var texts = List<Text>()
+  while @oldest_waiting(recipient) is some((number, waiting)) {
+    texts.push(waiting.bodies.join(""))
+    @confirm_copy(recipient, number)
+  }
+
+  texts
+}
+
+test "a corrected table releases the held copies, and repeats none" {
+  var state = state_with_everyone()
+  expect state.try_publish("a,n,5\nb,n,") == [
+    "clinic a waiting",
+    "clinic b held missing boxes line 3",
+    "district n held missing boxes line 3",
+  ]
+  expect state.collect(clinic_a) == ["5 boxes"]
+
+  state.join(clinic_a, "fr")
+  expect state.try_publish("a,n,5\nb,n,2")
+    == ["clinic a delivered", "clinic b waiting", "district n waiting"]
+  expect state.collect(clinic_a) == [] and state.collect(district) == ["7 in all"]
+}
+
+test "a correction can't contradict a copy that was made" {
+  var state = state_with_everyone()
+  _ = state.try_publish("a,n,5\nb,n,2")
+  (rows, victim) = each(
+    ("a,n,6\nb,n,1", "clinic a"),
+    ("a,n,\nb,n,2", "clinic a"),
+    ("a,n,5", "clinic b"),
+    ("a,n,5\nb,n,2\nc,n,1", "district n"),
+  )
+  expect state.try_publish(rows) fails refusal(
+    :changed,
+    "{victim} already has a different copy of jan",
+  )
+}
+
+test "a misspelled clinic leaves the report once it's corrected" {
+  var state = state_with_everyone()
+  expect state.try_publish("aa,n,5").has("clinic aa held not_subscribed")
+  expect state.try_publish("a,n,5")
+    == ["clinic a waiting", "clinic b held no_rows", "district n waiting"]
+}
+
+test "a subscriber that's 100 copies behind is reported, and can catch up" {
+  var state = state_with_everyone()
+  for week in 0..100 {
+    expect state.try_publish("a,n,5", "week-{week}")[0] == "clinic a waiting"
+  }
+
+  expect state.try_publish("a,n,5")[0] == "clinic a held backlog"
+  expect state.collect(clinic_a).size == 100
+  expect state.try_publish("a,n,5")[0] == "clinic a waiting"
+}
+
+type Boxes = Int where 0 <= it <= 2
+type Who = Int where 0 <= it <= 2
+type Step = publish(Boxes?, Boxes?) | join(Who) | leave(Who) | collect(Who)
+
+test "however it's corrected, nobody gets two copies and the district's is the clinics' sum" (
+  steps: List<Step>,
+) {
+  everyone = [clinic_a, clinic_b, district]
+  var state = State.new(), received = List.filled(3, List<Text>())
+  for step in steps {
+    match step {
+      :publish(a, b) => {
+        _ = state.try_publish(
+          "a,n,{a.map(n => "{n}") else ""}\nb,n,{b.map(n => "{n}") else ""}"
+        ) catch e {
+          expect e.code is :changed
+        }
+      }
+      :join(who) => state.join(everyone[who])
+      :leave(who) => state.unsubscribe(everyone[who])
+      :collect(who) => received[who].append(state.collect(everyone[who]))
+    }
+  }
+
+  for who in 0..3 { received[who].append(state.collect(everyone[who])) }
+  expect received.all(texts => texts.size <= 1)
+  numbers = received.flat_map(texts => texts.filter_map(text => text.cut(' ').0.to_int()))
+  if numbers is [a, b, sum] { expect a + b == sum }
+}
