@@ -337,3 +337,35 @@ test "whatever fails, a bulletin is published whole or not at all, and a retry r
     expect collect("clinic/amani") == 1 and collect("district/north") == 1
   })
 }
+
+// ## Changing gateways
+
+test "a waiting copy is divided again for a new gateway, or else the change is refused" {
+  with_server(() => {
+    subscribe_everyone()
+    expect send(office, publish_request("jan", example_table.replace("Amani", "Amanï")))
+      == example_report
+    expect send("clinic/amani", "SUBSCRIBE en 20 sms\nSTATUS\n")
+      == "ERR size copy 1 is waiting, and can't be divided to that size\nOK en 160 sms\n"
+    expect send("clinic/amani", "UNSUBSCRIBE\nSUBSCRIBE fr 50 bytes\nLISTEN\n").lines()[3..] == [
+      "COPY 1 jan 2",
+      `"(1/2) Amanï Clinic: on 14/01/2027 you will get "`,
+      `"(2/2) 1,200 boxes of ORS and 1 box of zinc."`,
+    ]
+  })
+}
+
+test "a copy fits a gateway that changes while the bulletin is published" {
+  with_server(() => {
+    subscribe_everyone()
+    simulate(only: [], () => {
+      (subscribed, report) = tasks.all(
+        () => send("clinic/amani", "SUBSCRIBE en 50 bytes\n"),
+        () => send(office, publish_request("jan")),
+      )
+      expect subscribed == "OK\n" and report == example_report
+    })
+
+    expect send("clinic/amani", "LISTEN\n").starts_with("OK\nCOPY 1 jan 2\n")
+  })
+}

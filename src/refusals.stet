@@ -7,6 +7,7 @@ pub type Code =
   | template  // The template has a mistake.
   | unknown   // There's no such bulletin or copy.
   | changed   // It would change a copy that was already made.
+  | size      // A waiting copy wouldn't fit the new gateway.
   | full      // It would go over a quota.
   | busy      // Nothing was done, and the request can be sent again later.
   | unsure    // The change may or may not have been saved.

@@ -5,6 +5,7 @@ import server/store
 import ./gateways { Gateway }
 import ./holds { Hold }
 import ./names { Name, Recipient, RecipientKey }
+import ./parts
 import ./refusals { Refusal, refusal }
 
 const max_bulletins = 10_000
@@ -62,8 +63,20 @@ pub State is saved_state.Stored {
 
 // ## Subscriptions
 
-pub fn State.subscribe(edit self, subscription: Subscription) {
-  @subscriptions.put(subscription.recipient.key(), subscription)
+// Copies that are waiting keep their language, but are divided again to fit a new gateway.
+pub fn State.subscribe(edit self, subscription: Subscription) fails Refusal {
+  recipient = subscription.recipient.key()
+  if @subscriptions.get(recipient)?.gateway != subscription.gateway {
+    for (key, waiting) in @waiting.all().under(recipient).to_list() {
+      bodies = parts.divide(waiting.bodies.join(""), subscription.gateway) catch _ {
+        fail refusal(:size, "copy {key.1} is waiting, and can't be divided to that size")
+      }
+
+      @waiting.put(key, WaitingCopy { ..waiting, bodies })
+    }
+  }
+
+  @subscriptions.put(recipient, subscription)
 }
 
 pub fn State.unsubscribe(edit self, recipient: Recipient) { @subscriptions.remove(recipient.key()) }
