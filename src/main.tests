@@ -175,8 +175,8 @@ test "an upload that's cut short or too large publishes nothing" {
   })
 }
 
-test "only an office can publish or read a report" {
-  request = each(publish_request("jan"), "REPORT jan\n")
+test "only an office has an office's commands" {
+  request = each(publish_request("jan"), "REPORT jan\n", "WITHDRAW jan\n", "BULLETINS\n")
   with_server(() => {
     log_in("district/north")
     reply = write_bytes("district/north", request, 1s)
@@ -367,5 +367,22 @@ test "a copy fits a gateway that changes while the bulletin is published" {
     })
 
     expect send("clinic/amani", "LISTEN\n").starts_with("OK\nCOPY 1 jan 2\n")
+  })
+}
+
+// ## Withdrawing
+
+test "a withdrawn bulletin's waiting copies are dropped, and other bulletins' aren't" {
+  with_server(() => {
+    subscribe_everyone()
+    for name in ["jan", "jan-2"] { expect send(office, publish_request(name)) == example_report }
+    expect send("clinic/amani", "LISTEN\n").starts_with("OK\nCOPY 1 jan 1\n")
+    expect send(office, "BULLETINS\n") == "OK 2\njan\njan-2\n"
+
+    expect send(office, "WITHDRAW jan\nBULLETINS\n") == "OK\nOK 1\njan-2\n"
+    expect send(office, "WITHDRAW jan\n") == "ERR unknown there's no bulletin named jan\n"
+    expect send(office, "REPORT jan-2\n") == example_report
+    expect receive("clinic/amani") == "COPY 4 jan-2 1\n{amani_part}\n"
+    expect collect("district/north") == 1
   })
 }

@@ -17,9 +17,11 @@ type TemplateSize = Int where 0 <= it <= max_template_size
 type Command =
   | publish(name: Name, table_size: TableSize, template_size: TemplateSize)
   | report(name: Name)
+  | withdraw(name: Name)
+  | list
 
 const usage = "expected PUBLISH name table-bytes template-bytes (up to {max_table_size} and "
-  + "{max_template_size}) or REPORT name"
+  + "{max_template_size}), REPORT name, WITHDRAW name or BULLETINS"
 
 fn parse_command(line: Str) -> Command? {
   match line.words().list() {
@@ -29,6 +31,8 @@ fn parse_command(line: Str) -> Command? {
       try TemplateSize.of(try template_size.parse_digits(10)),
     )
     ["REPORT", name] => :report(try names.parse(name))
+    ["WITHDRAW", name] => :withdraw(try names.parse(name))
+    ["BULLETINS"] => :list
     else => none
   }
 }
@@ -57,6 +61,11 @@ fn run(edit connection: listener.Connection, command: Command) -> Text {
       }))
     }
     :report(name) => listing(publishing.report(database.state(), name))
+    :withdraw(name) => {
+      wire.change(state => state.withdraw(name))
+      "OK\n"
+    }
+    :list => listing(database.state().bulletins.all().keys().map(name => "{name}"))
   }
 }
 

@@ -64,7 +64,7 @@ fn make_copy(
 
 // Returns a line for each recipient, with clinics before districts and each in order of name.
 pub fn report(state: State, name: Name) -> List<Text> fails Refusal {
-  if not state.bulletins.has(name) { fail refusal(:unknown, "there's no bulletin named {name}") }
+  state.check_published(name)
   state.outcomes.all().under(name).map(row => {
     (_, recipient) = row.key()
     status = match row.value() {

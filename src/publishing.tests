@@ -115,3 +115,12 @@ test "however it's corrected, nobody gets two copies and the district's is the c
   numbers = received.flat_map(texts => texts.filter_map(text => text.cut(' ').0.to_int()))
   if numbers is [a, b, sum] { expect a + b == sum }
 }
+
+test "withdrawing a bulletin makes room for another" {
+  var state = State.new()
+  for number in 0..10_000 { state.open_bulletin("b{number}") }
+  expect state.try_publish("a,n,5") fails Refusal { code: :full, .. }
+  expect state.try_publish("a,n,5", "b7").size == 2
+  state.withdraw("b7")
+  expect state.try_publish("a,n,5").size == 2
+}

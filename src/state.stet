@@ -26,6 +26,7 @@ pub fn Made.has_text(self, text: Str) -> Bool { @digest == sha256.sha256(text) }
 
 pub type Outcome = made(Made) | held(Hold)
 
+// A bulletin's table and template aren't kept, only its name and its outcomes.
 pub data Published {}
 
 pub type State {
@@ -46,11 +47,11 @@ pub fn State.new() -> State { State {} }
 pub State is saved_state.Stored {
   // This runs after every change, and nothing is saved if a rule is broken.
   fn rules(before: State, after: State, edit tx: saved_state.Tx) {
-    made_is_final = after.outcomes.all_changes(before.outcomes, (_, was, now) => {
-      was is not some(:made(_)) or now == was
+    made_is_final = after.outcomes.all_changes(before.outcomes, (key, was, now) => {
+      was is not some(:made(_)) or now == was or not after.bulletins.has(key.0)
     })
 
-    tx.guard_rule("a copy that was made is never made again", made_is_final)
+    tx.guard_rule("a copy that was made stands until its bulletin is withdrawn", made_is_final)
 
     waiting_is_reported = after.waiting.all_changes(before.waiting, (key, _, now) => {
       waiting = now else return true
@@ -87,13 +88,28 @@ pub fn State.unsubscribe(edit self, recipient: Recipient) { @subscriptions.remov
 // again.
 pub fn State.open_bulletin(edit self, name: Name) fails Refusal {
   if @bulletins.size() >= max_bulletins and not @bulletins.has(name) {
-    fail refusal(:full, "there are {max_bulletins} bulletins")
+    fail refusal(:full, "there are {max_bulletins} bulletins, so withdraw an old one")
   }
 
   @bulletins.put(name, Published {})
   for (key, outcome) in @outcomes.all().under(name).to_list() {
     if outcome is :held(_) { @outcomes.remove(key) }
   }
+}
+
+pub fn State.check_published(self, name: Name) fails Refusal {
+  if not @bulletins.has(name) { fail refusal(:unknown, "there's no bulletin named {name}") }
+}
+
+// Forgets a bulletin, and drops those of its copies that are still waiting.
+pub fn State.withdraw(edit self, name: Name) fails Refusal {
+  @check_published(name)
+  for (key, outcome) in @outcomes.all().under(name).to_list() {
+    if outcome is :made(made) { @waiting.remove((key.1, made.number)) }
+    @outcomes.remove(key)
+  }
+
+  @bulletins.remove(name)
 }
 
 pub fn State.hold_copy(edit self, bulletin: Name, recipient: Recipient, reason: Hold) {
