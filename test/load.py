@@ -1,0 +1,140 @@
+#!/usr/bin/env python3
+# Runs the built broker with hundreds of listeners, a kill, and the largest inputs that it allows.
+# The test runner sets PROGRAM and PORT, and starts this in an empty folder.
+import json
+import os
+import socket
+import subprocess
+import time
+
+ADDRESS = ("127.0.0.1", int(os.environ["PORT"]))
+CLINICS = 500
+DISTRICTS = 10
+
+
+def start():
+    command = [os.environ["PROGRAM"], "--listen", "%s:%d" % ADDRESS, "--tokens", "tokens"]
+    server = subprocess.Popen(command, stdout=subprocess.PIPE)
+    assert server.stdout.readline().startswith(b"listening"), "the broker didn't start"
+    return server
+
+
+class Client:
+    def __init__(self, holder):
+        self.socket = socket.create_connection(ADDRESS, timeout=60)
+        self.input = self.socket.makefile("rb")
+        assert self.ask(f"LOGIN secret-token-of-{holder}") == f"OK {holder}"
+
+    def line(self):
+        return self.input.readline().decode().removesuffix("\n")
+
+    def ask(self, command, body=b""):
+        self.socket.sendall(command.encode() + b"\n" + body)
+        return self.line()
+
+    # Returns the report's lines, or the refusal.
+    def publish(self, name, table, template):
+        table, template = table.encode(), template.encode()
+        began = time.monotonic()
+        reply = self.ask(f"PUBLISH {name} {len(table)} {len(template)}", table + template)
+        print(f"{name}: {len(table):,} bytes of table in {time.monotonic() - began:.2f} s")
+        return [self.line() for _ in range(int(reply[3:]))] if reply.startswith("OK") else reply
+
+    # Confirms the next copy, checks its parts' sizes and labels, and returns its text.
+    def receive(self, size):
+        _, number, _, count = self.line().split()
+        text = ""
+        for index in range(int(count)):
+            part = json.loads(self.line())
+            label = f"({index + 1}/{count}) "
+            assert part.startswith(label) and len(part.encode()) <= size, part
+            text += part[len(label):]
+        assert self.ask(f"ACK {number}") == "OK"
+        return text
+
+
+def listen(holders):
+    clients = [Client(holder) for holder in holders]
+    for client in clients:
+        assert client.ask("SUBSCRIBE en 140 bytes") == "OK" and client.ask("LISTEN") == "OK"
+    return clients
+
+
+def count(report, status):
+    assert isinstance(report, list), report
+    return sum(line.split(" ", 2)[2] == status for line in report)
+
+
+def both_levels(wording):
+    return f"[clinic en]\n{wording}\n[district en]\n{wording}\n"
+
+
+def check_delivery(clients):
+    rows = [(clinic, item, clinic * item) for clinic in range(CLINICS) for item in range(100)]
+    for index, client in enumerate(clients):
+        if index < CLINICS:
+            own = rows[100 * index:100 * index + 100]
+        else:
+            own = [row for row in rows if row[0] % DISTRICTS == index - CLINICS]
+        totals = [0] * 100
+        for _, item, boxes in own:
+            totals[item] += boxes
+        assert client.receive(140) == "; ".join(f"é{i}: {n:,}" for i, n in enumerate(totals))
+
+
+def check_largest(office):
+    # The most rows, columns and clinics, in nearly the most bytes, under the most tags.
+    header = "clinic,district,item," + ",".join(f"n{i}:number" for i in range(61)) + "\n"
+    rows = (f"c{i % 5000},d{i % DISTRICTS},{i:030}" + ",1" * 61 + "\n" for i in range(50_000))
+    table = header + "".join(rows)
+    for name, wording in [
+        ("sums", "{n60}; " * 500),
+        ("groups", "{distinct item}; " * 500),
+        ("lists", "{each item}{if n0 > 1}x{end}{else}none {end}" * 250),
+    ]:
+        assert count(office.publish(name, table, both_levels(wording)), "waiting") == CLINICS + DISTRICTS
+
+    # Just under the most text that a bulletin may have, and then over it.
+    table = "clinic,district\n" + "".join(f"c{i},d0\n" for i in range(CLINICS))
+    assert count(office.publish("text", table, both_levels("é 1,2 " * 4780)), "waiting") == CLINICS + 1
+    assert office.publish("more", table, both_levels("é 1,2 " * 4800)).startswith("ERR full")
+
+
+def main():
+    holders = [f"clinic/c{i}" for i in range(CLINICS)] + [f"district/d{i}" for i in range(DISTRICTS)]
+    with open("tokens", "w") as file:
+        file.writelines(f"{holder} 0 secret-token-of-{holder}\n" for holder in holders + ["office/o"])
+
+    table = "clinic,district,item,boxes:number\n" + "".join(
+        f"c{clinic},d{clinic % DISTRICTS},é{item},{clinic * item}\n"
+        for clinic in range(CLINICS)
+        for item in range(100)
+    )
+    template = both_levels("{each item}{item}: {boxes}{between}; {end}")
+
+    server = start()
+    try:
+        clients, office = listen(holders), Client("office/o")
+        assert count(office.publish("first", table, template), "waiting") == len(holders)
+        check_delivery(clients)
+
+        assert count(office.publish("second", table, template), "waiting") == len(holders)
+        server.kill()
+        server.wait()
+        for client in clients:
+            client.input.close()
+            client.socket.close()
+        server = start()
+        check_delivery(listen(holders))
+
+        office = Client("office/o")
+        assert count(office.publish("second", table, template), "delivered") == len(holders)
+        check_largest(office)
+
+        server.terminate()
+        assert server.wait(timeout=20) == 0, "the broker didn't stop cleanly"
+    finally:
+        server.kill()
+
+
+main()
