@@ -127,8 +127,18 @@ pub fn parse_number(text: Str) -> Hundredths? {
 
 // A clinic that was split between two districts would be undercounted in both.
 fn check_clinics(rows: [Frozen<Row>]) {
+  claim if succeeds {
+    every a in rows {
+      every b in rows {
+        if a.clinic == b.clinic { a.district == b.district }
+      }
+    }
+  }
+
   var district_of = Map<Name, Name>()
-  for row in rows {
+  for at, row in rows {
+    invariant every done in rows[..at] { district_of.get(done.clinic) == done.district }
+
     district = district_of.get_or_insert(row.clinic, row.district)
     if district != row.district {
       fail problem(row.line, "{row.clinic} is in both {district} and {row.district}")

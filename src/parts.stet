@@ -5,8 +5,29 @@ import ./holds { Hold }
 
 const max_label_digits = 3
 
+spec fn width(text: [u8], encoding: Encoding) -> Int {
+  text.sum(byte => gateways.units_of(encoding, byte))
+}
+
+spec fn ends_at_cuts(bodies: [Text], places: [Cut]) -> Bool {
+  every count in 1..=bodies.size {
+    places.get(bodies[..count].sum(body => body.size)) is some(:after_space | :inside_word)
+  }
+}
+
 // Returns the parts without their labels. Nothing is dropped, even a space at a cut.
 pub fn divide(text: Str, gateway: Gateway) -> List<Text> fails Hold {
+  // **Dividing.** The parts are the whole text, each ends where a cut is allowed, and each fits.
+  claim if succeeds { result.join("") == text }
+  claim if succeeds { ends_at_cuts(result, cuts.find(text)) }
+  claim if succeeds {
+    every at, body in result {
+      width(label(at + 1, result.size), gateway.encoding_for(text))
+          + width(body, gateway.encoding_for(text))
+        <= gateway.capacity(gateway.encoding_for(text))
+    }
+  }
+
   encoding = gateway.encoding_for(text)
   places = cuts.find(text)
 
@@ -14,19 +35,55 @@ pub fn divide(text: Str, gateway: Gateway) -> List<Text> fails Hold {
   for digits in 1..=max_label_digits {
     room = gateway.capacity(encoding) - "(/) ".size - 2 * digits
     bodies = pack(text, places, encoding, room)
-    if bodies.size < 10.pow(digits) { return bodies }
+    if bodies.size < 10.pow(digits) {
+      prove every at in 0..bodies.size {
+        width(label(at + 1, bodies.size), encoding) <= 4 + 2 * digits
+      } by {
+        label_width(at + 1, bodies.size, encoding)
+      }
+
+      return bodies
+    }
   }
 
   fail Hold.too_long
 }
 
+fn label(number: Int, count: Int) -> Text { "({number}/{count}) " }
+
+proof fn label_width(number: Int, count: Int, encoding: Encoding) {
+  require 1 <= number <= count <= 999
+  claim width(label(number, count), encoding)
+    <= if count <= 9 { 6 } else if count <= 99 { 8 } else { 10 }
+
+  number_reads_back(number, 0)
+  number_reads_back(count, 0)
+  prove label(number, count).size <= if count <= 9 { 6 } else if count <= 99 { 8 } else { 10 }
+  prove every byte in label(number, count).bytes { gateways.units_of(encoding, byte) <= 1 }
+  sum_le(label(number, count).bytes, byte => gateways.units_of(encoding, byte), _ => 1)
+}
+
 pub fn with_labels(bodies: [Text]) -> List<Text> {
-  List.filled_by(bodies.size, at => "({at + 1}/{bodies.size}) {bodies[at]}")
+  claim result.size == bodies.size
+  claim every at, part in result { part == label(at + 1, bodies.size) + bodies[at] }
+
+  List.filled_by(bodies.size, at => label(at + 1, bodies.size) + bodies[at])
 }
 
 fn pack(text: Str, places: [Cut], encoding: Encoding, room: Int) -> List<Text> fails Hold {
+  require places.size == text.size + 1
+  claim if succeeds { result.join("") == text }
+  claim if succeeds {
+    every body in result { body.size > 0 and width(body, encoding) <= room }
+  }
+
+  claim if succeeds { ends_at_cuts(result, places) }
+
   var bodies = List<Text>(), start = 0
   while start < text.size {
+    invariant 0 <= start <= text.size and bodies.join("") == text[..start]
+    invariant start == bodies.sum(body => body.size)
+
     end = end_of_part(text, places, encoding, room, start) else fail Hold.indivisible
     bodies.push(text[start..end])
     start = end
@@ -37,8 +94,17 @@ fn pack(text: Str, places: [Cut], encoding: Encoding, room: Int) -> List<Text> f
 
 // Returns the last cut that fits, which is inside a word only if none after a space does.
 fn end_of_part(text: [u8], places: [Cut], encoding: Encoding, room: Int, start: Size) -> Size? {
+  require places.size == text.size + 1 and start <= text.size
+  claim if result is some(end) {
+    start < end <= text.size
+      and places[end] is not :forbidden
+      and width(text[start..end], encoding) <= room
+  }
+
   var after_space: Size? = none, inside_word: Size? = none, used = 0
   for at in start..text.size {
+    invariant used == width(text[start..at], encoding)
+
     used += gateways.units_of(encoding, text[at])
     if used > room { break }
     match places[at + 1] {

@@ -56,6 +56,11 @@ fn make_copy(
   recipient: Recipient,
   edit budget: Budget,
 ) fails Hold | Refusal {
+  // What's queued is the whole of a text that was made without a hold.
+  claim before State.queue_copy(_, _, _, bodies) {
+    last Bulletin.text_for returned made and bodies.join("") == made
+  }
+
   subscription = state.subscriptions.get(recipient.key()) else fail Hold.not_subscribed
   text = bulletin.text_for(recipient, subscription.language)
   budget.spend(text)

@@ -9,8 +9,15 @@ import ./values { Value }
 
 const max_copy_size = 64 << 10
 
-// There's no text unless every value that it needs is there.
 pub fn render(wording: Wording, rows: [Frozen<Row>]) -> Words fails Hold {
+  // **No blanks.** If any value that the wording asks for can't be had, there's no text.
+  claim if succeeds {
+    values.total never failed
+      and values.common never failed
+      and values.date_range never failed
+      and values.groups never failed
+  }
+
   var draft = Draft { locale: wording.locale }
   draft.add_nodes(wording.nodes, rows)
   Words.of(unicode.trim(draft.text)) else fail Hold.empty
@@ -24,6 +31,13 @@ fn Draft.add(edit self, text: Str) {
 }
 
 fn Draft.add_nodes(edit self, nodes: [Node], rows: [Frozen<Row>]) {
+  claim if succeeds {
+    values.total never failed
+      and values.common never failed
+      and values.date_range never failed
+      and values.groups never failed
+  }
+
   for node in nodes {
     match node {
       :words(words) => @add(words)
@@ -43,6 +57,13 @@ fn Draft.add_nodes(edit self, nodes: [Node], rows: [Frozen<Row>]) {
 
 // An entry that comes to nothing is left out, so a condition inside it works as a filter.
 fn Draft.add_list(edit self, listing: Listing, rows: [Frozen<Row>]) {
+  claim if succeeds {
+    values.total never failed
+      and values.common never failed
+      and values.date_range never failed
+      and values.groups never failed
+  }
+
   var entries = List<Words>(), size = 0
   for _, group in values.groups(rows, listing.column) {
     var draft = Draft { locale: @locale }

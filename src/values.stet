@@ -12,8 +12,26 @@ pub type Rows = List<Frozen<Row>>
 // A number is in hundredths.
 pub type Value = text(Words) | number(Int) | date(time.Date)
 
+spec fn lacks(row: Row, column: Column) -> Bool {
+  row.cells.get(column.at) is not some(:text(_) | :number(_) | :date(_))
+}
+
+spec fn number_in(row: Row, column: Column) -> Int? {
+  if row.cells.get(column.at) is some(:number(hundredths)) { hundredths } else { none }
+}
+
+spec fn sum_of(rows: [Frozen<Row>], column: Column) -> Int {
+  rows.sum(row => number_in(row, column) else 0)
+}
+
 // Returns the rows of each clinic, or of each district.
 pub fn rows_by_owner(rows: [Frozen<Row>], level: Level) -> Map<Name, Rows> {
+  // Everyone gets all of their own rows, and nobody else's.
+  claim every row in rows { result.has(row.owner(level)) }
+  claim every name, owned in result {
+    identical(owned, rows.filter(row => row.owner(level) == name))
+  }
+
   rows.group_by(row => row.owner(level))
 }
 
@@ -32,6 +50,9 @@ fn value_in(row: Row, column: Column) -> Value fails Hold {
 }
 
 pub fn total(rows: [Frozen<Row>], column: Column) -> Int fails Hold {
+  claim succeeds == every row in rows { number_in(row, column) is not none }
+  claim if succeeds { result == sum_of(rows, column) }
+
   var sum = 0
   for row in rows {
     :number(hundredths) = row.cells[column.at] else fail gap(row, column)
@@ -44,6 +65,15 @@ pub fn total(rows: [Frozen<Row>], column: Column) -> Int fails Hold {
 // Returns the value that all the rows have. Picking one of several would mislead the reader.
 pub fn common(rows: [Frozen<Row>], column: Column) -> Value fails Hold {
   require rows.size > 0
+  claim if succeeds {
+    every row in rows {
+      match result {
+        :text(words) => row.cells[column.at] is :text(own) and own == words
+        :number(hundredths) => number_in(row, column) == hundredths
+        :date(date) => row.cells[column.at] is :date(own) and own == date
+      }
+    }
+  }
 
   value = value_in(rows[0], column)
   for row in rows {
@@ -59,6 +89,7 @@ pub fn common(rows: [Frozen<Row>], column: Column) -> Value fails Hold {
 // Returns the earliest date and the latest.
 pub fn date_range(rows: [Frozen<Row>], column: Column) -> (time.Date, time.Date) fails Hold {
   require rows.size > 0
+  claim succeeds == every row in rows { row.cells.get(column.at) is some(:date(_)) }
 
   :date(first) = rows[0].cells[column.at] else fail gap(rows[0], column)
   var earliest = first, latest = first
@@ -73,9 +104,34 @@ pub fn date_range(rows: [Frozen<Row>], column: Column) -> (time.Date, time.Date)
 
 // Returns the rows that have each of the column's values, in the order that those first appear.
 pub fn groups(rows: [Frozen<Row>], column: Column) -> Map<Cell, Rows> fails Hold {
+  claim succeeds == every row in rows { not lacks(row, column) }
+  claim if succeeds {
+    every row in rows { result.has(row.cells[column.at]) }
+  }
+
+  claim if succeeds {
+    every cell, group in result {
+      identical(group, rows.filter(row => row.cells[column.at] == cell))
+    }
+  }
+
   for row in rows {
     if row.cells[column.at] is :blank | :unreadable { fail gap(row, column) }
   }
 
   rows.group_by(row => row.cells[column.at])
+}
+
+// **Districts.** A sum over any rows, such as a district's, or its rows for one item, is the sum of
+// what each of its clinics has among them.
+pub proof fn clinics_add_up(rows: [Frozen<Row>], column: Column) {
+  claim rows_by_owner(rows, :clinic).entry_list().sum(clinic => sum_of(clinic.value, column))
+    == sum_of(rows, column)
+
+  sum_by_groups(
+    rows,
+    row => row.owner(:clinic),
+    rows_by_owner(rows, :clinic),
+    row => number_in(row, column) else 0,
+  )
 }
