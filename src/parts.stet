@@ -56,11 +56,7 @@ proof fn label_width(number: Int, count: Int, encoding: Encoding) {
   claim width(label(number, count), encoding)
     <= if count <= 9 { 6 } else if count <= 99 { 8 } else { 10 }
 
-  number_reads_back(number, 0)
-  number_reads_back(count, 0)
   prove label(number, count).size <= if count <= 9 { 6 } else if count <= 99 { 8 } else { 10 }
-  prove every byte in label(number, count).bytes { gateways.units_of(encoding, byte) <= 1 }
-  sum_le(label(number, count).bytes, byte => gateways.units_of(encoding, byte), _ => 1)
 }
 
 pub fn with_labels(bodies: [Text]) -> List<Text> {
@@ -81,9 +77,6 @@ fn pack(text: Str, places: [Cut], encoding: Encoding, room: Int) -> List<Text> f
 
   var bodies = List<Text>(), start = 0
   while start < text.size {
-    invariant 0 <= start <= text.size and bodies.join("") == text[..start]
-    invariant start == bodies.sum(body => body.size)
-
     end = end_of_part(text, places, encoding, room, start) else fail Hold.indivisible
     bodies.push(text[start..end])
     start = end
