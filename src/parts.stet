@@ -85,7 +85,7 @@ fn pack(text: Str, places: [Cut], encoding: Encoding, room: Int) -> List<Text> f
   bodies
 }
 
-// Returns the last cut that fits, which is inside a word only if none after a space does.
+// Returns the last cut that fits and follows a whole word, or else the last that fits at all.
 fn end_of_part(text: [u8], places: [Cut], encoding: Encoding, room: Int, start: Size) -> Size? {
   require places.size == text.size + 1 and start <= text.size
   claim if result is some(end) {
@@ -94,18 +94,16 @@ fn end_of_part(text: [u8], places: [Cut], encoding: Encoding, room: Int, start: 
       and width(text[start..end], encoding) <= room
   }
 
-  var after_space: Size? = none, inside_word: Size? = none, used = 0
+  var after_word: Size? = none, anywhere: Size? = none, used = 0, has_word = false
   for at in start..text.size {
     invariant used == width(text[start..at], encoding)
 
     used += gateways.units_of(encoding, text[at])
     if used > room { break }
-    match places[at + 1] {
-      :after_space => after_space = at + 1
-      :inside_word => inside_word = at + 1
-      :forbidden => {}
-    }
+    has_word = has_word or not text[at].is_space()
+    if places[at + 1] is not :forbidden { anywhere = at + 1 }
+    if places[at + 1] is :after_space and has_word { after_word = at + 1 }
   }
 
-  after_space else inside_word
+  after_word else anywhere
 }

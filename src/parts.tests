@@ -12,6 +12,11 @@ test "parts are numbered, and end after a space where they can" {
   expect parts_of("amoxicillin:1,200", 20) == ["(1/2) amoxicillin", "(2/2) :1,200"]
 }
 
+test "the space before a long word doesn't become a part of its own" {
+  expect parts_of("chlorphenamine hydrochlorothiazide", 20)
+    == ["(1/3) chlorphenamine", "(2/3)  hydrochloroth", "(3/3) iazide"]
+}
+
 test "a number or a character that fits no part holds the copy" {
   expect parts_of("a 123,456,789.05", 20) == ["(1/2) a ", "(2/2) 123,456,789.05"]
   expect parts_of("a 1,123,456,789.5", 20) fails Hold.indivisible
