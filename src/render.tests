@@ -1,3 +1,5 @@
+import ./refusals
+
 const header = "clinic,district,item,boxes:number,due:date\n"
 
 const deliveries = """
@@ -117,4 +119,86 @@ test "an entry that comes to nothing leaves no gap" {
 test "a missing value in one entry holds the whole copy" {
   expect fill(items + `{end}`, "a,n,x,1,\na,n,y,,") fails Hold.missing("boxes", 3)
   expect fill(items + `{end}`, "a,n,x,1,\na,n,,2,") fails Hold.missing("item", 3)
+}
+
+// ## Generated templates
+
+table Field | tag: Str        | test: Str {
+  item      | "item"          | `item = "x"`
+  boxes     | "boxes"         | "boxes > 1"
+  due       | "due"           | "due < 2027-01-20"
+  latest    | "latest due"    | "earliest due = latest due"
+  distinct  | "distinct item" | "distinct item = 1"
+}
+
+table Grouping | column: Str {
+  clinic       | "clinic"
+  item         | "item"
+  due          | "due"
+}
+
+type Shape =
+  | word
+  | show(Field)
+  | choice(Field, Shape, Shape)
+  | plural(Shape)
+  | list(Grouping, Shape)
+  | both(Shape, Shape)
+
+fn Shape.source(self) -> Text {
+  match self {
+    :word => "w"
+    :show(field) => "<\{{field.tag}}>"
+    :choice(field, a, b) => "\{if {field.test}}{a.source()}\{else}-{b.source()}\{end}"
+    :plural(a) => "\{plural boxes}\{one}{a.source()}\{other}s\{end}"
+    :list(by, a) => "\{each {by.column}}{a.source()}\{between},\{end}"
+    :both(a, b) => a.source() + b.source()
+  }
+}
+
+type RowIndex = Int where 0 <= it < 3
+type CellIndex = Int where 2 <= it < 5
+
+test "erasing a cell either holds the copy and names that cell, or makes no difference to it" (
+  shape: Shape,
+  row: RowIndex,
+  cell: CellIndex,
+) {
+  var cells: List<List<Text>> = [
+    ["a", "n", "x", "1", "2027-01-14"],
+    ["a", "n", "y", "2", "2027-01-14"],
+    ["b", "n", "x", "3", "2027-01-20"],
+  ]
+  full = fill(shape.source(), cells.map(line => line.join(",")).join("\n")) catch Hold(reason) {
+    expect reason is :ambiguous(_, _)
+    return
+  }
+
+  cells[row][cell] = ""
+  erased = fill(shape.source(), cells.map(line => line.join(",")).join("\n")) catch Hold(reason) {
+    expect reason == :missing(["item", "boxes", "due"][cell - 2], row + 2)
+    return
+  }
+
+  expect erased == full and not erased.contains("<>")
+}
+
+test "a damaged template is filled in, held, or refused in one line" (
+  shape: Shape,
+  at: u16,
+  removed: RowIndex,
+  added: Char,
+) {
+  source = shape.source()
+  start = at % source.size
+  damaged = "{source[..start]}{added}{source[min(start + removed, source.size)..]}"
+  _ = fill(damaged) catch e {
+    match e {
+      Hold(_) => return
+      refusals.Refusal(reason) => {
+        expect reason.code is :template and reason.line().lines().size == 1
+        return
+      }
+    }
+  }
 }
