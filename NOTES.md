@@ -7,6 +7,7 @@ SPEC.md is a brief, so these were decided here. The owner may want them otherwis
 - **What if one clinic's figure is missing?** Its district's copy is held too, if it needs that figure. A partial sum would pass for the whole.
 - **What if the template lacks a subscriber's language?** The copy is held. It isn't sent in another language.
 - **How does a held copy get out?** The office publishes the corrected bulletin under the same name. That's refused if it would change a copy that was already made.
+- **Are the languages' rules right?** The plural rules and separators in src/locales.stet follow Unicode CLDR, but were written without its data to hand. A speaker should check the ones in use.
 - **Who may connect?** Only holders of a token that the operator gave out. There's no TLS, so anything beyond a private network needs a tunnel.
 
 ## Rules that must always hold
@@ -17,3 +18,16 @@ SPEC.md is a brief, so these were decided here. The owner may want them otherwis
 5. I get only my own figures, in my own language.
 6. The sender is told what became of every copy.
 7. A copy that was made waits for me until I confirm it, even through a crash, and publishing again never makes me a second one.
+
+## Other rules that a user would notice
+- A blank or unreadable cell holds only the copies that need it. A branch that isn't taken needs nothing, and a condition on a blank is neither true nor false, so it holds the copy.
+- A cell that has only spaces or invisible characters is blank. In a text column, "N/A" or "-" is a value like any other.
+- A row with no clinic or no district, or a clinic in two districts, gets the whole table refused, since anyone's sum could be wrong. So does a mistake anywhere in the template.
+- Identical rows are all counted. Texts that differ in case are different entries in a list.
+- A language has to match exactly, so `fr-sn` doesn't get `fr`. Dates are day, month, year, in digits.
+- Every part is labeled, even `(1/1)`. A part ends after a space where it can, and keeps that space.
+- Digits with one space or punctuation mark between them count as one number, as in a date or a phone number. So separate a list of bare numbers with ", " and not " ".
+- When a subscriber changes its terms, waiting copies keep their language and are divided again. If one can't be, the change is refused. A connection that was already sent a copy gets the new parts by sending `LISTEN` again.
+- Unsubscribing leaves waiting copies to be collected. A new subscriber gets an earlier bulletin only if it's published again.
+- All offices share the bulletins. A withdrawn bulletin's name can be used again, as a new bulletin that everyone gets.
+- A connection that isn't listening is closed after a minute of silence, and any connection after a line that isn't one of its commands.
