@@ -10,6 +10,7 @@ const holders: List<Text> = [
   "clinic/bellevue",
   "clinic/kisima",
   "clinic/north",
+  "clinic/tumaini",
   "district/north",
 ]
 
@@ -272,6 +273,72 @@ test "a clinic that starts to listen as a bulletin is published gets it once" {
       ),
     )
     expect heard + receive("clinic/amani") == "OK\nCOPY 1 jan 1\n{amani_part}\n"
+  })
+}
+
+// ## Names in conditions
+
+const hubs_table = """
+  clinic,district,hub,item,boxes:number
+  Amani,North,Amani,ORS,10
+  Kisima,North,Amani,ORS,20
+  Tumaini,South,,ORS,5
+  """
+
+// Publishes a wording with hubs_table. For each subscriber of that level, this returns the copy
+// that it gets, without its label, or else what the report says of it.
+fn copies_of(level: Str, wording: Str) -> List<Text> {
+  subscribers = ["clinic/amani", "clinic/kisima", "clinic/tumaini", "district/north"]
+  for holder in subscribers { subscribe(holder, "en 160 sms") }
+  log_in(office)
+  report = send(office, publish_request("jan", hubs_table, "[{level} en]\n{wording}"))
+  subscribers.filter(holder => holder.starts_with(level)).map(holder => {
+    status = report.lines().filter_map(line => line.strip_prefix(holder.replace("/", " ") + " "))[0]
+    if status != "waiting" { return "{status}" }
+    heard = send(holder, "LISTEN\n")
+    "{heard.lines()[2].trim_prefix(`"(1/1) `).trim_suffix(`"`)}"
+  })
+}
+
+test "a condition finds a clinic or a district, however its name is capitalized" {
+  (level, wording, expected): (Str, Str, List<Text>) = each(
+    (
+      "clinic",
+      `{boxes} boxes. {if district = "North"}Road closed: collect at the depot.{else}We deliver.{end}`,
+      [
+        "10 boxes. Road closed: collect at the depot.",
+        "20 boxes. Road closed: collect at the depot.",
+        "5 boxes. We deliver.",
+      ],
+    ),
+    ("clinic", `{if clinic != "AMANI"}Wait.{else}Come.{end}`, ["Come.", "Wait.", "Wait."]),
+    (
+      "district",
+      `{each clinic}{if clinic != "Kisima"}{clinic}: {boxes}{end}{between}, {end}. Total {boxes}.`,
+      ["amani: 10. Total 30."],
+    ),
+  )
+  with_server(() => { expect copies_of(level, wording) == expected })
+}
+
+test "a name can be compared with another column, and a blank there holds the copy" {
+  condition = each("hub = clinic", "clinic = hub")
+  with_server(() => {
+    expect copies_of("clinic", "\{if {condition}}" + `Hub.{else}Go to {hub}.{end}`)
+      == ["Hub.", "Go to Amani.", "held missing hub line 4"]
+  })
+}
+
+test "other texts are told apart by their capitals" {
+  with_server(() => {
+    expect copies_of("clinic", `{if item = "ors"}yes{else}no{end}`) == ["no", "no", "no"]
+  })
+}
+
+test "a text that is nobody's name is simply unequal" {
+  wording = `{if district = "north"}yes{else}no{end} {if district = "North Kivu"}yes{else}no{end}`
+  with_server(() => {
+    expect copies_of("clinic", wording) == ["yes no", "yes no", "no no"]
   })
 }
 

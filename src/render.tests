@@ -70,7 +70,7 @@ test "each comparison is right below, at and above its limit" {
 }
 
 test "a condition can compare texts, or two values from the rows" {
-  expect holds(`district = "n"`) and not holds(`district = "N"`)
+  expect holds(`district = "n"`) and holds(`district = "N"`) and not holds(`district = "s"`)
   expect holds("earliest due < latest due") and holds("boxes > distinct item")
 }
 
