@@ -77,3 +77,117 @@ test "what isn't UTF-8 is refused" {
   expect parse([0xff], wordings) fails Refusal { code: :table, .. }
   expect parse("clinic,district\na,n", [0xff]) fails Refusal { code: :template, .. }
 }
+
+// ## Comparing texts
+
+// Two clinics, their district, and a text that is nobody's name.
+table Word | lower_case: Str {
+  a        | "amani"
+  z        | "zone-2.b"
+  district | "north"
+  nobody   | "north kivu"
+}
+
+// The bits of a Capitals say which letters are written as capitals.
+type Capitals = u8
+data Spelling { word: Word, capitals: Capitals }
+
+fn Spelling.text(self) -> Text {
+  var text = ""
+  for at, c in @word.lower_case.char_list() {
+    text.add(if (@capitals >> (at % 8)) & 1 == 1 { "{c}".upper_ascii() } else { "{c}" })
+  }
+
+  text
+}
+
+type Side = clinic | district | hub | depot | quoted
+
+// `cells` are in Side's order.
+data SpelledRow { line: Size, cells: [Spelling?; 4] }
+data Question { left: Side, is_negated: Bool, right: Side, quoted: Spelling }
+
+fn Question.source(self) -> Text {
+  sign = if @is_negated { "!=" } else { "=" }
+  right = if @right is :quoted { "\"{@quoted.text()}\"" } else { @right.name }
+  "\{if {@left.name} {sign} {right}}yes\{else}no\{end}"
+}
+
+// This is a slow model. Beside a name, a text stands for its Word, and otherwise for its spelling.
+fn Question.meaning(self, side: Side, rows: [SpelledRow]) -> Text fails Hold {
+  is_about_names = @left is :clinic | :district or @right is :clinic | :district
+  var meanings = List<Text>()
+  for row in rows {
+    cell = if side is :quoted { some(@quoted) } else { row.cells[Int(side)] }
+    spelling = cell else fail Hold.missing(side.name, row.line)
+    meanings.push(if is_about_names { spelling.word.name } else { spelling.text() })
+    if meanings.last() != meanings.first() { fail Hold.ambiguous(side.name, row.line) }
+  }
+
+  meanings[0]
+}
+
+// Returns the branch that each group of rows should take, or why the copy should be held.
+fn Question.answers(self, groups: [List<SpelledRow>]) -> Text {
+  answers = groups.map(rows => {
+    are_same = @meaning(@left, rows) == @meaning(@right, rows)
+    if are_same != @is_negated { "yes" } else { "no" }
+  }) catch Hold(reason) {
+    return reason.words()
+  }
+
+  answers.join(" ")
+}
+
+fn Bulletin.text_or_hold(self, level: Level, name: Name, language: Name) -> Text {
+  @text_for(Recipient { level, name }, language) catch Hold(reason) { return reason.words() }
+}
+
+// Asks the question of each clinic, of their district, and of each entry in the district's list.
+fn check_question(question: Question, rows: List<SpelledRow>) {
+  lines = rows.map(row => row.cells.map(cell => cell?.text() else "").join(","))
+  choice = question.source()
+  bulletin = parse(
+    "clinic,district,hub,depot\n{lines.join("\n")}",
+    "[clinic en]\n{choice}\n[district en]\n{choice}\n"
+      + "[district fr]\n\{each clinic}{choice}\{between} \{end}",
+  )
+
+  clinics = rows.group_by(row => row.cells[0]?.word else panic("a row has a clinic"))
+  for clinic, own in clinics {
+    expect bulletin.text_or_hold(:clinic, clinic.lower_case, "en") == question.answers([own])
+  }
+
+  expect bulletin.text_or_hold(:district, "north", "en") == question.answers([rows])
+  expect bulletin.text_or_hold(:district, "north", "fr") == question.answers(clinics.values())
+}
+
+data DrawnRow { is_a: Bool, clinic: Capitals, district: Capitals, hub: Spelling?, depot: Capitals }
+
+test "capitals make no difference to a condition on a name, and do to one on other texts" (
+  drawn: [DrawnRow; 3],
+  quoted: Spelling,
+) {
+  // The depot is the row's own clinic, so rows often agree on a name but not on its spelling.
+  rows = List.filled_by(3, at => {
+    row = drawn[at]
+    clinic = if row.is_a { Word.a } else { :z }
+    SpelledRow {
+      line: at + 2,
+      cells: [
+        Spelling { word: clinic, capitals: row.clinic },
+        Spelling { word: :district, capitals: row.district },
+        row.hub,
+        Spelling { word: clinic, capitals: row.depot },
+      ],
+    }
+  })
+
+  for left in Side.all.filter(side => side is not :quoted) {
+    for right in Side.all {
+      for is_negated in [false, true] {
+        check_question(Question { left, is_negated, right, quoted }, rows)
+      }
+    }
+  }
+}
