@@ -7,6 +7,7 @@ SPEC.md is a brief, so these were decided here. The owner may want them otherwis
 - **What if one clinic's figure is missing?** Its district's copy is held too, if it needs that figure. A partial sum would pass for the whole.
 - **What if the template lacks a subscriber's language?** The copy is held. It isn't sent in another language.
 - **How does a held copy get out?** The office publishes the corrected bulletin under the same name. That's refused if it would change a copy that was already made.
+- **Do capitals count in `{if hub = "Amani"}`?** Yes. Neither side is the `clinic` or the `district` column, so the broker can't tell that these texts are names. For the same reason, `{hub}` is `ambiguous` if the rows have both `Amani` and `AMANI`.
 - **Are the languages' rules right?** The plural rules and separators in src/locales.stet follow Unicode CLDR, but were written without its data to hand. A speaker should check the ones in use.
 - **Who may connect?** Only holders of a token that the operator gave out. There's no TLS, so anything beyond a private network needs a tunnel.
 
@@ -18,6 +19,7 @@ SPEC.md is a brief, so these were decided here. The owner may want them otherwis
 5. I get only my own figures, in my own language.
 6. The sender is told what became of every copy.
 7. A copy that was made waits for me until I confirm it, even through a crash, and publishing again never makes me a second one.
+8. However I capitalize a name, in the table or in a condition on the `clinic` or `district` column, everyone gets the same branch of that condition.
 
 ## Other rules that a user would notice
 - A blank or unreadable cell holds only the copies that need it. A branch that isn't taken needs nothing, and a condition on a blank is neither true nor false, so it holds the copy.

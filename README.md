@@ -71,6 +71,8 @@ A tag reads the rows in hand: all of the clinic's or the district's, or inside a
 | `{plural boxes}{one}box{other}boxes{end}` | A plural. It needs exactly the language's forms, in the order `zero one two few many other` |
 | `{each item}…{between}, {last} and {else}nothing{end}` | A list, with an entry for each value, in the table's order. An entry that comes to nothing is left out. The last three sections are optional, but an empty list with no `{else}` holds the copy |
 
+**Texts are compared only by `=` and `!=`.** If either side is the `clinic` or the `district` column, A to Z count as a to z on both sides, so `{if district = "North"}` and `{if hub = clinic}` work however the name is capitalized, even if that varies from row to row. A text that is nobody's name is simply unequal, and a blank holds the copy. Any other comparison tells capitals apart, so `{if item = "ors"}` doesn't match `ORS`. `{clinic}` and `{district}` print in lower case, and other cells as they're written.
+
 A backslash escapes `{`, `}`, `\`, or a `[` that starts a line. At the end of a line, it joins that line to the next. A template's own words, such as `end` and `other`, can't name a column.
 
 ## Limits
@@ -82,6 +84,7 @@ Publishing 50,000 rows to 500 clinics took under 0.1 s. The costliest template t
 Proved:
 - A sum is exactly that of its rows, and there's none if any row lacks its number. Grouping by clinic, district or a list's column gives each group just its own rows and loses none, and the sums of the clinics among any rows add up to the sum of those rows. The check that no clinic is in two districts misses none.
 - If looking up any value fails while a wording is filled in, no text comes of it. Publishing queues only the whole of a text that was made.
+- When a column is looked up to be compared with a name, rows that differ only in capitals agree, and a blank or a different text in any row fails the lookup. Telling which conditions are about names, and choosing their branch, is only tested.
 - A copy's parts, in order, are its whole text. Each ends at a place where a cut is allowed, and fits the gateway along with its label, as the broker measures it.
 
 Checked at run time, before each change is saved: only a copy that's reported as made is queued, and it's never made again unless its bulletin is withdrawn.

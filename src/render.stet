@@ -14,6 +14,7 @@ pub fn render(wording: Wording, rows: [Frozen<Row>]) -> Words fails Hold {
   claim if succeeds {
     values.total never failed
       and values.common never failed
+      and values.common_ignoring_case never failed
       and values.date_range never failed
       and values.groups never failed
   }
@@ -34,6 +35,7 @@ fn Draft.add_nodes(edit self, nodes: [Node], rows: [Frozen<Row>]) {
   claim if succeeds {
     values.total never failed
       and values.common never failed
+      and values.common_ignoring_case never failed
       and values.date_range never failed
       and values.groups never failed
   }
@@ -60,6 +62,7 @@ fn Draft.add_list(edit self, listing: Listing, rows: [Frozen<Row>]) {
   claim if succeeds {
     values.total never failed
       and values.common never failed
+      and values.common_ignoring_case never failed
       and values.date_range never failed
       and values.groups never failed
   }
@@ -90,6 +93,11 @@ fn Draft.add_list(edit self, listing: Listing, rows: [Frozen<Row>]) {
 
 // A condition on a missing value is neither true nor false, so it holds the copy back.
 fn is_true(condition: Condition, rows: [Frozen<Row>]) -> Bool fails Hold {
+  if condition.is_about_names {
+    are_same = name_in(condition.left, rows).equals_no_case_ascii(name_in(condition.right, rows))
+    return are_same == (condition.comparison is :equal)
+  }
+
   left = evaluate(condition.left, rows)
   right = evaluate(condition.right, rows)
   match condition.comparison {
@@ -99,6 +107,15 @@ fn is_true(condition: Condition, rows: [Frozen<Row>]) -> Bool fails Hold {
     :above => is_below(right, left)
     :at_most => not is_below(right, left)
     :at_least => not is_below(left, right)
+  }
+}
+
+// One side of a condition that's about names. It may have capitals, and may be nobody's name.
+fn name_in(operand: Operand, rows: [Frozen<Row>]) -> Words fails Hold {
+  match operand {
+    :common(column) => values.common_ignoring_case(rows, column)
+    :constant(:text(words)) => words
+    else => panic("a template compares a name only with a text")
   }
 }
 

@@ -74,6 +74,21 @@ test "a condition can compare texts, or two values from the rows" {
   expect holds("earliest due < latest due") and holds("boxes > distinct item")
 }
 
+test "rows that spell a name in two ways agree in a condition on a name, but not in print" {
+  rows = "a,North,North,,\nA,NORTH,nORTH,,"
+  expect holds("item = district", rows) and not holds("clinic = item", rows)
+  expect fill(each(`{item}`, `{if item = "North"}yes{end}`), rows) fails Hold.ambiguous("item", 3)
+  expect fill(`{each item}{if item = district}{item} {district}{end}{between}, {end}`, rows)
+    == "North north, nORTH north"
+}
+
+test "beside a name, only A to Z count as lower case, and a bad cell still holds the copy" {
+  expect not holds("item = clinic", "i,n,İ,,") and not holds(`clinic = "İ"`, "i,n,,,")
+  expect holds("item = district", "a,n,É,,\na,n,é,,") fails Hold.ambiguous("item", 3)
+  expect holds("item != district", "a,n,N,,\na,n,,,") fails Hold.missing("item", 3)
+  expect holds("district != item", "a,n,N\tx,,") fails Hold.unreadable("item", 2)
+}
+
 test "a missing value isn't taken for zero, but a branch that's left out doesn't need its values" {
   body = `{if boxes > 0}Due {due}.{else}Nothing.{end}`
   expect fill(body, "a,n,x,,2027-01-14") fails Hold.missing("boxes", 2)

@@ -3,6 +3,7 @@ import scan
 import time
 import ./figures { Column, column_characters, Kind, Words }
 import ./locales { Form }
+import ./names { Level }
 import ./values { Value }
 
 // Something to work out from the rows in hand.
@@ -24,8 +25,9 @@ pub table Comparison | sign: Str {
   equal              | "="
 }
 
-// Both sides are of one kind.
-pub data Condition { left: Operand, comparison: Comparison, right: Operand }
+// Both sides are of one kind. It's about names if either is the `clinic` or the `district` column,
+// and then A to Z count as a to z on both.
+pub data Condition { left: Operand, comparison: Comparison, right: Operand, is_about_names: Bool }
 
 pub type Node =
   | words(Text)
@@ -66,6 +68,10 @@ fn Operand.kind(self) -> Kind {
     :constant(:text(_)) => :text
     :common(column) => column.kind
   }
+}
+
+fn Operand.is_name(self) -> Bool {
+  self is :common(column) and Level.from_name(column.name) is not none
 }
 
 type Parser { input: scan.Scanner, columns: [Column], forms: [Form], tag_count: Int = 0 }
@@ -202,7 +208,7 @@ fn Parser.condition(edit self) -> Condition {
     fail @input.error("texts can be compared only by = and !=")
   }
 
-  Condition { left, comparison, right }
+  Condition { left, comparison, right, is_about_names: left.is_name() or right.is_name() }
 }
 
 fn Parser.comparison(edit self) -> Comparison {

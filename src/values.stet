@@ -86,6 +86,28 @@ pub fn common(rows: [Frozen<Row>], column: Column) -> Value fails Hold {
   value
 }
 
+// Returns the text that all the rows have if A to Z count as a to z, as the first row spells it.
+pub fn common_ignoring_case(rows: [Frozen<Row>], column: Column) -> Words fails Hold {
+  require rows.size > 0
+
+  // A missing value holds the copy, and so does another text, but capitals alone never do.
+  claim succeeds == every row in rows {
+    row.cells.get(column.at) is some(:text(own))
+      and rows[0].cells.get(column.at) is some(:text(first))
+      and own.lower_ascii() == first.lower_ascii()
+  }
+
+  claim if succeeds { rows[0].cells[column.at] is :text(first) and result == first }
+
+  :text(first) = rows[0].cells[column.at] else fail gap(rows[0], column)
+  for row in rows {
+    :text(own) = row.cells[column.at] else fail gap(row, column)
+    if not own.equals_no_case_ascii(first) { fail Hold.ambiguous(column.name, row.line) }
+  }
+
+  first
+}
+
 // Returns the earliest date and the latest.
 pub fn date_range(rows: [Frozen<Row>], column: Column) -> (time.Date, time.Date) fails Hold {
   require rows.size > 0

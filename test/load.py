@@ -91,6 +91,7 @@ def check_largest(office):
         ("sums", "{n60}; " * 500),
         ("groups", "{distinct item}; " * 500),
         ("lists", "{each item}{if n0 > 1}x{end}{else}none {end}" * 250),
+        ("names", "{each item}" + "{if item = clinic}x{end}" * 499 + "{else}none{end}"),
     ]:
         assert count(office.publish(name, table, both_levels(wording)), "waiting") == CLINICS + DISTRICTS
 
