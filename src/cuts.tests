@@ -39,3 +39,31 @@ test "a character is never cut, however many code points it has" {
 expect marked("🇰🇪🇰🇪12") == "🇰🇪|🇰🇪|12"
 expect marked("10, 20\n30") == "10,| |20|\n|30"
 expect find("a b") == [:forbidden, :inside_word, :after_space, :after_space]
+
+// ## Invisible characters
+
+test "an invisible character doesn't make two numbers of one" {
+  number = each(
+    "12\u{200b}345",
+    "1\u{ad}\u{feff}2",
+    "1\u{2060}\u{2060}\u{2060}2",
+    "1\u{200e},\u{200e}200",
+    "1\u{2060} \u{200f}200",
+    "-\u{61c}٥",
+    "50\u{200f}%",
+  )
+  expect marked("a{number}b") == "a|{number}|b"
+}
+
+test "that goes for every character that Unicode calls invisible" {
+  ranges = unicode.property_ranges("Default_Ignorable_Code_Point") else panic("it's a property")
+  for range in ranges.chunks(2) {
+    for code in range[0]..=range[1] {
+      c = Char.of(u32(code)) else panic("{code} isn't a surrogate")
+      expect marked("1{c}2{c},{c}3") == "1{c}2{c},{c}3"
+    }
+  }
+}
+
+// Outside a number they're no obstacle, so a long run of them doesn't hold a copy.
+expect marked("1\u{200b}\u{200b}a \u{200f}2") == "1|\u{200b}|\u{200b}|a| |\u{200f}|2"

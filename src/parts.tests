@@ -23,6 +23,11 @@ test "a number or a character that fits no part holds the copy" {
   expect parts_of("e" + "\u{301}".repeat(7), 20) fails Hold.indivisible
 }
 
+test "a number with an invisible character in it stays in one part" {
+  expect parts_of("aaaaaaaaaaa12\u{200b}345 x", 20)
+    == ["(1/2) aaaaaaaaaaa", "(2/2) 12\u{200b}345 x"]
+}
+
 test "labels get more room as they get wider, up to 999 parts" {
   expect parts_of("x".repeat(9 * 14), 20).last() == "(9/9) " + "x".repeat(14)
   expect parts_of("x".repeat(9 * 14 + 1), 20)[9] == "(10/11) " + "x".repeat(12)
@@ -50,6 +55,7 @@ table Piece  | text: Str {
   french     | "12 000"
   date       | "14/01/2027"
   arabic     | "١٢٣"
+  pasted     | "1\u{200b}2\u{200e},3"
 }
 
 // Measures a part as a gateway would, by its characters.
@@ -77,7 +83,7 @@ test "any text comes out whole, in parts that fit and that end between its piece
       text.add(piece.text)
       ends.add(text.size)
       if piece is :comma | :euro { ends.add(text.size - 1) }
-      if piece is :english | :french | :date | :arabic {
+      if piece is :english | :french | :date | :arabic | :pasted {
         text.add("x")
         ends.add(text.size)
       }
