@@ -13,11 +13,60 @@ type Class = digit | mark | space | line_break | invisible | other
 // `start` is a byte offset in the text.
 data Character { start: Size, class: Class }
 
+spec fn visible(characters: [Character]) -> [Character] {
+  characters.filter(character => character.class is not :invisible)
+}
+
+// Whether these two of the visible characters, and those between them, are part of one number.
+spec fn are_one_number(seen: [Character], first: Int, last: Int) -> Bool {
+  0 <= first < last < seen.size and match (seen[first].class, seen[last].class, last - first) {
+    (:digit, :digit, 1) | (:mark, :digit, 1) | (:digit, :mark, 1) => true  // 12, -5 and 5%
+    (:digit, :digit, 2) => seen[first + 1].class is :space | :mark         // 1 2 and 1.5
+    (:mark, :digit, 2) => seen[first + 1].class is :mark                   // -.5
+    else => false
+  }
+}
+
+spec fn is_in_a_number(seen: [Character], offset: Int) -> Bool {
+  any first in 0..seen.size {
+    any last in 0..seen.size {
+      are_one_number(seen, first, last) and seen[first].start < offset <= seen[last].start
+    }
+  }
+}
+
+spec fn allows_before_letters(cuts: [Cut], seen: [Character]) -> Bool {
+  every character in seen {
+    if character.class is :other and character.start > 0 {
+      cuts.get(character.start) is some(:inside_word | :after_space)
+    }
+  }
+}
+
 // Returns the Cut at each byte offset, from 0 through the text's size.
 pub fn find(text: Str) -> List<Cut> {
+  claim result.size == text.size + 1
+
+  // **Characters and numbers.** Inside the text, a cut is allowed only where a character starts,
+  // and never within a number.
+  claim every offset in 0..text.size {
+    if result[offset] is not :forbidden {
+      any character in characters_in(text) { character.start == offset }
+    }
+  }
+
+  claim every offset in 0..text.size {
+    if result[offset] is not :forbidden { not is_in_a_number(visible(characters_in(text)), offset) }
+  }
+
+  // Forbidding every cut wouldn't do: one is always allowed before a letter.
+  claim allows_before_letters(result, visible(characters_in(text)))
+
   characters = characters_in(text)
   var cuts = List.filled(text.size + 1, Cut.forbidden)
   for at in 1..characters.size {
+    invariant allows_before_letters(cuts, characters.first_items(at))
+
     is_after_space = characters[at - 1].class is :space | :line_break
     cuts[characters[at].start] = if is_after_space { :after_space } else { :inside_word }
   }
@@ -25,9 +74,25 @@ pub fn find(text: Str) -> List<Cut> {
   // A reader sees one number in digits that have only invisible characters between them.
   seen = characters.filter(character => character.class is not :invisible)
   for at in 1..seen.size {
+    invariant allows_before_letters(cuts, seen)
+    invariant every done in 1..at {
+      if is_in_number(
+        seen.get(done - 2)?.class,
+        seen[done - 1].class,
+        seen[done].class,
+        seen.get(done + 1)?.class,
+      ) {
+        every offset in seen[done - 1].start..seen[done].start { cuts[offset + 1] is :forbidden }
+      }
+    }
+
     (before, after) = (seen[at - 1], seen[at])
     if is_in_number(seen.get(at - 2)?.class, before.class, after.class, seen.get(at + 1)?.class) {
-      for offset in before.start..after.start { cuts[offset + 1] = :forbidden }
+      for offset in before.start..after.start {
+        invariant allows_before_letters(cuts, seen)
+
+        cuts[offset + 1] = :forbidden
+      }
     }
   }
 
@@ -35,10 +100,35 @@ pub fn find(text: Str) -> List<Cut> {
   cuts
 }
 
+// Whether each character has the class of its own bytes, which run up to the next one or to `stop`.
+spec fn are_classed(characters: [Character], text: Str, stop: Int) -> Bool {
+  every at, character in characters {
+    end = characters.get(at + 1)?.start else stop
+    character.start < end <= stop and class_between(text, character.start, end) == character.class
+  }
+}
+
+// To a proof, this is none if `class_of` doesn't return.
+fn class_between(text: Str, start: Int, end: Int) -> Class? { class_of(try text.slice(start, end)) }
+
 fn characters_in(text: Str) -> List<Character> {
-  var characters = List<Character>(), start = 0
-  for character in unicode.graphemes(text) {
+  claim (result.first()?.start else text.size) == 0
+  claim are_classed(result, text, text.size)
+  claim every j in 0..result.size {
+    every i in 0..j { result[i].start < result[j].start }
+  }
+
+  var characters = List<Character>(), graphemes = unicode.graphemes(text), start = 0
+  while start < text.size {
+    invariant start <= text.size and graphemes.rest == text[start..]
+    invariant (characters.first()?.start else start) == 0
+    invariant are_classed(characters, text, start)
+
+    character = graphemes.next() else panic("every byte is in a character")
     characters.push(Character { start, class: class_of(character) })
+    prove text.slice(start, start + character.size) == character
+    prove class_between(text, start, start + character.size)
+      == characters[characters.size - 1].class
     start += character.size
   }
 
@@ -46,6 +136,11 @@ fn characters_in(text: Str) -> List<Character> {
 }
 
 fn class_of(character: Str) -> Class {
+  // These are the characters of the numbers and dates that the broker writes itself.
+  claim if character.size == 1 and character[0].is_digit() { result is :digit }
+  claim if character is "," | "." | "/" | "-" { result is :mark }
+  claim if character == " " { result is :space }
+
   if character.chars.any(c => is_numeral(c)) { return :digit }
   if character.chars.all(c => not figures.is_visible(c) and not c.is_space()) { return :invisible }
   match character.chars.first() else panic("a character isn't empty") {

@@ -10,6 +10,18 @@ fn marked(text: Str) -> Text {
   pieces.join("|")
 }
 
+// Every character that has this Unicode property.
+fn all_with(property: Str) -> List<Char> {
+  var all = List<Char>()
+  for range in (unicode.property_ranges(property) else panic("no such property")).chunks(2) {
+    for code in range[0]..=range[1] {
+      all.push(Char.of(u32(code)) else panic("{code} is a surrogate"))
+    }
+  }
+
+  all
+}
+
 test "a number is never cut, however it's written" {
   number = each(
     "1200",
@@ -29,6 +41,11 @@ test "a number is never cut, however it's written" {
     "१२,३४५",
   )
   expect marked("a{number}b") == "a|{number}|b"
+}
+
+// The proof of `find` takes each character's class as given, so this tries them all.
+test "any script's digits, and any punctuation, sign or space between digits, stay in the number" {
+  for c in all_with(each("N", "P", "Sc", "Sm", "Zs")) { expect marked("a1{c}2b") == "a|1{c}2|b" }
 }
 
 test "a character is never cut, however many code points it has" {
@@ -56,12 +73,8 @@ test "an invisible character doesn't make two numbers of one" {
 }
 
 test "that goes for every character that Unicode calls invisible" {
-  ranges = unicode.property_ranges("Default_Ignorable_Code_Point") else panic("it's a property")
-  for range in ranges.chunks(2) {
-    for code in range[0]..=range[1] {
-      c = Char.of(u32(code)) else panic("{code} isn't a surrogate")
-      expect marked("1{c}2{c},{c}3") == "1{c}2{c},{c}3"
-    }
+  for c in all_with("Default_Ignorable_Code_Point") {
+    expect marked("1{c}2{c},{c}3") == "1{c}2{c},{c}3"
   }
 }
 
