@@ -12,7 +12,7 @@ pub type Rows = List<Frozen<Row>>
 // A number is in hundredths.
 pub type Value = text(Words) | number(Int) | date(time.Date)
 
-spec fn lacks(row: Row, column: Column) -> Bool {
+pub spec fn lacks(row: Row, column: Column) -> Bool {
   row.cells.get(column.at) is not some(:text(_) | :number(_) | :date(_))
 }
 
@@ -20,8 +20,31 @@ spec fn number_in(row: Row, column: Column) -> Int? {
   if row.cells.get(column.at) is some(:number(hundredths)) { hundredths } else { none }
 }
 
-spec fn sum_of(rows: [Frozen<Row>], column: Column) -> Int {
+pub spec fn sum_of(rows: [Frozen<Row>], column: Column) -> Int {
   rows.sum(row => number_in(row, column) else 0)
+}
+
+spec fn date_in(row: Row, column: Column) -> time.Date? {
+  if row.cells.get(column.at) is some(:date(date)) { date } else { none }
+}
+
+pub spec fn has_value(row: Row, column: Column, value: Value) -> Bool {
+  match value {
+    :text(words) => row.cells.get(column.at) is some(:text(own)) and own == words
+    :number(hundredths) => number_in(row, column) == hundredths
+    :date(date) => date_in(row, column) == date
+  }
+}
+
+// Whether one of the rows has this date, and the rest have dates that aren't before it.
+pub spec fn is_earliest(date: time.Date, rows: [Frozen<Row>], column: Column) -> Bool {
+  (any row in rows { date_in(row, column) == date })
+    and every row in rows { date_in(row, column) is some(own) and date <= own }
+}
+
+pub spec fn is_latest(date: time.Date, rows: [Frozen<Row>], column: Column) -> Bool {
+  (any row in rows { date_in(row, column) == date })
+    and every row in rows { date_in(row, column) is some(own) and own <= date }
 }
 
 // Returns the rows of each clinic, or of each district.
@@ -65,14 +88,12 @@ pub fn total(rows: [Frozen<Row>], column: Column) -> Int fails Hold {
 // Returns the value that all the rows have. Picking one of several would mislead the reader.
 pub fn common(rows: [Frozen<Row>], column: Column) -> Value fails Hold {
   require rows.size > 0
+  claim succeeds == every row in rows {
+    not lacks(row, column) and row.cells.get(column.at) == rows[0].cells.get(column.at)
+  }
+
   claim if succeeds {
-    every row in rows {
-      match result {
-        :text(words) => row.cells[column.at] is :text(own) and own == words
-        :number(hundredths) => number_in(row, column) == hundredths
-        :date(date) => row.cells[column.at] is :date(own) and own == date
-      }
-    }
+    every row in rows { has_value(row, column, result) }
   }
 
   value = value_in(rows[0], column)
@@ -112,6 +133,9 @@ pub fn common_ignoring_case(rows: [Frozen<Row>], column: Column) -> Words fails 
 pub fn date_range(rows: [Frozen<Row>], column: Column) -> (time.Date, time.Date) fails Hold {
   require rows.size > 0
   claim succeeds == every row in rows { row.cells.get(column.at) is some(:date(_)) }
+  claim if succeeds {
+    is_earliest(result.0, rows, column) and is_latest(result.1, rows, column)
+  }
 
   :date(first) = rows[0].cells[column.at] else fail gap(rows[0], column)
   var earliest = first, latest = first
