@@ -1,6 +1,8 @@
 // Fills a wording in from one recipient's rows.
+part meanings
+
 import unicode
-import ./figures { Row, Words }
+import ./figures { Column, Row, Words }
 import ./holds { Hold }
 import ./locales { Locale }
 import ./tags { Condition, Listing, Node, Operand }
@@ -93,6 +95,28 @@ fn Draft.add_list(edit self, listing: Listing, rows: [Frozen<Row>]) {
 
 // A condition on a missing value is neither true nor false, so it holds the copy back.
 fn is_true(condition: Condition, rows: [Frozen<Row>]) -> Bool fails Hold {
+  claim if succeeds {
+    is_known(condition.left, rows) and is_known(condition.right, rows)
+  }
+
+  // **Names.** Any spelling of either side gives the same answer.
+  claim if succeeds and condition.is_about_names {
+    every left: Text {
+      every right: Text {
+        if is_spelled(left, condition.left, rows) and is_spelled(right, condition.right, rows) {
+          result
+            == ((left.lower_ascii() == right.lower_ascii()) == (condition.comparison is :equal))
+        }
+      }
+    }
+  }
+
+  claim if succeeds and not condition.is_about_names {
+    value_of(condition.left, rows) is some(left)
+      and value_of(condition.right, rows) is some(right)
+      and result == compares(left, condition.comparison, right)
+  }
+
   if condition.is_about_names {
     are_same = name_in(condition.left, rows).equals_no_case_ascii(name_in(condition.right, rows))
     return are_same == (condition.comparison is :equal)
@@ -112,6 +136,8 @@ fn is_true(condition: Condition, rows: [Frozen<Row>]) -> Bool fails Hold {
 
 // One side of a condition that's about names. It may have capitals, and may be nobody's name.
 fn name_in(operand: Operand, rows: [Frozen<Row>]) -> Words fails Hold {
+  claim if succeeds { is_spelled(result, operand, rows) }
+
   match operand {
     :common(column) => values.common_ignoring_case(rows, column)
     :constant(:text(words)) => words
@@ -128,6 +154,10 @@ fn is_below(left: Value, right: Value) -> Bool {
 }
 
 fn evaluate(operand: Operand, rows: [Frozen<Row>]) -> Value fails Hold {
+  claim if succeeds {
+    is_known(operand, rows) and is_value_of(result, operand, rows)
+  }
+
   match operand {
     :total(column) => :number(values.total(rows, column))
     :common(column) => values.common(rows, column)

@@ -27,7 +27,17 @@ pub table Comparison | sign: Str {
 
 // Both sides are of one kind. It's about names if either is the `clinic` or the `district` column,
 // and then A to Z count as a to z on both.
-pub data Condition { left: Operand, comparison: Comparison, right: Operand, is_about_names: Bool }
+pub type Condition {
+  pub readonly left: Operand,
+  pub readonly comparison: Comparison,
+  pub readonly right: Operand,
+  pub readonly is_about_names: Bool,
+}
+  claim @is_about_names == (reads_a_name(@left) or reads_a_name(@right))
+
+spec fn reads_a_name(operand: Operand) -> Bool {
+  operand is :common(column) and column.name is "clinic" | "district"
+}
 
 pub type Node =
   | words(Text)

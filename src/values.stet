@@ -157,7 +157,7 @@ pub fn groups(rows: [Frozen<Row>], column: Column) -> Map<Cell, Rows> fails Hold
 
   claim if succeeds {
     every cell, group in result {
-      identical(group, rows.filter(row => row.cells[column.at] == cell))
+      group.size > 0 and identical(group, rows.filter(row => row.cells[column.at] == cell))
     }
   }
 
