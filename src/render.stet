@@ -4,7 +4,7 @@ part meanings
 import unicode
 import ./figures { Column, Row, Words }
 import ./holds { Hold }
-import ./locales { Locale }
+import ./locales { Form, Locale }
 import ./tags { Condition, Listing, Node, Operand }
 import ./template { Wording }
 import ./values { Value }
@@ -12,13 +12,13 @@ import ./values { Value }
 const max_copy_size = 64 << 10
 
 pub fn render(wording: Wording, rows: [Frozen<Row>]) -> Words fails Hold {
-  // **No blanks.** If any value that the wording asks for can't be had, there's no text.
+  // **No blanks.** There's no text unless every row has each value that the wording needs of it.
+  claim if succeeds { are_complete(wording.nodes, rows, wording.locale) }
+
+  // The text is the wording with each of those values in its place, and nothing else.
   claim if succeeds {
-    values.total never failed
-      and values.common never failed
-      and values.common_ignoring_case never failed
-      and values.date_range never failed
-      and values.groups never failed
+    filled_in(wording.nodes, rows, wording.locale).utf8() is some(whole)
+      and result == unicode.trim(whole)
   }
 
   var draft = Draft { locale: wording.locale }
@@ -34,12 +34,10 @@ fn Draft.add(edit self, text: Str) {
 }
 
 fn Draft.add_nodes(edit self, nodes: [Node], rows: [Frozen<Row>]) {
+  claim @locale == old @locale
+  claim if succeeds { are_complete(nodes, rows, @locale) }
   claim if succeeds {
-    values.total never failed
-      and values.common never failed
-      and values.common_ignoring_case never failed
-      and values.date_range never failed
-      and values.groups never failed
+    @text.bytes == (old @text).bytes + filled_in(nodes, rows, @locale)
   }
 
   for node in nodes {
@@ -59,25 +57,14 @@ fn Draft.add_nodes(edit self, nodes: [Node], rows: [Frozen<Row>]) {
   }
 }
 
-// An entry that comes to nothing is left out, so a condition inside it works as a filter.
 fn Draft.add_list(edit self, listing: Listing, rows: [Frozen<Row>]) {
+  claim @locale == old @locale
+  claim if succeeds { is_complete(:list(listing), rows, @locale) }
   claim if succeeds {
-    values.total never failed
-      and values.common never failed
-      and values.common_ignoring_case never failed
-      and values.date_range never failed
-      and values.groups never failed
+    @text.bytes == (old @text).bytes + text_of_node(:list(listing), rows, @locale)
   }
 
-  var entries = List<Words>(), size = 0
-  for _, group in values.groups(rows, listing.column) {
-    var draft = Draft { locale: @locale }
-    draft.add_nodes(listing.entry, group)
-    entry = Words.of(draft.text) else continue
-    size += entry.size
-    if size > max_copy_size { fail Hold.too_long }
-    entries.push(entry)
-  }
+  entries = fill_entries(listing, rows, @locale)
 
   // With no wording for it, an empty list would leave a blank in the sentence.
   if entries.is_empty() {
@@ -85,12 +72,41 @@ fn Draft.add_list(edit self, listing: Listing, rows: [Frozen<Row>]) {
   }
 
   for at, entry in entries {
+    invariant @text.bytes == (old @text).bytes + joined(entries, at, listing)
+
     if at > 0 {
       @add(if at == entries.size - 1 { listing.last } else { listing.between })
     }
 
     @add(entry)
   }
+}
+
+// An entry that comes to nothing is left out, so a condition inside it works as a filter.
+fn fill_entries(listing: Listing, rows: [Frozen<Row>], locale: Locale) -> List<Words> fails Hold {
+  claim if succeeds {
+    groups_of(rows, listing.column) is some(groups)
+      and (every row in rows { not values.lacks(row, listing.column) })
+      and (every group in groups { are_complete(listing.entry, group, locale) })
+      and result == entries_of(listing.entry, groups, locale)
+  }
+
+  groups = values.groups(rows, listing.column)
+  spec all = groups.entry_list().map(each => each.value)
+  var entries = List<Words>(), size = 0
+  for at in 0..groups.size {
+    invariant every done in all[..at] { are_complete(listing.entry, done, locale) }
+    invariant entries == entries_of(listing.entry, all[..at], locale)
+
+    var draft = Draft { locale }
+    draft.add_nodes(listing.entry, groups.value_at(at))
+    entry = Words.of(draft.text) else continue
+    size += entry.size
+    if size > max_copy_size { fail Hold.too_long }
+    entries.push(entry)
+  }
+
+  entries
 }
 
 // A condition on a missing value is neither true nor false, so it holds the copy back.
@@ -169,6 +185,8 @@ fn evaluate(operand: Operand, rows: [Frozen<Row>]) -> Value fails Hold {
 }
 
 fn text_of(value: Value, locale: Locale) -> Text {
+  claim if value is :text(words) { result == words }
+
   match value {
     :text(words) => words
     :number(hundredths) => locale.number_text(hundredths)
