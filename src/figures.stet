@@ -42,6 +42,8 @@ pub fn is_visible(c: Char) -> Bool {
 
 // A row that belongs to nobody could be missing from anyone's sum, so it spoils the whole table.
 pub fn parse(text: Str) -> Figures fails Refusal {
+  claim if succeeds { has_one_district_per_clinic(result.rows) }
+
   {
     var reader = csv.named_reader(text, ',', max_columns)
     columns = parse_header(reader.names)
@@ -125,15 +127,17 @@ pub fn parse_number(text: Str) -> Hundredths? {
   Hundredths.of((try Figure.read(text)).units)
 }
 
-// A clinic that was split between two districts would be undercounted in both.
-fn check_clinics(rows: [Frozen<Row>]) {
-  claim if succeeds {
-    every a in rows {
-      every b in rows {
-        if a.clinic == b.clinic { a.district == b.district }
-      }
+pub spec fn has_one_district_per_clinic(rows: [Frozen<Row>]) -> Bool {
+  every a in rows {
+    every b in rows {
+      if a.clinic == b.clinic { a.district == b.district }
     }
   }
+}
+
+// A clinic that was split between two districts would be undercounted in both.
+fn check_clinics(rows: [Frozen<Row>]) {
+  claim if succeeds { has_one_district_per_clinic(rows) }
 
   var district_of = Map<Name, Name>()
   for at, row in rows {

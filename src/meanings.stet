@@ -204,3 +204,5 @@ fn form_for(count: Operand, rows: [Frozen<Row>], locale: Locale) -> Form? {
 }
 
 fn has_words(text: [u8]) -> Bool? { Words.of(try text.utf8()) is not none }
+
+fn trimmed(text: Str) -> Str? { unicode.trim(text) }

@@ -11,15 +11,17 @@ import ./values { Value }
 
 const max_copy_size = 64 << 10
 
-pub fn render(wording: Wording, rows: [Frozen<Row>]) -> Words fails Hold {
-  // **No blanks.** There's no text unless every row has each value that the wording needs of it.
-  claim if succeeds { are_complete(wording.nodes, rows, wording.locale) }
+// **No blanks.** Every row has each value that the wording needs of it, and the text is the wording
+// with each of those values in its place, and nothing else.
+pub spec fn is_filled_in(text: Str, wording: Wording, rows: [Frozen<Row>]) -> Bool {
+  are_complete(wording.nodes, rows, wording.locale)
+    and filled_in(wording.nodes, rows, wording.locale).size <= Size.max_items()
+    and filled_in(wording.nodes, rows, wording.locale).utf8() is some(whole)
+    and trimmed(whole) == text
+}
 
-  // The text is the wording with each of those values in its place, and nothing else.
-  claim if succeeds {
-    filled_in(wording.nodes, rows, wording.locale).utf8() is some(whole)
-      and result == unicode.trim(whole)
-  }
+pub fn render(wording: Wording, rows: [Frozen<Row>]) -> Words fails Hold {
+  claim if succeeds { is_filled_in(result, wording, rows) }
 
   var draft = Draft { locale: wording.locale }
   draft.add_nodes(wording.nodes, rows)

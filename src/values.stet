@@ -52,7 +52,7 @@ pub fn rows_by_owner(rows: [Frozen<Row>], level: Level) -> Map<Name, Rows> {
   // Everyone gets all of their own rows, and nobody else's.
   claim every row in rows { result.has(row.owner(level)) }
   claim every name, owned in result {
-    identical(owned, rows.filter(row => row.owner(level) == name))
+    owned.size > 0 and identical(owned, rows.filter(row => row.owner(level) == name))
   }
 
   rows.group_by(row => row.owner(level))
