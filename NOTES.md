@@ -30,6 +30,7 @@ SPEC.md is a brief, so these were decided here. The owner may want them otherwis
 - Every part is labeled, even `(1/1)`. A part ends after a space where it can, and keeps that space.
 - Digits with one space or punctuation mark between them count as one number, as in a date or a phone number, and invisible characters among them make no difference. So separate a list of bare numbers with ", " and not " ".
 - When a subscriber changes its terms, waiting copies keep their language and are divided again. If one can't be, the change is refused. A connection that was already sent a copy gets the new parts by sending `LISTEN` again.
+- Copy numbers rise, and none is used twice, but there are gaps. Each `PUBLISH` uses up one for every subscriber, so a number shows how many have subscribed and how often the office has published, and nothing of the table.
 - Unsubscribing leaves waiting copies to be collected. A new subscriber gets an earlier bulletin only if it's published again.
 - All offices share the bulletins. A withdrawn bulletin's name can be used again, as a new bulletin that everyone gets.
 - A connection that isn't listening is closed after a minute of silence, and any connection after a line that isn't one of its commands.

@@ -207,7 +207,7 @@ test "each subscriber gets its own wording, and a held copy isn't sent" {
     ]
     expect send("district/north", "LISTEN\n").lines() == [
       "OK",
-      "COPY 3 jan 1",
+      "COPY 4 jan 1",
       `"(1/1) Boxes for 3 clinics in north:\nORS: 4,000\nzinc: 1\namoxicillin: 40"`,
     ]
     expect send("clinic/kisima", "LISTEN\n") == "OK\n"
@@ -239,8 +239,8 @@ test "nobody can take or confirm another's copy, even with the same name" {
     subscribe_everyone()
     expect send(office, publish_request("jan")) == example_report
     log_in("clinic/north")
-    expect send("clinic/north", "LISTEN\nACK 3\n")
-      == "OK\nERR unknown copy 3 isn't waiting for you\n"
+    expect send("clinic/north", "LISTEN\nACK 4\n")
+      == "OK\nERR unknown copy 4 isn't waiting for you\n"
     expect send(office, "REPORT jan\n") == example_report
   })
 }
@@ -274,6 +274,42 @@ test "a clinic that starts to listen as a bulletin is published gets it once" {
     )
     expect heard + receive("clinic/amani") == "OK\nCOPY 1 jan 1\n{amani_part}\n"
   })
+}
+
+// ## Privacy
+
+// Publishes twice, with Kisima's row last, and returns all that Kisima is then told.
+fn heard_by_kisima(other_rows: Str) -> Text {
+  var heard = ""
+  with_server(() => {
+    for holder in ["clinic/amani", "clinic/kisima", "clinic/tumaini", "district/north"] {
+      subscribe(holder, "en 160 sms")
+    }
+
+    log_in(office)
+    rows = "clinic,district,boxes:number\n{other_rows}kisima,north,5"
+    wordings = "[clinic en]\n\{if boxes > 0}\{boxes} boxes\{end}\n[district en]\n\{boxes} in all"
+    for name in ["jan", "jan", "feb"] { _ = send(office, publish_request(name, rows, wordings)) }
+
+    heard = send("clinic/kisima", "STATUS\nLISTEN\n")
+    for number in 0..=12 { heard.add(send("clinic/kisima", "ACK {number}\n")) }
+  })
+
+  heard
+}
+
+// A clinic that gets no boxes gets no copy, so counting the copies would give that away.
+test "nothing that a clinic is told depends on the others' rows, even a copy's number" {
+  other_rows = each(
+    "amani,north,700\ntumaini,north,1\n",
+    "amani,north,0\ntumaini,north,2\n",
+    "amani,north,1\ntumaini,north,\n",
+    "tumaini,south,2\nbellevue,north,n/a\n",
+    "",
+  )
+  usual = heard_by_kisima("amani,north,1\ntumaini,north,2\n")
+  expect usual.count(`"(1/1) 5 boxes"`) == 2
+  expect heard_by_kisima(other_rows) == usual
 }
 
 // ## Names in conditions
@@ -449,7 +485,7 @@ test "a withdrawn bulletin's waiting copies are dropped, and other bulletins' ar
     expect send(office, "WITHDRAW jan\nBULLETINS\n") == "OK\nOK 1\njan-2\n"
     expect send(office, "WITHDRAW jan\n") == "ERR unknown there's no bulletin named jan\n"
     expect send(office, "REPORT jan-2\n") == example_report
-    expect receive("clinic/amani") == "COPY 4 jan-2 1\n{amani_part}\n"
+    expect receive("clinic/amani") == "COPY 5 jan-2 1\n{amani_part}\n"
     expect collect("district/north") == 1
   })
 }

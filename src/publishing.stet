@@ -1,10 +1,10 @@
 // Makes a bulletin's copies, and reports what became of each.
 import ./bulletins { Bulletin }
 import ./holds { Hold }
-import ./names { Name, Recipient }
+import ./names { Name }
 import ./parts
 import ./refusals { Refusal, refusal }
-import ./state { State }
+import ./state { CopyNumber, State, Subscription }
 
 // Other writers wait while the copies are made, and one change has to save them all.
 const max_text_per_bulletin = 16 << 20
@@ -25,12 +25,19 @@ pub fn publish(edit state: State, name: Name, bulletin: Bulletin) fails Refusal 
   check_earlier_copies(state, name, bulletin, edit budget)
   state.open_bulletin(name)
 
-  var audience = Set.of(bulletin.recipients())
-  for row in state.subscriptions.all() { audience.add(row.value().recipient) }
-  for recipient in audience {
-    if state.outcomes.has((name, recipient.key())) { continue }
-    make_copy(edit state, name, bulletin, recipient, edit budget) catch Hold(reason) {
-      state.hold_copy(name, recipient, reason)
+  for subscription in state.subscriptions.all().values() {
+    // Every subscriber uses up a number, whether or not it gets a copy. Otherwise the gaps between
+    // a clinic's numbers would tell it whose copies were held, which depends on their figures.
+    number = state.new_copy_number()
+    if state.outcomes.has((name, subscription.recipient.key())) { continue }
+    make_copy(edit state, name, bulletin, subscription, number, edit budget) catch Hold(reason) {
+      state.hold_copy(name, subscription.recipient, reason)
+    }
+  }
+
+  for recipient in bulletin.recipients() {
+    if not state.outcomes.has((name, recipient.key())) {
+      state.hold_copy(name, recipient, :not_subscribed)
     }
   }
 }
@@ -53,18 +60,18 @@ fn make_copy(
   edit state: State,
   name: Name,
   bulletin: Bulletin,
-  recipient: Recipient,
+  subscription: Subscription,
+  number: CopyNumber,
   edit budget: Budget,
 ) fails Hold | Refusal {
   // What's queued is the whole of a text that was made without a hold.
-  claim before State.queue_copy(_, _, _, bodies) {
+  claim before State.queue_copy(_, _, _, _, bodies) {
     last Bulletin.text_for returned made and bodies.join("") == made
   }
 
-  subscription = state.subscriptions.get(recipient.key()) else fail Hold.not_subscribed
-  text = bulletin.text_for(recipient, subscription.language)
+  text = bulletin.text_for(subscription.recipient, subscription.language)
   budget.spend(text)
-  state.queue_copy(name, subscription, parts.divide(text, subscription.gateway))
+  state.queue_copy(name, subscription, number, parts.divide(text, subscription.gateway))
 }
 
 // Returns a line for each recipient, with clinics before districts and each in order of name.

@@ -1,6 +1,5 @@
 import ./gateways { Gateway }
-import ./names { Level }
-import ./state { Subscription }
+import ./names { Level, Recipient }
 
 const wordings =
   "[clinic en]\n\{boxes} boxes\n[clinic fr]\n\{boxes} cartons\n[district en]\n\{boxes} in all"

@@ -13,7 +13,7 @@ const max_waiting_per_recipient = 100
 
 pub data Subscription { recipient: Recipient, language: Name, gateway: Gateway }
 
-// Copies are numbered in the order that they're made.
+// Later copies have higher numbers, and no number is used twice.
 pub type CopyNumber = Int
 
 // A copy that its recipient hasn't confirmed yet. `bodies` are its parts without their labels.
@@ -35,7 +35,7 @@ pub type State {
   pub readonly bulletins: store.Table<Name, Published> = store.Table(),
   pub readonly outcomes: store.Table<(Name, RecipientKey), Outcome> = store.Table(),
   pub readonly waiting: store.Table<(RecipientKey, CopyNumber), WaitingCopy> = store.Table(),
-  copies_made: Int = 0,
+  copies_made: Int = 0,  // the last CopyNumber that was used up, with or without a copy
 }
 
 pub State is store.Tables
@@ -116,23 +116,24 @@ pub fn State.hold_copy(edit self, bulletin: Name, recipient: Recipient, reason: 
   @outcomes.insert((bulletin, recipient.key()), :held(reason))
 }
 
+pub fn State.new_copy_number(edit self) -> CopyNumber {
+  @copies_made += 1
+  @copies_made
+}
+
 pub fn State.queue_copy(
   edit self,
   bulletin: Name,
   subscription: Subscription,
+  number: CopyNumber,
   take bodies: List<Text>,
 ) fails Hold {
   key = subscription.recipient.key()
   if @waiting.count_under(key) >= max_waiting_per_recipient { fail Hold.backlog }
 
-  @copies_made += 1
-  made = Made {
-    number: @copies_made,
-    language: subscription.language,
-    digest: sha256.sha256(bodies.join("")),
-  }
+  made = Made { number, language: subscription.language, digest: sha256.sha256(bodies.join("")) }
 
-  @waiting.insert((key, made.number), WaitingCopy { bulletin, bodies })
+  @waiting.insert((key, number), WaitingCopy { bulletin, bodies })
   @outcomes.insert((bulletin, key), :made(made))
 }
 
