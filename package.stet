@@ -5,3 +5,5 @@ limits src/main.stet
   may listen on $--listen
   may read $--tokens, $BACKUP_SENT
   may edit $--data, data
+  // A change that called this would be left out of the proofs of State.rules.
+  nobody may use saved_state.Tx.skip_proof

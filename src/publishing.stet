@@ -21,11 +21,17 @@ fn Budget.spend(edit self, text: Str) fails Refusal {
 // Records an outcome for everyone who subscribes or is in the table. If the name was published
 // before, only those who have no copy yet get one. If this fails, the State has to be discarded.
 pub fn publish(edit state: State, name: Name, bulletin: Bulletin) fails Refusal {
+  claim if succeeds { state.keeps_made(old state) }
+  claim if succeeds and (old state).is_valid() { state.is_valid() }
+
   var budget = Budget {}
   check_earlier_copies(state, name, bulletin, edit budget)
   state.open_bulletin(name)
 
   for subscription in state.subscriptions.all().values() {
+    invariant state.keeps_made(old state)
+    invariant if (old state).is_valid() { state.is_valid() }
+
     // Every subscriber uses up a number, whether or not it gets a copy. Otherwise the gaps between
     // a clinic's numbers would tell it whose copies were held, which depends on their figures.
     number = state.new_copy_number()
@@ -36,6 +42,9 @@ pub fn publish(edit state: State, name: Name, bulletin: Bulletin) fails Refusal 
   }
 
   for recipient in bulletin.recipients() {
+    invariant state.keeps_made(old state)
+    invariant if (old state).is_valid() { state.is_valid() }
+
     if not state.outcomes.has((name, recipient.key())) {
       state.hold_copy(name, recipient, :not_subscribed)
     }

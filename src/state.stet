@@ -29,6 +29,9 @@ pub type Outcome = made(Made) | held(Hold)
 // A bulletin's table and template aren't kept, only its name and its outcomes.
 pub data Published {}
 
+pub type OutcomeKey = (Name, RecipientKey)
+pub type WaitingKey = (RecipientKey, CopyNumber)
+
 pub type State {
   // The operator's tokens limit how many of these there can be.
   pub readonly subscriptions: store.Table<RecipientKey, Subscription> = store.Table(),
@@ -38,6 +41,36 @@ pub type State {
   copies_made: Int = 0,  // the last CopyNumber that was used up, with or without a copy
 }
 
+// Whether the two tables agree: each waiting copy is reported as made, under the same number, and
+// no number was given out twice or ahead of the counter.
+pub spec fn State.is_valid(self) -> Bool {
+  (every key: WaitingKey {
+    if @waiting.row(key) is some(waiting) {
+      @outcomes.row((waiting.bulletin, key.0)) is some(:made(made)) and made.number == key.1
+    }
+  })
+    and every key: OutcomeKey {
+      if @outcomes.row(key) is some(:made(made)) {
+        made.number <= @copies_made
+          and (@waiting.row((key.1, made.number))?.bulletin else key.0) == key.0
+      }
+    }
+}
+
+// Whether every copy that had been made in `before` is still reported in the same way, and
+// every one made since is waiting.
+pub spec fn State.keeps_made(self, before: State) -> Bool {
+  every key: OutcomeKey {
+    if before.outcomes.row(key) is some(:made(_)) {
+      @outcomes.row(key) == before.outcomes.row(key)
+    } else if @outcomes.row(key) is some(:made(made)) {
+      @waiting.row((key.1, made.number))?.bulletin == key.0
+    }
+  }
+}
+
+pub proof fn new_state_is_valid() { claim State.new().is_valid() }
+
 pub State is store.Tables
 
 pub const database = saved_state.Database<State>.new()
@@ -45,13 +78,16 @@ pub const database = saved_state.Database<State>.new()
 pub fn State.new() -> State { State {} }
 
 pub State is saved_state.Stored {
-  // This runs after every change, and nothing is saved if a rule is broken.
+  // This runs after every change, and nothing is saved if a rule is broken. Each rule is also
+  // proved for every change, including any that's added later.
   fn rules(before: State, after: State, edit tx: saved_state.Tx) {
     made_is_final = after.outcomes.all_changes(before.outcomes, (key, was, now) => {
       was is not some(:made(_)) or now == was or not after.bulletins.has(key.0)
     })
 
-    tx.guard_rule("a copy that was made stands until its bulletin is withdrawn", made_is_final)
+    kept_made_is_final =
+      tx.keeps_rule("a copy that was made stands until its bulletin is withdrawn", made_is_final)
+    proved require kept_made_is_final
 
     waiting_is_reported = after.waiting.all_changes(before.waiting, (key, _, now) => {
       waiting = now else return true
@@ -59,6 +95,20 @@ pub State is saved_state.Stored {
     })
 
     tx.guard_rule("only a copy that's reported as made can be sent", waiting_is_reported)
+
+    // Otherwise a copy would be reported as delivered without ever having been sent.
+    made_is_queued = after.outcomes.all_changes(before.outcomes, (key, _, now) => {
+      some(:made(made)) = now else return true
+      after.waiting.get((key.1, made.number))?.bulletin == key.0
+    })
+
+    kept_made_is_queued = tx.keeps_rule("a copy that's reported as made is queued", made_is_queued)
+    proved require kept_made_is_queued
+
+    if not tx.skips_proof {
+      proved require if before.is_valid() { after.is_valid() }
+      proved require if before.is_valid() { waiting_is_reported }
+    }
   }
 }
 
@@ -87,14 +137,36 @@ pub fn State.unsubscribe(edit self, recipient: Recipient) { @subscriptions.remov
 // Adds the bulletin if it's new. Otherwise this forgets its held copies, so they can be tried
 // again.
 pub fn State.open_bulletin(edit self, name: Name) fails Refusal {
+  claim if succeeds {
+    every key: OutcomeKey {
+      was = old @outcomes.row(key)
+      @outcomes.row(key) == if key.0 == name and was is some(:held(_)) { none } else { was }
+    }
+  }
+
   if @bulletins.size() >= max_bulletins and not @bulletins.has(name) {
     fail refusal(:full, "there are {max_bulletins} bulletins, so withdraw an old one")
   }
 
   @bulletins.put(name, Published {})
-  for (key, outcome) in @outcomes.all().under(name).to_list() {
-    if outcome is :held(_) { @outcomes.remove(key) }
+  keys = @outcome_keys(name)
+  for at, key in keys {
+    invariant every other: OutcomeKey {
+      was = old @outcomes.row(other)
+      @outcomes.row(other)
+        == if keys[..at].has(other) and was is some(:held(_)) { none } else { was }
+    }
+
+    if @outcomes.get(key) is some(:held(_)) { @outcomes.remove(key) }
   }
+}
+
+fn State.outcome_keys(self, name: Name) -> List<OutcomeKey> {
+  claim every key: OutcomeKey {
+    result.has(key) == (key.0 == name and @outcomes.row(key) is not none)
+  }
+
+  @outcomes.all().under(name).keys()
 }
 
 pub fn State.check_published(self, name: Name) fails Refusal {
@@ -103,9 +175,39 @@ pub fn State.check_published(self, name: Name) fails Refusal {
 
 // Forgets a bulletin, and drops those of its copies that are still waiting.
 pub fn State.withdraw(edit self, name: Name) fails Refusal {
+  claim if succeeds {
+    every key: OutcomeKey {
+      @outcomes.row(key) == if key.0 == name { none } else { old @outcomes.row(key) }
+    }
+  }
+
+  claim if succeeds and (old self).is_valid() {
+    every key: WaitingKey {
+      was = old @waiting.row(key)
+      @waiting.row(key) == if was?.bulletin == name { none } else { was }
+    }
+  }
+
   @check_published(name)
-  for (key, outcome) in @outcomes.all().under(name).to_list() {
-    if outcome is :made(made) { @waiting.remove((key.1, made.number)) }
+  keys = @outcome_keys(name)
+  for at, key in keys {
+    invariant every other: OutcomeKey {
+      @outcomes.row(other) == if keys[..at].has(other) { none } else { old @outcomes.row(other) }
+    }
+
+    invariant if (old self).is_valid() {
+      every other: WaitingKey {
+        was = old @waiting.row(other)
+        @waiting.row(other)
+          == if was is some(waiting) and keys[..at].has((waiting.bulletin, other.0)) {
+            none
+          } else {
+            was
+          }
+      }
+    }
+
+    if @outcomes.get(key) is some(:made(made)) { @waiting.remove((key.1, made.number)) }
     @outcomes.remove(key)
   }
 
