@@ -10,7 +10,16 @@ import server/listener
 import server/saved_state
 import ./access
 import ./state { database }
+import ./office as office_session
+import ./subscriber
 import ./talk
+import ./wire
+
+// Everything is saved through wire.stet. Only a subscriber's session confirms a copy, and only an
+// office's withdraws one.
+claim never uses saved_state.Database.change except [wire.change, wire.confirm, wire.withdraw]
+claim never uses wire.confirm except [subscriber.Session.run]
+claim never uses wire.withdraw except [office_session.run]
 
 data Options is cli.Cli {
   listen: net.Address,  // where clients connect

@@ -46,6 +46,8 @@ pub fn serve(edit connection: listener.Connection) {
 }
 
 fn run(edit connection: listener.Connection, command: Command) -> Text {
+  claim before wire.withdraw(name) { command == :withdraw(name) }
+
   match command {
     :publish(name, table_size, template_size) => {
       body = connection.read_exact(table_size + template_size)
@@ -62,7 +64,7 @@ fn run(edit connection: listener.Connection, command: Command) -> Text {
     }
     :report(name) => listing(publishing.report(database.state(), name))
     :withdraw(name) => {
-      wire.change(state => state.withdraw(name))
+      wire.withdraw(name)
       "OK\n"
     }
     :list => listing(database.state().bulletins.all().keys().map(name => "{name}"))

@@ -21,7 +21,7 @@ fn Budget.spend(edit self, text: Str) fails Refusal {
 // Records an outcome for everyone who subscribes or is in the table. If the name was published
 // before, only those who have no copy yet get one. If this fails, the State has to be discarded.
 pub fn publish(edit state: State, name: Name, bulletin: Bulletin) fails Refusal {
-  claim if succeeds { state.keeps_made(old state) }
+  claim if succeeds { state.only_adds_to(old state) }
   claim if succeeds and (old state).is_valid() { state.is_valid() }
 
   var budget = Budget {}
@@ -29,7 +29,7 @@ pub fn publish(edit state: State, name: Name, bulletin: Bulletin) fails Refusal 
   state.open_bulletin(name)
 
   for subscription in state.subscriptions.all().values() {
-    invariant state.keeps_made(old state)
+    invariant state.only_adds_to(old state)
     invariant if (old state).is_valid() { state.is_valid() }
 
     // Every subscriber uses up a number, whether or not it gets a copy. Otherwise the gaps between
@@ -42,7 +42,7 @@ pub fn publish(edit state: State, name: Name, bulletin: Bulletin) fails Refusal 
   }
 
   for recipient in bulletin.recipients() {
-    invariant state.keeps_made(old state)
+    invariant state.only_adds_to(old state)
     invariant if (old state).is_valid() { state.is_valid() }
 
     if not state.outcomes.has((name, recipient.key())) {

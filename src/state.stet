@@ -57,16 +57,19 @@ pub spec fn State.is_valid(self) -> Bool {
     }
 }
 
-// Whether every copy that had been made in `before` is still reported in the same way, and
-// every one made since is waiting.
-pub spec fn State.keeps_made(self, before: State) -> Bool {
-  every key: OutcomeKey {
-    if before.outcomes.row(key) is some(:made(_)) {
-      @outcomes.row(key) == before.outcomes.row(key)
-    } else if @outcomes.row(key) is some(:made(made)) {
-      @waiting.row((key.1, made.number))?.bulletin == key.0
+// Whether every copy that had been made in `before` is as it was, and every one made since is
+// waiting.
+pub spec fn State.only_adds_to(self, before: State) -> Bool {
+  (every key: WaitingKey {
+    before.waiting.row(key) is none or @waiting.row(key) == before.waiting.row(key)
+  })
+    and every key: OutcomeKey {
+      if before.outcomes.row(key) is some(:made(_)) {
+        @outcomes.row(key) == before.outcomes.row(key)
+      } else if @outcomes.row(key) is some(:made(made)) {
+        @waiting.row((key.1, made.number))?.bulletin == key.0
+      }
     }
-  }
 }
 
 pub proof fn new_state_is_valid() { claim State.new().is_valid() }
@@ -112,13 +115,37 @@ pub State is saved_state.Stored {
   }
 }
 
+// Whether every copy that waited in `before` still waits, with the same text. This isn't among
+// `State.rules`, which can't tell a confirmation from a loss. wire.stet applies it.
+pub fn State.keeps_waiting(self, before: State) -> Bool {
+  @waiting.all_changes(before.waiting, (_, was, now) => {
+    earlier = was else return true
+    later = now else return false
+    later.bulletin == earlier.bulletin and later.bodies.join("") == earlier.bodies.join("")
+  })
+}
+
 // ## Subscriptions
+
+spec fn is_same_copy(a: WaitingCopy?, b: WaitingCopy?) -> Bool {
+  match (a, b) {
+    (some(one), some(other)) =>
+      one.bulletin == other.bulletin and one.bodies.join("") == other.bodies.join("")
+    else => a == b
+  }
+}
 
 // Copies that are waiting keep their language, but are divided again to fit a new gateway.
 pub fn State.subscribe(edit self, subscription: Subscription) fails Refusal {
+  claim every key: WaitingKey { is_same_copy(@waiting.row(key), old @waiting.row(key)) }
+
   recipient = subscription.recipient.key()
   if @subscriptions.get(recipient)?.gateway != subscription.gateway {
     for (key, waiting) in @waiting.all().under(recipient).to_list() {
+      invariant every other: WaitingKey {
+        is_same_copy(@waiting.row(other), old @waiting.row(other))
+      }
+
       bodies = parts.divide(waiting.bodies.join(""), subscription.gateway) catch _ {
         fail refusal(:size, "copy {key.1} is waiting, and can't be divided to that size")
       }
@@ -248,6 +275,11 @@ pub fn State.oldest_waiting(self, recipient: Recipient) -> (CopyNumber, WaitingC
 }
 
 pub fn State.confirm_copy(edit self, recipient: Recipient, number: CopyNumber) fails Refusal {
+  claim succeeds == (old @waiting.row((recipient.key(), number)) is not none)
+  claim every key: WaitingKey {
+    @waiting.row(key) == if key == (recipient.key(), number) { none } else { old @waiting.row(key) }
+  }
+
   key = (recipient.key(), number)
   if not @waiting.has(key) {
     fail refusal(:unknown, "copy {number} isn't waiting for you")

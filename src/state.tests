@@ -62,3 +62,33 @@ test "a copy can't be reported as delivered before it was queued" {
     state.confirm_copy(bo, 2)
   }) == "a copy that's reported as made is queued"
 }
+
+// What wire.change asks of an edit.
+fn is_kept_by<E>(apply: fn(edit State) fails E) -> Bool {
+  before = state_with_a_copy()
+  var after = copy before
+  apply(edit after)
+  after.keeps_waiting(before)
+}
+
+test "an ordinary change may divide a waiting copy again, but not drop it or alter it" {
+  key: WaitingKey = (ann.key(), 1)
+  expect is_kept_by(state => state.queue_for(bo)) and is_kept_by(state => state.unsubscribe(ann))
+  expect is_kept_by(state => state.waiting.put(key, WaitingCopy {
+    bulletin: "jan",
+    bodies: ["5 ", "boxes"],
+  }))
+
+  expect not is_kept_by(state => state.waiting.put(key, WaitingCopy {
+    bulletin: "jan",
+    bodies: ["6 boxes"],
+  }))
+
+  expect not is_kept_by(state => state.waiting.put(key, WaitingCopy {
+    bulletin: "feb",
+    bodies: ["5 boxes"],
+  }))
+
+  expect not is_kept_by(state => state.confirm_copy(ann, 1))
+  expect not is_kept_by(state => state.withdraw("jan"))
+}

@@ -84,6 +84,10 @@ fn copy_lines(number: CopyNumber, waiting: WaitingCopy) -> Text {
 }
 
 fn Session.run(edit self, command: Command) -> Text {
+  claim before wire.confirm(whose, number) {
+    whose == old @recipient and command == :confirm(number)
+  }
+
   recipient = @recipient
   match command {
     :subscribe(language, gateway) => {
@@ -104,7 +108,7 @@ fn Session.run(edit self, command: Command) -> Text {
       "OK\n"
     }
     :confirm(number) => {
-      wire.change(state => state.confirm_copy(recipient, number))
+      wire.confirm(recipient, number)
       "OK\n"
     }
   }

@@ -2,8 +2,10 @@
 import error
 import server/listener
 import server/rules
+import server/saved_state
+import ./names { Name, Recipient }
 import ./refusals { Refusal, refusal }
-import ./state { database, State }
+import ./state { CopyNumber, database, State }
 
 pub const max_line_size = 1024
 
@@ -18,13 +20,61 @@ pub fn reply_to(reason: Refusal) -> Text {
   reason.line()
 }
 
+// ## Saving
+//
+// A waiting copy goes only by `confirm` or `withdraw`, since every other change is a `change`.
+
 // Runs `apply` on a draft of the State, and waits until its edits are on disk. If it fails, they're
 // discarded.
 pub fn change<T: Copy + Owned>(apply: pure fn(edit State) -> T fails Refusal uses nothing) -> T {
-  database.change(rules.no_caller(), (state, _) => apply(edit state)) catch error.Error(failure) {
-    Log.line("can't save a change: {failure}")
-    if failure.was_rejected() { fail refusal(:full, "that's more than can be saved at once") }
-    if failure.had_no_effect() { fail refusal(:busy, "nothing was saved, so try again later") }
-    fail refusal(:unsure, "it may have been saved, and it's safe to send again")
+  database.change(rules.no_caller(), (state, tx) => {
+    before = copy state
+    answer = apply(edit state)
+    guard_waiting(edit tx, before, state.keeps_waiting(before))
+    answer
+  }) catch error.Error(failure) {
+    fail not_saved(failure)
   }
+}
+
+fn guard_waiting(edit tx: saved_state.Tx, before: State, is_kept: Bool) {
+  // **Waiting.** This is proved of every caller of `change`, as well as checked.
+  proved require if before.is_valid() { is_kept }
+
+  tx.guard_rule("a copy waits until it's confirmed or withdrawn", is_kept)
+}
+
+pub fn confirm(recipient: Recipient, number: CopyNumber) {
+  claim before State.confirm_copy(_, whose, which) { whose == recipient and which == number }
+
+  database.change(
+    rules.no_caller(),
+    (state, _) => state.confirm_copy(recipient, number),
+  ) catch error.Error(failure) {
+    fail not_saved(failure)
+  }
+}
+
+pub fn withdraw(name: Name) {
+  claim before State.withdraw(_, which) { which == name }
+
+  database.change(
+    rules.no_caller(),
+    (state, _) => state.withdraw(name),
+  ) catch error.Error(failure) {
+    fail not_saved(failure)
+  }
+}
+
+fn not_saved(failure: error.Error) -> Refusal {
+  Log.line("can't save a change: {failure}")
+  if failure.was_rejected() {
+    return refusal(:full, "that's more than can be saved at once")
+  }
+
+  if failure.had_no_effect() {
+    return refusal(:busy, "nothing was saved, so try again later")
+  }
+
+  refusal(:unsure, "it may have been saved, and it's safe to send again")
 }
