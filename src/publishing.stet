@@ -1,10 +1,10 @@
 // Makes a bulletin's copies, and reports what became of each.
 import ./bulletins { Bulletin }
 import ./holds { Hold }
-import ./names { Name }
+import ./names { Name, Recipient, RecipientKey }
 import ./parts
 import ./refusals { Refusal, refusal }
-import ./state { CopyNumber, State, Subscription }
+import ./state { CopyNumber, Outcome, State, Subscription }
 
 // Other writers wait while the copies are made, and one change has to save them all.
 const max_text_per_bulletin = 16 << 20
@@ -18,9 +18,29 @@ fn Budget.spend(edit self, text: Str) fails Refusal {
   }
 }
 
+spec fn has_outcome(state: State, name: Name, recipient: Recipient) -> Bool {
+  state.outcomes.row((name, recipient.key())) is not none
+}
+
 // Records an outcome for everyone who subscribes or is in the table. If the name was published
 // before, only those who have no copy yet get one. If this fails, the State has to be discarded.
 pub fn publish(edit state: State, name: Name, bulletin: Bulletin) fails Refusal {
+  // **The report.** Everyone who subscribes or is in the table has an outcome.
+  claim if succeeds {
+    every recipient: Recipient {
+      if bulletin.has_rows_for(recipient) { has_outcome(state, name, recipient) }
+    }
+  }
+
+  claim if succeeds {
+    every key: RecipientKey {
+      if old state.subscriptions.row(key) is some(subscription) {
+        has_outcome(state, name, subscription.recipient)
+      }
+    }
+  }
+
+  claim if succeeds { state.bulletins.row(name) is not none }
   claim if succeeds { state.only_adds_to(old state) }
   claim if succeeds and (old state).is_valid() { state.is_valid() }
 
@@ -28,7 +48,9 @@ pub fn publish(edit state: State, name: Name, bulletin: Bulletin) fails Refusal 
   check_earlier_copies(state, name, bulletin, edit budget)
   state.open_bulletin(name)
 
-  for subscription in state.subscriptions.all().values() {
+  subscriptions = state.subscriptions.all().values()
+  for at, subscription in subscriptions {
+    invariant every done in subscriptions[..at] { has_outcome(state, name, done.recipient) }
     invariant state.only_adds_to(old state)
     invariant if (old state).is_valid() { state.is_valid() }
 
@@ -41,7 +63,10 @@ pub fn publish(edit state: State, name: Name, bulletin: Bulletin) fails Refusal 
     }
   }
 
-  for recipient in bulletin.recipients() {
+  recipients = bulletin.recipients()
+  for at, recipient in recipients {
+    invariant every done in subscriptions { has_outcome(state, name, done.recipient) }
+    invariant every done in recipients[..at] { has_outcome(state, name, done) }
     invariant state.only_adds_to(old state)
     invariant if (old state).is_valid() { state.is_valid() }
 
@@ -83,20 +108,47 @@ fn make_copy(
   state.queue_copy(name, subscription, number, parts.divide(text, subscription.gateway))
 }
 
+// What the report says of a recipient. A copy that isn't waiting was confirmed, since nothing else
+// takes one away and leaves its outcome.
+spec fn is_line_for(line: Str, state: State, recipient: RecipientKey, outcome: Outcome) -> Bool {
+  match outcome {
+    :held(reason) => line == "{recipient.level} {recipient.name} held {reason.words()}"
+    :made(made) => if state.waiting.row((recipient, made.number)) is none {
+      line == "{recipient.level} {recipient.name} delivered"
+    } else {
+      line == "{recipient.level} {recipient.name} waiting"
+    }
+  }
+}
+
 // Returns a line for each recipient, with clinics before districts and each in order of name.
 pub fn report(state: State, name: Name) -> List<Text> fails Refusal {
-  state.check_published(name)
-  state.outcomes.all().under(name).map(row => {
-    (_, recipient) = row.key()
-    status = match row.value() {
-      :made(made) => if state.waiting.has((recipient, made.number)) {
-        "waiting"
-      } else {
-        "delivered"
+  // Each of the bulletin's outcomes has its line, and there are no other lines.
+  claim succeeds == (state.bulletins.row(name) is not none)
+  claim if succeeds {
+    every recipient: RecipientKey {
+      if state.outcomes.row((name, recipient)) is some(outcome) {
+        any line in result { is_line_for(line, state, recipient, outcome) }
       }
-      :held(reason) => "held {reason.words()}"
     }
+  }
 
-    "{recipient.level} {recipient.name} {status}"
-  })
+  claim if succeeds { result.size == state.outcomes.count_under(name) }
+
+  state.check_published(name)
+  state.outcomes.all()
+    .under(name)
+    .to_list()
+    .map(((key, outcome)) => line_for(state, key.1, outcome))
+}
+
+fn line_for(state: State, recipient: RecipientKey, outcome: Outcome) -> Text {
+  claim is_line_for(result, state, recipient, outcome)
+
+  status = match outcome {
+    :made(made) => if state.waiting.has((recipient, made.number)) { "waiting" } else { "delivered" }
+    :held(reason) => "held {reason.words()}"
+  }
+
+  "{recipient.level} {recipient.name} {status}"
 }

@@ -1,5 +1,5 @@
 import ./gateways { Gateway }
-import ./names { Level, Recipient }
+import ./names { Level }
 
 const wordings =
   "[clinic en]\n\{boxes} boxes\n[clinic fr]\n\{boxes} cartons\n[district en]\n\{boxes} in all"
