@@ -4,7 +4,7 @@ import ./holds { Hold }
 import ./names { Name, Recipient, RecipientKey }
 import ./parts
 import ./refusals { Refusal, refusal }
-import ./state { CopyNumber, Outcome, State, Subscription }
+import ./state { CopyNumber, Made, Outcome, State, Subscription }
 
 // Other writers wait while the copies are made, and one change has to save them all.
 const max_text_per_bulletin = 16 << 20
@@ -22,50 +22,43 @@ spec fn has_outcome(state: State, name: Name, recipient: Recipient) -> Bool {
   state.outcomes.row((name, recipient.key())) is not none
 }
 
+spec fn covers_subscribers(state: State, name: Name) -> Bool {
+  every key: RecipientKey {
+    if state.subscriptions.row(key) is some(subscription) {
+      has_outcome(state, name, subscription.recipient)
+    }
+  }
+}
+
 // Records an outcome for everyone who subscribes or is in the table. If the name was published
 // before, only those who have no copy yet get one. If this fails, the State has to be discarded.
 pub fn publish(edit state: State, name: Name, bulletin: Bulletin) fails Refusal {
   // **The report.** Everyone who subscribes or is in the table has an outcome.
+  claim if succeeds {
+    state.bulletins.row(name) is not none and covers_subscribers(state, name)
+  }
+
+  claim if succeeds { identical(state.subscriptions, old state.subscriptions) }
   claim if succeeds {
     every recipient: Recipient {
       if bulletin.has_rows_for(recipient) { has_outcome(state, name, recipient) }
     }
   }
 
-  claim if succeeds {
-    every key: RecipientKey {
-      if old state.subscriptions.row(key) is some(subscription) {
-        has_outcome(state, name, subscription.recipient)
-      }
-    }
-  }
-
-  claim if succeeds { state.bulletins.row(name) is not none }
+  claim if succeeds { agrees_with_earlier_copies(old state, name, bulletin) }
   claim if succeeds { state.only_adds_to(old state) }
   claim if succeeds and (old state).is_valid() { state.is_valid() }
+  claim never uses State.queue_copy except [make_copy]
+  claim before make_copies(_, made_as, source) { made_as == name and identical(source, bulletin) }
 
   var budget = Budget {}
   check_earlier_copies(state, name, bulletin, edit budget)
   state.open_bulletin(name)
-
-  subscriptions = state.subscriptions.all().values()
-  for at, subscription in subscriptions {
-    invariant every done in subscriptions[..at] { has_outcome(state, name, done.recipient) }
-    invariant state.only_adds_to(old state)
-    invariant if (old state).is_valid() { state.is_valid() }
-
-    // Every subscriber uses up a number, whether or not it gets a copy. Otherwise the gaps between
-    // a clinic's numbers would tell it whose copies were held, which depends on their figures.
-    number = state.new_copy_number()
-    if state.outcomes.has((name, subscription.recipient.key())) { continue }
-    make_copy(edit state, name, bulletin, subscription, number, edit budget) catch Hold(reason) {
-      state.hold_copy(name, subscription.recipient, reason)
-    }
-  }
+  make_copies(edit state, name, bulletin, edit budget)
 
   recipients = bulletin.recipients()
   for at, recipient in recipients {
-    invariant every done in subscriptions { has_outcome(state, name, done.recipient) }
+    invariant covers_subscribers(state, name)
     invariant every done in recipients[..at] { has_outcome(state, name, done) }
     invariant state.only_adds_to(old state)
     invariant if (old state).is_valid() { state.is_valid() }
@@ -78,15 +71,71 @@ pub fn publish(edit state: State, name: Name, bulletin: Bulletin) fails Refusal 
 
 // All of a bulletin's copies have to agree with one table. Otherwise a district that's released
 // today could add up figures that its clinics were never told.
+spec fn agrees_with_earlier_copies(state: State, name: Name, bulletin: Bulletin) -> Bool {
+  every key: RecipientKey {
+    if state.outcomes.row((name, key)) is some(:made(made)) {
+      text_again(bulletin, key, made) is some(text) and made.has_text(text)
+    }
+  }
+}
+
 fn check_earlier_copies(state: State, name: Name, bulletin: Bulletin, edit budget: Budget)
     fails Refusal {
-  for row in state.outcomes.all().under(name) {
-    :made(made) = row.value() else continue
-    (_, key) = row.key()
+  claim if succeeds { agrees_with_earlier_copies(state, name, bulletin) }
+
+  earlier = state.outcomes.all().under(name).to_list()
+  for at, ((_, key), outcome) in earlier {
+    invariant every (done, was) in earlier[..at] {
+      if was is :made(made) {
+        text_again(bulletin, done.1, made) is some(text) and made.has_text(text)
+      }
+    }
+
+    :made(made) = outcome else continue
     changed = refusal(:changed, "{key.level} {key.name} already has a different copy of {name}")
-    text = bulletin.text_for(key.recipient(), made.language) catch _ { fail changed }
+    text = text_again(bulletin, key, made) else fail changed
     if not made.has_text(text) { fail changed }
     budget.spend(text)
+  }
+}
+
+fn text_again(bulletin: Bulletin, key: RecipientKey, made: Made) -> Text? {
+  bulletin.text_for(key.recipient(), made.language) catch _ { return none }
+}
+
+fn make_copies(edit state: State, name: Name, bulletin: Bulletin, edit budget: Budget)
+    fails Refusal {
+  // **Privacy.** A copy's number comes from its subscriber's place among the subscriptions, and not
+  // from the table. Gaps that were left only by held copies would give away the others' figures.
+  claim before make_copy(_, made_as, source, subscription, number) {
+    made_as == name
+      and identical(source, bulletin)
+      and (old state).subscriptions.entries().get(number - (old state).last_number() - 1)?.1
+        == subscription
+  }
+
+  claim if succeeds {
+    state.last_number() == (old state).last_number() + state.subscriptions.size()
+  }
+
+  claim if succeeds {
+    covers_subscribers(state, name) and state.only_adds_to(old state)
+  }
+
+  claim if succeeds and (old state).is_valid() { state.is_valid() }
+
+  subscriptions = state.subscriptions.all().to_list()
+  for at, (_, subscription) in subscriptions {
+    invariant state.last_number() == (old state).last_number() + at
+    invariant every (_, done) in subscriptions[..at] { has_outcome(state, name, done.recipient) }
+    invariant state.only_adds_to(old state)
+    invariant if (old state).is_valid() { state.is_valid() }
+
+    number = state.new_copy_number()
+    if state.outcomes.has((name, subscription.recipient.key())) { continue }
+    make_copy(edit state, name, bulletin, subscription, number, edit budget) catch Hold(reason) {
+      state.hold_copy(name, subscription.recipient, reason)
+    }
   }
 }
 
@@ -98,9 +147,15 @@ fn make_copy(
   number: CopyNumber,
   edit budget: Budget,
 ) fails Hold | Refusal {
-  // What's queued is the whole of a text that was made without a hold.
-  claim before State.queue_copy(_, _, _, _, bodies) {
-    last Bulletin.text_for returned made and bodies.join("") == made
+  // What's queued for a subscriber is its own text, in its own language, divided for its gateway.
+  claim before State.queue_copy(_, queued_as, whose, queued_number, bodies) {
+    queued_as == name
+      and whose == subscription
+      and queued_number == number
+      and bulletin.text_for(subscription.recipient, subscription.language) returns made
+      and bodies.join("") == made
+      and parts.divide(made, subscription.gateway) returns divided
+      and bodies == divided
   }
 
   text = bulletin.text_for(subscription.recipient, subscription.language)

@@ -135,21 +135,38 @@ spec fn is_same_copy(a: WaitingCopy?, b: WaitingCopy?) -> Bool {
   }
 }
 
+fn divided_again(waiting: WaitingCopy, gateway: Gateway) -> List<Text>? {
+  parts.divide(waiting.bodies.join(""), gateway) catch _ { return none }
+}
+
 // Copies that are waiting keep their language, but are divided again to fit a new gateway.
 pub fn State.subscribe(edit self, subscription: Subscription) fails Refusal {
   claim every key: WaitingKey { is_same_copy(@waiting.row(key), old @waiting.row(key)) }
 
+  // With a new gateway, every copy that waits for the subscriber is divided for it.
+  claim if succeeds
+      and (old @subscriptions.row(subscription.recipient.key()))?.gateway != subscription.gateway {
+    every key: WaitingKey {
+      if key.0 == subscription.recipient.key() and old @waiting.row(key) is some(was) {
+        @waiting.row(key) is some(now) and divided_again(was, subscription.gateway) == now.bodies
+      }
+    }
+  }
+
   recipient = subscription.recipient.key()
   if @subscriptions.get(recipient)?.gateway != subscription.gateway {
-    for (key, waiting) in @waiting.all().under(recipient).to_list() {
+    copies = @waiting.all().under(recipient).to_list()
+    for at, (key, waiting) in copies {
+      invariant every (done, was) in copies[..at] {
+        @waiting.row(done) is some(now) and divided_again(was, subscription.gateway) == now.bodies
+      }
+
       invariant every other: WaitingKey {
         is_same_copy(@waiting.row(other), old @waiting.row(other))
       }
 
-      bodies = parts.divide(waiting.bodies.join(""), subscription.gateway) catch _ {
-        fail refusal(:size, "copy {key.1} is waiting, and can't be divided to that size")
-      }
-
+      bodies = divided_again(waiting, subscription.gateway)
+        else fail refusal(:size, "copy {key.1} is waiting, and can't be divided to that size")
       @waiting.put(key, WaitingCopy { ..waiting, bodies })
     }
   }
@@ -245,6 +262,8 @@ pub fn State.hold_copy(edit self, bulletin: Name, recipient: Recipient, reason: 
   @outcomes.insert((bulletin, recipient.key()), :held(reason))
 }
 
+pub spec fn State.last_number(self) -> Int { @copies_made }
+
 pub fn State.new_copy_number(edit self) -> CopyNumber {
   @copies_made += 1
   @copies_made
@@ -257,6 +276,23 @@ pub fn State.queue_copy(
   number: CopyNumber,
   take bodies: List<Text>,
 ) fails Hold {
+  spec waiting_key = (subscription.recipient.key(), number)
+  spec outcome_key = (bulletin, subscription.recipient.key())
+  claim if fails { identical(self, old self) }
+  claim if succeeds {
+    old @waiting.row(waiting_key) is none
+      and @waiting.differs_only_at(old @waiting, waiting_key)
+      and @waiting.row(waiting_key) == WaitingCopy { bulletin, bodies: old bodies }
+  }
+
+  claim if succeeds {
+    old @outcomes.row(outcome_key) is none
+      and @outcomes.differs_only_at(old @outcomes, outcome_key)
+      and @outcomes.row(outcome_key) is some(:made(made))
+      and made.number == number
+      and made.language == subscription.language
+  }
+
   key = subscription.recipient.key()
   if @waiting.count_under(key) >= max_waiting_per_recipient { fail Hold.backlog }
 
@@ -269,6 +305,14 @@ pub fn State.queue_copy(
 // ## Delivery
 
 pub fn State.oldest_waiting(self, recipient: Recipient) -> (CopyNumber, WaitingCopy)? {
+  // It's one of this recipient's own copies, and none of those is passed over.
+  claim if result is some((number, waiting)) { @waiting.row((recipient.key(), number)) == waiting }
+  claim every other: CopyNumber {
+    if @waiting.row((recipient.key(), other)) is not none {
+      result is some((number, _)) and number <= other
+    }
+  }
+
   var queue = @waiting.all().under(recipient.key())
   row = try queue.next()
   (row.key().1, row.value())
