@@ -287,11 +287,11 @@ fn heard_by_kisima(other_rows: Str) -> Text {
     }
 
     log_in(office)
-    rows = "clinic,district,boxes:number\n{other_rows}kisima,north,5"
-    wordings = "[clinic en]\n\{if boxes > 0}\{boxes} boxes\{end}\n[district en]\n\{boxes} in all"
+    rows = "clinic,district,boxes:number\n{other_rows}kisima,north,500"
+    wordings = "[clinic en]\n\{if boxes > 0}\{boxes} boîtes\{end}\n[district en]\n\{boxes} in all"
     for name in ["jan", "jan", "feb"] { _ = send(office, publish_request(name, rows, wordings)) }
 
-    heard = send("clinic/kisima", "STATUS\nLISTEN\n")
+    heard = send("clinic/kisima", "STATUS\nSUBSCRIBE en 20 sms\nLISTEN\n")
     for number in 0..=12 { heard.add(send("clinic/kisima", "ACK {number}\n")) }
   })
 
@@ -308,7 +308,7 @@ test "nothing that a clinic is told depends on the others' rows, even a copy's n
     "",
   )
   usual = heard_by_kisima("amani,north,1\ntumaini,north,2\n")
-  expect usual.count(`"(1/1) 5 boxes"`) == 2
+  expect usual.count(`"(1/1) 500 boîtes"`) == 2 and usual.contains("ERR size")
   expect heard_by_kisima(other_rows) == usual
 }
 

@@ -21,6 +21,9 @@ pub RecipientKey is Ordered
 
 pub fn Recipient.key(self) -> RecipientKey { RecipientKey { level: @level.name, name: @name } }
 
+// No two recipients share their rows in the store.
+pub proof fn keys_differ(a: Recipient, b: Recipient) { claim (a.key() == b.key()) == (a == b) }
+
 pub fn RecipientKey.recipient(self) -> Recipient {
   Recipient { level: Level.from_name(@level) else panic("a key has a level's name"), name: @name }
 }

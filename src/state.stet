@@ -143,6 +143,15 @@ fn divided_again(waiting: WaitingCopy, gateway: Gateway) -> List<Text>? {
 pub fn State.subscribe(edit self, subscription: Subscription) fails Refusal {
   claim every key: WaitingKey { is_same_copy(@waiting.row(key), old @waiting.row(key)) }
 
+  // A refusal gives the number of one of the subscriber's own copies, and nothing more.
+  claim if fails reason {
+    any key: WaitingKey {
+      key.0 == subscription.recipient.key()
+        and old @waiting.row(key) is not none
+        and reason == refusal(:size, "copy {key.1} is waiting, and can't be divided to that size")
+    }
+  }
+
   // With a new gateway, every copy that waits for the subscriber is divided for it.
   claim if succeeds
       and (old @subscriptions.row(subscription.recipient.key()))?.gateway != subscription.gateway {
@@ -320,6 +329,10 @@ pub fn State.oldest_waiting(self, recipient: Recipient) -> (CopyNumber, WaitingC
 
 pub fn State.confirm_copy(edit self, recipient: Recipient, number: CopyNumber) fails Refusal {
   claim succeeds == (old @waiting.row((recipient.key(), number)) is not none)
+  claim if fails reason {
+    reason == refusal(:unknown, "copy {number} isn't waiting for you")
+  }
+
   claim every key: WaitingKey {
     @waiting.row(key) == if key == (recipient.key(), number) { none } else { old @waiting.row(key) }
   }

@@ -2,11 +2,12 @@
 // reach only what belongs to the holder of its token.
 import json
 import server/listener
+import server/saved_state
 import ./gateways { Gateway, MessageSize, Unit }
 import ./names { Name, Recipient }
 import ./parts
 import ./refusals { Refusal, refusal }
-import ./state { CopyNumber, database, Subscription, WaitingCopy }
+import ./state { CopyNumber, database, State, Subscription, WaitingCopy }
 import ./wire
 
 type Command =
@@ -37,6 +38,19 @@ fn parse_command(line: Str) -> Command? {
 type Session { recipient: Recipient, is_listening: Bool = false, offered: CopyNumber? = none }
 
 pub fn serve(edit connection: listener.Connection, recipient: Recipient) {
+  // **Privacy.** The session reads and changes the State only for the holder of its token.
+  claim never uses saved_state.Database.state except [
+    next_copy,
+    status_of,
+    saved_state.Database.watch,
+  ]
+  claim before next_copy(whose) { whose == recipient }
+  claim before status_of(whose) { whose == recipient }
+  claim before State.oldest_waiting(_, whose) { whose == recipient }
+  claim before State.subscribe(_, subscription) { subscription.recipient == recipient }
+  claim before State.unsubscribe(_, whose) { whose == recipient }
+  claim before wire.confirm(whose, _) { whose == recipient }
+
   var session = Session { recipient }
   loop {
     line = if session.is_listening {
@@ -53,12 +67,16 @@ pub fn serve(edit connection: listener.Connection, recipient: Recipient) {
 
 // Sends the oldest waiting copy, and again whenever that's a different one, until a line arrives.
 fn Session.push_until_command(edit self, edit connection: listener.Connection) -> Text {
+  claim @recipient == old @recipient
+  claim before listener.Connection.send(_, bytes) {
+    last next_copy returned some((number, waiting)) and bytes == copy_lines(number, waiting)
+  }
+
   // Bulletins may be weeks apart. TCP keepalive drops a dead peer.
   connection.idle_timeout = forever
   recipient = @recipient
   loop {
-    if database.state().oldest_waiting(recipient) is some((number, waiting))
-        and number != @offered {
+    if next_copy(recipient) is some((number, waiting)) and number != @offered {
       connection.send(copy_lines(number, waiting))
       @offered = number
     }
@@ -74,6 +92,12 @@ fn Session.push_until_command(edit self, edit connection: listener.Connection) -
     line = connection.read_line_or(wire.max_line_size, news.key, () => news.is_due()) else continue
     return line.utf8_lossy()
   }
+}
+
+fn next_copy(recipient: Recipient) -> (CopyNumber, WaitingCopy)? {
+  claim last State.oldest_waiting returned found and result == found
+
+  database.state().oldest_waiting(recipient)
 }
 
 // A part may have line breaks, so each is written as a JSON string.
@@ -98,10 +122,7 @@ fn Session.run(edit self, command: Command) -> Text {
       wire.change(state => state.unsubscribe(recipient))
       "OK\n"
     }
-    :status => {
-      current = database.state().subscriptions.get(recipient.key()) else return "OK unsubscribed\n"
-      "OK {current.language} {current.gateway.size} {current.gateway.unit.name}\n"
-    }
+    :status => status_of(recipient)
     :listen => {
       @is_listening = true
       @offered = none
@@ -112,4 +133,30 @@ fn Session.run(edit self, command: Command) -> Text {
       "OK\n"
     }
   }
+}
+
+fn status_of(recipient: Recipient) -> Text {
+  claim last status_line(_, whose) returned line and whose == recipient and result == line
+
+  status_line(database.state(), recipient)
+}
+
+fn status_line(state: State, recipient: Recipient) -> Text {
+  current = state.subscriptions.get(recipient.key()) else return "OK unsubscribed\n"
+  "OK {current.language} {current.gateway.size} {current.gateway.unit.name}\n"
+}
+
+// **Privacy.** If two States have the same rows for a recipient, then it's sent the same copy and
+// the same status, whatever they have for anyone else.
+pub proof fn others_are_hidden(a: State, b: State, recipient: Recipient) {
+  require a.subscriptions.row(recipient.key()) == b.subscriptions.row(recipient.key())
+  require every number: CopyNumber {
+    a.waiting.row((recipient.key(), number)) == b.waiting.row((recipient.key(), number))
+  }
+
+  claim if a.oldest_waiting(recipient) returns one {
+    if b.oldest_waiting(recipient) returns other { one == other }
+  }
+
+  claim status_line(a, recipient) == status_line(b, recipient)
 }

@@ -16,6 +16,11 @@ pub const options: listener.Options = listener.Options {
 }
 
 pub fn handle_connection(edit connection: listener.Connection, tokens: config.Tokens) {
+  claim before office.serve(_) { log_in returned :office }
+  claim before subscriber.serve(_, recipient) {
+    last log_in returned caller and caller == :subscriber(recipient)
+  }
+
   {
     match log_in(edit connection, tokens) {
       :office => office.serve(edit connection)
