@@ -1,4 +1,5 @@
 // These tests run the real main on a simulated network, disk and clock.
+import json
 import tasks
 import server/scenarios { checkpoint, close, power_loss, send_sigterm, start, wait, write_bytes }
 
@@ -276,6 +277,45 @@ test "a clinic that starts to listen as a bulletin is published gets it once" {
   })
 }
 
+test "whatever fails, a copy waits unless its ACK was saved, and an OK means that it was" {
+  with_server(() => {
+    subscribe_everyone()
+    expect send(office, publish_request("jan")) == example_report
+    reply = simulate(() => send("clinic/amani", "ACK 1\n"))
+
+    reconnect(office)
+    reconnect("clinic/amani")
+    (report, heard) = (send(office, "REPORT jan\n"), send("clinic/amani", "LISTEN\n"))
+    if heard == "OK\n" {
+      expect report == example_report.replace("amani waiting", "amani delivered")
+    } else {
+      expect heard == "OK\nCOPY 1 jan 1\n{amani_part}\n"
+      expect report == example_report and reply != "OK\n"
+    }
+  })
+}
+
+test "a copy that's confirmed twice as it's published again is taken once, and isn't remade" {
+  with_server(() => {
+    subscribe_everyone()
+    expect send(office, publish_request("jan")) == example_report
+    expect send("second", "LOGIN {token_of("clinic/amani")}\n") == "OK clinic/amani\n"
+    delivered = example_report.replace("amani waiting", "amani delivered")
+    (first, second, report) = simulate(
+      only: [],
+      () => tasks.all(
+        () => send("clinic/amani", "ACK 1\n"),
+        () => send("second", "ACK 1\n"),
+        () => send(office, publish_request("jan")),
+      ),
+    )
+    expect [first, second].sorted() == ["ERR unknown copy 1 isn't waiting for you\n", "OK\n"]
+    expect report == example_report or report == delivered
+    expect send(office, "REPORT jan\n") == delivered
+    expect send("clinic/amani", "LISTEN\n") == "OK\n"
+  })
+}
+
 // ## Privacy
 
 // Publishes twice, with Kisima's row last, and returns all that Kisima is then told.
@@ -487,5 +527,221 @@ test "a withdrawn bulletin's waiting copies are dropped, and other bulletins' ar
     expect send(office, "REPORT jan-2\n") == example_report
     expect receive("clinic/amani") == "COPY 5 jan-2 1\n{amani_part}\n"
     expect collect("district/north") == 1
+  })
+}
+
+test "a late ACK of a withdrawn copy doesn't take the one that replaced it" {
+  with_server(() => {
+    subscribe_everyone()
+    expect send(office, publish_request("jan")) == example_report
+    (confirmed, replaced) = simulate(
+      only: [],
+      () => tasks.all(
+        () => send("clinic/amani", "ACK 1\n"),
+        () => send(office, "WITHDRAW jan\n") + send(office, publish_request("jan")),
+      ),
+    )
+    expect confirmed is "OK\n" | "ERR unknown copy 1 isn't waiting for you\n"
+    expect replaced == "OK\n" + example_report
+    expect send("clinic/amani", "ACK 1\nLISTEN\n")
+      == "ERR unknown copy 1 isn't waiting for you\nOK\nCOPY 5 jan 1\n{amani_part}\n"
+  })
+}
+
+// ## The whole broker against a model
+
+// These are in the report's order. The district has the same name as one of its clinics.
+table Party | holder: Str {
+  amani     | "clinic/amani"
+  north     | "clinic/north"
+  district  | "district/north"
+}
+
+type Month = jan | feb
+type Boxes = Int where 1 <= it <= 2
+data Terms { is_french: Bool, is_narrow: Bool }
+
+// `confirm` sends the number of `owner`'s oldest copy, whoever that is.
+type Action =
+  | subscribe(Party, Terms)
+  | unsubscribe(Party)
+  | publish(Month, amani: Boxes, north: Boxes?)
+  | withdraw(Month)
+  | confirm(Party, owner: Party)
+  | crash
+
+type Actions = List<Action> where it.size <= 12
+
+data ModelCopy {
+  party: Party,
+  month: Month,
+  number: Int,
+  terms: Terms,
+  text: Text,
+  is_waiting: Bool,
+}
+
+// `held` has the reasons from the last time that each month was published.
+data Model {
+  terms: Map<Party, Terms> = Map(),
+  copies: List<ModelCopy> = [],
+  held: Map<Month, Map<Party, Text>> = Map(),
+  last_number: Int = 0,
+}
+
+const model_wordings = """
+  [clinic en]
+  You will get boxes: \{boxes}
+  [clinic fr]
+  Vous recevrez des cartons : \{boxes}
+  [district en]
+  Your clinics will get boxes: \{boxes}
+  [district fr]
+  Vos centres recevront des cartons : \{boxes}
+  """
+
+fn model_text(party: Party, terms: Terms, amani: Boxes, north: Boxes?) -> Text? {
+  boxes = match party {
+    :amani => amani
+    :north => try north
+    :district => amani + try north
+  }
+
+  line = (if party is :district { 5 } else { 1 }) + if terms.is_french { 2 } else { 0 }
+  model_wordings.lines()[line].replace("\{boxes}", "{boxes}")
+}
+
+fn Model.oldest(self, party: Party) -> ModelCopy? {
+  @copies.first_where(made => made.party == party and made.is_waiting)
+}
+
+fn Model.copy_for(self, party: Party, month: Month) -> ModelCopy? {
+  @copies.first_where(made => made.party == party and made.month == month)
+}
+
+fn Model.report(self, month: Month) -> Text {
+  held = @held.get(month) else return "ERR unknown there's no bulletin named {month.name}\n"
+  "OK 3\n"
+    + Party.all
+      .map(party => {
+        status = match @copy_for(party, month) {
+          some(made) => if made.is_waiting { "waiting" } else { "delivered" }
+          none => "held {held[party]}"
+        }
+
+        "{party.holder.replace("/", " ")} {status}\n"
+      })
+      .join("")
+}
+
+// Returns the reply that the office should get.
+fn Model.publish(edit self, month: Month, amani: Boxes, north: Boxes?) -> Text {
+  for party in Party.all {
+    made = @copy_for(party, month) else continue
+    if model_text(party, made.terms, amani, north) != made.text {
+      name = party.holder.replace("/", " ")
+      return "ERR changed {name} already has a different copy of {month.name}\n"
+    }
+  }
+
+  @held[month] = Map.of(Party.all, party => (party, "not_subscribed"))
+  for party in Party.all {
+    terms = @terms.get(party) else continue
+    @last_number += 1
+    if @copy_for(party, month) is not none { continue }
+    if model_text(party, terms, amani, north) is some(text) {
+      @copies.push(ModelCopy { party, month, number: @last_number, terms, text, is_waiting: true })
+    } else {
+      @held[month][party] = "missing boxes line 3"
+    }
+  }
+
+  @report(month)
+}
+
+fn Terms.size(self) -> Int {
+  if @is_narrow { 24 } else { 160 }
+}
+
+// Sends a request on a new connection, which isn't listening.
+fn ask(holder: Str, request: Str) -> Text {
+  log_in(holder)
+  reply = send(holder, request)
+  close(holder)
+  reply
+}
+
+// Takes the action on both the broker and the model.
+fn Model.apply(edit self, action: Action) {
+  match action {
+    :subscribe(party, terms) => {
+      language = if terms.is_french { "fr" } else { "en" }
+      expect ask(party.holder, "SUBSCRIBE {language} {terms.size()} bytes\n") == "OK\n"
+      @terms[party] = terms
+    }
+    :unsubscribe(party) => {
+      expect ask(party.holder, "UNSUBSCRIBE\n") == "OK\n"
+      @terms.swap_remove(party)
+    }
+    :publish(month, amani, north) => {
+      rows = "clinic,district,boxes:number\namani,north,{amani}\n"
+        + "north,north,{north.map(n => "{n}") else ""}"
+      expect ask(office, publish_request(month.name, rows, model_wordings))
+        == @publish(month, amani, north)
+    }
+    :withdraw(month) => {
+      expected = if @held.has(month) { "OK\n" } else { @report(month) }
+      expect ask(office, "WITHDRAW {month.name}\n") == expected
+      @held.swap_remove(month)
+      @copies.retain(made => made.month != month)
+    }
+    :confirm(party, owner) => {
+      number = @oldest(owner)?.number else 0
+      reply = ask(party.holder, "ACK {number}\n")
+      if party == owner and edit @copies.first_where(made => made.number == number) is some(made) {
+        expect reply == "OK\n"
+        made.is_waiting = false
+      } else {
+        expect reply == "ERR unknown copy {number} isn't waiting for you\n"
+      }
+    }
+    :crash => {
+      power_loss()
+      start([])
+    }
+  }
+}
+
+fn Model.check_offer(self, party: Party) {
+  lines = ask(party.holder, "LISTEN\n").lines()
+  oldest = @oldest(party) else {
+    expect lines == ["OK"]
+    return
+  }
+
+  count = lines.size - 2
+  expect lines[..2] == ["OK", "COPY {oldest.number} {oldest.month.name} {count}"]
+  var text = ""
+  for at, line in lines[2..] {
+    part = json.decode<Text>(line)
+    if @terms.get(party) is some(terms) { expect part.size <= terms.size() }
+    text.add(part.strip_prefix("({at + 1}/{count}) ") else panic("it has no label"))
+  }
+
+  expect text == oldest.text
+}
+
+test "the reports, and the copies on offer, agree with a model after every command and crash" (
+  terms: [Terms; 3],
+  actions: Actions,
+) {
+  with_server(() => {
+    var model = Model {}
+    for party in Party.all { model.apply(:subscribe(party, terms[Int(party)])) }
+    for action in actions {
+      model.apply(action)
+      for party in Party.all { model.check_offer(party) }
+      expect ask(office, "REPORT jan\nREPORT feb\n") == model.report(:jan) + model.report(:feb)
+    }
   })
 }
