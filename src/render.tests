@@ -46,6 +46,8 @@ test "a backslash escapes a special character, or joins two lines" {
 test "a copy can't be empty or endless" {
   expect fill(`\`) fails Hold.empty
   expect fill(`{item}{item}`, "a,n,{"x".repeat(40_000)},,") fails Hold.too_long
+  long_items = "a,n,{"x".repeat(40_000)},,\na,n,{"y".repeat(40_000)},,"
+  expect fill(`{each item}{item}{end}`, long_items) fails Hold.too_long
 }
 
 // ## Conditions and plurals
@@ -158,6 +160,7 @@ type Shape =
   | choice(Field, Shape, Shape)
   | plural(Shape)
   | list(Grouping, Shape)
+  | filtered(Grouping, Field, Shape)
   | both(Shape, Shape)
 
 fn Shape.source(self) -> Text {
@@ -167,6 +170,8 @@ fn Shape.source(self) -> Text {
     :choice(field, a, b) => "\{if {field.test}}{a.source()}\{else}-{b.source()}\{end}"
     :plural(a) => "\{plural boxes}\{one}{a.source()}\{other}s\{end}"
     :list(by, a) => "\{each {by.column}}{a.source()}\{between},\{end}"
+    :filtered(by, field, a) =>
+      "\{each {by.column}}\{if {field.test}}{a.source()}\{end}" + `{between},{last}&{else}none{end}`
     :both(a, b) => a.source() + b.source()
   }
 }
@@ -214,6 +219,118 @@ test "a damaged template is filled in, held, or refused in one line" (
         expect reason.code is :template and reason.line().lines().size == 1
         return
       }
+    }
+  }
+}
+
+// ## A model
+//
+// The proofs start from a parsed wording, and don't say that a copy is ever made. This starts from
+// the source, and says what the text or the hold has to be.
+
+type Few = Int where 0 <= it <= 2
+
+// An item is x, y or z, and a day is the 19th, 20th or 21st. A cell that's none is blank.
+data ModelRow { line: Size, clinic: Bool, item: Few?, boxes: Few?, day: Few? }
+
+fn ModelRow.cell(self, column: Str) -> Int fails Hold {
+  cell: Int? = match column {
+    "clinic" => if @clinic { 1 } else { 0 }
+    "item" => @item
+    "boxes" => @boxes
+    else => @day
+  }
+
+  cell else fail Hold.missing(column, @line)
+}
+
+fn item_text(item: Int) -> Text { ["x", "y", "z"][item] }
+
+fn ModelRow.source(self) -> Text {
+  (item, boxes) = (@item.map(n => item_text(n)), @boxes.map(n => "{n}"))
+  due = @day.map(n => "2027-01-{19 + n}")
+  "{@clinic},n,{item else ""},{boxes else ""},{due else ""}"
+}
+
+fn cells(rows: [ModelRow], column: Str) -> List<Int> fails Hold {
+  rows.map(row => row.cell(column))
+}
+
+fn shared(rows: [ModelRow], column: Str) -> Int fails Hold {
+  for row in rows {
+    if row.cell(column) != rows[0].cell(column) { fail Hold.ambiguous(column, row.line) }
+  }
+
+  rows[0].cell(column)
+}
+
+fn Field.shown(self, rows: [ModelRow]) -> Text fails Hold {
+  match self {
+    :item => item_text(shared(rows, "item"))
+    :boxes => "{cells(rows, "boxes").sum()}"
+    :due => "{19 + shared(rows, "due")}/01/2027"
+    :latest => "{19 + cells(rows, "due").sorted().reversed()[0]}/01/2027"
+    :distinct => "{Set.of(cells(rows, "item")).size}"
+  }
+}
+
+fn Field.passes(self, rows: [ModelRow]) -> Bool fails Hold {
+  match self {
+    :item => shared(rows, "item") == 0
+    :boxes => cells(rows, "boxes").sum() > 1
+    :due => shared(rows, "due") == 0
+    :latest => Set.of(cells(rows, "due")).size == 1
+    :distinct => Set.of(cells(rows, "item")).size == 1
+  }
+}
+
+fn Grouping.entries(self, rows: [ModelRow]) -> List<List<ModelRow>> fails Hold {
+  var keys = List<Int>()
+  for key in cells(rows, @column) { keys.push_unique(key) }
+  keys.map(key => rows.filter(row => row.cell(@column) == key))
+}
+
+fn Shape.meaning(self, rows: [ModelRow]) -> Text fails Hold {
+  match self {
+    :word => "w"
+    :show(field) => "<{field.shown(rows)}>"
+    :choice(field, a, b) => if field.passes(rows) { a.meaning(rows) } else { "-" + b.meaning(rows) }
+    :plural(a) => if cells(rows, "boxes").sum() == 1 { a.meaning(rows) } else { "s" }
+    :list(by, a) => by.entries(rows).map(own => a.meaning(own)).join(",")
+    :filtered(by, field, a) => {
+      var kept = List<Text>()
+      for own in by.entries(rows) {
+        if field.passes(own) { kept.push(a.meaning(own)) }
+      }
+
+      last = kept.pop() else return "none"
+      if kept.is_empty() { last } else { "{kept.join(",")}&{last}" }
+    }
+    :both(a, b) => a.meaning(rows) + b.meaning(rows)
+  }
+}
+
+fn text_or_hold<E>(make: fn() -> Text fails Hold | E) -> Text {
+  make() catch Hold(reason) { return reason.words() }
+}
+
+test "any wording reads as a model says, and is held just when the model says" (
+  shape: Shape,
+  drawn: [ModelRow; 4],
+) {
+  for count in 1..=4 {
+    with_blanks = List.filled_by(count, at => ModelRow { ..drawn[at], line: at + 2 })
+    full = with_blanks.map(row => ModelRow {
+      ..row,
+      item: row.item else 0,
+      boxes: row.boxes else 1,
+      day: row.day else 0,
+    })
+
+    for rows in [with_blanks, full] {
+      source = rows.map(row => row.source()).join("\n")
+      expect text_or_hold(() => fill(shape.source(), source))
+        == text_or_hold(() => shape.meaning(rows))
     }
   }
 }
