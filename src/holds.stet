@@ -29,3 +29,11 @@ pub fn Hold.words(self) -> Text {
     :backlog => "backlog"
   }
 }
+
+// An office's software reads these, so README.md lists them.
+test Hold.words {
+  :unreadable("boxes", 3) => "unreadable boxes line 3"
+  :empty_list("item")     => "empty_list item"
+  :empty                  => "empty"
+  :too_long               => "too_long"
+}
