@@ -3,7 +3,6 @@
 // A character is what a reader sees as one, such as a letter with its accents. Numbers are found in
 // the finished text, so those in a template's words or in a text cell are kept whole too.
 import unicode
-import ./figures
 
 pub type Cut = forbidden | inside_word | after_space
 
@@ -142,7 +141,7 @@ fn class_of(character: Str) -> Class {
   claim if character == " " { result is :space }
 
   if character.chars.any(c => is_numeral(c)) { return :digit }
-  if character.chars.all(c => not figures.is_visible(c) and not c.is_space()) { return :invisible }
+  if character.chars.all(c => is_invisible(c)) { return :invisible }
   match character.chars.first() else panic("a character isn't empty") {
     '\n' | '\r' | '\u{2028}' | '\u{2029}' => :line_break
     '\u{a0}' | '\u{2007}' | '\u{202f}' => :mark
@@ -152,6 +151,9 @@ fn class_of(character: Str) -> Class {
     else => :other
   }
 }
+
+// No invisible character comes before the soft hyphen, so most text needs no lookup.
+fn is_invisible(c: Char) -> Bool { c >= '\u{ad}' and unicode.is_default_ignorable(c) }
 
 fn is_numeral(c: Char) -> Bool {
   unicode.category(c) is :decimal_number | :letter_number | :other_number
