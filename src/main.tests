@@ -733,12 +733,15 @@ fn Model.check_offer(self, party: Party) {
 
 test "the reports, and the copies on offer, agree with a model after every command and crash" (
   terms: [Terms; 3],
+  north: Boxes?,
   actions: Actions,
 ) {
   with_server(() => {
     var model = Model {}
     for party in Party.all { model.apply(:subscribe(party, terms[Int(party)])) }
-    for action in actions {
+
+    // Most actions need a copy to act on, and a drawn list may be slow to make one.
+    for action in [Action.publish(:jan, 1, north)] + actions {
       model.apply(action)
       for party in Party.all { model.check_offer(party) }
       expect ask(office, "REPORT jan\nREPORT feb\n") == model.report(:jan) + model.report(:feb)
