@@ -59,12 +59,7 @@ fn share_out(table: [Frozen<Row>]) -> Map<Recipient, Rows> {
       every row in table { rows.has(Recipient { level: done, name: row.owner(done) }) }
     }
 
-    by_owner = values.rows_by_owner(table, level)
-    for name, owned in by_owner {
-      invariant every row in table {
-        _rest.has(row.owner(level)) or rows.has(Recipient { level, name: row.owner(level) })
-      }
-
+    for name, owned in values.rows_by_owner(table, level) {
       rows[Recipient { level, name }] = owned
     }
   }

@@ -64,8 +64,6 @@ pub fn find(text: Str) -> List<Cut> {
   characters = characters_in(text)
   var cuts = List.filled(text.size + 1, Cut.forbidden)
   for at in 1..characters.size {
-    invariant allows_before_letters(cuts, characters.first_items(at))
-
     is_after_space = characters[at - 1].class is :space | :line_break
     cuts[characters[at].start] = if is_after_space { :after_space } else { :inside_word }
   }
@@ -87,11 +85,7 @@ pub fn find(text: Str) -> List<Cut> {
 
     (before, after) = (seen[at - 1], seen[at])
     if is_in_number(seen.get(at - 2)?.class, before.class, after.class, seen.get(at + 1)?.class) {
-      for offset in before.start..after.start {
-        invariant allows_before_letters(cuts, seen)
-
-        cuts[offset + 1] = :forbidden
-      }
+      for offset in before.start..after.start { cuts[offset + 1] = :forbidden }
     }
   }
 
@@ -120,7 +114,6 @@ fn characters_in(text: Str) -> List<Character> {
   var characters = List<Character>(), graphemes = unicode.graphemes(text), start = 0
   while start < text.size {
     invariant start <= text.size and graphemes.rest == text[start..]
-    invariant (characters.first()?.start else start) == 0
     invariant are_classed(characters, text, start)
 
     character = graphemes.next() else panic("every byte is in a character")

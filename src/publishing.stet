@@ -58,6 +58,7 @@ pub fn publish(edit state: State, name: Name, bulletin: Bulletin) fails Refusal 
 
   recipients = bulletin.recipients()
   for at, recipient in recipients {
+    // Holding the rest of the table takes nothing away. The proof is slow without these.
     invariant covers_subscribers(state, name)
     invariant every done in recipients[..at] { has_outcome(state, name, done) }
     invariant state.only_adds_to(old state)
@@ -128,8 +129,6 @@ fn make_copies(edit state: State, name: Name, bulletin: Bulletin, edit budget: B
   for at, (_, subscription) in subscriptions {
     invariant state.last_number() == (old state).last_number() + at
     invariant every (_, done) in subscriptions[..at] { has_outcome(state, name, done.recipient) }
-    invariant state.only_adds_to(old state)
-    invariant if (old state).is_valid() { state.is_valid() }
 
     number = state.new_copy_number()
     if state.outcomes.has((name, subscription.recipient.key())) { continue }

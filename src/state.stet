@@ -41,8 +41,8 @@ pub type State {
   copies_made: Int = 0,  // the last CopyNumber that was used up, with or without a copy
 }
 
-// Whether the two tables agree: each waiting copy is reported as made, under the same number, and
-// no number was given out twice or ahead of the counter.
+// Whether the two tables agree: each waiting copy is reported as made under the same number, by its
+// own bulletin and no other, and no copy's number is ahead of the counter.
 pub spec fn State.is_valid(self) -> Bool {
   (every key: WaitingKey {
     if @waiting.row(key) is some(waiting) {
