@@ -9,6 +9,7 @@ SPEC.md is a brief, so these were decided here. The owner may want them otherwis
 - **How does a held copy get out?** The office publishes the corrected bulletin under the same name. That's refused if it would change a copy that was already made.
 - **Do capitals count in `{if hub = "Amani"}`?** Yes. Neither side is the `clinic` or the `district` column, so the broker can't tell that these texts are names. For the same reason, `{hub}` is `ambiguous` if the rows have both `Amani` and `AMANI`.
 - **Are the languages' rules right?** The plural rules and separators in src/locales.stet follow Unicode CLDR, but were written without its data to hand. A speaker should check the ones in use.
+- **May a clinic learn how many others subscribe?** It can, from the gaps between its copies' numbers. Numbering each subscriber's copies from 1 would hide that, but a gateway that serves several clinics and skips the numbers it has seen would then drop copies.
 - **Who may connect?** Only holders of a token that the operator gave out. There's no TLS, so anything beyond a private network needs a tunnel.
 
 ## Rules that must always hold
@@ -16,7 +17,7 @@ SPEC.md is a brief, so these were decided here. The owner may want them otherwis
 2. A district's figures equal the sum of its clinics' rows.
 3. Dividing a message never splits a character or a number.
 4. Every part fits my gateway, and the parts in order are my whole message.
-5. I get only my own figures, in my own language.
+5. I get only my own figures, in my own language, and nothing that I'm told gives away another clinic's.
 6. The sender is told what became of every copy.
 7. A copy that was made waits for me until I confirm it, even through a crash, and publishing again never makes me a second one.
 8. However I capitalize a name, in the table or in a condition on the `clinic` or `district` column, everyone gets the same branch of that condition.
@@ -30,7 +31,7 @@ SPEC.md is a brief, so these were decided here. The owner may want them otherwis
 - Every part is labeled, even `(1/1)`. A part ends after a space where it can, and keeps that space.
 - Digits with one space or punctuation mark between them count as one number, as in a date or a phone number, and invisible characters among them make no difference. So separate a list of bare numbers with ", " and not " ".
 - When a subscriber changes its terms, waiting copies keep their language and are divided again. If one can't be, the change is refused. A connection that was already sent a copy gets the new parts by sending `LISTEN` again.
-- Copy numbers rise, and none is used twice, but there are gaps. Each `PUBLISH` uses up one for every subscriber, so a number shows how many have subscribed and how often the office has published, and nothing of the table.
+- Copy numbers rise, and none is used twice, but there are gaps. Each `PUBLISH` that's accepted uses up one for every subscriber, whether or not it gets a copy.
 - Unsubscribing leaves waiting copies to be collected. A new subscriber gets an earlier bulletin only if it's published again.
 - All offices share the bulletins. A withdrawn bulletin's name can be used again, as a new bulletin that everyone gets.
 - A connection that isn't listening is closed after a minute of silence, and any connection after a line that isn't one of its commands.

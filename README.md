@@ -81,16 +81,25 @@ A table may have 8 MiB, 50,000 rows, 64 columns and 5,000 clinics. A template ma
 Publishing 50,000 rows to 500 clinics took under 0.1 s. The costliest template that was tried took 4 s, during which other writes wait.
 
 ## What's proved, and what isn't
-Proved:
-- A sum is exactly that of its rows, and there's none if any row lacks its number. Grouping by clinic, district or a list's column gives each group just its own rows and loses none, and the sums of the clinics among any rows add up to the sum of those rows. The check that no clinic is in two districts misses none.
-- If looking up any value fails while a wording is filled in, no text comes of it. Publishing queues only the whole of a text that was made.
-- When a column is looked up to be compared with a name, rows that differ only in capitals agree, and a blank or a different text in any row fails the lookup. Telling which conditions are about names, and choosing their branch, is only tested.
-- A copy's parts, in order, are its whole text. Each ends at a place where a cut is allowed, and fits the gateway along with its label, as the broker measures it.
+The numbers are those of the rules in NOTES.md. The proofs start from a table, a template and a command as the broker has read them, and take the store's word for what it saves.
 
-Checked at run time, before each change is saved: only a copy that's reported as made is queued, and it's never made again unless its bulletin is withdrawn.
+| Rule | Proved | Only tested |
+|-|-|-|
+| 1. No blanks | A copy is made only if every row has each value that the wording needs of it, in each branch that's taken and each entry of a list. Its text is the wording with each value in its place: the sum, the shared value, the first or last date, or the count. Each condition takes the right branch | Which cells are blank or unreadable, which entries have nothing to see, and the order of a list. Choosing a plural form, and writing numbers and dates. That a copy isn't held without cause |
+| 2. Sums | A sum is exactly that of its rows. A list's entry gets all the rows that have its value, and no others. No clinic is in two districts, and a district's sum is the sum over its clinics' own rows. Publishing again succeeds only if each earlier copy's text has the digest that was saved for it | That the saved digest is that of the copy |
+| 3. Cuts | A part ends only where a character starts, and never between two digits, between a digit and a sign or mark that touches it, or around one space or mark between digits. Invisible characters there make no difference | Where characters start, which is left to Stet's Unicode library, and which of them are digits, marks, spaces or invisible |
+| 4. Parts | The parts that are queued are the whole text, in order, and each fits the subscriber's gateway along with its label. Waiting copies are divided again for a new gateway, with the same text | Measuring GSM and UTF-16, and writing the parts as JSON |
+| 5. Privacy | What's queued for a subscriber is the wording for its level and language, filled in from all of its own rows and no others. No other row changes its text or its number. A session is sent only its holder's copies and status, which don't depend on anyone else's, and the refusal of an `ACK` or a new gateway names nothing of another's | Sign-in, and which wording a heading starts. That the replies as a whole don't depend on others' rows, by running the broker on two tables |
+| 6. The report | After a `PUBLISH`, everyone who subscribes or is in the table has an outcome, and the report has a line for each. A copy that's reported as made was queued, and it's `delivered` only once it has stopped waiting | The reason for a hold, and that a hold stays in the report until its bulletin is published again |
+| 7. Delivery | An `ACK` removes just the caller's copy with that number, and a `WITHDRAW` just its bulletin's copies. No other change removes a waiting copy or alters its text. A copy is never made again unless its bulletin is withdrawn, and only one that's reported as made is queued. The oldest is offered first | That a listener is woken. Races, crashes and disk faults, in a simulation |
+| 8. Capitals | A condition with the `clinic` or `district` column on either side takes the same branch for any spelling of either, and capitals alone never fail its lookup | Lowering the table's own clinics and districts |
 
-Only tested:
-- Finding where a cut is allowed, which is what keeps characters and numbers whole, and measuring GSM and UTF-16.
-- Reading tables and templates, giving each recipient and each tag the right rows, conditions, earliest and latest dates, plural forms, and writing numbers and dates.
-- That a copy isn't held without cause.
-- Sign-in, reports, delivery and corrections, including races, crashes and disk faults in a simulation. test/load.py runs the built broker with 510 listeners and its largest inputs.
+Where the proofs stop:
+- Reading tables, templates and commands is only tested. So is that a valid request is accepted, where generated wordings and runs of the whole broker are compared with models.
+- They cover calls that return, and not that there's no panic.
+- The proofs of rule 7 rely on the saved copies agreeing with the saved reports. That's proved of an empty store and of every change, but data on disk isn't checked for it at startup.
+- A clinic can tell how long a reply takes, and whether a bulletin went out at all. A mistake in another's row can get the whole table refused.
+
+Also checked at run time, before each change is saved: a copy that's reported as made is queued and is never made again, nothing else is queued, and only an `ACK` or a `WITHDRAW` removes one.
+
+test/load.py runs the built broker with 510 listeners and its largest inputs.
