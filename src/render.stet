@@ -117,13 +117,14 @@ fn is_true(condition: Condition, rows: [Frozen<Row>]) -> Bool fails Hold {
     is_known(condition.left, rows) and is_known(condition.right, rows)
   }
 
-  // **Names.** Any spelling of either side gives the same answer.
-  claim if succeeds and condition.is_about_names {
+  // **Names.** Any spelling of either side gives the same answer, and doesn't hold the copy.
+  claim if condition.is_about_names {
     every left: Text {
       every right: Text {
         if is_spelled(left, condition.left, rows) and is_spelled(right, condition.right, rows) {
-          result
-            == ((left.lower_ascii() == right.lower_ascii()) == (condition.comparison is :equal))
+          succeeds
+            and result
+              == ((left.lower_ascii() == right.lower_ascii()) == (condition.comparison is :equal))
         }
       }
     }
@@ -155,6 +156,9 @@ fn is_true(condition: Condition, rows: [Frozen<Row>]) -> Bool fails Hold {
 // One side of a condition that's about names. It may have capitals, and may be nobody's name.
 fn name_in(operand: Operand, rows: [Frozen<Row>]) -> Words fails Hold {
   claim if succeeds { is_spelled(result, operand, rows) }
+  claim every name: Text {
+    if is_spelled(name, operand, rows) { succeeds }
+  }
 
   match operand {
     :common(column) => values.common_ignoring_case(rows, column)

@@ -3,6 +3,7 @@ import error
 import server/listener
 import server/rules
 import server/saved_state
+import server/store
 import ./names { Name, Recipient }
 import ./refusals { Refusal, refusal }
 import ./state { CopyNumber, database, State }
@@ -46,6 +47,7 @@ fn guard_waiting(edit tx: saved_state.Tx, before: State, is_kept: Bool) {
 
 pub fn confirm(recipient: Recipient, number: CopyNumber) {
   claim before State.confirm_copy(_, whose, which) { whose == recipient and which == number }
+  claim never uses store.Table.remove except [State.confirm_copy, saved_state.Database.change]
 
   database.change(
     rules.no_caller(),
@@ -57,6 +59,7 @@ pub fn confirm(recipient: Recipient, number: CopyNumber) {
 
 pub fn withdraw(name: Name) {
   claim before State.withdraw(_, which) { which == name }
+  claim never uses store.Table.remove except [State.withdraw, saved_state.Database.change]
 
   database.change(
     rules.no_caller(),
