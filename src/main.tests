@@ -283,6 +283,9 @@ test "whatever fails, a copy waits unless its ACK was saved, and an OK means tha
     expect send(office, publish_request("jan")) == example_report
     reply = simulate(() => send("clinic/amani", "ACK 1\n"))
 
+    // An ACK whose connection was reset may still be on its way to a slow disk, and could land
+    // between the two questions below.
+    wait(10s)
     reconnect(office)
     reconnect("clinic/amani")
     (report, heard) = (send(office, "REPORT jan\n"), send("clinic/amani", "LISTEN\n"))
