@@ -364,13 +364,13 @@ const hubs_table = """
   Tumaini,South,,ORS,5
   """
 
-// Publishes a wording with hubs_table. For each subscriber of that level, this returns the copy
-// that it gets, without its label, or else what the report says of it.
-fn copies_of(level: Str, wording: Str) -> List<Text> {
+// Publishes a wording. For each subscriber of that level, this returns the copy that it gets,
+// without its label, or else what the report says of it.
+fn copies_of(level: Str, wording: Str, table_text: Str = hubs_table) -> List<Text> {
   subscribers = ["clinic/amani", "clinic/kisima", "clinic/tumaini", "district/north"]
   for holder in subscribers { subscribe(holder, "en 160 sms") }
   log_in(office)
-  report = send(office, publish_request("jan", hubs_table, "[{level} en]\n{wording}"))
+  report = send(office, publish_request("jan", table_text, "[{level} en]\n{wording}"))
   subscribers.filter(holder => holder.starts_with(level)).map(holder => {
     status = report.lines().filter_map(line => line.strip_prefix(holder.replace("/", " ") + " "))[0]
     if status != "waiting" { return "{status}" }
@@ -418,6 +418,38 @@ test "a text that is nobody's name is simply unequal" {
   wording = `{if district = "north"}yes{else}no{end} {if district = "North Kivu"}yes{else}no{end}`
   with_server(() => {
     expect copies_of("clinic", wording) == ["yes no", "yes no", "no no"]
+  })
+}
+
+// ## Texts that look the same
+
+// Kisima's item ends in a zero-width space, and Tumaini's has a no-break space.
+const pasted_table = """
+  clinic,district,item,boxes:number
+  amani,north,polio vaccine,10
+  kisima,north,polio vaccine\u{200b},20
+  tumaini,north,polio\u{a0}vaccine,5
+  """
+
+test "a pasted cell takes the same branch, and is in the same sum, as one that was typed" {
+  (level, wording, expected): (Str, Str, List<Text>) = each(
+    (
+      "clinic",
+      `{if item = "polio vaccine"}Keep cold.{else}Keep dry.{end}`,
+      ["Keep cold.", "Keep cold.", "Keep cold."],
+    ),
+    ("district", `{each item}{if item = "polio vaccine"}{boxes} in all{end}{end}`, ["35 in all"]),
+    ("district", `{each item}{item}: {boxes}{between}; {end}`, ["polio vaccine: 35"]),
+    ("district", `{distinct item}: {item}`, ["1: polio vaccine"]),
+  )
+  with_server(() => { expect copies_of(level, wording, pasted_table) == expected })
+}
+
+test "a pasted name in a condition finds its district" {
+  name = each("North ", "\u{200f}North", "North\u{a0}")
+  with_server(() => {
+    expect copies_of("clinic", "\{if district = \"{name}\"}Collect.\{else}Wait.\{end}")
+      == ["Collect.", "Collect.", "Wait."]
   })
 }
 
