@@ -1,3 +1,5 @@
+import unicode
+
 const items = `{each item}{item}={boxes}{between} {end}`
 const wordings = "[clinic en]\n{items}\n[district en]\n{items}"
 
@@ -189,5 +191,72 @@ test "capitals make no difference to a condition on a name, and do to one on oth
         check_question(Question { left, is_negated, right, quoted }, rows)
       }
     }
+  }
+}
+
+// ## Texts that look the same
+
+// A reader can tell each of these from the others.
+table Item | text: Str {
+  vitamin  | "vitamine A"
+  run_on   | "vitamineA"
+  accented | "sérum 10 ml"
+  plain    | "serum 10 ml"
+}
+
+const gaps: List<Text> = [" ", "  ", "\u{a0}", "\u{202f}", " \u{3000}", " \u{200b} "]
+const hidden: List<Text> = ["", "\u{200b}", "\u{ad}", "\u{200f}", "\u{feff}", "\u{200d}\u{fe0f}"]
+
+// One way to write an item. `at` says where the hidden characters go.
+data Typing { item: Item, gap: u8, hidden: u8, at: u8, is_decomposed: Bool, is_padded: Bool }
+
+fn Typing.text(self) -> Text {
+  gap = gaps[@gap % gaps.size]
+  letters = (if @is_decomposed { unicode.nfd(@item.text) } else { "{@item.text}" }).char_list()
+  var pieces = letters.map(c => if c == ' ' { gap } else { "{c}" })
+  if @is_padded { pieces = [gap] + pieces + [gap] }
+  pieces.insert(@at % (pieces.size + 1), hidden[@hidden % hidden.size])
+  pieces.join("")
+}
+
+fn Typing.printed(self) -> Text { unicode.nfc(unicode.trim(@text())) }
+
+data TypedRow { is_a: Bool, item: Typing, usual: Typing }
+
+fn yes_or_no(answer: Bool) -> Str {
+  if answer { "yes" } else { "no" }
+}
+
+// The model goes by each cell's Item, and never looks at its text.
+test "however a text is typed, it's in the same entry and branch, and prints as its first row's" (
+  drawn: [TypedRow; 4],
+  quoted: Typing,
+) {
+  owners = drawn.map(row => if row.is_a { "a" } else { "b" })
+  lines = List.filled_by(4, at => {
+    "{owners[at]},n,{drawn[at].item.text()},{drawn[at].usual.text()},{1 << at}"
+  })
+
+  wording = `{distinct item}{each item};{item}={boxes} {if item = "`
+    + quoted.text()
+    + `"}yes{else}no{end}{each usual} {if usual != item}yes{else}no{end}{end}{end}`
+  bulletin = parse(
+    "clinic,district,item,usual,boxes:number\n{lines.join("\n")}",
+    "[clinic en]\n{wording}\n[district en]\n{wording}",
+  )
+
+  for (level, name) in [(Level.clinic, owners[0]), (Level.district, "n")] {
+    own = [0, 1, 2, 3].filter(at => level is :district or owners[at] == name)
+    entries = own.group_by(at => drawn[at].item.item)
+    var expected = "{entries.size}"
+    for item, rows in entries {
+      expected.add(";{drawn[rows[0]].item.printed()}={rows.sum(at => 1 << at)}")
+      expected.add(" {yes_or_no(item == quoted.item)}")
+      for usual in Set.of(rows.map(at => drawn[at].usual.item)) {
+        expected.add(" {yes_or_no(usual != item)}")
+      }
+    }
+
+    expect bulletin.text_or_hold(level, name, "en") == expected
   }
 }
