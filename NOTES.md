@@ -21,6 +21,7 @@ SPEC.md is a brief, so these were decided here. The owner may want them otherwis
 6. The sender is told what became of every copy.
 7. A copy that was made waits for me until I confirm it, even through a crash, and publishing again never makes me a second one.
 8. However I capitalize a name, in the table or in a condition on the `clinic` or `district` column, everyone gets the same branch of that condition.
+9. A space or an invisible character that I can't see in a text never changes a branch or splits a sum.
 
 ## Other rules that a user would notice
 - A blank or unreadable cell holds only the copies that need it. A branch that isn't taken needs nothing, and a condition on a blank is neither true nor false, so it holds the copy.

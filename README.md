@@ -71,6 +71,8 @@ A tag reads the rows in hand: all of the clinic's or the district's, or inside a
 | `{plural boxes}{one}box{other}boxes{end}` | A plural. It needs exactly the language's forms, in the order `zero one two few many other` |
 | `{each item}…{between}, {last} and {else}nothing{end}` | A list, with an entry for each value, in the table's order. An entry that comes to nothing is left out. The last three sections are optional, but an empty list with no `{else}` holds the copy |
 
+**Texts that look the same are the same,** in a list, a count or a condition. Invisible characters and spaces at either end don't count, and any run of spaces counts as one plain space. Where rows type one text in several ways, it prints as the first of them has it.
+
 **Texts are compared only by `=` and `!=`.** If either side is the `clinic` or the `district` column, A to Z count as a to z on both sides, so `{if district = "North"}` and `{if hub = clinic}` work however the name is capitalized, even if that varies from row to row. A text that is nobody's name is simply unequal, and a blank holds the copy. Any other comparison tells capitals apart, so `{if item = "ors"}` doesn't match `ORS`. `{clinic}` and `{district}` print in lower case, and other cells as they're written.
 
 A backslash escapes `{`, `}`, `\`, or a `[` that starts a line. At the end of a line, it joins that line to the next. A template's own words, such as `end` and `other`, can't name a column.
@@ -93,6 +95,7 @@ The numbers are those of the rules in NOTES.md. The proofs start from a table, a
 | 6. The report | After a `PUBLISH`, everyone who subscribes or is in the table has an outcome, and the report has a line for each. A copy that's reported as made was queued, and it's `delivered` only once it has stopped waiting | The reason for a hold, and that a hold stays in the report until its bulletin is published again |
 | 7. Delivery | An `ACK` removes just the caller's copy with that number, and a `WITHDRAW` just its bulletin's copies. No other change removes a waiting copy or alters its text. A copy is never made again unless its bulletin is withdrawn, and only one that's reported as made is queued. The oldest is offered first | That a listener is woken. Races, crashes and disk faults, in a simulation |
 | 8. Capitals | A condition with the `clinic` or `district` column on either side takes the same branch for any spelling of either, and capitals alone never make it hold a copy | Lowering the table's own clinics and districts |
+| 9. Hidden characters | | All of it, against a model. Also checked at run time: a text that's compared has no invisible character and no spare space |
 
 Where the proofs stop:
 - Reading tables, templates and commands is only tested. So is that a valid request is accepted, where generated wordings and runs of the whole broker are compared with models.

@@ -1,10 +1,11 @@
 // A table and a template together, and the copies that are made from them.
-import ./figures { Column, Row, Words }
+import ./figures { Column, Row }
 import ./holds { Hold }
 import ./names { Level, Name, Recipient }
 import ./refusals { Refusal, refusal }
 import ./render
 import ./template { Template }
+import ./texts { Words }
 import ./values { Rows }
 
 // `table` is all of the rows that the office published.

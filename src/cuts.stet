@@ -3,6 +3,7 @@
 // A character is what a reader sees as one, such as a letter with its accents. Numbers are found in
 // the finished text, so those in a template's words or in a text cell are kept whole too.
 import unicode
+import ./texts { is_invisible }
 
 pub type Cut = forbidden | inside_word | after_space
 
@@ -144,9 +145,6 @@ fn class_of(character: Str) -> Class {
     else => :other
   }
 }
-
-// No invisible character comes before the soft hyphen, so most text needs no lookup.
-fn is_invisible(c: Char) -> Bool { c >= '\u{ad}' and unicode.is_default_ignorable(c) }
 
 fn is_numeral(c: Char) -> Bool {
   unicode.category(c) is :decimal_number | :letter_number | :other_number

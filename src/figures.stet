@@ -4,6 +4,7 @@ import time
 import unicode
 import ./names { Level, Name }
 import ./refusals { Refusal, refusal }
+import ./texts { PlainText, Words }
 
 pub const max_rows = 50_000
 const max_columns = 64
@@ -16,17 +17,22 @@ pub const column_characters = ascii_set("abcdefghijklmnopqrstuvwxyz0123456789_")
 type Figure = Decimal(2)
 pub type Hundredths = Int where -100_000_000_000_000 < it < 100_000_000_000_000
 
-// Text that a reader can see.
-pub type Words = Text where it.chars.any(c => is_visible(c))
-
 pub type Kind = text | number | date
 pub data Column { at: Size, name: Text, kind: Kind }
 
 // A cell that doesn't suit its column is `unreadable`. Like a blank, it holds back just the copies
 // that need it.
-pub type Cell = text(Words) | number(Hundredths) | date(time.Date) | blank | unreadable
+pub type Cell = text(PlainText) | number(Hundredths) | date(time.Date) | blank | unreadable
 
-pub data Row { line: Size, clinic: Name, district: Name, cells: List<Cell> }
+// `spellings` has the few text cells that weren't written in their plain form, by their places.
+pub data Row {
+  line: Size,
+  clinic: Name,
+  district: Name,
+  cells: List<Cell>,
+  spellings: Map<Size, Words>,
+}
+
 pub data Figures { columns: List<Column>, rows: List<Frozen<Row>> }
 
 pub fn Row.owner(self, level: Level) -> Name {
@@ -36,8 +42,10 @@ pub fn Row.owner(self, level: Level) -> Name {
   }
 }
 
-pub fn is_visible(c: Char) -> Bool {
-  not c.is_space() and not unicode.is_default_ignorable(c) and unicode.category(c) is not :control
+// A text cell as the office wrote it.
+pub fn Row.spelling(self, column: Column) -> Words? {
+  :text(plain) = try @cells.get(column.at) else return none
+  @spellings.get(column.at) else plain
 }
 
 // A row that belongs to nobody could be missing from anyone's sum, so it spoils the whole table.
@@ -57,9 +65,10 @@ pub fn parse(text: Str) -> Figures fails Refusal {
       clinic = parse_owner(reader.row[clinic_at], :clinic, line)
       district = parse_owner(reader.row[district_at], :district, line)
       var cells = List.filled_by(columns.size, at => parse_cell(reader.row[at], columns[at].kind))
+      spellings = find_spellings(reader.row, cells)
       cells[clinic_at] = :text(clinic)
       cells[district_at] = :text(district)
-      rows.push(Frozen.of(Row { line, clinic, district, cells }))
+      rows.push(Frozen.of(Row { line, clinic, district, cells, spellings }))
     }
 
     if rows.is_empty() { fail problem(1, "the table has no rows") }
@@ -104,16 +113,29 @@ fn parse_owner(cell: Str, level: Level, line: Size) -> Name {
     else fail problem(line, "the {level.name} has to be 1 to 64 of a-z, 0-9, '-', '_' and '.'")
 }
 
+fn words_in(cell: Str) -> Words? { Words.of(unicode.nfc(unicode.trim(cell))) }
+
 fn parse_cell(cell: Str, kind: Kind) -> Cell {
-  // In one normal form, texts that look the same are the same, and are summed together.
-  words = Words.of(unicode.nfc(unicode.trim(cell))) else return :blank
+  words = words_in(cell) else return :blank
   match kind {
     :text => {
-      if words.chars.any(c => unicode.category(c) is :control) { :unreadable } else { :text(words) }
+      if words.chars.any(c => unicode.category(c) is :control) { return :unreadable }
+      :text(texts.plain(words) else panic("words have something to see"))
     }
     :number => :number(parse_number(words) else return :unreadable)
     :date => :date(time.Date.parse(words) else return :unreadable)
   }
+}
+
+fn find_spellings(written: [Text], cells: [Cell]) -> Map<Size, Words> {
+  var spellings = Map<Size, Words>()
+  for at, cell in cells {
+    if cell is :text(plain) and written[at] != plain and words_in(written[at]) is some(words) {
+      if words != plain { spellings[at] = words }
+    }
+  }
+
+  spellings
 }
 
 // Reads digits, with an optional minus sign and one or two decimal places.

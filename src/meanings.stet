@@ -30,6 +30,24 @@ spec fn is_value_of(value: Value, operand: Operand, rows: [Frozen<Row>]) -> Bool
   }
 }
 
+spec fn is_written_as(
+  text: Str,
+  value: Value,
+  operand: Operand,
+  rows: [Frozen<Row>],
+  locale: Locale,
+) -> Bool {
+  match value {
+    :text(plain) => if operand is :common(column) {
+      rows.first()?.spelling(column) is some(spelling) and text == spelling
+    } else {
+      text == plain
+    }
+    :number(hundredths) => text == locale.number_text(hundredths)
+    :date(date) => text == locale.date_text(date)
+  }
+}
+
 // ## Conditions
 
 // Whether `name` is the operand's text in every row, if A to Z count as a to z.
@@ -191,7 +209,7 @@ fn value_of(operand: Operand, rows: [Frozen<Row>]) -> Value? {
 }
 
 fn written(operand: Operand, rows: [Frozen<Row>], locale: Locale) -> Text? {
-  text_of(try value_of(operand, rows), locale)
+  text_of(operand, rows, locale) catch _ { return none }
 }
 
 fn answer_to(condition: Condition, rows: [Frozen<Row>]) -> Bool? {

@@ -2,11 +2,12 @@
 part meanings
 
 import unicode
-import ./figures { Column, Row, Words }
+import ./figures { Column, Row }
 import ./holds { Hold }
 import ./locales { Form, Locale }
 import ./tags { Condition, Listing, Node, Operand }
 import ./template { Wording }
+import ./texts { PlainText, Words }
 import ./values { Value }
 
 const max_copy_size = 64 << 10
@@ -45,7 +46,7 @@ fn Draft.add_nodes(edit self, nodes: [Node], rows: [Frozen<Row>]) {
   for node in nodes {
     match node {
       :words(words) => @add(words)
-      :show(operand) => @add(text_of(evaluate(operand, rows), @locale))
+      :show(operand) => @add(text_of(operand, rows, @locale))
       :choice(condition, then, otherwise) => {
         @add_nodes(if is_true(condition, rows) { then } else { otherwise }, rows)
       }
@@ -154,7 +155,7 @@ fn is_true(condition: Condition, rows: [Frozen<Row>]) -> Bool fails Hold {
 }
 
 // One side of a condition that's about names. It may have capitals, and may be nobody's name.
-fn name_in(operand: Operand, rows: [Frozen<Row>]) -> Words fails Hold {
+fn name_in(operand: Operand, rows: [Frozen<Row>]) -> PlainText fails Hold {
   claim if succeeds { is_spelled(result, operand, rows) }
   claim every name: Text {
     if is_spelled(name, operand, rows) { succeeds }
@@ -190,11 +191,19 @@ fn evaluate(operand: Operand, rows: [Frozen<Row>]) -> Value fails Hold {
   }
 }
 
-fn text_of(value: Value, locale: Locale) -> Text {
-  claim if value is :text(words) { result == words }
+// Rows that share a text may have typed it differently, so it's printed as the first has it.
+fn text_of(operand: Operand, rows: [Frozen<Row>], locale: Locale) -> Text fails Hold {
+  claim if succeeds {
+    is_known(operand, rows)
+      and value_of(operand, rows) is some(value)
+      and is_written_as(result, value, operand, rows, locale)
+  }
 
-  match value {
-    :text(words) => words
+  match evaluate(operand, rows) {
+    :text(plain) => {
+      :common(column) = operand else return plain
+      rows[0].spelling(column) else panic("every row has the text")
+    }
     :number(hundredths) => locale.number_text(hundredths)
     :date(date) => locale.date_text(date)
   }

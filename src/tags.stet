@@ -1,9 +1,10 @@
 // Reads one wording's text and tags into a tree.
 import scan
 import time
-import ./figures { Column, column_characters, Kind, Words }
+import ./figures { Column, column_characters, Kind }
 import ./locales { Form }
 import ./names { Level }
+import ./texts
 import ./values { Value }
 
 // Something to work out from the rows in hand.
@@ -234,7 +235,7 @@ fn Parser.constant(edit self) -> Value? {
   if @input.eat_token(`"`) {
     text = @input.eat_until('"')
     @input.expect_token(`"`)
-    return :text(Words.of(text) else fail @input.error("a blank can't be tested for"))
+    return :text(texts.plain(text) else fail @input.error("a blank can't be tested for"))
   }
 
   word = @input.eat_word(literal_characters)

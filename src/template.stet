@@ -5,6 +5,7 @@ import ./locales { Locale }
 import ./names { Level, Name }
 import ./refusals { Refusal, refusal }
 import ./tags { Node }
+import ./texts
 
 pub data Wording { locale: Locale, nodes: List<Node> }
 pub type Template = Map<(Level, Name), Wording>
@@ -48,7 +49,7 @@ fn split_sections(text: Str) -> List<Section> {
 
     // Any line that looks like a heading has to be one. Otherwise a misspelled heading would put a
     // district's wording at the end of a clinic's.
-    if unicode.trim_where(line, c => not figures.is_visible(c)).starts_with("[") {
+    if unicode.trim_where(line, c => not texts.is_visible(c)).starts_with("[") {
       sections.push(parse_heading(line.trim(), index + 1))
     } else if not sections.is_empty() {
       sections[sections.size - 1].body.add("{line}\n")

@@ -1,0 +1,43 @@
+// What a reader sees in a text, and when two texts are the same.
+import unicode
+
+// Text that a reader can see.
+pub type Words = Text where it.chars.any(c => is_visible(c))
+
+// The form in which texts are compared, so that those that look the same are the same. It isn't for
+// printing, since a script may need its joiners and direction marks.
+pub type PlainText = Words where is_plain(it)
+
+pub fn is_visible(c: Char) -> Bool {
+  not c.is_space() and not is_invisible(c) and unicode.category(c) is not :control
+}
+
+// No invisible character comes before the soft hyphen, so most text needs no lookup.
+pub fn is_invisible(c: Char) -> Bool { c >= '\u{ad}' and unicode.is_default_ignorable(c) }
+
+fn is_plain(text: Str) -> Bool {
+  text.chars.all(c => c == ' ' or not (c.is_space() or is_invisible(c)))
+    and not (text.starts_with(" ") or text.ends_with(" ") or text.contains("  "))
+}
+
+// Drops the invisible characters, leaves one space between words, and writes each accent one way.
+// This is none if there's nothing to see.
+pub fn plain(text: Str) -> PlainText? {
+  if is_plain(text) { return PlainText.of(unicode.nfc(text)) }
+
+  var seen = ""
+  for c in text.chars {
+    if not is_invisible(c) { seen.push_char(c) }
+  }
+
+  PlainText.of(unicode.nfc(unicode.words(seen).join(" ")))
+}
+
+expect plain("\u{feff} se\u{200b}\u{301}rum\u{a0}\u{200f} 10\n") == "sérum 10"
+
+test "a text has a plain form just when it has something to see, and that form is its own" (
+  text: Text,
+) {
+  expect (plain(text) is none) == (Words.of(text) is none)
+  if plain(text) is some(form) { expect plain(form) == form }
+}
