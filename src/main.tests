@@ -453,6 +453,16 @@ test "a pasted name in a condition finds its district" {
   })
 }
 
+// These are a braille blank, and what's left where a picture was pasted as text.
+test "a cell that only looks empty holds the copy, as an empty one does" {
+  depot = each("\u{2800}", "\u{fffc}")
+  rows = "clinic,district,depot\namani,north,Moshi\nkisima,north,{depot}\ntumaini,north,"
+  with_server(() => {
+    expect copies_of("clinic", `Collect at {depot}.`, rows)
+      == ["Collect at Moshi.", "held missing depot line 3", "held missing depot line 4"]
+  })
+}
+
 // ## Publishing again
 
 // Confirms every copy that waits for the holder, and returns how many there were.
