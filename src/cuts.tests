@@ -1,3 +1,5 @@
+import ./characters { all_gaps, all_invisible, all_with }
+
 // Puts a bar wherever the text may be cut.
 fn marked(text: Str) -> Text {
   var pieces = List<Text>(), start = 0
@@ -8,18 +10,6 @@ fn marked(text: Str) -> Text {
   }
 
   pieces.join("|")
-}
-
-// Every character that has this Unicode property.
-fn all_with(property: Str) -> List<Char> {
-  var all = List<Char>()
-  for range in (unicode.property_ranges(property) else panic("no such property")).chunks(2) {
-    for code in range[0]..=range[1] {
-      all.push(Char.of(u32(code)) else panic("{code} is a surrogate"))
-    }
-  }
-
-  all
 }
 
 test "a number is never cut, however it's written" {
@@ -72,10 +62,9 @@ test "an invisible character doesn't make two numbers of one" {
   expect marked("a{number}b") == "a|{number}|b"
 }
 
-test "that goes for every character that Unicode calls invisible" {
-  for c in all_with("Default_Ignorable_Code_Point") {
-    expect marked("1{c}2{c},{c}3") == "1{c}2{c},{c}3"
-  }
+test "that goes for every character that draws nothing" {
+  for c in all_invisible() { expect marked("1{c}2{c},{c}3") == "1{c}2{c},{c}3" }
+  for c in all_gaps() { expect marked("1{c}2") == "1{c}2" }
 }
 
 // Outside a number they're no obstacle, so a long run of them doesn't hold a copy.

@@ -1,3 +1,5 @@
+import ./characters { all_gaps, all_invisible, all_with }
+
 fn problem_with(text: Str) -> Text {
   _ = parse(text) catch e { return e.detail }
   "none"
@@ -22,6 +24,23 @@ test "a spreadsheet's export is read" {
 test "a cell with nothing to see is blank" {
   cell = each("", "  ", "\u{a0}", "\u{200b}", "\u{feff} \u{200f}", "\u{3164}", "\u{0}")
   expect parse_cell(cell, each(Kind.all)) is :blank
+}
+
+test "every character that draws nothing is a blank alone, and makes no new text of a word" {
+  for c in all_invisible() {
+    expect parse_cell("{c}", :text) is :blank and parse_cell("a{c}b", :text) == :text("ab")
+  }
+
+  for c in all_gaps() {
+    expect parse_cell("{c}", :text) is :blank and parse_cell("a{c}b", :text) == :text("a b")
+  }
+}
+
+test "any other letter, digit, punctuation or symbol is a value" {
+  unseen = Set.of(all_invisible() + all_gaps())
+  for c in all_with(each("L", "N", "P", "S")) {
+    if not unseen.has(c) { expect parse_cell("{c}", :text) is :text(_) }
+  }
 }
 
 test "a cell that doesn't suit its column is unreadable, and isn't guessed at" {

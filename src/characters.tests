@@ -1,0 +1,28 @@
+// Sets of characters, for the tests of other modules.
+import unicode
+
+// Every character that has this Unicode property.
+pub fn all_with(property: Str) -> List<Char> {
+  var all = List<Char>()
+  for range in (unicode.property_ranges(property) else panic("no such property")).chunks(2) {
+    for code in range[0]..=range[1] {
+      all.push(Char.of(u32(code)) else panic("{code} is a surrogate"))
+    }
+  }
+
+  all
+}
+
+// The format characters that are drawn, such as the Arabic number sign.
+const drawn_formats = "\u{600}\u{601}\u{602}\u{603}\u{604}\u{605}\u{6dd}\u{70f}\u{890}\u{891}"
+  + "\u{8e2}\u{110bd}\u{110cd}"
+
+// These draw nothing and take no room. U+FFFC stands for an object that isn't in the text.
+pub fn all_invisible() -> List<Char> {
+  all_with("Default_Ignorable_Code_Point")
+    + all_with("Cf").filter(c => not drawn_formats.chars.has(c))
+    + ['\u{fffc}']
+}
+
+// These leave a gap. Unicode counts the braille blank and the null notehead as symbols.
+pub fn all_gaps() -> List<Char> { all_with("Zs") + ['\u{2800}', '\u{1d159}'] }
