@@ -3,7 +3,7 @@
 // A character is what a reader sees as one, such as a letter with its accents. Numbers are found in
 // the finished text, so those in a template's words or in a text cell are kept whole too.
 import unicode
-import ./texts { is_invisible }
+import ./texts { is_invisible, is_space }
 
 pub type Cut = forbidden | inside_word | after_space
 
@@ -139,7 +139,7 @@ fn class_of(character: Str) -> Class {
   match character.chars.first() else panic("a character isn't empty") {
     '\n' | '\r' | '\u{2028}' | '\u{2029}' => :line_break
     '\u{a0}' | '\u{2007}' | '\u{202f}' => :mark
-    c if c.is_space() => :space
+    c if is_space(c) => :space
     c if unicode.category(c) is :other_symbol => :other
     c if unicode.is_punctuation_or_symbol(c) => :mark
     else => :other

@@ -9,14 +9,24 @@ pub type Words = Text where it.chars.any(c => is_visible(c))
 pub type PlainText = Words where is_plain(it)
 
 pub fn is_visible(c: Char) -> Bool {
-  not c.is_space() and not is_invisible(c) and unicode.category(c) is not :control
+  not is_space(c) and not is_invisible(c) and unicode.category(c) is not :control
 }
 
-// No invisible character comes before the soft hyphen, so most text needs no lookup.
-pub fn is_invisible(c: Char) -> Bool { c >= '\u{ad}' and unicode.is_default_ignorable(c) }
+// Unicode counts the braille blank and the null notehead as symbols, but a reader sees only a gap.
+pub fn is_space(c: Char) -> Bool { c.is_space() or c is '\u{2800}' | '\u{1d159}' }
+
+// Whether it draws nothing and takes no room.
+pub fn is_invisible(c: Char) -> Bool {
+  match c {
+    '\u{0}'..='\u{ac}' => false        // so that most text needs no lookup
+    '\u{fff9}'..='\u{fffc}' => true    // where a note or a picture was
+    '\u{13430}'..='\u{1343f}' => true  // controls for hieroglyphs
+    else => unicode.is_default_ignorable(c)
+  }
+}
 
 fn is_plain(text: Str) -> Bool {
-  text.chars.all(c => c == ' ' or not (c.is_space() or is_invisible(c)))
+  text.chars.all(c => c == ' ' or not (is_space(c) or is_invisible(c)))
     and not (text.starts_with(" ") or text.ends_with(" ") or text.contains("  "))
 }
 
@@ -27,10 +37,12 @@ pub fn plain(text: Str) -> PlainText? {
 
   var seen = ""
   for c in text.chars {
-    if not is_invisible(c) { seen.push_char(c) }
+    if not is_invisible(c) {
+      seen.push_char(if is_space(c) { ' ' } else { c })
+    }
   }
 
-  PlainText.of(unicode.nfc(unicode.words(seen).join(" ")))
+  PlainText.of(unicode.nfc(seen.words().list().join(" ")))
 }
 
 expect plain("\u{feff} se\u{200b}\u{301}rum\u{a0}\u{200f} 10\n") == "sérum 10"
