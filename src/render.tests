@@ -76,6 +76,15 @@ test "a condition can compare texts, or two values from the rows" {
   expect holds("earliest due < latest due") and holds("boxes > distinct item")
 }
 
+test "a backslash works in a quoted text as it does outside one" {
+  (quoted, item) = each(
+    ("polio \\\nvaccine", "polio vaccine"),
+    (`ORS\\zinc`, `ORS\zinc`),
+    (`kit \{A\}`, `kit {A}`),
+  )
+  expect holds("item = \"{quoted}\"", "a,n,{item},,")
+}
+
 test "rows that spell a name in two ways agree in a condition on a name, but not in print" {
   rows = "a,North,North,,\nA,NORTH,nORTH,,"
   expect holds("item = district", rows) and not holds("clinic = item", rows)
