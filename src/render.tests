@@ -232,6 +232,28 @@ test "a damaged template is filled in, held, or refused in one line" (
   }
 }
 
+// Each piece of a text, as a cell has it and as README.md says to write it in a template.
+table Piece | cell: Str | source: Str {
+  letter    | "a"       | "a"
+  accented  | "é"       | "é"
+  words     | "b c"     | "b c"
+  opening   | `{`       | `\{`
+  closing   | `}`       | `\}`
+  bracket   | "["       | `\[`
+  backslash | `\`       | `\\`
+  join      | ""        | "\\\n"
+}
+
+test "a text means the same wherever a template can have one" (pieces: List<Piece>) {
+  cell = "<" + pieces.map(piece => piece.cell).join("") + ">"
+  source = "<" + pieces.map(piece => piece.source).join("") + ">"
+  expect fill(source) == cell
+  expect fill("\{each clinic}x\{between}{source}\{end}") == "x{cell}x"
+  expect fill("\{each clinic}x\{last}{source}\{end}") == "x{cell}x"
+  expect holds("item = \"{source}\"", "a,n,{cell},,")
+  expect not holds("item = \"{source}\"", "a,n,{cell}\\,,")
+}
+
 // ## A model
 //
 // The proofs start from a parsed wording, and don't say that a copy is ever made. This starts from
