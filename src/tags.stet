@@ -59,7 +59,8 @@ pub data Listing {
 // Each tag may read every row, so this bounds the work of making all the copies.
 const max_tags = 500
 
-const special_characters = ascii_set(`{}\`)
+const special_in_words = ascii_set(`{}\`)
+const special_in_quotes = ascii_set(`"\`)
 
 const literal_characters = ascii_set("0123456789-.")
 
@@ -136,14 +137,20 @@ fn Parser.end(edit self, tag_start: Size) {
 
 // Reads up to the next tag.
 fn Parser.words(edit self) -> Text {
-  var words = ""
+  words = @text_until(special_in_words)
+  if @input.peek_byte() == '}' { fail @input.error(`this } closes nothing, so write \}`) }
+  words
+}
+
+// Reads up to a special character, other than a backslash and what that escapes.
+fn Parser.text_until(edit self, special: AsciiSet) -> Text {
+  var text = ""
   loop {
-    words.add(@input.eat_until_one_of(special_characters))
-    if @input.peek_byte() == '}' { fail @input.error(`this } closes nothing, so write \}`) }
-    if not @input.eat(`\`) { return words }
+    text.add(@input.eat_until_one_of(special))
+    if not @input.eat(`\`) { return text }
     match @input.next() {
       some('\n') => {}
-      some(c) if c is '{' | '}' | '[' | '\\' => words.push_char(c)
+      some(c) if c is '{' | '}' | '[' | '\\' => text.push_char(c)
       else => fail @input.error(`a \ has to come before {, }, [, \ or the end of a line`)
     }
   }
@@ -233,7 +240,7 @@ fn Parser.comparison(edit self) -> Comparison {
 // Reads a number, a date or a quoted text, if one comes next.
 fn Parser.constant(edit self) -> Value? {
   if @input.eat_token(`"`) {
-    text = @input.eat_until('"')
+    text = @text_until(special_in_quotes)
     @input.expect_token(`"`)
     return :text(texts.plain(text) else fail @input.error("a blank can't be tested for"))
   }

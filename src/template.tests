@@ -49,6 +49,7 @@ test "a condition has to make sense" {
   expect problem_in(`{if boxes = "1"}a{end}`) == "a number can't be compared with a text"
   expect problem_in(`{if item < "m"}a{end}`) == "texts can be compared only by = and !="
   expect problem_in(`{if item = ""}a{end}`) == "a blank can't be tested for"
+  expect problem_in(`{if item = "a\b"}a{end}`).starts_with(`a \ has to come before`)
   expect problem_in(`{if due < 2027-02-30}a{end}`) == "2027-02-30 isn't a number or a date"
 }
 
