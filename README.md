@@ -91,10 +91,10 @@ The numbers are those of the rules in NOTES.md. The proofs start from a table, a
 | 2. Sums | A sum is exactly that of its rows. A list's entry gets all the rows that have its value, and no others. No clinic is in two districts, and a district's sum is the sum over its clinics' own rows. Publishing again succeeds only if each earlier copy would still match its saved digest | Working out and comparing those digests |
 | 3. Cuts | A part ends only where a character starts, and never between two digits, between a digit and a sign or mark that touches it, or around one space or mark between digits. Invisible characters there make no difference | Where characters start, which is left to Stet's Unicode library, and which of them are digits, marks, spaces or invisible |
 | 4. Parts | The parts that are queued are the whole text, in order, and each fits the subscriber's gateway along with its label. Waiting copies are divided again for a new gateway, with the same text | Measuring GSM and UTF-16, and writing the parts as JSON |
-| 5. Privacy | What's queued for a subscriber is the wording for its level and language, filled in from all of its own rows and no others. No other row changes its text or its number. A session is sent only its holder's copies and status, which don't depend on anyone else's, and the refusal of an `ACK` or a new gateway names nothing of another's | Sign-in, and which wording a heading starts. That the replies as a whole don't depend on others' rows, by running the broker on two tables |
+| 5. Privacy | What's queued for a subscriber is the wording for its level and language, filled in from all of its own rows and no others. No other row changes its text or its number. A `SUBSCRIBE` saves the terms that it asks for, and neither it nor an `UNSUBSCRIBE` changes anyone else's. A session is sent only its holder's copies and status, which don't depend on anyone else's, and the refusal of an `ACK` or a new gateway names nothing of another's | Sign-in, and which wording a heading starts. That the replies as a whole don't depend on others' rows, by running the broker on two tables |
 | 6. The report | After a `PUBLISH`, everyone who subscribes or is in the table has an outcome, and the report has a line for each. A copy that's reported as made was queued, and it's `delivered` only once it has stopped waiting | The reason for a hold, and that a hold stays in the report until its bulletin is published again |
 | 7. Delivery | An `ACK` removes just the caller's copy with that number, and a `WITHDRAW` just its bulletin's copies. No other change removes a waiting copy or alters its text. A copy is never made again unless its bulletin is withdrawn, and only one that's reported as made is queued. The oldest is offered first | That a listener is woken. Races, crashes and disk faults, in a simulation |
-| 8. Capitals | A condition with the `clinic` or `district` column on either side takes the same branch for any spelling of either, and capitals alone never make it hold a copy | Lowering the table's own clinics and districts |
+| 8. Capitals | A condition with the `clinic` or `district` column on either side takes the same branch for any spelling of either, and capitals alone never make it hold a copy. Rows with different names do hold it | Lowering the table's own clinics and districts |
 | 9. Hidden characters | | All of it, against a model. Also checked at run time: a text that's compared has no invisible character and no spare space |
 
 Where the proofs stop:

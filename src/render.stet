@@ -131,6 +131,12 @@ fn is_true(condition: Condition, rows: [Frozen<Row>]) -> Bool fails Hold {
     }
   }
 
+  // Rows that have different names have no one answer, so none is guessed.
+  claim if succeeds and condition.is_about_names {
+    (any left: Text { is_spelled(left, condition.left, rows) })
+      and any right: Text { is_spelled(right, condition.right, rows) }
+  }
+
   claim if succeeds and not condition.is_about_names {
     value_of(condition.left, rows) is some(left)
       and value_of(condition.right, rows) is some(right)

@@ -143,6 +143,16 @@ fn divided_again(waiting: WaitingCopy, gateway: Gateway) -> List<Text>? {
 pub fn State.subscribe(edit self, subscription: Subscription) fails Refusal {
   claim every key: WaitingKey { is_same_copy(@waiting.row(key), old @waiting.row(key)) }
 
+  // The subscriber gets the terms that it asked for, and nobody else's terms or parts change.
+  claim if succeeds {
+    @subscriptions.row(subscription.recipient.key()) == subscription
+      and @subscriptions.differs_only_at(old @subscriptions, subscription.recipient.key())
+  }
+
+  claim every key: WaitingKey {
+    if key.0 != subscription.recipient.key() { @waiting.row(key) == old @waiting.row(key) }
+  }
+
   // A refusal gives the number of one of the subscriber's own copies, and nothing more.
   claim if fails reason {
     any key: WaitingKey {
@@ -183,7 +193,12 @@ pub fn State.subscribe(edit self, subscription: Subscription) fails Refusal {
   @subscriptions.put(recipient, subscription)
 }
 
-pub fn State.unsubscribe(edit self, recipient: Recipient) { @subscriptions.remove(recipient.key()) }
+pub fn State.unsubscribe(edit self, recipient: Recipient) {
+  claim @subscriptions.row(recipient.key()) is none
+  claim @subscriptions.differs_only_at(old @subscriptions, recipient.key())
+
+  @subscriptions.remove(recipient.key())
+}
 
 // ## Bulletins
 

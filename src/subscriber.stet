@@ -112,6 +112,10 @@ fn Session.run(edit self, command: Command) -> Text {
     whose == old @recipient and command == :confirm(number)
   }
 
+  claim before State.subscribe(_, terms) {
+    terms.recipient == old @recipient and command == :subscribe(terms.language, terms.gateway)
+  }
+
   recipient = @recipient
   match command {
     :subscribe(language, gateway) => {
