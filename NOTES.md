@@ -3,6 +3,13 @@
 ## Open questions
 SPEC.md is a brief, so these were decided here. The owner may want them otherwise.
 
+- **What if a quantity's heading lacks `:number`?** It's text, so it isn't summed. A district whose clinics all have `10` is told `10`, with no warning, and it's held only if they differ. Making every heading give its kind would catch that, but would refuse today's tables.
+- **What happens after a backup is restored, or the data folder is lost?** Copy numbers go back too, so a gateway that skips the numbers it has seen would drop new copies and confirm them. For now, the gateways have to be told to forget. Numbers that also follow the clock would avoid that.
+- **May a cell have a line break?** Yes, and it's unreadable. But two ditto marks (`"`) on different lines make one such cell, as CSV says. The rows between them vanish, and the first clinic gets the last one's later columns. Refusing the table would stop that, along with any table that has a long note in it.
+- **What if two tables are joined, with both headers?** The second header is read as a row of a clinic named `clinic`, which the report lists as `not_subscribed`. If its columns are in another order, the figures are misread. That row could get the table refused instead.
+- **Is `(020) 123 4567` one number?** No, since two characters stand between its digits, so a part may end after `(020) `. The same goes for the French `12 %`, unless its space is a no-break one. Keeping more together would hold more copies as `indivisible`.
+- **May a gateway confirm a copy that it wasn't sent?** Yes, if the copy is its own, and the report then says `delivered`. That lets it confirm after it reconnects.
+- **May one subscriber keep the broker busy?** Nothing limits its pace. With 100 long copies waiting, each change of its gateway holds up other writes for 0.2 s.
 - **Who says which district a clinic is in?** The table does, in a `district` column. So a district's sums include clinics that haven't subscribed.
 - **What if one clinic's figure is missing?** Its district's copy is held too, if it needs that figure. A partial sum would pass for the whole.
 - **What if the template lacks a subscriber's language?** The copy is held. It isn't sent in another language.
@@ -29,7 +36,7 @@ SPEC.md is a brief, so these were decided here. The owner may want them otherwis
 - A row with no clinic or no district, or a clinic in two districts, gets the whole table refused, since anyone's sum could be wrong. So does a mistake anywhere in the template.
 - Identical rows are all counted. Texts that differ in case are different entries in a list.
 - A language has to match exactly, so `fr-sn` doesn't get `fr`. Dates are day, month, year, in digits.
-- Every part is labeled, even `(1/1)`. A part ends after a space where it can, and keeps that space.
+- Every part is labeled, even `(1/1)`. A part ends after a space where it can, and keeps that space. Each leaves room for the copy's widest label, so a number that would only just fit beside `(1/12)` is `indivisible`.
 - Digits with one space or punctuation mark between them count as one number, as in a date or a phone number, and invisible characters among them make no difference. So separate a list of bare numbers with ", " and not " ".
 - When a subscriber changes its terms, waiting copies keep their language and are divided again. If one can't be, the change is refused. A connection that was already sent a copy gets the new parts by sending `LISTEN` again.
 - Copy numbers rise, and none is used twice, but there are gaps. Each `PUBLISH` that's accepted uses up one for every subscriber, whether or not it gets a copy.

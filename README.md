@@ -41,7 +41,7 @@ A request is a line of UTF-8, and the first is `LOGIN token`. A reply starts wit
 | `SUBSCRIBE language size unit` | Subscribe, or change its terms. This outlasts the connection. The size is 20 to 65,536 and includes the part's label. The unit is `bytes` of UTF-8, or `sms`, where 160 means 160 GSM characters, or 70 UTF-16 units if the copy has any others |
 | `UNSUBSCRIBE`, `STATUS` | End its subscription, or see it |
 | `LISTEN` | Get its oldest waiting copy, now or when there is one: `COPY number bulletin count`, and then `count` parts, each a JSON string on its own line |
-| `ACK number` | Confirm a copy, and get the next. Until then, each `LISTEN` sends it again, so a gateway should skip a number that it has already passed on |
+| `ACK number` | Confirm a copy, and get the next. Until then, each `LISTEN` sends it again, so a gateway should skip a number that it has already passed on. If the broker's data is restored from a backup or lost, numbers are used again, and gateways have to forget the ones they've seen |
 
 | An office sends | To |
 |-|-|
@@ -80,14 +80,14 @@ A backslash escapes `{`, `}`, `\`, or a `[` that starts a line. At the end of a 
 ## Limits
 A table may have 8 MiB, 50,000 rows, 64 columns and 5,000 clinics. A template may have 256 KiB, and each wording 500 tags, nested 19 deep. A copy may have 64 KiB in 999 parts, and a bulletin's copies 16 MiB in all. A subscriber may have 100 copies waiting, and the broker keeps 10,000 bulletins.
 
-Publishing 50,000 rows to 500 clinics took under 0.1 s. The costliest template that was tried took 4 s, during which other writes wait.
+Publishing 50,000 rows to 500 clinics took under 0.1 s. The costliest template that was tried took 11 s, during which other writes wait.
 
 ## What's proved, and what isn't
 The numbers are those of the rules in NOTES.md. The proofs start from a table, a template and a command as the broker has read them, and take the store's word for what it saves.
 
 | Rule | Proved | Only tested |
 |-|-|-|
-| 1. No blanks | A copy is made only if every row has each value that the wording needs of it, in each branch that's taken and each entry of a list. Its text is the wording with each value in its place: the sum, the shared value, the first or last date, or the count. Each condition takes the right branch | Which cells are blank or unreadable, which entries have nothing to see, and the order of a list. Choosing a plural form, and writing numbers and dates. That a copy isn't held without cause |
+| 1. No blanks | A copy is made only if every row has each value that the wording needs of it, in each branch that's taken and each entry of a list. Its text is the wording with each value in its place: the sum, the shared value, the first or last date, or the count. Each condition takes the right branch | Which cells are blank or unreadable, which entries have nothing to see, and the order of a list. Choosing a plural form, writing numbers and dates, and that a text prints as it was typed. That a copy isn't held without cause |
 | 2. Sums | A sum is exactly that of its rows. A list's entry gets all the rows that have its value, and no others. No clinic is in two districts, and a district's sum is the sum over its clinics' own rows. Publishing again succeeds only if each earlier copy would still match its saved digest | Working out and comparing those digests |
 | 3. Cuts | A part ends only where a character starts, and never between two digits, between a digit and a sign or mark that touches it, or around one space or mark between digits. Invisible characters there make no difference | Where characters start, which is left to Stet's Unicode library, and which of them are digits, marks, spaces or invisible |
 | 4. Parts | The parts that are queued are the whole text, in order, and each fits the subscriber's gateway along with its label. Waiting copies are divided again for a new gateway, with the same text | Measuring GSM and UTF-16, and writing the parts as JSON |
@@ -95,14 +95,14 @@ The numbers are those of the rules in NOTES.md. The proofs start from a table, a
 | 6. The report | After a `PUBLISH`, everyone who subscribes or is in the table has an outcome, and the report has a line for each. A copy that's reported as made was queued, and it's `delivered` only once it has stopped waiting | The reason for a hold, and that a hold stays in the report until its bulletin is published again |
 | 7. Delivery | An `ACK` removes just the caller's copy with that number, and a `WITHDRAW` just its bulletin's copies. No other change removes a waiting copy or alters its text. A copy is never made again unless its bulletin is withdrawn, and only one that's reported as made is queued. The oldest is offered first | That a listener is woken. Races, crashes and disk faults, in a simulation |
 | 8. Capitals | A condition with the `clinic` or `district` column on either side takes the same branch for any spelling of either, and capitals alone never make it hold a copy. Rows with different names do hold it | Lowering the table's own clinics and districts |
-| 9. Hidden characters | | All of it, against a model. Also checked at run time: a text that's compared has no invisible character and no spare space |
+| 9. Hidden characters | Nothing | All of it, against a model |
 
 Where the proofs stop:
-- Reading tables, templates and commands is only tested. So is that a valid request is accepted, where generated wordings and runs of the whole broker are compared with models.
+- Reading tables, templates and commands is only tested, and so is writing out the replies. So is that a valid request is accepted, where generated wordings and runs of the whole broker are compared with models.
 - They cover calls that return, and not that there's no panic.
 - The proofs of rule 7 rely on the saved copies agreeing with the saved reports. That's proved of an empty store and of every change, but data on disk isn't checked for it at startup.
 - A clinic can tell how long a reply takes, and whether a bulletin went out at all. A mistake in another's row can get the whole table refused.
 
-Also checked at run time, before each change is saved: a copy that's reported as made is queued and is never made again, nothing else is queued, and only an `ACK` or a `WITHDRAW` removes one.
+Also checked at run time: a text that's compared has no invisible character and no spare space. And before each change is saved: a copy that's reported as made is queued and is never made again, nothing else is queued, and only an `ACK` or a `WITHDRAW` removes one.
 
 test/load.py runs the built broker with 510 listeners and its largest inputs.
