@@ -463,6 +463,91 @@ test "a cell that only looks empty holds the copy, as an empty one does" {
   })
 }
 
+// ## Tables that would mislead
+
+const boxes_wordings =
+  "[clinic en]\n\{item}: \{boxes} boxes.\n[district en]\n\{boxes} boxes in all."
+
+const readers: List<Text> = ["clinic/amani", "clinic/bellevue", "district/north"]
+
+fn with_readers(scenario: fn()) {
+  with_server(() => {
+    for holder in readers { subscribe(holder, "en 160 sms") }
+    log_in(office)
+    scenario()
+  })
+}
+
+fn publish_lines(name: Str, lines: [Text], line_end: Str = "\n") -> Text {
+  send(office, publish_request(name, lines.join(line_end), boxes_wordings))
+}
+
+// Confirms every copy that waits for one of the readers, and returns their parts.
+fn parts_read() -> List<Text> {
+  var parts = List<Text>()
+  for holder in readers {
+    reconnect(holder)
+    var heard = send(holder, "LISTEN\n")
+    while heard.words().list() is ["OK", "COPY", number, ..] {
+      parts.append(heard.lines()[2..].map(line => json.decode<Text>(line)))
+      heard = send(holder, "ACK {number}\n")
+    }
+
+    expect heard == "OK\n"
+  }
+
+  parts
+}
+
+// Publishes a table that has to be refused and to change nothing, and returns the reply.
+fn refusal_of(lines: [Text], line_end: Str = "\n") -> Text {
+  reply = publish_lines("refused", lines, line_end)
+  expect parts_read() == []
+  expect send(office, "BULLETINS\n") == "OK 0\n"
+  reply
+}
+
+fn no_kind(line: Int, column: Str) -> Text {
+  "ERR table line {line}: {column} has a number in it, so head it {column}:number, "
+    + "or {column}:text if it isn't to be summed\n"
+}
+
+test "a quantity is refused until its heading says whether to sum it" {
+  (amani, bellevue, line) = each(("10", "10", 2), (`"1,200"`, `"1,200"`, 2), ("none", "10", 3))
+  with_readers(() => {
+    expect refusal_of([
+      "clinic,district,item,boxes",
+      "amani,north,ORS,{amani}",
+      "bellevue,north,ORS,{bellevue}",
+    ]) == no_kind(line, "boxes")
+
+    _ = publish_lines("jan", [
+      "clinic,district,item,boxes:number",
+      "amani,north,ORS,10",
+      "bellevue,north,ORS,10",
+    ])
+    expect parts_read()
+      == ["(1/1) ORS: 10 boxes.", "(1/1) ORS: 10 boxes.", "(1/1) 20 boxes in all."]
+  })
+}
+
+test "a text column, a name and a date may have digits, but even an unused quantity needs a kind" {
+  rows: List<Text> = ["amani,north,ORS 20.5 g,10,100,2027-01-14", "101,7,ORS,5,100,14/01/2027"]
+  with_readers(() => {
+    expect refusal_of(["clinic,district,item,boxes:number,pack,when"] + rows) == no_kind(2, "pack")
+    expect publish_lines("jan", ["clinic,district,item,boxes:number,pack:text,when"] + rows).lines()
+      == [
+        "OK 5",
+        "clinic 101 held not_subscribed",
+        "clinic amani waiting",
+        "clinic bellevue held no_rows",
+        "district 7 held not_subscribed",
+        "district north waiting",
+      ]
+    expect parts_read() == ["(1/1) ORS 20.5 g: 10 boxes.", "(1/1) 10 boxes in all."]
+  })
+}
+
 // ## Publishing again
 
 // Confirms every copy that waits for the holder, and returns how many there were.
