@@ -260,3 +260,40 @@ test "however a text is typed, it's in the same entry and branch, and prints as 
     expect bulletin.text_or_hold(level, name, "en") == expected
   }
 }
+
+// ## Columns of numbers
+
+table Heading | source: Str {
+  bare        | "boxes"
+  number      | "boxes:number"
+  text        | "boxes:text"
+}
+
+// A number as offices in different countries write it, and what may be pasted along with it.
+data Written { thousands: Boxes, mark: u8, has_cents: Bool, hidden: u8, at: u8, is_padded: Bool }
+
+fn Written.cell(self) -> Text {
+  (group, point) = [("", "."), (",", "."), (".", ","), (" ", ","), ("\u{202f}", ",")][@mark % 5]
+  number = "{@thousands}{group}000" + if @has_cents { "{point}00" } else { "" }
+  var pieces = (if @is_padded { "\u{a0}{number} " } else { number }).chars.map(c => "{c}")
+  pieces.insert(@at % (pieces.size + 1), hidden[@hidden % hidden.size])
+  pieces.join("")
+}
+
+test "a district is told no figure but the sum of a column of numbers, unless it's headed :text" (
+  amount: Written,
+  heading: Heading,
+) {
+  rows = "clinic,district,{heading.source}\na,n,\"{amount.cell()}\"\nb,n,\"{amount.cell()}\""
+  bulletin = parse(rows, "[district en]\n\{boxes}") catch e {
+    expect heading is :bare and e.code is :table
+    return
+  }
+
+  told = bulletin.text_or_hold(:district, "n", "en")
+  if heading is :text {
+    expect told == unicode.trim(amount.cell())
+  } else {
+    expect told == (2_000 * amount.thousands).with_commas() or told == "unreadable boxes line 2"
+  }
+}

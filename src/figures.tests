@@ -80,3 +80,47 @@ test "a table may be as large as its limits, and no larger" {
   expect problem_with(clinics) == "none"
   expect problem_with(clinics + "more,n") == "line 5002: a table may have 5000 clinics"
 }
+
+// ## Headings that give no kind
+
+type Role = digit | separator | space | invisible | minus | other
+
+table Mark  | text: Str  | role: Role {
+  zero      | "0"        | :digit
+  nine      | "9"        | :digit
+  comma     | ","        | :separator
+  full_stop | "."        | :separator
+  space     | " "        | :space
+  no_break  | "\u{a0}"   | :space
+  braille   | "\u{2800}" | :space
+  direction | "\u{200f}" | :invisible
+  hyphen    | "-"        | :minus
+  minus     | "\u{2212}" | :minus
+  plus      | "+"        | :other
+  slash     | "/"        | :other
+  letter    | "g"        | :other
+  arabic    | "\u{665}"  | :other
+}
+
+// The model goes by each mark's Role, and never looks at its text.
+fn is_bare_number(marks: [Mark]) -> Bool {
+  var seen = marks.map(mark => mark.role).filter(role => role is not :space | :invisible)
+  if seen.first() == :minus { seen.remove(0) }
+  seen.has(:digit) and seen.all(role => role is :digit | :separator)
+}
+
+test "a column with no kind is refused at its first bare number, and only if it has one" (
+  drawn: [Mark; 5],
+) {
+  cells = List.filled_by(6, at => copy drawn[..5 - at])
+  rows = cells.map(marks => "1,2,\"{marks.map(mark => mark.text).join("")}\"\n").join("")
+  problem = problem_with("clinic,district,Pack\n{rows}")
+  match cells.find_where(marks => is_bare_number(marks)) {
+    some(at) => {
+      expect problem.starts_with("line {at + 2}: pack has a number in it")
+    }
+    none => { expect problem == "none" }
+  }
+
+  expect Kind.all.all(kind => problem_with("clinic,district,pack:{kind.name}\n{rows}") == "none")
+}
