@@ -3,7 +3,6 @@
 ## Open questions
 SPEC.md is a brief, so these were decided here. The owner may want them otherwise.
 
-- **What if a quantity's heading lacks `:number`?** It's text, so it isn't summed. A district whose clinics all have `10` is told `10`, with no warning, and it's held only if they differ. Making every heading give its kind would catch that, but would refuse today's tables.
 - **What happens after a backup is restored, or the data folder is lost?** Copy numbers go back too, so a gateway that skips the numbers it has seen would drop new copies and confirm them. For now, the gateways have to be told to forget. Numbers that also follow the clock would avoid that.
 - **May a cell have a line break?** Yes, and it's unreadable. But two ditto marks (`"`) on different lines make one such cell, as CSV says. The rows between them vanish, and the first clinic gets the last one's later columns. Refusing the table would stop that, along with any table that has a long note in it.
 - **What if two tables are joined, with both headers?** The second header is read as a row of a clinic named `clinic`, which the report lists as `not_subscribed`. If its columns are in another order, the figures are misread. That row could get the table refused instead.
@@ -29,11 +28,13 @@ SPEC.md is a brief, so these were decided here. The owner may want them otherwis
 7. A copy that was made waits for me until I confirm it, even through a crash, and publishing again never makes me a second one.
 8. However I capitalize a name, in the table or in a condition on the `clinic` or `district` column, everyone gets the same branch of that condition.
 9. A space or an invisible character that I can't see in a text never changes a branch or splits a sum.
+10. A district's column of bare numbers is summed, unless it's headed `:text`.
 
 ## Other rules that a user would notice
 - A blank or unreadable cell holds only the copies that need it. A branch that isn't taken needs nothing, and a condition on a blank is neither true nor false, so it holds the copy.
 - A cell that has only spaces or invisible characters is blank. That includes the braille blank, and the mark that a pasted picture leaves. In a text column, "N/A" or "-" is a value like any other.
 - A row with no clinic or no district, or a clinic in two districts, gets the whole table refused, since anyone's sum could be wrong. So does a mistake anywhere in the template.
+- In a column with no kind, a leading minus is `-` or `−` (U+2212), and the refusal names the first line that has a number.
 - Identical rows are all counted. Texts that differ in case are different entries in a list.
 - A language has to match exactly, so `fr-sn` doesn't get `fr`. Dates are day, month, year, in digits.
 - Every part is labeled, even `(1/1)`. A part ends after a space where it can, and keeps that space. Each leaves room for the copy's widest label, so a number that would only just fit beside `(1/12)` is `indivisible`.

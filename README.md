@@ -55,7 +55,10 @@ A request is a line of UTF-8, and the first is `LOGIN token`. A reply starts wit
 A copy is held for one of these reasons: `missing`, `unreadable` or `ambiguous`, each with the column and the table's line; `not_subscribed`, `no_rows`, `no_wording`, `empty_list`, `empty`, `too_long`, `indivisible` (a number or a character is wider than a part) or `backlog`. src/holds.stet explains those, and src/refusals.stet the codes after `ERR`.
 
 ## Tables
-A table is CSV with a header. It needs `clinic` and `district` columns, and a clinic may have many rows. A heading such as `boxes:number` or `due:date` gives a column's kind, and the rest are text. Numbers look like `1200` or `-0.25`, with up to 12 digits and 2 decimal places, and dates look like `2027-01-14`.
+A table is CSV with a header. It needs `clinic` and `district` columns, and a clinic may have many rows. A heading such as `boxes:number`, `due:date` or `pack:text` gives a column's kind, and the rest are text. Numbers look like `1200` or `-0.25`, with up to 12 digits and 2 decimal places, and dates look like `2027-01-14`.
+
+These mistakes get the whole table refused, with `ERR table line N: …`, and nothing changes:
+- **A number in a column whose heading gives no kind,** even if the template doesn't use it. That's a cell with one or more of the digits 0 to 9, and otherwise only spaces, commas, full stops, invisible characters and a leading minus. Head the column `:number`, or `:text` if it isn't to be summed. `clinic` and `district` may have numbers. This can't catch a column whose quantities are all written like `10 boxes`, `+10`, `ten` or `١٠`, or one that's headed `:text` by mistake. Those aren't summed, so two clinics with `10 boxes` each give their district `10 boxes`.
 
 ## Templates
 Each wording begins with a line such as `[clinic en]` or `[district fr]`. Plural rules and number formats are built in for am, ar, en, es, fr, ha, id, pt, ru, sw, uk and vi. Any other language borrows one of those, as in `[clinic lg like sw]`.
@@ -64,7 +67,7 @@ A tag reads the rows in hand: all of the clinic's or the district's, or inside a
 
 | Tag | Gives |
 |-|-|
-| `{boxes}` | The sum of a number column. For what shouldn't be summed, such as a pack size, use a text column |
+| `{boxes}` | The sum of a number column. For what shouldn't be summed, such as a pack size, use a `:text` column |
 | `{item}`, `{due}` | The text or date that the rows share. If they differ, the copy is held as `ambiguous` |
 | `{earliest due}`, `{latest due}`, `{distinct clinic}` | The first or last date, or the number of different values |
 | `{if boxes > 0}…{else}…{end}` | A condition, by `=`, `!=`, `<`, `<=`, `>` or `>=`. On the right goes another value, a number, a date or a `"text"`. `{else}` is optional |
@@ -96,6 +99,7 @@ The numbers are those of the rules in NOTES.md. The proofs start from a table, a
 | 7. Delivery | An `ACK` removes just the caller's copy with that number, and a `WITHDRAW` just its bulletin's copies. No other change removes a waiting copy or alters its text. A copy is never made again unless its bulletin is withdrawn, and only one that's reported as made is queued. The oldest is offered first | That a listener is woken. Races, crashes and disk faults, in a simulation |
 | 8. Capitals | A condition with the `clinic` or `district` column on either side takes the same branch for any spelling of either, and capitals alone never make it hold a copy. Rows with different names do hold it | Lowering the table's own clinics and districts |
 | 9. Hidden characters | Nothing | All of it, against a model |
+| 10. Bare numbers | Only that a `:number` column is summed, as in rule 2 | That a column with no kind is refused for a number, against a model |
 
 Where the proofs stop:
 - Reading tables, templates and commands is only tested, and so is writing out the replies. So is that a valid request is accepted, where generated wordings and runs of the whole broker are compared with models.

@@ -57,6 +57,9 @@ pub fn parse(text: Str) -> Figures fails Refusal {
     columns = parse_header(reader.names)
     clinic_at = find_owner_column(columns, :clinic)
     district_at = find_owner_column(columns, :district)
+    without_kind = columns.filter(column => {
+      not reader.names[column.at].has(':') and Level.from_name(column.name) is none
+    })
 
     var rows = List<Frozen<Row>>()
     while reader.next() {
@@ -64,6 +67,7 @@ pub fn parse(text: Str) -> Figures fails Refusal {
       if rows.size == max_rows { fail problem(line, "a table may have {max_rows} rows") }
       clinic = parse_owner(reader.row[clinic_at], :clinic, line)
       district = parse_owner(reader.row[district_at], :district, line)
+      check_no_numbers(reader.row, without_kind, line)
       var cells = List.filled_by(columns.size, at => parse_cell(reader.row[at], columns[at].kind))
       spellings = find_spellings(reader.row, cells)
       cells[clinic_at] = :text(clinic)
@@ -112,6 +116,25 @@ fn parse_owner(cell: Str, level: Level, line: Size) -> Name {
   names.parse(unicode.trim(cell))
     else fail problem(line, "the {level.name} has to be 1 to 64 of a-z, 0-9, '-', '_' and '.'")
 }
+
+// A column with no kind is read as text, so a district whose clinics each had 10 would be told 10.
+fn check_no_numbers(row: [Text], without_kind: [Column], line: Size) {
+  name = without_kind.first_where(column => looks_like_number(row[column.at]))?.name else return
+  fail problem(
+    line,
+    "{name} has a number in it, so head it {name}:number, or {name}:text if it isn't to be summed",
+  )
+}
+
+// This takes in more than `parse_number` reads, such as "1,200" and "1 200,5".
+fn looks_like_number(cell: Str) -> Bool {
+  trimmed = unicode.trim_where(cell, c => is_unseen(c))
+  unsigned = trimmed.strip_prefix("-") else trimmed.trim_prefix("\u{2212}")
+  unsigned.chars.all(c => c is '0'..='9' | ',' | '.' or is_unseen(c))
+    and unsigned.bytes.any(byte => byte.is_digit())
+}
+
+fn is_unseen(c: Char) -> Bool { texts.is_space(c) or texts.is_invisible(c) }
 
 fn words_in(cell: Str) -> Words? { Words.of(unicode.nfc(unicode.trim(cell))) }
 

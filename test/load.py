@@ -84,7 +84,7 @@ def check_delivery(clients):
 
 def check_largest(office):
     # The most rows, columns and clinics, in nearly the most bytes, under the most tags.
-    header = "clinic,district,item," + ",".join(f"n{i}:number" for i in range(61)) + "\n"
+    header = "clinic,district,item:text," + ",".join(f"n{i}:number" for i in range(61)) + "\n"
     rows = (f"c{i % 5000},d{i % DISTRICTS},{i:030}" + ",1" * 61 + "\n" for i in range(50_000))
     table = header + "".join(rows)
     for name, wording in [
