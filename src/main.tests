@@ -548,6 +548,31 @@ test "a text column, a name and a date may have digits, but even an unused quant
   })
 }
 
+const line_break = "a cell has a line break in it, and a quotation mark (\") may be the cause\n"
+
+fn noted_lines(note: Str, amani_item: Str = "ORS") -> List<Text> {
+  [
+    "clinic,district,item,note,boxes:number",
+    "amani,north,{amani_item},cold,10",
+    "bellevue,north,ORS,{note},20",
+    "kisima,north,ORS,x,30",
+    "tumaini,north,ORS,{note},40",
+  ]
+}
+
+test "two ditto marks get the table refused, and other quotation marks work as CSV says" {
+  line_end = each("\n", "\r\n")
+  with_readers(() => {
+    expect refusal_of(noted_lines(`"`), line_end) == "ERR table line 3: {line_break}"
+
+    others: List<Text> = ["(1/1) ORS: 20 boxes.", "(1/1) 100 boxes in all."]
+    _ = publish_lines("jan", noted_lines("cold"), line_end)
+    expect parts_read() == ["(1/1) ORS: 10 boxes."] + others
+    _ = publish_lines("feb", noted_lines("cold", `"gauze 4"", sterile"`), line_end)
+    expect parts_read() == [`(1/1) gauze 4", sterile: 10 boxes.`] + others
+  })
+}
+
 // ## Publishing again
 
 // Confirms every copy that waits for the holder, and returns how many there were.
