@@ -124,3 +124,56 @@ test "a column with no kind is refused at its first bare number, and only if it 
 
   expect Kind.all.all(kind => problem_with("clinic,district,pack:{kind.name}\n{rows}") == "none")
 }
+
+// ## Quotation marks and line breaks
+
+table Note | source: Str | is_stray: Bool {
+  plain    | "cold"      | false
+  blank    | ""          | false
+  comma    | `"a, b"`    | false
+  doubled  | `"4"""`     | false
+  ditto    | `"`         | true
+  opening  | `"a`        | true
+  closing  | `4"`        | true
+}
+
+// This tries any two notes in any two places. The figure comes between two columns of them.
+test "whatever quotation marks a table has, each line is one row with its own figure" {
+  var notes = List.filled(6, Note.plain)
+  for _ in 0..2 { notes[each(0..6)] = each(Note.all) }
+  lines = List.filled_by(3, at => {
+    "c{at},n,{notes[2 * at].source},{at},{notes[2 * at + 1].source}"
+  })
+
+  text = (["clinic,district,note,boxes:number,more"] + lines).join(each("\n", "\r\n"))
+  sheet = parse(text) catch e {
+    stray = notes.find_where(note => note.is_stray) else panic("a good table was refused")
+    expect e.detail.starts_with("line {stray / 2 + 2}: ")
+    return
+  }
+
+  expect sheet.rows.map(row => ("{row.clinic}", row.cells[3]))
+    == List.filled_by(3, at => ("c{at}", Cell.number(100 * at)))
+}
+
+test "a line break anywhere in a cell or a heading is refused, at the line where its row starts" {
+  var cells: List<List<Text>> = [
+    ["clinic", "district", "note", "boxes:number", "due:date"],
+    ["a", "n", "cold", "1", "2027-01-14"],
+    ["b", "n", "", "2", "2027-01-14"],
+  ]
+  (row, column) = (each(0..3), each(0..5))
+  cell = cells[row][column]
+  at = each(0, cell.size / 2, cell.size)
+  cells[row][column] = "\"{cell[..at]}{each("\n", "\r\n", "\r")}{cell[at..]}\""
+
+  // A blank line comes before each row.
+  expect problem_with(cells.map(line => "\n{line.join(",")}\n").join(""))
+    == "line {2 * row + 2}: a cell has a line break in it, and a quotation mark (\") may be the cause"
+}
+
+test "a ditto mark is named as the cause even if the row that it makes is malformed" {
+  later = each(`b,n,x,"`, `b,n,"x, y",z`)
+  expect problem_with("clinic,district,note,more\na,n,\",z\n{later}")
+    == "line 2: a cell has a line break in it, and a quotation mark (\") may be the cause"
+}
