@@ -4,7 +4,6 @@
 SPEC.md is a brief, so these were decided here. The owner may want them otherwise.
 
 - **What happens after a backup is restored, or the data folder is lost?** Copy numbers go back too, so a gateway that skips the numbers it has seen would drop new copies and confirm them. For now, the gateways have to be told to forget. Numbers that also follow the clock would avoid that.
-- **May a cell have a line break?** Yes, and it's unreadable. But two ditto marks (`"`) on different lines make one such cell, as CSV says. The rows between them vanish, and the first clinic gets the last one's later columns. Refusing the table would stop that, along with any table that has a long note in it.
 - **What if two tables are joined, with both headers?** The second header is read as a row of a clinic named `clinic`, which the report lists as `not_subscribed`. If its columns are in another order, the figures are misread. That row could get the table refused instead.
 - **Is `(020) 123 4567` one number?** No, since two characters stand between its digits, so a part may end after `(020) `. The same goes for the French `12 %`, unless its space is a no-break one. Keeping more together would hold more copies as `indivisible`.
 - **May a gateway confirm a copy that it wasn't sent?** Yes, if the copy is its own, and the report then says `delivered`. That lets it confirm after it reconnects.
@@ -29,6 +28,7 @@ SPEC.md is a brief, so these were decided here. The owner may want them otherwis
 8. However I capitalize a name, in the table or in a condition on the `clinic` or `district` column, everyone gets the same branch of that condition.
 9. A space or an invisible character that I can't see in a text never changes a branch or splits a sum.
 10. A district's column of bare numbers is summed, unless it's headed `:text`.
+11. I'm never told a figure from another clinic's line of the table.
 
 ## Other rules that a user would notice
 - A blank or unreadable cell holds only the copies that need it. A branch that isn't taken needs nothing, and a condition on a blank is neither true nor false, so it holds the copy.

@@ -54,6 +54,7 @@ pub fn parse(text: Str) -> Figures fails Refusal {
 
   {
     var reader = csv.named_reader(text, ',', max_columns)
+    check_one_line(reader.names, reader.line)
     columns = parse_header(reader.names)
     clinic_at = find_owner_column(columns, :clinic)
     district_at = find_owner_column(columns, :district)
@@ -62,7 +63,7 @@ pub fn parse(text: Str) -> Figures fails Refusal {
     })
 
     var rows = List<Frozen<Row>>()
-    while reader.next() {
+    while next_row(edit reader) {
       line = reader.line
       if rows.size == max_rows { fail problem(line, "a table may have {max_rows} rows") }
       clinic = parse_owner(reader.row[clinic_at], :clinic, line)
@@ -84,6 +85,25 @@ pub fn parse(text: Str) -> Figures fails Refusal {
 }
 
 fn problem(line: Int, message: Str) -> Refusal { refusal(:table, "line {line}: {message}") }
+
+fn next_row(edit reader: csv.Reader) -> Bool {
+  has_row = reader.next() catch failure {
+    // Lines that ran together often make a malformed row, so look for the cause in what was read.
+    check_one_line(reader.row, reader.line)
+    fail failure
+  }
+
+  check_one_line(reader.row, reader.line)
+  has_row
+}
+
+// CSV reads all that's between two ditto marks as one cell, which would give the first line's
+// clinic the last line's figures.
+fn check_one_line(cells: [Text], line: Size) {
+  if cells.any(cell => cell.has('\n') or cell.has('\r')) {
+    fail problem(line, `a cell has a line break in it, and a quotation mark (") may be the cause`)
+  }
+}
 
 fn parse_header(headings: [Text]) -> List<Column> {
   var columns = List<Column>()
