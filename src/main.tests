@@ -573,6 +573,25 @@ test "two ditto marks get the table refused, and other quotation marks work as C
   })
 }
 
+fn joined_lines(third: Str) -> List<Text> {
+  [
+    "clinic,district,item,boxes:number,price:number",
+    "amani,north,ORS,10,500",
+    third,
+    "bellevue,north,ORS,500,20",
+  ]
+}
+
+test "a second header gets the table refused, but a clinic may be named after a column" {
+  owners = each("Clinic,District", "district,clinic")
+  with_readers(() => {
+    expect refusal_of(joined_lines("{owners},item,price:number,boxes:number"))
+      == "ERR table line 3: this looks like a second header\n"
+    expect publish_lines("jan", joined_lines("clinic,north,ORS,1,500"))
+      .contains("\nclinic clinic held not_subscribed\n")
+  })
+}
+
 // ## Publishing again
 
 // Confirms every copy that waits for the holder, and returns how many there were.
