@@ -177,3 +177,35 @@ test "a ditto mark is named as the cause even if the row that it makes is malfor
   expect problem_with("clinic,district,note,more\na,n,\",z\n{later}")
     == "line 2: a cell has a line break in it, and a quotation mark (\") may be the cause"
 }
+
+// ## Joined tables
+
+const headings: List<Text> = ["clinic", "district", "item", "boxes:number", "price:number"]
+
+// A file that's added to another may still have its byte-order mark.
+type Style = lower | upper | padded | marked
+
+fn Style.write(self, heading: Str) -> Text {
+  match self {
+    :lower => heading
+    :upper => heading.upper_ascii()
+    :padded => " {heading}\u{a0}"
+    :marked => "\u{feff}{heading}"
+  }
+}
+
+test "a second header is refused as one, whatever its columns' order and however it's written" (
+  ranks: [u8; 5],
+  styles: [Style; 5],
+) {
+  order = [0, 1, 2, 3, 4].sorted_by(at => ranks[at])
+  second = order.map(at => styles[at].write(headings[at])).join(",")
+  row = order.map(at => ["b", "n", "ORS", "20", "500"][at]).join(",")
+  expect problem_with("{headings.join(",")}\na,n,ORS,10,500\n{second}\n{row}")
+    == "line 3: this looks like a second header"
+}
+
+test "a row is a header only if both of its names are this table's columns" {
+  (clinic, district) = each(("item", "n"), ("a", "district"), ("due", "note"), ("items", "box"))
+  expect problem_with("{headings.join(",")}\n{clinic},{district},item,1,1") == "none"
+}
