@@ -4,7 +4,6 @@
 SPEC.md is a brief, so these were decided here. The owner may want them otherwise.
 
 - **What happens after a backup is restored, or the data folder is lost?** Copy numbers go back too, so a gateway that skips the numbers it has seen would drop new copies and confirm them. For now, the gateways have to be told to forget. Numbers that also follow the clock would avoid that.
-- **What if two tables are joined, with both headers?** The second header is read as a row of a clinic named `clinic`, which the report lists as `not_subscribed`. If its columns are in another order, the figures are misread. That row could get the table refused instead.
 - **Is `(020) 123 4567` one number?** No, since two characters stand between its digits, so a part may end after `(020) `. The same goes for the French `12 %`, unless its space is a no-break one. Keeping more together would hold more copies as `indivisible`.
 - **May a gateway confirm a copy that it wasn't sent?** Yes, if the copy is its own, and the report then says `delivered`. That lets it confirm after it reconnects.
 - **May one subscriber keep the broker busy?** Nothing limits its pace. With 100 long copies waiting, each change of its gateway holds up other writes for 0.2 s.

@@ -60,6 +60,7 @@ A table is CSV with a header. It needs `clinic` and `district` columns, and a cl
 These mistakes get the whole table refused, with `ERR table line N: …`, and nothing changes:
 - **A number in a column whose heading gives no kind,** even if the template doesn't use it. That's a cell with one or more of the digits 0 to 9, and otherwise only spaces, commas, full stops, invisible characters and a leading minus. Head the column `:number`, or `:text` if it isn't to be summed. `clinic` and `district` may have numbers. This can't catch a column whose quantities are all written like `10 boxes`, `+10`, `ten` or `١٠`, or one that's headed `:text` by mistake. Those aren't summed, so two clinics with `10 boxes` each give their district `10 boxes`.
 - **A line break (LF or CR) inside a cell or a heading,** even in a real note. Two ditto marks (`"`) would otherwise make one row of several lines. N is the line where that row starts. Quoted commas and doubled quotation marks work as usual.
+- **A second header,** which is any row whose clinic and district are both names of the table's columns, whatever their capitals. This can't catch a table that's added without its header, or whose header has another word in either place, such as `facility`. Its rows are read in the first header's order, so if its own is different, a clinic can be told its price as its boxes.
 
 ## Templates
 Each wording begins with a line such as `[clinic en]` or `[district fr]`. Plural rules and number formats are built in for am, ar, en, es, fr, ha, id, pt, ru, sw, uk and vi. Any other language borrows one of those, as in `[clinic lg like sw]`.
@@ -101,7 +102,7 @@ The numbers are those of the rules in NOTES.md. The proofs start from a table, a
 | 8. Capitals | A condition with the `clinic` or `district` column on either side takes the same branch for any spelling of either, and capitals alone never make it hold a copy. Rows with different names do hold it | Lowering the table's own clinics and districts |
 | 9. Hidden characters | Nothing | All of it, against a model |
 | 10. Bare numbers | Only that a `:number` column is summed, as in rule 2 | That a column with no kind is refused for a number, against a model |
-| 11. Own line | Only that a copy is filled in from its own rows, as in rule 5 | That each line is read as one row |
+| 11. Own line | Only that a copy is filled in from its own rows, as in rule 5 | That each line is read as one row, and that a second header is refused |
 
 Where the proofs stop:
 - Reading tables, templates and commands is only tested, and so is writing out the replies. So is that a valid request is accepted, where generated wordings and runs of the whole broker are compared with models.

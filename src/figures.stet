@@ -66,6 +66,11 @@ pub fn parse(text: Str) -> Figures fails Refusal {
     while next_row(edit reader) {
       line = reader.line
       if rows.size == max_rows { fail problem(line, "a table may have {max_rows} rows") }
+      if is_heading(reader.row[clinic_at], columns)
+          and is_heading(reader.row[district_at], columns) {
+        fail problem(line, "this looks like a second header")
+      }
+
       clinic = parse_owner(reader.row[clinic_at], :clinic, line)
       district = parse_owner(reader.row[district_at], :district, line)
       check_no_numbers(reader.row, without_kind, line)
@@ -130,6 +135,12 @@ fn parse_heading(at: Size, heading: Str) -> Column? {
 fn find_owner_column(columns: [Column], level: Level) -> Size {
   columns.find_where(column => column.name == level.name and column.kind is :text)
     else fail problem(1, "there has to be a text column named {level.name}")
+}
+
+// Whether the cell names one of the columns, with or without a kind.
+fn is_heading(cell: Str, columns: [Column]) -> Bool {
+  name = unicode.trim_where(cell.cut(':').0, c => is_unseen(c))
+  columns.any(column => column.name.equals_no_case_ascii(name))
 }
 
 fn parse_owner(cell: Str, level: Level, line: Size) -> Name {
