@@ -592,6 +592,29 @@ test "a second header gets the table refused, but a clinic may be named after a 
   })
 }
 
+fn looked_up_lines(amani_item: Str) -> List<Text> {
+  [
+    "clinic,district,item,boxes:number",
+    "amani,north,{amani_item},10",
+    "bellevue,north,#4 forceps,20",
+  ]
+}
+
+test "a spreadsheet's error holds just the copy that needs it, until it's corrected" {
+  with_readers(() => {
+    expect publish_lines("jan", looked_up_lines("#N/A")).lines() == [
+      "OK 3",
+      "clinic amani held unreadable item line 2",
+      "clinic bellevue waiting",
+      "district north waiting",
+    ]
+    expect parts_read() == ["(1/1) #4 forceps: 20 boxes.", "(1/1) 30 boxes in all."]
+
+    _ = publish_lines("jan", looked_up_lines("ORS"))
+    expect parts_read() == ["(1/1) ORS: 10 boxes."]
+  })
+}
+
 // ## Publishing again
 
 // Confirms every copy that waits for the holder, and returns how many there were.
