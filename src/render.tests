@@ -212,6 +212,45 @@ test "erasing a cell either holds the copy and names that cell, or makes no diff
   expect erased == full and not erased.contains("<>")
 }
 
+table Failure  | text: Str {
+  not_found    | "#N/A"
+  reference    | "#REF!"
+  value        | "#VALUE!"
+  division     | "#DIV/0!"
+  unknown_name | "#NAME?"
+  number       | "#NUM!"
+  null         | "#NULL!"
+}
+
+test "a spreadsheet's error holds just the copies that a blank would, however it's pasted" (
+  shape: Shape,
+  row: RowIndex,
+  cell: CellIndex,
+) {
+  var cells: List<List<Text>> = [
+    ["a", "n", "x", "1", "2027-01-14"],
+    ["a", "n", "x", "2", "2027-01-14"],
+    ["b", "n", "x", "3", "2027-01-14"],
+  ]
+  cells[row][cell] = ""
+  with_blank =
+    text_or_hold(() => fill(shape.source(), cells.map(line => line.join(",")).join("\n")))
+
+  for failure in Failure.all {
+    text = failure.text
+    for pasted in ["{text}", " {text}\u{a0}", "\u{200f} {text} \u{feff}", "#\u{200b}{text[1..]}"] {
+      cells[row][cell] = pasted
+      expect text_or_hold(() => fill(shape.source(), cells.map(line => line.join(",")).join("\n")))
+        == with_blank.replace("missing", "unreadable")
+    }
+  }
+}
+
+test "a text that only resembles a spreadsheet's error is a value" {
+  item = each("N/A", "-", "#4 forceps", "#n/a", "#REF", "# N/A", "#N/A yet", "see #REF!")
+  expect fill(`{item}`, "a,n,{item},,") == item
+}
+
 test "a damaged template is filled in, held, or refused in one line" (
   shape: Shape,
   at: u16,
