@@ -31,7 +31,7 @@ SPEC.md is a brief, so these were decided here. The owner may want them otherwis
 
 ## Other rules that a user would notice
 - A blank or unreadable cell holds only the copies that need it. A branch that isn't taken needs nothing, and a condition on a blank is neither true nor false, so it holds the copy.
-- A cell that has only spaces or invisible characters is blank. That includes the braille blank, and the mark that a pasted picture leaves. In a text column, "N/A" or "-" is a value like any other.
+- A cell that has only spaces or invisible characters is blank. That includes the braille blank, and the mark that a pasted picture leaves.
 - A row with no clinic or no district, or a clinic in two districts, gets the whole table refused, since anyone's sum could be wrong. So does a mistake anywhere in the template.
 - In a column with no kind, a leading minus is `-` or `−` (U+2212), and the refusal names the first line that has a number.
 - Identical rows are all counted. Texts that differ in case are different entries in a list.

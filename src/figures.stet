@@ -20,8 +20,8 @@ pub type Hundredths = Int where -100_000_000_000_000 < it < 100_000_000_000_000
 pub type Kind = text | number | date
 pub data Column { at: Size, name: Text, kind: Kind }
 
-// A cell that doesn't suit its column is `unreadable`. Like a blank, it holds back just the copies
-// that need it.
+// A cell that doesn't suit its column, or has a spreadsheet's error, is `unreadable`. Like a blank,
+// it holds back just the copies that need it.
 pub type Cell = text(PlainText) | number(Hundredths) | date(time.Date) | blank | unreadable
 
 // `spellings` has the few text cells that weren't written in their plain form, by their places.
@@ -174,11 +174,16 @@ fn parse_cell(cell: Str, kind: Kind) -> Cell {
   match kind {
     :text => {
       if words.chars.any(c => unicode.category(c) is :control) { return :unreadable }
-      :text(texts.plain(words) else panic("words have something to see"))
+      plain = texts.plain(words) else panic("words have something to see")
+      if is_spreadsheet_error(plain) { :unreadable } else { :text(plain) }
     }
     :number => :number(parse_number(words) else return :unreadable)
     :date => :date(time.Date.parse(words) else return :unreadable)
   }
+}
+
+fn is_spreadsheet_error(text: Str) -> Bool {
+  text is "#N/A" | "#REF!" | "#VALUE!" | "#DIV/0!" | "#NAME?" | "#NUM!" | "#NULL!"
 }
 
 fn find_spellings(written: [Text], cells: [Cell]) -> Map<Size, Words> {
