@@ -1,7 +1,10 @@
 // These tests run the real main on a simulated network, disk and clock.
 import json
 import tasks
-import server/scenarios { checkpoint, close, power_loss, send_sigterm, start, wait, write_bytes }
+import server/scenarios {
+  checkpoint, close, main_host, power_loss, remove_file, send_sigterm, start, wait, write_bytes,
+  write_file,
+}
 
 with scenarios
 
@@ -742,6 +745,59 @@ test "a late ACK of a withdrawn copy doesn't take the one that replaced it" {
     expect replaced == "OK\n" + example_report
     expect send("clinic/amani", "ACK 1\nLISTEN\n")
       == "ERR unknown copy 1 isn't waiting for you\nOK\nCOPY 5 jan 1\n{amani_part}\n"
+  })
+}
+
+// ## Restoring the data
+
+type Backup = List<(Text, List<u8>)>
+
+fn data_files() -> Backup {
+  main_host().edit_disk(disk => {
+    disk.files.map((path, contents) => (path, contents)).filter(file => file.0.starts_with("data/"))
+  })
+}
+
+// Stops the broker, copies its data and starts it again.
+fn back_up() -> Backup {
+  send_sigterm()
+  backup = data_files()
+  start([])
+  backup
+}
+
+// Stops the broker, and starts it at once on this data.
+fn restore(backup: Backup) {
+  send_sigterm()
+  for (path, _) in data_files() { remove_file(path) }
+  for (path, contents) in backup { write_file(path, contents) }
+  start([])
+}
+
+// Publishes the example, and returns the number of Amani's copy, which it confirms.
+fn number_of_new(name: Str) -> Int {
+  expect ask(office, publish_request(name)).contains("clinic amani waiting\n")
+  heard = ask("clinic/amani", "LISTEN\n")
+  number = heard.words().get(2)?.to_int() else panic("there's no copy")
+  expect heard == "OK\nCOPY {number} {name} 1\n{amani_part}\n"
+  expect ask("clinic/amani", "ACK {number}\n") == "OK\n"
+  number
+}
+
+test "a new copy's number is higher than any before, after the data is restored or lost" {
+  with_server(() => {
+    expect ask("clinic/amani", "SUBSCRIBE en 160 sms\n") == "OK\n"
+    backup = back_up()
+    jan = number_of_new("jan")
+
+    restore(backup)
+    expect ask(office, "BULLETINS\n") == "OK 0\n"
+    feb = number_of_new("feb")
+    expect feb > jan
+
+    restore([])
+    expect ask("clinic/amani", "STATUS\nSUBSCRIBE en 160 sms\n") == "OK unsubscribed\nOK\n"
+    expect number_of_new("mar") > feb
   })
 }
 
