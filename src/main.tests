@@ -2,8 +2,8 @@
 import json
 import tasks
 import server/scenarios {
-  checkpoint, close, main_host, power_loss, remove_file, send_sigterm, start, wait, write_bytes,
-  write_file,
+  checkpoint, close, day, main_host, move_clock, power_loss, remove_file, send_sigterm, start, wait,
+  write_bytes, write_file,
 }
 
 with scenarios
@@ -798,6 +798,38 @@ test "a new copy's number is higher than any before, after the data is restored 
     restore([])
     expect ask("clinic/amani", "STATUS\nSUBSCRIBE en 160 sms\n") == "OK unsubscribed\nOK\n"
     expect number_of_new("mar") > feb
+  })
+}
+
+// With `slow_clock`, the broker starts and publishes while its clock is that far behind.
+type Mishap = back_up | restore | lose_data | crash | slow_clock(days: u16) | nothing
+type Mishaps = List<Mishap> where it.size <= 8
+
+test "whatever happens to the data, or to the clock while the data is intact, the numbers rise" (
+  mishaps: Mishaps,
+) {
+  with_server(() => {
+    var backup = Backup(), highest = 0
+    for at, mishap in [Mishap.nothing] + mishaps {
+      lag = if mishap is :slow_clock(days) { day * days } else { 0s }
+      move_clock(-lag)
+      match mishap {
+        :back_up => backup = back_up()
+        :restore => restore(backup)
+        :lose_data => restore([])
+        :crash | :slow_clock(_) => {
+          power_loss()
+          start([])
+        }
+        :nothing => {}
+      }
+
+      expect ask("clinic/amani", "SUBSCRIBE en 160 sms\n") == "OK\n"
+      number = number_of_new("week-{at}")
+      expect highest < number < 1 << 53
+      highest = number
+      move_clock(lag)
+    }
   })
 }
 
