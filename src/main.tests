@@ -801,6 +801,20 @@ test "a new copy's number is higher than any before, after the data is restored 
   })
 }
 
+// The broker wrote these while it still counted copies from 1. The zeros that padded its log were
+// cut off.
+const old_data: [(Str, [u8])] = embed "../test/old_data/"
+
+test "a copy that waits in an earlier version's data keeps its number" {
+  with_server(() => {
+    restore(old_data.map(((name, contents)) => ("data/{name}", copy contents)))
+    expect ask("clinic/amani", "LISTEN\n") == "OK\nCOPY 1 dec 1\n\"(1/1) ORS: 10 boxes.\"\n"
+    expect ask("clinic/amani", "ACK 1\n") == "OK\n"
+    expect ask(office, "REPORT dec\n").contains("clinic amani delivered\n")
+    expect number_of_new("jan") > 1
+  })
+}
+
 // With `slow_clock`, the broker starts and publishes while its clock is that far behind.
 type Mishap = back_up | restore | lose_data | crash | slow_clock(days: u16) | nothing
 type Mishaps = List<Mishap> where it.size <= 8

@@ -1,0 +1,2 @@
+
+1492828959 2477 6 2 2133
