@@ -3,7 +3,6 @@
 ## Open questions
 SPEC.md is a brief, so these were decided here. The owner may want them otherwise.
 
-- **What happens after a backup is restored, or the data folder is lost?** Copy numbers go back too, so a gateway that skips the numbers it has seen would drop new copies and confirm them. For now, the gateways have to be told to forget. Numbers that also follow the clock would avoid that.
 - **Is `(020) 123 4567` one number?** No, since two characters stand between its digits, so a part may end after `(020) `. The same goes for the French `12 %`, unless its space is a no-break one. Keeping more together would hold more copies as `indivisible`.
 - **May a gateway confirm a copy that it wasn't sent?** Yes, if the copy is its own, and the report then says `delivered`. That lets it confirm after it reconnects.
 - **May one subscriber keep the broker busy?** Nothing limits its pace. With 100 long copies waiting, each change of its gateway holds up other writes for 0.2 s.
@@ -28,6 +27,7 @@ SPEC.md is a brief, so these were decided here. The owner may want them otherwis
 9. A space or an invisible character that I can't see in a text never changes a branch or splits a sum.
 10. A district's column of bare numbers is summed, unless it's headed `:text`.
 11. I'm never told a figure from another clinic's line of the table.
+12. A copy that's new to me never has a number that I've seen before, even after the broker's data is restored.
 
 ## Other rules that a user would notice
 - A blank or unreadable cell holds only the copies that need it. A branch that isn't taken needs nothing, and a condition on a blank is neither true nor false, so it holds the copy.
@@ -39,7 +39,8 @@ SPEC.md is a brief, so these were decided here. The owner may want them otherwis
 - Every part is labeled, even `(1/1)`. A part ends after a space where it can, and keeps that space. Each leaves room for the copy's widest label, so a number that would only just fit beside `(1/12)` is `indivisible`.
 - Digits with one space or punctuation mark between them count as one number, as in a date or a phone number, and invisible characters among them make no difference. So separate a list of bare numbers with ", " and not " ".
 - When a subscriber changes its terms, waiting copies keep their language and are divided again. If one can't be, the change is refused. A connection that was already sent a copy gets the new parts by sending `LISTEN` again.
-- Copy numbers rise, and none is used twice, but there are gaps. Each `PUBLISH` that's accepted uses up one for every subscriber, whether or not it gets a copy.
+- Copy numbers have gaps. Each `PUBLISH` that's accepted uses up one for every subscriber, whether or not it gets a copy, and they jump when the broker starts. If it starts with its clock past June 2255, they would reach 2^53, so a `PUBLISH` gets `ERR full` until it's started with the right time.
+- A restored backup doesn't know what was sent since. Publishing such a bulletin again makes new copies, with new numbers.
 - Unsubscribing leaves waiting copies to be collected. A new subscriber gets an earlier bulletin only if it's published again.
 - All offices share the bulletins. A withdrawn bulletin's name can be used again, as a new bulletin that everyone gets.
 - A connection that isn't listening is closed after a minute of silence, and any connection after a line that isn't one of its commands.

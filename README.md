@@ -29,7 +29,7 @@ The office gets its report, and the clinic its copy:
     clinic bellevue waiting
     clinic kisima held not_subscribed
     district north held not_subscribed
-    COPY 1 jan 2
+    COPY 1799496000000001 jan 2
     "(1/2) Centre Bellevue : le 20/01/2027, vous recevrez 2 500 cartons "
     "(2/2) (SRO) et 40 cartons (amoxicilline)."
 
@@ -41,7 +41,7 @@ A request is a line of UTF-8, and the first is `LOGIN token`. A reply starts wit
 | `SUBSCRIBE language size unit` | Subscribe, or change its terms. This outlasts the connection. The size is 20 to 65,536 and includes the part's label. The unit is `bytes` of UTF-8, or `sms`, where 160 means 160 GSM characters, or 70 UTF-16 units if the copy has any others |
 | `UNSUBSCRIBE`, `STATUS` | End its subscription, or see it |
 | `LISTEN` | Get its oldest waiting copy, now or when there is one: `COPY number bulletin count`, and then `count` parts, each a JSON string on its own line |
-| `ACK number` | Confirm a copy, and get the next. Until then, each `LISTEN` sends it again, so a gateway should skip a number that it has already passed on. If the broker's data is restored from a backup or lost, numbers are used again, and gateways have to forget the ones they've seen |
+| `ACK number` | Confirm a copy, and get the next. Until then, each `LISTEN` sends it again, so a gateway should skip a number that it has already passed on |
 
 | An office sends | To |
 |-|-|
@@ -49,6 +49,8 @@ A request is a line of UTF-8, and the first is `LOGIN token`. A reply starts wit
 | `REPORT name` | Get `OK n` and n lines, one for everyone who subscribed or is in the table. Each is `waiting`, `delivered` (confirmed by its gateway) or `held` |
 | `BULLETINS` | Get `OK n` and n names |
 | `WITHDRAW name` | Forget a bulletin, and drop its waiting copies |
+
+**A new copy's number is higher than every number before it,** even after the data is restored from a backup or lost. For that, **the machine's clock has to be right whenever the broker starts,** since numbers count on from that time in microseconds. With its data intact, they rise even if the clock goes back. They're whole, positive and below 2^53, so a gateway needs more than 32 bits for one.
 
 **To release held copies, publish again under the same name.** Only those who have no copy get one, so it's also safe to repeat a `PUBLISH` whose reply was lost. It's refused with `ERR changed` if a copy that was already made would now read differently.
 
@@ -87,6 +89,8 @@ A backslash escapes `{`, `}`, `\`, or a `[` that starts a line. At the end of a 
 ## Limits
 A table may have 8 MiB, 50,000 rows, 64 columns and 5,000 clinics. A template may have 256 KiB, and each wording 500 tags, nested 19 deep. A copy may have 64 KiB in 999 parts, and a bulletin's copies 16 MiB in all. A subscriber may have 100 copies waiting, and the broker keeps 10,000 bulletins.
 
+Each `PUBLISH` uses up a copy number for every subscriber. Numbers are new after a restore only if the broker has averaged under a million of them a second since it started. Publishing without a pause used 350,000 a second.
+
 Publishing 50,000 rows to 500 clinics took under 0.1 s. The costliest template that was tried took 11 s, during which other writes wait.
 
 ## What's proved, and what isn't
@@ -105,6 +109,7 @@ The numbers are those of the rules in NOTES.md. The proofs start from a table, a
 | 9. Hidden characters | Nothing | All of it, against a model |
 | 10. Bare numbers | Only that a `:number` column is summed, as in rule 2 | That a column with no kind is refused for a number, against a model |
 | 11. Own line | Only that a copy is filled in from its own rows, as in rule 5 | That each line is read as one row, and that a second header is refused |
+| 12. New numbers | Nothing | All of it, through restores, losses, crashes and slow clocks |
 
 Where the proofs stop:
 - Reading tables, templates and commands is only tested, and so is writing out the replies. So is that a valid request is accepted, where generated wordings and runs of the whole broker are compared with models.
@@ -114,4 +119,4 @@ Where the proofs stop:
 
 Also checked at run time: a text that's compared has no invisible character and no spare space. And before each change is saved: a copy that's reported as made is queued and is never made again, nothing else is queued, and only an `ACK` or a `WITHDRAW` removes one.
 
-test/load.py runs the built broker with 510 listeners and its largest inputs.
+test/load.py runs the built broker with 510 listeners, its largest inputs and lost data.

@@ -27,13 +27,13 @@ data Options is cli.Cli {
   data: cli.File?,      // the folder for subscriptions, copies and reports (data by default)
 }
 
-fn run_listener(address: net.Address, tokens: config.Tokens) {
+fn run_listener(address: net.Address, tokens: config.Tokens, started: Moment) {
   has_listened = listener.serve(
     address.host,
     address.port,
     talk.options,
     port => Console.line("listening on {address.line_with_port(port)}"),
-    connection => talk.handle_connection(edit connection, tokens),
+    connection => talk.handle_connection(edit connection, tokens, started),
     talk.send_goodbye,
   )
   if not has_listened { tasks.quit(1) }
@@ -43,10 +43,11 @@ fn run_listener(address: net.Address, tokens: config.Tokens) {
 // other failure.
 fn main() {
   system.private_file_modes()  // so that this machine's other users can't read what it saves
+  started = Clock.now()        // Copies' numbers count on from this.
   options = cli.read<Options>("bulletin")
   tokens = access.read_tokens(options.tokens.path())
   data: Path = options.data?.path() else "data"
   with saved_state.Store = database.open_in(data) {
-    database.upkeep().run(() => run_listener(options.listen, tokens))
+    database.upkeep().run(() => run_listener(options.listen, tokens, started))
   }
 }

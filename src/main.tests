@@ -20,13 +20,23 @@ const holders: List<Text> = [
 
 fn token_of(holder: Str) -> Text { "secret-token-of-{holder}" }
 
-fn with_server(scenario: fn()) {
+// Starts the broker, and returns the number that its copies count on from.
+fn start_counting() -> Int {
+  base = Clock.now().micros()
+  start([])
+  base
+}
+
+fn with_server(scenario: fn()) { with_numbers(_ => scenario()) }
+
+fn with_numbers(scenario: fn(Int)) {
   tokens = holders.map(holder => "{holder} 0 {token_of(holder)}\n").join("")
   scenarios.run(
     main,
+    autostart: false,
     settings: ["--listen", "127.0.0.1:8090", "--tokens", "tokens"],
     files: [("tokens", tokens.bytes)],
-    scenario,
+    () => scenario(start_counting()),
   )
 }
 
@@ -197,21 +207,21 @@ const amani_part =
   `"(1/1) Amani Clinic: on 14/01/2027 you will get 1,200 boxes of ORS and 1 box of zinc."`
 
 test "each subscriber gets its own wording, and a held copy isn't sent" {
-  with_server(() => {
+  with_numbers(base => {
     subscribe_everyone()
     expect send("clinic/amani", "LISTEN\n") == "OK\n"
     expect send(office, publish_request("jan")) == example_report
 
-    expect receive("clinic/amani") == "COPY 1 jan 1\n{amani_part}\n"
+    expect receive("clinic/amani") == "COPY {base + 1} jan 1\n{amani_part}\n"
     expect send("clinic/bellevue", "LISTEN\n").lines() == [
       "OK",
-      "COPY 2 jan 2",
+      "COPY {base + 2} jan 2",
       `"(1/2) Centre Bellevue : le 20/01/2027, vous recevrez 2 500 cartons "`,
       `"(2/2) (SRO) et 40 cartons (amoxicilline)."`,
     ]
     expect send("district/north", "LISTEN\n").lines() == [
       "OK",
-      "COPY 4 jan 1",
+      "COPY {base + 4} jan 1",
       `"(1/1) Boxes for 3 clinics in north:\nORS: 4,000\nzinc: 1\namoxicillin: 40"`,
     ]
     expect send("clinic/kisima", "LISTEN\n") == "OK\n"
@@ -219,18 +229,19 @@ test "each subscriber gets its own wording, and a held copy isn't sent" {
 }
 
 test "copies come one at a time, in order, and again until they're confirmed" {
-  with_server(() => {
+  with_numbers(base => {
     subscribe("clinic/amani", "en 160 sms")
     log_in(office)
     for name in ["jan", "feb"] { _ = send(office, publish_request(name)) }
-    expect send("clinic/amani", "LISTEN\n") == "OK\nCOPY 1 jan 1\n{amani_part}\n"
+    expect send("clinic/amani", "LISTEN\n") == "OK\nCOPY {base + 1} jan 1\n{amani_part}\n"
 
     power_loss()
     start([])
     reconnect("clinic/amani")
-    expect send("clinic/amani", "LISTEN\n") == "OK\nCOPY 1 jan 1\n{amani_part}\n"
-    expect send("clinic/amani", "ACK 1\n") == "OK\nCOPY 2 feb 1\n{amani_part}\n"
-    expect send("clinic/amani", "ACK 1\n") == "ERR unknown copy 1 isn't waiting for you\n"
+    expect send("clinic/amani", "LISTEN\n") == "OK\nCOPY {base + 1} jan 1\n{amani_part}\n"
+    expect send("clinic/amani", "ACK {base + 1}\n") == "OK\nCOPY {base + 2} feb 1\n{amani_part}\n"
+    expect send("clinic/amani", "ACK {base + 1}\n")
+      == "ERR unknown copy {base + 1} isn't waiting for you\n"
 
     reconnect(office)
     expect send(office, "REPORT jan\n").contains("clinic amani delivered\n")
@@ -239,24 +250,24 @@ test "copies come one at a time, in order, and again until they're confirmed" {
 }
 
 test "nobody can take or confirm another's copy, even with the same name" {
-  with_server(() => {
+  with_numbers(base => {
     subscribe_everyone()
     expect send(office, publish_request("jan")) == example_report
     log_in("clinic/north")
-    expect send("clinic/north", "LISTEN\nACK 4\n")
-      == "OK\nERR unknown copy 4 isn't waiting for you\n"
+    expect send("clinic/north", "LISTEN\nACK {base + 4}\n")
+      == "OK\nERR unknown copy {base + 4} isn't waiting for you\n"
     expect send(office, "REPORT jan\n") == example_report
   })
 }
 
 test "a listener may be silent for days, and doesn't hold up a shutdown" {
-  with_server(() => {
+  with_numbers(base => {
     subscribe("clinic/amani", "en 160 sms")
     expect send("clinic/amani", "LISTEN\n") == "OK\n"
     wait(72h, jumps: 5)
     log_in(office)
     _ = send(office, publish_request("jan"))
-    expect receive("clinic/amani") == "COPY 1 jan 1\n{amani_part}\n"
+    expect receive("clinic/amani") == "COPY {base + 1} jan 1\n{amani_part}\n"
 
     since = checkpoint()
     send_sigterm()
@@ -266,7 +277,7 @@ test "a listener may be silent for days, and doesn't hold up a shutdown" {
 }
 
 test "a clinic that starts to listen as a bulletin is published gets it once" {
-  with_server(() => {
+  with_numbers(base => {
     subscribe("clinic/amani", "en 160 sms")
     log_in(office)
     (heard, _) = simulate(
@@ -276,15 +287,15 @@ test "a clinic that starts to listen as a bulletin is published gets it once" {
         () => send(office, publish_request("jan")),
       ),
     )
-    expect heard + receive("clinic/amani") == "OK\nCOPY 1 jan 1\n{amani_part}\n"
+    expect heard + receive("clinic/amani") == "OK\nCOPY {base + 1} jan 1\n{amani_part}\n"
   })
 }
 
 test "whatever fails, a copy waits unless its ACK was saved, and an OK means that it was" {
-  with_server(() => {
+  with_numbers(base => {
     subscribe_everyone()
     expect send(office, publish_request("jan")) == example_report
-    reply = simulate(() => send("clinic/amani", "ACK 1\n"))
+    reply = simulate(() => send("clinic/amani", "ACK {base + 1}\n"))
 
     // An ACK whose connection was reset may still be on its way to a slow disk, and could land
     // between the two questions below.
@@ -295,14 +306,14 @@ test "whatever fails, a copy waits unless its ACK was saved, and an OK means tha
     if heard == "OK\n" {
       expect report == example_report.replace("amani waiting", "amani delivered")
     } else {
-      expect heard == "OK\nCOPY 1 jan 1\n{amani_part}\n"
+      expect heard == "OK\nCOPY {base + 1} jan 1\n{amani_part}\n"
       expect report == example_report and reply != "OK\n"
     }
   })
 }
 
 test "a copy that's confirmed twice as it's published again is taken once, and isn't remade" {
-  with_server(() => {
+  with_numbers(base => {
     subscribe_everyone()
     expect send(office, publish_request("jan")) == example_report
     expect send("second", "LOGIN {token_of("clinic/amani")}\n") == "OK clinic/amani\n"
@@ -310,12 +321,13 @@ test "a copy that's confirmed twice as it's published again is taken once, and i
     (first, second, report) = simulate(
       only: [],
       () => tasks.all(
-        () => send("clinic/amani", "ACK 1\n"),
-        () => send("second", "ACK 1\n"),
+        () => send("clinic/amani", "ACK {base + 1}\n"),
+        () => send("second", "ACK {base + 1}\n"),
         () => send(office, publish_request("jan")),
       ),
     )
-    expect [first, second].sorted() == ["ERR unknown copy 1 isn't waiting for you\n", "OK\n"]
+    expect [first, second].sorted()
+      == ["ERR unknown copy {base + 1} isn't waiting for you\n", "OK\n"]
     expect report == example_report or report == delivered
     expect send(office, "REPORT jan\n") == delivered
     expect send("clinic/amani", "LISTEN\n") == "OK\n"
@@ -327,7 +339,7 @@ test "a copy that's confirmed twice as it's published again is taken once, and i
 // Publishes twice, with Kisima's row last, and returns all that Kisima is then told.
 fn heard_by_kisima(other_rows: Str) -> Text {
   var heard = ""
-  with_server(() => {
+  with_numbers(base => {
     for holder in ["clinic/amani", "clinic/kisima", "clinic/tumaini", "district/north"] {
       subscribe(holder, "en 160 sms")
     }
@@ -338,7 +350,7 @@ fn heard_by_kisima(other_rows: Str) -> Text {
     for name in ["jan", "jan", "feb"] { _ = send(office, publish_request(name, rows, wordings)) }
 
     heard = send("clinic/kisima", "STATUS\nSUBSCRIBE en 20 sms\nLISTEN\n")
-    for number in 0..=12 { heard.add(send("clinic/kisima", "ACK {number}\n")) }
+    for n in 0..=12 { heard.add(send("clinic/kisima", "ACK {base + n}\n")) }
   })
 
   heard
@@ -684,14 +696,14 @@ test "whatever fails, a bulletin is published whole or not at all, and a retry r
 // ## Changing gateways
 
 test "a waiting copy is divided again for a new gateway, or else the change is refused" {
-  with_server(() => {
+  with_numbers(base => {
     subscribe_everyone()
     expect send(office, publish_request("jan", example_table.replace("Amani", "Amanï")))
       == example_report
     expect send("clinic/amani", "SUBSCRIBE en 20 sms\nSTATUS\n")
-      == "ERR size copy 1 is waiting, and can't be divided to that size\nOK en 160 sms\n"
+      == "ERR size copy {base + 1} is waiting, and can't be divided to that size\nOK en 160 sms\n"
     expect send("clinic/amani", "UNSUBSCRIBE\nSUBSCRIBE fr 50 bytes\nLISTEN\n").lines()[3..] == [
-      "COPY 1 jan 2",
+      "COPY {base + 1} jan 2",
       `"(1/2) Amanï Clinic: on 14/01/2027 you will get "`,
       `"(2/2) 1,200 boxes of ORS and 1 box of zinc."`,
     ]
@@ -699,7 +711,7 @@ test "a waiting copy is divided again for a new gateway, or else the change is r
 }
 
 test "a copy fits a gateway that changes while the bulletin is published" {
-  with_server(() => {
+  with_numbers(base => {
     subscribe_everyone()
     simulate(only: [], () => {
       (subscribed, report) = tasks.all(
@@ -709,42 +721,42 @@ test "a copy fits a gateway that changes while the bulletin is published" {
       expect subscribed == "OK\n" and report == example_report
     })
 
-    expect send("clinic/amani", "LISTEN\n").starts_with("OK\nCOPY 1 jan 2\n")
+    expect send("clinic/amani", "LISTEN\n").starts_with("OK\nCOPY {base + 1} jan 2\n")
   })
 }
 
 // ## Withdrawing
 
 test "a withdrawn bulletin's waiting copies are dropped, and other bulletins' aren't" {
-  with_server(() => {
+  with_numbers(base => {
     subscribe_everyone()
     for name in ["jan", "jan-2"] { expect send(office, publish_request(name)) == example_report }
-    expect send("clinic/amani", "LISTEN\n").starts_with("OK\nCOPY 1 jan 1\n")
+    expect send("clinic/amani", "LISTEN\n").starts_with("OK\nCOPY {base + 1} jan 1\n")
     expect send(office, "BULLETINS\n") == "OK 2\njan\njan-2\n"
 
     expect send(office, "WITHDRAW jan\nBULLETINS\n") == "OK\nOK 1\njan-2\n"
     expect send(office, "WITHDRAW jan\n") == "ERR unknown there's no bulletin named jan\n"
     expect send(office, "REPORT jan-2\n") == example_report
-    expect receive("clinic/amani") == "COPY 5 jan-2 1\n{amani_part}\n"
+    expect receive("clinic/amani") == "COPY {base + 5} jan-2 1\n{amani_part}\n"
     expect collect("district/north") == 1
   })
 }
 
 test "a late ACK of a withdrawn copy doesn't take the one that replaced it" {
-  with_server(() => {
+  with_numbers(base => {
     subscribe_everyone()
     expect send(office, publish_request("jan")) == example_report
     (confirmed, replaced) = simulate(
       only: [],
       () => tasks.all(
-        () => send("clinic/amani", "ACK 1\n"),
+        () => send("clinic/amani", "ACK {base + 1}\n"),
         () => send(office, "WITHDRAW jan\n") + send(office, publish_request("jan")),
       ),
     )
-    expect confirmed is "OK\n" | "ERR unknown copy 1 isn't waiting for you\n"
+    expect confirmed == "OK\n" or confirmed == "ERR unknown copy {base + 1} isn't waiting for you\n"
     expect replaced == "OK\n" + example_report
-    expect send("clinic/amani", "ACK 1\nLISTEN\n")
-      == "ERR unknown copy 1 isn't waiting for you\nOK\nCOPY 5 jan 1\n{amani_part}\n"
+    expect send("clinic/amani", "ACK {base + 1}\nLISTEN\n")
+      == "ERR unknown copy {base + 1} isn't waiting for you\nOK\nCOPY {base + 5} jan 1\n{amani_part}\n"
   })
 }
 
@@ -885,7 +897,7 @@ data Model {
   terms: Map<Party, Terms> = Map(),
   copies: List<ModelCopy> = [],
   held: Map<Month, Map<Party, Text>> = Map(),
-  last_number: Int = 0,
+  last_number: Int,
 }
 
 const model_wordings = """
@@ -1006,7 +1018,7 @@ fn Model.apply(edit self, action: Action) {
     }
     :crash => {
       power_loss()
-      start([])
+      @last_number = start_counting()
     }
   }
 }
@@ -1035,8 +1047,8 @@ test "the reports, and the copies on offer, agree with a model after every comma
   north: Boxes?,
   actions: Actions,
 ) {
-  with_server(() => {
-    var model = Model {}
+  with_numbers(base => {
+    var model = Model { last_number: base }
     for party in Party.all { model.apply(:subscribe(party, terms[Int(party)])) }
 
     // Most actions need a copy to act on, and a drawn list may be slow to make one.

@@ -37,15 +37,15 @@ fn parse_command(line: Str) -> Command? {
   }
 }
 
-pub fn serve(edit connection: listener.Connection) {
+pub fn serve(edit connection: listener.Connection, started: Moment) {
   loop {
     command = parse_command(wire.read_command(edit connection)) else fail refusal(:command, usage)
-    reply = run(edit connection, command) catch Refusal(reason) { wire.reply_to(reason) }
+    reply = run(edit connection, command, started) catch Refusal(reason) { wire.reply_to(reason) }
     connection.send(reply)
   }
 }
 
-fn run(edit connection: listener.Connection, command: Command) -> Text {
+fn run(edit connection: listener.Connection, command: Command, started: Moment) -> Text {
   claim before wire.withdraw(name) { command == :withdraw(name) }
 
   match command {
@@ -58,7 +58,7 @@ fn run(edit connection: listener.Connection, command: Command) -> Text {
       // The copies are made inside the change, so that they suit the subscriptions as they are
       // then.
       listing(wire.change(state => {
-        publishing.publish(edit state, name, bulletin)
+        publishing.publish(edit state, name, bulletin, started)
         publishing.report(state, name)
       }))
     }

@@ -32,7 +32,8 @@ spec fn covers_subscribers(state: State, name: Name) -> Bool {
 
 // Records an outcome for everyone who subscribes or is in the table. If the name was published
 // before, only those who have no copy yet get one. If this fails, the State has to be discarded.
-pub fn publish(edit state: State, name: Name, bulletin: Bulletin) fails Refusal {
+// `started` is when the broker started.
+pub fn publish(edit state: State, name: Name, bulletin: Bulletin, started: Moment) fails Refusal {
   // **The report.** Everyone who subscribes or is in the table has an outcome.
   claim if succeeds {
     state.bulletins.row(name) is not none and covers_subscribers(state, name)
@@ -49,12 +50,14 @@ pub fn publish(edit state: State, name: Name, bulletin: Bulletin) fails Refusal 
   claim if succeeds { state.only_adds_to(old state) }
   claim if succeeds and (old state).is_valid() { state.is_valid() }
   claim never uses State.queue_copy except [make_copy]
-  claim before make_copies(_, made_as, source) { made_as == name and identical(source, bulletin) }
+  claim before make_copies(_, made_as, source, since) {
+    made_as == name and identical(source, bulletin) and since == started
+  }
 
   var budget = Budget {}
   check_earlier_copies(state, name, bulletin, edit budget)
   state.open_bulletin(name)
-  make_copies(edit state, name, bulletin, edit budget)
+  make_copies(edit state, name, bulletin, started, edit budget)
 
   recipients = bulletin.recipients()
   for at, recipient in recipients {
@@ -104,19 +107,24 @@ fn text_again(bulletin: Bulletin, key: RecipientKey, made: Made) -> Text? {
   bulletin.text_for(key.recipient(), made.language) catch _ { return none }
 }
 
-fn make_copies(edit state: State, name: Name, bulletin: Bulletin, edit budget: Budget)
-    fails Refusal {
+fn make_copies(
+  edit state: State,
+  name: Name,
+  bulletin: Bulletin,
+  started: Moment,
+  edit budget: Budget,
+) fails Refusal {
   // **Privacy.** A copy's number comes from its subscriber's place among the subscriptions, and not
   // from the table. Gaps that were left only by held copies would give away the others' figures.
   claim before make_copy(_, made_as, source, subscription, number) {
     made_as == name
       and identical(source, bulletin)
-      and (old state).subscriptions.entries().get(number - (old state).last_number() - 1)?.1
+      and (old state).subscriptions.entries().get(number - (old state).last_number(started) - 1)?.1
         == subscription
   }
 
   claim if succeeds {
-    state.last_number() == (old state).last_number() + state.subscriptions.size()
+    state.last_number(started) == (old state).last_number(started) + state.subscriptions.size()
   }
 
   claim if succeeds {
@@ -127,10 +135,10 @@ fn make_copies(edit state: State, name: Name, bulletin: Bulletin, edit budget: B
 
   subscriptions = state.subscriptions.all().to_list()
   for at, (_, subscription) in subscriptions {
-    invariant state.last_number() == (old state).last_number() + at
+    invariant state.last_number(started) == (old state).last_number(started) + at
     invariant every (_, done) in subscriptions[..at] { has_outcome(state, name, done.recipient) }
 
-    number = state.new_copy_number()
+    number = state.new_copy_number(started)
     if state.outcomes.has((name, subscription.recipient.key())) { continue }
     make_copy(edit state, name, bulletin, subscription, number, edit budget) catch Hold(reason) {
       state.hold_copy(name, subscription.recipient, reason)

@@ -19,9 +19,15 @@ fn state_with_everyone() -> State {
 }
 
 // As in the store, a refusal leaves the State as it was.
-fn State.try_publish(edit self, rows: Str, name: Name = "jan") -> List<Text> {
+fn State.try_publish(
+  edit self,
+  rows: Str,
+  name: Name = "jan",
+  started: Moment = Moment.epoch(),
+) -> List<Text> {
   var draft = copy self
-  publish(edit draft, name, bulletins.parse("clinic,district,boxes:number\n{rows}", wordings))
+  bulletin = bulletins.parse("clinic,district,boxes:number\n{rows}", wordings)
+  publish(edit draft, name, bulletin, started)
   self = draft
   report(self, name)
 }
@@ -83,6 +89,23 @@ test "a subscriber that's 100 copies behind is reported, and can catch up" {
   expect state.try_publish("a,n,5")[0] == "clinic a held backlog"
   expect state.collect(clinic_a).size == 100
   expect state.try_publish("a,n,5")[0] == "clinic a waiting"
+}
+
+test "a clock that's centuries out never gives a number that isn't positive and below 2^53" {
+  var state = state_with_everyone()
+  _ = state.try_publish("a,n,5", "jan", Moment.from_seconds(-10_000_000_000))
+  expect state.oldest_waiting(clinic_a)?.0 == 1
+
+  // Each of the three subscribers needs a number.
+  latest = Moment.epoch() + 1us * ((1 << 53) - 4)
+  expect state.try_publish("a,n,5", "feb", latest + each(1us, 24h)) fails refusal(
+    :full,
+    "there are no copy numbers left, so check the broker's clock",
+  )
+
+  _ = state.try_publish("a,n,5", "feb", latest)
+  state.withdraw("jan")
+  expect state.oldest_waiting(district)?.0 == (1 << 53) - 1
 }
 
 type Boxes = Int where 0 <= it <= 2

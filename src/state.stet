@@ -16,6 +16,9 @@ pub data Subscription { recipient: Recipient, language: Name, gateway: Gateway }
 // Later copies have higher numbers, and no number is used twice.
 pub type CopyNumber = Int
 
+// A gateway that keeps a number in a float has it exactly.
+const max_copy_number = (1 << 53) - 1
+
 // A copy that its recipient hasn't confirmed yet. `bodies` are its parts without their labels.
 pub data WaitingCopy { bulletin: Name, bodies: List<Text> }
 
@@ -286,10 +289,20 @@ pub fn State.hold_copy(edit self, bulletin: Name, recipient: Recipient, reason: 
   @outcomes.insert((bulletin, recipient.key()), :held(reason))
 }
 
-pub spec fn State.last_number(self) -> Int { @copies_made }
+// The highest number that may have been given, by a broker that started at that time.
+pub spec fn State.last_number(self, started: Moment) -> Int { max(@copies_made, started.micros()) }
 
-pub fn State.new_copy_number(edit self) -> CopyNumber {
-  @copies_made += 1
+// The counter goes back if the data is restored or lost, so numbers also count on from the
+// microsecond when the broker started. No earlier run got that far, since it takes over a
+// microsecond to use a number. The clock isn't read again, or a number would show how long the
+// others' rows took.
+pub fn State.new_copy_number(edit self, started: Moment) -> CopyNumber fails Refusal {
+  last = max(@copies_made, started.micros())
+  if last >= max_copy_number {
+    fail refusal(:full, "there are no copy numbers left, so check the broker's clock")
+  }
+
+  @copies_made = last + 1
   @copies_made
 }
 

@@ -9,7 +9,7 @@ fn terms(recipient: Recipient) -> Subscription {
 }
 
 fn State.queue_for(edit self, recipient: Recipient) {
-  number = @new_copy_number()
+  number = @new_copy_number(Moment.epoch())
   @queue_copy("jan", terms(recipient), number, ["5 boxes"])
 }
 

@@ -15,7 +15,11 @@ pub const options: listener.Options = listener.Options {
   shutdown_timeout: 4s,
 }
 
-pub fn handle_connection(edit connection: listener.Connection, tokens: config.Tokens) {
+pub fn handle_connection(
+  edit connection: listener.Connection,
+  tokens: config.Tokens,
+  started: Moment,
+) {
   claim before office.serve(_) { log_in returned :office }
   claim before subscriber.serve(_, recipient) {
     last log_in returned caller and caller == :subscriber(recipient)
@@ -23,7 +27,7 @@ pub fn handle_connection(edit connection: listener.Connection, tokens: config.To
 
   {
     match log_in(edit connection, tokens) {
-      :office => office.serve(edit connection)
+      :office => office.serve(edit connection, started)
       :subscriber(recipient) => subscriber.serve(edit connection, recipient)
     }
   } catch Refusal(reason) {

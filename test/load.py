@@ -1,8 +1,9 @@
 #!/usr/bin/env python3
-# Runs the built broker with hundreds of listeners, a kill, and the largest inputs that it allows.
+# Runs the built broker with hundreds of listeners, a kill, lost data, and the largest inputs that it allows.
 # The test runner sets PROGRAM and PORT, and starts this in an empty folder.
 import json
 import os
+import shutil
 import socket
 import subprocess
 import time
@@ -101,6 +102,24 @@ def check_largest(office):
     assert office.publish("more", table, both_levels("é 1,2 " * 4800)).startswith("ERR full")
 
 
+# Uses up numbers as fast as it can, and returns one clinic's first and last. They mustn't overtake
+# the clock, since that's all that a broker with no data has to go by.
+def race_through_numbers(holders):
+    client, office = listen(holders)[0], Client("office/o")
+    table, template = "clinic,district\nc0,d0", "[clinic en]\nx"
+    request = f"PUBLISH race {len(table)} {len(template)}\n{table}{template}".encode()
+    office.socket.sendall(request * 20)
+    for _ in range(20):
+        assert count([office.line() for _ in range(int(office.line()[3:]))], "waiting") == 1
+    assert count(office.publish("last", table, template), "waiting") == 1
+    first = int(client.line().split()[1])
+    client.line()
+    assert client.ask(f"ACK {first}") == "OK"
+    last = int(client.line().split()[1])
+    assert last == first + 20 * len(holders) and last < time.time() * 1e6
+    return first, last
+
+
 def main():
     holders = [f"clinic/c{i}" for i in range(CLINICS)] + [f"district/d{i}" for i in range(DISTRICTS)]
     with open("tokens", "w") as file:
@@ -134,6 +153,16 @@ def main():
 
         server.terminate()
         assert server.wait(timeout=20) == 0, "the broker didn't stop cleanly"
+
+        highest = 0
+        for _ in range(2):
+            shutil.rmtree("data")
+            server = start()
+            first, last = race_through_numbers(holders)
+            assert highest < first and last < 2**53
+            highest = last
+            server.kill()
+            server.wait()
     finally:
         server.kill()
 
