@@ -105,7 +105,7 @@ fn next_row(edit reader: csv.Reader) -> Bool {
 // CSV reads all that's between two ditto marks as one cell, which would give the first line's
 // clinic the last line's figures.
 fn check_one_line(cells: [Text], line: Size) {
-  if cells.any(cell => cell.has('\n') or cell.has('\r')) {
+  if cells.any(cell => cell.bytes.any(byte => byte is '\n' | '\r')) {
     fail problem(line, `a cell has a line break in it, and a quotation mark (") may be the cause`)
   }
 }
@@ -159,10 +159,10 @@ fn check_no_numbers(row: [Text], without_kind: [Column], line: Size) {
 
 // This takes in more than `parse_number` reads, such as "1,200" and "1 200,5".
 fn looks_like_number(cell: Str) -> Bool {
+  if not cell.bytes.any(byte => byte.is_digit()) { return false }
   trimmed = unicode.trim_where(cell, c => is_unseen(c))
   unsigned = trimmed.strip_prefix("-") else trimmed.trim_prefix("\u{2212}")
   unsigned.chars.all(c => c is '0'..='9' | ',' | '.' or is_unseen(c))
-    and unsigned.bytes.any(byte => byte.is_digit())
 }
 
 fn is_unseen(c: Char) -> Bool { texts.is_space(c) or texts.is_invisible(c) }
