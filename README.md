@@ -109,7 +109,7 @@ The numbers are those of the rules in NOTES.md. The proofs start from a table, a
 | 9. Hidden characters | Nothing | All of it, against a model |
 | 10. Bare numbers | Only that a `:number` column is summed, as in rule 2 | That a column with no kind is refused for a number, against a model |
 | 11. Own line | Only that a copy is filled in from its own rows, as in rule 5 | That each line is read as one row, and that a second header is refused |
-| 12. New numbers | Nothing | All of it, through restores, losses, crashes and slow clocks |
+| 12. New numbers | Each copy that a `PUBLISH` queues has a number above both the saved counter and the start time that it's given, and below 2^53. The counter then covers it, and no change lowers the counter | Reading the start time, that an earlier run's numbers are below it, and that numbers are positive. The whole rule, through restores, losses, crashes and slow clocks |
 
 Where the proofs stop:
 - Reading tables, templates and commands is only tested, and so is writing out the replies. So is that a valid request is accepted, where generated wordings and runs of the whole broker are compared with models.

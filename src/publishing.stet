@@ -49,6 +49,7 @@ pub fn publish(edit state: State, name: Name, bulletin: Bulletin, started: Momen
   claim if succeeds { agrees_with_earlier_copies(old state, name, bulletin) }
   claim if succeeds { state.only_adds_to(old state) }
   claim if succeeds and (old state).is_valid() { state.is_valid() }
+  claim if succeeds { state.has_new_numbers_since(old state, started) }
   claim never uses State.queue_copy except [make_copy]
   claim before make_copies(_, made_as, source, since) {
     made_as == name and identical(source, bulletin) and since == started
@@ -65,6 +66,7 @@ pub fn publish(edit state: State, name: Name, bulletin: Bulletin, started: Momen
     invariant covers_subscribers(state, name)
     invariant every done in recipients[..at] { has_outcome(state, name, done) }
     invariant state.only_adds_to(old state)
+    invariant state.has_new_numbers_since(old state, started)
     invariant if (old state).is_valid() { state.is_valid() }
 
     if not state.outcomes.has((name, recipient.key())) {
@@ -132,10 +134,12 @@ fn make_copies(
   }
 
   claim if succeeds and (old state).is_valid() { state.is_valid() }
+  claim if succeeds { state.has_new_numbers_since(old state, started) }
 
   subscriptions = state.subscriptions.all().to_list()
   for at, (_, subscription) in subscriptions {
     invariant state.last_number(started) == (old state).last_number(started) + at
+    invariant state.has_new_numbers_since(old state, started)
     invariant every (_, done) in subscriptions[..at] { has_outcome(state, name, done.recipient) }
 
     number = state.new_copy_number(started)

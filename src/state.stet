@@ -75,6 +75,16 @@ pub spec fn State.only_adds_to(self, before: State) -> Bool {
     }
 }
 
+// **New numbers.** Whether every copy that was queued since `before` has a number that's past both
+// the counter and the time when the broker started, and that the counter has now used up.
+pub spec fn State.has_new_numbers_since(self, before: State, started: Moment) -> Bool {
+  every key: WaitingKey {
+    if @waiting.row(key) is not none and before.waiting.row(key) is none {
+      before.copies_made < key.1 <= @copies_made and started.micros() < key.1 < 1 << 53
+    }
+  }
+}
+
 pub proof fn new_state_is_valid() { claim State.new().is_valid() }
 
 pub State is store.Tables
@@ -112,6 +122,7 @@ pub State is saved_state.Stored {
     proved require kept_made_is_queued
 
     if not tx.skips_proof {
+      proved require before.copies_made <= after.copies_made  // No number is freed for reuse.
       proved require if before.is_valid() { after.is_valid() }
       proved require if before.is_valid() { waiting_is_reported }
     }
