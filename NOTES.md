@@ -1,19 +1,10 @@
 # Notes
 
 ## Open questions
-SPEC.md is a brief, so these were decided here. The owner may want them otherwise.
+These were decided here. The owner may want them otherwise.
 
-- **Is `(020) 123 4567` one number?** No, since two characters stand between its digits, so a part may end after `(020) `. The same goes for the French `12 %`, unless its space is a no-break one. Keeping more together would hold more copies as `indivisible`.
-- **May a gateway confirm a copy that it wasn't sent?** Yes, if the copy is its own, and the report then says `delivered`. That lets it confirm after it reconnects.
-- **May one subscriber keep the broker busy?** Nothing limits its pace. With 100 long copies waiting, each change of its gateway holds up other writes for 0.2 s.
-- **Who says which district a clinic is in?** The table does, in a `district` column. So a district's sums include clinics that haven't subscribed.
-- **What if one clinic's figure is missing?** Its district's copy is held too, if it needs that figure. A partial sum would pass for the whole.
-- **What if the template lacks a subscriber's language?** The copy is held. It isn't sent in another language.
-- **How does a held copy get out?** The office publishes the corrected bulletin under the same name. That's refused if it would change a copy that was already made.
-- **Do capitals count in `{if hub = "Amani"}`?** Yes. Neither side is the `clinic` or the `district` column, so the broker can't tell that these texts are names. For the same reason, `{hub}` is `ambiguous` if the rows have both `Amani` and `AMANI`.
-- **Are the languages' rules right?** The plural rules and separators in src/locales.stet follow Unicode CLDR, but were written without its data to hand. A speaker should check the ones in use.
-- **May a clinic learn how many others subscribe?** It can, from the gaps between its copies' numbers. Numbering each subscriber's copies from 1 would hide that, but a gateway that serves several clinics and skips the numbers it has seen would then drop copies.
-- **Who may connect?** Only holders of a token that the operator gave out. There's no TLS, so anything beyond a private network needs a tunnel.
+- **Are other spreadsheet errors values?** Yes. Only the seven in README.md are `unreadable`, so `#SPILL!`, `#ERROR!` and a French spreadsheet's `#VALEUR!` go out as they are.
+- **Is Unicode's line separator (U+2028) a line break in a cell?** No, only LF and CR are, since only those can run two rows together. It counts as a space, and a vertical tab inside a text makes it `unreadable`.
 
 ## Rules that must always hold
 1. A copy with a missing value is held back and reported. It's never sent with a blank.
@@ -33,14 +24,27 @@ SPEC.md is a brief, so these were decided here. The owner may want them otherwis
 - A blank or unreadable cell holds only the copies that need it. A branch that isn't taken needs nothing, and a condition on a blank is neither true nor false, so it holds the copy.
 - A cell that has only spaces or invisible characters is blank. That includes the braille blank, and the mark that a pasted picture leaves.
 - A row with no clinic or no district, or a clinic in two districts, gets the whole table refused, since anyone's sum could be wrong. So does a mistake anywhere in the template.
-- In a column with no kind, a leading minus is `-` or `−` (U+2212), and the refusal names the first line that has a number.
+- In a column with no kind, a leading minus is `-` or `−` (U+2212).
 - Identical rows are all counted. Texts that differ in case are different entries in a list.
 - A language has to match exactly, so `fr-sn` doesn't get `fr`. Dates are day, month, year, in digits.
 - Every part is labeled, even `(1/1)`. A part ends after a space where it can, and keeps that space. Each leaves room for the copy's widest label, so a number that would only just fit beside `(1/12)` is `indivisible`.
 - Digits with one space or punctuation mark between them count as one number, as in a date or a phone number, and invisible characters among them make no difference. So separate a list of bare numbers with ", " and not " ".
 - When a subscriber changes its terms, waiting copies keep their language and are divided again. If one can't be, the change is refused. A connection that was already sent a copy gets the new parts by sending `LISTEN` again.
-- Copy numbers have gaps. Each `PUBLISH` that's accepted uses up one for every subscriber, whether or not it gets a copy, and they jump when the broker starts. If it starts with its clock past June 2255, they would reach 2^53, so a `PUBLISH` gets `ERR full` until it's started with the right time.
+- Copy numbers have gaps. Each `PUBLISH` that's accepted uses up one for every subscriber, whether or not it gets a copy, and they jump when the broker starts, so a clinic can tell when that was. If it starts with its clock past June 2255, they would reach 2^53, so a `PUBLISH` gets `ERR full` until it's started with the right time.
 - A restored backup doesn't know what was sent since. Publishing such a bulletin again makes new copies, with new numbers.
 - Unsubscribing leaves waiting copies to be collected. A new subscriber gets an earlier bulletin only if it's published again.
 - All offices share the bulletins. A withdrawn bulletin's name can be used again, as a new bulletin that everyone gets.
 - A connection that isn't listening is closed after a minute of silence, and any connection after a line that isn't one of its commands.
+
+### Decided by the owner
+- `(020) 123 4567` isn't one number, since two characters stand between its digits, so a part may end after `(020) `. The same goes for the French `12 %`, unless its space is a no-break one.
+- A gateway may confirm a copy of its own that it wasn't sent, and the report then says `delivered`. That lets it confirm after it reconnects.
+- Nothing limits a subscriber's pace. With 100 long copies waiting, each change of its gateway holds up other writes for 0.2 s.
+- The table's `district` column says which district a clinic is in. So a district's sums include clinics that haven't subscribed.
+- If one clinic's figure is missing, its district's copy is held too, if it needs that figure.
+- If the template lacks a subscriber's language, the copy is held. It isn't sent in another language.
+- A held copy gets out when the office publishes the corrected bulletin under the same name. That's refused if it would change a copy that was already made.
+- Capitals count in `{if hub = "Amani"}`, since neither side is the `clinic` or the `district` column. For the same reason, `{hub}` is `ambiguous` if the rows have both `Amani` and `AMANI`.
+- The plural rules and separators in src/locales.stet follow Unicode CLDR, but were written without its data to hand. **A speaker should check each language that's in use.**
+- A clinic may learn how many others subscribe, from the gaps between its copies' numbers.
+- Only holders of a token that the operator gave out may connect. There's no TLS, so anything beyond a private network needs a tunnel.

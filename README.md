@@ -62,12 +62,12 @@ A table is CSV with a header. It needs `clinic` and `district` columns, and a cl
 A text cell that reads exactly `#N/A`, `#REF!`, `#VALUE!`, `#DIV/0!`, `#NAME?`, `#NUM!` or `#NULL!`, apart from invisible characters and spaces at its ends, is `unreadable`, and holds the copies that need it. Any other text is a value, such as `N/A`, `-` or `#4 forceps`.
 
 These mistakes get the whole table refused, with `ERR table line N: …`, and nothing changes:
-- **A number in a column whose heading gives no kind,** even if the template doesn't use it. That's a cell with one or more of the digits 0 to 9, and otherwise only spaces, commas, full stops, invisible characters and a leading minus. Head the column `:number`, or `:text` if it isn't to be summed. `clinic` and `district` may have numbers. This can't catch a column whose quantities are all written like `10 boxes`, `+10`, `ten` or `١٠`, or one that's headed `:text` by mistake. Those aren't summed, so two clinics with `10 boxes` each give their district `10 boxes`.
+- **A number in a column whose heading gives no kind,** even if the template doesn't use it. That's a cell with one or more of the digits 0 to 9, and otherwise only spaces, commas, full stops, invisible characters and a leading minus. N is the first line that has one. Head the column `:number`, or `:text` if it isn't to be summed. `clinic` and `district` may have numbers. This can't catch a column whose quantities are all written like `10 boxes`, `+10`, `ten` or `١٠`, or one that's headed `:text` by mistake. Those aren't summed, so two clinics with `10 boxes` each give their district `10 boxes`.
 - **A line break (LF or CR) inside a cell or a heading,** even in a real note. Two ditto marks (`"`) would otherwise make one row of several lines. N is the line where that row starts. Quoted commas and doubled quotation marks work as usual.
 - **A second header,** which is any row whose clinic and district are both names of the table's columns, whatever their capitals. This can't catch a table that's added without its header, or whose header has another word in either place, such as `facility`. Its rows are read in the first header's order, so if its own is different, a clinic can be told its price as its boxes.
 
 ## Templates
-Each wording begins with a line such as `[clinic en]` or `[district fr]`. Plural rules and number formats are built in for am, ar, en, es, fr, ha, id, pt, ru, sw, uk and vi. Any other language borrows one of those, as in `[clinic lg like sw]`.
+Each wording begins with a line such as `[clinic en]` or `[district fr]`. Plural rules and number formats are built in for am, ar, en, es, fr, ha, id, pt, ru, sw, uk and vi. Any other language borrows one of those, as in `[clinic lg like sw]`. A speaker should check each language before it's used.
 
 A tag reads the rows in hand: all of the clinic's or the district's, or inside a list, those of one entry. So the same tags give a clinic its figures and a district its sums.
 
@@ -88,6 +88,8 @@ A backslash escapes `{`, `}`, `\`, or a `[` that starts a line. At the end of a 
 
 ## Limits
 A table may have 8 MiB, 50,000 rows, 64 columns and 5,000 clinics. A template may have 256 KiB, and each wording 500 tags, nested 19 deep. A copy may have 64 KiB in 999 parts, and a bulletin's copies 16 MiB in all. A subscriber may have 100 copies waiting, and the broker keeps 10,000 bulletins.
+
+Digits are kept in one part only if no more than one space or mark stands between them. So `(020) 123 4567` can be cut after `(020) `, where `020 123 4567` can't be cut.
 
 Each `PUBLISH` uses up a copy number for every subscriber. Numbers are new after a restore only if the broker has averaged under a million of them a second since it started. Publishing without a pause used 350,000 a second.
 
