@@ -33,6 +33,12 @@ test "a number is never cut, however it's written" {
   expect marked("a{number}b") == "a|{number}|b"
 }
 
+// README.md gives this as a limit.
+test "two characters between digits end a number, as in a bracketed area code" {
+  expect marked("(020) 123 4567").ends_with(" |123 4567")
+  expect marked("020 123 4567") == "020 123 4567"
+}
+
 // The proof of `find` takes each character's class as given, so this tries them all.
 test "any script's digits, and any punctuation, sign or space between digits, stay in the number" {
   for c in all_with(each("N", "P", "Sc", "Sm", "Zs")) { expect marked("a1{c}2b") == "a|1{c}2|b" }
