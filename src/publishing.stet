@@ -66,7 +66,6 @@ pub fn publish(edit state: State, name: Name, bulletin: Bulletin, started: Momen
     invariant covers_subscribers(state, name)
     invariant every done in recipients[..at] { has_outcome(state, name, done) }
     invariant state.only_adds_to(old state)
-    invariant state.has_new_numbers_since(old state, started)
     invariant if (old state).is_valid() { state.is_valid() }
 
     if not state.outcomes.has((name, recipient.key())) {
@@ -139,7 +138,6 @@ fn make_copies(
   subscriptions = state.subscriptions.all().to_list()
   for at, (_, subscription) in subscriptions {
     invariant state.last_number(started) == (old state).last_number(started) + at
-    invariant state.has_new_numbers_since(old state, started)
     invariant every (_, done) in subscriptions[..at] { has_outcome(state, name, done.recipient) }
 
     number = state.new_copy_number(started)
