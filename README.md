@@ -59,7 +59,7 @@ A copy is held for one of these reasons: `missing`, `unreadable` or `ambiguous`,
 ## Tables
 A table is CSV with a header. It needs `clinic` and `district` columns, and a clinic may have many rows. A heading such as `boxes:number`, `due:date` or `pack:text` gives a column's kind, and the rest are text. Numbers look like `1200` or `-0.25`, with up to 12 digits and 2 decimal places, and dates look like `2027-01-14`.
 
-A text cell that reads exactly `#N/A`, `#REF!`, `#VALUE!`, `#DIV/0!`, `#NAME?`, `#NUM!` or `#NULL!`, apart from invisible characters and spaces at its ends, is `unreadable`, and holds the copies that need it. Any other text is a value, such as `N/A`, `-` or `#4 forceps`.
+A text cell that reads exactly `#N/A`, `#REF!`, `#VALUE!`, `#DIV/0!`, `#NAME?`, `#NUM!` or `#NULL!`, apart from invisible characters and spaces at its ends, is `unreadable`, and holds the copies that need it. `N/A`, `-` and `#4 forceps` are values.
 
 These mistakes get the whole table refused, with `ERR table line N: …`, and nothing changes:
 - **A number in a column whose heading gives no kind,** even if the template doesn't use it. That's a cell with one or more of the digits 0 to 9, and otherwise only spaces, commas, full stops, invisible characters and a leading minus. N is the first line that has one. Head the column `:number`, or `:text` if it isn't to be summed. `clinic` and `district` may have numbers. This can't catch a column whose quantities are all written like `10 boxes`, `+10`, `ten` or `١٠`, or one that's headed `:text` by mistake. Those aren't summed, so two clinics with `10 boxes` each give their district `10 boxes`.
