@@ -3,8 +3,9 @@
 ## Open questions
 These were decided here. The owner may want them otherwise.
 
-- **Are other spreadsheet errors values?** Yes. Only the seven in README.md are `unreadable`, so `#SPILL!`, `#ERROR!` and a French spreadsheet's `#VALEUR!` go out as they are.
-- **Is Unicode's line separator (U+2028) a line break in a cell?** No, only LF and CR are, since only those can run two rows together. It counts as a space, and a vertical tab inside a text makes it `unreadable`.
+- **Does a notice need `like`?** No. It has no numbers or plurals, so `[correction lg]` and `[correction lg like sw]` are the same heading.
+- **May an amendment leave out a district that has had a copy?** Yes, since its clinics may have moved to another. It's reported as `outdated no_rows`, and isn't told, so its last sum stands on its phone.
+- **Which copies count toward a bulletin's 16 MiB?** Each recipient's newest, with the notice that it was sent with. Replaced copies don't.
 
 ## Rules that must always hold
 1. A copy with a missing value is held back and reported. It's never sent with a blank.
@@ -13,12 +14,17 @@ These were decided here. The owner may want them otherwise.
 4. Every part fits my gateway, and the parts in order are my whole message.
 5. I get only my own figures, in my own language, and nothing that I'm told gives away another clinic's.
 6. The sender is told what became of every copy.
-7. A copy that was made waits for me until I confirm it, even through a crash, and publishing again never makes me a second one.
+7. A copy that was made waits for me until I confirm it or its bulletin is withdrawn, even through a crash. Only `AMEND` may replace it, and publishing again never makes me a second one.
 8. However I capitalize a name, in the table or in a condition on the `clinic` or `district` column, everyone gets the same branch of that condition.
 9. A space or an invisible character that I can't see in a text never changes a branch or splits a sum.
 10. A district's column of bare numbers is summed, unless it's headed `:text`.
 11. I'm never told a figure from another clinic's line of the table.
 12. A copy that's new to me never has a number that I've seen before, even after the broker's data is restored.
+13. After an amendment, my newest copy agrees with the new table, or the report says that I'm outdated. The copy that it replaced is never offered to me again.
+14. I get a correction only if my own text changed or I was outdated, and it always says that it's a correction.
+15. `TRY` gives the reply that `AMEND` would, and changes nothing, not even the next copy's number.
+
+A correction is a copy, so every rule holds for it too.
 
 ## Other rules that a user would notice
 - A blank or unreadable cell holds only the copies that need it. A branch that isn't taken needs nothing, and a condition on a blank is neither true nor false, so it holds the copy.
@@ -30,9 +36,11 @@ These were decided here. The owner may want them otherwise.
 - Every part is labeled, even `(1/1)`. A part ends after a space where it can, and keeps that space. Each leaves room for the copy's widest label, so a number that would only just fit beside `(1/12)` is `indivisible`.
 - Digits with one space or punctuation mark between them count as one number, as in a date or a phone number, and invisible characters among them make no difference. So separate a list of bare numbers with ", " and not " ".
 - When a subscriber changes its terms, waiting copies keep their language and are divided again. If one can't be, the change is refused. A connection that was already sent a copy gets the new parts by sending `LISTEN` again.
-- Copy numbers have gaps. Each `PUBLISH` that's accepted uses up one for every subscriber, whether or not it gets a copy, and they jump when the broker starts, so a clinic can tell when that was. If it starts with its clock past June 2255, they would reach 2^53, so a `PUBLISH` gets `ERR full` until it's started with the right time.
-- A restored backup doesn't know what was sent since. Publishing such a bulletin again makes new copies, with new numbers.
-- Unsubscribing leaves waiting copies to be collected. A new subscriber gets an earlier bulletin only if it's published again.
+- Copy numbers have gaps. Each `PUBLISH` or `AMEND` that's accepted uses up one for every subscriber, whether or not it gets a copy, and they jump when the broker starts, so a clinic can tell when that was. If it starts with its clock past June 2255, they would reach 2^53, so both get `ERR full` until it's started with the right time.
+- A restored backup doesn't know what was sent since. Publishing such a bulletin again makes new copies, with new numbers. An amendment compares with the copies that the backup knows of, and counts corrections on from those.
+- Unsubscribing leaves waiting copies to be collected, unless an amendment makes them outdated. A new subscriber gets an earlier bulletin only if it's published again or amended.
+- Someone has had a copy once it's made, so they get a correction even if their gateway never collected the first.
+- A notice is trimmed as a wording is, may have several lines, and has the same backslash escapes.
 - All offices share the bulletins. A withdrawn bulletin's name can be used again, as a new bulletin that everyone gets.
 - A connection that isn't listening is closed after a minute of silence, and any connection after a line that isn't one of its commands.
 
@@ -43,8 +51,10 @@ These were decided here. The owner may want them otherwise.
 - The table's `district` column says which district a clinic is in. So a district's sums include clinics that haven't subscribed.
 - If one clinic's figure is missing, its district's copy is held too, if it needs that figure.
 - If the template lacks a subscriber's language, the copy is held. It isn't sent in another language.
-- A held copy gets out when the office publishes the corrected bulletin under the same name. That's refused if it would change a copy that was already made.
+- A held copy gets out when the office publishes the corrected bulletin under the same name. That's refused if it would change anyone's newest copy, unless they're outdated. `AMEND` releases held copies too.
 - Capitals count in `{if hub = "Amani"}`, since neither side is the `clinic` or the `district` column. For the same reason, `{hub}` is `ambiguous` if the rows have both `Amani` and `AMANI`.
 - The plural rules and separators in src/locales.stet follow Unicode CLDR, but were written without its data to hand. **A speaker should check each language that's in use.**
 - A clinic may learn how many others subscribe, from the gaps between its copies' numbers.
 - Only holders of a token that the operator gave out may connect. There's no TLS, so anything beyond a private network needs a tunnel.
+- Only the seven spreadsheet errors in README.md are `unreadable`, so `#SPILL!`, `#ERROR!` and a French spreadsheet's `#VALEUR!` go out as they are.
+- Only LF and CR are line breaks in a cell, since only those can run two rows together. Unicode's line separator (U+2028) counts as a space, and a vertical tab inside a text makes it `unreadable`.
