@@ -9,7 +9,7 @@ import ./texts { Words }
 import ./values { Rows }
 
 // `table` is all of the rows that the office published.
-pub type Bulletin { wordings: Template, rows: Map<Recipient, Rows>, table: ProofOnly<Rows> }
+pub type Bulletin { template: Template, rows: Map<Recipient, Rows>, table: ProofOnly<Rows> }
   claim are_shared_out(@rows, @table)
   claim figures.has_one_district_per_clinic(@table)
 
@@ -37,14 +37,14 @@ pub fn parse(table_bytes: [u8], template_bytes: [u8]) -> Bulletin fails Refusal 
       and figures.parse(table_text) returns sheet
       and identical(result.table, sheet.rows)
       and template_bytes.utf8() is some(template_text)
-      and template.parse(template_text, sheet.columns) returns wordings
-      and identical(result.wordings, wordings)
+      and template.parse(template_text, sheet.columns) returns parsed
+      and identical(result.template, parsed)
   }
 
   sheet = figures.parse(table_bytes.utf8() else fail refusal(:table, "it isn't UTF-8"))
   template_text = template_bytes.utf8() else fail refusal(:template, "it isn't UTF-8")
-  wordings = template.parse(template_text, sheet.columns)
-  Bulletin { wordings, rows: share_out(sheet.rows), table: proof_only(sheet.rows) }
+  parsed = template.parse(template_text, sheet.columns)
+  Bulletin { template: parsed, rows: share_out(sheet.rows), table: proof_only(sheet.rows) }
 }
 
 fn share_out(table: [Frozen<Row>]) -> Map<Recipient, Rows> {
@@ -83,12 +83,12 @@ pub fn Bulletin.text_for(self, recipient: Recipient, language: Name) -> Words fa
   // **Own figures.** The text is the wording for this level and language, filled in from all of
   // this recipient's rows and no others.
   claim if succeeds {
-    @wordings.get((recipient.level, language)) is some(wording)
+    @template.wordings.get((recipient.level, language)) is some(wording)
       and render.is_filled_in(result, wording, own_rows(@table, recipient))
   }
 
   rows = @rows.get(recipient) else fail Hold.no_rows
-  wording = @wordings.get((recipient.level, language)) else fail Hold.no_wording(language)
+  wording = @template.wordings.get((recipient.level, language)) else fail Hold.no_wording(language)
   render.render(wording, rows)
 }
 
@@ -106,7 +106,7 @@ pub proof fn other_rows_are_ignored(
   recipient: Recipient,
   language: Name,
 ) {
-  require identical(a.wordings, b.wordings)
+  require identical(a.template, b.template)
   require identical(own_rows(a.table, recipient), own_rows(b.table, recipient))
 
   claim if a.attempt(recipient, language) returns one {

@@ -11,7 +11,7 @@ const deliveries = """
 // Renders a wording from all the rows, as for their district.
 fn fill(body: Str, rows: Str = deliveries, language: Str = "en") -> Text {
   sheet = figures.parse(header + rows)
-  wordings = template.parse("[district {language}]\n{body}", sheet.columns)
+  wordings = template.parse("[district {language}]\n{body}", sheet.columns).wordings
   render(wordings.values()[0], sheet.rows)
 }
 

@@ -96,6 +96,14 @@ pub fn parse(text: Str, columns: [Column], forms: [Form]) -> List<Node> fails sc
   nodes
 }
 
+// Reads a notice, which has a wording's escapes but none of its tags.
+pub fn parse_words(text: Str) -> Text fails scan.ParseError {
+  var parser = Parser { input: scan.new(text), columns: [], forms: [] }
+  words = parser.words()
+  if not parser.input.is_at_end() { fail parser.input.error("a notice can't have tags") }
+  words
+}
+
 // Reads up to a divider, such as {else}, or to the end of the wording.
 fn Parser.block(edit self) -> List<Node> {
   max_depth 20

@@ -1,16 +1,20 @@
-// A template: one wording for each level and language. README.md has its syntax.
+// A template: one wording for each level and language, and the notices that begin corrections.
+// README.md has its syntax.
+import scan
 import unicode
 import ./figures { Column }
 import ./locales { Locale }
 import ./names { Level, Name }
 import ./refusals { Refusal, refusal }
 import ./tags { Node }
-import ./texts
+import ./texts { Words }
 
 pub data Wording { locale: Locale, nodes: List<Node> }
-pub type Template = Map<(Level, Name), Wording>
+pub data Template { wordings: Map<(Level, Name), Wording>, notices: Map<Name, Words> }
 
-data Section { level: Level, language: Name, locale: Locale, line: Int, body: Text = "" }
+type Purpose = wording(Level, Locale) | notice
+
+data Section { purpose: Purpose, language: Name, line: Int, body: Text = "" }
 
 // Every wording is checked against the table's columns, even one that no subscriber reads yet.
 pub fn parse(text: Str, columns: [Column]) -> Template fails Refusal {
@@ -18,24 +22,48 @@ pub fn parse(text: Str, columns: [Column]) -> Template fails Refusal {
     fail refusal(:table, "line 1: {column.name} is a template's word, so it can't name a column")
   }
 
-  var template = Template()
+  var template = Template { wordings: Map(), notices: Map() }
   for section in split_sections(unicode.nfc(text.trim_prefix("\u{feff}"))) {
-    key = (section.level, section.language)
-    if template.has(key) {
-      fail problem(section.line, "there's an earlier wording with this heading")
-    }
-
-    if section.body.is_blank() { fail problem(section.line, "this wording is empty") }
-
-    nodes = tags.parse(section.body, columns, section.locale.plurals.forms) catch e {
+    {
+      match section.purpose {
+        :wording(level, locale) => template.add_wording(section, level, locale, columns)
+        :notice => template.add_notice(section)
+      }
+    } catch scan.ParseError(e) {
       fail problem(section.line + e.line, e.message)
     }
-
-    template[key] = Wording { locale: section.locale, nodes }
   }
 
-  if template.is_empty() { fail problem(1, "the template has no wordings") }
+  if template.wordings.is_empty() { fail problem(1, "the template has no wordings") }
   template
+}
+
+fn Template.add_wording(
+  edit self,
+  section: Section,
+  level: Level,
+  locale: Locale,
+  columns: [Column],
+) {
+  key = (level, section.language)
+  if @wordings.has(key) {
+    fail problem(section.line, "there's an earlier wording with this heading")
+  }
+
+  if section.body.is_blank() { fail problem(section.line, "this wording is empty") }
+  @wordings[key] = Wording {
+    locale,
+    nodes: tags.parse(section.body, columns, locale.plurals.forms),
+  }
+}
+
+fn Template.add_notice(edit self, section: Section) {
+  if @notices.has(section.language) {
+    fail problem(section.line, "there's an earlier notice in this language")
+  }
+
+  @notices[section.language] = Words.of(unicode.trim(tags.parse_words(section.body)))
+    else fail problem(section.line, "this notice is empty")
 }
 
 fn problem(line: Int, message: Str) -> Refusal { refusal(:template, "line {line}: {message}") }
@@ -64,17 +92,19 @@ fn split_sections(text: Str) -> List<Section> {
 fn parse_heading(heading: Str, line: Int) -> Section {
   bad_heading = problem(line, `expected a heading such as [clinic en], or else write \[`)
   inside = heading.strip_prefix("[")?.strip_suffix("]") else fail bad_heading
-  (level, language, like) = match inside.words().list() {
-    [level, language] => (level, language, language)
-    [level, language, "like", like] => (level, language, like)
+  (kind, language, like) = match inside.words().list() {
+    [kind, language] => (kind, language, language)
+    [kind, language, "like", like] => (kind, language, like)
     else => fail bad_heading
   }
 
-  Section {
-    level: Level.from_name(level) else fail bad_heading,
-    language: names.parse(language) else fail bad_heading,
-    locale: Locale.from_name(like.lower_ascii())
-      else fail problem(line, "{like} isn't built in, so write it as in [clinic lg like sw]"),
-    line,
-  }
+  name = names.parse(language) else fail bad_heading
+
+  // A notice has no numbers or plurals, so its language needn't be built in.
+  if kind == "correction" { return Section { purpose: :notice, language: name, line } }
+
+  level = Level.from_name(kind) else fail bad_heading
+  locale = Locale.from_name(like.lower_ascii())
+    else fail problem(line, "{like} isn't built in, so write it as in [clinic lg like sw]")
+  Section { purpose: :wording(level, locale), language: name, line }
 }

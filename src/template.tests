@@ -12,8 +12,8 @@ fn problem_in(body: Str) -> Text { problem_with("[clinic en]\n{body}").trim_pref
 test "each heading begins a wording" {
   template =
     parse("\u{feff}\n[clinic EN]\na\n[district en]\nb\n [clinic lg like sw] \nc", columns())
-  expect template.keys() == [(:clinic, "en"), (:district, "en"), (:clinic, "lg")]
-  expect template.values().map(wording => wording.locale) == [:en, :en, :sw]
+  expect template.wordings.keys() == [(:clinic, "en"), (:district, "en"), (:clinic, "lg")]
+  expect template.wordings.values().map(wording => wording.locale) == [:en, :en, :sw]
 }
 
 test "a mistake in a heading is reported with its line" {
@@ -73,4 +73,41 @@ test "a list goes by a text or a date, and has plain text between its entries" {
   expect problem_in(`{each item}a{between}{boxes}{end}`)
     == "what goes between entries can't have tags"
   expect problem_in(`{each item}a{last}b{between}c{end}`) == `{between} is out of place`
+}
+
+test "each language may have a notice, which is read as a wording's own words are" {
+  text = """
+    [correction EN]
+    \u{a0}NEW \\\{figures\\} \\
+    for you:
+
+    [clinic en]
+    a
+    [correction lg]
+    one
+    two
+    [correction rw like sw]
+    b
+    """
+  template = parse(text, columns())
+  expect template.notices
+    == Map.of_pairs([("en", `NEW {figures} for you:`), ("lg", "one\ntwo"), ("rw", "b")])
+  expect template.wordings.keys() == [(:clinic, "en")]
+}
+
+fn problem_in_notice(body: Str) -> Text { problem_with("[clinic en]\na\n[correction en]\n{body}") }
+
+test "a notice has words and no tags, and is the only one in its language" {
+  tag = each(`{boxes}`, `{boxs}`, `{end}`, `{if boxes > 0}a{end}`, `{`)
+  expect problem_in_notice("Now\n{tag}:") == "line 5: a notice can't have tags"
+  expect problem_in_notice(`Now}`).starts_with("line 4: this } closes nothing")
+  expect problem_in_notice("a\n[correction EN like fr]\nb")
+    == "line 5: there's an earlier notice in this language"
+  expect problem_in_notice("a\n[correction]\nb").starts_with("line 5: expected a heading")
+  expect problem_with("[correction en]\na") == "line 1: the template has no wordings"
+}
+
+test "a notice has something to see" {
+  nothing = each("", " \n\t", "\u{200b}", "\u{2800}", "\u{a0}\u{fffc}", `\`)
+  expect problem_in_notice(nothing) == "line 3: this notice is empty"
 }
