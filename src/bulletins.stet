@@ -72,6 +72,8 @@ pub spec fn Bulletin.has_rows_for(self, recipient: Recipient) -> Bool {
   own_rows(@table, recipient).size > 0
 }
 
+pub fn Bulletin.includes(self, recipient: Recipient) -> Bool { @rows.has(recipient) }
+
 // Everyone that the table names.
 pub fn Bulletin.recipients(self) -> List<Recipient> {
   claim every recipient: Recipient { result.has(recipient) == @has_rows_for(recipient) }
@@ -90,6 +92,14 @@ pub fn Bulletin.text_for(self, recipient: Recipient, language: Name) -> Words fa
   rows = @rows.get(recipient) else fail Hold.no_rows
   wording = @template.wordings.get((recipient.level, language)) else fail Hold.no_wording(language)
   render.render(wording, rows)
+}
+
+// The whole of a correction whose new text is `text`.
+pub fn Bulletin.with_notice(self, text: Str, language: Name) -> Text fails Hold {
+  notice = @template.notices.get(language) else fail Hold.no_notice(language)
+  whole = "{notice}\n{text}"
+  if whole.size > render.max_copy_size { fail Hold.too_long }
+  whole
 }
 
 type Attempt = made(Words) | held(Hold)

@@ -12,6 +12,7 @@ pub type Hold =
   | too_long  // It would have too much text, or too many parts.
   | indivisible  // One of its characters or numbers is too wide for a part.
   | backlog  // It has too many earlier copies that it hasn't confirmed.
+  | no_notice(language: Text)  // It's a correction, and the template has no notice in its language.
 
 // The reason as a report gives it.
 pub fn Hold.words(self) -> Text {
@@ -27,6 +28,7 @@ pub fn Hold.words(self) -> Text {
     :too_long => "too_long"
     :indivisible => "indivisible"
     :backlog => "backlog"
+    :no_notice(language) => "no_notice {language}"
   }
 }
 

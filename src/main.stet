@@ -16,10 +16,17 @@ import ./talk
 import ./wire
 
 // Everything is saved through wire.stet. Only a subscriber's session confirms a copy, and only an
-// office's withdraws one.
-claim never uses saved_state.Database.change except [wire.change, wire.confirm, wire.withdraw]
+// office's withdraws or amends one.
+claim never uses saved_state.Database.change except [
+  wire.change,
+  wire.confirm,
+  wire.withdraw,
+  wire.amend,
+]
+
 claim never uses wire.confirm except [subscriber.Session.run]
 claim never uses wire.withdraw except [office_session.run]
+claim never uses wire.amend except [office_session.run]
 
 data Options is cli.Cli {
   listen: net.Address,  // where clients connect

@@ -191,7 +191,8 @@ test "an upload that's cut short or too large publishes nothing" {
 }
 
 test "only an office has an office's commands" {
-  request = each(publish_request("jan"), "REPORT jan\n", "WITHDRAW jan\n", "BULLETINS\n")
+  request =
+    each(publish_request("jan"), "AMEND jan 0 0\n", "REPORT jan\n", "WITHDRAW jan\n", "BULLETINS\n")
   with_server(() => {
     log_in("district/north")
     reply = write_bytes("district/north", request, 1s)
@@ -856,6 +857,90 @@ test "whatever happens to the data, or to the clock while the data is intact, th
       highest = number
       move_clock(lag)
     }
+  })
+}
+
+// ## Amending
+
+const jan_wordings = """
+  [clinic en]
+  \{if boxes > 0}\{boxes} boxes on \{due}.\{else}No delivery.\{end}
+  [clinic fr]
+  \{boxes} cartons le \{due}.
+  [district en]
+  \{boxes} boxes in all.
+  [correction en]
+  CORRECTION:
+  [correction fr]
+  RECTIFICATIF :
+  """
+
+fn jan_table(amani: Str = "10", bellevue: Str = "20", bellevue_due: Str = "2027-01-20") -> Text {
+  "clinic,district,boxes:number,due:date\namani,north,{amani},2027-01-14\n"
+    + "bellevue,north,{bellevue},{bellevue_due}"
+}
+
+// `command` is a command's word and a bulletin's name.
+fn upload_request(command: Str, table_text: Str, wordings: Str = jan_wordings) -> Text {
+  "{command} {table_text.size} {wordings.size}\n{table_text}{wordings}"
+}
+
+fn upload(command: Str, table_text: Str, wordings: Str = jan_wordings) -> Text {
+  ask(office, upload_request(command, table_text, wordings))
+}
+
+fn report_of(amani: Str, bellevue: Str, north: Str) -> Text {
+  "OK 3\nclinic amani {amani}\nclinic bellevue {bellevue}\ndistrict north {north}\n"
+}
+
+const all_delivered = report_of("delivered", "delivered", "delivered")
+const amani_corrected = report_of("waiting correction 1", "delivered", "waiting correction 1")
+
+// Publishes jan to the three readers, whose copies are the first three after the scenario's number.
+// They all confirm them, except that Amani may not.
+fn with_jan(scenario: fn(Int), amani_confirms: Bool = true) {
+  with_numbers(base => {
+    for holder in readers {
+      language = if holder == "clinic/bellevue" { "fr" } else { "en" }
+      subscribe(holder, "{language} 160 sms")
+    }
+
+    expect upload("PUBLISH jan", jan_table()) == report_of("waiting", "waiting", "waiting")
+    for at, holder in readers {
+      if at > 0 or amani_confirms { expect send(holder, "ACK {base + at + 1}\n") == "OK\n" }
+    }
+
+    scenario(base)
+  })
+}
+
+test "an amendment corrects just those whose text it changes, and only once" {
+  with_jan(_ => {
+    expect upload("AMEND jan", jan_table("15")) == amani_corrected
+    expect parts_read()
+      == ["(1/1) CORRECTION:\n15 boxes on 14/01/2027.", "(1/1) CORRECTION:\n35 boxes in all."]
+
+    delivered = report_of("delivered correction 1", "delivered", "delivered correction 1")
+    expect ask(office, "REPORT jan\n") == delivered
+    expect upload("AMEND jan", jan_table("15"), jan_wordings.replace("CORRECTION", "UPDATE"))
+      == delivered
+    expect upload("PUBLISH jan", jan_table("15")) == delivered
+    expect upload("PUBLISH jan", jan_table("10"))
+      == "ERR changed clinic amani already has a different copy of jan\n"
+    expect parts_read() == []
+  })
+}
+
+test "a correction that's still waiting is replaced by the next" {
+  with_jan(base => {
+    expect upload("AMEND jan", jan_table(bellevue_due: "2027-01-27"))
+      == report_of("delivered", "waiting correction 1", "delivered")
+    expect send("clinic/bellevue", "LISTEN\n").lines()
+      == ["OK", "COPY {base + 5} jan 1", `"(1/1) RECTIFICATIF :\n20 cartons le 27/01/2027."`]
+
+    expect upload("AMEND jan", jan_table())
+      == report_of("delivered", "waiting correction 2", "delivered")
+    expect parts_read() == ["(1/1) RECTIFICATIF :\n20 cartons le 20/01/2027."]
   })
 }
 

@@ -1,7 +1,7 @@
 // The session of a supply office.
 import cores
 import server/listener
-import ./bulletins
+import ./bulletins { Bulletin }
 import ./names { Name }
 import ./publishing
 import ./refusals { Refusal, refusal }
@@ -14,26 +14,37 @@ const max_template_size = 256 << 10
 type TableSize = Int where 0 <= it <= max_table_size
 type TemplateSize = Int where 0 <= it <= max_template_size
 
+// The sizes of the bytes that follow a command's line.
+data Upload { table_size: TableSize, template_size: TemplateSize }
+
 type Command =
-  | publish(name: Name, table_size: TableSize, template_size: TemplateSize)
+  | publish(name: Name, upload: Upload)
+  | amend(name: Name, upload: Upload)
   | report(name: Name)
   | withdraw(name: Name)
   | list
 
-const usage = "expected PUBLISH name table-bytes template-bytes (up to {max_table_size} and "
-  + "{max_template_size}), REPORT name, WITHDRAW name or BULLETINS"
+const usage =
+  "expected PUBLISH or AMEND name table-bytes template-bytes (up to {max_table_size} and "
+    + "{max_template_size}), REPORT name, WITHDRAW name or BULLETINS"
 
 fn parse_command(line: Str) -> Command? {
   match line.words().list() {
-    ["PUBLISH", name, table_size, template_size] => :publish(
-      try names.parse(name),
-      try TableSize.of(try table_size.parse_digits(10)),
-      try TemplateSize.of(try template_size.parse_digits(10)),
-    )
+    ["PUBLISH", name, table_size, template_size] =>
+      :publish(try names.parse(name), try parse_upload(table_size, template_size))
+    ["AMEND", name, table_size, template_size] =>
+      :amend(try names.parse(name), try parse_upload(table_size, template_size))
     ["REPORT", name] => :report(try names.parse(name))
     ["WITHDRAW", name] => :withdraw(try names.parse(name))
     ["BULLETINS"] => :list
     else => none
+  }
+}
+
+fn parse_upload(table_size: Str, template_size: Str) -> Upload? {
+  Upload {
+    table_size: try TableSize.of(try table_size.parse_digits(10)),
+    template_size: try TemplateSize.of(try template_size.parse_digits(10)),
   }
 }
 
@@ -49,11 +60,8 @@ fn run(edit connection: listener.Connection, command: Command, started: Moment) 
   claim before wire.withdraw(name) { command == :withdraw(name) }
 
   match command {
-    :publish(name, table_size, template_size) => {
-      body = connection.read_exact(table_size + template_size)
-      bulletin = cores.compute(
-        () => Frozen.of(bulletins.parse(body[..table_size], body[table_size..]))
-      ) else fail refusal(:busy, "nothing was saved, so try again later")
+    :publish(name, upload) => {
+      bulletin = read_bulletin(edit connection, upload)
 
       // The copies are made inside the change, so that they suit the subscriptions as they are
       // then.
@@ -62,6 +70,8 @@ fn run(edit connection: listener.Connection, command: Command, started: Moment) 
         publishing.report(state, name)
       }))
     }
+    :amend(name, upload) =>
+      listing(wire.amend(name, read_bulletin(edit connection, upload), started))
     :report(name) => listing(publishing.report(database.state(), name))
     :withdraw(name) => {
       wire.withdraw(name)
@@ -69,6 +79,13 @@ fn run(edit connection: listener.Connection, command: Command, started: Moment) 
     }
     :list => listing(database.state().bulletins.all().keys().map(name => "{name}"))
   }
+}
+
+fn read_bulletin(edit connection: listener.Connection, upload: Upload) -> Frozen<Bulletin> {
+  body = connection.read_exact(upload.table_size + upload.template_size)
+  cores.compute(
+    () => Frozen.of(bulletins.parse(body[..upload.table_size], body[upload.table_size..]))
+  ) else fail refusal(:busy, "nothing was saved, so try again later")
 }
 
 fn listing(lines: [Text]) -> Text { "OK {lines.size}\n" + lines.map(line => "{line}\n").join("") }

@@ -1,4 +1,4 @@
-// Makes a bulletin's copies, and reports what became of each.
+// Makes a bulletin's copies and corrections, and reports what became of each.
 import ./bulletins { Bulletin }
 import ./holds { Hold }
 import ./names { Name, Recipient, RecipientKey }
@@ -11,8 +11,8 @@ const max_text_per_bulletin = 16 << 20
 
 type Budget { text_left: Int = max_text_per_bulletin }
 
-fn Budget.spend(edit self, text: Str) fails Refusal {
-  @text_left -= text.size
+fn Budget.spend(edit self, size: Int) fails Refusal {
+  @text_left -= size
   if @text_left < 0 {
     fail refusal(:full, "the copies would have over {max_text_per_bulletin} bytes of text")
   }
@@ -58,8 +58,25 @@ pub fn publish(edit state: State, name: Name, bulletin: Bulletin, started: Momen
   var budget = Budget {}
   check_earlier_copies(state, name, bulletin, edit budget)
   state.open_bulletin(name)
-  make_copies(edit state, name, bulletin, started, edit budget)
+  make_copies(edit state, name, bulletin, started, is_amendment: false, edit budget)
+  hold_unsubscribed(edit state, name, bulletin)
+}
 
+// Like `publish`, but whoever has had a copy that now reads differently gets a correction, or is
+// reported as outdated.
+pub fn amend(edit state: State, name: Name, bulletin: Bulletin, started: Moment) fails Refusal {
+  state.check_published(name)
+  check_no_clinic_is_left_out(state, name, bulletin)
+
+  var budget = Budget {}
+  outdate_changed_copies(edit state, name, bulletin, edit budget)
+  state.open_bulletin(name)
+  make_copies(edit state, name, bulletin, started, is_amendment: true, edit budget)
+  hold_unsubscribed(edit state, name, bulletin)
+}
+
+// Once every subscriber has an outcome, this gives one to the rest of the table.
+fn hold_unsubscribed(edit state: State, name: Name, bulletin: Bulletin) {
   recipients = bulletin.recipients()
   for at, recipient in recipients {
     // Holding the rest of the table takes nothing away. The proof is slow without these.
@@ -100,7 +117,36 @@ fn check_earlier_copies(state: State, name: Name, bulletin: Bulletin, edit budge
     changed = refusal(:changed, "{key.level} {key.name} already has a different copy of {name}")
     text = text_again(bulletin, key, made) else fail changed
     if not made.has_text(text) { fail changed }
-    budget.spend(text)
+    budget.spend(made.notice_size + text.size)
+  }
+}
+
+// Such a table is probably just the rows that changed, and every district's sum would be short.
+fn check_no_clinic_is_left_out(state: State, name: Name, bulletin: Bulletin) fails Refusal {
+  for ((_, key), outcome) in state.outcomes.all().under(name).to_list() {
+    recipient = key.recipient()
+    if recipient.level is :clinic and outcome is not :held(_) and not bulletin.includes(recipient) {
+      fail refusal(
+        :changed,
+        "clinic {key.name} has had a copy of {name}, so the table has to include it",
+      )
+    }
+  }
+}
+
+// Leaves everyone who is due a correction outdated. `make_copies` then goes through those who
+// subscribe, so `not_subscribed` stands only for the rest.
+fn outdate_changed_copies(edit state: State, name: Name, bulletin: Bulletin, edit budget: Budget)
+    fails Refusal {
+  earlier = state.outcomes.all().under(name).to_list()
+  for ((_, key), outcome) in earlier {
+    if outcome is :made(made)
+        and text_again(bulletin, key, made) is some(text)
+        and made.has_text(text) {
+      budget.spend(made.notice_size + text.size)
+    } else if outcome is not :held(_) {
+      state.outdate(name, key, :not_subscribed)
+    }
   }
 }
 
@@ -113,6 +159,7 @@ fn make_copies(
   name: Name,
   bulletin: Bulletin,
   started: Moment,
+  is_amendment: Bool,
   edit budget: Budget,
 ) fails Refusal {
   // **Privacy.** A copy's number comes from its subscriber's place among the subscriptions, and not
@@ -141,9 +188,22 @@ fn make_copies(
     invariant every (_, done) in subscriptions[..at] { has_outcome(state, name, done.recipient) }
 
     number = state.new_copy_number(started)
-    if state.outcomes.has((name, subscription.recipient.key())) { continue }
-    make_copy(edit state, name, bulletin, subscription, number, edit budget) catch Hold(reason) {
-      state.hold_copy(name, subscription.recipient, reason)
+    key = subscription.recipient.key()
+    if not state.outcomes.has((name, key)) {
+      make_copy(edit state, name, bulletin, subscription, number, edit budget) catch Hold(reason) {
+        state.hold_copy(name, subscription.recipient, reason)
+      }
+    } else if is_amendment and state.outcomes.get((name, key)) is some(:outdated(_, _)) {
+      make_correction(
+        edit state,
+        name,
+        bulletin,
+        subscription,
+        number,
+        edit budget,
+      ) catch Hold(reason) {
+        state.outdate(name, key, reason)
+      }
     }
   }
 }
@@ -168,8 +228,28 @@ fn make_copy(
   }
 
   text = bulletin.text_for(subscription.recipient, subscription.language)
-  budget.spend(text)
+  budget.spend(text.size)
   state.queue_copy(name, subscription, number, parts.divide(text, subscription.gateway))
+}
+
+fn make_correction(
+  edit state: State,
+  name: Name,
+  bulletin: Bulletin,
+  subscription: Subscription,
+  number: CopyNumber,
+  edit budget: Budget,
+) fails Hold | Refusal {
+  text = bulletin.text_for(subscription.recipient, subscription.language)
+  whole = bulletin.with_notice(text, subscription.language)
+  budget.spend(whole.size)
+  state.queue_correction(
+    name,
+    subscription,
+    number,
+    parts.divide(whole, subscription.gateway),
+    text,
+  )
 }
 
 // What the report says of a recipient. A copy that isn't waiting was confirmed, since nothing else
@@ -177,10 +257,12 @@ fn make_copy(
 spec fn is_line_for(line: Str, state: State, recipient: RecipientKey, outcome: Outcome) -> Bool {
   match outcome {
     :held(reason) => line == "{recipient.level} {recipient.name} held {reason.words()}"
-    :made(made) => if state.waiting.row((recipient, made.number)) is none {
-      line == "{recipient.level} {recipient.name} delivered"
-    } else {
-      line == "{recipient.level} {recipient.name} waiting"
+    :outdated(_, reason) => line == "{recipient.level} {recipient.name} outdated {reason.words()}"
+    :made(made) => match (state.waiting.row((recipient, made.number)), made.corrections) {
+      (none, 0) => line == "{recipient.level} {recipient.name} delivered"
+      (some(_), 0) => line == "{recipient.level} {recipient.name} waiting"
+      (none, count) => line == "{recipient.level} {recipient.name} delivered correction {count}"
+      (some(_), count) => line == "{recipient.level} {recipient.name} waiting correction {count}"
     }
   }
 }
@@ -210,8 +292,12 @@ fn line_for(state: State, recipient: RecipientKey, outcome: Outcome) -> Text {
   claim is_line_for(result, state, recipient, outcome)
 
   status = match outcome {
-    :made(made) => if state.waiting.has((recipient, made.number)) { "waiting" } else { "delivered" }
+    :made(made) => {
+      delivery = if state.waiting.has((recipient, made.number)) { "waiting" } else { "delivered" }
+      if made.corrections == 0 { "{delivery}" } else { "{delivery} correction {made.corrections}" }
+    }
     :held(reason) => "held {reason.words()}"
+    :outdated(_, reason) => "outdated {reason.words()}"
   }
 
   "{recipient.level} {recipient.name} {status}"

@@ -10,7 +10,7 @@ import ./template { Wording }
 import ./texts { PlainText, Words }
 import ./values { Value }
 
-const max_copy_size = 64 << 10
+pub const max_copy_size = 64 << 10
 
 // **No blanks.** Every row has each value that the wording needs of it, and the text is the wording
 // with each of those values in its place, and nothing else.

@@ -22,12 +22,30 @@ const max_copy_number = (1 << 53) - 1
 // A copy that its recipient hasn't confirmed yet. `bodies` are its parts without their labels.
 pub data WaitingCopy { bulletin: Name, bodies: List<Text> }
 
-// What's remembered of a copy, even once it's delivered. `digest` is the SHA-256 of its text.
-pub data Made { number: CopyNumber, language: Name, digest: [u8; 32] }
+// What's remembered of a recipient's newest copy, even once it's delivered.
+pub data Made {
+  number: CopyNumber,
+  language: Name,
+  digest: [u8; 32],      // the SHA-256 of its text, without any notice
+  corrections: Int = 0,  // how many the recipient has had of this bulletin, including this one
+  notice_size: Int = 0,  // the bytes that come before a correction's text
+}
 
 pub fn Made.has_text(self, text: Str) -> Bool { @digest == sha256.sha256(text) }
 
-pub type Outcome = made(Made) | held(Hold)
+pub type Outcome =
+  | made(Made)
+  | held(Hold)                                // It has never had a copy.
+  | outdated(corrections: Int, reason: Hold)  // It's due a correction that couldn't be made.
+
+// This is none for someone who has never had a copy.
+pub fn Outcome.corrections(self) -> Int? {
+  match self {
+    :made(made) => made.corrections
+    :held(_) => none
+    :outdated(corrections, _) => corrections
+  }
+}
 
 // A bulletin's table and template aren't kept, only its name and its outcomes.
 pub data Published {}
@@ -97,13 +115,13 @@ pub State is saved_state.Stored {
   // This runs after every change, and nothing is saved if a rule is broken. Each rule is also
   // proved for every change, including any that's added later.
   fn rules(before: State, after: State, edit tx: saved_state.Tx) {
-    made_is_final = after.outcomes.all_changes(before.outcomes, (key, was, now) => {
-      was is not some(:made(_)) or now == was or not after.bulletins.has(key.0)
+    only_corrected = after.outcomes.all_changes(before.outcomes, (key, was, now) => {
+      may_follow(was, now) or not after.bulletins.has(key.0)
     })
 
-    kept_made_is_final =
-      tx.keeps_rule("a copy that was made stands until its bulletin is withdrawn", made_is_final)
-    proved require kept_made_is_final
+    kept_only_corrected =
+      tx.keeps_rule("a copy gives way only to its correction, until it's withdrawn", only_corrected)
+    proved require kept_only_corrected
 
     waiting_is_reported = after.waiting.all_changes(before.waiting, (key, _, now) => {
       waiting = now else return true
@@ -129,13 +147,31 @@ pub State is saved_state.Stored {
   }
 }
 
-// Whether every copy that waited in `before` still waits, with the same text. This isn't among
-// `State.rules`, which can't tell a confirmation from a loss. wire.stet applies it.
-pub fn State.keeps_waiting(self, before: State) -> Bool {
-  @waiting.all_changes(before.waiting, (_, was, now) => {
+// Whether one change may take a recipient's outcome from `was` to `now`. Someone who has had a copy
+// can only be outdated or get their next correction, and nobody else can.
+pub fn may_follow(was: Outcome?, now: Outcome?) -> Bool {
+  count = was?.corrections()
+    else return now is not some(:outdated(_, _)) and (now?.corrections() else 0) == 0
+  match now {
+    some(:made(made)) => now == was or made.corrections == count + 1
+    some(:outdated(corrections, _)) => corrections == count
+    some(:held(_)) | none => false
+  }
+}
+
+// Whether every copy that waited in `before` still waits, with the same text, and everyone who had
+// had a copy has the same outcome. That's asked of every bulletin but the one that's `amended`.
+// This isn't among `State.rules`, which can't tell which command made a change. wire.stet applies
+// it.
+pub fn State.keeps_copies(self, before: State, amended: Name? = none) -> Bool {
+  still_wait = @waiting.all_changes(before.waiting, (_, was, now) => {
     earlier = was else return true
-    later = now else return false
+    later = now else return earlier.bulletin == amended
     later.bulletin == earlier.bulletin and later.bodies.join("") == earlier.bodies.join("")
+  })
+
+  still_wait and @outcomes.all_changes(before.outcomes, (key, was, now) => {
+    was?.corrections() is none or now == was or key.0 == amended
   })
 }
 
@@ -300,6 +336,14 @@ pub fn State.hold_copy(edit self, bulletin: Name, recipient: Recipient, reason: 
   @outcomes.insert((bulletin, recipient.key()), :held(reason))
 }
 
+// Records that someone who has had a copy is due a correction. That copy stops waiting.
+pub fn State.outdate(edit self, bulletin: Name, recipient: RecipientKey, reason: Hold) {
+  key = (bulletin, recipient)
+  corrections = @outcomes.get(key)?.corrections() else panic("only a copy can be outdated")
+  if @outcomes.get(key) is some(:made(made)) { @waiting.remove((recipient, made.number)) }
+  @outcomes.put(key, :outdated(corrections, reason))
+}
+
 // The highest number that may have been given, by a broker that started at that time.
 pub spec fn State.last_number(self, started: Moment) -> Int { max(@copies_made, started.micros()) }
 
@@ -342,12 +386,40 @@ pub fn State.queue_copy(
   }
 
   key = subscription.recipient.key()
-  if @waiting.count_under(key) >= max_waiting_per_recipient { fail Hold.backlog }
-
   made = Made { number, language: subscription.language, digest: sha256.sha256(bodies.join("")) }
-
-  @waiting.insert((key, number), WaitingCopy { bulletin, bodies })
+  @enqueue(key, number, WaitingCopy { bulletin, bodies })
   @outcomes.insert((bulletin, key), :made(made))
+}
+
+// Queues a correction for someone who is outdated. `bodies` are the parts of its notice and `text`.
+pub fn State.queue_correction(
+  edit self,
+  bulletin: Name,
+  subscription: Subscription,
+  number: CopyNumber,
+  take bodies: List<Text>,
+  text: Str,
+) fails Hold {
+  key = subscription.recipient.key()
+  some(:outdated(earlier, _)) =
+    @outcomes.get((bulletin, key)) else panic("only someone who is outdated gets a correction")
+
+  made = Made {
+    number,
+    language: subscription.language,
+    digest: sha256.sha256(text),
+    corrections: earlier + 1,
+    notice_size: bodies.sum(body => body.size) - text.size,
+  }
+
+  @enqueue(key, number, WaitingCopy { bulletin, bodies })
+  @outcomes.put((bulletin, key), :made(made))
+}
+
+fn State.enqueue(edit self, recipient: RecipientKey, number: CopyNumber, take waiting: WaitingCopy)
+    fails Hold {
+  if @waiting.count_under(recipient) >= max_waiting_per_recipient { fail Hold.backlog }
+  @waiting.insert((recipient, number), waiting)
 }
 
 // ## Delivery

@@ -13,6 +13,12 @@ fn State.queue_for(edit self, recipient: Recipient) {
   @queue_copy("jan", terms(recipient), number, ["5 boxes"])
 }
 
+fn State.correct_for(edit self, recipient: Recipient) {
+  @outdate("jan", recipient.key(), :not_subscribed)
+  number = @new_copy_number(Moment.epoch())
+  @queue_correction("jan", terms(recipient), number, ["NEW:\n6 boxes"], "6 boxes")
+}
+
 // Ann's copy of jan is waiting, as number 1.
 fn state_with_a_copy() -> State {
   var state = State.new()
@@ -39,13 +45,27 @@ test "the rules allow a new copy, a hold, a confirmation and a withdrawal" {
 }
 
 test "a copy that was made can't be forgotten, held or made again" {
-  rule = "a copy that was made stands until its bulletin is withdrawn"
+  rule = "a copy gives way only to its correction, until it's withdrawn"
   key: OutcomeKey = ("jan", ann.key())
   expect broken_by(state => state.outcomes.remove(key)) == rule
   expect broken_by(state => state.outcomes.put(key, :held(:empty))) == rule
   expect broken_by(state => {
     state.outcomes.remove(key)
     state.queue_for(ann)
+  }) == rule
+}
+
+test "only someone who has had a copy can be corrected or outdated, and the count can't skip" {
+  expect broken_by(state => state.correct_for(ann)) is none
+  expect broken_by(state => state.outdate("jan", ann.key(), :empty)) is none
+
+  rule = "a copy gives way only to its correction, until it's withdrawn"
+  expect broken_by(state => state.outcomes.put(("jan", bo.key()), :outdated(0, :empty))) == rule
+  expect broken_by(state => state.outcomes.put(("jan", ann.key()), :outdated(1, :empty))) == rule
+  recipient = each(ann, bo)
+  expect broken_by(state => {
+    if recipient == ann { state.correct_for(ann) } else { state.queue_for(bo) }
+    state.correct_for(recipient)
   }) == rule
 }
 
@@ -68,7 +88,7 @@ fn is_kept_by<E>(apply: fn(edit State) fails E) -> Bool {
   before = state_with_a_copy()
   var after = copy before
   apply(edit after)
-  after.keeps_waiting(before)
+  after.keeps_copies(before)
 }
 
 test "an ordinary change may divide a waiting copy again, but not drop it or alter it" {
@@ -91,4 +111,18 @@ test "an ordinary change may divide a waiting copy again, but not drop it or alt
 
   expect not is_kept_by(state => state.confirm_copy(ann, 1))
   expect not is_kept_by(state => state.withdraw("jan"))
+}
+
+test "only an amendment of its own bulletin may replace a copy, even one that was delivered" {
+  var before = state_with_a_copy()
+  match each(0..3) {
+    0 => {}
+    1 => before.confirm_copy(ann, 1)
+    else => before.outdate("jan", ann.key(), :empty)
+  }
+
+  var after = copy before
+  after.correct_for(ann)
+  expect after.keeps_copies(before, amended: "jan")
+  expect not after.keeps_copies(before) and not after.keeps_copies(before, amended: "feb")
 }

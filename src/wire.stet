@@ -4,7 +4,9 @@ import server/listener
 import server/rules
 import server/saved_state
 import server/store
+import ./bulletins { Bulletin }
 import ./names { Name, Recipient }
+import ./publishing
 import ./refusals { Refusal, refusal }
 import ./state { CopyNumber, database, State }
 
@@ -23,7 +25,8 @@ pub fn reply_to(reason: Refusal) -> Text {
 
 // ## Saving
 //
-// A waiting copy goes only by `confirm` or `withdraw`, since every other change is a `change`.
+// A waiting copy goes only by `confirm`, `withdraw` or `amend`, and only `amend` replaces a copy,
+// since every other change is a `change`.
 
 // Runs `apply` on a draft of the State, and waits until its edits are on disk. If it fails, they're
 // discarded.
@@ -31,18 +34,18 @@ pub fn change<T: Copy + Owned>(apply: pure fn(edit State) -> T fails Refusal use
   database.change(rules.no_caller(), (state, tx) => {
     before = copy state
     answer = apply(edit state)
-    guard_waiting(edit tx, before, state.keeps_waiting(before))
+    guard_copies(edit tx, before, state.keeps_copies(before))
     answer
   }) catch error.Error(failure) {
     fail not_saved(failure)
   }
 }
 
-fn guard_waiting(edit tx: saved_state.Tx, before: State, is_kept: Bool) {
-  // **Waiting.** This is proved of every caller of `change`, as well as checked.
+fn guard_copies(edit tx: saved_state.Tx, before: State, is_kept: Bool) {
+  // **Waiting.** This is proved of every caller of `change`, and of `amend`, as well as checked.
   proved require if before.is_valid() { is_kept }
 
-  tx.guard_rule("a copy waits until it's confirmed or withdrawn", is_kept)
+  tx.guard_rule("a copy stands until it's confirmed, withdrawn or amended", is_kept)
 }
 
 pub fn confirm(recipient: Recipient, number: CopyNumber) {
@@ -65,6 +68,18 @@ pub fn withdraw(name: Name) {
     rules.no_caller(),
     (state, _) => state.withdraw(name),
   ) catch error.Error(failure) {
+    fail not_saved(failure)
+  }
+}
+
+// Returns the report.
+pub fn amend(name: Name, bulletin: Frozen<Bulletin>, started: Moment) -> List<Text> {
+  database.change(rules.no_caller(), (state, tx) => {
+    before = copy state
+    publishing.amend(edit state, name, bulletin, started)
+    guard_copies(edit tx, before, state.keeps_copies(before, amended: name))
+    publishing.report(state, name)
+  }) catch error.Error(failure) {
     fail not_saved(failure)
   }
 }
