@@ -944,6 +944,113 @@ test "a correction that's still waiting is replaced by the next" {
   })
 }
 
+test "a listener whose copy is replaced moves on, and its correction is at the back of the queue" {
+  with_jan(amani_confirms: false, base => {
+    first_part = `"(1/1) 10 boxes on 14/01/2027."`
+    expect send("clinic/amani", "LISTEN\n") == "OK\nCOPY {base + 1} jan 1\n{first_part}\n"
+    _ = upload("PUBLISH feb", jan_table())
+    expect upload("AMEND jan", jan_table("15")) == amani_corrected
+    feb = "COPY {base + 4} feb 1\n{first_part}\n"
+    expect receive("clinic/amani") == feb
+    expect send("clinic/amani", "ACK {base + 1}\n")
+      == "ERR unknown copy {base + 1} isn't waiting for you\n"
+
+    power_loss()
+    start([])
+    reconnect("clinic/amani")
+    expect send("clinic/amani", "LISTEN\n") == "OK\n{feb}"
+    expect send("clinic/amani", "ACK {base + 4}\n").lines()
+      == ["OK", "COPY {base + 7} jan 1", `"(1/1) CORRECTION:\n15 boxes on 14/01/2027."`]
+  })
+}
+
+test "someone who is outdated stays so until an amendment corrects them, even to the first text" {
+  with_jan(amani_confirms: false, _ => {
+    outdated = "outdated missing boxes line 2"
+    expect upload("AMEND jan", jan_table("")) == report_of(outdated, "delivered", outdated)
+    expect upload("PUBLISH jan", jan_table(each("10", "11")))
+      == report_of(outdated, "delivered", outdated)
+    expect parts_read() == []
+
+    expect upload("AMEND jan", jan_table()) == amani_corrected
+    expect parts_read()
+      == ["(1/1) CORRECTION:\n10 boxes on 14/01/2027.", "(1/1) CORRECTION:\n30 boxes in all."]
+  })
+}
+
+test "texts are compared in the old language, and a correction needs a notice in the new one" {
+  with_jan(_ => {
+    expect send("clinic/amani", "SUBSCRIBE fr 160 sms\n") == "OK\n"
+    expect send("clinic/bellevue", "UNSUBSCRIBE\n") == "OK\n"
+    expect upload("AMEND jan", jan_table()) == all_delivered
+
+    rows = jan_table("15", "25")
+    expect upload("AMEND jan", rows, jan_wordings.cut_text("[correction fr]").0)
+      == report_of("outdated no_notice fr", "outdated not_subscribed", "waiting correction 1")
+    expect parts_read() == ["(1/1) CORRECTION:\n40 boxes in all."]
+
+    corrected =
+      report_of("waiting correction 1", "outdated not_subscribed", "delivered correction 1")
+    expect upload("AMEND jan", rows) == corrected
+    expect upload("AMEND jan", rows) == corrected
+    expect parts_read() == ["(1/1) RECTIFICATIF :\n15 cartons le 14/01/2027."]
+  })
+}
+
+test "an amendment that's refused changes nothing, and a delivery is canceled with a 0" {
+  with_jan(base => {
+    command = "AMEND"
+    expect upload("{command} feb", jan_table()) == "ERR unknown there's no bulletin named feb\n"
+    expect upload("{command} jan", jan_table("15").cut_last('\n').0)
+      == "ERR changed clinic bellevue has had a copy of jan, so the table has to include it\n"
+    expect upload(
+      "{command} jan",
+      jan_table("15"),
+      jan_wordings.replace("CORRECTION", `Now {boxes}`),
+    ) == "ERR template line 8: a notice can't have tags\n"
+    expect ask(office, "REPORT jan\nBULLETINS\n") == all_delivered + "OK 1\njan\n"
+
+    expect upload("AMEND jan", jan_table("0")) == amani_corrected
+    expect send("clinic/amani", "LISTEN\n").starts_with("OK\nCOPY {base + 4} jan 1\n")
+    expect parts_read()
+      == ["(1/1) CORRECTION:\nNo delivery.", "(1/1) CORRECTION:\n20 boxes in all."]
+  })
+}
+
+// The broker wrote these before it had AMEND. Amani has confirmed jan, and the others are held for
+// Bellevue's blank.
+const old_data_with_holds: [(Str, [u8])] = embed "../test/old_data_with_holds/"
+
+test "an earlier version's bulletin can be amended, and those who were held get no notice" {
+  with_server(() => {
+    restore(old_data_with_holds.map(((name, contents)) => ("data/{name}", copy contents)))
+    for holder in readers { log_in(holder) }
+    held = "held missing boxes line 3"
+    expect upload("AMEND jan", jan_table(bellevue: "")) == report_of("delivered", held, held)
+    expect upload("AMEND jan", jan_table("15"))
+      == report_of("waiting correction 1", "waiting", "waiting")
+    expect parts_read() == [
+      "(1/1) CORRECTION:\n15 boxes on 14/01/2027.",
+      "(1/1) 20 cartons le 20/01/2027.",
+      "(1/1) 35 boxes in all.",
+    ]
+  })
+}
+
+test "a correction is divided with its notice, and a withdrawal drops it and forgets its count" {
+  with_jan(base => {
+    expect send("clinic/amani", "SUBSCRIBE en 30 bytes\n") == "OK\n"
+    expect upload("AMEND jan", jan_table("15")) == amani_corrected
+    expect send("clinic/amani", "LISTEN\n").lines()
+      == ["OK", "COPY {base + 4} jan 2", `"(1/2) CORRECTION:\n15 boxes on "`, `"(2/2) 14/01/2027."`]
+
+    expect ask(office, "WITHDRAW jan\n") == "OK\n"
+    expect parts_read() == []
+    expect upload("PUBLISH jan", jan_table("15")) == report_of("waiting", "waiting", "waiting")
+    expect parts_read()[0] == "(1/1) 15 boxes on 14/01/2027."
+  })
+}
+
 // ## The whole broker against a model
 
 // These are in the report's order. The district has the same name as one of its clinics.

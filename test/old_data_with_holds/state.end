@@ -1,0 +1,2 @@
+
+3003825809 2777 9 2 2133
