@@ -191,8 +191,14 @@ test "an upload that's cut short or too large publishes nothing" {
 }
 
 test "only an office has an office's commands" {
-  request =
-    each(publish_request("jan"), "AMEND jan 0 0\n", "REPORT jan\n", "WITHDRAW jan\n", "BULLETINS\n")
+  request = each(
+    publish_request("jan"),
+    "AMEND jan 0 0\n",
+    "TRY jan 0 0\n",
+    "REPORT jan\n",
+    "WITHDRAW jan\n",
+    "BULLETINS\n",
+  )
   with_server(() => {
     log_in("district/north")
     reply = write_bytes("district/north", request, 1s)
@@ -998,8 +1004,8 @@ test "texts are compared in the old language, and a correction needs a notice in
 }
 
 test "an amendment that's refused changes nothing, and a delivery is canceled with a 0" {
+  command = each("AMEND", "TRY")
   with_jan(base => {
-    command = "AMEND"
     expect upload("{command} feb", jan_table()) == "ERR unknown there's no bulletin named feb\n"
     expect upload("{command} jan", jan_table("15").cut_last('\n').0)
       == "ERR changed clinic bellevue has had a copy of jan, so the table has to include it\n"
@@ -1048,6 +1054,96 @@ test "a correction is divided with its notice, and a withdrawal drops it and for
     expect parts_read() == []
     expect upload("PUBLISH jan", jan_table("15")) == report_of("waiting", "waiting", "waiting")
     expect parts_read()[0] == "(1/1) 15 boxes on 14/01/2027."
+  })
+}
+
+test "a trial gives the amendment's report, and changes nothing, not even the next number" {
+  amani_confirms = each(true, false)
+  with_jan(amani_confirms: amani_confirms, base => {
+    report =
+      report_of(if amani_confirms { "delivered" } else { "waiting" }, "delivered", "delivered")
+    offer = send("clinic/amani", "LISTEN\n")
+    expect send("district/north", "LISTEN\n") == "OK\n"
+    files = data_files()
+
+    expect upload("TRY jan", jan_table("15")) == amani_corrected
+    expect receive("clinic/amani") == "" and receive("district/north") == ""
+    expect send("clinic/amani", "LISTEN\n") == offer
+    expect ask(office, "REPORT jan\n") == report
+    expect data_files() == files
+
+    expect upload("AMEND jan", jan_table("15")) == amani_corrected
+    expect receive("clinic/amani").starts_with("COPY {base + 4} jan 1\n")
+  })
+}
+
+// This runs many times, with a crash, a power loss, a full disk or a failed sync at each write.
+test "whatever fails, an amendment is saved whole or not at all, and a retry repeats nothing" {
+  with_jan(amani_confirms: false, _ => {
+    log_in(office)
+    reply = simulate(() => send(office, upload_request("AMEND jan", jan_table("15"))))
+
+    wait(10s)  // A change whose connection was reset may still be on its way to a slow disk.
+    reconnect(office)
+    reconnect("clinic/amani")
+    (report, heard) = (send(office, "REPORT jan\n"), send("clinic/amani", "LISTEN\n"))
+    if report == amani_corrected {
+      expect heard.lines()[2..] == [`"(1/1) CORRECTION:\n15 boxes on 14/01/2027."`]
+    } else {
+      expect report == report_of("waiting", "delivered", "delivered") and reply != amani_corrected
+      expect heard.lines()[2..] == [`"(1/1) 10 boxes on 14/01/2027."`]
+    }
+
+    expect send(office, upload_request("AMEND jan", jan_table("15"))) == amani_corrected
+    expect parts_read()
+      == ["(1/1) CORRECTION:\n15 boxes on 14/01/2027.", "(1/1) CORRECTION:\n35 boxes in all."]
+  })
+}
+
+test "whatever fails, a trial saves nothing, and never says that it may have" {
+  with_jan(_ => {
+    log_in(office)
+    expect send("second", "LOGIN {token_of(office)}\n") == "OK {office}\n"
+    (tried, _) = simulate(
+      () => tasks.all(
+        () => send(office, upload_request("TRY jan", jan_table("15"))),
+        () => send("second", upload_request("PUBLISH feb", jan_table())),
+      )
+    )
+
+    expect amani_corrected.starts_with(tried) or tried.starts_with("ERR busy ")
+    wait(10s)
+    reconnect(office)
+    expect send(office, "REPORT jan\n") == all_delivered
+  })
+}
+
+test "two amendments, a trial and an ACK at once leave one correction, of the later amendment" {
+  with_jan(amani_confirms: false, base => {
+    for connection in ["first", "second", "trial"] {
+      expect send(connection, "LOGIN {token_of(office)}\n") == "OK {office}\n"
+    }
+
+    (first, second, tried, confirmed) = simulate(
+      only: [],
+      () => tasks.all(
+        () => send("first", upload_request("AMEND jan", jan_table("11"))),
+        () => send("second", upload_request("AMEND jan", jan_table("12"))),
+        () => send("trial", upload_request("TRY jan", jan_table("13"))),
+        () => send("clinic/amani", "ACK {base + 1}\n"),
+      ),
+    )
+
+    reports = [1, 2, 3].map(n => amani_corrected.replace("correction 1", "correction {n}"))
+    expect [first, second].sorted() == reports[..2] and reports.has(tried)
+    expect confirmed == "OK\n" or confirmed == "ERR unknown copy {base + 1} isn't waiting for you\n"
+    expect ask(office, "REPORT jan\n") == reports[1]
+
+    boxes = if first == reports[1] { 11 } else { 12 }
+    expect parts_read() == [
+      "(1/1) CORRECTION:\n{boxes} boxes on 14/01/2027.",
+      "(1/1) CORRECTION:\n{boxes + 20} boxes in all.",
+    ]
   })
 }
 

@@ -19,21 +19,21 @@ data Upload { table_size: TableSize, template_size: TemplateSize }
 
 type Command =
   | publish(name: Name, upload: Upload)
-  | amend(name: Name, upload: Upload)
+  | amend(name: Name, upload: Upload, is_trial: Bool)
   | report(name: Name)
   | withdraw(name: Name)
   | list
 
 const usage =
-  "expected PUBLISH or AMEND name table-bytes template-bytes (up to {max_table_size} and "
+  "expected PUBLISH, AMEND or TRY name table-bytes template-bytes (up to {max_table_size} and "
     + "{max_template_size}), REPORT name, WITHDRAW name or BULLETINS"
 
 fn parse_command(line: Str) -> Command? {
   match line.words().list() {
     ["PUBLISH", name, table_size, template_size] =>
       :publish(try names.parse(name), try parse_upload(table_size, template_size))
-    ["AMEND", name, table_size, template_size] =>
-      :amend(try names.parse(name), try parse_upload(table_size, template_size))
+    [word, name, table_size, template_size] if word is "AMEND" | "TRY" =>
+      :amend(try names.parse(name), try parse_upload(table_size, template_size), word == "TRY")
     ["REPORT", name] => :report(try names.parse(name))
     ["WITHDRAW", name] => :withdraw(try names.parse(name))
     ["BULLETINS"] => :list
@@ -70,8 +70,8 @@ fn run(edit connection: listener.Connection, command: Command, started: Moment) 
         publishing.report(state, name)
       }))
     }
-    :amend(name, upload) =>
-      listing(wire.amend(name, read_bulletin(edit connection, upload), started))
+    :amend(name, upload, is_trial) =>
+      listing(wire.amend(name, read_bulletin(edit connection, upload), started, is_trial))
     :report(name) => listing(publishing.report(database.state(), name))
     :withdraw(name) => {
       wire.withdraw(name)

@@ -72,9 +72,16 @@ pub fn withdraw(name: Name) {
   }
 }
 
-// Returns the report.
-pub fn amend(name: Name, bulletin: Frozen<Bulletin>, started: Moment) -> List<Text> {
+// Returns the report. A trial goes through the same change, so that it meets the same limits, and
+// then its edits are discarded.
+pub fn amend(
+  name: Name,
+  bulletin: Frozen<Bulletin>,
+  started: Moment,
+  is_trial: Bool,
+) -> List<Text> {
   database.change(rules.no_caller(), (state, tx) => {
+    if is_trial { tx.dry_run() }
     before = copy state
     publishing.amend(edit state, name, bulletin, started)
     guard_copies(edit tx, before, state.keeps_copies(before, amended: name))
