@@ -1165,12 +1165,14 @@ type Action =
   | subscribe(Party, Terms)
   | unsubscribe(Party)
   | publish(Month, amani: Boxes, north: Boxes?)
+  | amend(Month, amani: Boxes, north: Boxes?, has_french_notice: Bool, is_trial: Bool)
   | withdraw(Month)
   | confirm(Party, owner: Party)
   | crash
 
 type Actions = List<Action> where it.size <= 12
 
+// `text` is without the notice.
 data ModelCopy {
   party: Party,
   month: Month,
@@ -1178,13 +1180,16 @@ data ModelCopy {
   terms: Terms,
   text: Text,
   is_waiting: Bool,
+  notice: Text = "",
 }
 
-// `held` has the reasons from the last time that each month was published.
+// `copies` includes those that were replaced. `held` has the reasons from the last time that each
+// month was published or amended.
 data Model {
   terms: Map<Party, Terms> = Map(),
   copies: List<ModelCopy> = [],
   held: Map<Month, Map<Party, Text>> = Map(),
+  outdated: Map<(Party, Month), Text> = Map(),
   last_number: Int,
 }
 
@@ -1197,6 +1202,10 @@ const model_wordings = """
   Your clinics will get boxes: \{boxes}
   [district fr]
   Vos centres recevront des cartons : \{boxes}
+  [correction en]
+  NEW
+  [correction fr]
+  NOUVEAU
   """
 
 fn model_text(party: Party, terms: Terms, amani: Boxes, north: Boxes?) -> Text? {
@@ -1215,7 +1224,7 @@ fn Model.oldest(self, party: Party) -> ModelCopy? {
 }
 
 fn Model.copy_for(self, party: Party, month: Month) -> ModelCopy? {
-  @copies.first_where(made => made.party == party and made.month == month)
+  @copies.last_where(made => made.party == party and made.month == month)
 }
 
 fn Model.report(self, month: Month) -> Text {
@@ -1223,21 +1232,25 @@ fn Model.report(self, month: Month) -> Text {
   "OK 3\n"
     + Party.all
       .map(party => {
-        status = match @copy_for(party, month) {
-          some(made) => if made.is_waiting { "waiting" } else { "delivered" }
-          none => "held {held[party]}"
-        }
-
+        status = @status_of_copy(party, month) else "held {held[party]}"
         "{party.holder.replace("/", " ")} {status}\n"
       })
       .join("")
+}
+
+fn Model.status_of_copy(self, party: Party, month: Month) -> Text? {
+  if @outdated.get((party, month)) is some(reason) { return "outdated {reason}" }
+  status = if (try @copy_for(party, month)).is_waiting { "waiting" } else { "delivered" }
+  count = @copies.count(made => made.party == party and made.month == month and made.notice != "")
+  if count == 0 { "{status}" } else { "{status} correction {count}" }
 }
 
 // Returns the reply that the office should get.
 fn Model.publish(edit self, month: Month, amani: Boxes, north: Boxes?) -> Text {
   for party in Party.all {
     made = @copy_for(party, month) else continue
-    if model_text(party, made.terms, amani, north) != made.text {
+    if not @outdated.has((party, month))
+        and model_text(party, made.terms, amani, north) != made.text {
       name = party.holder.replace("/", " ")
       return "ERR changed {name} already has a different copy of {month.name}\n"
     }
@@ -1256,6 +1269,49 @@ fn Model.publish(edit self, month: Month, amani: Boxes, north: Boxes?) -> Text {
   }
 
   @report(month)
+}
+
+fn Model.amend(
+  edit self,
+  month: Month,
+  amani: Boxes,
+  north: Boxes?,
+  has_french_notice: Bool,
+) -> Text {
+  if not @held.has(month) { return @report(month) }
+
+  var number = @last_number
+  for party in Party.all {
+    if @terms.has(party) { number += 1 }
+    newest = @copy_for(party, month) else continue
+    if model_text(party, newest.terms, amani, north) == newest.text
+        and not @outdated.has((party, month)) {
+      continue
+    }
+
+    for edit made in @copies {
+      if made.party == party and made.month == month { made.is_waiting = false }
+    }
+
+    // The reason is that of the first step that fails.
+    @outdated[(party, month)] = "not_subscribed"
+    terms = @terms.get(party) else continue
+    @outdated[(party, month)] = "missing boxes line 3"
+    text = model_text(party, terms, amani, north) else continue
+    @outdated[(party, month)] = "no_notice fr"
+    if terms.is_french and not has_french_notice { continue }
+
+    @outdated.swap_remove((party, month))
+    notice = if terms.is_french { "NOUVEAU\n" } else { "NEW\n" }
+    @copies.push(ModelCopy { party, month, number, terms, text, is_waiting: true, notice })
+  }
+
+  // Those who have never had a copy are treated as by PUBLISH, which uses up the same numbers.
+  @publish(month, amani, north)
+}
+
+fn model_rows(amani: Boxes, north: Boxes?) -> Text {
+  "clinic,district,boxes:number\namani,north,{amani}\nnorth,north,{north.map(n => "{n}") else ""}"
 }
 
 fn Terms.size(self) -> Int {
@@ -1283,15 +1339,27 @@ fn Model.apply(edit self, action: Action) {
       @terms.swap_remove(party)
     }
     :publish(month, amani, north) => {
-      rows = "clinic,district,boxes:number\namani,north,{amani}\n"
-        + "north,north,{north.map(n => "{n}") else ""}"
-      expect ask(office, publish_request(month.name, rows, model_wordings))
+      expect ask(office, publish_request(month.name, model_rows(amani, north), model_wordings))
         == @publish(month, amani, north)
+    }
+    :amend(month, amani, north, has_french_notice, is_trial) => {
+      command = if is_trial { "TRY" } else { "AMEND" }
+      wordings = if has_french_notice {
+        model_wordings
+      } else {
+        model_wordings.cut_text("[correction fr]").0
+      }
+
+      var amended = copy self
+      expect upload("{command} {month.name}", model_rows(amani, north), wordings)
+        == amended.amend(month, amani, north, has_french_notice)
+      if not is_trial { self = amended }
     }
     :withdraw(month) => {
       expected = if @held.has(month) { "OK\n" } else { @report(month) }
       expect ask(office, "WITHDRAW {month.name}\n") == expected
       @held.swap_remove(month)
+      @outdated.retain((key, _) => key.1 != month)
       @copies.retain(made => made.month != month)
     }
     :confirm(party, owner) => {
@@ -1327,7 +1395,19 @@ fn Model.check_offer(self, party: Party) {
     text.add(part.strip_prefix("({at + 1}/{count}) ") else panic("it has no label"))
   }
 
-  expect text == oldest.text
+  expect text == oldest.notice + oldest.text
+}
+
+fn check_against_model(terms: [Terms], actions: [Action]) {
+  with_numbers(base => {
+    var model = Model { last_number: base }
+    for party in Party.all { model.apply(:subscribe(party, terms[Int(party)])) }
+    for action in actions {
+      model.apply(action)
+      for party in Party.all { model.check_offer(party) }
+      expect ask(office, "REPORT jan\nREPORT feb\n") == model.report(:jan) + model.report(:feb)
+    }
+  })
 }
 
 test "the reports, and the copies on offer, agree with a model after every command and crash" (
@@ -1335,15 +1415,24 @@ test "the reports, and the copies on offer, agree with a model after every comma
   north: Boxes?,
   actions: Actions,
 ) {
-  with_numbers(base => {
-    var model = Model { last_number: base }
-    for party in Party.all { model.apply(:subscribe(party, terms[Int(party)])) }
+  // Most actions need a copy to act on, and a drawn list may be slow to make one.
+  check_against_model(terms, [Action.publish(:jan, 1, north)] + actions)
+}
 
-    // Most actions need a copy to act on, and a drawn list may be slow to make one.
-    for action in [Action.publish(:jan, 1, north)] + actions {
-      model.apply(action)
-      for party in Party.all { model.check_offer(party) }
-      expect ask(office, "REPORT jan\nREPORT feb\n") == model.report(:jan) + model.report(:feb)
-    }
-  })
+// An amendment of jan, and then perhaps something else. Few drawn lists of actions amend it twice.
+data Round { amani: Boxes, north: Boxes?, has_french_notice: Bool, then: Action? }
+type Rounds = List<Round> where it.size <= 5
+
+test "they agree with the model when one bulletin is amended again and again" (
+  terms: [Terms; 3],
+  north: Boxes?,
+  rounds: Rounds,
+) {
+  var actions: List<Action> = [:publish(:jan, 1, north)]
+  for round in rounds {
+    actions.push(:amend(:jan, round.amani, round.north, round.has_french_notice, false))
+    if round.then is some(action) { actions.push(action) }
+  }
+
+  check_against_model(terms, actions)
 }
