@@ -377,6 +377,37 @@ test "nothing that a clinic is told depends on the others' rows, even a copy's n
   expect heard_by_kisima(other_rows) == usual
 }
 
+test "a correction's number doesn't show who else was corrected, outdated or released" {
+  other_rows = each(
+    "amani,north,1\ntumaini,north,\n",
+    "amani,north,2\ntumaini,north,\n",
+    "amani,north,\ntumaini,north,3\n",
+    "amani,south,1\nbellevue,north,4\n",
+  )
+  with_numbers(base => {
+    for holder in ["clinic/amani", "clinic/kisima", "clinic/tumaini", "district/north"] {
+      subscribe(holder, "en 160 sms")
+    }
+
+    header = "clinic,district,boxes:number\n"
+    wordings = "[clinic en]\n\{boxes} boxes\n[district en]\n\{boxes} in all\n[correction en]\nNEW"
+    _ = upload("PUBLISH jan", "{header}amani,north,1\ntumaini,north,\nkisima,north,5", wordings)
+    var heard = send("clinic/kisima", "LISTEN\n")
+    for boxes in [5, 6] {
+      _ = upload("AMEND jan", "{header}{other_rows}kisima,north,{boxes}", wordings)
+      heard.add(receive("clinic/kisima"))
+    }
+
+    expect heard.lines() == [
+      "OK",
+      "COPY {base + 2} jan 1",
+      `"(1/1) 5 boxes"`,
+      "COPY {base + 10} jan 1",
+      `"(1/1) NEW\n6 boxes"`,
+    ]
+  })
+}
+
 // ## Names in conditions
 
 const hubs_table = """

@@ -146,3 +146,86 @@ test "withdrawing a bulletin makes room for another" {
   state.withdraw("b7")
   expect state.try_publish("a,n,5").size == 2
 }
+
+// ## Amending
+
+fn State.try_amend(
+  edit self,
+  rows: Str,
+  notice: Str = "NEW:",
+  template_text: Str = wordings,
+) -> List<Text> {
+  var draft = copy self
+  bulletin = bulletins.parse(
+    "clinic,district,boxes:number\n{rows}",
+    "{template_text}\n[correction en]\n{notice}",
+  )
+  amend(edit draft, "jan", bulletin, Moment.epoch())
+  self = draft
+  report(self, "jan")
+}
+
+test "a table may leave out a district or a held clinic, but not even an outdated clinic" {
+  var state = state_with_everyone()
+  _ = state.try_publish("a,n,5\nc,n,1")
+  expect state.try_amend("a,s,") == [
+    "clinic a outdated missing boxes line 2",
+    "clinic b held no_rows",
+    "district n outdated no_rows",
+    "district s held not_subscribed",
+  ]
+  expect state.collect(district) == []
+  expect state.try_amend("b,n,2") fails refusal(
+    :changed,
+    "clinic a has had a copy of jan, so the table has to include it",
+  )
+}
+
+test "a wording that's gone, or that comes to nothing, leaves its readers outdated" {
+  var state = state_with_everyone()
+  _ = state.try_publish("a,n,5")
+  expect state.try_amend("a,n,5", template_text: "[clinic en]\n\{if boxes > 5}x\{end}")
+    == ["clinic a outdated empty", "clinic b held no_rows", "district n outdated no_wording en"]
+}
+
+test "a replaced copy leaves room in the backlog for its correction, but a delivered one doesn't" {
+  var state = state_with_everyone()
+  _ = state.try_publish("a,n,5")
+  _ = state.collect(district)
+  for week in 0..100 { _ = state.try_publish("a,n,5", "week-{week}") }
+  expect state.try_amend("a,n,6")
+    == ["clinic a waiting correction 1", "clinic b held no_rows", "district n outdated backlog"]
+  expect state.collect(clinic_a) == List<Text>.filled(99, "5 boxes") + ["NEW:\n6 boxes"]
+
+  expect state.collect(district).size == 100
+  expect state.try_amend("a,n,6")[2] == "district n waiting correction 1"
+}
+
+test "a notice counts toward a copy's size, and toward its choice of alphabet" {
+  var state = state_with_everyone()
+  _ = state.try_publish("a,n,5")
+  longest = "x".repeat((64 << 10) - "\n6 boxes".size)
+  expect state.try_amend("a,n,6", longest + "x")[0] == "clinic a outdated too_long"
+  expect state.try_amend("a,n,6", longest)[0] == "clinic a waiting correction 1"
+
+  // With a character that isn't GSM's, a part has room for 64 beside its label.
+  expect state.try_amend("a,n,7", "ï " + "1".repeat(65))[0] == "clinic a outdated indivisible"
+  expect state.try_amend("a,n,7", "i " + "1".repeat(65))[0] == "clinic a waiting correction 2"
+}
+
+test "notices count toward a bulletin's text, even those of earlier amendments" {
+  var state = State.new()
+  for at in 0..257 { state.join(Recipient { level: :clinic, name: "c{at}" }) }
+  _ = state.try_publish(List.filled_by(257, at => "c{at},n,5").join("\n"))
+
+  // Each correction has 64 KiB, so there's room for 255 beside the two first copies that are left.
+  notice = "x".repeat((64 << 10) - "\n6 boxes".size)
+  for (changed, fits) in [(256, false), (255, true), (256, false), (255, true)] {
+    rows = List.filled_by(257, at => "c{at},n,{if at < changed { 6 } else { 5 }}").join("\n")
+    if fits {
+      expect state.try_amend(rows, notice).count(line => line.ends_with("correction 1")) == 255
+    } else {
+      expect state.try_amend(rows, notice) fails Refusal { code: :full, .. }
+    }
+  }
+}
