@@ -1,5 +1,5 @@
 #!/usr/bin/env python3
-# Runs the built broker with hundreds of listeners, a kill, lost data, and the largest inputs that it allows.
+# Runs the built broker with hundreds of listeners, amendments, a kill, lost data, and the largest inputs that it allows.
 # The test runner sets PROGRAM and PORT, and starts this in an empty folder.
 import json
 import os
@@ -34,12 +34,19 @@ class Client:
         return self.line()
 
     # Returns the report's lines, or the refusal.
-    def publish(self, name, table, template):
+    def publish(self, name, table, template, command="PUBLISH"):
         table, template = table.encode(), template.encode()
         began = time.monotonic()
-        reply = self.ask(f"PUBLISH {name} {len(table)} {len(template)}", table + template)
-        print(f"{name}: {len(table):,} bytes of table in {time.monotonic() - began:.2f} s")
+        reply = self.ask(f"{command} {name} {len(table)} {len(template)}", table + template)
+        print(f"{command} {name}: {len(table):,} bytes of table in {time.monotonic() - began:.2f} s")
         return [self.line() for _ in range(int(reply[3:]))] if reply.startswith("OK") else reply
+
+    # Tries an amendment and then makes it, and returns the reply that both got.
+    def amend(self, name, table, template):
+        template += "[correction en]\nNEW:\n"
+        tried = self.publish(name, table, template, "TRY")
+        assert self.publish(name, table, template, "AMEND") == tried
+        return tried
 
     # Confirms the next copy, checks its parts' sizes and labels, and returns its text.
     def receive(self, size):
@@ -83,6 +90,19 @@ def check_delivery(clients):
         assert client.receive(140) == "; ".join(f"é{i}: {n:,}" for i, n in enumerate(totals))
 
 
+# Three clinics in two districts get one more box.
+def check_amendment(office, clients, table, template):
+    changed = [7, 17, 499]
+    for clinic in changed:
+        row = f"c{clinic},d{clinic % DISTRICTS},é0,"
+        table = table.replace(f"{row}0\n", f"{row}1\n")
+    report = office.amend("first", table, template)
+    assert count(report, "waiting correction 1") == 5 and count(report, "delivered") == len(clients) - 5
+    for index, boxes in [(clinic, 1) for clinic in changed] + [(CLINICS + 7, 2), (CLINICS + 9, 1)]:
+        assert clients[index].receive(140).startswith(f"NEW:\né0: {boxes}; é1: ")
+    assert all(client.ask("STATUS") == "OK en 140 bytes" for client in clients)
+
+
 def check_largest(office):
     # The most rows, columns and clinics, in nearly the most bytes, under the most tags.
     header = "clinic,district,item:text," + ",".join(f"n{i}:number" for i in range(61)) + "\n"
@@ -96,10 +116,17 @@ def check_largest(office):
     ]:
         assert count(office.publish(name, table, both_levels(wording)), "waiting") == CLINICS + DISTRICTS
 
+    # The largest table again, with a correction for everyone.
+    report = office.amend("sums", table, both_levels("{n60}, " * 500))
+    assert count(report, "waiting correction 1") == CLINICS + DISTRICTS
+
     # Just under the most text that a bulletin may have, and then over it.
     table = "clinic,district\n" + "".join(f"c{i},d0\n" for i in range(CLINICS))
     assert count(office.publish("text", table, both_levels("é 1,2 " * 4780)), "waiting") == CLINICS + 1
     assert office.publish("more", table, both_levels("é 1,2 " * 4800)).startswith("ERR full")
+    assert count(office.amend("text", table, both_levels("é 1,3 " * 4780)), "waiting correction 1") == CLINICS + 1
+    # It's the notices that take this one over.
+    assert office.amend("text", table, both_levels("é 1,4 " * 4784)).startswith("ERR full")
 
 
 # Uses up numbers as fast as it can, and returns one clinic's first and last. They mustn't overtake
@@ -137,6 +164,7 @@ def main():
         clients, office = listen(holders), Client("office/o")
         assert count(office.publish("first", table, template), "waiting") == len(holders)
         check_delivery(clients)
+        check_amendment(office, clients, table, template)
 
         assert count(office.publish("second", table, template), "waiting") == len(holders)
         server.kill()
