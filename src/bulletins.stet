@@ -9,7 +9,11 @@ import ./texts { Words }
 import ./values { Rows }
 
 // `table` is all of the rows that the office published.
-pub type Bulletin { template: Template, rows: Map<Recipient, Rows>, table: ProofOnly<Rows> }
+pub type Bulletin {
+  pub readonly template: Template,
+  rows: Map<Recipient, Rows>,
+  table: ProofOnly<Rows>,
+}
   claim are_shared_out(@rows, @table)
   claim figures.has_one_district_per_clinic(@table)
 
@@ -72,7 +76,11 @@ pub spec fn Bulletin.has_rows_for(self, recipient: Recipient) -> Bool {
   own_rows(@table, recipient).size > 0
 }
 
-pub fn Bulletin.includes(self, recipient: Recipient) -> Bool { @rows.has(recipient) }
+pub fn Bulletin.includes(self, recipient: Recipient) -> Bool {
+  claim result == @has_rows_for(recipient)
+
+  @rows.has(recipient)
+}
 
 // Everyone that the table names.
 pub fn Bulletin.recipients(self) -> List<Recipient> {

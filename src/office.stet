@@ -58,6 +58,9 @@ pub fn serve(edit connection: listener.Connection, started: Moment) {
 
 fn run(edit connection: listener.Connection, command: Command, started: Moment) -> Text {
   claim before wire.withdraw(name) { command == :withdraw(name) }
+  claim before wire.amend(name, _, _, is_trial) {
+    command is :amend(which, _, asked) and which == name and asked == is_trial
+  }
 
   match command {
     :publish(name, upload) => {

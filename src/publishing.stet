@@ -4,7 +4,7 @@ import ./holds { Hold }
 import ./names { Name, Recipient, RecipientKey }
 import ./parts
 import ./refusals { Refusal, refusal }
-import ./state { CopyNumber, Made, Outcome, State, Subscription }
+import ./state { CopyNumber, Made, Outcome, OutcomeKey, State, Subscription, WaitingKey }
 
 // Other writers wait while the copies are made, and one change has to save them all.
 const max_text_per_bulletin = 16 << 20
@@ -30,6 +30,12 @@ spec fn covers_subscribers(state: State, name: Name) -> Bool {
   }
 }
 
+spec fn covers_table(state: State, name: Name, bulletin: Bulletin) -> Bool {
+  every recipient: Recipient {
+    if bulletin.has_rows_for(recipient) { has_outcome(state, name, recipient) }
+  }
+}
+
 // Records an outcome for everyone who subscribes or is in the table. If the name was published
 // before, only those who have no copy yet get one. If this fails, the State has to be discarded.
 // `started` is when the broker started.
@@ -40,14 +46,10 @@ pub fn publish(edit state: State, name: Name, bulletin: Bulletin, started: Momen
   }
 
   claim if succeeds { identical(state.subscriptions, old state.subscriptions) }
-  claim if succeeds {
-    every recipient: Recipient {
-      if bulletin.has_rows_for(recipient) { has_outcome(state, name, recipient) }
-    }
-  }
+  claim if succeeds { covers_table(state, name, bulletin) }
 
-  claim if succeeds { agrees_with_earlier_copies(old state, name, bulletin) }
-  claim if succeeds { state.only_adds_to(old state) }
+  claim if succeeds { agrees_with_copies(old state, name, bulletin) }
+  claim if succeeds { state.only_adds_to(old state, amended: none) }
   claim if succeeds and (old state).is_valid() { state.is_valid() }
   claim if succeeds { state.has_new_numbers_since(old state, started) }
   claim never uses State.queue_copy except [make_copy]
@@ -62,9 +64,78 @@ pub fn publish(edit state: State, name: Name, bulletin: Bulletin, started: Momen
   hold_unsubscribed(edit state, name, bulletin)
 }
 
+// Whether someone is due a correction: they're outdated, or their newest copy now reads
+// differently.
+spec fn is_due(state: State, name: Name, bulletin: Bulletin, key: OutcomeKey) -> Bool {
+  key.0 == name and match state.outcomes.row(key) {
+    some(:made(made)) => not reads_the_same(bulletin, key.1, made)
+    some(:outdated(_, _)) => true
+    some(:held(_)) | none => false
+  }
+}
+
+spec fn drops_just_due_copies(state: State, before: State, name: Name, bulletin: Bulletin) -> Bool {
+  every key: WaitingKey {
+    if before.waiting.row(key) is some(was) {
+      state.waiting.row(key)
+        == if is_due(before, name, bulletin, (was.bulletin, key.0)) { none } else { some(was) }
+    }
+  }
+}
+
+spec fn keeps_other_outcomes(state: State, before: State, name: Name) -> Bool {
+  every key: OutcomeKey {
+    key.0 == name or state.outcomes.row(key) == before.outcomes.row(key)
+  }
+}
+
 // Like `publish`, but whoever has had a copy that now reads differently gets a correction, or is
 // reported as outdated.
 pub fn amend(edit state: State, name: Name, bulletin: Bulletin, started: Moment) fails Refusal {
+  claim if succeeds {
+    old state.bulletins.row(name) is not none and state.bulletins.row(name) is not none
+  }
+
+  claim if succeeds {
+    covers_subscribers(state, name) and covers_table(state, name, bulletin)
+  }
+
+  claim if succeeds { identical(state.subscriptions, old state.subscriptions) }
+  claim if succeeds { includes_earlier_clinics(old state, name, bulletin) }
+
+  // **Agreement.** Nobody is left with a copy that disagrees with the new table.
+  claim if succeeds { agrees_with_copies(state, name, bulletin) }
+
+  // **Who gets what.** Only those who are due a correction get one, and each of them gets one or is
+  // outdated.
+  claim if succeeds {
+    every key: OutcomeKey {
+      if (old state).outcomes.row(key)?.corrections() is some(count) {
+        if is_due(old state, name, bulletin, key) {
+          state.is_corrected_or_outdated(key, count)
+        } else {
+          state.outcomes.row(key) == (old state).outcomes.row(key)
+        }
+      } else {
+        state.has_first_copy_or_none(key)
+      }
+    }
+  }
+
+  claim if succeeds { keeps_other_outcomes(state, old state, name) }
+
+  // **The old copy** stops waiting just if a correction is due.
+  claim if succeeds and (old state).is_valid() {
+    state.is_valid() and drops_just_due_copies(state, old state, name, bulletin)
+  }
+
+  claim if succeeds { state.has_new_numbers_since(old state, started) }
+  claim never uses State.queue_copy except [make_copy]
+  claim never uses State.queue_correction except [make_correction]
+  claim before make_copies(_, made_as, source, since) {
+    made_as == name and identical(source, bulletin) and since == started
+  }
+
   state.check_published(name)
   check_no_clinic_is_left_out(state, name, bulletin)
 
@@ -77,13 +148,17 @@ pub fn amend(edit state: State, name: Name, bulletin: Bulletin, started: Moment)
 
 // Once every subscriber has an outcome, this gives one to the rest of the table.
 fn hold_unsubscribed(edit state: State, name: Name, bulletin: Bulletin) {
+  claim covers_table(state, name, bulletin)
+  claim every key: OutcomeKey {
+    state.outcomes.row(key) == (old state).outcomes.row(key)
+      or (key.0 == name
+        and (old state).outcomes.row(key) is none
+        and state.outcomes.row(key) is some(:held(_)))
+  }
+
   recipients = bulletin.recipients()
   for at, recipient in recipients {
-    // Holding the rest of the table takes nothing away. The proof is slow without these.
-    invariant covers_subscribers(state, name)
     invariant every done in recipients[..at] { has_outcome(state, name, done) }
-    invariant state.only_adds_to(old state)
-    invariant if (old state).is_valid() { state.is_valid() }
 
     if not state.outcomes.has((name, recipient.key())) {
       state.hold_copy(name, recipient, :not_subscribed)
@@ -93,24 +168,24 @@ fn hold_unsubscribed(edit state: State, name: Name, bulletin: Bulletin) {
 
 // All of a bulletin's copies have to agree with one table. Otherwise a district that's released
 // today could add up figures that its clinics were never told.
-spec fn agrees_with_earlier_copies(state: State, name: Name, bulletin: Bulletin) -> Bool {
+spec fn agrees_with_copies(state: State, name: Name, bulletin: Bulletin) -> Bool {
   every key: RecipientKey {
-    if state.outcomes.row((name, key)) is some(:made(made)) {
-      text_again(bulletin, key, made) is some(text) and made.has_text(text)
-    }
+    if state.outcomes.row((name, key)) is some(:made(made)) { reads_the_same(bulletin, key, made) }
   }
+}
+
+spec fn reads_the_same(bulletin: Bulletin, key: RecipientKey, made: Made) -> Bool {
+  text_again(bulletin, key, made) is some(text) and made.has_text(text)
 }
 
 fn check_earlier_copies(state: State, name: Name, bulletin: Bulletin, edit budget: Budget)
     fails Refusal {
-  claim if succeeds { agrees_with_earlier_copies(state, name, bulletin) }
+  claim if succeeds { agrees_with_copies(state, name, bulletin) }
 
   earlier = state.outcomes.all().under(name).to_list()
   for at, ((_, key), outcome) in earlier {
     invariant every (done, was) in earlier[..at] {
-      if was is :made(made) {
-        text_again(bulletin, done.1, made) is some(text) and made.has_text(text)
-      }
+      if was is :made(made) { reads_the_same(bulletin, done.1, made) }
     }
 
     :made(made) = outcome else continue
@@ -121,9 +196,21 @@ fn check_earlier_copies(state: State, name: Name, bulletin: Bulletin, edit budge
   }
 }
 
+spec fn includes_earlier_clinics(state: State, name: Name, bulletin: Bulletin) -> Bool {
+  every clinic: Recipient {
+    if clinic.level is :clinic
+        and state.outcomes.row((name, clinic.key()))?.corrections() is not none {
+      bulletin.has_rows_for(clinic)
+    }
+  }
+}
+
 // Such a table is probably just the rows that changed, and every district's sum would be short.
 fn check_no_clinic_is_left_out(state: State, name: Name, bulletin: Bulletin) fails Refusal {
-  for ((_, key), outcome) in state.outcomes.all().under(name).to_list() {
+  claim if succeeds { includes_earlier_clinics(state, name, bulletin) }
+
+  earlier = state.outcomes.all().under(name).to_list()
+  for ((_, key), outcome) in earlier {
     recipient = key.recipient()
     if recipient.level is :clinic and outcome is not :held(_) and not bulletin.includes(recipient) {
       fail refusal(
@@ -138,8 +225,52 @@ fn check_no_clinic_is_left_out(state: State, name: Name, bulletin: Bulletin) fai
 // subscribe, so `not_subscribed` stands only for the rest.
 fn outdate_changed_copies(edit state: State, name: Name, bulletin: Bulletin, edit budget: Budget)
     fails Refusal {
+  claim if succeeds {
+    every key: OutcomeKey {
+      was = (old state).outcomes.row(key)
+      if is_due(old state, name, bulletin, key) {
+        state.outcomes.row(key) is some(:outdated(count, _)) and was?.corrections() == count
+      } else {
+        state.outcomes.row(key) == was
+      }
+    }
+  }
+
+  claim if succeeds {
+    every key: WaitingKey {
+      state.waiting.row(key) is none or state.waiting.row(key) == (old state).waiting.row(key)
+    }
+  }
+
+  claim if succeeds and (old state).is_valid() {
+    state.is_valid() and drops_just_due_copies(state, old state, name, bulletin)
+  }
+
   earlier = state.outcomes.all().under(name).to_list()
-  for ((_, key), outcome) in earlier {
+  spec keys = earlier.map(row => row.0)
+  for at, ((_, key), outcome) in earlier {
+    invariant every other: OutcomeKey {
+      was = (old state).outcomes.row(other)
+      if keys[..at].has(other) and is_due(old state, name, bulletin, other) {
+        state.outcomes.row(other) is some(:outdated(count, _)) and was?.corrections() == count
+      } else {
+        state.outcomes.row(other) == was
+      }
+    }
+
+    invariant if (old state).is_valid() {
+      every other: WaitingKey {
+        was = (old state).waiting.row(other)
+        state.waiting.row(other)
+          == if was is some(waiting)
+              and state.outcomes.row((waiting.bulletin, other.0)) is some(:outdated(_, _)) {
+                none
+              } else {
+                was
+              }
+      }
+    }
+
     if outcome is :made(made)
         and text_again(bulletin, key, made) is some(text)
         and made.has_text(text) {
@@ -171,12 +302,26 @@ fn make_copies(
         == subscription
   }
 
+  claim before make_correction(_, made_as, source, subscription, number) {
+    is_amendment
+      and made_as == name
+      and identical(source, bulletin)
+      and (old state).subscriptions.entries().get(number - (old state).last_number(started) - 1)?.1
+        == subscription
+  }
+
   claim if succeeds {
     state.last_number(started) == (old state).last_number(started) + state.subscriptions.size()
   }
 
   claim if succeeds {
-    covers_subscribers(state, name) and state.only_adds_to(old state)
+    covers_subscribers(state, name)
+      and state.only_adds_to(old state, if is_amendment { name } else { none })
+  }
+
+  claim if succeeds { keeps_other_outcomes(state, old state, name) }
+  claim if succeeds and agrees_with_copies(old state, name, bulletin) {
+    agrees_with_copies(state, name, bulletin)
   }
 
   claim if succeeds and (old state).is_valid() { state.is_valid() }
@@ -240,6 +385,21 @@ fn make_correction(
   number: CopyNumber,
   edit budget: Budget,
 ) fails Hold | Refusal {
+  // **Corrections.** What's queued is the notice, a line break and the subscriber's own whole text,
+  // both in its own language, divided for its gateway.
+  claim before State.queue_correction(_, queued_as, whose, queued_number, bodies, compared) {
+    queued_as == name
+      and whose == subscription
+      and queued_number == number
+      and bulletin.text_for(subscription.recipient, subscription.language) returns made
+      and compared == made
+      and bulletin.template.notices.get(subscription.language) is some(notice)
+      and bodies.join("") == notice + "\n" + made
+      and bulletin.with_notice(made, subscription.language) returns noticed
+      and parts.divide(noticed, subscription.gateway) returns divided
+      and bodies == divided
+  }
+
   text = bulletin.text_for(subscription.recipient, subscription.language)
   whole = bulletin.with_notice(text, subscription.language)
   budget.spend(whole.size)

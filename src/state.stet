@@ -79,18 +79,42 @@ pub spec fn State.is_valid(self) -> Bool {
 }
 
 // Whether every copy that had been made in `before` is as it was, and every one made since is
-// waiting.
-pub spec fn State.only_adds_to(self, before: State) -> Bool {
+// waiting. Those who were outdated are as they were too, unless their bulletin is `amended`.
+pub spec fn State.only_adds_to(self, before: State, amended: Name?) -> Bool {
   (every key: WaitingKey {
     before.waiting.row(key) is none or @waiting.row(key) == before.waiting.row(key)
   })
     and every key: OutcomeKey {
-      if before.outcomes.row(key) is some(:made(_)) {
-        @outcomes.row(key) == before.outcomes.row(key)
-      } else if @outcomes.row(key) is some(:made(made)) {
-        @waiting.row((key.1, made.number))?.bulletin == key.0
+      match before.outcomes.row(key) {
+        some(:made(_)) => @outcomes.row(key) == before.outcomes.row(key)
+        some(:outdated(count, _)) => if key.0 == amended {
+          @is_corrected_or_outdated(key, count)
+        } else {
+          @outcomes.row(key) == before.outcomes.row(key)
+        }
+        some(:held(_)) | none => @has_first_copy_or_none(key)
       }
     }
+}
+
+// What may become of someone who has never had a copy.
+pub spec fn State.has_first_copy_or_none(self, key: OutcomeKey) -> Bool {
+  match @outcomes.row(key) {
+    some(:made(made)) =>
+      made.corrections == 0 and @waiting.row((key.1, made.number))?.bulletin == key.0
+    some(:outdated(_, _)) => false
+    some(:held(_)) | none => true
+  }
+}
+
+// What may become of someone who is due a correction, and has had `count` of them.
+pub spec fn State.is_corrected_or_outdated(self, key: OutcomeKey, count: Int) -> Bool {
+  match @outcomes.row(key) {
+    some(:made(made)) =>
+      made.corrections == count + 1 and @waiting.row((key.1, made.number))?.bulletin == key.0
+    some(:outdated(corrections, _)) => corrections == count
+    some(:held(_)) | none => false
+  }
 }
 
 // **New numbers.** Whether every copy that was queued since `before` has a number that's past both
@@ -383,6 +407,8 @@ pub fn State.queue_copy(
       and @outcomes.row(outcome_key) is some(:made(made))
       and made.number == number
       and made.language == subscription.language
+      and made.corrections == 0
+      and made.has_text((old bodies).join(""))
   }
 
   key = subscription.recipient.key()
@@ -400,6 +426,25 @@ pub fn State.queue_correction(
   take bodies: List<Text>,
   text: Str,
 ) fails Hold {
+  spec waiting_key = (subscription.recipient.key(), number)
+  spec outcome_key = (bulletin, subscription.recipient.key())
+  claim if fails { identical(self, old self) }
+  claim if succeeds {
+    old @waiting.row(waiting_key) is none
+      and @waiting.differs_only_at(old @waiting, waiting_key)
+      and @waiting.row(waiting_key) == WaitingCopy { bulletin, bodies: old bodies }
+  }
+
+  claim if succeeds {
+    old @outcomes.row(outcome_key) is some(:outdated(count, _))
+      and @outcomes.differs_only_at(old @outcomes, outcome_key)
+      and @outcomes.row(outcome_key) is some(:made(made))
+      and made.number == number
+      and made.language == subscription.language
+      and made.corrections == count + 1
+      and made.has_text(text)
+  }
+
   key = subscription.recipient.key()
   some(:outdated(earlier, _)) =
     @outcomes.get((bulletin, key)) else panic("only someone who is outdated gets a correction")
@@ -440,6 +485,7 @@ pub fn State.oldest_waiting(self, recipient: Recipient) -> (CopyNumber, WaitingC
 
 pub fn State.confirm_copy(edit self, recipient: Recipient, number: CopyNumber) fails Refusal {
   claim succeeds == (old @waiting.row((recipient.key(), number)) is not none)
+  claim identical(@outcomes, old @outcomes)
   claim if fails reason {
     reason == refusal(:unknown, "copy {number} isn't waiting for you")
   }

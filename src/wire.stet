@@ -80,15 +80,37 @@ pub fn amend(
   started: Moment,
   is_trial: Bool,
 ) -> List<Text> {
-  database.change(rules.no_caller(), (state, tx) => {
-    if is_trial { tx.dry_run() }
-    before = copy state
-    publishing.amend(edit state, name, bulletin, started)
-    guard_copies(edit tx, before, state.keeps_copies(before, amended: name))
-    publishing.report(state, name)
-  }) catch error.Error(failure) {
+  claim before amend_draft(_, _, which, source, since, asked) {
+    which == name and identical(source, bulletin.value) and since == started and asked == is_trial
+  }
+
+  database.change(
+    rules.no_caller(),
+    (state, tx) => amend_draft(edit state, edit tx, name, bulletin, started, is_trial),
+  ) catch error.Error(failure) {
     fail not_saved(failure)
   }
+}
+
+fn amend_draft(
+  edit state: State,
+  edit tx: saved_state.Tx,
+  name: Name,
+  bulletin: Bulletin,
+  started: Moment,
+  is_trial: Bool,
+) -> List<Text> {
+  // **Trials.** The store is told to discard the edits of a trial, and of nothing else.
+  claim tx.saves_nothing() == (is_trial or (old tx).saves_nothing())
+  claim before publishing.amend(_, which, source, since) {
+    which == name and identical(source, bulletin) and since == started
+  }
+
+  if is_trial { tx.dry_run() }
+  before = copy state
+  publishing.amend(edit state, name, bulletin, started)
+  guard_copies(edit tx, before, state.keeps_copies(before, amended: name))
+  publishing.report(state, name)
 }
 
 fn not_saved(failure: error.Error) -> Refusal {
