@@ -1,6 +1,6 @@
 # One Bulletin for Every Clinic
 
-A TCP broker for a health ministry's supply office. The office publishes one table and one template in several languages. Each subscribing clinic gets its own wording from its own rows, in numbered parts that fit its phone gateway. District offices get the sums, and the sender gets a report of which copies were held back and why.
+A TCP broker for a health ministry's supply office. The office publishes one table and one template in several languages. Each subscribing clinic gets its own wording from its own rows, in numbered parts that fit its phone gateway. District offices get the sums, and the sender gets a report of which copies were held back and why. If the figures change, the office amends the bulletin, and only those whom that affects are told.
 
 ## Running it
 Build it with `stet build`. Then, in Bash, give everyone a token and start it:
@@ -46,15 +46,34 @@ A request is a line of UTF-8, and the first is `LOGIN token`. A reply starts wit
 | An office sends | To |
 |-|-|
 | `PUBLISH name table-bytes template-bytes`, then those bytes | Make the copies, and get the report |
-| `REPORT name` | Get `OK n` and n lines, one for everyone who subscribed or is in the table. Each is `waiting`, `delivered` (confirmed by its gateway) or `held` |
+| `AMEND name table-bytes template-bytes`, then those bytes | Correct the copies that would now read differently, and get the report |
+| `TRY name table-bytes template-bytes`, then those bytes | Get the reply that `AMEND` would, and change nothing |
+| `REPORT name` | Get `OK n` and n lines, one for everyone who subscribed or is in the table. Each is `waiting`, `delivered` (confirmed by its gateway), `held` or `outdated` |
 | `BULLETINS` | Get `OK n` and n names |
-| `WITHDRAW name` | Forget a bulletin, and drop its waiting copies |
+| `WITHDRAW name` | Forget a bulletin, and drop its waiting copies and corrections |
 
 **A new copy's number is higher than every number before it,** even after the data is restored from a backup or lost. For that, **the machine's clock has to be right whenever the broker starts,** since numbers count on from that time in microseconds. With its data intact, they rise even if the clock goes back. They're whole, positive and below 2^53, so a gateway needs more than 32 bits for one.
 
-**To release held copies, publish again under the same name.** Only those who have no copy get one, so it's also safe to repeat a `PUBLISH` whose reply was lost. It's refused with `ERR changed` if a copy that was already made would now read differently.
+**To release held copies, publish again under the same name.** Only those who have no copy get one, so it's also safe to repeat a `PUBLISH` whose reply was lost. It's refused with `ERR changed` if anyone's newest copy would now read differently, apart from its notice. It leaves those who are outdated as they are.
 
 A copy is held for one of these reasons: `missing`, `unreadable` or `ambiguous`, each with the column and the table's line; `not_subscribed`, `no_rows`, `no_wording`, `empty_list`, `empty`, `too_long`, `indivisible` (a number or a character is wider than a part) or `backlog`. src/holds.stet explains those, and src/refusals.stet the codes after `ERR`.
+
+## Amending a bulletin
+`AMEND` takes the whole table and template again, with the same checks and limits as `PUBLISH`. An unknown name gets `ERR unknown`, and a table that leaves out a clinic that has had a copy gets `ERR changed`. To cancel a delivery, set it to 0. A text message can't be called back, so send `TRY` first.
+
+For everyone who has had a copy, the text is worked out again in the language of their newest copy. Notices aren't compared.
+- **If it's the same,** nothing changes for them.
+- **If it differs or can't be made,** they're due a correction. That's the notice, a line break and the whole new text, in the language that they subscribe in now. It's a new copy at the back of their queue, so a gateway handles it like any other. The report says `waiting correction 1` and then `delivered correction 1`, counting their corrections of this bulletin.
+- **If the correction can't be made,** the report says `outdated` and a reason that would hold a copy, or `outdated no_notice fr`. They aren't told anything, so their phone may still show the old figures. They get a correction from the next `AMEND` that can make one, even if their text is back to what it was.
+
+Once a correction is due, the earlier copy stops waiting, and an `ACK` of it gets `ERR unknown`. A listener that was sent it is sent its next copy. Those who have never had a copy are treated as by `PUBLISH`, with no notice. It's safe to repeat an `AMEND` whose reply was lost.
+
+A notice is a section of the template, one for each language, for clinics and districts alike. It has words and no tags. `PUBLISH` checks notices, but never sends one.
+
+    [correction en]
+    CORRECTION:
+    [correction fr]
+    RECTIFICATIF :
 
 ## Tables
 A table is CSV with a header. It needs `clinic` and `district` columns, and a clinic may have many rows. A heading such as `boxes:number`, `due:date` or `pack:text` gives a column's kind, and the rest are text. Numbers look like `1200` or `-0.25`, with up to 12 digits and 2 decimal places, and dates look like `2027-01-14`.
@@ -87,13 +106,13 @@ A tag reads the rows in hand: all of the clinic's or the district's, or inside a
 A backslash escapes `{`, `}`, `\`, or a `[` that starts a line. At the end of a line, it joins that line to the next. Both work in a condition's `"text"` too, which can't have a `"` in it. A template's own words, such as `end` and `other`, can't name a column.
 
 ## Limits
-A table may have 8 MiB, 50,000 rows, 64 columns and 5,000 clinics. A template may have 256 KiB, and each wording 500 tags, nested 19 deep. A copy may have 64 KiB in 999 parts, and a bulletin's copies 16 MiB in all. A subscriber may have 100 copies waiting, and the broker keeps 10,000 bulletins.
+A table may have 8 MiB, 50,000 rows, 64 columns and 5,000 clinics. A template may have 256 KiB, and each wording 500 tags, nested 19 deep. A copy may have 64 KiB in 999 parts, and a bulletin's copies 16 MiB in all. A correction's notice counts toward both. A subscriber may have 100 copies waiting, and the broker keeps 10,000 bulletins.
 
 Digits are kept in one part only if no more than one space or mark stands between them. So `(020) 123 4567` can be cut after `(020) `, where `020 123 4567` can't be cut.
 
-Each `PUBLISH` uses up a copy number for every subscriber. Numbers are new after a restore only if the broker has averaged under a million of them a second since it started. Publishing without a pause used 350,000 a second.
+Each `PUBLISH` or `AMEND` uses up a copy number for every subscriber. Numbers are new after a restore only if the broker has averaged under a million of them a second since it started. Publishing without a pause used 350,000 a second.
 
-Publishing 50,000 rows to 500 clinics took under 0.1 s. The costliest template that was tried took 11 s, during which other writes wait.
+Publishing 50,000 rows to 500 clinics took under 0.1 s. The costliest template that was tried took 11 s, during which other writes wait. An `AMEND` or a `TRY` works each changed text out twice, so it can take twice as long, and other writes wait for it too.
 
 ## What's proved, and what isn't
 The numbers are those of the rules in NOTES.md. The proofs start from a table, a template and a command as the broker has read them, and take the store's word for what it saves.
@@ -101,24 +120,27 @@ The numbers are those of the rules in NOTES.md. The proofs start from a table, a
 | Rule | Proved | Only tested |
 |-|-|-|
 | 1. No blanks | A copy is made only if every row has each value that the wording needs of it, in each branch that's taken and each entry of a list. Its text is the wording with each value in its place: the sum, the shared value, the first or last date, or the count. Each condition takes the right branch | Which cells are blank or unreadable, which entries have nothing to see, and the order of a list. Choosing a plural form, writing numbers and dates, and that a text prints as it was typed. That a copy isn't held without cause |
-| 2. Sums | A sum is exactly that of its rows. A list's entry gets all the rows that have its value, and no others. No clinic is in two districts, and a district's sum is the sum over its clinics' own rows. Publishing again succeeds only if each earlier copy would still match its saved digest | Working out and comparing those digests |
+| 2. Sums | A sum is exactly that of its rows. A list's entry gets all the rows that have its value, and no others. No clinic is in two districts, and a district's sum is the sum over its clinics' own rows. Publishing again succeeds only if everyone's newest copy would still match its saved digest, unless they're outdated | Working out and comparing those digests |
 | 3. Cuts | A part ends only where a character starts, and never between two digits, between a digit and a sign or mark that touches it, or around one space or mark between digits. Invisible characters there make no difference | Where characters start, which is left to Stet's Unicode library, and which of them are digits, marks, spaces or invisible |
 | 4. Parts | The parts that are queued are the whole text, in order, and each fits the subscriber's gateway along with its label. Waiting copies are divided again for a new gateway, with the same text | Measuring GSM and UTF-16, and writing the parts as JSON |
-| 5. Privacy | What's queued for a subscriber is the wording for its level and language, filled in from all of its own rows and no others. No other row changes its text or its number. A `SUBSCRIBE` saves the terms that it asks for, and neither it nor an `UNSUBSCRIBE` changes anyone else's. A session is sent only its holder's copies and status, which don't depend on anyone else's, and the refusal of an `ACK` or a new gateway names nothing of another's | Sign-in, and which wording a heading starts. That the replies as a whole don't depend on others' rows, by running the broker on two tables |
-| 6. The report | After a `PUBLISH`, everyone who subscribes or is in the table has an outcome, and the report has a line for each. A copy that's reported as made was queued, and it's `delivered` only once it has stopped waiting | The reason for a hold, and that a hold stays in the report until its bulletin is published again |
-| 7. Delivery | An `ACK` removes just the caller's copy with that number, and a `WITHDRAW` just its bulletin's copies. No other change removes a waiting copy or alters its text. A copy is never made again unless its bulletin is withdrawn, and only one that's reported as made is queued. The oldest is offered first | That a listener is woken. Races, crashes and disk faults, in a simulation |
+| 5. Privacy | What's queued for a subscriber is the wording for its level and language, filled in from all of its own rows and no others, after the notice if it's a correction. No other row changes its text or its number. A `SUBSCRIBE` saves the terms that it asks for, and neither it nor an `UNSUBSCRIBE` changes anyone else's. A session is sent only its holder's copies and status, which don't depend on anyone else's, and the refusal of an `ACK` or a new gateway names nothing of another's | Sign-in, and which wording a heading starts. That the replies as a whole don't depend on others' rows, by running the broker on two tables |
+| 6. The report | After a `PUBLISH` or an `AMEND`, everyone who subscribes or is in the table has an outcome, and the report has a line for each. A copy that's reported as made was queued, and it's `delivered` only once it has stopped waiting | The reason for a hold, and that a hold stays in the report until its bulletin is published again or amended |
+| 7. Delivery | An `ACK` removes just the caller's copy with that number, a `WITHDRAW` just its bulletin's copies, and an `AMEND` just those of rule 13. No other change removes a waiting copy or alters its text. A copy is never made again unless its bulletin is withdrawn or amended, and only one that's reported as made is queued. The oldest is offered first | That a listener is woken. Races, crashes and disk faults, in a simulation |
 | 8. Capitals | A condition with the `clinic` or `district` column on either side takes the same branch for any spelling of either, and capitals alone never make it hold a copy. Rows with different names do hold it | Lowering the table's own clinics and districts |
 | 9. Hidden characters | Nothing | All of it, against a model |
 | 10. Bare numbers | Only that a `:number` column is summed, as in rule 2 | That a column with no kind is refused for a number, against a model |
 | 11. Own line | Only that a copy is filled in from its own rows, as in rule 5 | That each line is read as one row, and that a second header is refused |
-| 12. New numbers | Each copy that a `PUBLISH` queues has a number above both the saved counter and the start time that it's given, and below 2^53. The counter then covers it, and no change lowers the counter | Reading the start time, that an earlier run's numbers are below it, and that numbers are positive. The whole rule, through restores, losses, crashes and slow clocks |
+| 12. New numbers | Each copy that a `PUBLISH` or an `AMEND` queues has a number above both the saved counter and the start time that it's given, and below 2^53. The counter then covers it, and no change lowers the counter | Reading the start time, that an earlier run's numbers are below it, and that numbers are positive. The whole rule, through restores, losses, crashes and slow clocks |
+| 13. Amendments | An `AMEND` succeeds only if its table has every clinic that has had a copy. Afterwards, everyone who has had one is outdated, or their text from the new table matches their newest copy's saved digest. A copy stops waiting just if its recipient is due a correction, and only the newest can be waiting. Other bulletins' copies and reports don't change | Working out and comparing those digests. That nobody is outdated without cause, and the reason. That a listener moves on |
+| 14. Corrections | Only someone who was outdated, or whose text can't be made or no longer matches its digest, gets a correction, and their count goes up by one. It's the notice for their language, a line break and their whole text. A first copy has no notice | Reading the notices, and that they count toward the limits |
+| 15. Trials | The store is told to discard the edits of a `TRY`, and not those of an `AMEND` | That it does discard them, and that the two get the same reply |
 
 Where the proofs stop:
 - Reading tables, templates and commands is only tested, and so is writing out the replies. So is that a valid request is accepted, where generated wordings and runs of the whole broker are compared with models.
 - They cover calls that return, and not that there's no panic.
-- The proofs of rule 7 rely on the saved copies agreeing with the saved reports. That's proved of an empty store and of every change, but data on disk isn't checked for it at startup.
+- The proofs of rules 7 and 13 rely on the saved copies agreeing with the saved reports. That's proved of an empty store and of every change, but data on disk isn't checked for it at startup.
 - A clinic can tell how long a reply takes, and whether a bulletin went out at all. A mistake in another's row can get the whole table refused.
 
-Also checked at run time: a text that's compared has no invisible character and no spare space. And before each change is saved: a copy that's reported as made is queued and is never made again, nothing else is queued, and only an `ACK` or a `WITHDRAW` removes one.
+Also checked at run time: a text that's compared has no invisible character and no spare space. And before each change is saved: a copy that's reported as made is queued, nothing else is queued, only an `AMEND` of its bulletin replaces one, and only that, an `ACK` or a `WITHDRAW` removes one.
 
-test/load.py runs the built broker with 510 listeners, its largest inputs and lost data.
+test/load.py runs the built broker with 510 listeners, amendments, its largest inputs and lost data.
