@@ -3,9 +3,8 @@
 ## Open questions
 These were decided here. The owner may want them otherwise.
 
-- **Does a notice need `like`?** No. It has no numbers or plurals, so `[correction lg]` and `[correction lg like sw]` are the same heading.
-- **May an amendment leave out a district that has had a copy?** Yes, since its clinics may have moved to another. It's reported as `outdated no_rows`, and isn't told, so its last sum stands on its phone.
-- **Which copies count toward a bulletin's 16 MiB?** Each recipient's newest, with the notice that it was sent with. Replaced copies don't.
+- **Does retyping `’` as `'` change a `plain` subscriber's text?** Yes. Texts are compared as the office wrote them, as for `sms`, since a subscriber may change its unit at any time. So such an `AMEND` sends it a correction that reads the same, and such a `PUBLISH` gets `ERR changed`.
+- **May a part end at a no-break space that's sent as a plain one?** Yes, as at any space, unless it's inside a number as the office wrote it. So `12 %` with a no-break space stays whole, but `500 mg` may be cut before `mg`.
 
 ## Rules that must always hold
 1. A copy with a missing value is held back and reported. It's never sent with a blank.
@@ -23,6 +22,8 @@ These were decided here. The owner may want them otherwise.
 13. After an amendment, my newest copy agrees with the new table, or the report says that I'm outdated. The copy that it replaced is never offered to me again.
 14. I get a correction only if my own text changed or I was outdated, and it always says that it's a correction.
 15. `TRY` gives the reply that `AMEND` would, and changes nothing, not even the next copy's number.
+16. With `plain`, my message differs from the office's wording only by the replacements in README.md.
+17. If I haven't asked for `plain`, nothing in my message is replaced.
 
 A correction is a copy, so every rule holds for it too.
 
@@ -35,10 +36,12 @@ A correction is a copy, so every rule holds for it too.
 - A language has to match exactly, so `fr-sn` doesn't get `fr`. Dates are day, month, year, in digits.
 - Every part is labeled, even `(1/1)`. A part ends after a space where it can, and keeps that space. Each leaves room for the copy's widest label, so a number that would only just fit beside `(1/12)` is `indivisible`.
 - Digits with one space or punctuation mark between them count as one number, as in a date or a phone number, and invisible characters among them make no difference. So separate a list of bare numbers with ", " and not " ".
-- When a subscriber changes its terms, waiting copies keep their language and are divided again. If one can't be, the change is refused. A connection that was already sent a copy gets the new parts by sending `LISTEN` again.
+- With `plain`, what's one character or one number as the office wrote it stays in one part. So no part ends inside the `oe` of `œ`, or inside the `1...5` of `1…5`.
+- The limits of 64 KiB for a copy and 16 MiB for a bulletin count the text as it's written, even with `plain`.
+- When a subscriber changes its terms, waiting copies keep their language and are divided again, from the office's wording. So leaving `plain` for another unit undoes the replacements. If a copy can't be divided, the change is refused. A connection that was already sent a copy gets the new parts by sending `LISTEN` again.
 - Copy numbers have gaps. Each `PUBLISH` or `AMEND` that's accepted uses up one for every subscriber, whether or not it gets a copy, and they jump when the broker starts, so a clinic can tell when that was. If it starts with its clock past June 2255, they would reach 2^53, so both get `ERR full` until it's started with the right time.
 - A restored backup doesn't know what was sent since. Publishing such a bulletin again makes new copies, with new numbers. An amendment compares with the copies that the backup knows of, and counts corrections on from those.
-- Unsubscribing leaves waiting copies to be collected, unless an amendment makes them outdated. A new subscriber gets an earlier bulletin only if it's published again or amended.
+- Unsubscribing leaves waiting copies to be collected as they are, plain or not, unless an amendment makes them outdated. A new subscriber gets an earlier bulletin only if it's published again or amended.
 - Someone has had a copy once it's made, so they get a correction even if their gateway never collected the first.
 - A notice is trimmed as a wording is, may have several lines, and has the same backslash escapes.
 - All offices share the bulletins. A withdrawn bulletin's name can be used again, as a new bulletin that everyone gets.
@@ -58,3 +61,6 @@ A correction is a copy, so every rule holds for it too.
 - Only holders of a token that the operator gave out may connect. There's no TLS, so anything beyond a private network needs a tunnel.
 - Only the seven spreadsheet errors in README.md are `unreadable`, so `#SPILL!`, `#ERROR!` and a French spreadsheet's `#VALEUR!` go out as they are.
 - Only LF and CR are line breaks in a cell, since only those can run two rows together. Unicode's line separator (U+2028) counts as a space, and a vertical tab inside a text makes it `unreadable`.
+- A notice doesn't need `like`. It has no numbers or plurals, so `[correction lg]` and `[correction lg like sw]` are the same heading.
+- An amendment may leave out a district that has had a copy, since its clinics may have moved to another. It's reported as `outdated no_rows`, and isn't told, so its last sum stands on its phone.
+- A bulletin's 16 MiB counts each recipient's newest copy, with the notice that it was sent with. Replaced copies don't count.
