@@ -26,3 +26,26 @@ pub fn all_invisible() -> List<Char> {
 
 // These leave a gap. Unicode counts the braille blank and the null notehead as symbols.
 pub fn all_gaps() -> List<Char> { all_with("Zs") + ['\u{2800}', '\u{1d159}'] }
+
+// What `plain` replaces, row by row as the owner gave it. Each character of `written` is sent as
+// the text at the same place in `sent`.
+const plain_rows: List<(Text, List<Text>)> = [
+  ("‘’", ["'", "'"]),
+  ("“”«»", ["\"", "\"", "\"", "\""]),
+  ("–—−", ["-", "-", "-"]),
+  ("…", ["..."]),
+  ("\u{a0}\u{202f}", [" ", " "]),
+  ("œŒ", ["oe", "OE"]),
+  ("âêîôûëïç", ["a", "e", "i", "o", "u", "e", "i", "c"]),
+  ("ÂÊÎÔÛËÏ", ["A", "E", "I", "O", "U", "E", "I"]),
+]
+
+// A slow model of the replacements.
+pub fn retyped(text: Str) -> Text {
+  var plain: Text = text
+  for (written, sent) in plain_rows {
+    for at, c in written.char_list() { plain = plain.replace("{c}", sent[at]) }
+  }
+
+  plain
+}
