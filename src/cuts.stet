@@ -3,6 +3,7 @@
 // A character is what a reader sees as one, such as a letter with its accents. Numbers are found in
 // the finished text, so those in a template's words or in a text cell are kept whole too.
 import unicode
+import ./letters
 import ./texts { is_invisible, is_space }
 
 pub type Cut = forbidden | inside_word | after_space
@@ -92,6 +93,33 @@ pub fn find(text: Str) -> List<Cut> {
 
   cuts[text.size] = :after_space
   cuts
+}
+
+// Returns the Cut at each byte offset of the text's plain form. That form alone would allow a cut
+// in the `oe` of `œ`, or in the `1...5` of `1…5`, so the text has to allow it
+// too.
+pub fn find_in_plain(text: Str) -> List<Cut> {
+  (as_written, as_plain) = (find(text), find(letters.make_plain(text)))
+  var cuts = List.filled(as_plain.size, Cut.forbidden), written_end = 0, plain_end = 0
+  for c in text.chars {
+    written_end += c.utf8_size()
+    plain_end += letters.plain_size(c)
+    if as_written[written_end] is not :forbidden and not is_before_spaced_sign(text, written_end) {
+      cuts[plain_end] = as_plain[plain_end]
+    }
+  }
+
+  cuts
+}
+
+// Whether a digit and a no-break space come before this offset, and a mark after it, as in `12 %`.
+// `find` leaves that cut as a last resort, but after a plain space it would be the first choice.
+fn is_before_spaced_sign(text: Str, offset: Int) -> Bool {
+  before = text[..offset]
+  number = before.strip_suffix("\u{a0}") else before.strip_suffix("\u{202f}") else return false
+  number.bytes.last() is some('0'..='9')
+    and text[offset..].chars.first() is some(sign)
+    and class_of("{sign}") is :mark
 }
 
 // Whether each character has the class of its own bytes, which run up to the next one or to `stop`.

@@ -1,9 +1,11 @@
-import ./characters { all_gaps, all_invisible, all_with }
+import ./characters { all_gaps, all_invisible, all_with, retyped }
 
 // Puts a bar wherever the text may be cut.
-fn marked(text: Str) -> Text {
+fn marked(text: Str) -> Text { marked_at(text, find(text)) }
+
+fn marked_at(text: Str, cuts: [Cut]) -> Text {
   var pieces = List<Text>(), start = 0
-  for at, cut in find(text) {
+  for at, cut in cuts {
     if cut is :forbidden { continue }
     pieces.push(text[start..at])
     start = at
@@ -75,3 +77,50 @@ test "that goes for every character that draws nothing" {
 
 // Outside a number they're no obstacle, so a long run of them doesn't hold a copy.
 expect marked("1\u{200b}\u{200b}a \u{200f}2") == "1|\u{200b}|\u{200b}|a| |\u{200f}|2"
+
+// ## Plain letters
+
+fn marked_plain(text: Str) -> Text { marked_at(letters.make_plain(text), find_in_plain(text)) }
+
+test "what's written as one character or one number stays whole in plain letters" {
+  (written, plain) = each(
+    ("œ", "oe"),
+    ("Œ", "OE"),
+    ("…", "..."),
+    ("1…5", "1...5"),
+    ("12\u{a0}%", "12 %"),
+    ("1\u{202f}200\u{a0}€", "1 200 €"),
+    ("\u{2212}\u{a0}3", "- 3"),
+    ("1’200–1’300", "1'200-1'300"),
+  )
+  expect marked_plain("é{written}ô") == "é|{plain}|o"
+}
+
+// Elsewhere, a no-break space becomes a space like any other.
+expect find_in_plain("a\u{a0}b\u{202f}:") == find("a b :")
+expect marked_plain("5\u{a0}mg") == "5 |m|g"
+
+table Sign       | text: Str {
+  letter         | "é"
+  circumflex     | "ô"
+  ligature       | "œ"
+  digit          | "1"
+  space          | " "
+  no_break_space | "\u{a0}"
+  percent        | "%"
+  dash           | "–"
+  ellipsis       | "…"
+  line_break     | "\n"
+}
+
+test "a plain text may be cut just where the written one may, except before a number's sign" (
+  signs: List<Sign>,
+) {
+  text = signs.map(sign => "{sign.text}").join("")
+  var expected = marked(text)
+  for mark in ["%", "–", "…", "\u{a0}"] {
+    expected = expected.replace("1\u{a0}|{mark}", "1\u{a0}{mark}")
+  }
+
+  expect marked_plain(text) == retyped(expected)
+}

@@ -31,3 +31,6 @@ pub fn make_plain(text: Str) -> Text {
 
   plain
 }
+
+// The bytes that a character takes in a plain text.
+pub fn plain_size(c: Char) -> Int { replacement_for(c)?.size else c.utf8_size() }
