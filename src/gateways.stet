@@ -1,11 +1,12 @@
-// How much a phone gateway takes in one message.
+// How much a phone gateway takes in one message, and in which letters.
+import ./letters
 
 // The smallest size leaves room for a part's label and a few characters.
 pub type MessageSize = Int where 20 <= it <= 65_536
 
 // `bytes` are those of UTF-8. `sms` counts characters of the GSM 7-bit alphabet, of which one text
-// message has 160.
-pub type Unit = bytes | sms
+// message has 160. `plain` is `sms` with plain letters.
+pub type Unit = bytes | sms | plain
 
 pub data Gateway { size: MessageSize, unit: Unit }
 
@@ -18,12 +19,31 @@ fn is_gsm(c: Char) -> Bool {
   if Int(c) < 128 { gsm_ascii.has(u8(Int(c))) } else { gsm_beyond_ascii.chars.has(c) }
 }
 
+fn is_all_gsm(text: Str) -> Bool { text.chars.all(c => is_gsm(c)) }
+
+// **Plain letters.** What the gateway is sent for a whole copy. Replacing saves nothing unless it
+// leaves all of the copy in the GSM alphabet.
+pub spec fn Gateway.is_sent(self, sent: [u8], text: Str) -> Bool {
+  if @unit is :plain and is_all_gsm(letters.make_plain(text)) {
+    sent == letters.make_plain(text)
+  } else {
+    sent == text
+  }
+}
+
+// This is none if the copy goes as it's written.
+pub fn Gateway.plain_form(self, text: Str) -> Text? {
+  if @unit is not :plain { return none }
+  plain = letters.make_plain(text)
+  if plain != text and is_all_gsm(plain) { plain } else { none }
+}
+
 // If any character isn't in the GSM alphabet, every part is measured as UTF-16. That's safe whether
 // a gateway chooses the encoding for each part or for the whole message.
 pub fn Gateway.encoding_for(self, text: Str) -> Encoding {
   match @unit {
     :bytes => :utf8
-    :sms => if text.chars.all(c => is_gsm(c)) { :gsm } else { :utf16 }
+    :sms | :plain => if is_all_gsm(text) { :gsm } else { :utf16 }
   }
 }
 

@@ -1178,6 +1178,129 @@ test "two amendments, a trial and an ACK at once leave one correction, of the la
   })
 }
 
+// ## Plain letters
+
+const depot_wording =
+  `Le dépôt livrera {boxes} boîtes d’{item} le {due}. Merci d’accuser réception.`
+
+const depot_parts: List<Text> = [
+  `"(1/2) Le dépôt livrera 20 boîtes d’amoxicilline le 20/01/2027. Merci "`,
+  `"(2/2) d’accuser réception."`,
+]
+
+const plain_depot_part =
+  `"(1/1) Le dépot livrera 20 boites d'amoxicilline le 20/01/2027. Merci d'accuser réception."`
+
+// Returns what the report says of Bellevue, or else the refusal.
+fn upload_depot(
+  command: Str,
+  wording: Str = depot_wording,
+  item: Str = "amoxicilline",
+  boxes: Int = 20,
+) -> Text {
+  reply = upload(
+    "{command} jan",
+    "clinic,district,boxes:number,item,due:date\nbellevue,north,{boxes},{item},2027-01-20",
+    "[clinic fr]\n{wording}\n[correction fr]\nRECTIFICATIF\u{a0}:",
+  )
+  reply.lines().get(1)?.strip_prefix("clinic bellevue ") else reply
+}
+
+fn with_bellevue(terms: Str, scenario: fn(Int)) {
+  with_numbers(base => {
+    change_terms(terms)
+    scenario(base)
+  })
+}
+
+fn change_terms(terms: Str) {
+  expect ask("clinic/bellevue", "SUBSCRIBE {terms}\n") == "OK\n"
+}
+
+// Checks that Bellevue is offered the copy with this number, and returns its parts.
+fn offered_as(number: Int) -> List<Text> {
+  lines = ask("clinic/bellevue", "LISTEN\n").lines()
+  expect lines[..2] == ["OK", "COPY {number} jan {lines.size - 2}"]
+  lines[2..].map(line => "{line}")
+}
+
+test "only a plain subscriber gets plain letters, and its terms and its copy outlast a crash" {
+  (terms, expected): (Str, List<Text>) = each(
+    ("fr 160 plain", [plain_depot_part]),
+    ("fr 160 sms", depot_parts),
+    (
+      "fr 40 plain",
+      [
+        `"(1/3) Le dépot livrera 20 boites "`,
+        `"(2/3) d'amoxicilline le 20/01/2027. "`,
+        `"(3/3) Merci d'accuser réception."`,
+      ],
+    ),
+  )
+  with_bellevue(terms, base => {
+    expect upload_depot("PUBLISH") == "waiting"
+    for _ in 0..2 {
+      expect ask("clinic/bellevue", "STATUS\n") == "OK {terms}\n"
+      expect offered_as(base + 1) == expected
+      power_loss()
+      start([])
+    }
+  })
+}
+
+test "letters are replaced last, in the whole copy or not at all, and sizes count what's sent" {
+  (wording, item, expected): (Text, Str, List<Text>) = each(
+    (
+      depot_wording,
+      "amoxicilline ✓",
+      [
+        `"(1/2) Le dépôt livrera 20 boîtes d’amoxicilline ✓ le 20/01/2027. "`,
+        `"(2/2) Merci d’accuser réception."`,
+      ],
+    ),
+    (
+      "«Œuf» “cœur” ‘a’ – — − … âêîôûëïç ÂÊÎÔÛËÏ é Ç",
+      "amoxicilline",
+      [`"(1/1) \"OEuf\" \"coeur\" 'a' - - - ... aeioueic AEIOUEI é Ç"`],
+    ),
+    ("a".repeat(148) + " cœur", "amoxicilline", ["\"(1/1) {"a".repeat(148)} coeur\""]),
+    ("a".repeat(149) + " cœur", "amoxicilline", ["\"(1/2) {"a".repeat(149)} \"", `"(2/2) coeur"`]),
+    (`{if item = "boite"}oui{else}non{end} {item}`, "boîte", [`"(1/1) non boite"`]),
+  )
+  with_bellevue("fr 160 plain", base => {
+    expect upload_depot("PUBLISH", wording, item) == "waiting"
+    expect offered_as(base + 1) == expected
+  })
+}
+
+test "a waiting copy becomes plain with its subscriber's terms, and gets its wording back" {
+  with_bellevue("fr 160 sms", base => {
+    expect upload_depot("PUBLISH") == "waiting"
+    expect offered_as(base + 1) == depot_parts
+    change_terms("fr 160 plain")
+    expect offered_as(base + 1) == [plain_depot_part]
+
+    expect ask("clinic/bellevue", "UNSUBSCRIBE\n") == "OK\n"
+    power_loss()
+    start([])
+    expect offered_as(base + 1) == [plain_depot_part]
+    change_terms("fr 160 sms")
+    expect offered_as(base + 1) == depot_parts
+  })
+}
+
+test "a correction and its notice are sent plainly" {
+  with_bellevue("fr 160 plain", base => {
+    expect upload_depot("PUBLISH") == "waiting"
+    expect ask("clinic/bellevue", "ACK {base + 1}\n") == "OK\n"
+    expect upload_depot("AMEND", boxes: 25) == "waiting correction 1"
+    expect offered_as(base + 2) == [
+      `"(1/1) RECTIFICATIF :\nLe dépot livrera 25 boites d'amoxicilline le 20/01/2027. `
+        + `Merci d'accuser réception."`,
+    ]
+  })
+}
+
 // ## The whole broker against a model
 
 // These are in the report's order. The district has the same name as one of its clinics.

@@ -15,21 +15,39 @@ spec fn ends_at_cuts(bodies: [Text], places: [Cut]) -> Bool {
   }
 }
 
-// Returns the parts without their labels. Nothing is dropped, even a space at a cut.
+// **Dividing.** The parts are the whole text, each ends where a cut is allowed, and each fits.
+spec fn are_parts_of(bodies: [Text], text: Str, places: [Cut], gateway: Gateway) -> Bool {
+  encoding = gateway.encoding_for(text)
+  bodies.join("") == text and ends_at_cuts(bodies, places) and every at, body in bodies {
+    width(label(at + 1, bodies.size), encoding) + width(body, encoding)
+      <= gateway.capacity(encoding)
+  }
+}
+
+// Returns the parts as they're sent, without their labels. Nothing is dropped, even a space at a
+// cut.
 pub fn divide(text: Str, gateway: Gateway) -> List<Text> fails Hold {
-  // **Dividing.** The parts are the whole text, each ends where a cut is allowed, and each fits.
-  claim if succeeds { result.join("") == text }
-  claim if succeeds { ends_at_cuts(result, cuts.find(text)) }
+  claim if succeeds { gateway.is_sent(result.join(""), text) }
   claim if succeeds {
-    every at, body in result {
-      width(label(at + 1, result.size), gateway.encoding_for(text))
-          + width(body, gateway.encoding_for(text))
-        <= gateway.capacity(gateway.encoding_for(text))
+    if gateway.plain_form(text) is some(plain) {
+      are_parts_of(result, plain, cuts.find_in_plain(text), gateway)
+    } else {
+      are_parts_of(result, text, cuts.find(text), gateway)
     }
   }
 
+  if gateway.plain_form(text) is some(plain) {
+    divide_at(plain, cuts.find_in_plain(text), gateway)
+  } else {
+    divide_at(text, cuts.find(text), gateway)
+  }
+}
+
+fn divide_at(text: Str, places: [Cut], gateway: Gateway) -> List<Text> fails Hold {
+  require places.size == text.size + 1
+  claim if succeeds { are_parts_of(result, text, places, gateway) }
+
   encoding = gateway.encoding_for(text)
-  places = cuts.find(text)
 
   // The labels' width depends on the number of parts, which depends on the labels' width.
   for digits in 1..=max_label_digits {

@@ -90,7 +90,7 @@ test "any text comes out whole, in parts that fit and that end between its piece
     }
   }
 
-  size = slack + if unit is :sms { 60 } else { 28 }
+  size = slack + if unit is :bytes { 28 } else { 60 }
   parts = parts_of(text, size, unit) catch :too_long {
     // Each part has at least one piece, so only this many can go over the limit on parts.
     expect ends.size > 999
@@ -99,7 +99,7 @@ test "any text comes out whole, in parts that fit and that end between its piece
 
   var joined = ""
   for at, part in parts {
-    expect bits_in(part, unit) <= size * if unit is :sms { 7 } else { 8 }
+    expect bits_in(part, unit) <= size * if unit is :bytes { 8 } else { 7 }
     joined.add(part.strip_prefix("({at + 1}/{parts.size}) ") else panic("it has no label"))
     expect ends.has(joined.size)
   }

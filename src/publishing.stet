@@ -4,7 +4,9 @@ import ./holds { Hold }
 import ./names { Name, Recipient, RecipientKey }
 import ./parts
 import ./refusals { Refusal, refusal }
-import ./state { CopyNumber, Made, Outcome, OutcomeKey, State, Subscription, WaitingKey }
+import ./state {
+  CopyNumber, Made, Outcome, OutcomeKey, State, Subscription, WaitingCopy, WaitingKey,
+}
 
 // Other writers wait while the copies are made, and one change has to save them all.
 const max_text_per_bulletin = 16 << 20
@@ -362,19 +364,20 @@ fn make_copy(
   edit budget: Budget,
 ) fails Hold | Refusal {
   // What's queued for a subscriber is its own text, in its own language, divided for its gateway.
-  claim before State.queue_copy(_, queued_as, whose, queued_number, bodies) {
-    queued_as == name
+  claim before State.queue_copy(_, whose, queued_number, queued) {
+    queued.bulletin == name
       and whose == subscription
       and queued_number == number
       and bulletin.text_for(subscription.recipient, subscription.language) returns made
-      and bodies.join("") == made
+      and queued.text() == made
+      and subscription.gateway.is_sent(queued.bodies.join(""), made)
       and parts.divide(made, subscription.gateway) returns divided
-      and bodies == divided
+      and queued.bodies == divided
   }
 
   text = bulletin.text_for(subscription.recipient, subscription.language)
   budget.spend(text.size)
-  state.queue_copy(name, subscription, number, parts.divide(text, subscription.gateway))
+  state.queue_copy(subscription, number, WaitingCopy(name, text, subscription.gateway))
 }
 
 fn make_correction(
@@ -387,29 +390,24 @@ fn make_correction(
 ) fails Hold | Refusal {
   // **Corrections.** What's queued is the notice, a line break and the subscriber's own whole text,
   // both in its own language, divided for its gateway.
-  claim before State.queue_correction(_, queued_as, whose, queued_number, bodies, compared) {
-    queued_as == name
+  claim before State.queue_correction(_, whose, queued_number, queued, compared) {
+    queued.bulletin == name
       and whose == subscription
       and queued_number == number
       and bulletin.text_for(subscription.recipient, subscription.language) returns made
       and compared == made
       and bulletin.template.notices.get(subscription.language) is some(notice)
-      and bodies.join("") == notice + "\n" + made
+      and queued.text() == notice + "\n" + made
       and bulletin.with_notice(made, subscription.language) returns noticed
+      and subscription.gateway.is_sent(queued.bodies.join(""), noticed)
       and parts.divide(noticed, subscription.gateway) returns divided
-      and bodies == divided
+      and queued.bodies == divided
   }
 
   text = bulletin.text_for(subscription.recipient, subscription.language)
   whole = bulletin.with_notice(text, subscription.language)
   budget.spend(whole.size)
-  state.queue_correction(
-    name,
-    subscription,
-    number,
-    parts.divide(whole, subscription.gateway),
-    text,
-  )
+  state.queue_correction(subscription, number, WaitingCopy(name, whole, subscription.gateway), text)
 }
 
 // What the report says of a recipient. A copy that isn't waiting was confirmed, since nothing else

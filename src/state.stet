@@ -4,6 +4,7 @@ import server/saved_state
 import server/store
 import ./gateways { Gateway }
 import ./holds { Hold }
+import ./letters
 import ./names { Name, Recipient, RecipientKey }
 import ./parts
 import ./refusals { Refusal, refusal }
@@ -19,14 +20,36 @@ pub type CopyNumber = Int
 // A gateway that keeps a number in a float has it exactly.
 const max_copy_number = (1 << 53) - 1
 
-// A copy that its recipient hasn't confirmed yet. `bodies` are its parts without their labels.
-pub data WaitingCopy { bulletin: Name, bodies: List<Text> }
+// A copy that its recipient hasn't confirmed yet.
+pub data WaitingCopy {
+  bulletin: Name,
+  bodies: List<Text>,     // its parts as they're sent, without their labels
+  written: Text? = none,  // the office's wording, if the parts have plain letters in its place
+}
+
+pub fn WaitingCopy.new(bulletin: Name, text: Str, gateway: Gateway) -> WaitingCopy fails Hold {
+  bodies = parts.divide(text, gateway)
+  written: Text? = if bodies.join("") == text { none } else { text }
+  WaitingCopy { bulletin, bodies, written }
+}
+
+// The office's wording, with the notice if it's a correction.
+pub fn WaitingCopy.text(self) -> Text { @written else @bodies.join("") }
+
+// Whether it's `earlier`, or has the same wording and sends that either as it is or plainly.
+fn WaitingCopy.is_same_as(self, earlier: WaitingCopy) -> Bool {
+  if self == earlier { return true }
+  (text, sent) = (earlier.text(), @bodies.join(""))
+  @bulletin == earlier.bulletin
+    and @text() == text
+    and (sent == text or sent == letters.make_plain(text))
+}
 
 // What's remembered of a recipient's newest copy, even once it's delivered.
 pub data Made {
   number: CopyNumber,
   language: Name,
-  digest: [u8; 32],      // the SHA-256 of its text, without any notice
+  digest: [u8; 32],      // the SHA-256 of its text as it's written, without any notice
   corrections: Int = 0,  // how many the recipient has had of this bulletin, including this one
   notice_size: Int = 0,  // the bytes that come before a correction's text
 }
@@ -191,7 +214,7 @@ pub fn State.keeps_copies(self, before: State, amended: Name? = none) -> Bool {
   still_wait = @waiting.all_changes(before.waiting, (_, was, now) => {
     earlier = was else return true
     later = now else return earlier.bulletin == amended
-    later.bulletin == earlier.bulletin and later.bodies.join("") == earlier.bodies.join("")
+    later.is_same_as(earlier)
   })
 
   still_wait and @outcomes.all_changes(before.outcomes, (key, was, now) => {
@@ -203,14 +226,13 @@ pub fn State.keeps_copies(self, before: State, amended: Name? = none) -> Bool {
 
 spec fn is_same_copy(a: WaitingCopy?, b: WaitingCopy?) -> Bool {
   match (a, b) {
-    (some(one), some(other)) =>
-      one.bulletin == other.bulletin and one.bodies.join("") == other.bodies.join("")
+    (some(one), some(other)) => one.is_same_as(other)
     else => a == b
   }
 }
 
-fn divided_again(waiting: WaitingCopy, gateway: Gateway) -> List<Text>? {
-  parts.divide(waiting.bodies.join(""), gateway) catch _ { return none }
+fn divided_again(waiting: WaitingCopy, gateway: Gateway) -> WaitingCopy? {
+  WaitingCopy(waiting.bulletin, waiting.text(), gateway) catch _ { return none }
 }
 
 // Copies that are waiting keep their language, but are divided again to fit a new gateway.
@@ -241,7 +263,7 @@ pub fn State.subscribe(edit self, subscription: Subscription) fails Refusal {
       and (old @subscriptions.row(subscription.recipient.key()))?.gateway != subscription.gateway {
     every key: WaitingKey {
       if key.0 == subscription.recipient.key() and old @waiting.row(key) is some(was) {
-        @waiting.row(key) is some(now) and divided_again(was, subscription.gateway) == now.bodies
+        @waiting.row(key) is some(now) and divided_again(was, subscription.gateway) == now
       }
     }
   }
@@ -251,16 +273,16 @@ pub fn State.subscribe(edit self, subscription: Subscription) fails Refusal {
     copies = @waiting.all().under(recipient).to_list()
     for at, (key, waiting) in copies {
       invariant every (done, was) in copies[..at] {
-        @waiting.row(done) is some(now) and divided_again(was, subscription.gateway) == now.bodies
+        @waiting.row(done) is some(now) and divided_again(was, subscription.gateway) == now
       }
 
       invariant every other: WaitingKey {
         is_same_copy(@waiting.row(other), old @waiting.row(other))
       }
 
-      bodies = divided_again(waiting, subscription.gateway)
+      divided = divided_again(waiting, subscription.gateway)
         else fail refusal(:size, "copy {key.1} is waiting, and can't be divided to that size")
-      @waiting.put(key, WaitingCopy { ..waiting, bodies })
+      @waiting.put(key, divided)
     }
   }
 
@@ -387,18 +409,17 @@ pub fn State.new_copy_number(edit self, started: Moment) -> CopyNumber fails Ref
 
 pub fn State.queue_copy(
   edit self,
-  bulletin: Name,
   subscription: Subscription,
   number: CopyNumber,
-  take bodies: List<Text>,
+  take waiting: WaitingCopy,
 ) fails Hold {
   spec waiting_key = (subscription.recipient.key(), number)
-  spec outcome_key = (bulletin, subscription.recipient.key())
+  spec outcome_key = ((old waiting).bulletin, subscription.recipient.key())
   claim if fails { identical(self, old self) }
   claim if succeeds {
     old @waiting.row(waiting_key) is none
       and @waiting.differs_only_at(old @waiting, waiting_key)
-      and @waiting.row(waiting_key) == WaitingCopy { bulletin, bodies: old bodies }
+      and @waiting.row(waiting_key) == old waiting
   }
 
   claim if succeeds {
@@ -408,31 +429,30 @@ pub fn State.queue_copy(
       and made.number == number
       and made.language == subscription.language
       and made.corrections == 0
-      and made.has_text((old bodies).join(""))
+      and made.has_text((old waiting).text())
   }
 
-  key = subscription.recipient.key()
-  made = Made { number, language: subscription.language, digest: sha256.sha256(bodies.join("")) }
-  @enqueue(key, number, WaitingCopy { bulletin, bodies })
+  (bulletin, key) = (waiting.bulletin, subscription.recipient.key())
+  made = Made { number, language: subscription.language, digest: sha256.sha256(waiting.text()) }
+  @enqueue(key, number, waiting)
   @outcomes.insert((bulletin, key), :made(made))
 }
 
-// Queues a correction for someone who is outdated. `bodies` are the parts of its notice and `text`.
+// Queues a correction for someone who is outdated. `waiting` has its notice and then `text`.
 pub fn State.queue_correction(
   edit self,
-  bulletin: Name,
   subscription: Subscription,
   number: CopyNumber,
-  take bodies: List<Text>,
+  take waiting: WaitingCopy,
   text: Str,
 ) fails Hold {
   spec waiting_key = (subscription.recipient.key(), number)
-  spec outcome_key = (bulletin, subscription.recipient.key())
+  spec outcome_key = ((old waiting).bulletin, subscription.recipient.key())
   claim if fails { identical(self, old self) }
   claim if succeeds {
     old @waiting.row(waiting_key) is none
       and @waiting.differs_only_at(old @waiting, waiting_key)
-      and @waiting.row(waiting_key) == WaitingCopy { bulletin, bodies: old bodies }
+      and @waiting.row(waiting_key) == old waiting
   }
 
   claim if succeeds {
@@ -445,7 +465,7 @@ pub fn State.queue_correction(
       and made.has_text(text)
   }
 
-  key = subscription.recipient.key()
+  (bulletin, key) = (waiting.bulletin, subscription.recipient.key())
   some(:outdated(earlier, _)) =
     @outcomes.get((bulletin, key)) else panic("only someone who is outdated gets a correction")
 
@@ -454,10 +474,10 @@ pub fn State.queue_correction(
     language: subscription.language,
     digest: sha256.sha256(text),
     corrections: earlier + 1,
-    notice_size: bodies.sum(body => body.size) - text.size,
+    notice_size: waiting.text().size - text.size,
   }
 
-  @enqueue(key, number, WaitingCopy { bulletin, bodies })
+  @enqueue(key, number, waiting)
   @outcomes.put((bulletin, key), :made(made))
 }
 

@@ -10,13 +10,14 @@ fn terms(recipient: Recipient) -> Subscription {
 
 fn State.queue_for(edit self, recipient: Recipient) {
   number = @new_copy_number(Moment.epoch())
-  @queue_copy("jan", terms(recipient), number, ["5 boxes"])
+  @queue_copy(terms(recipient), number, WaitingCopy { bulletin: "jan", bodies: ["5 boxes"] })
 }
 
 fn State.correct_for(edit self, recipient: Recipient) {
   @outdate("jan", recipient.key(), :not_subscribed)
   number = @new_copy_number(Moment.epoch())
-  @queue_correction("jan", terms(recipient), number, ["NEW:\n6 boxes"], "6 boxes")
+  correction = WaitingCopy { bulletin: "jan", bodies: ["NEW:\n6 boxes"] }
+  @queue_correction(terms(recipient), number, correction, "6 boxes")
 }
 
 // Ann's copy of jan is waiting, as number 1.
@@ -111,6 +112,15 @@ test "an ordinary change may divide a waiting copy again, but not drop it or alt
 
   expect not is_kept_by(state => state.confirm_copy(ann, 1))
   expect not is_kept_by(state => state.withdraw("jan"))
+}
+
+test "a waiting copy's parts may take plain letters, so long as it keeps its wording" {
+  earlier = WaitingCopy { bulletin: "jan", bodies: ["5 boîtes"] }
+  plain = WaitingCopy { bulletin: "jan", bodies: ["5 ", "boites"], written: "5 boîtes" }
+  expect plain.is_same_as(earlier) and earlier.is_same_as(plain)
+  expect not WaitingCopy { ..plain, written: none }.is_same_as(earlier)
+  expect not WaitingCopy { ..plain, written: "5 boïtes" }.is_same_as(earlier)
+  expect not WaitingCopy { ..plain, bodies: ["6 boites"] }.is_same_as(earlier)
 }
 
 test "only an amendment of its own bulletin may replace a copy, even one that was delivered" {

@@ -18,7 +18,7 @@ type Command =
   | confirm(CopyNumber)
 
 const usage =
-  "expected SUBSCRIBE language size bytes|sms, UNSUBSCRIBE, STATUS, LISTEN or ACK number"
+  "expected SUBSCRIBE language size bytes|sms|plain, UNSUBSCRIBE, STATUS, LISTEN or ACK number"
 
 fn parse_command(line: Str) -> Command? {
   match line.words().list() {
