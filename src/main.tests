@@ -1,6 +1,8 @@
 // These tests run the real main on a simulated network, disk and clock.
 import json
 import tasks
+import ./characters { retyped }
+import ./gateways { Unit }
 import server/scenarios {
   checkpoint, close, day, main_host, move_clock, power_loss, remove_file, send_sigterm, start, wait,
   write_bytes, write_file,
@@ -1301,6 +1303,56 @@ test "a correction and its notice are sent plainly" {
   })
 }
 
+// The broker wrote these before it had `plain`. Bellevue has `fr 160 sms`, and hasn't confirmed
+// jan.
+const old_data_with_accents: [(Str, [u8])] = embed "../test/old_data_with_accents/"
+
+test "a copy that waits in an earlier version's data can become plain, and isn't made again" {
+  with_server(() => {
+    restore(old_data_with_accents.map(((name, contents)) => ("data/{name}", copy contents)))
+    number = 1_799_499_939_431_859
+    expect offered_as(number) == depot_parts
+    change_terms("fr 160 plain")
+    expect upload_depot(each("PUBLISH", "AMEND")) == "waiting"
+    expect offered_as(number) == [plain_depot_part]
+  })
+}
+
+test "copies are compared as they're written, whichever unit they were sent in" {
+  with_bellevue("fr 160 plain", base => {
+    expect upload_depot("PUBLISH") == "waiting"
+    change_terms(each("fr 160 plain", "fr 160 sms"))
+    for command in ["PUBLISH", "TRY", "AMEND"] { expect upload_depot(command) == "waiting" }
+    expect offered_as(base + 1).size > 0
+
+    reworded = depot_wording.replace("’", "'")
+    expect upload_depot("PUBLISH", reworded)
+      == "ERR changed clinic bellevue already has a different copy of jan\n"
+    expect upload_depot("AMEND", reworded) == "waiting correction 1"
+  })
+}
+
+test "a subscriber can't leave plain while a copy waits that fits only in plain letters" {
+  with_bellevue("fr 20 plain", base => {
+    expect upload_depot("PUBLISH", `dû {due}`) == "waiting"
+    expect ask("clinic/bellevue", "SUBSCRIBE fr 20 sms\nSTATUS\n")
+      == "ERR size copy {base + 1} is waiting, and can't be divided to that size\nOK fr 20 plain\n"
+    expect offered_as(base + 1) == [`"(1/1) du 20/01/2027"`]
+  })
+}
+
+test "a copy follows a subscriber that changes to or from plain as it's published" {
+  (before, after, expected): (Str, Str, List<Text>) =
+    each(("sms", "plain", [plain_depot_part]), ("plain", "sms", depot_parts))
+  with_bellevue("fr 160 {before}", base => {
+    (_, status) = simulate(
+      only: [],
+      () => tasks.all(() => change_terms("fr 160 {after}"), () => upload_depot("PUBLISH")),
+    )
+    expect status == "waiting" and offered_as(base + 1) == expected
+  })
+}
+
 // ## The whole broker against a model
 
 // These are in the report's order. The district has the same name as one of its clinics.
@@ -1312,7 +1364,7 @@ table Party | holder: Str {
 
 type Month = jan | feb
 type Boxes = Int where 1 <= it <= 2
-data Terms { is_french: Bool, is_narrow: Bool }
+data Terms { is_french: Bool, is_narrow: Bool, unit: Unit }
 
 // `confirm` sends the number of `owner`'s oldest copy, whoever that is.
 type Action =
@@ -1326,7 +1378,7 @@ type Action =
 
 type Actions = List<Action> where it.size <= 12
 
-// `text` is without the notice.
+// `text` is as it's written, and without the notice.
 data ModelCopy {
   party: Party,
   month: Month,
@@ -1344,6 +1396,7 @@ data Model {
   copies: List<ModelCopy> = [],
   held: Map<Month, Map<Party, Text>> = Map(),
   outdated: Map<(Party, Month), Text> = Map(),
+  last_units: Map<Party, Unit> = Map(),  // These outlast an UNSUBSCRIBE, as waiting copies do.
   last_number: Int,
 }
 
@@ -1351,15 +1404,15 @@ const model_wordings = """
   [clinic en]
   You will get boxes: \{boxes}
   [clinic fr]
-  Vous recevrez des cartons : \{boxes}
+  Vous recevrez des boîtes d’œufs : \{boxes}
   [district en]
   Your clinics will get boxes: \{boxes}
   [district fr]
-  Vos centres recevront des cartons : \{boxes}
+  Vos centres recevront des boîtes\u{a0}: \{boxes}
   [correction en]
-  NEW
+  NEW…
   [correction fr]
-  NOUVEAU
+  NOUVEAU ✓
   """
 
 fn model_text(party: Party, terms: Terms, amani: Boxes, north: Boxes?) -> Text? {
@@ -1456,7 +1509,7 @@ fn Model.amend(
     if terms.is_french and not has_french_notice { continue }
 
     @outdated.swap_remove((party, month))
-    notice = if terms.is_french { "NOUVEAU\n" } else { "NEW\n" }
+    notice = if terms.is_french { "NOUVEAU ✓\n" } else { "NEW…\n" }
     @copies.push(ModelCopy { party, month, number, terms, text, is_waiting: true, notice })
   }
 
@@ -1472,6 +1525,15 @@ fn Terms.size(self) -> Int {
   if @is_narrow { 24 } else { 160 }
 }
 
+// In the model's copies, just the ASCII characters are GSM's, and none takes two units.
+fn Terms.has_room_for(self, part: Str, whole: Str) -> Bool {
+  if @unit is :bytes or whole.bytes.is_ascii() {
+    part.size <= @size()
+  } else {
+    16 * part.char_count() <= 7 * @size()
+  }
+}
+
 // Sends a request on a new connection, which isn't listening.
 fn ask(holder: Str, request: Str) -> Text {
   log_in(holder)
@@ -1485,7 +1547,8 @@ fn Model.apply(edit self, action: Action) {
   match action {
     :subscribe(party, terms) => {
       language = if terms.is_french { "fr" } else { "en" }
-      expect ask(party.holder, "SUBSCRIBE {language} {terms.size()} bytes\n") == "OK\n"
+      expect ask(party.holder, "SUBSCRIBE {language} {terms.size()} {terms.unit.name}\n") == "OK\n"
+      @last_units[party] = terms.unit
       @terms[party] = terms
     }
     :unsubscribe(party) => {
@@ -1542,14 +1605,17 @@ fn Model.check_offer(self, party: Party) {
 
   count = lines.size - 2
   expect lines[..2] == ["OK", "COPY {oldest.number} {oldest.month.name} {count}"]
+  written = oldest.notice + oldest.text
+  is_plain = @last_units[party] is :plain and not written.contains("✓")
+  expected = if is_plain { retyped(written) } else { written }
   var text = ""
   for at, line in lines[2..] {
     part = json.decode<Text>(line)
-    if @terms.get(party) is some(terms) { expect part.size <= terms.size() }
+    if @terms.get(party) is some(terms) { expect terms.has_room_for(part, expected) }
     text.add(part.strip_prefix("({at + 1}/{count}) ") else panic("it has no label"))
   }
 
-  expect text == oldest.notice + oldest.text
+  expect text == expected
 }
 
 fn check_against_model(terms: [Terms], actions: [Action]) {

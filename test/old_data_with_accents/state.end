@@ -1,0 +1,2 @@
+
+3748842478 2737 6 2 2275
