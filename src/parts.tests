@@ -1,3 +1,4 @@
+import ./characters { retyped }
 import ./gateways { MessageSize, Unit }
 
 fn parts_of(text: Str, size: MessageSize, unit: Unit = :bytes) -> List<Text> {
@@ -105,4 +106,52 @@ test "any text comes out whole, in parts that fit and that end between its piece
   }
 
   expect joined == text
+}
+
+// ## Plain letters
+
+test "a plain part doesn't end inside a replacement, or inside what was written as a number" {
+  expect parts_of("aaaaaaaaaaaaaœ", 20, :plain) == ["(1/2) aaaaaaaaaaaaa", "(2/2) oe"]
+  expect parts_of("aaaaaaaaaa1…5", 20, :plain) == ["(1/2) aaaaaaaaaa", "(2/2) 1...5"]
+  expect parts_of("hausse de 12\u{a0}%.", 20, :plain) == ["(1/2) hausse de ", "(2/2) 12 %."]
+  expect parts_of("vaccin\u{a0}antipolio", 20, :plain) == ["(1/2) vaccin ", "(2/2) antipolio"]
+}
+
+test "a character that can't be made plain leaves the whole copy as it is for sms" (text: Text) {
+  other = each("✓", "À", "`", "o\u{302}")
+  whole = "cœur {text.first_bytes(200)} {other}"
+  expect parts_of(whole, 480, :plain) == parts_of(whole, 480, :sms)
+}
+
+table Typed  | text: Str {
+  letter     | "a"
+  space      | " "
+  circumflex | "ô"
+  ligature   | "Œ"
+  ellipsis   | "…"
+  apostrophe | "’"
+  no_break   | "\u{202f}"
+  euro       | "€"
+}
+
+test "a plain text comes out whole, in parts that fit and that end between its characters" (
+  characters: List<Typed>,
+  slack: Slack,
+) {
+  var text = "", ends = Set<Int>(), sent_size = 0
+  for character in characters {
+    text.add(character.text)
+    sent_size += retyped(character.text).size
+    ends.add(sent_size)
+  }
+
+  parts = parts_of(text, 20 + slack, :plain)
+  var joined = ""
+  for at, part in parts {
+    expect bits_in(part, :plain) <= 7 * (20 + slack)
+    joined.add(part.strip_prefix("({at + 1}/{parts.size}) ") else panic("it has no label"))
+    expect ends.has(joined.size)
+  }
+
+  expect joined == retyped(text)
 }

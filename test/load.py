@@ -129,6 +129,21 @@ def check_largest(office):
     assert office.amend("text", table, both_levels("é 1,4 " * 4784)).startswith("ERR full")
 
 
+# Nearly the most text that a bulletin may have, in plain letters, which saves each copy twice.
+def check_plain(office, holders):
+    for name in ["sums", "groups", "lists", "names", "text"]:
+        assert office.ask(f"WITHDRAW {name}") == "OK"
+    clients = [Client(holder) for holder in holders[:CLINICS]]
+    assert all(client.ask("SUBSCRIBE en 160 plain") == "OK" for client in clients)
+    table = "clinic,district\n" + "".join(f"c{i},d1\n" for i in range(CLINICS))
+    written, plain = "cœur… 1,2 " * 2570 + "fin", "coeur... 1,2 " * 2570 + "fin"
+    assert count(office.publish("plain", table, f"[clinic en]\n{written}\n"), "waiting") == CLINICS
+    assert count(office.amend("plain", table, f"[clinic en]\n{written}.\n"), "waiting correction 1") == CLINICS
+    assert clients[0].ask("LISTEN") == "OK" and clients[0].receive(160) == f"NEW:\n{plain}."
+    assert clients[1].ask("SUBSCRIBE en 140 bytes") == "OK"
+    assert clients[1].ask("LISTEN") == "OK" and clients[1].receive(140) == f"NEW:\n{written}."
+
+
 # Uses up numbers as fast as it can, and returns one clinic's first and last. They mustn't overtake
 # the clock, since that's all that a broker with no data has to go by.
 def race_through_numbers(holders):
@@ -178,6 +193,7 @@ def main():
         office = Client("office/o")
         assert count(office.publish("second", table, template), "delivered") == len(holders)
         check_largest(office)
+        check_plain(office, holders)
 
         server.terminate()
         assert server.wait(timeout=20) == 0, "the broker didn't stop cleanly"
