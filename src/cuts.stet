@@ -95,13 +95,38 @@ pub fn find(text: Str) -> List<Cut> {
   cuts
 }
 
+// Whether this offset of a plain form comes after a whole number of the written characters, at a
+// place where those may be cut.
+spec fn follows_written_cut(offset: Int, written: [Char], cuts: [Cut]) -> Bool {
+  any count in 1..=written.size {
+    letters.spelled_plainly(written[..count]).size == offset
+      and cuts.get(written[..count].sum(c => c.utf8_size())) is some(:after_space | :inside_word)
+  }
+}
+
 // Returns the Cut at each byte offset of the text's plain form. That form alone would allow a cut
 // in the `oe` of `œ`, or in the `1...5` of `1…5`, so the text has to allow it
 // too.
 pub fn find_in_plain(text: Str) -> List<Cut> {
+  claim result.size == letters.make_plain(text).size + 1
+  claim every offset, cut in result {
+    cut is :forbidden or cut == find(letters.make_plain(text))[offset]
+  }
+
+  claim every offset, cut in result {
+    cut is :forbidden or follows_written_cut(offset, text.char_list(), find(text))
+  }
+
   (as_written, as_plain) = (find(text), find(letters.make_plain(text)))
   var cuts = List.filled(as_plain.size, Cut.forbidden), written_end = 0, plain_end = 0
-  for c in text.chars {
+  characters = text.char_list()
+  for at, c in characters {
+    invariant written_end == characters[..at].sum(done => done.utf8_size())
+    invariant plain_end == letters.spelled_plainly(characters[..at]).size
+    invariant every offset, cut in cuts {
+      cut is :forbidden or follows_written_cut(offset, characters, as_written)
+    }
+
     written_end += c.utf8_size()
     plain_end += letters.plain_size(c)
     if as_written[written_end] is not :forbidden and not is_before_spaced_sign(text, written_end) {

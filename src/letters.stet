@@ -23,9 +23,32 @@ table replacement_for(c: Char) -> Str? {
   else                                   => none
 }
 
+// **Figures.** No ASCII character is replaced, none is dropped or becomes a digit, and a minus
+// stays one.
+claim every c: Char {
+  if replacement_for(c) is some(letters) {
+    Int(c) >= 128 and letters.size > 0 and not letters.bytes.any(byte => byte.is_digit())
+  }
+}
+
+claim replacement_for('\u{2212}') == "-"
+
+// The characters in order, each as its replacement or else as itself.
+pub spec fn spelled_plainly(characters: [Char]) -> [u8] {
+  characters.flat_map(c => if replacement_for(c) is some(letters) {
+    letters.bytes
+  } else {
+    "{c}".bytes
+  })
+}
+
 pub fn make_plain(text: Str) -> Text {
+  claim result.bytes == spelled_plainly(text.char_list())
+
   var plain = ""
-  for c in text.chars {
+  for at, c in text.char_list() {
+    invariant plain.bytes == spelled_plainly(text.char_list()[..at])
+
     if replacement_for(c) is some(letters) { plain.add(letters) } else { plain.push_char(c) }
   }
 

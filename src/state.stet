@@ -28,6 +28,13 @@ pub data WaitingCopy {
 }
 
 pub fn WaitingCopy.new(bulletin: Name, text: Str, gateway: Gateway) -> WaitingCopy fails Hold {
+  claim if succeeds {
+    result.bulletin == bulletin
+      and result.text() == text
+      and parts.divide(text, gateway) returns divided
+      and result.bodies == divided
+  }
+
   bodies = parts.divide(text, gateway)
   written: Text? = if bodies.join("") == text { none } else { text }
   WaitingCopy { bulletin, bodies, written }
