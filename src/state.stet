@@ -283,6 +283,7 @@ pub fn State.subscribe(edit self, subscription: Subscription) fails Refusal {
         @waiting.row(done) is some(now) and divided_again(was, subscription.gateway) == now
       }
 
+      // No copy's wording changes, even if a later copy gets the change refused.
       invariant every other: WaitingKey {
         is_same_copy(@waiting.row(other), old @waiting.row(other))
       }
