@@ -38,7 +38,7 @@ A request is a line of UTF-8, and the first is `LOGIN token`. A reply starts wit
 
 | A clinic or a district sends | To |
 |-|-|
-| `SUBSCRIBE language size unit` | Subscribe, or change its terms. This outlasts the connection. The size is 20 to 65,536 and includes the part's label. The unit is `bytes` of UTF-8, or `sms`, where 160 means 160 GSM characters, or 70 UTF-16 units if the copy has any others |
+| `SUBSCRIBE language size unit` | Subscribe, or change its terms. This outlasts the connection. The size is 20 to 65,536 and includes the part's label. The unit is `bytes` of UTF-8, or `sms`, where 160 means 160 GSM characters, or 70 UTF-16 units if the copy has any others. `plain` is `sms` with plain letters, as below |
 | `UNSUBSCRIBE`, `STATUS` | End its subscription, or see it |
 | `LISTEN` | Get its oldest waiting copy, now or when there is one: `COPY number bulletin count`, and then `count` parts, each a JSON string on its own line |
 | `ACK number` | Confirm a copy, and get the next. Until then, each `LISTEN` sends it again, so a gateway should skip a number that it has already passed on |
@@ -57,6 +57,24 @@ A request is a line of UTF-8, and the first is `LOGIN token`. A reply starts wit
 **To release held copies, publish again under the same name.** Only those who have no copy get one, so it's also safe to repeat a `PUBLISH` whose reply was lost. It's refused with `ERR changed` if anyone's newest copy would now read differently, apart from its notice. It leaves those who are outdated as they are.
 
 A copy is held for one of these reasons: `missing`, `unreadable` or `ambiguous`, each with the column and the table's line; `not_subscribed`, `no_rows`, `no_wording`, `empty_list`, `empty`, `too_long`, `indivisible` (a number or a character is wider than a part) or `backlog`. src/holds.stet explains those, and src/refusals.stet the codes after `ERR`.
+
+## Plain letters
+One curly apostrophe takes a text message from 160 characters to 70. With the unit `plain`, as in `SUBSCRIBE fr 160 plain`, these characters are replaced, whether they come from the template, the table or a notice:
+
+| Written | Sent |
+|-|-|
+| `‘` `’` | `'` |
+| `“` `”` `«` `»` | `"` |
+| `–` `—` `−` (U+2013, U+2014, U+2212) | `-` |
+| `…` | `...` |
+| No-break spaces (U+00A0, U+202F) | A plain space |
+| `œ` `Œ` | `oe` `OE` |
+| `â` `ê` `î` `ô` `û` `ë` `ï` `ç` | `a` `e` `i` `o` `u` `e` `i` `c` |
+| `Â` `Ê` `Î` `Ô` `Û` `Ë` `Ï` | `A` `E` `I` `O` `U` `E` `I` |
+
+Each is a single code point, and nothing else is replaced. A part's size counts what's sent. **If a copy would still have a character outside the GSM alphabet,** such as `✓` or `À`, that whole copy goes as it does for `sms`.
+
+Conditions, lists and sums go by the table as it's typed, and `PUBLISH` and `AMEND` compare texts as they're written. Waiting copies follow a subscriber that changes to `plain` or away from it, under the same numbers.
 
 ## Amending a bulletin
 `AMEND` takes the whole table and template again, with the same checks and limits as `PUBLISH`. An unknown name gets `ERR unknown`, and a table that leaves out a clinic that has had a copy gets `ERR changed`. To cancel a delivery, set it to 0. A text message can't be called back, so send `TRY` first.
@@ -114,6 +132,8 @@ Each `PUBLISH` or `AMEND` uses up a copy number for every subscriber. Numbers ar
 
 Publishing 50,000 rows to 500 clinics took under 0.1 s. The costliest template that was tried took 11 s, during which other writes wait. An `AMEND` or a `TRY` works each changed text out twice, so it can take twice as long, and other writes wait for it too.
 
+A copy whose letters are replaced takes two or three times as long to divide, and is saved in both forms while it waits. Publishing 16 MiB of such copies took up to 2.3 s, and changing the gateway of a subscriber with 100 of the longest took up to 1 s.
+
 ## What's proved, and what isn't
 The numbers are those of the rules in NOTES.md. The proofs start from a table, a template and a command as the broker has read them, and take the store's word for what it saves.
 
@@ -121,11 +141,11 @@ The numbers are those of the rules in NOTES.md. The proofs start from a table, a
 |-|-|-|
 | 1. No blanks | A copy is made only if every row has each value that the wording needs of it, in each branch that's taken and each entry of a list. Its text is the wording with each value in its place: the sum, the shared value, the first or last date, or the count. Each condition takes the right branch | Which cells are blank or unreadable, which entries have nothing to see, and the order of a list. Choosing a plural form, writing numbers and dates, and that a text prints as it was typed. That a copy isn't held without cause |
 | 2. Sums | A sum is exactly that of its rows. A list's entry gets all the rows that have its value, and no others. No clinic is in two districts, and a district's sum is the sum over its clinics' own rows. Publishing again succeeds only if everyone's newest copy would still match its saved digest, unless they're outdated | Working out and comparing those digests |
-| 3. Cuts | A part ends only where a character starts, and never between two digits, between a digit and a sign or mark that touches it, or around one space or mark between digits. Invisible characters there make no difference | Where characters start, which is left to Stet's Unicode library, and which of them are digits, marks, spaces or invisible |
-| 4. Parts | The parts that are queued are the whole text, in order, and each fits the subscriber's gateway along with its label. Waiting copies are divided again for a new gateway, with the same text | Measuring GSM and UTF-16, and writing the parts as JSON |
+| 3. Cuts | A part ends only where a character starts, and never between two digits, between a digit and a sign or mark that touches it, or around one space or mark between digits. Invisible characters there make no difference. With plain letters, that holds of both the written text and the sent one, so no part ends inside a replacement | Where characters start, which is left to Stet's Unicode library, and which of them are digits, marks, spaces or invisible. That a plain `12 %` stays whole if its space was a no-break one |
+| 4. Parts | The parts that are queued are the whole text, in order, apart from rule 16's replacements. As it's sent, each fits the subscriber's gateway along with its label. Waiting copies are divided again for a new gateway, from the same written text | Measuring GSM and UTF-16, and writing the parts as JSON |
 | 5. Privacy | What's queued for a subscriber is the wording for its level and language, filled in from all of its own rows and no others, after the notice if it's a correction. No other row changes its text or its number. A `SUBSCRIBE` saves the terms that it asks for, and neither it nor an `UNSUBSCRIBE` changes anyone else's. A session is sent only its holder's copies and status, which don't depend on anyone else's, and the refusal of an `ACK` or a new gateway names nothing of another's | Sign-in, and which wording a heading starts. That the replies as a whole don't depend on others' rows, by running the broker on two tables |
 | 6. The report | After a `PUBLISH` or an `AMEND`, everyone who subscribes or is in the table has an outcome, and the report has a line for each. A copy that's reported as made was queued, and it's `delivered` only once it has stopped waiting | The reason for a hold, and that a hold stays in the report until its bulletin is published again or amended |
-| 7. Delivery | An `ACK` removes just the caller's copy with that number, a `WITHDRAW` just its bulletin's copies, and an `AMEND` just those of rule 13. No other change removes a waiting copy or alters its text. A copy is never made again unless its bulletin is withdrawn or amended, and only one that's reported as made is queued. The oldest is offered first | That a listener is woken. Races, crashes and disk faults, in a simulation |
+| 7. Delivery | An `ACK` removes just the caller's copy with that number, a `WITHDRAW` just its bulletin's copies, and an `AMEND` just those of rule 13. No other change removes a waiting copy or alters its text, except to put plain letters in or take them out. A copy is never made again unless its bulletin is withdrawn or amended, and only one that's reported as made is queued. The oldest is offered first | That a listener is woken. Races, crashes and disk faults, in a simulation |
 | 8. Capitals | A condition with the `clinic` or `district` column on either side takes the same branch for any spelling of either, and capitals alone never make it hold a copy. Rows with different names do hold it | Lowering the table's own clinics and districts |
 | 9. Hidden characters | Nothing | All of it, against a model |
 | 10. Bare numbers | Only that a `:number` column is summed, as in rule 2 | That a column with no kind is refused for a number, against a model |
@@ -134,6 +154,8 @@ The numbers are those of the rules in NOTES.md. The proofs start from a table, a
 | 13. Amendments | An `AMEND` succeeds only if its table has every clinic that has had a copy. Afterwards, everyone who has had one is outdated, or their text from the new table matches their newest copy's saved digest. A copy stops waiting just if its recipient is due a correction, and only the newest can be waiting. Other bulletins' copies and reports don't change | Working out and comparing those digests. That nobody is outdated without cause, and the reason. That a listener moves on |
 | 14. Corrections | Only someone who was outdated, or whose text can't be made or no longer matches its digest, gets a correction, and their count goes up by one. It's the notice for their language, a line break and their whole text. A first copy has no notice | Reading the notices, and that they count toward the limits |
 | 15. Trials | The store is told to discard the edits of a `TRY`, and not those of an `AMEND` | That it does discard them, and that the two get the same reply |
+| 16. Plain letters | What's queued for a `plain` subscriber, or divided again for one, is its written text with each character in the broker's table replaced and every other as it was. If that wouldn't all be GSM, it's the written text. No replacement is empty, has a digit or stands for an ASCII character | That the broker's table is the one above, for every code point, and which characters are GSM's |
+| 17. Not plain | What's queued or divided again for `sms` or `bytes` is exactly the written text, even if the copy was plain before | That it's divided as earlier versions did, by examples |
 
 Where the proofs stop:
 - Reading tables, templates and commands is only tested, and so is writing out the replies. So is that a valid request is accepted, where generated wordings and runs of the whole broker are compared with models.
@@ -143,4 +165,4 @@ Where the proofs stop:
 
 Also checked at run time: a text that's compared has no invisible character and no spare space. And before each change is saved: a copy that's reported as made is queued, nothing else is queued, only an `AMEND` of its bulletin replaces one, and only that, an `ACK` or a `WITHDRAW` removes one.
 
-test/load.py runs the built broker with 510 listeners, amendments, its largest inputs and lost data.
+test/load.py runs the built broker with 510 listeners, amendments, plain letters, its largest inputs and lost data.
