@@ -135,34 +135,37 @@ Publishing 50,000 rows to 500 clinics took under 0.1 s. The costliest template t
 A copy whose letters are replaced takes two or three times as long to divide, and is saved in both forms while it waits. Publishing 16 MiB of such copies took up to 2.3 s, and changing the gateway of a subscriber with 100 of the longest took up to 1 s.
 
 ## What's proved, and what isn't
-The numbers are those of the rules in NOTES.md. The proofs start from a table, a template and a command as the broker has read them, and take the store's word for what it saves.
+The numbers are those of the rules in NOTES.md. Some gaps are shared by several rules, and those are listed once, below the table.
 
 | Rule | Proved | Only tested |
 |-|-|-|
-| 1. No blanks | A copy is made only if every row has each value that the wording needs of it, in each branch that's taken and each entry of a list. Its text is the wording with each value in its place: the sum, the shared value, the first or last date, or the count. Each condition takes the right branch | Which cells are blank or unreadable, which entries have nothing to see, and the order of a list. Choosing a plural form, writing numbers and dates, and that a text prints as it was typed. That a copy isn't held without cause |
-| 2. Sums | A sum is exactly that of its rows. A list's entry gets all the rows that have its value, and no others. No clinic is in two districts, and a district's sum is the sum over its clinics' own rows. Publishing again succeeds only if everyone's newest copy would still match its saved digest, unless they're outdated | Working out and comparing those digests |
-| 3. Cuts | A part ends only where a character starts, and never between two digits, between a digit and a sign or mark that touches it, or around one space or mark between digits. Invisible characters there make no difference. With plain letters, that holds of both the written text and the sent one, so no part ends inside a replacement | Where characters start, which is left to Stet's Unicode library, and which of them are digits, marks, spaces or invisible. That a plain `12 %` stays whole if its space was a no-break one |
-| 4. Parts | The parts that are queued are the whole text, in order, apart from rule 16's replacements. As it's sent, each fits the subscriber's gateway along with its label. Waiting copies are divided again for a new gateway, from the same written text | Measuring GSM and UTF-16, and writing the parts as JSON |
-| 5. Privacy | What's queued for a subscriber is the wording for its level and language, filled in from all of its own rows and no others, after the notice if it's a correction. No other row changes its text or its number. A `SUBSCRIBE` saves the terms that it asks for, and neither it nor an `UNSUBSCRIBE` changes anyone else's. A session is sent only its holder's copies and status, which don't depend on anyone else's, and the refusal of an `ACK` or a new gateway names nothing of another's | Sign-in, and which wording a heading starts. That the replies as a whole don't depend on others' rows, by running the broker on two tables |
-| 6. The report | After a `PUBLISH` or an `AMEND`, everyone who subscribes or is in the table has an outcome, and the report has a line for each. A copy that's reported as made was queued, and it's `delivered` only once it has stopped waiting | The reason for a hold, and that a hold stays in the report until its bulletin is published again or amended |
-| 7. Delivery | An `ACK` removes just the caller's copy with that number, a `WITHDRAW` just its bulletin's copies, and an `AMEND` just those of rule 13. No other change removes a waiting copy or alters its text, except to put plain letters in or take them out. A copy is never made again unless its bulletin is withdrawn or amended, and only one that's reported as made is queued. The oldest is offered first | That a listener is woken. Races, crashes and disk faults, in a simulation |
-| 8. Capitals | A condition with the `clinic` or `district` column on either side takes the same branch for any spelling of either, and capitals alone never make it hold a copy. Rows with different names do hold it | Lowering the table's own clinics and districts |
-| 9. Hidden characters | Nothing | All of it, against a model |
-| 10. Bare numbers | Only that a `:number` column is summed, as in rule 2 | That a column with no kind is refused for a number, against a model |
+| 1. No blanks | A copy is made only if its rows have every value that it needs. Its text is the wording with the right sum, text, date or count in each place, and the right branch of each condition | Which cells are blank or unreadable. The order of a list, and which entries it leaves out as empty. Choosing a plural form, and printing numbers, dates and texts |
+| 2. Sums | A sum is exactly that of its rows, and a list's entry has just the rows with its value. No clinic is in two districts, and a district's sum is the total of its clinics' sums. Publishing again is refused if it would change anyone's newest copy, unless they're outdated | |
+| 3. Cuts | No part ends inside a character or a number. A number includes a mark that touches it, and one space or mark between its digits, whatever invisible characters are among them. With `plain`, that holds of both the written text and the sent one, and no part ends inside a replacement | Where characters start, and which are digits, marks, spaces or invisible. `%` and `€` are marks, but `°` isn't. That `12 %` with a no-break space stays whole with `plain` |
+| 4. Parts | When a copy is made, its parts in order are its whole text, apart from rule 16's replacements. Each fits the gateway with its label, as the broker measures them | That measuring, in every unit: how much a message holds, and how much a part takes |
+| 5. Privacy | A subscriber's copy is the clinics' or the districts' wording in its language, filled in from all of its own rows and no others. No other row changes that text or the copy's number. A subscriber can change only its own terms, and they're saved as it asked. It's sent only its own copies and status, and the refusal of an `ACK` or a new gateway names nothing of another's | Signing in, and which wording belongs to which heading. That a subscriber's replies, taken together, don't depend on others' rows |
+| 6. The report | After a `PUBLISH` or an `AMEND`, the report has a line for everyone who subscribes or is in the table. A copy is `waiting` or `delivered` only if it was queued, and `delivered` only once it has stopped waiting | The reason for a hold, and that a hold stays in the report until its bulletin is published again or amended |
+| 7. Delivery | An `ACK` removes just the caller's copy with that number, a `WITHDRAW` just its bulletin's copies, and an `AMEND` just those of rule 13. Nothing else removes a waiting copy or alters its text, except to put plain letters in or take them out. A copy is never made again unless its bulletin is withdrawn or amended. Nothing is queued that the report doesn't show, and the oldest copy is offered first | That a listener is told of a new copy. Races, crashes and disk faults, in a simulation |
+| 8. Capitals | A condition on the `clinic` or `district` column takes the same branch however either side is capitalized, and capitals alone never make it hold a copy. Rows with different names do hold it | That the table's own clinics and districts are put in lower case |
+| 9. Hidden characters | Nothing | All of it |
+| 10. Bare numbers | Only that a `:number` column is summed, as in rule 2 | That a column with no kind is refused if it has a number |
 | 11. Own line | Only that a copy is filled in from its own rows, as in rule 5 | That each line is read as one row, and that a second header is refused |
-| 12. New numbers | Each copy that a `PUBLISH` or an `AMEND` queues has a number above both the saved counter and the start time that it's given, and below 2^53. The counter then covers it, and no change lowers the counter | Reading the start time, that an earlier run's numbers are below it, and that numbers are positive. The whole rule, through restores, losses, crashes and slow clocks |
-| 13. Amendments | An `AMEND` succeeds only if its table has every clinic that has had a copy. Afterwards, everyone who has had one is outdated, or their text from the new table matches their newest copy's saved digest. A copy stops waiting just if its recipient is due a correction, and only the newest can be waiting. Other bulletins' copies and reports don't change | Working out and comparing those digests. That nobody is outdated without cause, and the reason. That a listener moves on |
-| 14. Corrections | Only someone who was outdated, or whose text can't be made or no longer matches its digest, gets a correction, and their count goes up by one. It's the notice for their language, a line break and their whole text. A first copy has no notice | Reading the notices, and that they count toward the limits |
-| 15. Trials | The store is told to discard the edits of a `TRY`, and not those of an `AMEND` | That it does discard them, and that the two get the same reply |
-| 16. Plain letters | What's queued for a `plain` subscriber, or divided again for one, is its written text with each character in the broker's table replaced and every other as it was. If that wouldn't all be GSM, it's the written text. No replacement is empty, has a digit or stands for an ASCII character | That the broker's table is the one above, for every code point, and which characters are GSM's |
-| 17. Not plain | What's queued or divided again for `sms` or `bytes` is exactly the written text, even if the copy was plain before | That it's divided as earlier versions did, by examples |
+| 12. New numbers | A new copy's number is above every number that the saved data has used, above the broker's start time in microseconds, and below 2^53 | Reading the clock, and that numbers are positive. That they're still new after the data is restored or lost |
+| 13. Amendments | An `AMEND` is refused unless its table has every clinic that has had a copy. Afterwards, everyone who has had one is outdated, or their newest copy agrees with the new table. It drops a waiting copy just when a correction is due, and only the newest can be waiting. Other bulletins' copies and reports don't change | The reason that someone is outdated. That a listener moves on from a replaced copy |
+| 14. Corrections | Someone gets a correction only if they were outdated, or their text has changed or can't be made. It's the notice in their language, a line break and their whole text, and their count goes up by one. A first copy has no notice | That notices count toward the limits |
+| 15. Trials | The store is told to discard what a `TRY` does, and not what an `AMEND` does | That it does discard it, and that the two get the same reply |
+| 16. Plain letters | When a copy is made for `plain`, it's the written text with just the broker's replacements. If that wouldn't all be GSM, it's the written text. No replacement is empty, has a digit or replaces an ASCII character | That the broker's replacements are those in the table under "Plain letters", and which characters are GSM's |
+| 17. Not plain | When a copy is made for `sms` or `bytes`, it's exactly the written text | That it's divided as earlier versions divided it |
 
 Where the proofs stop:
-- Reading tables, templates and commands is only tested, and so is writing out the replies. So is that a valid request is accepted, where generated wordings and runs of the whole broker are compared with models.
-- They cover calls that return, and not that there's no panic.
-- The proofs of rules 7 and 13 rely on the saved copies agreeing with the saved reports. That's proved of an empty store and of every change, but data on disk isn't checked for it at startup.
-- A clinic can tell how long a reply takes, and whether a bulletin went out at all. A mistake in another's row can get the whole table refused.
+- **Changing terms while a copy waits (rules 3, 4, 16 and 17).** It's proved that the copy keeps its text, as written or in plain letters. It's only tested that it's in the right one of those, and is properly divided for the gateway.
+- **Holding too much back.** It's only tested that a valid request is accepted, and that nobody is held or outdated without cause. REVIEWS.md has two kinds of list that are wrongly held.
+- **Requests and replies.** Reading tables, templates and commands is only tested. So is that each command is then carried out, on the bulletin that it names, and so is writing the replies and the parts' JSON.
+- **Whether a text has changed (rules 2, 13 and 14).** The broker tells by a saved SHA-256 digest of the earlier text. Working that out is only tested.
+- **Saved data.** The proofs trust the store to keep what it's given. Rules 7 and 13 also need the saved copies to agree with the saved reports. That's proved of an empty store and of every change, but data on disk isn't checked for it at startup.
+- **Panics.** It isn't proved that a request finishes without one.
+- **What a clinic can still learn (rule 5).** It can tell how long a reply takes, and whether a bulletin went out at all. A mistake in another's row can get the whole table refused.
 
-Also checked at run time: a text that's compared has no invisible character and no spare space. And before each change is saved: a copy that's reported as made is queued, nothing else is queued, only an `AMEND` of its bulletin replaces one, and only that, an `ACK` or a `WITHDRAW` removes one.
+The broker also checks some of this as it runs. Before it saves a change, it checks that new copies agree with the report, and that no copy is dropped or replaced except by an `ACK`, a `WITHDRAW` or an `AMEND` of its bulletin. It checks too that the texts it compares have no invisible character and no spare space.
 
 test/load.py runs the built broker with 510 listeners, amendments, plain letters, its largest inputs and lost data.
