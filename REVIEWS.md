@@ -27,7 +27,7 @@ Both are reported to the office, so nothing is lost silently. Both use this tabl
 **2. In every unit, numbers that are separated by a comma and a no-break space are taken for one number.**
 - **Input:** 6 rows, `SUBSCRIBE fr 160 sms`, and the wording `Livraisons : {each due}{due}{between},␣{end}`. For `plain` and `bytes` at 160, 14 rows do it.
 - **Right answer:** the copy is sent, with a cut between two of the dates. Two characters stand between the digits, so by the same sentence of README.md, and the owner's decision on `(020) 123 4567`, they aren't one number. On the screen this looks just like the `, ` that NOTES.md recommends for such a list.
-- **What it did:** `clinic a held indivisible`, and nothing was sent. Mending it for `sms` and `bytes` would change what they get today, if only from nothing to a copy.
+- **What it did:** `clinic a held indivisible`, and nothing was sent. It also costs parts: 5 rows take two, where the same list with `, ` takes one. Note that the ticket asks for `sms` and `bytes` to get what they get today.
 
 ### For the owner to decide
 I saw each of these. The first three are the open questions in NOTES.md.
