@@ -18,6 +18,9 @@ const holders: List<Text> = [
   "clinic/north",
   "clinic/tumaini",
   "district/north",
+  "clinic/a",
+  "clinic/b",
+  "district/n",
 ]
 
 fn token_of(holder: Str) -> Text { "secret-token-of-{holder}" }
@@ -537,22 +540,20 @@ fn publish_lines(name: Str, lines: [Text], line_end: Str = "\n") -> Text {
   send(office, publish_request(name, lines.join(line_end), boxes_wordings))
 }
 
-// Confirms every copy that waits for one of the readers, and returns their parts.
-fn parts_read() -> List<Text> {
-  var parts = List<Text>()
-  for holder in readers {
-    reconnect(holder)
-    var heard = send(holder, "LISTEN\n")
-    while heard.words().list() is ["OK", "COPY", number, ..] {
-      parts.append(heard.lines()[2..].map(line => json.decode<Text>(line)))
-      heard = send(holder, "ACK {number}\n")
-    }
-
-    expect heard == "OK\n"
+// Confirms every copy that waits for the holder, and returns their parts.
+fn parts_for(holder: Str) -> List<Text> {
+  reconnect(holder)
+  var parts = List<Text>(), heard = send(holder, "LISTEN\n")
+  while heard.words().list() is ["OK", "COPY", number, ..] {
+    parts.append(heard.lines()[2..].map(line => json.decode<Text>(line)))
+    heard = send(holder, "ACK {number}\n")
   }
 
+  expect heard == "OK\n"
   parts
 }
+
+fn parts_read() -> List<Text> { readers.flat_map(holder => parts_for(holder)) }
 
 // Publishes a table that has to be refused and to change nothing, and returns the reply.
 fn refusal_of(lines: [Text], line_end: Str = "\n") -> Text {
@@ -1177,6 +1178,71 @@ test "two amendments, a trial and an ACK at once leave one correction, of the la
       "(1/1) CORRECTION:\n{boxes} boxes on 14/01/2027.",
       "(1/1) CORRECTION:\n{boxes + 20} boxes in all.",
     ]
+  })
+}
+
+// ## Tables that leave clinics out
+
+const total_wordings = "[clinic en]\n\{boxes} boxes\n[district en]\nTotal \{boxes}\n"
+const total_template = total_wordings + "[correction en]\nCORRECTION:\n"
+
+// In `figures`, a=10 stands for a row of clinic a, in district n.
+fn upload_boxes(command: Str, figures: Str, wordings: Str = total_template) -> Text {
+  rows = figures.words().map(figure => figure.replace("=", ",n,") + "\n")
+  upload("{command} jan", "clinic,district,boxes:number\n" + rows.join(""), wordings)
+}
+
+fn with_subscribers(subscribers: [Text], scenario: fn(), terms: Str = "en 160 sms") {
+  with_server(() => {
+    for holder in subscribers { subscribe(holder, terms) }
+    scenario()
+  })
+}
+
+const lacks_a = "ERR changed clinic a was in the last table of jan, "
+  + "so a table with fewer rows has to include it\n"
+
+test "publishing only the mended row is refused, even after a crash" {
+  with_subscribers(["clinic/b", "district/n"], () => {
+    report = upload_boxes("PUBLISH", "a=10 b= c=30")
+    for _ in 0..2 {
+      expect upload_boxes("PUBLISH", "b=25") == lacks_a
+      expect ask(office, "REPORT jan\n") == report
+      expect parts_for("clinic/b") == [] and parts_for("district/n") == []
+      power_loss()
+      start([])
+    }
+
+    _ = upload_boxes("PUBLISH", "a=10 b=25 c=30")
+    expect parts_for("clinic/b") == ["(1/1) 25 boxes"]
+    expect parts_for("district/n") == ["(1/1) Total 65"]
+  })
+}
+
+test "amending only the changed row is refused, but a clinic that had no copy may be renamed" {
+  with_subscribers(["clinic/b", "district/n"], () => {
+    _ = upload_boxes("PUBLISH", "a=10 b=20 c=30")
+    expect parts_for("clinic/b") == ["(1/1) 20 boxes"]
+    expect parts_for("district/n") == ["(1/1) Total 60"]
+    for command in ["TRY", "AMEND"] { expect upload_boxes(command, "b=25") == lacks_a }
+
+    expect upload_boxes("AMEND", "a=10 b=20 d=35").starts_with("OK 4\n")
+    expect parts_for("district/n") == ["(1/1) CORRECTION:\nTotal 65"]
+    expect parts_for("clinic/b") == []
+  })
+}
+
+test "publishing again can't leave out a clinic that's outdated" {
+  with_subscribers(["clinic/a", "clinic/b", "district/n"], () => {
+    outdated = "\nclinic a outdated no_notice en\n"
+    _ = upload_boxes("PUBLISH", "a=10 b=", total_wordings)
+    expect upload_boxes("AMEND", "a=12 b=", total_wordings).contains(outdated)
+    expect upload_boxes("PUBLISH", "b=20 c=5", total_wordings)
+      == "ERR changed clinic a has had a copy of jan, so the table has to include it\n"
+
+    expect upload_boxes("PUBLISH", "a=12 b=20", total_wordings).contains(outdated)
+    expect parts_for("clinic/b") == ["(1/1) 20 boxes"]
+    expect parts_for("district/n") == ["(1/1) Total 32"]
   })
 }
 
