@@ -49,6 +49,7 @@ pub fn publish(edit state: State, name: Name, bulletin: Bulletin, started: Momen
 
   claim if succeeds { identical(state.subscriptions, old state.subscriptions) }
   claim if succeeds { covers_table(state, name, bulletin) }
+  claim if succeeds { includes_earlier_clinics(old state, name, bulletin) }
 
   claim if succeeds { agrees_with_copies(old state, name, bulletin) }
   claim if succeeds { state.only_adds_to(old state, amended: none) }

@@ -154,11 +154,12 @@ fn State.try_amend(
   rows: Str,
   notice: Str = "NEW:",
   template_text: Str = wordings,
+  language: Str = "en",
 ) -> List<Text> {
   var draft = copy self
   bulletin = bulletins.parse(
     "clinic,district,boxes:number\n{rows}",
-    "{template_text}\n[correction en]\n{notice}",
+    "{template_text}\n[correction {language}]\n{notice}",
   )
   amend(edit draft, "jan", bulletin, Moment.epoch())
   self = draft
@@ -226,6 +227,76 @@ test "notices count toward a bulletin's text, even those of earlier amendments" 
       expect state.try_amend(rows, notice).count(line => line.ends_with("correction 1")) == 255
     } else {
       expect state.try_amend(rows, notice) fails Refusal { code: :full, .. }
+    }
+  }
+}
+
+// ## Leaving clinics out
+
+type Clinic = a | b | c
+data Delivery { clinic: Clinic, boxes: Boxes? }
+type Deliveries = List<Delivery> where it.size <= 3
+
+// A table has `first` and then `rest`. Only those in `subscribers` subscribe when it's sent.
+data Upload {
+  is_amendment: Bool,
+  first: Delivery,
+  rest: Deliveries,
+  subscribers: [Bool; 3],
+  has_notice: Bool,
+}
+
+fn Clinic.recipient(self) -> Recipient { Recipient { level: :clinic, name: Name(@name) } }
+
+// Returns the refusal's explanation, if there is one.
+fn State.try_upload(edit self, upload: Upload, is_first: Bool) -> Text? {
+  rows = ([upload.first] + upload.rest)
+    .map(row => "{row.clinic.name},n,{row.boxes.map(n => "{n}") else ""}")
+    .join("\n")
+  _ = (if upload.is_amendment and not is_first {
+    @try_amend(rows, language: if upload.has_notice { "en" } else { "fr" })
+  } else {
+    @try_publish(rows)
+  }) catch e {
+    expect e.code is :changed
+    return e.detail
+  }
+
+  none
+}
+
+// The model remembers the tables and who was sent something, and never looks at the report.
+test "a table is refused for a missing clinic just if that had a copy, or the table has shrunk" (
+  uploads: List<Upload>,
+) {
+  var state = State.new(), last = List<Clinic>(), had_copy = Set<Clinic>()
+  for upload in uploads {
+    for clinic in Clinic.all {
+      recipient = clinic.recipient()
+      if upload.subscribers[Int(clinic)] {
+        state.join(recipient)
+      } else {
+        state.unsubscribe(recipient)
+      }
+    }
+
+    rows = ([upload.first] + upload.rest).map(row => row.clinic)
+    missed = Clinic.all.filter(clinic => {
+      not rows.has(clinic)
+        and (had_copy.has(clinic) or (last.has(clinic) and rows.size < last.size))
+    })
+
+    explanation = state.try_upload(upload, last.is_empty()) else {
+      expect missed == []
+      last = rows
+      had_copy.extend(Clinic.all.filter(clinic => state.collect(clinic.recipient()) != []))
+      continue
+    }
+
+    if missed.is_empty() {
+      expect not upload.is_amendment and explanation.ends_with("has a different copy of jan")
+    } else {
+      expect missed.any(clinic => explanation.starts_with("clinic {clinic.name} "))
     }
   }
 }
