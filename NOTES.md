@@ -25,6 +25,7 @@ These were decided here. The owner may want them otherwise.
 15. `TRY` gives the reply that `AMEND` would, and changes nothing, not even the next copy's number.
 16. With `plain`, my message differs from the office's wording only by the replacements in README.md.
 17. If I haven't asked for `plain`, nothing in my message is replaced.
+18. Once my clinic has had a copy, that bulletin accepts no table that leaves it out.
 
 A correction is a copy, so every rule holds for it too.
 
@@ -33,6 +34,7 @@ A correction is a copy, so every rule holds for it too.
 - A cell that has only spaces or invisible characters is blank. That includes the braille blank, and the mark that a pasted picture leaves.
 - A row with no clinic or no district, or a clinic in two districts, gets the whole table refused, since anyone's sum could be wrong. So does a mistake anywhere in the template.
 - In a column with no kind, a leading minus is `-` or `−` (U+2212).
+- A bulletin that was saved before the broker kept its last table's clinics can lose those that have had no copy, until another table is accepted for it.
 - Identical rows are all counted. Texts that differ in case are different entries in a list.
 - A language has to match exactly, so `fr-sn` doesn't get `fr`. Dates are day, month, year, in digits.
 - Every part is labeled, even `(1/1)`. A part ends after a space where it can, and keeps that space. Each leaves room for the copy's widest label, so a number that would only just fit beside `(1/12)` is `indivisible`.

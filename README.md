@@ -56,6 +56,10 @@ A request is a line of UTF-8, and the first is `LOGIN token`. A reply starts wit
 
 **To release held copies, publish again under the same name.** Only those who have no copy get one, so it's also safe to repeat a `PUBLISH` whose reply was lost. It's refused with `ERR changed` if anyone's newest copy would now read differently, apart from its notice. It leaves those who are outdated as they are.
 
+**Always send the whole table,** and not just the mended rows, or a district's sum would be short. `PUBLISH`, `AMEND` and `TRY` give `ERR changed`, name a missing clinic and change nothing, if the table:
+- leaves out a clinic that has had a copy, outdated or not; or
+- leaves out any clinic of the bulletin's last accepted table, and has fewer rows than that table. So a misspelled name can still be mended.
+
 A copy is held for one of these reasons: `missing`, `unreadable` or `ambiguous`, each with the column and the table's line; `not_subscribed`, `no_rows`, `no_wording`, `empty_list`, `empty`, `too_long`, `indivisible` (a number or a character is wider than a part) or `backlog`. src/holds.stet explains those, and src/refusals.stet the codes after `ERR`.
 
 ## Plain letters
@@ -77,7 +81,7 @@ Each is a single code point, and nothing else is replaced. A part's size counts 
 Conditions, lists and sums go by the table as it's typed, and `PUBLISH` and `AMEND` compare texts as they're written. Waiting copies follow a subscriber that changes to `plain` or away from it, under the same numbers.
 
 ## Amending a bulletin
-`AMEND` takes the whole table and template again, with the same checks and limits as `PUBLISH`. An unknown name gets `ERR unknown`, and a table that leaves out a clinic that has had a copy gets `ERR changed`. To cancel a delivery, set it to 0. A text message can't be called back, so send `TRY` first.
+`AMEND` takes the whole table and template again, with the same checks and limits as `PUBLISH`. An unknown name gets `ERR unknown`. To cancel a delivery, set it to 0. A text message can't be called back, so send `TRY` first.
 
 For everyone who has had a copy, the text is worked out again in the language of their newest copy. Notices aren't compared.
 - **If it's the same,** nothing changes for them.
@@ -151,11 +155,12 @@ The numbers are those of the rules in NOTES.md. Some gaps are shared by several 
 | 10. Bare numbers | Only that a `:number` column is summed, as in rule 2 | That a column with no kind is refused if it has a number |
 | 11. Own line | Only that a copy is filled in from its own rows, as in rule 5 | That each line is read as one row, and that a second header is refused |
 | 12. New numbers | A new copy's number is above every number that the saved data has used, above the broker's start time in microseconds, and below 2^53 | Reading the clock, and that numbers are positive. That they're still new after the data is restored or lost |
-| 13. Amendments | An `AMEND` is refused unless its table has every clinic that has had a copy. Afterwards, everyone who has had one is outdated, or their newest copy agrees with the new table. It drops a waiting copy just when a correction is due, and only the newest can be waiting. Other bulletins' copies and reports don't change | The reason that someone is outdated. That a listener moves on from a replaced copy |
+| 13. Amendments | After an `AMEND`, everyone who has had a copy is outdated, or their newest copy agrees with the new table. It drops a waiting copy just when a correction is due, and only the newest can be waiting. Other bulletins' copies and reports don't change | The reason that someone is outdated. That a listener moves on from a replaced copy |
 | 14. Corrections | Someone gets a correction only if they were outdated, or their text has changed or can't be made. It's the notice in their language, a line break and their whole text, and their count goes up by one. A first copy has no notice | That notices count toward the limits |
 | 15. Trials | The store is told to discard what a `TRY` does, and not what an `AMEND` does | That it does discard it, and that the two get the same reply |
 | 16. Plain letters | When a copy is made for `plain`, it's the written text with just the broker's replacements. If that wouldn't all be GSM, it's the written text. No replacement is empty, has a digit or replaces an ASCII character | That the broker's replacements are those in the table under "Plain letters", and which characters are GSM's |
 | 17. Not plain | When a copy is made for `sms` or `bytes`, it's exactly the written text | That it's divided as earlier versions divided it |
+| 18. Whole tables | A `PUBLISH` or an `AMEND` is refused unless its table has every clinic that has had a copy. Each that's accepted saves its table's clinics and number of rows, and a table with fewer rows is refused unless it has all of those clinics | That the refusal names a missing clinic, and that no other command alters what was saved of the table |
 
 Where the proofs stop:
 - **Changing terms while a copy waits (rules 3, 4, 16 and 17).** It's proved that the copy keeps its text, as written or in plain letters. It's only tested that it's in the right one of those, and is properly divided for the gateway.

@@ -11,9 +11,11 @@ import ./values { Rows }
 // `table` is all of the rows that the office published.
 pub type Bulletin {
   pub readonly template: Template,
+  pub readonly row_count: Size,
   rows: Map<Recipient, Rows>,
   table: ProofOnly<Rows>,
 }
+  claim @row_count == @table.size
   claim are_shared_out(@rows, @table)
   claim figures.has_one_district_per_clinic(@table)
 
@@ -48,7 +50,12 @@ pub fn parse(table_bytes: [u8], template_bytes: [u8]) -> Bulletin fails Refusal 
   sheet = figures.parse(table_bytes.utf8() else fail refusal(:table, "it isn't UTF-8"))
   template_text = template_bytes.utf8() else fail refusal(:template, "it isn't UTF-8")
   parsed = template.parse(template_text, sheet.columns)
-  Bulletin { template: parsed, rows: share_out(sheet.rows), table: proof_only(sheet.rows) }
+  Bulletin {
+    template: parsed,
+    row_count: sheet.rows.size,
+    rows: share_out(sheet.rows),
+    table: proof_only(sheet.rows),
+  }
 }
 
 fn share_out(table: [Frozen<Row>]) -> Map<Recipient, Rows> {
@@ -87,6 +94,14 @@ pub fn Bulletin.recipients(self) -> List<Recipient> {
   claim every recipient: Recipient { result.has(recipient) == @has_rows_for(recipient) }
 
   @rows.keys()
+}
+
+pub fn Bulletin.clinics(self) -> List<Name> {
+  claim every name: Name {
+    result.has(name) == @has_rows_for(Recipient { level: :clinic, name })
+  }
+
+  @recipients().filter(recipient => recipient.level is :clinic).map(clinic => clinic.name)
 }
 
 pub fn Bulletin.text_for(self, recipient: Recipient, language: Name) -> Words fails Hold {

@@ -1246,6 +1246,51 @@ test "publishing again can't leave out a clinic that's outdated" {
   })
 }
 
+test "an earlier version's bulletin keeps the clinics that had a copy, and then its next table's" {
+  with_server(() => {
+    restore(old_data_with_holds.map(((name, contents)) => ("data/{name}", copy contents)))
+    header = "clinic,district,boxes:number,due:date\n"
+    expect upload("PUBLISH jan", "{header}bellevue,north,20,2027-01-20")
+      == "ERR changed clinic amani has had a copy of jan, so the table has to include it\n"
+
+    expect upload("PUBLISH jan", jan_table(bellevue: "")).starts_with("OK 3\n")
+    expect upload("PUBLISH jan", "{header}amani,north,10,2027-01-14")
+      == lacks_a.replace("clinic a", "clinic bellevue")
+  })
+}
+
+test "the last table is the last that was saved, and is forgotten with its bulletin" {
+  with_server(() => {
+    _ = upload_boxes("PUBLISH", "b=20")
+    expect upload_boxes("TRY", "a=10 b=20").starts_with("OK 3\n")
+    expect upload_boxes("AMEND", "b=25").starts_with("OK 2\n")
+
+    _ = upload_boxes("AMEND", "a=10 b=20")
+    expect upload_boxes("PUBLISH", "b=25") == lacks_a
+    expect ask(office, "WITHDRAW jan\n") == "OK\n"
+    expect upload_boxes("PUBLISH", "b=25").starts_with("OK 2\n")
+  })
+}
+
+test "when a longer table and a shorter one are sent at once, the longer one stands" {
+  with_server(() => {
+    _ = upload_boxes("PUBLISH", "b=20")
+    (longer, shorter) = simulate(
+      only: [],
+      () => tasks.all(
+        () => upload_boxes("AMEND", "a=10 b=20"),
+        () => {
+          expect send("second", "LOGIN {token_of(office)}\n") == "OK {office}\n"
+          rows = "clinic,district,boxes:number\nb,n,25\n"
+          send("second", upload_request("PUBLISH jan", rows, total_template))
+        },
+      ),
+    )
+    expect shorter == lacks_a or shorter.starts_with("OK 2\n")
+    expect longer.starts_with("OK 3\n") and ask(office, "REPORT jan\n") == longer
+  })
+}
+
 // ## Plain letters
 
 const depot_wording =

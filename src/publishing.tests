@@ -64,12 +64,16 @@ test "a correction can't contradict a copy that was made" {
   (rows, victim) = each(
     ("a,n,6\nb,n,1", "clinic a"),
     ("a,n,\nb,n,2", "clinic a"),
-    ("a,n,5", "clinic b"),
+    ("a,n,5\nb,n,3", "clinic b"),
     ("a,n,5\nb,n,2\nc,n,1", "district n"),
   )
   expect state.try_publish(rows) fails refusal(
     :changed,
     "{victim} already has a different copy of jan",
+  )
+  expect state.try_publish(each("a,n,5", "a,n,6")) fails refusal(
+    :changed,
+    "clinic b has had a copy of jan, so the table has to include it",
   )
 }
 
@@ -140,7 +144,7 @@ test "however it's corrected, nobody gets two copies and the district's is the c
 
 test "withdrawing a bulletin makes room for another" {
   var state = State.new()
-  for number in 0..10_000 { state.open_bulletin("b{number}") }
+  for number in 0..10_000 { state.open_bulletin("b{number}", Published {}) }
   expect state.try_publish("a,n,5") fails Refusal { code: :full, .. }
   expect state.try_publish("a,n,5", "b7").size == 2
   state.withdraw("b7")
@@ -166,10 +170,10 @@ fn State.try_amend(
   report(self, "jan")
 }
 
-test "a table may leave out a district or a held clinic, but not even an outdated clinic" {
+test "a table that's as long may leave out a district or a held clinic, but not an outdated one" {
   var state = state_with_everyone()
   _ = state.try_publish("a,n,5\nc,n,1")
-  expect state.try_amend("a,s,") == [
+  expect state.try_amend("a,s,\na,s,1") == [
     "clinic a outdated missing boxes line 2",
     "clinic b held no_rows",
     "district n outdated no_rows",

@@ -6,7 +6,7 @@ pub type Code =
   | table     // The table of figures has a mistake.
   | template  // The template has a mistake.
   | unknown   // There's no such bulletin or copy.
-  | changed   // It would change a copy that was already made, or leave out a clinic that had one.
+  | changed   // It would change a copy that was already made, or leave out an earlier clinic.
   | size      // A waiting copy wouldn't fit the new gateway.
   | full      // It would go over a quota.
   | busy      // Nothing was done, and the request can be sent again later.

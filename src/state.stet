@@ -77,8 +77,9 @@ pub fn Outcome.corrections(self) -> Int? {
   }
 }
 
-// A bulletin's table and template aren't kept, only its name and its outcomes.
-pub data Published {}
+// What's kept of a bulletin's last accepted table. Its figures and its template aren't kept. The
+// defaults are for a bulletin that was saved without these, and no table has fewer rows than that.
+pub data Published { row_count: Int = 0, clinics: List<Name> = [] }
 
 pub type OutcomeKey = (Name, RecipientKey)
 pub type WaitingKey = (RecipientKey, CopyNumber)
@@ -308,7 +309,7 @@ pub fn State.unsubscribe(edit self, recipient: Recipient) {
 
 // Adds the bulletin if it's new. Otherwise this forgets its held copies, so they can be tried
 // again.
-pub fn State.open_bulletin(edit self, name: Name) fails Refusal {
+pub fn State.open_bulletin(edit self, name: Name, published: Published) fails Refusal {
   claim if succeeds {
     every key: OutcomeKey {
       was = old @outcomes.row(key)
@@ -320,7 +321,7 @@ pub fn State.open_bulletin(edit self, name: Name) fails Refusal {
     fail refusal(:full, "there are {max_bulletins} bulletins, so withdraw an old one")
   }
 
-  @bulletins.put(name, Published {})
+  @bulletins.put(name, published)
   keys = @outcome_keys(name)
   for at, key in keys {
     invariant every other: OutcomeKey {
