@@ -1291,6 +1291,31 @@ test "when a longer table and a shorter one are sent at once, the longer one sta
   })
 }
 
+// ## Templates that were cut off
+
+fn cut_off_at(line: Int) -> Text {
+  "ERR template line {line}: it has to end with a line feed, so check that it does, "
+    + "and that its size is given in bytes and not characters\n"
+}
+
+test "a template whose size was counted in characters is refused, and not sent cut off" {
+  rows = "clinic,district,boxes:number\na,n,10\n"
+  wordings = "[clinic fr]\nLe dépôt livrera \{boxes} boîtes le 2027-01-25\n"
+  with_subscribers(["clinic/a"], terms: "fr 160 sms", () => {
+    expect ask(office, "PUBLISH jan {rows.size} 58\n{rows}{wordings}").starts_with(cut_off_at(2))
+    expect parts_for("clinic/a") == []
+    expect ask(office, "REPORT jan\n").starts_with("ERR unknown")
+
+    expect ask(office, "PUBLISH jan {rows.size} 61\n{rows}{wordings}").starts_with("OK 2\n")
+    expect parts_for("clinic/a") == ["(1/1) Le dépôt livrera 10 boîtes le 2027-01-25"]
+    for command in ["TRY", "AMEND"] {
+      expect upload("{command} jan", rows, wordings[..58]) == cut_off_at(2)
+    }
+
+    expect ask(office, "REPORT jan\n").contains("clinic a delivered\n")
+  })
+}
+
 // ## Plain letters
 
 const depot_wording =
