@@ -297,3 +297,39 @@ test "a district is told no figure but the sum of a column of numbers, unless it
     expect told == (2_000 * amount.thousands).with_commas() or told == "unreadable boxes line 2"
   }
 }
+
+// ## Templates that were cut off
+
+table Phrase | source: Str  | text: Str {
+  date       | "2027-01-25" | "2027-01-25"
+  accented   | "dépôt ✓"    | "dépôt ✓"
+  tag        | `{boxes}`    | "10"
+  escape     | `\{`         | `{`
+}
+
+test "wherever a template is cut off, it's refused at its last line, or each line sent is whole" (
+  lines: List<(Phrase, Phrase)>,
+  has_returns: Bool,
+) {
+  line_end = if has_returns { "\r\n" } else { "\n" }
+  source = "[clinic fr]{line_end}"
+    + lines.map(((first, second)) => "{first.source} {second.source}{line_end}").join("")
+  whole_lines = lines.map(((first, second)) => "{first.text} {second.text}")
+  for size in reverse 0..=source.size {
+    arrived = source.bytes[..size]
+    ended = arrived.count(byte => byte == '\n')
+    bulletin = parse("clinic,district,boxes:number\na,n,10", arrived) catch e {
+      expect e.code is :template
+      if arrived == "[clinic fr]{line_end}" {
+        expect e.detail == "line 1: this wording is empty"
+      } else {
+        expect arrived.last() != '\n' and e.detail.starts_with("line {ended + 1}: ")
+        expect e.detail.contains("line feed") and e.detail.contains("bytes")
+      }
+
+      continue
+    }
+
+    expect bulletin.text_or_hold(:clinic, "a", "fr") == whole_lines[..ended - 1].join("\n")
+  }
+}
