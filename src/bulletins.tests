@@ -1,7 +1,7 @@
 import unicode
 
 const items = `{each item}{item}={boxes}{between} {end}`
-const wordings = "[clinic en]\n{items}\n[district en]\n{items}"
+const wordings = "[clinic en]\n{items}\n[district en]\n{items}\n"
 
 type Small = Int where 0 <= it <= 3
 type Boxes = Int where -999 <= it <= 999
@@ -152,7 +152,7 @@ fn check_question(question: Question, rows: List<SpelledRow>) {
   bulletin = parse(
     "clinic,district,hub,depot\n{lines.join("\n")}",
     "[clinic en]\n{choice}\n[district en]\n{choice}\n"
-      + "[district fr]\n\{each clinic}{choice}\{between} \{end}",
+      + "[district fr]\n\{each clinic}{choice}\{between} \{end}\n",
   )
 
   clinics = rows.group_by(row => row.cells[0]?.word else panic("a row has a clinic"))
@@ -242,7 +242,7 @@ test "however a text is typed, it's in the same entry and branch, and prints as 
     + `"}yes{else}no{end}{each usual} {if usual != item}yes{else}no{end}{end}{end}`
   bulletin = parse(
     "clinic,district,item,usual,boxes:number\n{lines.join("\n")}",
-    "[clinic en]\n{wording}\n[district en]\n{wording}",
+    "[clinic en]\n{wording}\n[district en]\n{wording}\n",
   )
 
   for (level, name) in [(Level.clinic, owners[0]), (Level.district, "n")] {
@@ -285,7 +285,7 @@ test "a district is told no figure but the sum of a column of numbers, unless it
   heading: Heading,
 ) {
   rows = "clinic,district,{heading.source}\na,n,\"{amount.cell()}\"\nb,n,\"{amount.cell()}\""
-  bulletin = parse(rows, "[district en]\n\{boxes}") catch e {
+  bulletin = parse(rows, "[district en]\n\{boxes}\n") catch e {
     expect heading is :bare and e.code is :table
     return
   }

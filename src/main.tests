@@ -174,7 +174,7 @@ test "the report covers everyone who subscribes or is in the table" {
 test "a bulletin with a mistake makes no copies, and the office can try again" {
   with_server(() => {
     subscribe_everyone()
-    expect send(office, publish_request("jan", wordings: "[clinic en]\n\{boxs}"))
+    expect send(office, publish_request("jan", wordings: "[clinic en]\n\{boxs}\n"))
       == "ERR template line 2: the table has no column named boxs\n"
     expect send(office, publish_request("jan", "")).starts_with("ERR table line 1: ")
     expect send(office, "REPORT jan\n").starts_with("ERR unknown")
@@ -358,7 +358,7 @@ fn heard_by_kisima(other_rows: Str) -> Text {
 
     log_in(office)
     rows = "clinic,district,boxes:number\n{other_rows}kisima,north,500"
-    wordings = "[clinic en]\n\{if boxes > 0}\{boxes} boîtes\{end}\n[district en]\n\{boxes} in all"
+    wordings = "[clinic en]\n\{if boxes > 0}\{boxes} boîtes\{end}\n[district en]\n\{boxes} in all\n"
     for name in ["jan", "jan", "feb"] { _ = send(office, publish_request(name, rows, wordings)) }
 
     heard = send("clinic/kisima", "STATUS\nSUBSCRIBE en 20 sms\nLISTEN\n")
@@ -395,7 +395,7 @@ test "a correction's number doesn't show who else was corrected, outdated or rel
     }
 
     header = "clinic,district,boxes:number\n"
-    wordings = "[clinic en]\n\{boxes} boxes\n[district en]\n\{boxes} in all\n[correction en]\nNEW"
+    wordings = "[clinic en]\n\{boxes} boxes\n[district en]\n\{boxes} in all\n[correction en]\nNEW\n"
     _ = upload("PUBLISH jan", "{header}amani,north,1\ntumaini,north,\nkisima,north,5", wordings)
     var heard = send("clinic/kisima", "LISTEN\n")
     for boxes in [5, 6] {
@@ -428,7 +428,7 @@ fn copies_of(level: Str, wording: Str, table_text: Str = hubs_table) -> List<Tex
   subscribers = ["clinic/amani", "clinic/kisima", "clinic/tumaini", "district/north"]
   for holder in subscribers { subscribe(holder, "en 160 sms") }
   log_in(office)
-  report = send(office, publish_request("jan", table_text, "[{level} en]\n{wording}"))
+  report = send(office, publish_request("jan", table_text, "[{level} en]\n{wording}\n"))
   subscribers.filter(holder => holder.starts_with(level)).map(holder => {
     status = report.lines().filter_map(line => line.strip_prefix(holder.replace("/", " ") + " "))[0]
     if status != "waiting" { return "{status}" }
@@ -524,7 +524,7 @@ test "a cell that only looks empty holds the copy, as an empty one does" {
 // ## Tables that would mislead
 
 const boxes_wordings =
-  "[clinic en]\n\{item}: \{boxes} boxes.\n[district en]\n\{boxes} boxes in all."
+  "[clinic en]\n\{item}: \{boxes} boxes.\n[district en]\n\{boxes} boxes in all.\n"
 
 const readers: List<Text> = ["clinic/amani", "clinic/bellevue", "district/north"]
 
@@ -913,6 +913,7 @@ const jan_wordings = """
   CORRECTION:
   [correction fr]
   RECTIFICATIF :
+
   """
 
 fn jan_table(amani: Str = "10", bellevue: Str = "20", bellevue_due: Str = "2027-01-20") -> Text {
@@ -1339,7 +1340,7 @@ fn upload_depot(
   reply = upload(
     "{command} jan",
     "clinic,district,boxes:number,item,due:date\nbellevue,north,{boxes},{item},2027-01-20",
-    "[clinic fr]\n{wording}\n[correction fr]\nRECTIFICATIF\u{a0}:",
+    "[clinic fr]\n{wording}\n[correction fr]\nRECTIFICATIF\u{a0}:\n",
   )
   reply.lines().get(1)?.strip_prefix("clinic bellevue ") else reply
 }
@@ -1549,6 +1550,7 @@ const model_wordings = """
   NEW…
   [correction fr]
   NOUVEAU ✓
+
   """
 
 fn model_text(party: Party, terms: Terms, amani: Boxes, north: Boxes?) -> Text? {

@@ -2,7 +2,7 @@ import ./gateways { Gateway }
 import ./names { Level }
 
 const wordings =
-  "[clinic en]\n\{boxes} boxes\n[clinic fr]\n\{boxes} cartons\n[district en]\n\{boxes} in all"
+  "[clinic en]\n\{boxes} boxes\n[clinic fr]\n\{boxes} cartons\n[district en]\n\{boxes} in all\n"
 
 const clinic_a = Recipient { level: :clinic, name: "a" }
 const clinic_b = Recipient { level: :clinic, name: "b" }
@@ -163,7 +163,7 @@ fn State.try_amend(
   var draft = copy self
   bulletin = bulletins.parse(
     "clinic,district,boxes:number\n{rows}",
-    "{template_text}\n[correction {language}]\n{notice}",
+    "{template_text}[correction {language}]\n{notice}\n",
   )
   amend(edit draft, "jan", bulletin, Moment.epoch())
   self = draft
@@ -189,7 +189,7 @@ test "a table that's as long may leave out a district or a held clinic, but not 
 test "a wording that's gone, or that comes to nothing, leaves its readers outdated" {
   var state = state_with_everyone()
   _ = state.try_publish("a,n,5")
-  expect state.try_amend("a,n,5", template_text: "[clinic en]\n\{if boxes > 5}x\{end}")
+  expect state.try_amend("a,n,5", template_text: "[clinic en]\n\{if boxes > 5}x\{end}\n")
     == ["clinic a outdated empty", "clinic b held no_rows", "district n outdated no_wording en"]
 }
 

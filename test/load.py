@@ -148,7 +148,7 @@ def check_plain(office, holders):
 # the clock, since that's all that a broker with no data has to go by.
 def race_through_numbers(holders):
     client, office = listen(holders)[0], Client("office/o")
-    table, template = "clinic,district\nc0,d0", "[clinic en]\nx"
+    table, template = "clinic,district\nc0,d0", "[clinic en]\nx\n"
     request = f"PUBLISH race {len(table)} {len(template)}\n{table}{template}".encode()
     office.socket.sendall(request * 20)
     for _ in range(20):
