@@ -110,6 +110,8 @@ These mistakes get the whole table refused, with `ERR table line N: …`, and no
 ## Templates
 Each wording begins with a line such as `[clinic en]` or `[district fr]`. Plural rules and number formats are built in for am, ar, en, es, fr, ha, id, pt, ru, sw, uk and vi. Any other language borrows one of those, as in `[clinic lg like sw]`. A speaker should check each language before it's used.
 
+**A template has to end with a line feed,** or it gets `ERR template line N: …`, where N is its last line. That catches one that was cut off because its size was counted in characters and not bytes.
+
 A tag reads the rows in hand: all of the clinic's or the district's, or inside a list, those of one entry. So the same tags give a clinic its figures and a district its sums.
 
 | Tag | Gives |

@@ -48,6 +48,7 @@ pub fn parse(table_bytes: [u8], template_bytes: [u8]) -> Bulletin fails Refusal 
   }
 
   sheet = figures.parse(table_bytes.utf8() else fail refusal(:table, "it isn't UTF-8"))
+  template.check_not_cut_off(template_bytes)  // first, since the cut may be inside a character
   template_text = template_bytes.utf8() else fail refusal(:template, "it isn't UTF-8")
   parsed = template.parse(template_text, sheet.columns)
   Bulletin {

@@ -78,6 +78,7 @@ test "nobody gets another language in place of their own" {
 test "what isn't UTF-8 is refused" {
   expect parse([0xff], wordings) fails Refusal { code: :table, .. }
   expect parse("clinic,district\na,n", [0xff]) fails Refusal { code: :template, .. }
+  expect parse("clinic,district\na,n", [0xff, '\n']) fails refusal(:template, "it isn't UTF-8")
 }
 
 // ## Comparing texts

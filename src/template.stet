@@ -16,6 +16,16 @@ type Purpose = wording(Level, Locale) | notice
 
 data Section { purpose: Purpose, language: Name, line: Int, body: Text = "" }
 
+// If the office gives too small a size, what arrives is often a valid template that stops short.
+pub fn check_not_cut_off(bytes: [u8]) fails Refusal {
+  if bytes.last() == '\n' { return }
+  fail problem(
+    bytes.count(byte => byte == '\n') + 1,
+    "it has to end with a line feed, so check that it does, "
+      + "and that its size is given in bytes and not characters",
+  )
+}
+
 // Every wording is checked against the table's columns, even one that no subscriber reads yet.
 pub fn parse(text: Str, columns: [Column]) -> Template fails Refusal {
   if columns.first_where(column => tags.is_keyword(column.name)) is some(column) {
