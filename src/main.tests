@@ -1490,6 +1490,24 @@ test "a copy follows a subscriber that changes to or from plain as it's publishe
   })
 }
 
+// ## No-break spaces
+
+// Publishes a French wording, and returns the parts that clinic a gets.
+fn parts_of_wording(terms: Str, wording: Str) -> List<Text> {
+  var parts = List<Text>()
+  with_subscribers(["clinic/a"], terms: terms, () => {
+    _ = upload_boxes("PUBLISH", "a=10", "[clinic fr]\n{wording}\n")
+    parts = parts_for("clinic/a")
+  })
+
+  parts
+}
+
+test "a plain part ends at an ordinary space, and not between a figure and its unit" {
+  expect parts_of_wording("fr 31 plain", "Prendre une dose de 500\u{a0}mg par jour")
+    == ["(1/2) Prendre une dose de ", "(2/2) 500 mg par jour"]
+}
+
 // ## The whole broker against a model
 
 // These are in the report's order. The district has the same name as one of its clinics.
