@@ -155,3 +155,46 @@ test "a plain text comes out whole, in parts that fit and that end between its c
 
   expect joined == retyped(text)
 }
+
+// ## No-break spaces
+
+table Word | text: Str {
+  short    | "de"
+  long     | "amoxicilline"
+  ligature | "cœur"
+  dose     | "500mg"
+}
+
+table Gap  | text: Str {
+  space    | " "
+  newline  | "\n"
+  no_break | "\u{a0}"
+  narrow   | "\u{202f}"
+}
+
+// Returns the last of these offsets that a part from `start` has room for.
+fn last_within(offsets: [Int], start: Int, room: Int) -> Int? {
+  offsets.last_where(offset => start < offset <= start + room)
+}
+
+test "a plain part ends at its last ordinary space, or only if it has none, at a no-break one" (
+  words: [(Word, Gap); 6],
+  slack: Slack,
+) {
+  var text = "", ordinary = List<Int>(), no_break = List<Int>()
+  for (word, gap) in words {
+    text.add("{word.text}{gap.text}")
+    end = retyped(text).size
+    if gap is :space | :newline { ordinary.push(end) } else { no_break.push(end) }
+  }
+
+  text.add("fin")
+  ordinary.push(retyped(text).size)
+  var start = 0
+  for body in divide(text, Gateway { size: 20 + slack, unit: :plain }) {
+    room = 20 + slack - "(1/7) ".size
+    expect start + body.size
+      == (last_within(ordinary, start, room) else last_within(no_break, start, room))
+    start += body.size
+  }
+}
