@@ -4,7 +4,6 @@
 These were decided here. The owner may want them otherwise.
 
 - **Does retyping `’` as `'` change a `plain` subscriber's text?** Yes. Texts are compared as the office wrote them, as for `sms`, since a subscriber may change its unit at any time. So such an `AMEND` sends it a correction that reads the same, and such a `PUBLISH` gets `ERR changed`.
-- **May a part end at a no-break space that's sent as a plain one?** Yes, as at any space, unless it's inside a number as the office wrote it. So `12 %` with a no-break space stays whole, but `500 mg` may be cut before `mg`.
 - **Should `12 %` with a no-break space always stay whole for `sms` and `bytes` too?** It's cut before the `%` if its part has no other space to end at, which the owner's decision below seems to rule out. That was left, since those subscribers are to get what they got before `plain`.
 
 ## Rules that must always hold

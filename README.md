@@ -76,7 +76,7 @@ One curly apostrophe takes a text message from 160 characters to 70. With the un
 | `â` `ê` `î` `ô` `û` `ë` `ï` `ç` | `a` `e` `i` `o` `u` `e` `i` `c` |
 | `Â` `Ê` `Î` `Ô` `Û` `Ë` `Ï` | `A` `E` `I` `O` `U` `E` `I` |
 
-Each is a single code point, and nothing else is replaced. A part's size counts what's sent. **If a copy would still have a character outside the GSM alphabet,** such as `✓` or `À`, that whole copy goes as it does for `sms`.
+Each is a single code point, and nothing else is replaced. A part's size counts what's sent, and it ends at a written no-break space only if it has no ordinary space to end at. **If a copy would still have a character outside the GSM alphabet,** such as `✓` or `À`, that whole copy goes as it does for `sms`.
 
 Conditions, lists and sums go by the table as it's typed, and `PUBLISH` and `AMEND` compare texts as they're written. Waiting copies follow a subscriber that changes to `plain` or away from it, under the same numbers.
 

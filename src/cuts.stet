@@ -6,7 +6,8 @@ import unicode
 import ./letters
 import ./texts { is_invisible, is_space }
 
-pub type Cut = forbidden | inside_word | after_space
+// These go from worst to best. Only a plain text has a cut `after_no_break_space`.
+pub type Cut = forbidden | inside_word | after_no_break_space | after_space
 
 // A `mark` is punctuation, a no-break space or a symbol such as + or €, but not an emoji.
 type Class = digit | mark | space | line_break | invisible | other
@@ -100,7 +101,8 @@ pub fn find(text: Str) -> List<Cut> {
 spec fn follows_written_cut(offset: Int, written: [Char], cuts: [Cut]) -> Bool {
   any count in 1..=written.size {
     letters.spelled_plainly(written[..count]).size == offset
-      and cuts.get(written[..count].sum(c => c.utf8_size())) is some(:after_space | :inside_word)
+      and cuts.get(written[..count].sum(c => c.utf8_size())) is some(cut)
+      and cut is not :forbidden
   }
 }
 
@@ -110,7 +112,7 @@ spec fn follows_written_cut(offset: Int, written: [Char], cuts: [Cut]) -> Bool {
 pub fn find_in_plain(text: Str) -> List<Cut> {
   claim result.size == letters.make_plain(text).size + 1
   claim every offset, cut in result {
-    cut is :forbidden or cut == find(letters.make_plain(text))[offset]
+    cut is :forbidden or find(letters.make_plain(text))[offset] is not :forbidden
   }
 
   claim every offset, cut in result {
@@ -130,11 +132,17 @@ pub fn find_in_plain(text: Str) -> List<Cut> {
     written_end += c.utf8_size()
     plain_end += letters.plain_size(c)
     if as_written[written_end] is not :forbidden and not is_before_spaced_sign(text, written_end) {
-      cuts[plain_end] = as_plain[plain_end]
+      cuts[plain_end] = plain_cut(as_written[written_end], as_plain[plain_end])
     }
   }
 
   cuts
+}
+
+// The office types a no-break space to keep words together, even if it's sent as a plain one.
+table plain_cut(as_written: Cut, as_plain: Cut) -> Cut {
+  :inside_word | :after_space => :after_no_break_space
+  _            | _            => as_plain
 }
 
 // Whether a digit and a no-break space come before this offset, and a mark after it, as in `12 %`.

@@ -96,8 +96,11 @@ test "what's written as one character or one number stays whole in plain letters
   expect marked_plain("é{written}ô") == "é|{plain}|o"
 }
 
-// Elsewhere, a no-break space becomes a space like any other.
-expect find_in_plain("a\u{a0}b\u{202f}:") == find("a b :")
+// Elsewhere, a no-break space is the next best place to an ordinary one.
+expect find_in_plain("a\u{a0}b\u{202f}:")
+  == find("a b :")[..5].map(cut => if cut is :after_space { Cut.after_no_break_space } else { cut })
+    + [Cut.after_space]
+
 expect marked_plain("5\u{a0}mg") == "5 |m|g"
 
 table Sign       | text: Str {

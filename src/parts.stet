@@ -11,7 +11,7 @@ spec fn width(text: [u8], encoding: Encoding) -> Int {
 
 spec fn ends_at_cuts(bodies: [Text], places: [Cut]) -> Bool {
   every count in 1..=bodies.size {
-    places.get(bodies[..count].sum(body => body.size)) is some(:after_space | :inside_word)
+    places.get(bodies[..count].sum(body => body.size)) is some(cut) and cut is not :forbidden
   }
 }
 
@@ -103,7 +103,7 @@ fn pack(text: Str, places: [Cut], encoding: Encoding, room: Int) -> List<Text> f
   bodies
 }
 
-// Returns the last cut that fits and follows a whole word, or else the last that fits at all.
+// Returns the last of the best cuts that fit. A space counts only if it follows a word.
 fn end_of_part(text: [u8], places: [Cut], encoding: Encoding, room: Int, start: Size) -> Size? {
   require places.size == text.size + 1 and start <= text.size
   claim if result is some(end) {
@@ -112,16 +112,22 @@ fn end_of_part(text: [u8], places: [Cut], encoding: Encoding, room: Int, start: 
       and width(text[start..end], encoding) <= room
   }
 
-  var after_word: Size? = none, anywhere: Size? = none, used = 0, has_word = false
+  var end: Size? = none, best = Cut.forbidden, used = 0, has_word = false
   for at in start..text.size {
     invariant used == width(text[start..at], encoding)
 
     used += gateways.units_of(encoding, text[at])
     if used > room { break }
     has_word = has_word or not text[at].is_space()
-    if places[at + 1] is not :forbidden { anywhere = at + 1 }
-    if places[at + 1] is :after_space and has_word { after_word = at + 1 }
+    place = places[at + 1]
+    cut = if place is :after_space | :after_no_break_space and not has_word {
+      Cut.inside_word
+    } else {
+      place
+    }
+
+    if cut is not :forbidden and Int(cut) >= Int(best) { (end, best) = (at + 1, cut) }
   }
 
-  after_word else anywhere
+  end
 }

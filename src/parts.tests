@@ -183,6 +183,8 @@ test "a plain part ends at its last ordinary space, or only if it has none, at a
 ) {
   var text = "", ordinary = List<Int>(), no_break = List<Int>()
   for (word, gap) in words {
+    // A no-break space stays with a digit that follows it.
+    if word is :dose and no_break.last() == retyped(text).size { _ = no_break.pop() }
     text.add("{word.text}{gap.text}")
     end = retyped(text).size
     if gap is :space | :newline { ordinary.push(end) } else { no_break.push(end) }
@@ -193,8 +195,11 @@ test "a plain part ends at its last ordinary space, or only if it has none, at a
   var start = 0
   for body in divide(text, Gateway { size: 20 + slack, unit: :plain }) {
     room = 20 + slack - "(1/7) ".size
-    expect start + body.size
-      == (last_within(ordinary, start, room) else last_within(no_break, start, room))
+    best = last_within(ordinary, start, room) else last_within(no_break, start, room)
+    if best is some(end) and end > start + 1 {  // A part isn't just a space.
+      expect start + body.size == end
+    }
+
     start += body.size
   }
 }
