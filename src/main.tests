@@ -1508,6 +1508,11 @@ test "a plain part ends at an ordinary space, and not between a figure and its u
     == ["(1/2) Prendre une dose de ", "(2/2) 500 mg par jour"]
 }
 
+test "a figure isn't parted from its percent sign, even where there's no space to end at" {
+  expect parts_of_wording("fr 20 bytes", "aaaaaaaaaa12\u{a0}%aaaa")
+    == ["(1/2) aaaaaaaaaa", "(2/2) 12\u{a0}%aaaa"]
+}
+
 // ## The whole broker against a model
 
 // These are in the report's order. The district has the same name as one of its clinics.
