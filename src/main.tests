@@ -1513,6 +1513,44 @@ test "a figure isn't parted from its percent sign, even where there's no space t
     == ["(1/2) aaaaaaaaaa", "(2/2) 12\u{a0}%aaaa"]
 }
 
+const february = List.filled_by(14, at => (at + 1).zero_pad(2))
+
+// Publishes a list of 14 dates, and returns the copy's text as it's written.
+fn publish_dates(between: Str) -> Text {
+  rows = "clinic,district,due:date\n" + february.map(date => "a,n,2027-02-{date}\n").join("")
+  wordings = "[clinic fr]\nLivraisons : \{each due}\{due}\{between}{between}\{end}\n"
+  expect upload("PUBLISH jan", rows, wordings).contains("\nclinic a waiting\n")
+  "Livraisons : " + february.map(date => "{date}/02/2027").join(between)
+}
+
+fn check_dates(parts: [Text], written: Str, unit: Unit) {
+  sent = if unit is :plain { retyped(written) } else { written }
+  terms = Terms { is_french: true, is_narrow: false, unit }
+  expect parts.all(part => terms.has_room_for(part, sent))
+  expect parts.map(part => part.cut(' ').1 else "").join("") == sent
+  expect february.all(date => parts.any(part => part.contains("{date}/02/2027")))
+}
+
+test "a list of dates is sent, with no-break spaces in what stands between them" {
+  unit = each(Unit.all)
+  between = each(",\u{a0}", "\u{a0}–\u{a0}", "\u{a0}/\u{a0}", "\u{202f};\u{a0}")
+  with_subscribers(["clinic/a"], terms: "fr 160 {unit.name}", () => {
+    written = publish_dates(between)
+    check_dates(parts_for("clinic/a"), written, unit)
+  })
+}
+
+test "such a list can become plain while it waits, under the same number" {
+  with_subscribers(["clinic/a"], terms: "fr 160 sms", () => {
+    written = publish_dates("\u{a0}–\u{a0}")
+    close("clinic/a")
+    number = ask("clinic/a", "LISTEN\n").words().get(2)?.to_int() else panic("there's no copy")
+    expect ask("clinic/a", "SUBSCRIBE fr 160 plain\n") == "OK\n"
+    expect ask("clinic/a", "LISTEN\n").starts_with("OK\nCOPY {number} jan ")
+    check_dates(parts_for("clinic/a"), written, :plain)
+  })
+}
+
 // ## The whole broker against a model
 
 // These are in the report's order. The district has the same name as one of its clinics.
