@@ -46,6 +46,13 @@ test "any script's digits, and any punctuation, sign or space between digits, st
   for c in all_with(each("N", "P", "Sc", "Sm", "Zs")) { expect marked("a1{c}2b") == "a|1{c}2|b" }
 }
 
+test "any punctuation or sign after a digit and a no-break space stays in the number" {
+  no_break = each("\u{a0}", "\u{2007}", "\u{202f}")
+  for c in all_with(each("P", "Sc", "Sm")) {
+    expect marked("a12{no_break}{c}b") == "a|12{no_break}{c}|b"
+  }
+}
+
 test "a character is never cut, however many code points it has" {
   character = each("é", "ọ\u{300}", "e\u{301}", "ብ", "بّ", "क्षि", "🇰🇪", "👩🏾\u{200d}⚕\u{fe0f}")
   expect marked("a{character}{character}b") == "a|{character}|{character}|b"

@@ -203,3 +203,89 @@ test "a plain part ends at its last ordinary space, or only if it has none, at a
     start += body.size
   }
 }
+
+// ## Lists of numbers
+
+// Each is one number with its marks. Here, _ stands for a no-break space.
+table Figure     | text: Str {
+  whole          | "12"
+  grouped        | "2_500"
+  date           | "01/02/2027"
+  negative       | "-3"
+  fraction       | "-.5"
+  spaced_minus   | "−_3"
+  price          | "$.50"
+  percent        | "50%"
+  spaced_percent | "12_%"
+  euros          | "1_200_€"
+  trailing_off   | "7…"
+}
+
+// None of these leaves just one character between two figures' digits.
+table Separator  | text: Str {
+  comma          | ", "
+  no_break_comma | ",_"
+  dash           | "_–_"
+  slash          | "_/_"
+  semicolon      | "_; "
+  hyphens        | "--"
+  brackets       | ")("
+  word           | "_et_"
+  gap            | "__"
+}
+
+// Each has a size that leaves room for any Figure with a Separator's marks, but not for a list.
+table Narrow | unit: Unit | size: Int {
+  bytes      | :bytes     | 28
+  sms        | :sms       | 51
+  plain      | :plain     | 22
+}
+
+fn check_list(pieces: [(Figure, Str)], no_break: Str, gateway: Gateway) {
+  var text = "", inside = Set<Int>(), sent_size = 0
+  for (figure, separator) in pieces {
+    (written, after) = (figure.text.replace("_", no_break), separator.replace("_", no_break))
+    text.add(written + after)
+    sizes = [written, after].map(piece => if gateway.unit is :plain {
+      retyped(piece).size
+    } else {
+      piece.size
+    })
+
+    for offset in 1..sizes[0] { inside.add(sent_size + offset) }
+    sent_size += sizes.sum()
+  }
+
+  var end = 0
+  for body in divide(text, gateway) {
+    end += body.size
+    expect not inside.has(end)
+  }
+
+  expect end == sent_size
+}
+
+type Little = Int where 0 <= it <= 12
+
+test "any list of numbers is sent in any unit, with each number whole in one part" (
+  entries: [(Figure, Separator); 8],
+  is_narrow: Bool,
+  narrow: Narrow,
+  slack: Little,
+) {
+  check_list(
+    entries.map(((figure, separator)) => (figure, separator.text)),
+    if is_narrow { "\u{202f}" } else { "\u{a0}" },
+    Gateway { size: narrow.size + slack, unit: narrow.unit },
+  )
+}
+
+// One mark or space is enough between two numbers, if either has a mark of its own there.
+test "so is a list whose numbers' own marks are all that keeps them apart" {
+  figure = each(Figure.negative, :fraction, :percent, :spaced_percent, :euros, :trailing_off)
+  (separator, narrow) = (each(",", "/", "_"), each(Narrow.all))
+  pieces = List.filled(20, (figure, separator))
+  for slack in 0..12 {
+    check_list(pieces, "\u{a0}", Gateway { size: narrow.size + slack, unit: narrow.unit })
+  }
+}
