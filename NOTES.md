@@ -3,8 +3,8 @@
 ## Open questions
 These were decided here. The owner may want them otherwise.
 
-- **Does retyping `’` as `'` change a `plain` subscriber's text?** Yes. Texts are compared as the office wrote them, as for `sms`, since a subscriber may change its unit at any time. So such an `AMEND` sends it a correction that reads the same, and such a `PUBLISH` gets `ERR changed`.
-- **Should `12 %` with a no-break space always stay whole for `sms` and `bytes` too?** It's cut before the `%` if its part has no other space to end at, which the owner's decision below seems to rule out. That was left, since those subscribers are to get what they got before `plain`.
+- **Are `10%,20%` and `-1,-2` one number?** No, since two marks stand between the digits, so a long list of them is sent. But a part ends between those marks only if it can end nowhere else, so that other copies are divided as they were.
+- **Whose is a percent or currency sign that has a digit and a no-break space before it, and a digit after it?** Both numbers', as in the French `12 €50`. So `$12 $13 $14`, with only no-break spaces between, is one number, and a long list like that is `indivisible`.
 
 ## Rules that must always hold
 1. A copy with a missing value is held back and reported. It's never sent with a blank.
@@ -25,6 +25,7 @@ These were decided here. The owner may want them otherwise.
 16. With `plain`, my message differs from the office's wording only by the replacements in README.md.
 17. If I haven't asked for `plain`, nothing in my message is replaced.
 18. Once my clinic has had a copy, that bulletin accepts no table that leaves it out.
+19. My copy is `indivisible` only if a character, or a number with its marks, is too wide for a part.
 
 A correction is a copy, so every rule holds for it too.
 
@@ -38,6 +39,9 @@ A correction is a copy, so every rule holds for it too.
 - A language has to match exactly, so `fr-sn` doesn't get `fr`. Dates are day, month, year, in digits.
 - Every part is labeled, even `(1/1)`. A part ends after a space where it can, and keeps that space. Each leaves room for the copy's widest label, so a number that would only just fit beside `(1/12)` is `indivisible`.
 - Digits with one space or punctuation mark between them count as one number, as in a date or a phone number, and invisible characters among them make no difference. So separate a list of bare numbers with ", " and not " ".
+- A number's marks are those that touch its digits, two that come before them as in `-.5`, one that comes before a no-break space as in `− 3`, and a percent or currency sign after a no-break space. A mark that's already an earlier number's in one of those ways has to touch the next to be that one's too.
+- A part ends between a number and its no-break space, or before the `!` of `12 !` with such a space, only if it can end nowhere else.
+- With `plain`, a part that has no ordinary space to end at ends after a no-break one if it can, where `sms` would fill the part.
 - With `plain`, what's one character or one number as the office wrote it stays in one part. So no part ends inside the `oe` of `œ`, or inside the `1...5` of `1…5`.
 - The limits of 64 KiB for a copy and 16 MiB for a bulletin count the text as it's written, even with `plain`.
 - When a subscriber changes its terms, waiting copies keep their language and are divided again, from the office's wording. So leaving `plain` for another unit undoes the replacements. If a copy can't be divided, the change is refused. A connection that was already sent a copy gets the new parts by sending `LISTEN` again.
@@ -50,6 +54,7 @@ A correction is a copy, so every rule holds for it too.
 - A connection that isn't listening is closed after a minute of silence, and any connection after a line that isn't one of its commands.
 
 ### Decided by the owner
+- Texts are compared as the office wrote them. So an `AMEND` that only retypes `’` as `'` sends a `plain` subscriber a correction that reads the same, and such a `PUBLISH` gets `ERR changed`.
 - `(020) 123 4567` isn't one number, since two characters stand between its digits, so a part may end after `(020) `. The same goes for the French `12 %`, unless its space is a no-break one.
 - A gateway may confirm a copy of its own that it wasn't sent, and the report then says `delivered`. That lets it confirm after it reconnects.
 - Nothing limits a subscriber's pace. With 100 long copies waiting, each change of its gateway holds up other writes for 0.2 s.

@@ -132,7 +132,7 @@ A backslash escapes `{`, `}`, `\`, or a `[` that starts a line. At the end of a 
 ## Limits
 A table may have 8 MiB, 50,000 rows, 64 columns and 5,000 clinics. A template may have 256 KiB, and each wording 500 tags, nested 19 deep. A copy may have 64 KiB in 999 parts, and a bulletin's copies 16 MiB in all. A correction's notice counts toward both. A subscriber may have 100 copies waiting, and the broker keeps 10,000 bulletins.
 
-Digits are kept in one part only if no more than one space or mark stands between them. So `(020) 123 4567` can be cut after `(020) `, where `020 123 4567` can't be cut.
+Digits are kept in one part only if no more than one space or mark stands between them. So `(020) 123 4567` can be cut after `(020) `, where `020 123 4567` can't be cut. A no-break space counts as one such space, and also keeps a percent or currency sign with the number before it, as in `12 %`.
 
 Each `PUBLISH` or `AMEND` uses up a copy number for every subscriber. Numbers are new after a restore only if the broker has averaged under a million of them a second since it started. Publishing without a pause used 350,000 a second.
 
@@ -147,7 +147,7 @@ The numbers are those of the rules in NOTES.md. Some gaps are shared by several 
 |-|-|-|
 | 1. No blanks | A copy is made only if its rows have every value that it needs. Its text is the wording with the right sum, text, date or count in each place, and the right branch of each condition | Which cells are blank or unreadable. The order of a list, and which entries it leaves out as empty. Choosing a plural form, and printing numbers, dates and texts |
 | 2. Sums | A sum is exactly that of its rows, and a list's entry has just the rows with its value. No clinic is in two districts, and a district's sum is the total of its clinics' sums. Publishing again is refused if it would change anyone's newest copy, unless they're outdated | |
-| 3. Cuts | No part ends inside a character or a number. A number includes a mark that touches it, and one space or mark between its digits, whatever invisible characters are among them. With `plain`, that holds of both the written text and the sent one, and no part ends inside a replacement | Where characters start, and which are digits, marks, spaces or invisible. `%` and `€` are marks, but `°` isn't. That `12 %` with a no-break space stays whole with `plain` |
+| 3. Cuts | No part ends inside a character or a number. A number includes a mark that touches it, one space or mark between its digits, and a percent or currency sign after a no-break space, whatever invisible characters are among them. With `plain`, that holds of the written text, and no part ends inside a replacement. It holds of the sent text too, except at a cut that's a last resort, as between the marks of `1 €/2` | Where characters start, and which are digits, marks, signs, spaces or invisible. `%` and `€` are marks, but `°` isn't. Which of the allowed cuts is chosen, such as an ordinary space before a no-break one |
 | 4. Parts | When a copy is made, its parts in order are its whole text, apart from rule 16's replacements. Each fits the gateway with its label, as the broker measures them | That measuring, in every unit: how much a message holds, and how much a part takes |
 | 5. Privacy | A subscriber's copy is the clinics' or the districts' wording in its language, filled in from all of its own rows and no others. No other row changes that text or the copy's number. A subscriber can change only its own terms, and they're saved as it asked. It's sent only its own copies and status, and the refusal of an `ACK` or a new gateway names nothing of another's | Signing in, and which wording belongs to which heading. That a subscriber's replies, taken together, don't depend on others' rows |
 | 6. The report | After a `PUBLISH` or an `AMEND`, the report has a line for everyone who subscribes or is in the table. A copy is `waiting` or `delivered` only if it was queued, and `delivered` only once it has stopped waiting | The reason for a hold, and that a hold stays in the report until its bulletin is published again or amended |
@@ -166,7 +166,7 @@ The numbers are those of the rules in NOTES.md. Some gaps are shared by several 
 
 Where the proofs stop:
 - **Changing terms while a copy waits (rules 3, 4, 16 and 17).** It's proved that the copy keeps its text, as written or in plain letters. It's only tested that it's in the right one of those, and is properly divided for the gateway.
-- **Holding too much back.** It's only tested that a valid request is accepted, and that nobody is held or outdated without cause. REVIEWS.md has two kinds of list that are wrongly held.
+- **Holding too much back.** It's only tested that a valid request is accepted, and that nobody is held or outdated without cause.
 - **Requests and replies.** Reading tables, templates and commands is only tested. So is that each command is then carried out, on the bulletin that it names, and so is writing the replies and the parts' JSON.
 - **Whether a text has changed (rules 2, 13 and 14).** The broker tells by a saved SHA-256 digest of the earlier text. Working that out is only tested.
 - **Saved data.** The proofs trust the store to keep what it's given. Rules 7 and 13 also need the saved copies to agree with the saved reports. That's proved of an empty store and of every change, but data on disk isn't checked for it at startup.

@@ -7,10 +7,11 @@ import ./letters
 import ./texts { is_invisible, is_space }
 
 // These go from worst to best. Only a plain text has a cut `after_no_break_space`.
-pub type Cut = forbidden | inside_word | after_no_break_space | after_space
+pub type Cut = forbidden | last_resort | inside_word | after_no_break_space | after_space
 
-// A `mark` is punctuation, a no-break space or a symbol such as + or €, but not an emoji.
-type Class = digit | mark | space | line_break | invisible | other
+// A `unit` is a percent or a currency sign. A `mark` is punctuation or any other symbol such as +,
+// but not an emoji.
+type Class = digit | mark | unit | no_break_space | space | line_break | invisible | other
 
 // `start` is a byte offset in the text.
 data Character { start: Size, class: Class }
@@ -19,12 +20,23 @@ spec fn visible(characters: [Character]) -> [Character] {
   characters.filter(character => character.class is not :invisible)
 }
 
+// Whether this mark belongs to the digits before it, as in 5%, or in 12 % with a no-break space.
+spec fn closes_a_number(seen: [Character], at: Int) -> Bool {
+  seen.get(at - 1)?.class == :digit
+    or (seen.get(at - 2)?.class == :digit
+      and seen.get(at - 1)?.class == :no_break_space
+      and seen.get(at)?.class == :unit)
+}
+
 // Whether these two of the visible characters, and those between them, are part of one number.
 spec fn are_one_number(seen: [Character], first: Int, last: Int) -> Bool {
   0 <= first < last < seen.size and match (seen[first].class, seen[last].class, last - first) {
-    (:digit, :digit, 1) | (:mark, :digit, 1) | (:digit, :mark, 1) => true  // 12, -5 and 5%
-    (:digit, :digit, 2) => seen[first + 1].class is :space | :mark         // 1 2 and 1.5
-    (:mark, :digit, 2) => seen[first + 1].class is :mark                   // -.5
+    (:digit, :digit | :mark | :unit, 1) | (:mark | :unit, :digit, 1) => true  // 12, 5% and -5
+    (:digit, :digit, 2) =>                                                    // 1 2 and 1.5
+      seen[first + 1].class is :space | :no_break_space | :mark | :unit
+    (:digit, :unit, 2) => seen[first + 1].class is :no_break_space  // 12 %
+    (:mark | :unit, :digit, 2) =>                                   // -.5 and - 5
+      seen[first + 1].class is :mark | :unit | :no_break_space and not closes_a_number(seen, first)
     else => false
   }
 }
@@ -73,22 +85,29 @@ pub fn find(text: Str) -> List<Cut> {
 
   // A reader sees one number in digits that have only invisible characters between them.
   seen = characters.filter(character => character.class is not :invisible)
+  prove every j in 0..seen.size {
+    every i in 0..j { seen[i].start < seen[j].start }
+  }
+
   for at in 1..seen.size {
     invariant allows_before_letters(cuts, seen)
     invariant every done in 1..at {
-      if is_in_number(
-        seen.get(done - 2)?.class,
-        seen[done - 1].class,
-        seen[done].class,
-        seen.get(done + 1)?.class,
-      ) {
+      if splits_number(seen, done) {
         every offset in seen[done - 1].start..seen[done].start { cuts[offset + 1] is :forbidden }
       }
     }
 
     (before, after) = (seen[at - 1], seen[at])
-    if is_in_number(seen.get(at - 2)?.class, before.class, after.class, seen.get(at + 1)?.class) {
+    prove every character in seen {
+      if before.start < character.start <= after.start { character == after }
+    }
+
+    if splits_number(seen, at) {
       for offset in before.start..after.start { cuts[offset + 1] = :forbidden }
+    } else if crowds_number(seen, at) {
+      for offset in before.start..after.start {
+        if cuts[offset + 1] is not :forbidden { cuts[offset + 1] = :last_resort }
+      }
     }
   }
 
@@ -112,7 +131,7 @@ spec fn follows_written_cut(offset: Int, written: [Char], cuts: [Cut]) -> Bool {
 pub fn find_in_plain(text: Str) -> List<Cut> {
   claim result.size == letters.make_plain(text).size + 1
   claim every offset, cut in result {
-    cut is :forbidden or find(letters.make_plain(text))[offset] is not :forbidden
+    cut is :forbidden | :last_resort or find(letters.make_plain(text))[offset] is not :forbidden
   }
 
   claim every offset, cut in result {
@@ -131,28 +150,17 @@ pub fn find_in_plain(text: Str) -> List<Cut> {
 
     written_end += c.utf8_size()
     plain_end += letters.plain_size(c)
-    if as_written[written_end] is not :forbidden and not is_before_spaced_sign(text, written_end) {
-      cuts[plain_end] = plain_cut(as_written[written_end], as_plain[plain_end])
-    }
+    cuts[plain_end] = plain_cut(as_written[written_end], as_plain[plain_end])
   }
 
   cuts
 }
 
-// The office types a no-break space to keep words together, even if it's sent as a plain one.
 table plain_cut(as_written: Cut, as_plain: Cut) -> Cut {
-  :inside_word | :after_space => :after_no_break_space
+  :forbidden   | _            => :forbidden
+  :last_resort | _            => :last_resort  // Only the written `1 €/2` shows that € is the first number's.
+  :inside_word | :after_space => :after_no_break_space  // That was typed to keep words together.
   _            | _            => as_plain
-}
-
-// Whether a digit and a no-break space come before this offset, and a mark after it, as in `12 %`.
-// `find` leaves that cut as a last resort, but after a plain space it would be the first choice.
-fn is_before_spaced_sign(text: Str, offset: Int) -> Bool {
-  before = text[..offset]
-  number = before.strip_suffix("\u{a0}") else before.strip_suffix("\u{202f}") else return false
-  number.bytes.last() is some('0'..='9')
-    and text[offset..].chars.first() is some(sign)
-    and class_of("{sign}") is :mark
 }
 
 // Whether each character has the class of its own bytes, which run up to the next one or to `stop`.
@@ -199,7 +207,9 @@ fn class_of(character: Str) -> Class {
   if character.chars.all(c => is_invisible(c)) { return :invisible }
   match character.chars.first() else panic("a character isn't empty") {
     '\n' | '\r' | '\u{2028}' | '\u{2029}' => :line_break
-    '\u{a0}' | '\u{2007}' | '\u{202f}' => :mark
+    '\u{a0}' | '\u{2007}' | '\u{202f}' => :no_break_space
+    '%' | '‰' | '٪' | '％' => :unit
+    c if unicode.category(c) is :currency_symbol => :unit
     c if is_space(c) => :space
     c if unicode.category(c) is :other_symbol => :other
     c if unicode.is_punctuation_or_symbol(c) => :mark
@@ -211,13 +221,73 @@ fn is_numeral(c: Char) -> Bool {
   unicode.category(c) is :decimal_number | :letter_number | :other_number
 }
 
+// What a visible character is to the numbers around it. A `suffix` is a mark or a unit that belongs
+// to the digits before it, and a `mark` is any other. `glue` is a no-break space.
+type Role = digit | mark | suffix | glue | space | other
+
+fn role_at(seen: [Character], at: Int) -> Role {
+  role_of(seen.get(at - 2)?.class, seen.get(at - 1)?.class, seen.get(at)?.class)
+}
+
+table role_of(earlier: Class?, before: Class?, class: Class?) -> Role {
+  _            | _                     | some(:digit)          => :digit
+  _            | some(:digit)          | some(:mark | :unit)   => :suffix
+  some(:digit) | some(:no_break_space) | some(:unit)           => :suffix
+  _            | _                     | some(:mark | :unit)   => :mark
+  _            | _                     | some(:no_break_space) => :glue
+  _            | _                     | some(:space)          => :space
+  _            | _                     | _                     => :other
+}
+
+// Whether a cut before this visible character would split a number.
+fn splits_number(seen: [Character], at: Int) -> Bool {
+  claim every first in at - 2..at {
+    every last in at..at + 2 {
+      if are_one_number(seen, first, last) { result }
+    }
+  }
+
+  is_in_number(
+    role_at(seen, at - 2),
+    role_at(seen, at - 1),
+    role_at(seen, at),
+    role_at(seen, at + 1),
+  )
+}
+
+fn crowds_number(seen: [Character], at: Int) -> Bool {
+  claim if result { seen.get(at)?.class != :other }
+
+  is_beside_number(
+    role_at(seen, at - 2),
+    role_at(seen, at - 1),
+    role_at(seen, at),
+    role_at(seen, at + 1),
+    role_at(seen, at + 2),
+  )
+}
+
 // Whether a cut between `before` and `after` would split a number. This errs toward keeping things
-// together, so it also covers dates, times, ranges and phone numbers.
-table is_in_number(earlier: Class?, before: Class, after: Class, later: Class?) -> Bool {
-  _            | :digit | :digit or :mark | _            => true  // 1|2, 1|.5 and 5|%
-  _            | :mark  | :digit          | _            => true  // 1.|5 and -|5
-  _            | :mark  | :mark           | some(:digit) => true  // -|.5
-  _            | :digit | :space          | some(:digit) => true  // 1| 200
-  some(:digit) | :space | :digit          | _            => true  // 1 |200
-  _            | _      | _               | _            => false
+// together, so it also covers dates, times, ranges and phone numbers. Below, _ is a no-break space.
+table is_in_number(earlier: Role, before: Role, after: Role, later: Role) -> Bool {
+  _      | :digit           | :digit or :suffix | _       => true  // 1|2, 1|.5 and 5|%
+  _      | :mark or :suffix | :digit            | _       => true  // -|5 and 1.|5
+  _      | :mark            | :mark or :glue    | :digit  => true  // -|.5 and -|_5
+  :mark  | :glue            | :digit            | _       => true  // -_|5
+  _      | :digit           | :space or :glue   | :digit  => true  // 1| 200
+  :digit | :space or :glue  | :digit            | _       => true  // 1 |200
+  _      | :digit           | :glue             | :suffix => true  // 12|_%
+  _      | :glue            | :suffix           | _       => true  // 12_|%
+  _      | _                | _                 | _       => false
+}
+
+// Whether a cut that splits no number would still part one from what's typed close to it.
+table is_beside_number(earlier: Role, before: Role, after: Role, later: Role, last: Role) -> Bool {
+  _       | :suffix or :glue | :mark or :glue | :digit | _      => true   // 1,|-2 and 1,|_2
+  _       | :digit           | :glue          | _      | _      => true   // 5|_mg
+  :suffix | :glue            | :digit         | _      | _      => false  // 1,_|2
+  _       | :glue            | :digit         | _      | _      => true   // No_|5
+  :digit  | :glue            | :mark          | _      | :digit => false  // 1_|-_2
+  :digit  | :glue            | :mark          | _      | _      => true   // 12_|!
+  _       | _                | _              | _      | _      => false
 }

@@ -1,17 +1,17 @@
 import ./characters { all_gaps, all_invisible, all_with, retyped }
 
-// Puts a bar wherever the text may be cut.
+// Puts a bar wherever the text may be cut, which is a broken one for a last resort.
 fn marked(text: Str) -> Text { marked_at(text, find(text)) }
 
 fn marked_at(text: Str, cuts: [Cut]) -> Text {
-  var pieces = List<Text>(), start = 0
+  var shown = "", start = 0
   for at, cut in cuts {
     if cut is :forbidden { continue }
-    pieces.push(text[start..at])
+    shown.add(text[start..at] + if cut is :last_resort { "¦" } else { "|" })
     start = at
   }
 
-  pieces.join("|")
+  shown.trim_suffix("|")
 }
 
 test "a number is never cut, however it's written" {
@@ -46,10 +46,12 @@ test "any script's digits, and any punctuation, sign or space between digits, st
   for c in all_with(each("N", "P", "Sc", "Sm", "Zs")) { expect marked("a1{c}2b") == "a|1{c}2|b" }
 }
 
-test "any punctuation or sign after a digit and a no-break space stays in the number" {
+test "after a digit and a no-break space, a unit stays in the number, and any mark stays if it can" {
   no_break = each("\u{a0}", "\u{2007}", "\u{202f}")
+  units = all_with("Sc") + "%‰٪％".char_list()
   for c in all_with(each("P", "Sc", "Sm")) {
-    expect marked("a12{no_break}{c}b") == "a|12{no_break}{c}|b"
+    bar = if units.has(c) { "" } else { "¦" }
+    expect marked("a12{no_break}{c}b") == "a|12{bar}{no_break}{bar}{c}|b"
   }
 }
 
@@ -61,6 +63,25 @@ test "a character is never cut, however many code points it has" {
 expect marked("🇰🇪🇰🇪12") == "🇰🇪|🇰🇪|12"
 expect marked("10, 20\n30") == "10,| |20|\n|30"
 expect find("a b") == [:forbidden, :inside_word, :after_space, :after_space]
+
+// Here, _ stands for a no-break space.
+test "two characters between digits can be cut, but not away from a number's own marks" {
+  expected = each(
+    "1,¦_|2",
+    "1¦_|–_2",
+    "1_%¦_|2_%",
+    "1_€¦/2_€",
+    "1%¦,2%",
+    "-1,¦-2",
+    "-1¦_¦-2",
+    "-.5¦_|-.5",
+    "1¦_¦_¦2",
+    "N|o|_¦5¦_|m|g",
+    "12_€50",
+  )
+  text = expected.replace("|", "").replace("¦", "").replace("_", "\u{a0}")
+  expect marked(text).replace("\u{a0}", "_") == expected
+}
 
 // ## Invisible characters
 
@@ -108,7 +129,7 @@ expect find_in_plain("a\u{a0}b\u{202f}:")
   == find("a b :")[..5].map(cut => if cut is :after_space { Cut.after_no_break_space } else { cut })
     + [Cut.after_space]
 
-expect marked_plain("5\u{a0}mg") == "5 |m|g"
+expect marked_plain("5\u{a0}mg") == "5¦ |m|g"
 
 table Sign       | text: Str {
   letter         | "é"
@@ -123,14 +144,7 @@ table Sign       | text: Str {
   line_break     | "\n"
 }
 
-test "a plain text may be cut just where the written one may, except before a number's sign" (
-  signs: List<Sign>,
-) {
+test "a plain text may be cut just where the written one may" (signs: List<Sign>) {
   text = signs.map(sign => "{sign.text}").join("")
-  var expected = marked(text)
-  for mark in ["%", "–", "…", "\u{a0}"] {
-    expected = expected.replace("1\u{a0}|{mark}", "1\u{a0}{mark}")
-  }
-
-  expect marked_plain(text) == retyped(expected)
+  expect marked_plain(text) == retyped(marked(text))
 }

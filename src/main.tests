@@ -1543,10 +1543,9 @@ test "a list of dates is sent, with no-break spaces in what stands between them"
 test "such a list can become plain while it waits, under the same number" {
   with_subscribers(["clinic/a"], terms: "fr 160 sms", () => {
     written = publish_dates("\u{a0}–\u{a0}")
-    close("clinic/a")
-    number = ask("clinic/a", "LISTEN\n").words().get(2)?.to_int() else panic("there's no copy")
-    expect ask("clinic/a", "SUBSCRIBE fr 160 plain\n") == "OK\n"
-    expect ask("clinic/a", "LISTEN\n").starts_with("OK\nCOPY {number} jan ")
+    number = send("clinic/a", "LISTEN\n").words().get(2)?.to_int() else panic("there's no copy")
+    expect send("clinic/a", "SUBSCRIBE fr 160 plain\n") == "OK\n"
+    expect send("clinic/a", "LISTEN\n").starts_with("OK\nCOPY {number} jan ")
     check_dates(parts_for("clinic/a"), written, :plain)
   })
 }

@@ -24,6 +24,12 @@ test "a number or a character that fits no part holds the copy" {
   expect parts_of("e" + "\u{301}".repeat(7), 20) fails Hold.indivisible
 }
 
+test "numbers that stand close together are parted only if nothing else fits" {
+  expect parts_of("aaaaaaaaaa10%,20%", 20) == ["(1/2) aaaaaaaaaa", "(2/2) 10%,20%"]
+  expect parts_of("10%,20%,30%,40%,50%", 20) == ["(1/2) 10%,20%,30%", "(2/2) ,40%,50%"]
+  expect parts_of("123,456,789.05\u{a0}mg", 20) == ["(1/2) 123,456,789.05", "(2/2) \u{a0}mg"]
+}
+
 test "a number with an invisible character in it stays in one part" {
   expect parts_of("aaaaaaaaaaa12\u{200b}345 x", 20)
     == ["(1/2) aaaaaaaaaaa", "(2/2) 12\u{200b}345 x"]
