@@ -163,6 +163,7 @@ The numbers are those of the rules in NOTES.md. Some gaps are shared by several 
 | 16. Plain letters | When a copy is made for `plain`, it's the written text with just the broker's replacements. If that wouldn't all be GSM, it's the written text. No replacement is empty, has a digit or replaces an ASCII character | That the broker's replacements are those in the table under "Plain letters", and which characters are GSM's |
 | 17. Not plain | When a copy is made for `sms` or `bytes`, it's exactly the written text | That it's divided as earlier versions divided it |
 | 18. Whole tables | A `PUBLISH` or an `AMEND` is refused unless its table has every clinic that has had a copy. Each that's accepted saves its table's clinics and number of rows, and a table with fewer rows is refused unless it has all of those clinics | That the refusal names a missing clinic, and that no other command alters what was saved of the table |
+| 19. Indivisible | With `sms` and `bytes`, a text is `indivisible` only if a character, or a number as in rule 3, doesn't fit beside the widest label, `(999/999)`. With `plain`, it's only if a stretch between two allowed cuts doesn't | That a shorter copy has the room that its narrower labels leave. That `plain` allows every cut that the written text does |
 
 Where the proofs stop:
 - **Changing terms while a copy waits (rules 3, 4, 16 and 17).** It's proved that the copy keeps its text, as written or in plain letters. It's only tested that it's in the right one of those, and is properly divided for the gateway.

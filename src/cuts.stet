@@ -57,6 +57,14 @@ spec fn allows_before_letters(cuts: [Cut], seen: [Character]) -> Bool {
   }
 }
 
+spec fn allows_outside_numbers(cuts: [Cut], characters: [Character]) -> Bool {
+  every character in characters {
+    if character.start > 0 and cuts.get(character.start) is some(:forbidden) {
+      is_in_a_number(visible(characters), character.start)
+    }
+  }
+}
+
 // Returns the Cut at each byte offset, from 0 through the text's size.
 pub fn find(text: Str) -> List<Cut> {
   claim result.size == text.size + 1
@@ -73,12 +81,16 @@ pub fn find(text: Str) -> List<Cut> {
     if result[offset] is not :forbidden { not is_in_a_number(visible(characters_in(text)), offset) }
   }
 
-  // Forbidding every cut wouldn't do: one is always allowed before a letter.
+  // **Nothing else is kept whole.** A cut is allowed between any other two characters, and before a
+  // letter it's never just a last resort.
+  claim allows_outside_numbers(result, characters_in(text))
   claim allows_before_letters(result, visible(characters_in(text)))
 
   characters = characters_in(text)
   var cuts = List.filled(text.size + 1, Cut.forbidden)
   for at in 1..characters.size {
+    invariant every done in 1..at { cuts[characters[done].start] is :inside_word | :after_space }
+
     is_after_space = characters[at - 1].class is :space | :line_break
     cuts[characters[at].start] = if is_after_space { :after_space } else { :inside_word }
   }
@@ -91,6 +103,7 @@ pub fn find(text: Str) -> List<Cut> {
 
   for at in 1..seen.size {
     invariant allows_before_letters(cuts, seen)
+    invariant allows_outside_numbers(cuts, characters)
     invariant every done in 1..at {
       if splits_number(seen, done) {
         every offset in seen[done - 1].start..seen[done].start { cuts[offset + 1] is :forbidden }
@@ -156,10 +169,12 @@ pub fn find_in_plain(text: Str) -> List<Cut> {
   cuts
 }
 
+// A last resort goes by the written text alone, since only a no-break space shows that the € of
+// `1 €/2` is the first number's. Elsewhere too, such a space was typed to keep words together.
 table plain_cut(as_written: Cut, as_plain: Cut) -> Cut {
   :forbidden   | _            => :forbidden
-  :last_resort | _            => :last_resort  // Only the written `1 €/2` shows that € is the first number's.
-  :inside_word | :after_space => :after_no_break_space  // That was typed to keep words together.
+  :last_resort | _            => :last_resort
+  :inside_word | :after_space => :after_no_break_space
   _            | _            => as_plain
 }
 
@@ -245,6 +260,12 @@ fn splits_number(seen: [Character], at: Int) -> Bool {
     every last in at..at + 2 {
       if are_one_number(seen, first, last) { result }
     }
+  }
+
+  claim if result {
+    are_one_number(seen, at - 1, at)
+      or are_one_number(seen, at - 2, at)
+      or are_one_number(seen, at - 1, at + 1)
   }
 
   is_in_number(

@@ -24,6 +24,27 @@ spec fn are_parts_of(bodies: [Text], text: Str, places: [Cut], gateway: Gateway)
   }
 }
 
+// Whether no part that begins at `start` can end anywhere, for want of room.
+spec fn is_stuck_at(start: Int, text: [u8], places: [Cut], encoding: Encoding, room: Int) -> Bool {
+  0 <= start < text.size and every end in start + 1..=text.size {
+    places.get(end) is some(:forbidden) or width(text[start..end], encoding) > room
+  }
+}
+
+// Whether the stretch from some cut to the next is wider than `room`.
+spec fn has_wide_piece(text: [u8], places: [Cut], encoding: Encoding, room: Int) -> Bool {
+  any start in 0..text.size {
+    (start == 0 or places.get(start) is not some(:forbidden))
+      and is_stuck_at(start, text, places, encoding, room)
+  }
+}
+
+// **Indivisible.** Whether such a stretch doesn't fit beside the widest label, `(999/999) `.
+spec fn is_indivisible(text: Str, places: [Cut], gateway: Gateway) -> Bool {
+  encoding = gateway.encoding_for(text)
+  has_wide_piece(text, places, encoding, gateway.capacity(encoding) - 10)
+}
+
 // Returns the parts as they're sent, without their labels. Nothing is dropped, even a space at a
 // cut.
 pub fn divide(text: Str, gateway: Gateway) -> List<Text> fails Hold {
@@ -33,6 +54,14 @@ pub fn divide(text: Str, gateway: Gateway) -> List<Text> fails Hold {
       are_parts_of(result, plain, cuts.find_in_plain(text), gateway)
     } else {
       are_parts_of(result, text, cuts.find(text), gateway)
+    }
+  }
+
+  claim if fails Hold.indivisible {
+    if gateway.plain_form(text) is some(plain) {
+      is_indivisible(plain, cuts.find_in_plain(text), gateway)
+    } else {
+      is_indivisible(text, cuts.find(text), gateway)
     }
   }
 
@@ -46,6 +75,7 @@ pub fn divide(text: Str, gateway: Gateway) -> List<Text> fails Hold {
 fn divide_at(text: Str, places: [Cut], gateway: Gateway) -> List<Text> fails Hold {
   require places.size == text.size + 1
   claim if succeeds { are_parts_of(result, text, places, gateway) }
+  claim if fails Hold.indivisible { is_indivisible(text, places, gateway) }
 
   encoding = gateway.encoding_for(text)
 
@@ -92,6 +122,7 @@ fn pack(text: Str, places: [Cut], encoding: Encoding, room: Int) -> List<Text> f
   }
 
   claim if succeeds { ends_at_cuts(result, places) }
+  claim if fails { has_wide_piece(text, places, encoding, room) }
 
   var bodies = List<Text>(), start = 0
   while start < text.size {
@@ -112,12 +143,25 @@ fn end_of_part(text: [u8], places: [Cut], encoding: Encoding, room: Int, start: 
       and width(text[start..end], encoding) <= room
   }
 
+  claim if result is none and start < text.size { is_stuck_at(start, text, places, encoding, room) }
+
   var end: Size? = none, best = Cut.forbidden, used = 0, has_word = false
   for at in start..text.size {
     invariant used == width(text[start..at], encoding)
+    invariant if end is none {
+      best is :forbidden and every done in start + 1..=at { places[done] is :forbidden }
+    }
 
     used += gateways.units_of(encoding, text[at])
-    if used > room { break }
+    if used > room {
+      prove every later in at + 1..=text.size { width(text[start..later], encoding) > room } by {
+        prove text[start..later] == text[start..at + 1] + text[at + 1..later]
+        prove width(text[at + 1..later], encoding) >= 0
+      }
+
+      break
+    }
+
     has_word = has_word or not text[at].is_space()
     place = places[at + 1]
     cut = if place is :after_space | :after_no_break_space and not has_word {
