@@ -1317,6 +1317,24 @@ test "a template whose size was counted in characters is refused, and not sent c
   })
 }
 
+// ## Joined lines
+
+test "a backslash joins lines after a plural's tag, and inside a tag" {
+  lines: List<Text> = [
+    `[clinic en]`,
+    `{boxes} {plural boxes}\`,
+    `{one}box\`,
+    `{other}boxes\`,
+    `{end}{if boxes \`,
+    `> 1}!{end}`,
+  ]
+  with_subscribers(["clinic/a"], () => {
+    expect upload_boxes("PUBLISH", "a=2", lines.join("\n") + "\n").lines()
+      == ["OK 2", "clinic a waiting", "district n held not_subscribed"]
+    expect parts_for("clinic/a") == ["(1/1) 2 boxes!"]
+  })
+}
+
 // ## Plain letters
 
 const depot_wording =
