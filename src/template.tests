@@ -111,3 +111,45 @@ test "a notice has something to see" {
   nothing = each("", " \n\t", "\u{200b}", "\u{2800}", "\u{a0}\u{fffc}", `\`)
   expect problem_in_notice(nothing) == "line 3: this notice is empty"
 }
+
+// ## Joined lines
+
+// Between them, these have each kind of tag, constant and escape, and some mistakes.
+table Fragment | source: Str {
+  words        | "se\u{301}rum [a b] x "
+  line         | "a\nb"
+  escapes      | `\{\\\}\[`
+  value        | `{ item }{latest due}`
+  choice       | `{if boxes >= -1.5}a{else}b{end}`
+  quoted       | `{if item != "a \{ b"}c{end}`
+  dated        | `{if due < 2027-01-14}d{end}`
+  plural       | `{plural boxes}{one}box{other}boxes{end}`
+  list         | `{each item}{boxes}{between}, {last} and {else}none{end}`
+  misspelled   | `{boxs}`
+  unended      | `{if boxes > 0}`
+}
+
+// Returns the wording's tree, or else its mistake without the line.
+fn reading_of(body: Str) -> (List<Node>, Text) {
+  template = parse("[clinic en]\n{body}\n", columns()) catch e {
+    return ([], "{e.detail.cut(':').1 else ""}")
+  }
+
+  (template.wordings.values()[0].nodes, "")
+}
+
+test "wherever a backslash breaks a wording's line, it reads as the joined line does" (
+  fragments: [Fragment; 2],
+  has_return: Bool,
+  is_doubled: Bool,
+) {
+  joined = fragments.map(fragment => fragment.source).join("")
+  join = (if has_return { "\\\r\n" } else { "\\\n" }).repeat(if is_doubled { 2 } else { 1 })
+  for at in 0..=joined.size {
+    before = joined.slice(0, at) else continue
+
+    // Right after an escape's backslash, another would be what it escapes.
+    if before.replace(`\\`, "").ends_with(`\`) { continue }
+    expect reading_of(before + join + joined[at..]) == reading_of(joined)
+  }
+}
