@@ -5,6 +5,7 @@ These were decided here. The owner may want them otherwise.
 
 - **Are `10%,20%` and `-1,-2` one number?** No, since two marks stand between the digits, so a long list of them is sent. But a part ends between those marks only if it can end nowhere else, so that other copies are divided as they were.
 - **Whose is a percent or currency sign that has a digit and a no-break space before it, and a digit after it?** Both numbers', as in the French `12 €50`. So `$12 $13 $14`, with only no-break spaces between, is one number, and a long list like that is `indivisible`.
+- **Does a backslash join a heading to the line before it?** No. A line in brackets whose first word is `clinic`, `district` or `correction` is still taken for a heading, or clinics would be sent the district's wording. Any other `[` is joined, so a misspelled `[distrct en]` right after a backslash isn't caught.
 
 ## Rules that must always hold
 1. A copy with a missing value is held back and reported. It's never sent with a blank.

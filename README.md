@@ -127,7 +127,7 @@ A tag reads the rows in hand: all of the clinic's or the district's, or inside a
 
 **Texts are compared only by `=` and `!=`.** If either side is the `clinic` or the `district` column, A to Z count as a to z on both sides, so `{if district = "North"}` and `{if hub = clinic}` work however the name is capitalized, even if that varies from row to row. A text that is nobody's name is simply unequal, and a blank holds the copy. Any other comparison tells capitals apart, so `{if item = "ors"}` doesn't match `ORS`. `{clinic}` and `{district}` print in lower case, and other cells as they're written.
 
-A backslash escapes `{`, `}`, `\`, or a `[` that starts a line. At the end of a line, it joins that line to the next. Both work in a condition's `"text"` too, which can't have a `"` in it. A template's own words, such as `end` and `other`, can't name a column.
+A backslash escapes `{`, `}`, `\`, or a `[` that starts a line. That works in a condition's `"text"` too, which can't have a `"` in it. At the end of a line, a backslash joins that line to the next, anywhere in a wording, even inside a tag. A template's own words, such as `end` and `other`, can't name a column.
 
 ## Limits
 A table may have 8 MiB, 50,000 rows, 64 columns and 5,000 clinics. A template may have 256 KiB, and each wording 500 tags, nested 19 deep. A copy may have 64 KiB in 999 parts, and a bulletin's copies 16 MiB in all. A correction's notice counts toward both. A subscriber may have 100 copies waiting, and the broker keeps 10,000 bulletins.

@@ -44,7 +44,7 @@ test "a backslash escapes a special character, or joins two lines" {
 }
 
 test "a copy can't be empty or endless" {
-  expect fill(`\`) fails Hold.empty
+  expect fill(`{if boxes < 0}x{end}\`) fails Hold.empty
   expect fill(`{item}{item}`, "a,n,{"x".repeat(40_000)},,") fails Hold.too_long
   long_items = "a,n,{"x".repeat(40_000)},,\na,n,{"y".repeat(40_000)},,"
   expect fill(`{each item}{item}{end}`, long_items) fails Hold.too_long

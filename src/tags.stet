@@ -1,6 +1,7 @@
-// Reads one wording's text and tags into a tree.
+// Reads one wording's text and tags into a tree. template.stet has already joined its lines.
 import scan
 import time
+import unicode
 import ./figures { Column, column_characters, Kind }
 import ./locales { Form }
 import ./names { Level }
@@ -147,7 +148,7 @@ fn Parser.end(edit self, tag_start: Size) {
 fn Parser.words(edit self) -> Text {
   words = @text_until(special_in_words)
   if @input.peek_byte() == '}' { fail @input.error(`this } closes nothing, so write \}`) }
-  words
+  unicode.nfc(words)  // A letter and its accent may have been on two lines.
 }
 
 // Reads up to a special character, other than a backslash and what that escapes.
@@ -157,7 +158,6 @@ fn Parser.text_until(edit self, special: AsciiSet) -> Text {
     text.add(@input.eat_until_one_of(special))
     if not @input.eat(`\`) { return text }
     match @input.next() {
-      some('\n') => {}
       some(c) if c is '{' | '}' | '[' | '\\' => text.push_char(c)
       else => fail @input.error(`a \ has to come before {, }, [, \ or the end of a line`)
     }

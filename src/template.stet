@@ -14,7 +14,33 @@ pub data Template { wordings: Map<(Level, Name), Wording>, notices: Map<Name, Wo
 
 type Purpose = wording(Level, Locale) | notice
 
-data Section { purpose: Purpose, language: Name, line: Int, body: Text = "" }
+// `line` is the heading's. The body's lines are already joined, at the offsets in `joins`.
+data Section {
+  purpose: Purpose,
+  language: Name,
+  line: Int,
+  body: Text = "",
+  joins: List<Size> = [],
+}
+
+// Returns whether the line is joined to the next.
+fn Section.add_line(edit self, line: Str) -> Bool {
+  // Two backslashes stand for one, so only an odd one at the end joins.
+  backslashes = line.size - (line.bytes.find_last_where(byte => byte != '\\') else -1) - 1
+  if backslashes % 2 == 0 {
+    @body.add("{line}\n")
+    return false
+  }
+
+  @body.add(line.trim_suffix(`\`))
+  @joins.push(@body.size)
+  true
+}
+
+// The template's line, as the office wrote it, that has this mistake.
+fn Section.line_of(self, mistake: scan.ParseError) -> Int {
+  @line + mistake.line + @joins.count(offset => offset <= mistake.offset)
+}
 
 // If the office gives too small a size, what arrives is often a valid template that stops short.
 pub fn check_not_cut_off(bytes: [u8]) fails Refusal {
@@ -40,7 +66,7 @@ pub fn parse(text: Str, columns: [Column]) -> Template fails Refusal {
         :notice => template.add_notice(section)
       }
     } catch scan.ParseError(e) {
-      fail problem(section.line + e.line, e.message)
+      fail problem(section.line_of(e), e.message)
     }
   }
 
@@ -79,24 +105,33 @@ fn Template.add_notice(edit self, section: Section) {
 fn problem(line: Int, message: Str) -> Refusal { refusal(:template, "line {line}: {message}") }
 
 fn split_sections(text: Str) -> List<Section> {
-  var sections = List<Section>()
+  var sections = List<Section>(), is_mid_line = false
   for index, line in text.lines() {
     if line.chars.any(c => c != '\t' and unicode.category(c) is :control) {
       fail problem(index + 1, "it has a control character")
     }
 
     // Any line that looks like a heading has to be one. Otherwise a misspelled heading would put a
-    // district's wording at the end of a clinic's.
-    if unicode.trim_where(line, c => not texts.is_visible(c)).starts_with("[") {
+    // district's wording at the end of a clinic's. So would a stray backslash before a heading.
+    seen = unicode.trim_where(line, c => not texts.is_visible(c))
+    if seen.starts_with("[") and (not is_mid_line or names_a_section(seen)) {
       sections.push(parse_heading(line.trim(), index + 1))
+      is_mid_line = false
     } else if not sections.is_empty() {
-      sections[sections.size - 1].body.add("{line}\n")
+      is_joined = sections[sections.size - 1].add_line(line)
+      is_mid_line = is_joined and (is_mid_line or seen != `\`)
     } else if not line.is_blank() {
       fail problem(index + 1, "expected a heading such as [clinic en]")
     }
   }
 
   sections
+}
+
+// Whether the line is in brackets, and begins as a heading does.
+fn names_a_section(line: Str) -> Bool {
+  inside = line.strip_prefix("[")?.strip_suffix("]") else return false
+  inside.words().first() is some("clinic" | "district" | "correction")
 }
 
 fn parse_heading(heading: Str, line: Int) -> Section {

@@ -153,3 +153,25 @@ test "wherever a backslash breaks a wording's line, it reads as the joined line 
     expect reading_of(before + join + joined[at..]) == reading_of(joined)
   }
 }
+
+test "a mistake is reported on the line where it's written, however many were joined" {
+  expect problem_with("[clinic en]\na\\\n\\\n\{boxs}\\\nb")
+    == "line 4: the table has no column named boxs"
+  expect problem_with("[clinic en]\n\{if \\\nboxes > 0}\n\\\n}")
+    .starts_with("line 5: this } closes")
+  expect problem_with("[clinic en]\na\\\nb\n[clinic fr]\n\{if \\\nboxes > 0}\\\na")
+    == `line 5: this tag has no {end}`
+}
+
+test "an escaped backslash joins nothing" {
+  expect reading_of("a\\\\\nb") == ([Node.words("a\\\nb\n")], "")
+  expect reading_of("a\\\\\\\nb") == ([Node.words("a\\b\n")], "")
+}
+
+test "a backslash doesn't hide a heading, or a line that would be taken for one" {
+  expect parse("[clinic en]\na\\\n[district en]\nb", columns()).wordings.size == 2
+  expect problem_with("[clinic en]\na\\\n[clinic lg]\nb").starts_with("line 3: lg isn't built in")
+  expect problem_with("[clinic en]\n \\\n[note] a").starts_with("line 3: expected a heading")
+  expect reading_of("see \\\n[note]") == reading_of("see [note]")
+  expect problem_with("[clinic en]\n\\\n") == "line 1: this wording is empty"
+}
