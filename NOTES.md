@@ -20,7 +20,7 @@ These were decided here. The owner may want them otherwise.
 10. A district's column of bare numbers is summed, unless it's headed `:text`.
 11. I'm never told a figure from another clinic's line of the table.
 12. A copy that's new to me never has a number that I've seen before, even after the broker's data is restored.
-13. After an amendment, my newest copy agrees with the new table, or the report says that I'm outdated. The copy that it replaced is never offered to me again.
+13. After an amendment, my newest copy agrees with the new table, or the report says that I'm outdated. The copy that it replaced is never offered to me again. This doesn't reach across a restored backup.
 14. I get a correction only if my own text changed or I was outdated, and it always says that it's a correction.
 15. `TRY` gives the reply that `AMEND` would, and changes nothing, not even the next copy's number.
 16. With `plain`, my message differs from the office's wording only by the replacements in README.md.
@@ -71,4 +71,4 @@ A correction is a copy, so every rule holds for it too.
 - Only LF and CR are line breaks in a cell, since only those can run two rows together. Unicode's line separator (U+2028) counts as a space, and a vertical tab inside a text makes it `unreadable`.
 - A notice doesn't need `like`. It has no numbers or plurals, so `[correction lg]` and `[correction lg like sw]` are the same heading.
 - An amendment may leave out a district that has had a copy, since its clinics may have moved to another. It's reported as `outdated no_rows`, and isn't told, so its last sum stands on its phone.
-- A bulletin's 16 MiB counts each recipient's newest copy, with the notice that it was sent with. Replaced copies don't count.
+- A bulletin's 16 MiB counts each recipient's newest copy, with the notice that it was sent with. Replaced copies don't count, but those that are held as `indivisible` do.

@@ -130,9 +130,16 @@ A tag reads the rows in hand: all of the clinic's or the district's, or inside a
 A backslash escapes `{`, `}`, `\`, or a `[` that starts a line. That works in a condition's `"text"` too, which can't have a `"` in it. At the end of a line, a backslash joins that line to the next, anywhere in a wording, even inside a tag. A template's own words, such as `end` and `other`, can't name a column.
 
 ## Limits
-A table may have 8 MiB, 50,000 rows, 64 columns and 5,000 clinics. A template may have 256 KiB, and each wording 500 tags, nested 19 deep. A copy may have 64 KiB in 999 parts, and a bulletin's copies 16 MiB in all. A correction's notice counts toward both. A subscriber may have 100 copies waiting, and the broker keeps 10,000 bulletins.
+A table may have 8 MiB, 50,000 rows, 64 columns and 5,000 clinics. A template may have 256 KiB, and each wording 500 tags, nested 19 deep. A copy may have 64 KiB in 999 parts, and a bulletin's copies 16 MiB in all. A correction's notice counts toward both. The 64 KiB are counted before a copy is trimmed, and `indivisible` copies count toward the 16 MiB. A subscriber may have 100 copies waiting, and the broker keeps 10,000 bulletins.
 
 Digits are kept in one part only if no more than one space or mark stands between them. So `(020) 123 4567` can be cut after `(020) `, where `020 123 4567` can't be cut. A no-break space counts as one such space, and also keeps a percent or currency sign with the number before it, as in `12 %`.
+
+Some mistakes aren't caught:
+- A table that has lost only some of a clinic's rows is accepted, and so is a template that's cut off just after a line feed.
+- A subtotal row counts as a clinic, and repeated rows are all summed.
+- A heading counts only after a line feed or at the template's start.
+
+A restored backup may offer a copy that was since replaced, or miss a correction, so rule 13 in NOTES.md doesn't reach across a restore. **Afterwards, the office should publish its current figures under a new name.**
 
 Each `PUBLISH` or `AMEND` uses up a copy number for every subscriber. Numbers are new after a restore only if the broker has averaged under a million of them a second since it started. Publishing without a pause used 350,000 a second.
 
