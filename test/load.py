@@ -144,6 +144,26 @@ def check_plain(office, holders):
     assert clients[1].ask("LISTEN") == "OK" and clients[1].receive(140) == f"NEW:\n{written}."
 
 
+# The most clinics with the longest names, and nearly the most text, as lists of dates. The rest of
+# the largest template is joined lines.
+def check_lists(office, holders):
+    assert office.ask("WITHDRAW plain") == "OK"
+    client = Client(holders[2])
+    assert client.ask("SUBSCRIBE en 160 plain") == "OK"
+    names = [f"c{i}" for i in range(CLINICS)] + [f"{i:064}" for i in range(CLINICS, 5000)]
+    table = "clinic,district\n" + "".join(f"{name},d1\n" for name in names)
+    written = "01/02/2027,\u00a0" * 2570 + "fin"
+    template = f"[clinic en]\n{written}" + "\\\n" * 114_000 + "\n"
+    assert count(office.publish("dates", table, template), "waiting") == CLINICS
+    assert client.ask("LISTEN") == "OK" and client.receive(160) == written.replace("\u00a0", " ")
+
+    shorter = table.removesuffix(f"{names[-1]},d1\n")
+    for command in ["PUBLISH", "TRY", "AMEND"]:
+        assert office.publish("dates", shorter, template, command).startswith(f"ERR changed clinic {names[-1]} ")
+        assert office.publish("dates", table, template[:-2], command).startswith("ERR template line 114001: ")
+    assert count(office.amend("dates", table, template + "!\n"), "waiting correction 1") == CLINICS
+
+
 # Uses up numbers as fast as it can, and returns one clinic's first and last. They mustn't overtake
 # the clock, since that's all that a broker with no data has to go by.
 def race_through_numbers(holders):
@@ -194,6 +214,7 @@ def main():
         assert count(office.publish("second", table, template), "delivered") == len(holders)
         check_largest(office)
         check_plain(office, holders)
+        check_lists(office, holders)
 
         server.terminate()
         assert server.wait(timeout=20) == 0, "the broker didn't stop cleanly"
