@@ -111,6 +111,7 @@ pub fn find(text: Str) -> List<Cut> {
     }
 
     (before, after) = (seen[at - 1], seen[at])
+    if before.class is :other or after.class is :other { continue }  // as most of a text is
     prove every character in seen {
       if before.start < character.start <= after.start { character == after }
     }
@@ -240,7 +241,7 @@ fn is_numeral(c: Char) -> Bool {
 // to the digits before it, and a `mark` is any other. `glue` is a no-break space.
 type Role = digit | mark | suffix | glue | space | other
 
-fn role_at(seen: [Character], at: Int) -> Role {
+inline fn role_at(seen: [Character], at: Int) -> Role {
   role_of(seen.get(at - 2)?.class, seen.get(at - 1)?.class, seen.get(at)?.class)
 }
 
@@ -277,8 +278,6 @@ fn splits_number(seen: [Character], at: Int) -> Bool {
 }
 
 fn crowds_number(seen: [Character], at: Int) -> Bool {
-  claim if result { seen.get(at)?.class != :other }
-
   is_beside_number(
     role_at(seen, at - 2),
     role_at(seen, at - 1),
