@@ -153,14 +153,7 @@ fn end_of_part(text: [u8], places: [Cut], encoding: Encoding, room: Int, start: 
     }
 
     used += gateways.units_of(encoding, text[at])
-    if used > room {
-      prove every later in at + 1..=text.size { width(text[start..later], encoding) > room } by {
-        prove text[start..later] == text[start..at + 1] + text[at + 1..later]
-        prove width(text[at + 1..later], encoding) >= 0
-      }
-
-      break
-    }
+    if used > room { break }
 
     has_word = has_word or not text[at].is_space()
     place = places[at + 1]
