@@ -40,7 +40,7 @@ A correction is a copy, so every rule holds for it too.
 - A language has to match exactly, so `fr-sn` doesn't get `fr`. Dates are day, month, year, in digits.
 - Every part is labeled, even `(1/1)`. A part ends after a space where it can, and keeps that space. Each leaves room for the copy's widest label, so a number that would only just fit beside `(1/12)` is `indivisible`.
 - Digits with one space or punctuation mark between them count as one number, as in a date or a phone number, and invisible characters among them make no difference. So separate a list of bare numbers with ", " and not " ".
-- A number's marks are those that touch its digits, two that come before them as in `-.5`, one that comes before a no-break space as in `− 3`, and a percent or currency sign after a no-break space. A mark that's already an earlier number's in one of those ways has to touch the next to be that one's too.
+- A number's marks are those that touch its digits, and a percent or currency sign after a no-break space. So is the minus of `-.5`, or of `− 3` with such a space, and any other mark in its place that isn't an earlier number's.
 - A part ends between a number and its no-break space, or before the `!` of `12 !` with such a space, only if it can end nowhere else.
 - With `plain`, a part that has no ordinary space to end at ends after a no-break one if it can, where `sms` would fill the part.
 - With `plain`, what's one character or one number as the office wrote it stays in one part. So no part ends inside the `oe` of `œ`, or inside the `1...5` of `1…5`.

@@ -168,14 +168,14 @@ The numbers are those of the rules in NOTES.md. Some gaps are shared by several 
 | 14. Corrections | Someone gets a correction only if they were outdated, or their text has changed or can't be made. It's the notice in their language, a line break and their whole text, and their count goes up by one. A first copy has no notice | That notices count toward the limits |
 | 15. Trials | The store is told to discard what a `TRY` does, and not what an `AMEND` does | That it does discard it, and that the two get the same reply |
 | 16. Plain letters | When a copy is made for `plain`, it's the written text with just the broker's replacements. If that wouldn't all be GSM, it's the written text. No replacement is empty, has a digit or replaces an ASCII character | That the broker's replacements are those in the table under "Plain letters", and which characters are GSM's |
-| 17. Not plain | When a copy is made for `sms` or `bytes`, it's exactly the written text | That it's divided as earlier versions divided it |
+| 17. Not plain | When a copy is made for `sms` or `bytes`, it's exactly the written text | Where its parts end, beyond rule 3 |
 | 18. Whole tables | A `PUBLISH` or an `AMEND` is refused unless its table has every clinic that has had a copy. Each that's accepted saves its table's clinics and number of rows, and a table with fewer rows is refused unless it has all of those clinics | That the refusal names a missing clinic, and that no other command alters what was saved of the table |
-| 19. Indivisible | With `sms` and `bytes`, a text is `indivisible` only if a character, or a number as in rule 3, doesn't fit beside the widest label, `(999/999)`. With `plain`, it's only if a stretch between two allowed cuts doesn't | That a shorter copy has the room that its narrower labels leave. That `plain` allows every cut that the written text does |
+| 19. Indivisible | With `sms` and `bytes`, a text is `indivisible` only if a character, or a number with its marks, doesn't fit beside the widest label, `(999/999)`. With `plain`, it's only if a stretch between two allowed cuts doesn't | That a shorter copy has the room that its narrower labels leave. That `plain` allows every cut that the written text does |
 
 Where the proofs stop:
 - **Changing terms while a copy waits (rules 3, 4, 16 and 17).** It's proved that the copy keeps its text, as written or in plain letters. It's only tested that it's in the right one of those, and is properly divided for the gateway.
-- **Holding too much back.** It's only tested that a valid request is accepted, and that nobody is held or outdated without cause.
-- **Requests and replies.** Reading tables, templates and commands is only tested. So is that each command is then carried out, on the bulletin that it names, and so is writing the replies and the parts' JSON.
+- **Holding too much back.** It's only tested that a valid request is accepted, and, apart from rule 19, that nobody is held or outdated without cause.
+- **Requests and replies.** Reading tables, templates and commands, which includes joining lines and refusing a template that was cut off, is only tested. So is that each command is then carried out, on the bulletin that it names, and so is writing the replies and the parts' JSON.
 - **Whether a text has changed (rules 2, 13 and 14).** The broker tells by a saved SHA-256 digest of the earlier text. Working that out is only tested.
 - **Saved data.** The proofs trust the store to keep what it's given. Rules 7 and 13 also need the saved copies to agree with the saved reports. That's proved of an empty store and of every change, but data on disk isn't checked for it at startup.
 - **Panics.** It isn't proved that a request finishes without one.
