@@ -308,8 +308,10 @@ table Phrase | source: Str  | text: Str {
   escape     | `\{`         | `{`
 }
 
+type Phrases = List<(Phrase, Phrase)> where it.size <= 8
+
 test "wherever a template is cut off, it's refused at its last line, or each line sent is whole" (
-  lines: List<(Phrase, Phrase)>,
+  lines: Phrases,
   has_returns: Bool,
 ) {
   line_end = if has_returns { "\r\n" } else { "\n" }

@@ -277,6 +277,7 @@ fn splits_number(seen: [Character], at: Int) -> Bool {
   )
 }
 
+// Whether a cut there that splits no number should be a last resort.
 fn crowds_number(seen: [Character], at: Int) -> Bool {
   is_beside_number(
     role_at(seen, at - 2),
