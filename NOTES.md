@@ -1,12 +1,5 @@
 # Notes
 
-## Open questions
-These were decided here. The owner may want them otherwise.
-
-- **Are `10%,20%` and `-1,-2` one number?** No, since two marks stand between the digits, so a long list of them is sent. But a part ends between those marks only if it can end nowhere else, so that other copies are divided as they were.
-- **Whose is a percent or currency sign that has a digit and a no-break space before it, and a digit after it?** Both numbers', as in the French `12 €50`. So `$12 $13 $14`, with only no-break spaces between, is one number, and a long list like that is `indivisible`.
-- **Does a backslash join a heading to the line before it?** No. A line in brackets whose first word is `clinic`, `district` or `correction` is still taken for a heading, or clinics would be sent the district's wording. Any other `[` is joined, so a misspelled `[distrct en]` right after a backslash isn't caught.
-
 ## Rules that must always hold
 1. A copy with a missing value is held back and reported. It's never sent with a blank.
 2. A district's figures equal the sum of its clinics' rows.
@@ -72,3 +65,6 @@ A correction is a copy, so every rule holds for it too.
 - A notice doesn't need `like`. It has no numbers or plurals, so `[correction lg]` and `[correction lg like sw]` are the same heading.
 - An amendment may leave out a district that has had a copy, since its clinics may have moved to another. It's reported as `outdated no_rows`, and isn't told, so its last sum stands on its phone.
 - A bulletin's 16 MiB counts each recipient's newest copy, with the notice that it was sent with. Replaced copies don't count, but those that are held as `indivisible` do.
+- `10%,20%` and `-1,-2` aren't one number, since two marks stand between the digits, so a long list of them is sent. A part ends between those marks only if it can end nowhere else.
+- A percent or currency sign that has a digit and a no-break space before it, and a digit after it, belongs to both numbers, as in the French `12 €50`. So `$12 $13 $14`, with only no-break spaces between, is one number, and a long list like that is `indivisible`.
+- A backslash doesn't join a heading to the line before it. That's a line in brackets whose first word is `clinic`, `district` or `correction`. Any other `[` is joined, so a misspelled `[distrct en]` right after a backslash isn't caught.
