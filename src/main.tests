@@ -3,62 +3,16 @@ import json
 import tasks
 import ./characters { retyped }
 import ./gateways { Unit }
+import ./scenes/broker {
+  ask, collect, example_table, log_in, office, receive, reconnect, send, start_counting, upload,
+  upload_request, with_numbers, with_server,
+}
 import server/scenarios {
   checkpoint, close, day, main_host, move_clock, power_loss, remove_file, send_sigterm, start, wait,
   write_bytes, write_file,
 }
 
 with scenarios
-
-const holders: List<Text> = [
-  "office/supply",
-  "clinic/amani",
-  "clinic/bellevue",
-  "clinic/kisima",
-  "clinic/north",
-  "clinic/tumaini",
-  "district/north",
-  "clinic/a",
-  "clinic/b",
-  "district/n",
-]
-
-fn token_of(holder: Str) -> Text { "secret-token-of-{holder}" }
-
-// Starts the broker, and returns the number that its copies count on from.
-fn start_counting() -> Int {
-  base = Clock.now().micros()
-  start([])
-  base
-}
-
-fn with_server(scenario: fn()) { with_numbers(_ => scenario()) }
-
-fn with_numbers(scenario: fn(Int)) {
-  tokens = holders.map(holder => "{holder} 0 {token_of(holder)}\n").join("")
-  scenarios.run(
-    main,
-    autostart: false,
-    settings: ["--listen", "127.0.0.1:8090", "--tokens", "tokens"],
-    files: [("tokens", tokens.bytes)],
-    () => scenario(start_counting()),
-  )
-}
-
-// Sends text on the named connection, which stays open, and returns what arrives.
-fn send(connection: Str, text: Str) -> Text {
-  write_bytes(connection, text, 5s).bytes().utf8_lossy()
-}
-
-// Opens a new connection, which is named after the holder.
-fn log_in(holder: Str) {
-  expect send(holder, "LOGIN {token_of(holder)}\n") == "OK {holder}\n"
-}
-
-fn reconnect(holder: Str) {
-  close(holder)
-  log_in(holder)
-}
 
 fn subscribe(holder: Str, terms: Str) {
   log_in(holder)
@@ -115,24 +69,11 @@ test "a shutdown doesn't wait for an idle client" {
 
 // ## Publishing
 
-const office = "office/supply"
-const example_table: Str = embed "../example/table.csv"
-const example_template: Str = embed "../example/template.txt"
-
-fn publish_request(
-  name: Str,
-  table_text: Str = example_table,
-  wordings: Str = example_template,
-) -> Text {
-  "PUBLISH {name} {table_text.size} {wordings.size}\n{table_text}{wordings}"
-}
-
 fn subscribe_everyone() {
   subscribe("clinic/amani", "en 160 sms")
   subscribe("clinic/bellevue", "fr 70 bytes")
   subscribe("clinic/kisima", "en 160 sms")
   subscribe("district/north", "en 160 sms")
-  log_in(office)
 }
 
 const example_report = """
@@ -147,9 +88,9 @@ const example_report = """
 test "the sender learns which copies were held, and can ask again" {
   with_server(() => {
     subscribe_everyone()
-    expect send(office, publish_request("jan")) == example_report
-    expect send(office, "REPORT JAN\n") == example_report
-    expect send(office, "REPORT feb\n") == "ERR unknown there's no bulletin named feb\n"
+    expect upload("PUBLISH jan") == example_report
+    expect ask(office, "REPORT JAN\n") == example_report
+    expect ask(office, "REPORT feb\n") == "ERR unknown there's no bulletin named feb\n"
   })
 }
 
@@ -158,34 +99,34 @@ test "the report covers everyone who subscribes or is in the table" {
     subscribe("clinic/amani", "sw 160 sms")
     subscribe("clinic/bellevue", "fr 20 sms")
     subscribe("clinic/north", "en 160 sms")
-    log_in(office)
-    expect send(office, publish_request("jan", example_table.replace("Centre", "Hôpital"))).lines()
-      == [
-        "OK 5",
-        "clinic amani held no_wording sw",
-        "clinic bellevue held indivisible",
-        "clinic kisima held not_subscribed",
-        "clinic north held no_rows",
-        "district north held not_subscribed",
-      ]
+    expect upload("PUBLISH jan", example_table.replace("Centre", "Hôpital")).lines() == [
+      "OK 5",
+      "clinic amani held no_wording sw",
+      "clinic bellevue held indivisible",
+      "clinic kisima held not_subscribed",
+      "clinic north held no_rows",
+      "district north held not_subscribed",
+    ]
   })
 }
 
 test "a bulletin with a mistake makes no copies, and the office can try again" {
   with_server(() => {
     subscribe_everyone()
-    expect send(office, publish_request("jan", wordings: "[clinic en]\n\{boxs}\n"))
+    log_in(office)
+    expect send(office, upload_request("PUBLISH jan", template: "[clinic en]\n\{boxs}\n"))
       == "ERR template line 2: the table has no column named boxs\n"
-    expect send(office, publish_request("jan", "")).starts_with("ERR table line 1: ")
+    expect send(office, upload_request("PUBLISH jan", "")).starts_with("ERR table line 1: ")
     expect send(office, "REPORT jan\n").starts_with("ERR unknown")
-    expect send(office, publish_request("jan")) == example_report
+    expect send(office, upload_request("PUBLISH jan")) == example_report
   })
 }
 
 test "an upload that's cut short or too large publishes nothing" {
   with_server(() => {
     subscribe_everyone()
-    request = publish_request("jan")
+    log_in(office)
+    request = upload_request("PUBLISH jan")
     expect send(office, request[..request.size - 1]) == ""
     reconnect(office)
     expect send(office, "REPORT jan\n").starts_with("ERR unknown")
@@ -197,7 +138,7 @@ test "an upload that's cut short or too large publishes nothing" {
 
 test "only an office has an office's commands" {
   request = each(
-    publish_request("jan"),
+    upload_request("PUBLISH jan"),
     "AMEND jan 0 0\n",
     "TRY jan 0 0\n",
     "REPORT jan\n",
@@ -213,8 +154,6 @@ test "only an office has an office's commands" {
 
 // ## Delivery
 
-fn receive(connection: Str) -> Text { send(connection, "") }
-
 const amani_part =
   `"(1/1) Amani Clinic: on 14/01/2027 you will get 1,200 boxes of ORS and 1 box of zinc."`
 
@@ -222,7 +161,7 @@ test "each subscriber gets its own wording, and a held copy isn't sent" {
   with_numbers(base => {
     subscribe_everyone()
     expect send("clinic/amani", "LISTEN\n") == "OK\n"
-    expect send(office, publish_request("jan")) == example_report
+    expect upload("PUBLISH jan") == example_report
 
     expect receive("clinic/amani") == "COPY {base + 1} jan 1\n{amani_part}\n"
     expect send("clinic/bellevue", "LISTEN\n").lines() == [
@@ -243,8 +182,7 @@ test "each subscriber gets its own wording, and a held copy isn't sent" {
 test "copies come one at a time, in order, and again until they're confirmed" {
   with_numbers(base => {
     subscribe("clinic/amani", "en 160 sms")
-    log_in(office)
-    for name in ["jan", "feb"] { _ = send(office, publish_request(name)) }
+    for name in ["jan", "feb"] { _ = upload("PUBLISH {name}") }
     expect send("clinic/amani", "LISTEN\n") == "OK\nCOPY {base + 1} jan 1\n{amani_part}\n"
 
     power_loss()
@@ -255,20 +193,19 @@ test "copies come one at a time, in order, and again until they're confirmed" {
     expect send("clinic/amani", "ACK {base + 1}\n")
       == "ERR unknown copy {base + 1} isn't waiting for you\n"
 
-    reconnect(office)
-    expect send(office, "REPORT jan\n").contains("clinic amani delivered\n")
-    expect send(office, "REPORT feb\n").contains("clinic amani waiting\n")
+    expect ask(office, "REPORT jan\n").contains("clinic amani delivered\n")
+    expect ask(office, "REPORT feb\n").contains("clinic amani waiting\n")
   })
 }
 
 test "nobody can take or confirm another's copy, even with the same name" {
   with_numbers(base => {
     subscribe_everyone()
-    expect send(office, publish_request("jan")) == example_report
+    expect upload("PUBLISH jan") == example_report
     log_in("clinic/north")
     expect send("clinic/north", "LISTEN\nACK {base + 4}\n")
       == "OK\nERR unknown copy {base + 4} isn't waiting for you\n"
-    expect send(office, "REPORT jan\n") == example_report
+    expect ask(office, "REPORT jan\n") == example_report
   })
 }
 
@@ -277,8 +214,7 @@ test "a listener may be silent for days, and doesn't hold up a shutdown" {
     subscribe("clinic/amani", "en 160 sms")
     expect send("clinic/amani", "LISTEN\n") == "OK\n"
     wait(72h, jumps: 5)
-    log_in(office)
-    _ = send(office, publish_request("jan"))
+    _ = upload("PUBLISH jan")
     expect receive("clinic/amani") == "COPY {base + 1} jan 1\n{amani_part}\n"
 
     since = checkpoint()
@@ -296,7 +232,7 @@ test "a clinic that starts to listen as a bulletin is published gets it once" {
       only: [],
       () => tasks.all(
         () => send("clinic/amani", "LISTEN\n"),
-        () => send(office, publish_request("jan")),
+        () => send(office, upload_request("PUBLISH jan")),
       ),
     )
     expect heard + receive("clinic/amani") == "OK\nCOPY {base + 1} jan 1\n{amani_part}\n"
@@ -306,7 +242,8 @@ test "a clinic that starts to listen as a bulletin is published gets it once" {
 test "whatever fails, a copy waits unless its ACK was saved, and an OK means that it was" {
   with_numbers(base => {
     subscribe_everyone()
-    expect send(office, publish_request("jan")) == example_report
+    log_in(office)
+    expect upload("PUBLISH jan") == example_report
     reply = simulate(() => send("clinic/amani", "ACK {base + 1}\n"))
 
     // An ACK whose connection was reset may still be on its way to a slow disk, and could land
@@ -327,15 +264,16 @@ test "whatever fails, a copy waits unless its ACK was saved, and an OK means tha
 test "a copy that's confirmed twice as it's published again is taken once, and isn't remade" {
   with_numbers(base => {
     subscribe_everyone()
-    expect send(office, publish_request("jan")) == example_report
-    expect send("second", "LOGIN {token_of("clinic/amani")}\n") == "OK clinic/amani\n"
+    log_in(office)
+    expect upload("PUBLISH jan") == example_report
+    log_in("clinic/amani", connection: "second")
     delivered = example_report.replace("amani waiting", "amani delivered")
     (first, second, report) = simulate(
       only: [],
       () => tasks.all(
         () => send("clinic/amani", "ACK {base + 1}\n"),
         () => send("second", "ACK {base + 1}\n"),
-        () => send(office, publish_request("jan")),
+        () => send(office, upload_request("PUBLISH jan")),
       ),
     )
     expect [first, second].sorted()
@@ -356,10 +294,9 @@ fn heard_by_kisima(other_rows: Str) -> Text {
       subscribe(holder, "en 160 sms")
     }
 
-    log_in(office)
     rows = "clinic,district,boxes:number\n{other_rows}kisima,north,500"
     wordings = "[clinic en]\n\{if boxes > 0}\{boxes} boîtes\{end}\n[district en]\n\{boxes} in all\n"
-    for name in ["jan", "jan", "feb"] { _ = send(office, publish_request(name, rows, wordings)) }
+    for name in ["jan", "jan", "feb"] { _ = upload("PUBLISH {name}", rows, wordings) }
 
     heard = send("clinic/kisima", "STATUS\nSUBSCRIBE en 20 sms\nLISTEN\n")
     for n in 0..=12 { heard.add(send("clinic/kisima", "ACK {base + n}\n")) }
@@ -427,8 +364,7 @@ const hubs_table = """
 fn copies_of(level: Str, wording: Str, table_text: Str = hubs_table) -> List<Text> {
   subscribers = ["clinic/amani", "clinic/kisima", "clinic/tumaini", "district/north"]
   for holder in subscribers { subscribe(holder, "en 160 sms") }
-  log_in(office)
-  report = send(office, publish_request("jan", table_text, "[{level} en]\n{wording}\n"))
+  report = upload("PUBLISH jan", table_text, "[{level} en]\n{wording}\n")
   subscribers.filter(holder => holder.starts_with(level)).map(holder => {
     status = report.lines().filter_map(line => line.strip_prefix(holder.replace("/", " ") + " "))[0]
     if status != "waiting" { return "{status}" }
@@ -531,35 +467,21 @@ const readers: List<Text> = ["clinic/amani", "clinic/bellevue", "district/north"
 fn with_readers(scenario: fn()) {
   with_server(() => {
     for holder in readers { subscribe(holder, "en 160 sms") }
-    log_in(office)
     scenario()
   })
 }
 
 fn publish_lines(name: Str, lines: [Text], line_end: Str = "\n") -> Text {
-  send(office, publish_request(name, lines.join(line_end), boxes_wordings))
+  upload("PUBLISH {name}", lines.join(line_end), boxes_wordings)
 }
 
-// Confirms every copy that waits for the holder, and returns their parts.
-fn parts_for(holder: Str) -> List<Text> {
-  reconnect(holder)
-  var parts = List<Text>(), heard = send(holder, "LISTEN\n")
-  while heard.words().list() is ["OK", "COPY", number, ..] {
-    parts.append(heard.lines()[2..].map(line => json.decode<Text>(line)))
-    heard = send(holder, "ACK {number}\n")
-  }
-
-  expect heard == "OK\n"
-  parts
-}
-
-fn parts_read() -> List<Text> { readers.flat_map(holder => parts_for(holder)) }
+fn parts_read() -> List<Text> { readers.flat_map(holder => collect(holder)) }
 
 // Publishes a table that has to be refused and to change nothing, and returns the reply.
 fn refusal_of(lines: [Text], line_end: Str = "\n") -> Text {
   reply = publish_lines("refused", lines, line_end)
   expect parts_read() == []
-  expect send(office, "BULLETINS\n") == "OK 0\n"
+  expect ask(office, "BULLETINS\n") == "OK 0\n"
   reply
 }
 
@@ -673,49 +595,37 @@ test "a spreadsheet's error holds just the copy that needs it, until it's correc
 
 // ## Publishing again
 
-// Confirms every copy that waits for the holder, and returns how many there were.
-fn collect(holder: Str) -> Int {
-  reconnect(holder)
-  var heard = send(holder, "LISTEN\n"), count = 0
-  while heard.words().list() is ["OK", "COPY", number, ..] {
-    heard = send(holder, "ACK {number}\n")
-    count += 1
-  }
-
-  expect heard == "OK\n"
-  count
-}
-
 test "a held copy goes out once its value is filled in" {
   with_server(() => {
     subscribe_everyone()
-    expect send(office, publish_request("jan")) == example_report
-    expect send(office, publish_request("jan", example_table.replace("300,", "301,2027-01-21")))
+    expect upload("PUBLISH jan") == example_report
+    expect upload("PUBLISH jan", example_table.replace("300,", "301,2027-01-21"))
       == "ERR changed district north already has a different copy of jan\n"
-    expect send(office, "REPORT jan\n") == example_report
+    expect ask(office, "REPORT jan\n") == example_report
 
     corrected = example_table.replace("300,", "300,2027-01-21")
-    expect send(office, publish_request("jan", corrected)).contains("clinic kisima waiting\n")
-    expect collect("clinic/kisima") == 1 and collect("clinic/amani") == 1
+    expect upload("PUBLISH jan", corrected).contains("clinic kisima waiting\n")
+    expect collect("clinic/kisima").size == 1 and collect("clinic/amani").size == 1
   })
 }
 
 test "when two offices publish different figures under one name at once, only one's go out" {
   with_server(() => {
     subscribe_everyone()
-    expect send("second", "LOGIN {token_of(office)}\n") == "OK {office}\n"
+    log_in(office)
+    log_in(office, connection: "second")
     (first, second) = simulate(
       only: [],
       () => tasks.all(
-        () => send(office, publish_request("jan")),
-        () => send("second", publish_request("jan", example_table.replace("1200", "1300"))),
+        () => send(office, upload_request("PUBLISH jan")),
+        () => send("second", upload_request("PUBLISH jan", example_table.replace("1200", "1300"))),
       ),
     )
     expect [first, second].sorted()
       == ["ERR changed clinic amani already has a different copy of jan\n", example_report]
     expect send("district/north", "LISTEN\n")
       .contains(if first == example_report { "4,000" } else { "4,100" })
-    expect collect("clinic/amani") == 1
+    expect collect("clinic/amani").size == 1
   })
 }
 
@@ -723,14 +633,15 @@ test "when two offices publish different figures under one name at once, only on
 test "whatever fails, a bulletin is published whole or not at all, and a retry repeats nothing" {
   with_server(() => {
     subscribe_everyone()
-    reply = simulate(() => send(office, publish_request("jan")))
+    log_in(office)
+    reply = simulate(() => send(office, upload_request("PUBLISH jan")))
 
     reconnect(office)
     report = send(office, "REPORT jan\n")
     expect report == example_report
       or (report.starts_with("ERR unknown") and reply != example_report)
-    expect send(office, publish_request("jan")) == example_report
-    expect collect("clinic/amani") == 1 and collect("district/north") == 1
+    expect upload("PUBLISH jan") == example_report
+    expect collect("clinic/amani").size == 1 and collect("district/north").size == 1
   })
 }
 
@@ -739,8 +650,7 @@ test "whatever fails, a bulletin is published whole or not at all, and a retry r
 test "a waiting copy is divided again for a new gateway, or else the change is refused" {
   with_numbers(base => {
     subscribe_everyone()
-    expect send(office, publish_request("jan", example_table.replace("Amani", "Amanï")))
-      == example_report
+    expect upload("PUBLISH jan", example_table.replace("Amani", "Amanï")) == example_report
     expect send("clinic/amani", "SUBSCRIBE en 20 sms\nSTATUS\n")
       == "ERR size copy {base + 1} is waiting, and can't be divided to that size\nOK en 160 sms\n"
     expect send("clinic/amani", "UNSUBSCRIBE\nSUBSCRIBE fr 50 bytes\nLISTEN\n").lines()[3..] == [
@@ -754,10 +664,11 @@ test "a waiting copy is divided again for a new gateway, or else the change is r
 test "a copy fits a gateway that changes while the bulletin is published" {
   with_numbers(base => {
     subscribe_everyone()
+    log_in(office)
     simulate(only: [], () => {
       (subscribed, report) = tasks.all(
         () => send("clinic/amani", "SUBSCRIBE en 50 bytes\n"),
-        () => send(office, publish_request("jan")),
+        () => send(office, upload_request("PUBLISH jan")),
       )
       expect subscribed == "OK\n" and report == example_report
     })
@@ -771,27 +682,28 @@ test "a copy fits a gateway that changes while the bulletin is published" {
 test "a withdrawn bulletin's waiting copies are dropped, and other bulletins' aren't" {
   with_numbers(base => {
     subscribe_everyone()
-    for name in ["jan", "jan-2"] { expect send(office, publish_request(name)) == example_report }
+    for name in ["jan", "jan-2"] { expect upload("PUBLISH {name}") == example_report }
     expect send("clinic/amani", "LISTEN\n").starts_with("OK\nCOPY {base + 1} jan 1\n")
-    expect send(office, "BULLETINS\n") == "OK 2\njan\njan-2\n"
+    expect ask(office, "BULLETINS\n") == "OK 2\njan\njan-2\n"
 
-    expect send(office, "WITHDRAW jan\nBULLETINS\n") == "OK\nOK 1\njan-2\n"
-    expect send(office, "WITHDRAW jan\n") == "ERR unknown there's no bulletin named jan\n"
-    expect send(office, "REPORT jan-2\n") == example_report
+    expect ask(office, "WITHDRAW jan\nBULLETINS\n") == "OK\nOK 1\njan-2\n"
+    expect ask(office, "WITHDRAW jan\n") == "ERR unknown there's no bulletin named jan\n"
+    expect ask(office, "REPORT jan-2\n") == example_report
     expect receive("clinic/amani") == "COPY {base + 5} jan-2 1\n{amani_part}\n"
-    expect collect("district/north") == 1
+    expect collect("district/north").size == 1
   })
 }
 
 test "a late ACK of a withdrawn copy doesn't take the one that replaced it" {
   with_numbers(base => {
     subscribe_everyone()
-    expect send(office, publish_request("jan")) == example_report
+    log_in(office)
+    expect upload("PUBLISH jan") == example_report
     (confirmed, replaced) = simulate(
       only: [],
       () => tasks.all(
         () => send("clinic/amani", "ACK {base + 1}\n"),
-        () => send(office, "WITHDRAW jan\n") + send(office, publish_request("jan")),
+        () => send(office, "WITHDRAW jan\n") + send(office, upload_request("PUBLISH jan")),
       ),
     )
     expect confirmed == "OK\n" or confirmed == "ERR unknown copy {base + 1} isn't waiting for you\n"
@@ -829,7 +741,7 @@ fn restore(backup: Backup) {
 
 // Publishes the example, and returns the number of Amani's copy, which it confirms.
 fn number_of_new(name: Str) -> Int {
-  expect ask(office, publish_request(name)).contains("clinic amani waiting\n")
+  expect upload("PUBLISH {name}").contains("clinic amani waiting\n")
   heard = ask("clinic/amani", "LISTEN\n")
   number = heard.words().get(2)?.to_int() else panic("there's no copy")
   expect heard == "OK\nCOPY {number} {name} 1\n{amani_part}\n"
@@ -921,13 +833,8 @@ fn jan_table(amani: Str = "10", bellevue: Str = "20", bellevue_due: Str = "2027-
     + "bellevue,north,{bellevue},{bellevue_due}"
 }
 
-// `command` is a command's word and a bulletin's name.
-fn upload_request(command: Str, table_text: Str, wordings: Str = jan_wordings) -> Text {
-  "{command} {table_text.size} {wordings.size}\n{table_text}{wordings}"
-}
-
-fn upload(command: Str, table_text: Str, wordings: Str = jan_wordings) -> Text {
-  ask(office, upload_request(command, table_text, wordings))
+fn upload_jan(command: Str, table_text: Str, wordings: Str = jan_wordings) -> Text {
+  upload("{command} jan", table_text, wordings)
 }
 
 fn report_of(amani: Str, bellevue: Str, north: Str) -> Text {
@@ -946,7 +853,7 @@ fn with_jan(scenario: fn(Int), amani_confirms: Bool = true) {
       subscribe(holder, "{language} 160 sms")
     }
 
-    expect upload("PUBLISH jan", jan_table()) == report_of("waiting", "waiting", "waiting")
+    expect upload_jan("PUBLISH", jan_table()) == report_of("waiting", "waiting", "waiting")
     for at, holder in readers {
       if at > 0 or amani_confirms { expect send(holder, "ACK {base + at + 1}\n") == "OK\n" }
     }
@@ -957,16 +864,16 @@ fn with_jan(scenario: fn(Int), amani_confirms: Bool = true) {
 
 test "an amendment corrects just those whose text it changes, and only once" {
   with_jan(_ => {
-    expect upload("AMEND jan", jan_table("15")) == amani_corrected
+    expect upload_jan("AMEND", jan_table("15")) == amani_corrected
     expect parts_read()
       == ["(1/1) CORRECTION:\n15 boxes on 14/01/2027.", "(1/1) CORRECTION:\n35 boxes in all."]
 
     delivered = report_of("delivered correction 1", "delivered", "delivered correction 1")
     expect ask(office, "REPORT jan\n") == delivered
-    expect upload("AMEND jan", jan_table("15"), jan_wordings.replace("CORRECTION", "UPDATE"))
+    expect upload_jan("AMEND", jan_table("15"), jan_wordings.replace("CORRECTION", "UPDATE"))
       == delivered
-    expect upload("PUBLISH jan", jan_table("15")) == delivered
-    expect upload("PUBLISH jan", jan_table("10"))
+    expect upload_jan("PUBLISH", jan_table("15")) == delivered
+    expect upload_jan("PUBLISH", jan_table("10"))
       == "ERR changed clinic amani already has a different copy of jan\n"
     expect parts_read() == []
   })
@@ -974,12 +881,12 @@ test "an amendment corrects just those whose text it changes, and only once" {
 
 test "a correction that's still waiting is replaced by the next" {
   with_jan(base => {
-    expect upload("AMEND jan", jan_table(bellevue_due: "2027-01-27"))
+    expect upload_jan("AMEND", jan_table(bellevue_due: "2027-01-27"))
       == report_of("delivered", "waiting correction 1", "delivered")
     expect send("clinic/bellevue", "LISTEN\n").lines()
       == ["OK", "COPY {base + 5} jan 1", `"(1/1) RECTIFICATIF :\n20 cartons le 27/01/2027."`]
 
-    expect upload("AMEND jan", jan_table())
+    expect upload_jan("AMEND", jan_table())
       == report_of("delivered", "waiting correction 2", "delivered")
     expect parts_read() == ["(1/1) RECTIFICATIF :\n20 cartons le 20/01/2027."]
   })
@@ -989,8 +896,8 @@ test "a listener whose copy is replaced moves on, and its correction is at the b
   with_jan(amani_confirms: false, base => {
     first_part = `"(1/1) 10 boxes on 14/01/2027."`
     expect send("clinic/amani", "LISTEN\n") == "OK\nCOPY {base + 1} jan 1\n{first_part}\n"
-    _ = upload("PUBLISH feb", jan_table())
-    expect upload("AMEND jan", jan_table("15")) == amani_corrected
+    _ = upload("PUBLISH feb", jan_table(), jan_wordings)
+    expect upload_jan("AMEND", jan_table("15")) == amani_corrected
     feb = "COPY {base + 4} feb 1\n{first_part}\n"
     expect receive("clinic/amani") == feb
     expect send("clinic/amani", "ACK {base + 1}\n")
@@ -1008,12 +915,12 @@ test "a listener whose copy is replaced moves on, and its correction is at the b
 test "someone who is outdated stays so until an amendment corrects them, even to the first text" {
   with_jan(amani_confirms: false, _ => {
     outdated = "outdated missing boxes line 2"
-    expect upload("AMEND jan", jan_table("")) == report_of(outdated, "delivered", outdated)
-    expect upload("PUBLISH jan", jan_table(each("10", "11")))
+    expect upload_jan("AMEND", jan_table("")) == report_of(outdated, "delivered", outdated)
+    expect upload_jan("PUBLISH", jan_table(each("10", "11")))
       == report_of(outdated, "delivered", outdated)
     expect parts_read() == []
 
-    expect upload("AMEND jan", jan_table()) == amani_corrected
+    expect upload_jan("AMEND", jan_table()) == amani_corrected
     expect parts_read()
       == ["(1/1) CORRECTION:\n10 boxes on 14/01/2027.", "(1/1) CORRECTION:\n30 boxes in all."]
   })
@@ -1023,17 +930,17 @@ test "texts are compared in the old language, and a correction needs a notice in
   with_jan(_ => {
     expect send("clinic/amani", "SUBSCRIBE fr 160 sms\n") == "OK\n"
     expect send("clinic/bellevue", "UNSUBSCRIBE\n") == "OK\n"
-    expect upload("AMEND jan", jan_table()) == all_delivered
+    expect upload_jan("AMEND", jan_table()) == all_delivered
 
     rows = jan_table("15", "25")
-    expect upload("AMEND jan", rows, jan_wordings.cut_text("[correction fr]").0)
+    expect upload_jan("AMEND", rows, jan_wordings.cut_text("[correction fr]").0)
       == report_of("outdated no_notice fr", "outdated not_subscribed", "waiting correction 1")
     expect parts_read() == ["(1/1) CORRECTION:\n40 boxes in all."]
 
     corrected =
       report_of("waiting correction 1", "outdated not_subscribed", "delivered correction 1")
-    expect upload("AMEND jan", rows) == corrected
-    expect upload("AMEND jan", rows) == corrected
+    expect upload_jan("AMEND", rows) == corrected
+    expect upload_jan("AMEND", rows) == corrected
     expect parts_read() == ["(1/1) RECTIFICATIF :\n15 cartons le 14/01/2027."]
   })
 }
@@ -1041,17 +948,15 @@ test "texts are compared in the old language, and a correction needs a notice in
 test "an amendment that's refused changes nothing, and a delivery is canceled with a 0" {
   command = each("AMEND", "TRY")
   with_jan(base => {
-    expect upload("{command} feb", jan_table()) == "ERR unknown there's no bulletin named feb\n"
-    expect upload("{command} jan", jan_table("15").cut_last('\n').0)
+    expect upload("{command} feb", jan_table(), jan_wordings)
+      == "ERR unknown there's no bulletin named feb\n"
+    expect upload_jan(command, jan_table("15").cut_last('\n').0)
       == "ERR changed clinic bellevue has had a copy of jan, so the table has to include it\n"
-    expect upload(
-      "{command} jan",
-      jan_table("15"),
-      jan_wordings.replace("CORRECTION", `Now {boxes}`),
-    ) == "ERR template line 8: a notice can't have tags\n"
+    expect upload_jan(command, jan_table("15"), jan_wordings.replace("CORRECTION", `Now {boxes}`))
+      == "ERR template line 8: a notice can't have tags\n"
     expect ask(office, "REPORT jan\nBULLETINS\n") == all_delivered + "OK 1\njan\n"
 
-    expect upload("AMEND jan", jan_table("0")) == amani_corrected
+    expect upload_jan("AMEND", jan_table("0")) == amani_corrected
     expect send("clinic/amani", "LISTEN\n").starts_with("OK\nCOPY {base + 4} jan 1\n")
     expect parts_read()
       == ["(1/1) CORRECTION:\nNo delivery.", "(1/1) CORRECTION:\n20 boxes in all."]
@@ -1065,10 +970,9 @@ const old_data_with_holds: [(Str, [u8])] = embed "../test/old_data_with_holds/"
 test "an earlier version's bulletin can be amended, and those who were held get no notice" {
   with_server(() => {
     restore(old_data_with_holds.map(((name, contents)) => ("data/{name}", copy contents)))
-    for holder in readers { log_in(holder) }
     held = "held missing boxes line 3"
-    expect upload("AMEND jan", jan_table(bellevue: "")) == report_of("delivered", held, held)
-    expect upload("AMEND jan", jan_table("15"))
+    expect upload_jan("AMEND", jan_table(bellevue: "")) == report_of("delivered", held, held)
+    expect upload_jan("AMEND", jan_table("15"))
       == report_of("waiting correction 1", "waiting", "waiting")
     expect parts_read() == [
       "(1/1) CORRECTION:\n15 boxes on 14/01/2027.",
@@ -1081,13 +985,13 @@ test "an earlier version's bulletin can be amended, and those who were held get 
 test "a correction is divided with its notice, and a withdrawal drops it and forgets its count" {
   with_jan(base => {
     expect send("clinic/amani", "SUBSCRIBE en 30 bytes\n") == "OK\n"
-    expect upload("AMEND jan", jan_table("15")) == amani_corrected
+    expect upload_jan("AMEND", jan_table("15")) == amani_corrected
     expect send("clinic/amani", "LISTEN\n").lines()
       == ["OK", "COPY {base + 4} jan 2", `"(1/2) CORRECTION:\n15 boxes on "`, `"(2/2) 14/01/2027."`]
 
     expect ask(office, "WITHDRAW jan\n") == "OK\n"
     expect parts_read() == []
-    expect upload("PUBLISH jan", jan_table("15")) == report_of("waiting", "waiting", "waiting")
+    expect upload_jan("PUBLISH", jan_table("15")) == report_of("waiting", "waiting", "waiting")
     expect parts_read()[0] == "(1/1) 15 boxes on 14/01/2027."
   })
 }
@@ -1101,13 +1005,13 @@ test "a trial gives the amendment's report, and changes nothing, not even the ne
     expect send("district/north", "LISTEN\n") == "OK\n"
     files = data_files()
 
-    expect upload("TRY jan", jan_table("15")) == amani_corrected
+    expect upload_jan("TRY", jan_table("15")) == amani_corrected
     expect receive("clinic/amani") == "" and receive("district/north") == ""
     expect send("clinic/amani", "LISTEN\n") == offer
     expect ask(office, "REPORT jan\n") == report
     expect data_files() == files
 
-    expect upload("AMEND jan", jan_table("15")) == amani_corrected
+    expect upload_jan("AMEND", jan_table("15")) == amani_corrected
     expect receive("clinic/amani").starts_with("COPY {base + 4} jan 1\n")
   })
 }
@@ -1116,7 +1020,7 @@ test "a trial gives the amendment's report, and changes nothing, not even the ne
 test "whatever fails, an amendment is saved whole or not at all, and a retry repeats nothing" {
   with_jan(amani_confirms: false, _ => {
     log_in(office)
-    reply = simulate(() => send(office, upload_request("AMEND jan", jan_table("15"))))
+    reply = simulate(() => send(office, upload_request("AMEND jan", jan_table("15"), jan_wordings)))
 
     wait(10s)  // A change whose connection was reset may still be on its way to a slow disk.
     reconnect(office)
@@ -1129,7 +1033,8 @@ test "whatever fails, an amendment is saved whole or not at all, and a retry rep
       expect heard.lines()[2..] == [`"(1/1) 10 boxes on 14/01/2027."`]
     }
 
-    expect send(office, upload_request("AMEND jan", jan_table("15"))) == amani_corrected
+    expect send(office, upload_request("AMEND jan", jan_table("15"), jan_wordings))
+      == amani_corrected
     expect parts_read()
       == ["(1/1) CORRECTION:\n15 boxes on 14/01/2027.", "(1/1) CORRECTION:\n35 boxes in all."]
   })
@@ -1138,11 +1043,11 @@ test "whatever fails, an amendment is saved whole or not at all, and a retry rep
 test "whatever fails, a trial saves nothing, and never says that it may have" {
   with_jan(_ => {
     log_in(office)
-    expect send("second", "LOGIN {token_of(office)}\n") == "OK {office}\n"
+    log_in(office, connection: "second")
     (tried, _) = simulate(
       () => tasks.all(
-        () => send(office, upload_request("TRY jan", jan_table("15"))),
-        () => send("second", upload_request("PUBLISH feb", jan_table())),
+        () => send(office, upload_request("TRY jan", jan_table("15"), jan_wordings)),
+        () => send("second", upload_request("PUBLISH feb", jan_table(), jan_wordings)),
       )
     )
 
@@ -1155,16 +1060,14 @@ test "whatever fails, a trial saves nothing, and never says that it may have" {
 
 test "two amendments, a trial and an ACK at once leave one correction, of the later amendment" {
   with_jan(amani_confirms: false, base => {
-    for connection in ["first", "second", "trial"] {
-      expect send(connection, "LOGIN {token_of(office)}\n") == "OK {office}\n"
-    }
+    for connection in ["first", "second", "trial"] { log_in(office, connection: connection) }
 
     (first, second, tried, confirmed) = simulate(
       only: [],
       () => tasks.all(
-        () => send("first", upload_request("AMEND jan", jan_table("11"))),
-        () => send("second", upload_request("AMEND jan", jan_table("12"))),
-        () => send("trial", upload_request("TRY jan", jan_table("13"))),
+        () => send("first", upload_request("AMEND jan", jan_table("11"), jan_wordings)),
+        () => send("second", upload_request("AMEND jan", jan_table("12"), jan_wordings)),
+        () => send("trial", upload_request("TRY jan", jan_table("13"), jan_wordings)),
         () => send("clinic/amani", "ACK {base + 1}\n"),
       ),
     )
@@ -1209,27 +1112,27 @@ test "publishing only the mended row is refused, even after a crash" {
     for _ in 0..2 {
       expect upload_boxes("PUBLISH", "b=25") == lacks_a
       expect ask(office, "REPORT jan\n") == report
-      expect parts_for("clinic/b") == [] and parts_for("district/n") == []
+      expect collect("clinic/b") == [] and collect("district/n") == []
       power_loss()
       start([])
     }
 
     _ = upload_boxes("PUBLISH", "a=10 b=25 c=30")
-    expect parts_for("clinic/b") == ["(1/1) 25 boxes"]
-    expect parts_for("district/n") == ["(1/1) Total 65"]
+    expect collect("clinic/b") == ["(1/1) 25 boxes"]
+    expect collect("district/n") == ["(1/1) Total 65"]
   })
 }
 
 test "amending only the changed row is refused, but a clinic that had no copy may be renamed" {
   with_subscribers(["clinic/b", "district/n"], () => {
     _ = upload_boxes("PUBLISH", "a=10 b=20 c=30")
-    expect parts_for("clinic/b") == ["(1/1) 20 boxes"]
-    expect parts_for("district/n") == ["(1/1) Total 60"]
+    expect collect("clinic/b") == ["(1/1) 20 boxes"]
+    expect collect("district/n") == ["(1/1) Total 60"]
     for command in ["TRY", "AMEND"] { expect upload_boxes(command, "b=25") == lacks_a }
 
     expect upload_boxes("AMEND", "a=10 b=20 d=35").starts_with("OK 4\n")
-    expect parts_for("district/n") == ["(1/1) CORRECTION:\nTotal 65"]
-    expect parts_for("clinic/b") == []
+    expect collect("district/n") == ["(1/1) CORRECTION:\nTotal 65"]
+    expect collect("clinic/b") == []
   })
 }
 
@@ -1242,8 +1145,8 @@ test "publishing again can't leave out a clinic that's outdated" {
       == "ERR changed clinic a has had a copy of jan, so the table has to include it\n"
 
     expect upload_boxes("PUBLISH", "a=12 b=20", total_wordings).contains(outdated)
-    expect parts_for("clinic/b") == ["(1/1) 20 boxes"]
-    expect parts_for("district/n") == ["(1/1) Total 32"]
+    expect collect("clinic/b") == ["(1/1) 20 boxes"]
+    expect collect("district/n") == ["(1/1) Total 32"]
   })
 }
 
@@ -1251,11 +1154,11 @@ test "an earlier version's bulletin keeps the clinics that had a copy, and then 
   with_server(() => {
     restore(old_data_with_holds.map(((name, contents)) => ("data/{name}", copy contents)))
     header = "clinic,district,boxes:number,due:date\n"
-    expect upload("PUBLISH jan", "{header}bellevue,north,20,2027-01-20")
+    expect upload_jan("PUBLISH", "{header}bellevue,north,20,2027-01-20")
       == "ERR changed clinic amani has had a copy of jan, so the table has to include it\n"
 
-    expect upload("PUBLISH jan", jan_table(bellevue: "")).starts_with("OK 3\n")
-    expect upload("PUBLISH jan", "{header}amani,north,10,2027-01-14")
+    expect upload_jan("PUBLISH", jan_table(bellevue: "")).starts_with("OK 3\n")
+    expect upload_jan("PUBLISH", "{header}amani,north,10,2027-01-14")
       == lacks_a.replace("clinic a", "clinic bellevue")
   })
 }
@@ -1281,7 +1184,7 @@ test "when a longer table and a shorter one are sent at once, the longer one sta
       () => tasks.all(
         () => upload_boxes("AMEND", "a=10 b=20"),
         () => {
-          expect send("second", "LOGIN {token_of(office)}\n") == "OK {office}\n"
+          log_in(office, connection: "second")
           rows = "clinic,district,boxes:number\nb,n,25\n"
           send("second", upload_request("PUBLISH jan", rows, total_template))
         },
@@ -1304,11 +1207,11 @@ test "a template whose size was counted in characters is refused, and not sent c
   wordings = "[clinic fr]\nLe dépôt livrera \{boxes} boîtes le 2027-01-25\n"
   with_subscribers(["clinic/a"], terms: "fr 160 sms", () => {
     expect ask(office, "PUBLISH jan {rows.size} 58\n{rows}{wordings}").starts_with(cut_off_at(2))
-    expect parts_for("clinic/a") == []
+    expect collect("clinic/a") == []
     expect ask(office, "REPORT jan\n").starts_with("ERR unknown")
 
     expect ask(office, "PUBLISH jan {rows.size} 61\n{rows}{wordings}").starts_with("OK 2\n")
-    expect parts_for("clinic/a") == ["(1/1) Le dépôt livrera 10 boîtes le 2027-01-25"]
+    expect collect("clinic/a") == ["(1/1) Le dépôt livrera 10 boîtes le 2027-01-25"]
     for command in ["TRY", "AMEND"] {
       expect upload("{command} jan", rows, wordings[..58]) == cut_off_at(2)
     }
@@ -1331,7 +1234,7 @@ test "a backslash joins lines after a plural's tag, and inside a tag" {
   with_subscribers(["clinic/a"], () => {
     expect upload_boxes("PUBLISH", "a=2", lines.join("\n") + "\n").lines()
       == ["OK 2", "clinic a waiting", "district n held not_subscribed"]
-    expect parts_for("clinic/a") == ["(1/1) 2 boxes!"]
+    expect collect("clinic/a") == ["(1/1) 2 boxes!"]
   })
 }
 
@@ -1515,7 +1418,7 @@ fn parts_of_wording(terms: Str, wording: Str) -> List<Text> {
   var parts = List<Text>()
   with_subscribers(["clinic/a"], terms: terms, () => {
     _ = upload_boxes("PUBLISH", "a=10", "[clinic fr]\n{wording}\n")
-    parts = parts_for("clinic/a")
+    parts = collect("clinic/a")
   })
 
   parts
@@ -1554,7 +1457,7 @@ test "a list of dates is sent, with no-break spaces in what stands between them"
   between = each(",\u{a0}", "\u{a0}–\u{a0}", "\u{a0}/\u{a0}", "\u{202f};\u{a0}")
   with_subscribers(["clinic/a"], terms: "fr 160 {unit.name}", () => {
     written = publish_dates(between)
-    check_dates(parts_for("clinic/a"), written, unit)
+    check_dates(collect("clinic/a"), written, unit)
   })
 }
 
@@ -1564,7 +1467,7 @@ test "such a list can become plain while it waits, under the same number" {
     number = send("clinic/a", "LISTEN\n").words().get(2)?.to_int() else panic("there's no copy")
     expect send("clinic/a", "SUBSCRIBE fr 160 plain\n") == "OK\n"
     expect send("clinic/a", "LISTEN\n").starts_with("OK\nCOPY {number} jan ")
-    check_dates(parts_for("clinic/a"), written, :plain)
+    check_dates(collect("clinic/a"), written, :plain)
   })
 }
 
@@ -1750,14 +1653,6 @@ fn Terms.has_room_for(self, part: Str, whole: Str) -> Bool {
   }
 }
 
-// Sends a request on a new connection, which isn't listening.
-fn ask(holder: Str, request: Str) -> Text {
-  log_in(holder)
-  reply = send(holder, request)
-  close(holder)
-  reply
-}
-
 // Takes the action on both the broker and the model.
 fn Model.apply(edit self, action: Action) {
   match action {
@@ -1772,7 +1667,7 @@ fn Model.apply(edit self, action: Action) {
       @terms.swap_remove(party)
     }
     :publish(month, amani, north) => {
-      expect ask(office, publish_request(month.name, model_rows(amani, north), model_wordings))
+      expect upload("PUBLISH {month.name}", model_rows(amani, north), model_wordings)
         == @publish(month, amani, north)
     }
     :amend(month, amani, north, has_french_notice, is_trial) => {

@@ -1,0 +1,115 @@
+// What every scene uses to run the real main, on a simulated network, disk and clock, and to talk
+// to it. A holder is a name such as `clinic/amani`.
+import json
+import server/scenarios { close, start, write_bytes }
+import ../main
+
+pub const office = "office/supply"
+
+const holders: List<Text> = [
+  office,
+  "clinic/amani",
+  "clinic/bellevue",
+  "clinic/kisima",
+  "clinic/north",
+  "clinic/tumaini",
+  "district/north",
+  "clinic/a",
+  "clinic/b",
+  "district/n",
+]
+
+fn token_of(holder: Str) -> Text { "secret-token-of-{holder}" }
+
+// ## Running the broker
+
+pub fn with_server(scenario: fn()) { with_numbers(_ => scenario()) }
+
+pub fn with_numbers(scenario: fn(Int)) {
+  tokens = holders.map(holder => "{holder} 0 {token_of(holder)}\n").join("")
+  scenarios.run(
+    main.main,
+    autostart: false,
+    settings: ["--listen", "127.0.0.1:8090", "--tokens", "tokens"],
+    files: [("tokens", tokens.bytes)],
+    () => scenario(start_counting()),
+  )
+}
+
+// Starts the broker, and returns the number that its copies count on from.
+pub fn start_counting() -> Int {
+  base = Clock.now().micros()
+  start([])
+  base
+}
+
+// ## Connections that stay open
+//
+// Use these where the connection matters: for a listener, a race or a fault.
+
+// Opens a connection, which is named after the holder unless it's given another name.
+pub fn log_in(holder: Str, connection: Str? = none) {
+  expect send(connection else holder, "LOGIN {token_of(holder)}\n") == "OK {holder}\n"
+}
+
+pub fn reconnect(holder: Str) {
+  close(holder)
+  log_in(holder)
+}
+
+// Sends text on the named connection, and returns what arrives.
+pub fn send(connection: Str, text: Str) -> Text {
+  write_bytes(connection, text, 5s).bytes().utf8_lossy()
+}
+
+pub fn receive(connection: Str) -> Text { send(connection, "") }
+
+// ## Whole exchanges
+//
+// Use these everywhere else. Each has a new connection to itself, so it also works after a restart.
+
+pub fn ask(holder: Str, request: Str) -> Text {
+  connection = "asking as {holder}"
+  log_in(holder, connection)
+  reply = send(connection, request)
+  close(connection)
+  reply
+}
+
+// Confirms every copy that waits for the holder, and returns their parts.
+pub fn collect(holder: Str) -> List<Text> {
+  connection = "collecting as {holder}"
+  log_in(holder, connection)
+  var parts = List<Text>(), heard = send(connection, "LISTEN\n")
+  while heard.words().list() is ["OK", "COPY", number, ..] {
+    parts.append(heard.lines()[2..].map(line => json.decode<Text>(line)))
+    heard = send(connection, "ACK {number}\n")
+  }
+
+  expect heard == "OK\n"
+  close(connection)
+  parts
+}
+
+// `command` is PUBLISH, AMEND or TRY, and then a bulletin's name.
+pub fn upload(
+  command: Str,
+  table_text: Str = example_table,
+  template: Str = example_template,
+) -> Text {
+  ask(office, upload_request(command, table_text, template))
+}
+
+// What `upload` sends.
+pub fn upload_request(
+  command: Str,
+  table_text: Str = example_table,
+  template: Str = example_template,
+) -> Text {
+  "{command} {table_text.size} {template.size}\n{table_text}{template}"
+}
+
+// ## The bulletin in example/
+
+pub const example_table: Str = embed "../../example/table.csv"
+const example_template: Str = embed "../../example/template.txt"
