@@ -5,7 +5,7 @@ import ./characters { retyped }
 import ./gateways { Unit }
 import ./scenes/broker {
   ask, collect, example_table, log_in, office, receive, reconnect, send, start_counting, upload,
-  upload_request, with_numbers, with_server,
+  upload_request, with_broker, Subscriber,
 }
 import server/scenarios {
   checkpoint, close, day, main_host, move_clock, power_loss, remove_file, send_sigterm, start, wait,
@@ -14,15 +14,10 @@ import server/scenarios {
 
 with scenarios
 
-fn subscribe(holder: Str, terms: Str) {
-  log_in(holder)
-  expect send(holder, "SUBSCRIBE {terms}\n") == "OK\n"
-}
-
 // ## Signing in and subscribing
 
 test "nothing runs without a known token" {
-  with_server(() => {
+  with_broker([], _ => {
     unsigned = write_bytes("a", "SUBSCRIBE en 160 bytes\n", 1s)
     expect unsigned.bytes() == "ERR command expected LOGIN token\n" and unsigned.is_closed()
 
@@ -32,8 +27,7 @@ test "nothing runs without a known token" {
 }
 
 test "a subscription is its holder's alone, and lasts until it's ended" {
-  with_server(() => {
-    subscribe("clinic/north", "SW 140 bytes")
+  with_broker([Subscriber("clinic/north", "SW 140 bytes")], _ => {
     power_loss()
     start([])
     log_in("district/north")
@@ -47,7 +41,7 @@ test "a subscription is its holder's alone, and lasts until it's ended" {
 
 test "a bad command closes the connection, and the lines after it aren't run" {
   bad = each("HELLO", "SUBSCRIBE en 19 bytes", "SUBSCRIBE en 160 words", "x".repeat(2000))
-  with_server(() => {
+  with_broker([], _ => {
     log_in("clinic/amani")
     reply = write_bytes("clinic/amani", "{bad}\nSUBSCRIBE en 160 bytes\n", 1s)
     expect reply.bytes().starts_with("ERR command ") and reply.is_closed()
@@ -58,7 +52,7 @@ test "a bad command closes the connection, and the lines after it aren't run" {
 }
 
 test "a shutdown doesn't wait for an idle client" {
-  with_server(() => {
+  with_broker([], _ => {
     log_in("clinic/amani")
     since = checkpoint()
     send_sigterm()
@@ -69,12 +63,12 @@ test "a shutdown doesn't wait for an idle client" {
 
 // ## Publishing
 
-fn subscribe_everyone() {
-  subscribe("clinic/amani", "en 160 sms")
-  subscribe("clinic/bellevue", "fr 70 bytes")
-  subscribe("clinic/kisima", "en 160 sms")
-  subscribe("district/north", "en 160 sms")
-}
+const example_subscribers: List<Subscriber> = [
+  Subscriber("clinic/amani"),
+  Subscriber("clinic/bellevue", "fr 70 bytes"),
+  Subscriber("clinic/kisima"),
+  Subscriber("district/north"),
+]
 
 const example_report = """
   OK 4
@@ -86,8 +80,7 @@ const example_report = """
   """
 
 test "the sender learns which copies were held, and can ask again" {
-  with_server(() => {
-    subscribe_everyone()
+  with_broker(example_subscribers, _ => {
     expect upload("PUBLISH jan") == example_report
     expect ask(office, "REPORT JAN\n") == example_report
     expect ask(office, "REPORT feb\n") == "ERR unknown there's no bulletin named feb\n"
@@ -95,24 +88,27 @@ test "the sender learns which copies were held, and can ask again" {
 }
 
 test "the report covers everyone who subscribes or is in the table" {
-  with_server(() => {
-    subscribe("clinic/amani", "sw 160 sms")
-    subscribe("clinic/bellevue", "fr 20 sms")
-    subscribe("clinic/north", "en 160 sms")
-    expect upload("PUBLISH jan", example_table.replace("Centre", "Hôpital")).lines() == [
-      "OK 5",
-      "clinic amani held no_wording sw",
-      "clinic bellevue held indivisible",
-      "clinic kisima held not_subscribed",
-      "clinic north held no_rows",
-      "district north held not_subscribed",
-    ]
-  })
+  with_broker(
+    [
+      Subscriber("clinic/amani", "sw 160 sms"),
+      Subscriber("clinic/bellevue", "fr 20 sms"),
+      Subscriber("clinic/north"),
+    ],
+    _ => {
+      expect upload("PUBLISH jan", example_table.replace("Centre", "Hôpital")).lines() == [
+        "OK 5",
+        "clinic amani held no_wording sw",
+        "clinic bellevue held indivisible",
+        "clinic kisima held not_subscribed",
+        "clinic north held no_rows",
+        "district north held not_subscribed",
+      ]
+    },
+  )
 }
 
 test "a bulletin with a mistake makes no copies, and the office can try again" {
-  with_server(() => {
-    subscribe_everyone()
+  with_broker(example_subscribers, _ => {
     log_in(office)
     expect send(office, upload_request("PUBLISH jan", template: "[clinic en]\n\{boxs}\n"))
       == "ERR template line 2: the table has no column named boxs\n"
@@ -123,8 +119,7 @@ test "a bulletin with a mistake makes no copies, and the office can try again" {
 }
 
 test "an upload that's cut short or too large publishes nothing" {
-  with_server(() => {
-    subscribe_everyone()
+  with_broker(example_subscribers, _ => {
     log_in(office)
     request = upload_request("PUBLISH jan")
     expect send(office, request[..request.size - 1]) == ""
@@ -145,7 +140,7 @@ test "only an office has an office's commands" {
     "WITHDRAW jan\n",
     "BULLETINS\n",
   )
-  with_server(() => {
+  with_broker([], _ => {
     log_in("district/north")
     reply = write_bytes("district/north", request, 1s)
     expect reply.bytes().starts_with("ERR command") and reply.is_closed()
@@ -158,8 +153,7 @@ const amani_part =
   `"(1/1) Amani Clinic: on 14/01/2027 you will get 1,200 boxes of ORS and 1 box of zinc."`
 
 test "each subscriber gets its own wording, and a held copy isn't sent" {
-  with_numbers(base => {
-    subscribe_everyone()
+  with_broker(example_subscribers, base => {
     expect send("clinic/amani", "LISTEN\n") == "OK\n"
     expect upload("PUBLISH jan") == example_report
 
@@ -180,8 +174,7 @@ test "each subscriber gets its own wording, and a held copy isn't sent" {
 }
 
 test "copies come one at a time, in order, and again until they're confirmed" {
-  with_numbers(base => {
-    subscribe("clinic/amani", "en 160 sms")
+  with_broker([Subscriber("clinic/amani")], base => {
     for name in ["jan", "feb"] { _ = upload("PUBLISH {name}") }
     expect send("clinic/amani", "LISTEN\n") == "OK\nCOPY {base + 1} jan 1\n{amani_part}\n"
 
@@ -199,8 +192,7 @@ test "copies come one at a time, in order, and again until they're confirmed" {
 }
 
 test "nobody can take or confirm another's copy, even with the same name" {
-  with_numbers(base => {
-    subscribe_everyone()
+  with_broker(example_subscribers, base => {
     expect upload("PUBLISH jan") == example_report
     log_in("clinic/north")
     expect send("clinic/north", "LISTEN\nACK {base + 4}\n")
@@ -210,8 +202,7 @@ test "nobody can take or confirm another's copy, even with the same name" {
 }
 
 test "a listener may be silent for days, and doesn't hold up a shutdown" {
-  with_numbers(base => {
-    subscribe("clinic/amani", "en 160 sms")
+  with_broker([Subscriber("clinic/amani")], base => {
     expect send("clinic/amani", "LISTEN\n") == "OK\n"
     wait(72h, jumps: 5)
     _ = upload("PUBLISH jan")
@@ -225,8 +216,7 @@ test "a listener may be silent for days, and doesn't hold up a shutdown" {
 }
 
 test "a clinic that starts to listen as a bulletin is published gets it once" {
-  with_numbers(base => {
-    subscribe("clinic/amani", "en 160 sms")
+  with_broker([Subscriber("clinic/amani")], base => {
     log_in(office)
     (heard, _) = simulate(
       only: [],
@@ -240,8 +230,7 @@ test "a clinic that starts to listen as a bulletin is published gets it once" {
 }
 
 test "whatever fails, a copy waits unless its ACK was saved, and an OK means that it was" {
-  with_numbers(base => {
-    subscribe_everyone()
+  with_broker(example_subscribers, base => {
     log_in(office)
     expect upload("PUBLISH jan") == example_report
     reply = simulate(() => send("clinic/amani", "ACK {base + 1}\n"))
@@ -262,8 +251,7 @@ test "whatever fails, a copy waits unless its ACK was saved, and an OK means tha
 }
 
 test "a copy that's confirmed twice as it's published again is taken once, and isn't remade" {
-  with_numbers(base => {
-    subscribe_everyone()
+  with_broker(example_subscribers, base => {
     log_in(office)
     expect upload("PUBLISH jan") == example_report
     log_in("clinic/amani", connection: "second")
@@ -286,14 +274,17 @@ test "a copy that's confirmed twice as it's published again is taken once, and i
 
 // ## Privacy
 
+const neighbors: List<Subscriber> = [
+  Subscriber("clinic/amani"),
+  Subscriber("clinic/kisima"),
+  Subscriber("clinic/tumaini"),
+  Subscriber("district/north"),
+]
+
 // Publishes twice, with Kisima's row last, and returns all that Kisima is then told.
 fn heard_by_kisima(other_rows: Str) -> Text {
   var heard = ""
-  with_numbers(base => {
-    for holder in ["clinic/amani", "clinic/kisima", "clinic/tumaini", "district/north"] {
-      subscribe(holder, "en 160 sms")
-    }
-
+  with_broker(neighbors, base => {
     rows = "clinic,district,boxes:number\n{other_rows}kisima,north,500"
     wordings = "[clinic en]\n\{if boxes > 0}\{boxes} boîtes\{end}\n[district en]\n\{boxes} in all\n"
     for name in ["jan", "jan", "feb"] { _ = upload("PUBLISH {name}", rows, wordings) }
@@ -326,11 +317,7 @@ test "a correction's number doesn't show who else was corrected, outdated or rel
     "amani,north,\ntumaini,north,3\n",
     "amani,south,1\nbellevue,north,4\n",
   )
-  with_numbers(base => {
-    for holder in ["clinic/amani", "clinic/kisima", "clinic/tumaini", "district/north"] {
-      subscribe(holder, "en 160 sms")
-    }
-
+  with_broker(neighbors, base => {
     header = "clinic,district,boxes:number\n"
     wordings = "[clinic en]\n\{boxes} boxes\n[district en]\n\{boxes} in all\n[correction en]\nNEW\n"
     _ = upload("PUBLISH jan", "{header}amani,north,1\ntumaini,north,\nkisima,north,5", wordings)
@@ -359,18 +346,22 @@ const hubs_table = """
   Tumaini,South,,ORS,5
   """
 
-// Publishes a wording. For each subscriber of that level, this returns the copy that it gets,
-// without its label, or else what the report says of it.
+// Publishes a wording to a new broker. For each subscriber of that level, this returns the copy
+// that it gets, without its label, or else what the report says of it.
 fn copies_of(level: Str, wording: Str, table_text: Str = hubs_table) -> List<Text> {
-  subscribers = ["clinic/amani", "clinic/kisima", "clinic/tumaini", "district/north"]
-  for holder in subscribers { subscribe(holder, "en 160 sms") }
-  report = upload("PUBLISH jan", table_text, "[{level} en]\n{wording}\n")
-  subscribers.filter(holder => holder.starts_with(level)).map(holder => {
-    status = report.lines().filter_map(line => line.strip_prefix(holder.replace("/", " ") + " "))[0]
-    if status != "waiting" { return "{status}" }
-    heard = send(holder, "LISTEN\n")
-    "{heard.lines()[2].trim_prefix(`"(1/1) `).trim_suffix(`"`)}"
+  holders = ["clinic/amani", "clinic/kisima", "clinic/tumaini", "district/north"]
+  var copies = List<Text>()
+  with_broker(holders.map(holder => Subscriber(holder)), _ => {
+    report = upload("PUBLISH jan", table_text, "[{level} en]\n{wording}\n")
+    copies = holders.filter(holder => holder.starts_with(level)).map(holder => {
+      status =
+        report.lines().filter_map(line => line.strip_prefix(holder.replace("/", " ") + " "))[0]
+      if status != "waiting" { return "{status}" }
+      "{collect(holder)[0].trim_prefix("(1/1) ")}"
+    })
   })
+
+  copies
 }
 
 test "a condition finds a clinic or a district, however its name is capitalized" {
@@ -391,28 +382,22 @@ test "a condition finds a clinic or a district, however its name is capitalized"
       ["amani: 10. Total 30."],
     ),
   )
-  with_server(() => { expect copies_of(level, wording) == expected })
+  expect copies_of(level, wording) == expected
 }
 
 test "a name can be compared with another column, and a blank there holds the copy" {
   condition = each("hub = clinic", "clinic = hub")
-  with_server(() => {
-    expect copies_of("clinic", "\{if {condition}}" + `Hub.{else}Go to {hub}.{end}`)
-      == ["Hub.", "Go to Amani.", "held missing hub line 4"]
-  })
+  expect copies_of("clinic", "\{if {condition}}" + `Hub.{else}Go to {hub}.{end}`)
+    == ["Hub.", "Go to Amani.", "held missing hub line 4"]
 }
 
 test "other texts are told apart by their capitals" {
-  with_server(() => {
-    expect copies_of("clinic", `{if item = "ors"}yes{else}no{end}`) == ["no", "no", "no"]
-  })
+  expect copies_of("clinic", `{if item = "ors"}yes{else}no{end}`) == ["no", "no", "no"]
 }
 
 test "a text that is nobody's name is simply unequal" {
   wording = `{if district = "north"}yes{else}no{end} {if district = "North Kivu"}yes{else}no{end}`
-  with_server(() => {
-    expect copies_of("clinic", wording) == ["yes no", "yes no", "no no"]
-  })
+  expect copies_of("clinic", wording) == ["yes no", "yes no", "no no"]
 }
 
 // ## Texts that look the same
@@ -436,25 +421,21 @@ test "a pasted cell takes the same branch, and is in the same sum, as one that w
     ("district", `{each item}{item}: {boxes}{between}; {end}`, ["polio vaccine: 35"]),
     ("district", `{distinct item}: {item}`, ["1: polio vaccine"]),
   )
-  with_server(() => { expect copies_of(level, wording, pasted_table) == expected })
+  expect copies_of(level, wording, pasted_table) == expected
 }
 
 test "a pasted name in a condition finds its district" {
   name = each("North ", "\u{200f}North", "North\u{a0}")
-  with_server(() => {
-    expect copies_of("clinic", "\{if district = \"{name}\"}Collect.\{else}Wait.\{end}")
-      == ["Collect.", "Collect.", "Wait."]
-  })
+  expect copies_of("clinic", "\{if district = \"{name}\"}Collect.\{else}Wait.\{end}")
+    == ["Collect.", "Collect.", "Wait."]
 }
 
 // These are a braille blank, and what's left where a picture was pasted as text.
 test "a cell that only looks empty holds the copy, as an empty one does" {
   depot = each("\u{2800}", "\u{fffc}")
   rows = "clinic,district,depot\namani,north,Moshi\nkisima,north,{depot}\ntumaini,north,"
-  with_server(() => {
-    expect copies_of("clinic", `Collect at {depot}.`, rows)
-      == ["Collect at Moshi.", "held missing depot line 3", "held missing depot line 4"]
-  })
+  expect copies_of("clinic", `Collect at {depot}.`, rows)
+    == ["Collect at Moshi.", "held missing depot line 3", "held missing depot line 4"]
 }
 
 // ## Tables that would mislead
@@ -462,20 +443,17 @@ test "a cell that only looks empty holds the copy, as an empty one does" {
 const boxes_wordings =
   "[clinic en]\n\{item}: \{boxes} boxes.\n[district en]\n\{boxes} boxes in all.\n"
 
-const readers: List<Text> = ["clinic/amani", "clinic/bellevue", "district/north"]
-
-fn with_readers(scenario: fn()) {
-  with_server(() => {
-    for holder in readers { subscribe(holder, "en 160 sms") }
-    scenario()
-  })
-}
+const readers: List<Subscriber> = [
+  Subscriber("clinic/amani"),
+  Subscriber("clinic/bellevue"),
+  Subscriber("district/north"),
+]
 
 fn publish_lines(name: Str, lines: [Text], line_end: Str = "\n") -> Text {
   upload("PUBLISH {name}", lines.join(line_end), boxes_wordings)
 }
 
-fn parts_read() -> List<Text> { readers.flat_map(holder => collect(holder)) }
+fn parts_read() -> List<Text> { readers.flat_map(reader => collect(reader.holder)) }
 
 // Publishes a table that has to be refused and to change nothing, and returns the reply.
 fn refusal_of(lines: [Text], line_end: Str = "\n") -> Text {
@@ -492,7 +470,7 @@ fn no_kind(line: Int, column: Str) -> Text {
 
 test "a quantity is refused until its heading says whether to sum it" {
   (amani, bellevue, line) = each(("10", "10", 2), (`"1,200"`, `"1,200"`, 2), ("none", "10", 3))
-  with_readers(() => {
+  with_broker(readers, _ => {
     expect refusal_of([
       "clinic,district,item,boxes",
       "amani,north,ORS,{amani}",
@@ -511,7 +489,7 @@ test "a quantity is refused until its heading says whether to sum it" {
 
 test "a text column, a name and a date may have digits, but even an unused quantity needs a kind" {
   rows: List<Text> = ["amani,north,ORS 20.5 g,10,100,2027-01-14", "101,7,ORS,5,100,14/01/2027"]
-  with_readers(() => {
+  with_broker(readers, _ => {
     expect refusal_of(["clinic,district,item,boxes:number,pack,when"] + rows) == no_kind(2, "pack")
     expect publish_lines("jan", ["clinic,district,item,boxes:number,pack:text,when"] + rows).lines()
       == [
@@ -540,7 +518,7 @@ fn noted_lines(note: Str, amani_item: Str = "ORS") -> List<Text> {
 
 test "two ditto marks get the table refused, and other quotation marks work as CSV says" {
   line_end = each("\n", "\r\n")
-  with_readers(() => {
+  with_broker(readers, _ => {
     expect refusal_of(noted_lines(`"`), line_end) == "ERR table line 3: {line_break}"
 
     others: List<Text> = ["(1/1) ORS: 20 boxes.", "(1/1) 100 boxes in all."]
@@ -562,7 +540,7 @@ fn joined_lines(third: Str) -> List<Text> {
 
 test "a second header gets the table refused, but a clinic may be named after a column" {
   owners = each("Clinic,District", "district,clinic")
-  with_readers(() => {
+  with_broker(readers, _ => {
     expect refusal_of(joined_lines("{owners},item,price:number,boxes:number"))
       == "ERR table line 3: this looks like a second header\n"
     expect publish_lines("jan", joined_lines("clinic,north,ORS,1,500"))
@@ -579,7 +557,7 @@ fn looked_up_lines(amani_item: Str) -> List<Text> {
 }
 
 test "a spreadsheet's error holds just the copy that needs it, until it's corrected" {
-  with_readers(() => {
+  with_broker(readers, _ => {
     expect publish_lines("jan", looked_up_lines("#N/A")).lines() == [
       "OK 3",
       "clinic amani held unreadable item line 2",
@@ -596,8 +574,7 @@ test "a spreadsheet's error holds just the copy that needs it, until it's correc
 // ## Publishing again
 
 test "a held copy goes out once its value is filled in" {
-  with_server(() => {
-    subscribe_everyone()
+  with_broker(example_subscribers, _ => {
     expect upload("PUBLISH jan") == example_report
     expect upload("PUBLISH jan", example_table.replace("300,", "301,2027-01-21"))
       == "ERR changed district north already has a different copy of jan\n"
@@ -610,8 +587,7 @@ test "a held copy goes out once its value is filled in" {
 }
 
 test "when two offices publish different figures under one name at once, only one's go out" {
-  with_server(() => {
-    subscribe_everyone()
+  with_broker(example_subscribers, _ => {
     log_in(office)
     log_in(office, connection: "second")
     (first, second) = simulate(
@@ -631,8 +607,7 @@ test "when two offices publish different figures under one name at once, only on
 
 // This runs many times, with a crash, a power loss, a full disk or a failed sync at each write.
 test "whatever fails, a bulletin is published whole or not at all, and a retry repeats nothing" {
-  with_server(() => {
-    subscribe_everyone()
+  with_broker(example_subscribers, _ => {
     log_in(office)
     reply = simulate(() => send(office, upload_request("PUBLISH jan")))
 
@@ -648,8 +623,7 @@ test "whatever fails, a bulletin is published whole or not at all, and a retry r
 // ## Changing gateways
 
 test "a waiting copy is divided again for a new gateway, or else the change is refused" {
-  with_numbers(base => {
-    subscribe_everyone()
+  with_broker(example_subscribers, base => {
     expect upload("PUBLISH jan", example_table.replace("Amani", "Amanï")) == example_report
     expect send("clinic/amani", "SUBSCRIBE en 20 sms\nSTATUS\n")
       == "ERR size copy {base + 1} is waiting, and can't be divided to that size\nOK en 160 sms\n"
@@ -662,8 +636,7 @@ test "a waiting copy is divided again for a new gateway, or else the change is r
 }
 
 test "a copy fits a gateway that changes while the bulletin is published" {
-  with_numbers(base => {
-    subscribe_everyone()
+  with_broker(example_subscribers, base => {
     log_in(office)
     simulate(only: [], () => {
       (subscribed, report) = tasks.all(
@@ -680,8 +653,7 @@ test "a copy fits a gateway that changes while the bulletin is published" {
 // ## Withdrawing
 
 test "a withdrawn bulletin's waiting copies are dropped, and other bulletins' aren't" {
-  with_numbers(base => {
-    subscribe_everyone()
+  with_broker(example_subscribers, base => {
     for name in ["jan", "jan-2"] { expect upload("PUBLISH {name}") == example_report }
     expect send("clinic/amani", "LISTEN\n").starts_with("OK\nCOPY {base + 1} jan 1\n")
     expect ask(office, "BULLETINS\n") == "OK 2\njan\njan-2\n"
@@ -695,8 +667,7 @@ test "a withdrawn bulletin's waiting copies are dropped, and other bulletins' ar
 }
 
 test "a late ACK of a withdrawn copy doesn't take the one that replaced it" {
-  with_numbers(base => {
-    subscribe_everyone()
+  with_broker(example_subscribers, base => {
     log_in(office)
     expect upload("PUBLISH jan") == example_report
     (confirmed, replaced) = simulate(
@@ -750,7 +721,7 @@ fn number_of_new(name: Str) -> Int {
 }
 
 test "a new copy's number is higher than any before, after the data is restored or lost" {
-  with_server(() => {
+  with_broker([], _ => {
     expect ask("clinic/amani", "SUBSCRIBE en 160 sms\n") == "OK\n"
     backup = back_up()
     jan = number_of_new("jan")
@@ -771,7 +742,7 @@ test "a new copy's number is higher than any before, after the data is restored 
 const old_data: [(Str, [u8])] = embed "../test/old_data/"
 
 test "a copy that waits in an earlier version's data keeps its number" {
-  with_server(() => {
+  with_broker([], _ => {
     restore(old_data.map(((name, contents)) => ("data/{name}", copy contents)))
     expect ask("clinic/amani", "LISTEN\n") == "OK\nCOPY 1 dec 1\n\"(1/1) ORS: 10 boxes.\"\n"
     expect ask("clinic/amani", "ACK 1\n") == "OK\n"
@@ -787,7 +758,7 @@ type Mishaps = List<Mishap> where it.size <= 8
 test "whatever happens to the data, or to the clock while the data is intact, the numbers rise" (
   mishaps: Mishaps,
 ) {
-  with_server(() => {
+  with_broker([], _ => {
     var backup = Backup(), highest = 0
     for at, mishap in [Mishap.nothing] + mishaps {
       lag = if mishap is :slow_clock(days) { day * days } else { 0s }
@@ -844,18 +815,21 @@ fn report_of(amani: Str, bellevue: Str, north: Str) -> Text {
 const all_delivered = report_of("delivered", "delivered", "delivered")
 const amani_corrected = report_of("waiting correction 1", "delivered", "waiting correction 1")
 
+const jan_readers: List<Subscriber> = [
+  Subscriber("clinic/amani"),
+  Subscriber("clinic/bellevue", "fr 160 sms"),
+  Subscriber("district/north"),
+]
+
 // Publishes jan to the three readers, whose copies are the first three after the scenario's number.
 // They all confirm them, except that Amani may not.
 fn with_jan(scenario: fn(Int), amani_confirms: Bool = true) {
-  with_numbers(base => {
-    for holder in readers {
-      language = if holder == "clinic/bellevue" { "fr" } else { "en" }
-      subscribe(holder, "{language} 160 sms")
-    }
-
+  with_broker(jan_readers, base => {
     expect upload_jan("PUBLISH", jan_table()) == report_of("waiting", "waiting", "waiting")
-    for at, holder in readers {
-      if at > 0 or amani_confirms { expect send(holder, "ACK {base + at + 1}\n") == "OK\n" }
+    for at, reader in jan_readers {
+      if at > 0 or amani_confirms {
+        expect send(reader.holder, "ACK {base + at + 1}\n") == "OK\n"
+      }
     }
 
     scenario(base)
@@ -968,7 +942,7 @@ test "an amendment that's refused changes nothing, and a delivery is canceled wi
 const old_data_with_holds: [(Str, [u8])] = embed "../test/old_data_with_holds/"
 
 test "an earlier version's bulletin can be amended, and those who were held get no notice" {
-  with_server(() => {
+  with_broker([], _ => {
     restore(old_data_with_holds.map(((name, contents)) => ("data/{name}", copy contents)))
     held = "held missing boxes line 3"
     expect upload_jan("AMEND", jan_table(bellevue: "")) == report_of("delivered", held, held)
@@ -1096,18 +1070,11 @@ fn upload_boxes(command: Str, figures: Str, wordings: Str = total_template) -> T
   upload("{command} jan", "clinic,district,boxes:number\n" + rows.join(""), wordings)
 }
 
-fn with_subscribers(subscribers: [Text], scenario: fn(), terms: Str = "en 160 sms") {
-  with_server(() => {
-    for holder in subscribers { subscribe(holder, terms) }
-    scenario()
-  })
-}
-
 const lacks_a = "ERR changed clinic a was in the last table of jan, "
   + "so a table with fewer rows has to include it\n"
 
 test "publishing only the mended row is refused, even after a crash" {
-  with_subscribers(["clinic/b", "district/n"], () => {
+  with_broker([Subscriber("clinic/b"), Subscriber("district/n")], _ => {
     report = upload_boxes("PUBLISH", "a=10 b= c=30")
     for _ in 0..2 {
       expect upload_boxes("PUBLISH", "b=25") == lacks_a
@@ -1124,7 +1091,7 @@ test "publishing only the mended row is refused, even after a crash" {
 }
 
 test "amending only the changed row is refused, but a clinic that had no copy may be renamed" {
-  with_subscribers(["clinic/b", "district/n"], () => {
+  with_broker([Subscriber("clinic/b"), Subscriber("district/n")], _ => {
     _ = upload_boxes("PUBLISH", "a=10 b=20 c=30")
     expect collect("clinic/b") == ["(1/1) 20 boxes"]
     expect collect("district/n") == ["(1/1) Total 60"]
@@ -1137,7 +1104,7 @@ test "amending only the changed row is refused, but a clinic that had no copy ma
 }
 
 test "publishing again can't leave out a clinic that's outdated" {
-  with_subscribers(["clinic/a", "clinic/b", "district/n"], () => {
+  with_broker([Subscriber("clinic/a"), Subscriber("clinic/b"), Subscriber("district/n")], _ => {
     outdated = "\nclinic a outdated no_notice en\n"
     _ = upload_boxes("PUBLISH", "a=10 b=", total_wordings)
     expect upload_boxes("AMEND", "a=12 b=", total_wordings).contains(outdated)
@@ -1151,7 +1118,7 @@ test "publishing again can't leave out a clinic that's outdated" {
 }
 
 test "an earlier version's bulletin keeps the clinics that had a copy, and then its next table's" {
-  with_server(() => {
+  with_broker([], _ => {
     restore(old_data_with_holds.map(((name, contents)) => ("data/{name}", copy contents)))
     header = "clinic,district,boxes:number,due:date\n"
     expect upload_jan("PUBLISH", "{header}bellevue,north,20,2027-01-20")
@@ -1164,7 +1131,7 @@ test "an earlier version's bulletin keeps the clinics that had a copy, and then 
 }
 
 test "the last table is the last that was saved, and is forgotten with its bulletin" {
-  with_server(() => {
+  with_broker([], _ => {
     _ = upload_boxes("PUBLISH", "b=20")
     expect upload_boxes("TRY", "a=10 b=20").starts_with("OK 3\n")
     expect upload_boxes("AMEND", "b=25").starts_with("OK 2\n")
@@ -1177,7 +1144,7 @@ test "the last table is the last that was saved, and is forgotten with its bulle
 }
 
 test "when a longer table and a shorter one are sent at once, the longer one stands" {
-  with_server(() => {
+  with_broker([], _ => {
     _ = upload_boxes("PUBLISH", "b=20")
     (longer, shorter) = simulate(
       only: [],
@@ -1205,7 +1172,7 @@ fn cut_off_at(line: Int) -> Text {
 test "a template whose size was counted in characters is refused, and not sent cut off" {
   rows = "clinic,district,boxes:number\na,n,10\n"
   wordings = "[clinic fr]\nLe dépôt livrera \{boxes} boîtes le 2027-01-25\n"
-  with_subscribers(["clinic/a"], terms: "fr 160 sms", () => {
+  with_broker([Subscriber("clinic/a", "fr 160 sms")], _ => {
     expect ask(office, "PUBLISH jan {rows.size} 58\n{rows}{wordings}").starts_with(cut_off_at(2))
     expect collect("clinic/a") == []
     expect ask(office, "REPORT jan\n").starts_with("ERR unknown")
@@ -1231,7 +1198,7 @@ test "a backslash joins lines after a plural's tag, and inside a tag" {
     `{end}{if boxes \`,
     `> 1}!{end}`,
   ]
-  with_subscribers(["clinic/a"], () => {
+  with_broker([Subscriber("clinic/a")], _ => {
     expect upload_boxes("PUBLISH", "a=2", lines.join("\n") + "\n").lines()
       == ["OK 2", "clinic a waiting", "district n held not_subscribed"]
     expect collect("clinic/a") == ["(1/1) 2 boxes!"]
@@ -1266,13 +1233,6 @@ fn upload_depot(
   reply.lines().get(1)?.strip_prefix("clinic bellevue ") else reply
 }
 
-fn with_bellevue(terms: Str, scenario: fn(Int)) {
-  with_numbers(base => {
-    change_terms(terms)
-    scenario(base)
-  })
-}
-
 fn change_terms(terms: Str) {
   expect ask("clinic/bellevue", "SUBSCRIBE {terms}\n") == "OK\n"
 }
@@ -1297,7 +1257,7 @@ test "only a plain subscriber gets plain letters, and its terms and its copy out
       ],
     ),
   )
-  with_bellevue(terms, base => {
+  with_broker([Subscriber("clinic/bellevue", terms)], base => {
     expect upload_depot("PUBLISH") == "waiting"
     for _ in 0..2 {
       expect ask("clinic/bellevue", "STATUS\n") == "OK {terms}\n"
@@ -1327,14 +1287,14 @@ test "letters are replaced last, in the whole copy or not at all, and sizes coun
     ("a".repeat(149) + " cœur", "amoxicilline", ["\"(1/2) {"a".repeat(149)} \"", `"(2/2) coeur"`]),
     (`{if item = "boite"}oui{else}non{end} {item}`, "boîte", [`"(1/1) non boite"`]),
   )
-  with_bellevue("fr 160 plain", base => {
+  with_broker([Subscriber("clinic/bellevue", "fr 160 plain")], base => {
     expect upload_depot("PUBLISH", wording, item) == "waiting"
     expect offered_as(base + 1) == expected
   })
 }
 
 test "a waiting copy becomes plain with its subscriber's terms, and gets its wording back" {
-  with_bellevue("fr 160 sms", base => {
+  with_broker([Subscriber("clinic/bellevue", "fr 160 sms")], base => {
     expect upload_depot("PUBLISH") == "waiting"
     expect offered_as(base + 1) == depot_parts
     change_terms("fr 160 plain")
@@ -1350,7 +1310,7 @@ test "a waiting copy becomes plain with its subscriber's terms, and gets its wor
 }
 
 test "a correction and its notice are sent plainly" {
-  with_bellevue("fr 160 plain", base => {
+  with_broker([Subscriber("clinic/bellevue", "fr 160 plain")], base => {
     expect upload_depot("PUBLISH") == "waiting"
     expect ask("clinic/bellevue", "ACK {base + 1}\n") == "OK\n"
     expect upload_depot("AMEND", boxes: 25) == "waiting correction 1"
@@ -1366,7 +1326,7 @@ test "a correction and its notice are sent plainly" {
 const old_data_with_accents: [(Str, [u8])] = embed "../test/old_data_with_accents/"
 
 test "a copy that waits in an earlier version's data can become plain, and isn't made again" {
-  with_server(() => {
+  with_broker([], _ => {
     restore(old_data_with_accents.map(((name, contents)) => ("data/{name}", copy contents)))
     number = 1_799_499_939_431_859
     expect offered_as(number) == depot_parts
@@ -1377,7 +1337,7 @@ test "a copy that waits in an earlier version's data can become plain, and isn't
 }
 
 test "copies are compared as they're written, whichever unit they were sent in" {
-  with_bellevue("fr 160 plain", base => {
+  with_broker([Subscriber("clinic/bellevue", "fr 160 plain")], base => {
     expect upload_depot("PUBLISH") == "waiting"
     change_terms(each("fr 160 plain", "fr 160 sms"))
     for command in ["PUBLISH", "TRY", "AMEND"] { expect upload_depot(command) == "waiting" }
@@ -1391,7 +1351,7 @@ test "copies are compared as they're written, whichever unit they were sent in" 
 }
 
 test "a subscriber can't leave plain while a copy waits that fits only in plain letters" {
-  with_bellevue("fr 20 plain", base => {
+  with_broker([Subscriber("clinic/bellevue", "fr 20 plain")], base => {
     expect upload_depot("PUBLISH", `dû {due}`) == "waiting"
     expect ask("clinic/bellevue", "SUBSCRIBE fr 20 sms\nSTATUS\n")
       == "ERR size copy {base + 1} is waiting, and can't be divided to that size\nOK fr 20 plain\n"
@@ -1402,7 +1362,7 @@ test "a subscriber can't leave plain while a copy waits that fits only in plain 
 test "a copy follows a subscriber that changes to or from plain as it's published" {
   (before, after, expected): (Str, Str, List<Text>) =
     each(("sms", "plain", [plain_depot_part]), ("plain", "sms", depot_parts))
-  with_bellevue("fr 160 {before}", base => {
+  with_broker([Subscriber("clinic/bellevue", "fr 160 {before}")], base => {
     (_, status) = simulate(
       only: [],
       () => tasks.all(() => change_terms("fr 160 {after}"), () => upload_depot("PUBLISH")),
@@ -1416,7 +1376,7 @@ test "a copy follows a subscriber that changes to or from plain as it's publishe
 // Publishes a French wording, and returns the parts that clinic a gets.
 fn parts_of_wording(terms: Str, wording: Str) -> List<Text> {
   var parts = List<Text>()
-  with_subscribers(["clinic/a"], terms: terms, () => {
+  with_broker([Subscriber("clinic/a", terms)], _ => {
     _ = upload_boxes("PUBLISH", "a=10", "[clinic fr]\n{wording}\n")
     parts = collect("clinic/a")
   })
@@ -1455,14 +1415,14 @@ fn check_dates(parts: [Text], written: Str, unit: Unit) {
 test "a list of dates is sent, with no-break spaces in what stands between them" {
   unit = each(Unit.all)
   between = each(",\u{a0}", "\u{a0}–\u{a0}", "\u{a0}/\u{a0}", "\u{202f};\u{a0}")
-  with_subscribers(["clinic/a"], terms: "fr 160 {unit.name}", () => {
+  with_broker([Subscriber("clinic/a", "fr 160 {unit.name}")], _ => {
     written = publish_dates(between)
     check_dates(collect("clinic/a"), written, unit)
   })
 }
 
 test "such a list can become plain while it waits, under the same number" {
-  with_subscribers(["clinic/a"], terms: "fr 160 sms", () => {
+  with_broker([Subscriber("clinic/a", "fr 160 sms")], _ => {
     written = publish_dates("\u{a0}–\u{a0}")
     number = send("clinic/a", "LISTEN\n").words().get(2)?.to_int() else panic("there's no copy")
     expect send("clinic/a", "SUBSCRIBE fr 160 plain\n") == "OK\n"
@@ -1730,7 +1690,7 @@ fn Model.check_offer(self, party: Party) {
 }
 
 fn check_against_model(terms: [Terms], actions: [Action]) {
-  with_numbers(base => {
+  with_broker([], base => {
     var model = Model { last_number: base }
     for party in Party.all { model.apply(:subscribe(party, terms[Int(party)])) }
     for action in actions {

@@ -23,16 +23,30 @@ fn token_of(holder: Str) -> Text { "secret-token-of-{holder}" }
 
 // ## Running the broker
 
-pub fn with_server(scenario: fn()) { with_numbers(_ => scenario()) }
+pub data Subscriber { holder: Text, terms: Text }
 
-pub fn with_numbers(scenario: fn(Int)) {
+pub fn Subscriber.new(holder: Str, terms: Str = "en 160 sms") -> Subscriber {
+  Subscriber { holder, terms }
+}
+
+// Runs a scene on a new broker. Each subscriber has subscribed, and its connection is still open.
+// The scene is given the number that copies count on from.
+pub fn with_broker(subscribers: [Subscriber], scene: fn(Int)) {
   tokens = holders.map(holder => "{holder} 0 {token_of(holder)}\n").join("")
   scenarios.run(
     main.main,
     autostart: false,
     settings: ["--listen", "127.0.0.1:8090", "--tokens", "tokens"],
     files: [("tokens", tokens.bytes)],
-    () => scenario(start_counting()),
+    () => {
+      base = start_counting()
+      for subscriber in subscribers {
+        log_in(subscriber.holder)
+        expect send(subscriber.holder, "SUBSCRIBE {subscriber.terms}\n") == "OK\n"
+      }
+
+      scene(base)
+    },
   )
 }
 
