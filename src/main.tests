@@ -2,7 +2,8 @@
 import json
 import tasks
 import ./characters { retyped }
-import ./gateways { Unit }
+import ./gateways { Gateway, Unit }
+import ./phones { all_fit, without_labels }
 import ./scenes/broker {
   ask, collect, example_table, log_in, office, receive, reconnect, send, start_counting, upload,
   upload_request, with_broker, Subscriber,
@@ -357,7 +358,8 @@ fn copies_of(level: Str, wording: Str, table_text: Str = hubs_table) -> List<Tex
       status =
         report.lines().filter_map(line => line.strip_prefix(holder.replace("/", " ") + " "))[0]
       if status != "waiting" { return "{status}" }
-      "{collect(holder)[0].trim_prefix("(1/1) ")}"
+      [body] = without_labels(collect(holder)) else panic("it isn't one part")
+      body
     })
   })
 
@@ -1405,10 +1407,8 @@ fn publish_dates(between: Str) -> Text {
 }
 
 fn check_dates(parts: [Text], written: Str, unit: Unit) {
-  sent = if unit is :plain { retyped(written) } else { written }
-  terms = Terms { is_french: true, is_narrow: false, unit }
-  expect parts.all(part => terms.has_room_for(part, sent))
-  expect parts.map(part => part.cut(' ').1 else "").join("") == sent
+  expect all_fit(parts, Gateway { size: 160, unit })
+  expect without_labels(parts).join("") == if unit is :plain { retyped(written) } else { written }
   expect february.all(date => parts.any(part => part.contains("{date}/02/2027")))
 }
 
@@ -1600,17 +1600,8 @@ fn model_rows(amani: Boxes, north: Boxes?) -> Text {
   "clinic,district,boxes:number\namani,north,{amani}\nnorth,north,{north.map(n => "{n}") else ""}"
 }
 
-fn Terms.size(self) -> Int {
-  if @is_narrow { 24 } else { 160 }
-}
-
-// In the model's copies, just the ASCII characters are GSM's, and none takes two units.
-fn Terms.has_room_for(self, part: Str, whole: Str) -> Bool {
-  if @unit is :bytes or whole.bytes.is_ascii() {
-    part.size <= @size()
-  } else {
-    16 * part.char_count() <= 7 * @size()
-  }
+fn Terms.gateway(self) -> Gateway {
+  Gateway { size: if @is_narrow { 24 } else { 160 }, unit: @unit }
 }
 
 // Takes the action on both the broker and the model.
@@ -1618,7 +1609,8 @@ fn Model.apply(edit self, action: Action) {
   match action {
     :subscribe(party, terms) => {
       language = if terms.is_french { "fr" } else { "en" }
-      expect ask(party.holder, "SUBSCRIBE {language} {terms.size()} {terms.unit.name}\n") == "OK\n"
+      size = terms.gateway().size
+      expect ask(party.holder, "SUBSCRIBE {language} {size} {terms.unit.name}\n") == "OK\n"
       @last_units[party] = terms.unit
       @terms[party] = terms
     }
@@ -1674,19 +1666,13 @@ fn Model.check_offer(self, party: Party) {
     return
   }
 
-  count = lines.size - 2
-  expect lines[..2] == ["OK", "COPY {oldest.number} {oldest.month.name} {count}"]
+  parts = lines[2..].map(line => json.decode<Text>(line))
+  expect lines[..2] == ["OK", "COPY {oldest.number} {oldest.month.name} {parts.size}"]
+  if @terms.get(party) is some(terms) { expect all_fit(parts, terms.gateway()) }
+
   written = oldest.notice + oldest.text
   is_plain = @last_units[party] is :plain and not written.contains("✓")
-  expected = if is_plain { retyped(written) } else { written }
-  var text = ""
-  for at, line in lines[2..] {
-    part = json.decode<Text>(line)
-    if @terms.get(party) is some(terms) { expect terms.has_room_for(part, expected) }
-    text.add(part.strip_prefix("({at + 1}/{count}) ") else panic("it has no label"))
-  }
-
-  expect text == expected
+  expect without_labels(parts).join("") == if is_plain { retyped(written) } else { written }
 }
 
 fn check_against_model(terms: [Terms], actions: [Action]) {

@@ -1,5 +1,6 @@
 import ./characters { retyped }
 import ./gateways { MessageSize, Unit }
+import ./phones { all_fit, without_labels }
 
 fn parts_of(text: Str, size: MessageSize, unit: Unit = :bytes) -> List<Text> {
   with_labels(divide(text, Gateway { size, unit }))
@@ -65,15 +66,16 @@ table Piece  | text: Str {
   pasted     | "1\u{200b}2\u{200e},3"
 }
 
-// Measures a part as a gateway would, by its characters.
-fn bits_in(part: Str, unit: Unit) -> Int {
-  characters = part.char_list()
-  if unit is :bytes { return 8 * part.size }
-  if characters.all(c => Int(c) < 128 or c == '€') {
-    return characters.sum(c => if c == '€' { 14 } else { 7 })
+// Checks that the parts fit, that they add up to `sent`, and that each stops at one of `ends`.
+fn check_parts(parts: [Text], gateway: Gateway, sent: Str, ends: Set<Int>) {
+  expect all_fit(parts, gateway)
+  var joined = ""
+  for body in without_labels(parts) {
+    joined.add(body)
+    expect ends.has(joined.size)
   }
 
-  characters.sum(c => if Int(c) > 0xffff { 32 } else { 16 })
+  expect joined == sent
 }
 
 type Slack = Int where 0 <= it <= 40
@@ -104,14 +106,7 @@ test "any text comes out whole, in parts that fit and that end between its piece
     return
   }
 
-  var joined = ""
-  for at, part in parts {
-    expect bits_in(part, unit) <= size * if unit is :bytes { 8 } else { 7 }
-    joined.add(part.strip_prefix("({at + 1}/{parts.size}) ") else panic("it has no label"))
-    expect ends.has(joined.size)
-  }
-
-  expect joined == text
+  check_parts(parts, Gateway { size, unit }, text, ends)
 }
 
 // ## Plain letters
@@ -151,15 +146,8 @@ test "a plain text comes out whole, in parts that fit and that end between its c
     ends.add(sent_size)
   }
 
-  parts = parts_of(text, 20 + slack, :plain)
-  var joined = ""
-  for at, part in parts {
-    expect bits_in(part, :plain) <= 7 * (20 + slack)
-    joined.add(part.strip_prefix("({at + 1}/{parts.size}) ") else panic("it has no label"))
-    expect ends.has(joined.size)
-  }
-
-  expect joined == retyped(text)
+  size = 20 + slack
+  check_parts(parts_of(text, size, :plain), Gateway { size, unit: :plain }, retyped(text), ends)
 }
 
 // ## No-break spaces
