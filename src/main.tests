@@ -1,16 +1,20 @@
 // These tests run the real main on a simulated network, disk and clock.
 import json
 import tasks
+import server/scenarios {
+  checkpoint, day, move_clock, power_loss, send_sigterm, start, wait, write_bytes,
+}
 import ./characters { retyped }
 import ./gateways { Gateway, Unit }
 import ./phones { all_fit, without_labels }
 import ./scenes/broker {
-  ask, collect, example_table, log_in, office, receive, reconnect, send, start_counting, upload,
-  upload_request, with_broker, Subscriber,
+  ask, back_up, Backup, backup_of, collect, collect_all, data_files, example_table, log_in, office,
+  receive, reconnect, restore, send, start_counting, Subscriber, upload, upload_request,
+  with_broker,
 }
-import server/scenarios {
-  checkpoint, close, day, main_host, move_clock, power_loss, remove_file, send_sigterm, start, wait,
-  write_bytes, write_file,
+import ./scenes/samples {
+  amani_part, example_report, example_subscribers, jan_table, jan_wordings, old_data_with_holds,
+  total_template, total_wordings, upload_boxes, upload_jan,
 }
 
 with scenarios
@@ -63,22 +67,6 @@ test "a shutdown doesn't wait for an idle client" {
 }
 
 // ## Publishing
-
-const example_subscribers: List<Subscriber> = [
-  Subscriber("clinic/amani"),
-  Subscriber("clinic/bellevue", "fr 70 bytes"),
-  Subscriber("clinic/kisima"),
-  Subscriber("district/north"),
-]
-
-const example_report = """
-  OK 4
-  clinic amani waiting
-  clinic bellevue waiting
-  clinic kisima held missing due line 7
-  district north waiting
-
-  """
 
 test "the sender learns which copies were held, and can ask again" {
   with_broker(example_subscribers, _ => {
@@ -149,9 +137,6 @@ test "only an office has an office's commands" {
 }
 
 // ## Delivery
-
-const amani_part =
-  `"(1/1) Amani Clinic: on 14/01/2027 you will get 1,200 boxes of ORS and 1 box of zinc."`
 
 test "each subscriber gets its own wording, and a held copy isn't sent" {
   with_broker(example_subscribers, base => {
@@ -455,12 +440,10 @@ fn publish_lines(name: Str, lines: [Text], line_end: Str = "\n") -> Text {
   upload("PUBLISH {name}", lines.join(line_end), boxes_wordings)
 }
 
-fn parts_read() -> List<Text> { readers.flat_map(reader => collect(reader.holder)) }
-
 // Publishes a table that has to be refused and to change nothing, and returns the reply.
 fn refusal_of(lines: [Text], line_end: Str = "\n") -> Text {
   reply = publish_lines("refused", lines, line_end)
-  expect parts_read() == []
+  expect collect_all(readers) == []
   expect ask(office, "BULLETINS\n") == "OK 0\n"
   reply
 }
@@ -484,7 +467,7 @@ test "a quantity is refused until its heading says whether to sum it" {
       "amani,north,ORS,10",
       "bellevue,north,ORS,10",
     ])
-    expect parts_read()
+    expect collect_all(readers)
       == ["(1/1) ORS: 10 boxes.", "(1/1) ORS: 10 boxes.", "(1/1) 20 boxes in all."]
   })
 }
@@ -502,7 +485,7 @@ test "a text column, a name and a date may have digits, but even an unused quant
         "district 7 held not_subscribed",
         "district north waiting",
       ]
-    expect parts_read() == ["(1/1) ORS 20.5 g: 10 boxes.", "(1/1) 10 boxes in all."]
+    expect collect_all(readers) == ["(1/1) ORS 20.5 g: 10 boxes.", "(1/1) 10 boxes in all."]
   })
 }
 
@@ -525,9 +508,9 @@ test "two ditto marks get the table refused, and other quotation marks work as C
 
     others: List<Text> = ["(1/1) ORS: 20 boxes.", "(1/1) 100 boxes in all."]
     _ = publish_lines("jan", noted_lines("cold"), line_end)
-    expect parts_read() == ["(1/1) ORS: 10 boxes."] + others
+    expect collect_all(readers) == ["(1/1) ORS: 10 boxes."] + others
     _ = publish_lines("feb", noted_lines("cold", `"gauze 4"", sterile"`), line_end)
-    expect parts_read() == [`(1/1) gauze 4", sterile: 10 boxes.`] + others
+    expect collect_all(readers) == [`(1/1) gauze 4", sterile: 10 boxes.`] + others
   })
 }
 
@@ -566,10 +549,10 @@ test "a spreadsheet's error holds just the copy that needs it, until it's correc
       "clinic bellevue waiting",
       "district north waiting",
     ]
-    expect parts_read() == ["(1/1) #4 forceps: 20 boxes.", "(1/1) 30 boxes in all."]
+    expect collect_all(readers) == ["(1/1) #4 forceps: 20 boxes.", "(1/1) 30 boxes in all."]
 
     _ = publish_lines("jan", looked_up_lines("ORS"))
-    expect parts_read() == ["(1/1) ORS: 10 boxes."]
+    expect collect_all(readers) == ["(1/1) ORS: 10 boxes."]
   })
 }
 
@@ -688,30 +671,6 @@ test "a late ACK of a withdrawn copy doesn't take the one that replaced it" {
 
 // ## Restoring the data
 
-type Backup = List<(Text, List<u8>)>
-
-fn data_files() -> Backup {
-  main_host().edit_disk(disk => {
-    disk.files.map((path, contents) => (path, contents)).filter(file => file.0.starts_with("data/"))
-  })
-}
-
-// Stops the broker, copies its data and starts it again.
-fn back_up() -> Backup {
-  send_sigterm()
-  backup = data_files()
-  start([])
-  backup
-}
-
-// Stops the broker, and starts it at once on this data.
-fn restore(backup: Backup) {
-  send_sigterm()
-  for (path, _) in data_files() { remove_file(path) }
-  for (path, contents) in backup { write_file(path, contents) }
-  start([])
-}
-
 // Publishes the example, and returns the number of Amani's copy, which it confirms.
 fn number_of_new(name: Str) -> Int {
   expect upload("PUBLISH {name}").contains("clinic amani waiting\n")
@@ -745,7 +704,7 @@ const old_data: [(Str, [u8])] = embed "../test/old_data/"
 
 test "a copy that waits in an earlier version's data keeps its number" {
   with_broker([], _ => {
-    restore(old_data.map(((name, contents)) => ("data/{name}", copy contents)))
+    restore(backup_of(old_data))
     expect ask("clinic/amani", "LISTEN\n") == "OK\nCOPY 1 dec 1\n\"(1/1) ORS: 10 boxes.\"\n"
     expect ask("clinic/amani", "ACK 1\n") == "OK\n"
     expect ask(office, "REPORT dec\n").contains("clinic amani delivered\n")
@@ -787,29 +746,6 @@ test "whatever happens to the data, or to the clock while the data is intact, th
 
 // ## Amending
 
-const jan_wordings = """
-  [clinic en]
-  \{if boxes > 0}\{boxes} boxes on \{due}.\{else}No delivery.\{end}
-  [clinic fr]
-  \{boxes} cartons le \{due}.
-  [district en]
-  \{boxes} boxes in all.
-  [correction en]
-  CORRECTION:
-  [correction fr]
-  RECTIFICATIF :
-
-  """
-
-fn jan_table(amani: Str = "10", bellevue: Str = "20", bellevue_due: Str = "2027-01-20") -> Text {
-  "clinic,district,boxes:number,due:date\namani,north,{amani},2027-01-14\n"
-    + "bellevue,north,{bellevue},{bellevue_due}"
-}
-
-fn upload_jan(command: Str, table_text: Str, wordings: Str = jan_wordings) -> Text {
-  upload("{command} jan", table_text, wordings)
-}
-
 fn report_of(amani: Str, bellevue: Str, north: Str) -> Text {
   "OK 3\nclinic amani {amani}\nclinic bellevue {bellevue}\ndistrict north {north}\n"
 }
@@ -841,7 +777,7 @@ fn with_jan(scenario: fn(Int), amani_confirms: Bool = true) {
 test "an amendment corrects just those whose text it changes, and only once" {
   with_jan(_ => {
     expect upload_jan("AMEND", jan_table("15")) == amani_corrected
-    expect parts_read()
+    expect collect_all(jan_readers)
       == ["(1/1) CORRECTION:\n15 boxes on 14/01/2027.", "(1/1) CORRECTION:\n35 boxes in all."]
 
     delivered = report_of("delivered correction 1", "delivered", "delivered correction 1")
@@ -851,7 +787,7 @@ test "an amendment corrects just those whose text it changes, and only once" {
     expect upload_jan("PUBLISH", jan_table("15")) == delivered
     expect upload_jan("PUBLISH", jan_table("10"))
       == "ERR changed clinic amani already has a different copy of jan\n"
-    expect parts_read() == []
+    expect collect_all(jan_readers) == []
   })
 }
 
@@ -864,7 +800,7 @@ test "a correction that's still waiting is replaced by the next" {
 
     expect upload_jan("AMEND", jan_table())
       == report_of("delivered", "waiting correction 2", "delivered")
-    expect parts_read() == ["(1/1) RECTIFICATIF :\n20 cartons le 20/01/2027."]
+    expect collect_all(jan_readers) == ["(1/1) RECTIFICATIF :\n20 cartons le 20/01/2027."]
   })
 }
 
@@ -894,10 +830,10 @@ test "someone who is outdated stays so until an amendment corrects them, even to
     expect upload_jan("AMEND", jan_table("")) == report_of(outdated, "delivered", outdated)
     expect upload_jan("PUBLISH", jan_table(each("10", "11")))
       == report_of(outdated, "delivered", outdated)
-    expect parts_read() == []
+    expect collect_all(jan_readers) == []
 
     expect upload_jan("AMEND", jan_table()) == amani_corrected
-    expect parts_read()
+    expect collect_all(jan_readers)
       == ["(1/1) CORRECTION:\n10 boxes on 14/01/2027.", "(1/1) CORRECTION:\n30 boxes in all."]
   })
 }
@@ -911,13 +847,13 @@ test "texts are compared in the old language, and a correction needs a notice in
     rows = jan_table("15", "25")
     expect upload_jan("AMEND", rows, jan_wordings.cut_text("[correction fr]").0)
       == report_of("outdated no_notice fr", "outdated not_subscribed", "waiting correction 1")
-    expect parts_read() == ["(1/1) CORRECTION:\n40 boxes in all."]
+    expect collect_all(jan_readers) == ["(1/1) CORRECTION:\n40 boxes in all."]
 
     corrected =
       report_of("waiting correction 1", "outdated not_subscribed", "delivered correction 1")
     expect upload_jan("AMEND", rows) == corrected
     expect upload_jan("AMEND", rows) == corrected
-    expect parts_read() == ["(1/1) RECTIFICATIF :\n15 cartons le 14/01/2027."]
+    expect collect_all(jan_readers) == ["(1/1) RECTIFICATIF :\n15 cartons le 14/01/2027."]
   })
 }
 
@@ -934,23 +870,19 @@ test "an amendment that's refused changes nothing, and a delivery is canceled wi
 
     expect upload_jan("AMEND", jan_table("0")) == amani_corrected
     expect send("clinic/amani", "LISTEN\n").starts_with("OK\nCOPY {base + 4} jan 1\n")
-    expect parts_read()
+    expect collect_all(jan_readers)
       == ["(1/1) CORRECTION:\nNo delivery.", "(1/1) CORRECTION:\n20 boxes in all."]
   })
 }
 
-// The broker wrote these before it had AMEND. Amani has confirmed jan, and the others are held for
-// Bellevue's blank.
-const old_data_with_holds: [(Str, [u8])] = embed "../test/old_data_with_holds/"
-
 test "an earlier version's bulletin can be amended, and those who were held get no notice" {
   with_broker([], _ => {
-    restore(old_data_with_holds.map(((name, contents)) => ("data/{name}", copy contents)))
+    restore(backup_of(old_data_with_holds))
     held = "held missing boxes line 3"
     expect upload_jan("AMEND", jan_table(bellevue: "")) == report_of("delivered", held, held)
     expect upload_jan("AMEND", jan_table("15"))
       == report_of("waiting correction 1", "waiting", "waiting")
-    expect parts_read() == [
+    expect collect_all(jan_readers) == [
       "(1/1) CORRECTION:\n15 boxes on 14/01/2027.",
       "(1/1) 20 cartons le 20/01/2027.",
       "(1/1) 35 boxes in all.",
@@ -966,9 +898,9 @@ test "a correction is divided with its notice, and a withdrawal drops it and for
       == ["OK", "COPY {base + 4} jan 2", `"(1/2) CORRECTION:\n15 boxes on "`, `"(2/2) 14/01/2027."`]
 
     expect ask(office, "WITHDRAW jan\n") == "OK\n"
-    expect parts_read() == []
+    expect collect_all(jan_readers) == []
     expect upload_jan("PUBLISH", jan_table("15")) == report_of("waiting", "waiting", "waiting")
-    expect parts_read()[0] == "(1/1) 15 boxes on 14/01/2027."
+    expect collect_all(jan_readers)[0] == "(1/1) 15 boxes on 14/01/2027."
   })
 }
 
@@ -1011,7 +943,7 @@ test "whatever fails, an amendment is saved whole or not at all, and a retry rep
 
     expect send(office, upload_request("AMEND jan", jan_table("15"), jan_wordings))
       == amani_corrected
-    expect parts_read()
+    expect collect_all(jan_readers)
       == ["(1/1) CORRECTION:\n15 boxes on 14/01/2027.", "(1/1) CORRECTION:\n35 boxes in all."]
   })
 }
@@ -1054,7 +986,7 @@ test "two amendments, a trial and an ACK at once leave one correction, of the la
     expect ask(office, "REPORT jan\n") == reports[1]
 
     boxes = if first == reports[1] { 11 } else { 12 }
-    expect parts_read() == [
+    expect collect_all(jan_readers) == [
       "(1/1) CORRECTION:\n{boxes} boxes on 14/01/2027.",
       "(1/1) CORRECTION:\n{boxes + 20} boxes in all.",
     ]
@@ -1062,15 +994,6 @@ test "two amendments, a trial and an ACK at once leave one correction, of the la
 }
 
 // ## Tables that leave clinics out
-
-const total_wordings = "[clinic en]\n\{boxes} boxes\n[district en]\nTotal \{boxes}\n"
-const total_template = total_wordings + "[correction en]\nCORRECTION:\n"
-
-// In `figures`, a=10 stands for a row of clinic a, in district n.
-fn upload_boxes(command: Str, figures: Str, wordings: Str = total_template) -> Text {
-  rows = figures.words().map(figure => figure.replace("=", ",n,") + "\n")
-  upload("{command} jan", "clinic,district,boxes:number\n" + rows.join(""), wordings)
-}
 
 const lacks_a = "ERR changed clinic a was in the last table of jan, "
   + "so a table with fewer rows has to include it\n"
@@ -1121,7 +1044,7 @@ test "publishing again can't leave out a clinic that's outdated" {
 
 test "an earlier version's bulletin keeps the clinics that had a copy, and then its next table's" {
   with_broker([], _ => {
-    restore(old_data_with_holds.map(((name, contents)) => ("data/{name}", copy contents)))
+    restore(backup_of(old_data_with_holds))
     header = "clinic,district,boxes:number,due:date\n"
     expect upload_jan("PUBLISH", "{header}bellevue,north,20,2027-01-20")
       == "ERR changed clinic amani has had a copy of jan, so the table has to include it\n"
@@ -1329,7 +1252,7 @@ const old_data_with_accents: [(Str, [u8])] = embed "../test/old_data_with_accent
 
 test "a copy that waits in an earlier version's data can become plain, and isn't made again" {
   with_broker([], _ => {
-    restore(old_data_with_accents.map(((name, contents)) => ("data/{name}", copy contents)))
+    restore(backup_of(old_data_with_accents))
     number = 1_799_499_939_431_859
     expect offered_as(number) == depot_parts
     change_terms("fr 160 plain")

@@ -1,7 +1,9 @@
 // What every scene uses to run the real main, on a simulated network, disk and clock, and to talk
 // to it. A holder is a name such as `clinic/amani`.
 import json
-import server/scenarios { close, start, write_bytes }
+import server/scenarios {
+  close, main_host, remove_file, send_sigterm, start, write_bytes, write_file,
+}
 import ../main
 
 pub const office = "office/supply"
@@ -105,7 +107,15 @@ pub fn collect(holder: Str) -> List<Text> {
   parts
 }
 
-// `command` is PUBLISH, AMEND or TRY, and then a bulletin's name.
+pub fn collect_all(subscribers: [Subscriber]) -> List<Text> {
+  subscribers.flat_map(subscriber => collect(subscriber.holder))
+}
+
+pub const example_table: Str = embed "../../example/table.csv"
+const example_template: Str = embed "../../example/template.txt"
+
+// `command` is PUBLISH, AMEND or TRY, and then a bulletin's name. Unless it's given others, this
+// sends the table and the template in example/.
 pub fn upload(
   command: Str,
   table_text: Str = example_table,
@@ -123,7 +133,33 @@ pub fn upload_request(
   "{command} {table_text.size} {template.size}\n{table_text}{template}"
 }
 
-// ## The bulletin in example/
+// ## The data folder
 
-pub const example_table: Str = embed "../../example/table.csv"
-const example_template: Str = embed "../../example/template.txt"
+pub type Backup = List<(Text, List<u8>)>
+
+pub fn data_files() -> Backup {
+  main_host().edit_disk(disk => {
+    disk.files.map((path, contents) => (path, contents)).filter(file => file.0.starts_with("data/"))
+  })
+}
+
+// Stops the broker, copies its data and starts it again.
+pub fn back_up() -> Backup {
+  send_sigterm()
+  backup = data_files()
+  start([])
+  backup
+}
+
+// Stops the broker, and starts it at once on this data.
+pub fn restore(backup: Backup) {
+  send_sigterm()
+  for (path, _) in data_files() { remove_file(path) }
+  for (path, contents) in backup { write_file(path, contents) }
+  start([])
+}
+
+// The backup that has the files of an embedded folder.
+pub fn backup_of(folder: [(Str, [u8])]) -> Backup {
+  folder.map(((name, contents)) => ("data/{name}", copy contents))
+}
