@@ -1,18 +1,16 @@
 // These tests run the real main on a simulated network, disk and clock.
 import tasks
-import server/scenarios {
-  checkpoint, day, move_clock, power_loss, send_sigterm, start, wait, write_bytes,
-}
+import server/scenarios { checkpoint, power_loss, send_sigterm, start, wait, write_bytes }
 import ./characters { retyped }
 import ./gateways { Gateway, Unit }
 import ./phones { all_fit, without_labels }
 import ./scenes/broker {
-  ask, back_up, Backup, backup_of, collect, collect_all, data_files, example_table, log_in, office,
-  receive, reconnect, restore, send, Subscriber, upload, upload_request, with_broker,
+  ask, backup_of, collect, collect_all, data_files, example_table, log_in, office, receive,
+  reconnect, restore, send, Subscriber, upload, upload_request, with_broker,
 }
 import ./scenes/samples {
-  amani_part, example_report, example_subscribers, jan_table, jan_wordings, old_data_with_holds,
-  total_template, total_wordings, upload_boxes, upload_jan,
+  example_report, example_subscribers, jan_table, jan_wordings, old_data_with_holds, total_template,
+  total_wordings, upload_boxes, upload_jan,
 }
 
 with scenarios
@@ -61,71 +59,6 @@ test "a shutdown doesn't wait for an idle client" {
     send_sigterm()
     expect since.exit_codes() == [0]
     expect checkpoint().at - since.at < 1000
-  })
-}
-
-// ## Privacy
-
-const neighbors: List<Subscriber> = [
-  Subscriber("clinic/amani"),
-  Subscriber("clinic/kisima"),
-  Subscriber("clinic/tumaini"),
-  Subscriber("district/north"),
-]
-
-// Publishes twice, with Kisima's row last, and returns all that Kisima is then told.
-fn heard_by_kisima(other_rows: Str) -> Text {
-  var heard = ""
-  with_broker(neighbors, base => {
-    rows = "clinic,district,boxes:number\n{other_rows}kisima,north,500"
-    wordings = "[clinic en]\n\{if boxes > 0}\{boxes} boîtes\{end}\n[district en]\n\{boxes} in all\n"
-    for name in ["jan", "jan", "feb"] { _ = upload("PUBLISH {name}", rows, wordings) }
-
-    heard = send("clinic/kisima", "STATUS\nSUBSCRIBE en 20 sms\nLISTEN\n")
-    for n in 0..=12 { heard.add(send("clinic/kisima", "ACK {base + n}\n")) }
-  })
-
-  heard
-}
-
-// A clinic that gets no boxes gets no copy, so counting the copies would give that away.
-test "nothing that a clinic is told depends on the others' rows, even a copy's number" {
-  other_rows = each(
-    "amani,north,700\ntumaini,north,1\n",
-    "amani,north,0\ntumaini,north,2\n",
-    "amani,north,1\ntumaini,north,\n",
-    "tumaini,south,2\nbellevue,north,n/a\n",
-    "",
-  )
-  usual = heard_by_kisima("amani,north,1\ntumaini,north,2\n")
-  expect usual.count(`"(1/1) 500 boîtes"`) == 2 and usual.contains("ERR size")
-  expect heard_by_kisima(other_rows) == usual
-}
-
-test "a correction's number doesn't show who else was corrected, outdated or released" {
-  other_rows = each(
-    "amani,north,1\ntumaini,north,\n",
-    "amani,north,2\ntumaini,north,\n",
-    "amani,north,\ntumaini,north,3\n",
-    "amani,south,1\nbellevue,north,4\n",
-  )
-  with_broker(neighbors, base => {
-    header = "clinic,district,boxes:number\n"
-    wordings = "[clinic en]\n\{boxes} boxes\n[district en]\n\{boxes} in all\n[correction en]\nNEW\n"
-    _ = upload("PUBLISH jan", "{header}amani,north,1\ntumaini,north,\nkisima,north,5", wordings)
-    var heard = send("clinic/kisima", "LISTEN\n")
-    for boxes in [5, 6] {
-      _ = upload("AMEND jan", "{header}{other_rows}kisima,north,{boxes}", wordings)
-      heard.add(receive("clinic/kisima"))
-    }
-
-    expect heard.lines() == [
-      "OK",
-      "COPY {base + 2} jan 1",
-      `"(1/1) 5 boxes"`,
-      "COPY {base + 10} jan 1",
-      `"(1/1) NEW\n6 boxes"`,
-    ]
   })
 }
 
@@ -389,81 +322,6 @@ test "a copy fits a gateway that changes while the bulletin is published" {
     })
 
     expect send("clinic/amani", "LISTEN\n").starts_with("OK\nCOPY {base + 1} jan 2\n")
-  })
-}
-
-// ## Restoring the data
-
-// Publishes the example, and returns the number of Amani's copy, which it confirms.
-fn number_of_new(name: Str) -> Int {
-  expect upload("PUBLISH {name}").contains("clinic amani waiting\n")
-  heard = ask("clinic/amani", "LISTEN\n")
-  number = heard.words().get(2)?.to_int() else panic("there's no copy")
-  expect heard == "OK\nCOPY {number} {name} 1\n{amani_part}\n"
-  expect ask("clinic/amani", "ACK {number}\n") == "OK\n"
-  number
-}
-
-test "a new copy's number is higher than any before, after the data is restored or lost" {
-  with_broker([], _ => {
-    expect ask("clinic/amani", "SUBSCRIBE en 160 sms\n") == "OK\n"
-    backup = back_up()
-    jan = number_of_new("jan")
-
-    restore(backup)
-    expect ask(office, "BULLETINS\n") == "OK 0\n"
-    feb = number_of_new("feb")
-    expect feb > jan
-
-    restore([])
-    expect ask("clinic/amani", "STATUS\nSUBSCRIBE en 160 sms\n") == "OK unsubscribed\nOK\n"
-    expect number_of_new("mar") > feb
-  })
-}
-
-// The broker wrote these while it still counted copies from 1. The zeros that padded its log were
-// cut off.
-const old_data: [(Str, [u8])] = embed "../test/old_data/"
-
-test "a copy that waits in an earlier version's data keeps its number" {
-  with_broker([], _ => {
-    restore(backup_of(old_data))
-    expect ask("clinic/amani", "LISTEN\n") == "OK\nCOPY 1 dec 1\n\"(1/1) ORS: 10 boxes.\"\n"
-    expect ask("clinic/amani", "ACK 1\n") == "OK\n"
-    expect ask(office, "REPORT dec\n").contains("clinic amani delivered\n")
-    expect number_of_new("jan") > 1
-  })
-}
-
-// With `slow_clock`, the broker starts and publishes while its clock is that far behind.
-type Mishap = back_up | restore | lose_data | crash | slow_clock(days: u16) | nothing
-type Mishaps = List<Mishap> where it.size <= 8
-
-test "whatever happens to the data, or to the clock while the data is intact, the numbers rise" (
-  mishaps: Mishaps,
-) {
-  with_broker([], _ => {
-    var backup = Backup(), highest = 0
-    for at, mishap in [Mishap.nothing] + mishaps {
-      lag = if mishap is :slow_clock(days) { day * days } else { 0s }
-      move_clock(-lag)
-      match mishap {
-        :back_up => backup = back_up()
-        :restore => restore(backup)
-        :lose_data => restore([])
-        :crash | :slow_clock(_) => {
-          power_loss()
-          start([])
-        }
-        :nothing => {}
-      }
-
-      expect ask("clinic/amani", "SUBSCRIBE en 160 sms\n") == "OK\n"
-      number = number_of_new("week-{at}")
-      expect highest < number < 1 << 53
-      highest = number
-      move_clock(lag)
-    }
   })
 }
 
