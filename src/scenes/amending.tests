@@ -2,12 +2,16 @@
 import tasks
 import server/scenarios { power_loss, start, wait }
 import ./broker {
-  ask, backup_of, collect_all, data_files, log_in, office, receive, reconnect, restore, send,
-  Subscriber, upload, upload_request, with_broker,
+  ask, backup_of, collect, collect_all, data_files, log_in, office, receive, reconnect, restore,
+  send, Subscriber, upload, upload_request, with_broker,
 }
-import ./samples { jan_table, jan_wordings, old_data_with_holds, upload_jan }
+import ./samples {
+  a_and_n, jan_table, jan_wordings, old_data_with_holds, ors, upload_items, upload_jan, zinc,
+}
 
 with scenarios
+
+// ## Corrections, trials, faults and races
 
 fn report_of(amani: Str, bellevue: Str, north: Str) -> Text {
   "OK 3\nclinic amani {amani}\nclinic bellevue {bellevue}\ndistrict north {north}\n"
@@ -22,9 +26,9 @@ const jan_readers: List<Subscriber> = [
   Subscriber("district/north"),
 ]
 
-// Publishes jan to the three readers, whose copies are the first three after the scenario's number.
+// Publishes jan to the three readers, whose copies are the first three after the scene's number.
 // They all confirm them, except that Amani may not.
-fn with_jan(scenario: fn(Int), amani_confirms: Bool = true) {
+fn with_jan(scene: fn(Int), amani_confirms: Bool = true) {
   with_broker(jan_readers, base => {
     expect upload_jan("PUBLISH", jan_table()) == report_of("waiting", "waiting", "waiting")
     for at, reader in jan_readers {
@@ -33,7 +37,7 @@ fn with_jan(scenario: fn(Int), amani_confirms: Bool = true) {
       }
     }
 
-    scenario(base)
+    scene(base)
   })
 }
 
@@ -253,5 +257,36 @@ test "two amendments, a trial and an ACK at once leave one correction, of the la
       "(1/1) CORRECTION:\n{boxes} boxes on 14/01/2027.",
       "(1/1) CORRECTION:\n{boxes + 20} boxes in all.",
     ]
+  })
+}
+
+// ## Rows that move or go
+
+// Publishes ORS and then zinc, and both copies are confirmed.
+fn deliver_two_items() {
+  _ = upload_items("PUBLISH", [ors, zinc])
+  expect collect_all(a_and_n) == ["(1/1) 10 ORS, 5 zinc", "(1/1) Total 15"]
+}
+
+test "sorting the table differently reorders a list, which is a correction that a trial shows" {
+  with_broker(a_and_n, _ => {
+    deliver_two_items()
+    expect upload_items("PUBLISH", [zinc, ors]).starts_with("ERR changed ")
+    for command in ["TRY", "AMEND"] {
+      expect upload_items(command, [zinc, ors])
+        == "OK 2\nclinic a waiting correction 1\ndistrict n delivered\n"
+    }
+
+    expect collect("clinic/a") == ["(1/1) CORRECTION:\n5 zinc, 10 ORS"]
+    expect collect("district/n") == []
+  })
+}
+
+test "an amendment may drop some of a clinic's rows" {
+  with_broker(a_and_n, _ => {
+    deliver_two_items()
+    expect upload_items("AMEND", [ors]).starts_with("OK 2\n")
+    expect collect("clinic/a") == ["(1/1) CORRECTION:\n10 ORS"]
+    expect collect("district/n") == ["(1/1) CORRECTION:\nTotal 10"]
   })
 }

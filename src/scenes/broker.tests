@@ -10,6 +10,7 @@ pub const office = "office/supply"
 
 const holders: List<Text> = [
   office,
+  "office/region",
   "clinic/amani",
   "clinic/bellevue",
   "clinic/kisima",

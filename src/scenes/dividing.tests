@@ -7,7 +7,7 @@ import ../phones { all_fit, without_labels }
 import ./broker {
   collect, example_table, log_in, office, send, Subscriber, upload, upload_request, with_broker,
 }
-import ./samples { example_report, example_subscribers, upload_boxes }
+import ./samples { example_report, example_subscribers, items_table, ors, upload_boxes }
 
 with scenarios
 
@@ -96,5 +96,29 @@ test "such a list can become plain while it waits, under the same number" {
     expect send("clinic/a", "SUBSCRIBE fr 160 plain\n") == "OK\n"
     expect send("clinic/a", "LISTEN\n").starts_with("OK\nCOPY {number} jan ")
     check_dates(collect("clinic/a"), written, :plain)
+  })
+}
+
+// ## Limits that README.md gives
+
+// Publishes a wording as a bulletin of its own, and returns the report's line for clinic a.
+fn status_of_wording(name: Str, wording: Str) -> Text {
+  "{upload("PUBLISH {name}", items_table([ors]), "[clinic en]\n{wording}\n").lines()[1]}"
+}
+
+test "prices with only no-break spaces between them count as one number" {
+  prices = "$12 $13 $14 $15"
+  with_broker([Subscriber("clinic/a", "en 20 bytes"), Subscriber("district/n")], _ => {
+    expect status_of_wording("jan", prices) == "clinic a waiting"
+    expect status_of_wording("feb", prices.replace(" ", "\u{a0}")) == "clinic a held indivisible"
+    expect collect("clinic/a") == ["(1/2) $12 $13 $14 ", "(2/2) $15"]
+  })
+}
+
+test "a wording's last line feed counts toward its copy's 64 KiB" {
+  with_broker([Subscriber("clinic/a", "en 65536 bytes"), Subscriber("district/n")], _ => {
+    expect status_of_wording("jan", "x".repeat(65_535)) == "clinic a waiting"
+    expect status_of_wording("feb", "x".repeat(65_536)) == "clinic a held too_long"
+    expect collect("clinic/a") == ["(1/2) " + "x".repeat(65_530), "(2/2) xxxxx"]
   })
 }

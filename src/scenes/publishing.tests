@@ -5,7 +5,10 @@ import ./broker {
   ask, collect, example_table, log_in, office, receive, reconnect, send, Subscriber, upload,
   upload_request, with_broker,
 }
-import ./samples { amani_part, example_report, example_subscribers }
+import ./samples {
+  a_and_n, amani_part, example_report, example_subscribers, items_table, items_template, ors,
+  upload_items,
+}
 
 with scenarios
 
@@ -79,6 +82,21 @@ test "only an office has an office's commands" {
   })
 }
 
+test "any office can see, amend and withdraw another's bulletin" {
+  with_broker(a_and_n, _ => {
+    other = "office/region"
+    _ = upload_items("PUBLISH", [ors])
+    expect ask(other, "BULLETINS\n") == "OK 1\njan\n"
+    amendment = upload_request("AMEND jan", items_table(["a,n,ORS,12"]), items_template)
+    expect ask(other, amendment).starts_with("OK 2\n")
+    expect ask(office, "REPORT jan\n").contains("\nclinic a waiting correction 1\n")
+
+    expect ask(other, "WITHDRAW jan\n") == "OK\n"
+    expect ask(office, "REPORT jan\n").starts_with("ERR unknown ")
+    expect collect("clinic/a") == []
+  })
+}
+
 // ## Publishing again
 
 test "a held copy goes out once its value is filled in" {
@@ -91,6 +109,14 @@ test "a held copy goes out once its value is filled in" {
     corrected = example_table.replace("300,", "300,2027-01-21")
     expect upload("PUBLISH jan", corrected).contains("clinic kisima waiting\n")
     expect collect("clinic/kisima").size == 1 and collect("clinic/amani").size == 1
+  })
+}
+
+test "a copy that's held for its language goes out once there's a wording with just that name" {
+  with_broker([Subscriber("clinic/a", "en-ke 160 sms"), Subscriber("district/n")], _ => {
+    expect upload_items("PUBLISH", [ors]).contains("\nclinic a held no_wording en-ke\n")
+    _ = upload_items("PUBLISH", [ors], items_template + "[clinic en-ke like en]\nJambo: \{boxes}\n")
+    expect collect("clinic/a") == ["(1/1) Jambo: 10"]
   })
 }
 

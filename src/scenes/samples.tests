@@ -65,3 +65,28 @@ pub fn upload_boxes(command: Str, figures: Str, wordings: Str = total_template) 
   rows = figures.words().map(figure => figure.replace("=", ",n,") + "\n")
   upload("{command} jan", "clinic,district,boxes:number\n" + rows.join(""), wordings)
 }
+
+// ## A bulletin that lists items, for clinic a and district n
+
+pub const a_and_n: List<Subscriber> = [Subscriber("clinic/a"), Subscriber("district/n")]
+
+pub const ors = "a,n,ORS,10"
+pub const zinc = "a,n,zinc,5"
+
+pub const items_template = """
+  [clinic en]
+  \{each item}\{boxes} \{item}\{between}, \{end}
+  [district en]
+  Total \{boxes}
+  [correction en]
+  CORRECTION:
+
+  """
+
+pub fn items_table(rows: [Text]) -> Text {
+  "clinic,district,item,boxes:number\n" + rows.map(row => "{row}\n").join("")
+}
+
+pub fn upload_items(command: Str, rows: [Text], template: Str = items_template) -> Text {
+  upload("{command} jan", items_table(rows), template)
+}

@@ -6,7 +6,8 @@ import ./broker {
   upload_request, with_broker,
 }
 import ./samples {
-  jan_table, old_data_with_holds, total_template, total_wordings, upload_boxes, upload_jan,
+  a_and_n, jan_table, old_data_with_holds, ors, total_template, total_wordings, upload_boxes,
+  upload_items, upload_jan,
 }
 
 with scenarios
@@ -139,6 +140,15 @@ test "a spreadsheet's error holds just the copy that needs it, until it's correc
 
     _ = publish_lines("jan", looked_up_lines("ORS"))
     expect collect_all(readers) == ["(1/1) ORS: 10 boxes."]
+  })
+}
+
+// README.md gives this as a mistake that isn't caught.
+test "a repeated row is summed, and a subtotal counts as a clinic" {
+  with_broker(a_and_n, _ => {
+    expect upload_items("PUBLISH", [ors, ors, "total,n,ORS,20"]).lines()
+      == ["OK 3", "clinic a waiting", "clinic total held not_subscribed", "district n waiting"]
+    expect collect("clinic/a") == ["(1/1) 20 ORS"] and collect("district/n") == ["(1/1) Total 40"]
   })
 }
 

@@ -2,7 +2,7 @@
 import server/scenarios
 import ../phones { without_labels }
 import ./broker { ask, collect, office, Subscriber, upload, with_broker }
-import ./samples { upload_boxes }
+import ./samples { a_and_n, ors, upload_boxes, upload_items }
 
 with scenarios
 
@@ -148,5 +148,17 @@ test "a backslash joins lines after a plural's tag, and inside a tag" {
     expect upload_boxes("PUBLISH", "a=2", lines.join("\n") + "\n").lines()
       == ["OK 2", "clinic a waiting", "district n held not_subscribed"]
     expect collect("clinic/a") == ["(1/1) 2 boxes!"]
+  })
+}
+
+// README.md gives this as a mistake that isn't caught.
+test "a misspelled heading is refused, unless a backslash joins it to the line before" {
+  template = "[clinic en]\n\{boxes} boxes \\\n[distrct en]\nTotal \{boxes}\n"
+  with_broker(a_and_n, _ => {
+    expect upload_items("PUBLISH", [ors], template.replace(`\`, ""))
+      .starts_with("ERR template line 3: ")
+    expect upload_items("PUBLISH", [ors], template).lines()
+      == ["OK 2", "clinic a waiting", "district n held no_wording en"]
+    expect collect("clinic/a") == ["(1/1) 10 boxes [distrct en]\nTotal 10"]
   })
 }
