@@ -202,7 +202,7 @@ table Item | text: Str {
   vitamin  | "vitamine A"
   run_on   | "vitamineA"
   accented | "sérum 10 ml"
-  plain    | "serum 10 ml"
+  typed    | "serum 10 ml"
 }
 
 const gaps: List<Text> = [" ", "  ", "\u{a0}", "\u{202f}", " \u{3000}", " \u{200b} "]

@@ -4,7 +4,7 @@ import time
 import unicode
 import ./names { Level, Name }
 import ./refusals { Refusal, refusal }
-import ./texts { PlainText, Words }
+import ./texts { CanonicalText, Words }
 
 pub const max_rows = 50_000
 const max_columns = 64
@@ -22,9 +22,9 @@ pub data Column { at: Size, name: Text, kind: Kind }
 
 // A cell that doesn't suit its column, or has a spreadsheet's error, is `unreadable`. Like a blank,
 // it holds back just the copies that need it.
-pub type Cell = text(PlainText) | number(Hundredths) | date(time.Date) | blank | unreadable
+pub type Cell = text(CanonicalText) | number(Hundredths) | date(time.Date) | blank | unreadable
 
-// `spellings` has the few text cells that weren't written in their plain form, by their places.
+// `spellings` has the few text cells that weren't written in their canonical form, by their places.
 pub data Row {
   line: Size,
   clinic: Name,
@@ -44,8 +44,8 @@ pub fn Row.owner(self, level: Level) -> Name {
 
 // A text cell as the office wrote it.
 pub fn Row.spelling(self, column: Column) -> Words? {
-  :text(plain) = try @cells.get(column.at) else return none
-  @spellings.get(column.at) else plain
+  :text(canonical) = try @cells.get(column.at) else return none
+  @spellings.get(column.at) else canonical
 }
 
 // A row that belongs to nobody could be missing from anyone's sum, so it spoils the whole table.
@@ -174,8 +174,8 @@ fn parse_cell(cell: Str, kind: Kind) -> Cell {
   match kind {
     :text => {
       if words.chars.any(c => unicode.category(c) is :control) { return :unreadable }
-      plain = texts.plain(words) else panic("words have something to see")
-      if is_spreadsheet_error(plain) { :unreadable } else { :text(plain) }
+      canonical = texts.canonical(words) else panic("words have something to see")
+      if is_spreadsheet_error(canonical) { :unreadable } else { :text(canonical) }
     }
     :number => :number(parse_number(words) else return :unreadable)
     :date => :date(time.Date.parse(words) else return :unreadable)
@@ -189,8 +189,10 @@ fn is_spreadsheet_error(text: Str) -> Bool {
 fn find_spellings(written: [Text], cells: [Cell]) -> Map<Size, Words> {
   var spellings = Map<Size, Words>()
   for at, cell in cells {
-    if cell is :text(plain) and written[at] != plain and words_in(written[at]) is some(words) {
-      if words != plain { spellings[at] = words }
+    if cell is :text(canonical)
+        and written[at] != canonical
+        and words_in(written[at]) is some(words) {
+      if words != canonical { spellings[at] = words }
     }
   }
 

@@ -128,7 +128,7 @@ test "a column with no kind is refused at its first bare number, and only if it 
 // ## Quotation marks and line breaks
 
 table Note | source: Str | is_stray: Bool {
-  plain    | "cold"      | false
+  bare     | "cold"      | false
   blank    | ""          | false
   comma    | `"a, b"`    | false
   doubled  | `"4"""`     | false
@@ -139,7 +139,7 @@ table Note | source: Str | is_stray: Bool {
 
 // This tries any two notes in any two places. The figure comes between two columns of them.
 test "whatever quotation marks a table has, each line is one row with its own figure" {
-  var notes = List.filled(6, Note.plain)
+  var notes = List.filled(6, Note.bare)
   for _ in 0..2 { notes[each(0..6)] = each(Note.all) }
   lines = List.filled_by(3, at => {
     "c{at},n,{notes[2 * at].source},{at},{notes[2 * at + 1].source}"

@@ -14,7 +14,7 @@ pub table Plurals | forms: [Form] {
   arabic          | [:zero, :one, :two, :few, :many, :other]
 }
 
-// French has a plain space between thousands, since a no-break one isn't in the SMS alphabet.
+// French has an ordinary space between thousands, since a no-break one isn't in the SMS alphabet.
 pub table Locale | plurals: Plurals | thousands: Str | point: Str | date_mark: Str {
   am             | :up_to_one       | ","            | "."        | "/"
   ar             | :arabic          | ","            | "."        | "/"

@@ -36,6 +36,6 @@ test "numbers and dates are written as the language writes them" {
 }
 
 test "a written number reads back as the same number" (locale: Locale, number: figures.Hundredths) {
-  plain = locale.number_text(number).replace(locale.thousands, "").replace(locale.point, ".")
-  expect figures.parse_number(plain) == number
+  bare = locale.number_text(number).replace(locale.thousands, "").replace(locale.point, ".")
+  expect figures.parse_number(bare) == number
 }

@@ -38,10 +38,10 @@ spec fn is_written_as(
   locale: Locale,
 ) -> Bool {
   match value {
-    :text(plain) => if operand is :common(column) {
+    :text(canonical) => if operand is :common(column) {
       rows.first()?.spelling(column) is some(spelling) and text == spelling
     } else {
-      text == plain
+      text == canonical
     }
     :number(hundredths) => text == locale.number_text(hundredths)
     :date(date) => text == locale.date_text(date)

@@ -7,7 +7,7 @@ import ./holds { Hold }
 import ./locales { Form, Locale }
 import ./tags { Condition, Listing, Node, Operand }
 import ./template { Wording }
-import ./texts { PlainText, Words }
+import ./texts { CanonicalText, Words }
 import ./values { Value }
 
 pub const max_copy_size = 64 << 10
@@ -161,7 +161,7 @@ fn is_true(condition: Condition, rows: [Frozen<Row>]) -> Bool fails Hold {
 }
 
 // One side of a condition that's about names. It may have capitals, and may be nobody's name.
-fn name_in(operand: Operand, rows: [Frozen<Row>]) -> PlainText fails Hold {
+fn name_in(operand: Operand, rows: [Frozen<Row>]) -> CanonicalText fails Hold {
   claim if succeeds { is_spelled(result, operand, rows) }
   claim every name: Text {
     if is_spelled(name, operand, rows) { succeeds }
@@ -206,8 +206,8 @@ fn text_of(operand: Operand, rows: [Frozen<Row>], locale: Locale) -> Text fails 
   }
 
   match evaluate(operand, rows) {
-    :text(plain) => {
-      :common(column) = operand else return plain
+    :text(canonical) => {
+      :common(column) = operand else return canonical
       rows[0].spelling(column) else panic("every row has the text")
     }
     :number(hundredths) => locale.number_text(hundredths)

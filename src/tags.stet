@@ -250,7 +250,7 @@ fn Parser.constant(edit self) -> Value? {
   if @input.eat_token(`"`) {
     text = @text_until(special_in_quotes)
     @input.expect_token(`"`)
-    return :text(texts.plain(text) else fail @input.error("a blank can't be tested for"))
+    return :text(texts.canonical(text) else fail @input.error("a blank can't be tested for"))
   }
 
   word = @input.eat_word(literal_characters)

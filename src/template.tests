@@ -68,7 +68,7 @@ test "tags have to nest" {
   expect problem_in(`{if boxes > 0}`.repeat(400)) == "the tags nest too deeply"
 }
 
-test "a list goes by a text or a date, and has plain text between its entries" {
+test "a list goes by a text or a date, and has no tags between its entries" {
   expect problem_in(`{each boxes}a{end}`) == "a list needs a text or date column"
   expect problem_in(`{each item}a{between}{boxes}{end}`)
     == "what goes between entries can't have tags"

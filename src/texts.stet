@@ -6,7 +6,7 @@ pub type Words = Text where it.chars.any(c => is_visible(c))
 
 // The form in which texts are compared, so that those that look the same are the same. It isn't for
 // printing, since a script may need its joiners and direction marks.
-pub type PlainText = Words where is_plain(it)
+pub type CanonicalText = Words where is_canonical(it)
 
 pub fn is_visible(c: Char) -> Bool {
   not is_space(c) and not is_invisible(c) and unicode.category(c) is not :control
@@ -25,15 +25,15 @@ pub fn is_invisible(c: Char) -> Bool {
   }
 }
 
-fn is_plain(text: Str) -> Bool {
+fn is_canonical(text: Str) -> Bool {
   text.chars.all(c => c == ' ' or not (is_space(c) or is_invisible(c)))
     and not (text.starts_with(" ") or text.ends_with(" ") or text.contains("  "))
 }
 
 // Drops the invisible characters, leaves one space between words, and writes each accent one way.
 // This is none if there's nothing to see.
-pub fn plain(text: Str) -> PlainText? {
-  if is_plain(text) { return PlainText.of(unicode.nfc(text)) }
+pub fn canonical(text: Str) -> CanonicalText? {
+  if is_canonical(text) { return CanonicalText.of(unicode.nfc(text)) }
 
   var seen = ""
   for c in text.chars {
@@ -42,14 +42,14 @@ pub fn plain(text: Str) -> PlainText? {
     }
   }
 
-  PlainText.of(unicode.nfc(seen.words().list().join(" ")))
+  CanonicalText.of(unicode.nfc(seen.words().list().join(" ")))
 }
 
-expect plain("\u{feff} se\u{200b}\u{301}rum\u{a0}\u{200f} 10\n") == "sérum 10"
+expect canonical("\u{feff} se\u{200b}\u{301}rum\u{a0}\u{200f} 10\n") == "sérum 10"
 
-test "a text has a plain form just when it has something to see, and that form is its own" (
+test "a text has a canonical form just when it has something to see, and that form is its own" (
   text: Text,
 ) {
-  expect (plain(text) is none) == (Words.of(text) is none)
-  if plain(text) is some(form) { expect plain(form) == form }
+  expect (canonical(text) is none) == (Words.of(text) is none)
+  if canonical(text) is some(form) { expect canonical(form) == form }
 }

@@ -6,12 +6,12 @@ import time
 import ./figures { Cell, Column, Row }
 import ./holds { Hold }
 import ./names { Level, Name }
-import ./texts { PlainText }
+import ./texts { CanonicalText }
 
 pub type Rows = List<Frozen<Row>>
 
 // A number is in hundredths.
-pub type Value = text(PlainText) | number(Int) | date(time.Date)
+pub type Value = text(CanonicalText) | number(Int) | date(time.Date)
 
 pub spec fn lacks(row: Row, column: Column) -> Bool {
   row.cells.get(column.at) is not some(:text(_) | :number(_) | :date(_))
@@ -109,7 +109,7 @@ pub fn common(rows: [Frozen<Row>], column: Column) -> Value fails Hold {
 }
 
 // Returns the text that all the rows have if A to Z count as a to z, as the first row spells it.
-pub fn common_ignoring_case(rows: [Frozen<Row>], column: Column) -> PlainText fails Hold {
+pub fn common_ignoring_case(rows: [Frozen<Row>], column: Column) -> CanonicalText fails Hold {
   require rows.size > 0
 
   // A missing value holds the copy, and so does another text, but capitals alone never do.
