@@ -9,9 +9,9 @@ import ./texts { is_invisible, is_space }
 // These go from worst to best. Only a plain text has a cut `after_no_break_space`.
 pub type Cut = forbidden | last_resort | inside_word | after_no_break_space | after_space
 
-// A `unit` is a percent or a currency sign. A `mark` is punctuation or any other symbol such as +,
-// but not an emoji.
-type Class = digit | mark | unit | no_break_space | space | line_break | invisible | other
+// A `sign` is a percent or a currency sign. A `mark` is punctuation or any other symbol, such as a
+// plus or a minus, but not an emoji.
+type Class = digit | mark | sign | no_break_space | space | line_break | invisible | other
 
 // `start` is a byte offset in the text.
 data Character { start: Size, class: Class }
@@ -25,18 +25,18 @@ spec fn closes_a_number(seen: [Character], at: Int) -> Bool {
   seen.get(at - 1)?.class == :digit
     or (seen.get(at - 2)?.class == :digit
       and seen.get(at - 1)?.class == :no_break_space
-      and seen.get(at)?.class == :unit)
+      and seen.get(at)?.class == :sign)
 }
 
 // Whether these two of the visible characters, and those between them, are part of one number.
 spec fn are_one_number(seen: [Character], first: Int, last: Int) -> Bool {
   0 <= first < last < seen.size and match (seen[first].class, seen[last].class, last - first) {
-    (:digit, :digit | :mark | :unit, 1) | (:mark | :unit, :digit, 1) => true  // 12, 5% and -5
+    (:digit, :digit | :mark | :sign, 1) | (:mark | :sign, :digit, 1) => true  // 12, 5% and -5
     (:digit, :digit, 2) =>                                                    // 1 2 and 1.5
-      seen[first + 1].class is :space | :no_break_space | :mark | :unit
-    (:digit, :unit, 2) => seen[first + 1].class is :no_break_space  // 12 %
-    (:mark | :unit, :digit, 2) =>                                   // -.5 and - 5
-      seen[first + 1].class is :mark | :unit | :no_break_space and not closes_a_number(seen, first)
+      seen[first + 1].class is :space | :no_break_space | :mark | :sign
+    (:digit, :sign, 2) => seen[first + 1].class is :no_break_space  // 12 %
+    (:mark | :sign, :digit, 2) =>                                   // -.5 and - 5
+      seen[first + 1].class is :mark | :sign | :no_break_space and not closes_a_number(seen, first)
     else => false
   }
 }
@@ -224,8 +224,8 @@ fn class_of(character: Str) -> Class {
   match character.chars.first() else panic("a character isn't empty") {
     '\n' | '\r' | '\u{2028}' | '\u{2029}' => :line_break
     '\u{a0}' | '\u{2007}' | '\u{202f}' => :no_break_space
-    '%' | '‰' | '٪' | '％' => :unit
-    c if unicode.category(c) is :currency_symbol => :unit
+    '%' | '‰' | '٪' | '％' => :sign
+    c if unicode.category(c) is :currency_symbol => :sign
     c if is_space(c) => :space
     c if unicode.category(c) is :other_symbol => :other
     c if unicode.is_punctuation_or_symbol(c) => :mark
@@ -237,7 +237,7 @@ fn is_numeral(c: Char) -> Bool {
   unicode.category(c) is :decimal_number | :letter_number | :other_number
 }
 
-// What a visible character is to the numbers around it. A `suffix` is a mark or a unit that belongs
+// What a visible character is to the numbers around it. A `suffix` is a mark or a sign that belongs
 // to the digits before it, and a `mark` is any other. `glue` is a no-break space.
 type Role = digit | mark | suffix | glue | space | other
 
@@ -247,9 +247,9 @@ inline fn role_at(seen: [Character], at: Int) -> Role {
 
 table role_of(earlier: Class?, before: Class?, class: Class?) -> Role {
   _            | _                     | some(:digit)          => :digit
-  _            | some(:digit)          | some(:mark | :unit)   => :suffix
-  some(:digit) | some(:no_break_space) | some(:unit)           => :suffix
-  _            | _                     | some(:mark | :unit)   => :mark
+  _            | some(:digit)          | some(:mark | :sign)   => :suffix
+  some(:digit) | some(:no_break_space) | some(:sign)           => :suffix
+  _            | _                     | some(:mark | :sign)   => :mark
   _            | _                     | some(:no_break_space) => :glue
   _            | _                     | some(:space)          => :space
   _            | _                     | _                     => :other

@@ -46,11 +46,11 @@ test "any script's digits, and any punctuation, sign or space between digits, st
   for c in all_with(each("N", "P", "Sc", "Sm", "Zs")) { expect marked("a1{c}2b") == "a|1{c}2|b" }
 }
 
-test "after a digit and a no-break space, a unit stays in the number, and any mark stays if it can" {
+test "after a digit and a no-break space, a sign stays in the number, and any mark stays if it can" {
   no_break = each("\u{a0}", "\u{2007}", "\u{202f}")
-  units = all_with("Sc") + "%‰٪％".char_list()
+  signs = all_with("Sc") + "%‰٪％".char_list()
   for c in all_with(each("P", "Sc", "Sm")) {
-    bar = if units.has(c) { "" } else { "¦" }
+    bar = if signs.has(c) { "" } else { "¦" }
     expect marked("a12{no_break}{c}b") == "a|12{bar}{no_break}{bar}{c}|b"
   }
 }
@@ -131,7 +131,7 @@ expect find_in_plain("a\u{a0}b\u{202f}:")
 
 expect marked_plain("5\u{a0}mg") == "5¦ |m|g"
 
-table Sign       | text: Str {
+table Typed      | text: Str {
   letter         | "é"
   circumflex     | "ô"
   ligature       | "œ"
@@ -144,7 +144,7 @@ table Sign       | text: Str {
   line_break     | "\n"
 }
 
-test "a plain text may be cut just where the written one may" (signs: List<Sign>) {
-  text = signs.map(sign => "{sign.text}").join("")
+test "a plain text may be cut just where the written one may" (characters: List<Typed>) {
+  text = characters.map(typed => "{typed.text}").join("")
   expect marked_plain(text) == retyped(marked(text))
 }

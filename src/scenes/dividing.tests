@@ -54,7 +54,7 @@ fn parts_of_wording(terms: Str, wording: Str) -> List<Text> {
   parts
 }
 
-test "a plain part ends at an ordinary space, and not between a figure and its unit" {
+test "a plain part ends at an ordinary space, and not inside a dose such as 500 mg" {
   expect parts_of_wording("fr 31 plain", "Prendre une dose de 500\u{a0}mg par jour")
     == ["(1/2) Prendre une dose de ", "(2/2) 500 mg par jour"]
 }

@@ -106,8 +106,8 @@ test "a held copy goes out once its value is filled in" {
       == "ERR changed district north already has a different copy of jan\n"
     expect ask(office, "REPORT jan\n") == example_report
 
-    corrected = example_table.replace("300,", "300,2027-01-21")
-    expect upload("PUBLISH jan", corrected).contains("clinic kisima waiting\n")
+    mended = example_table.replace("300,", "300,2027-01-21")
+    expect upload("PUBLISH jan", mended).contains("clinic kisima waiting\n")
     expect collect("clinic/kisima").size == 1 and collect("clinic/amani").size == 1
   })
 }

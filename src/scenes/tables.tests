@@ -128,7 +128,7 @@ fn looked_up_lines(amani_item: Str) -> List<Text> {
   ]
 }
 
-test "a spreadsheet's error holds just the copy that needs it, until it's corrected" {
+test "a spreadsheet's error holds just the copy that needs it, until it's mended" {
   with_broker(readers, _ => {
     expect publish_lines("jan", looked_up_lines("#N/A")).lines() == [
       "OK 3",
