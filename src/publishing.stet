@@ -65,7 +65,8 @@ pub fn publish(edit state: State, name: Name, bulletin: Bulletin, started: Momen
 
   var budget = Budget {}
   check_earlier_copies(state, name, bulletin, edit budget)
-  state.open_bulletin(name, summary_of(bulletin))
+  state.set_last_table(name, summary_of(bulletin))
+  state.forget_holds(name)
   make_copies(edit state, name, bulletin, started, is_amendment: false, edit budget)
   hold_unsubscribed(edit state, name, bulletin)
 }
@@ -148,7 +149,8 @@ pub fn amend(edit state: State, name: Name, bulletin: Bulletin, started: Moment)
 
   var budget = Budget {}
   outdate_changed_copies(edit state, name, bulletin, edit budget)
-  state.open_bulletin(name, summary_of(bulletin))
+  state.set_last_table(name, summary_of(bulletin))
+  state.forget_holds(name)
   make_copies(edit state, name, bulletin, started, is_amendment: true, edit budget)
   hold_unsubscribed(edit state, name, bulletin)
 }

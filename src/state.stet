@@ -307,21 +307,22 @@ pub fn State.unsubscribe(edit self, recipient: Recipient) {
 
 // ## Bulletins
 
-// Adds the bulletin if it's new. Otherwise this forgets its held copies, so they can be tried
-// again.
-pub fn State.open_bulletin(edit self, name: Name, published: Published) fails Refusal {
-  claim if succeeds {
-    every key: OutcomeKey {
-      was = old @outcomes.row(key)
-      @outcomes.row(key) == if key.0 == name and was is some(:held(_)) { none } else { was }
-    }
-  }
-
+// Replaces what's kept of the bulletin's last table, or adds the bulletin if it's new.
+pub fn State.set_last_table(edit self, name: Name, published: Published) fails Refusal {
   if @bulletins.size() >= max_bulletins and not @bulletins.has(name) {
     fail refusal(:full, "there are {max_bulletins} bulletins, so withdraw an old one")
   }
 
   @bulletins.put(name, published)
+}
+
+// Forgets the bulletin's held copies, so that they can be tried again.
+pub fn State.forget_holds(edit self, name: Name) {
+  claim every key: OutcomeKey {
+    was = old @outcomes.row(key)
+    @outcomes.row(key) == if key.0 == name and was is some(:held(_)) { none } else { was }
+  }
+
   keys = @outcome_keys(name)
   for at, key in keys {
     invariant every other: OutcomeKey {

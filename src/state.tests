@@ -24,7 +24,7 @@ fn State.correct_for(edit self, recipient: Recipient) {
 fn state_with_a_copy() -> State {
   var state = State.new()
   state.subscribe(terms(ann))
-  state.open_bulletin("jan", Published {})
+  state.set_last_table("jan", Published {})
   state.queue_for(ann)
   state
 }
