@@ -6,8 +6,18 @@ import unicode
 import ./letters
 import ./texts { is_invisible, is_space }
 
-// These go from worst to best. Only a plain text has a cut `after_no_break_space`.
-pub type Cut = forbidden | last_resort | inside_word | after_no_break_space | after_space
+// How good a place is for a part to end. A part ends at the highest rank that it has room for.
+//
+// A `last_resort` splits no number, but parts one from what was typed close to it, as in `5|_mg` or
+// `10%|,20%`, where _ is a no-break space. Forbidding those would hold a long list of such numbers
+// as indivisible, so a part ends there only if it can end nowhere else.
+pub table Cut          | rank: Int {
+  forbidden            | 0
+  last_resort          | 1
+  inside_word          | 2
+  after_no_break_space | 3  // Only a plain text has this one.
+  after_space          | 4
+}
 
 // A `sign` is a percent or a currency sign. A `mark` is punctuation or any other symbol, such as a
 // plus or a minus, but not an emoji.

@@ -134,7 +134,8 @@ fn pack(text: Str, places: [Cut], encoding: Encoding, room: Int) -> List<Text> f
   bodies
 }
 
-// Returns the last of the best cuts that fit. A space counts only if it follows a word.
+// Of the cuts that fit, this returns the last one that has the highest rank. A space counts only if
+// it follows a word.
 fn end_of_part(text: [u8], places: [Cut], encoding: Encoding, room: Int, start: Size) -> Size? {
   require places.size == text.size + 1 and start <= text.size
   claim if result is some(end) {
@@ -163,7 +164,7 @@ fn end_of_part(text: [u8], places: [Cut], encoding: Encoding, room: Int, start: 
       place
     }
 
-    if cut is not :forbidden and Int(cut) >= Int(best) { (end, best) = (at + 1, cut) }
+    if cut is not :forbidden and cut.rank >= best.rank { (end, best) = (at + 1, cut) }
   }
 
   end
