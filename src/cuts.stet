@@ -247,23 +247,12 @@ fn is_numeral(c: Char) -> Bool {
   unicode.category(c) is :decimal_number | :letter_number | :other_number
 }
 
-// What a visible character is to the numbers around it. A `suffix` is a mark or a sign that belongs
-// to the digits before it, and a `mark` is any other. `glue` is a no-break space.
-type Role = digit | mark | suffix | glue | space | other
+// ## Numbers
+//
+// In the examples below, | is the cut and _ is a no-break space.
 
-inline fn role_at(seen: [Character], at: Int) -> Role {
-  role_of(seen.get(at - 2)?.class, seen.get(at - 1)?.class, seen.get(at)?.class)
-}
-
-table role_of(earlier: Class?, before: Class?, class: Class?) -> Role {
-  _            | _                     | some(:digit)          => :digit
-  _            | some(:digit)          | some(:mark | :sign)   => :suffix
-  some(:digit) | some(:no_break_space) | some(:sign)           => :suffix
-  _            | _                     | some(:mark | :sign)   => :mark
-  _            | _                     | some(:no_break_space) => :glue
-  _            | _                     | some(:space)          => :space
-  _            | _                     | _                     => :other
-}
+// Beyond either end of the text, there's nothing for a number to join.
+inline fn class_at(seen: [Character], at: Int) -> Class { seen.get(at)?.class else :other }
 
 // Whether a cut before this visible character would split a number.
 fn splits_number(seen: [Character], at: Int) -> Bool {
@@ -279,46 +268,65 @@ fn splits_number(seen: [Character], at: Int) -> Bool {
       or are_one_number(seen, at - 1, at + 1)
   }
 
-  is_in_number(
-    role_at(seen, at - 2),
-    role_at(seen, at - 1),
-    role_at(seen, at),
-    role_at(seen, at + 1),
+  parts_a_digit(
+    class_at(seen, at - 2),
+    class_at(seen, at - 1),
+    class_at(seen, at),
+    class_at(seen, at + 1),
   )
+    or leads_number(seen, at - 1)
+    or leads_number(seen, at - 2)
 }
 
-// Whether a cut there that splits no number should be a last resort.
+// Whether a cut between `before` and `after` would part a digit from what always goes with it. This
+// errs toward keeping things together, so it also covers dates, times, ranges and phone numbers.
+table parts_a_digit(earlier: Class, before: Class, after: Class, later: Class) -> Bool {
+  _      | :digit                    | :digit or :mark or :sign  | _      => true  // 1|2, 1|.5 and 5|%
+  _      | :mark or :sign            | :digit                    | _      => true  // -|5 and 1.|5
+  _      | :digit                    | :space or :no_break_space | :digit => true  // 1| 200
+  :digit | :space or :no_break_space | :digit                    | _      => true  // 1 |200
+  _      | :digit                    | :no_break_space           | :sign  => true  // 12|_%
+  :digit | :no_break_space           | :sign                     | _      => true  // 12_|%
+  _      | _                         | _                         | _      => false
+}
+
+// Whether this character is a mark that belongs to the digit two places on, as in -.5 and -_5. One
+// that ends an earlier number doesn't, or a list such as 10%,20% would be all one number.
+fn leads_number(seen: [Character], at: Int) -> Bool {
+  class_at(seen, at) is :mark | :sign
+    and class_at(seen, at + 1) is :mark | :sign | :no_break_space
+    and class_at(seen, at + 2) is :digit
+    and not is_suffix(class_at(seen, at - 2), class_at(seen, at - 1), class_at(seen, at))
+}
+
+table is_suffix(earlier: Class, before: Class, class: Class) -> Bool {
+  _      | :digit          | :mark or :sign => true  // 1, and 5%
+  :digit | :no_break_space | :sign          => true  // 12_%
+  _      | _               | _              => false
+}
+
+// Whether a cut before this visible character, which splits no number, should be a last resort.
 fn crowds_number(seen: [Character], at: Int) -> Bool {
-  is_beside_number(
-    role_at(seen, at - 2),
-    role_at(seen, at - 1),
-    role_at(seen, at),
-    role_at(seen, at + 1),
-    role_at(seen, at + 2),
-  )
+  (before, after, later) = (class_at(seen, at - 1), class_at(seen, at), class_at(seen, at + 1))
+
+  // These are the two characters before a number, as in 1,|-2 and 1,|_2.
+  is_in_separator = before is :mark | :sign | :no_break_space
+    and after is :mark | :sign | :no_break_space
+    and later is :digit
+  is_in_separator or is_beside_number(class_at(seen, at - 2), before, after, class_at(seen, at + 2))
 }
 
-// Whether a cut between `before` and `after` would split a number. This errs toward keeping things
-// together, so it also covers dates, times, ranges and phone numbers. Below, _ is a no-break space.
-table is_in_number(earlier: Role, before: Role, after: Role, later: Role) -> Bool {
-  _      | :digit           | :digit or :suffix | _       => true  // 1|2, 1|.5 and 5|%
-  _      | :mark or :suffix | :digit            | _       => true  // -|5 and 1.|5
-  _      | :mark            | :mark or :glue    | :digit  => true  // -|.5 and -|_5
-  :mark  | :glue            | :digit            | _       => true  // -_|5
-  _      | :digit           | :space or :glue   | :digit  => true  // 1| 200
-  :digit | :space or :glue  | :digit            | _       => true  // 1 |200
-  _      | :digit           | :glue             | :suffix => true  // 12|_%
-  _      | :glue            | :suffix           | _       => true  // 12_|%
-  _      | _                | _                 | _       => false
-}
+// Whether a cut between `before` and `after` is at a no-break space that ties a number to what's
+// beside it. `last` is two places on from `after`.
+table is_beside_number(earlier: Class, before: Class, after: Class, last: Class) -> Bool {
+  // In these two, the space ties nothing. It stands between two numbers of a list, where a reader
+  // expects a cut. If they were last resorts too, a part could as well end just before that space,
+  // and the next would begin with it.
+  :mark or :sign | :no_break_space | :digit          | _      => false  // 1,_|2
+  :digit         | :no_break_space | :mark           | :digit => false  // 1_|-_2
 
-// Whether a cut that splits no number would still part one from what's typed close to it.
-table is_beside_number(earlier: Role, before: Role, after: Role, later: Role, last: Role) -> Bool {
-  _       | :suffix or :glue | :mark or :glue | :digit | _      => true   // 1,|-2 and 1,|_2
-  _       | :digit           | :glue          | _      | _      => true   // 5|_mg
-  :suffix | :glue            | :digit         | _      | _      => false  // 1,_|2
-  _       | :glue            | :digit         | _      | _      => true   // No_|5
-  :digit  | :glue            | :mark          | _      | :digit => false  // 1_|-_2
-  :digit  | :glue            | :mark          | _      | _      => true   // 12_|!
-  _       | _                | _              | _      | _      => false
+  _              | :digit          | :no_break_space | _      => true  // 5|_mg
+  _              | :no_break_space | :digit          | _      => true  // No_|5
+  :digit         | :no_break_space | :mark           | _      => true  // 12_|!
+  _              | _               | _               | _      => false
 }
