@@ -5,6 +5,7 @@ import ./bulletins { Bulletin }
 import ./names { Name }
 import ./publishing
 import ./refusals { Refusal, refusal }
+import ./reports
 import ./state { database }
 import ./wire
 
@@ -70,12 +71,12 @@ fn run(edit connection: listener.Connection, command: Command, started: Moment) 
       // then.
       listing(wire.change(state => {
         publishing.publish(edit state, name, bulletin, started)
-        publishing.report(state, name)
+        reports.report(state, name)
       }))
     }
     :amend(name, upload, is_trial) =>
       listing(wire.amend(name, read_bulletin(edit connection, upload), started, is_trial))
-    :report(name) => listing(publishing.report(database.state(), name))
+    :report(name) => listing(reports.report(database.state(), name))
     :withdraw(name) => {
       wire.withdraw(name)
       "OK\n"

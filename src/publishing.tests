@@ -1,5 +1,6 @@
 import ./gateways { Gateway }
 import ./names { Level }
+import ./reports
 
 const wordings =
   "[clinic en]\n\{boxes} boxes\n[clinic fr]\n\{boxes} cartons\n[district en]\n\{boxes} in all\n"
@@ -29,7 +30,7 @@ fn State.publish_rows(
   bulletin = bulletins.parse("clinic,district,boxes:number\n{rows}", wordings)
   publish(edit draft, name, bulletin, started)
   self = draft
-  report(self, name)
+  reports.report(self, name)
 }
 
 // Confirms all of a recipient's copies, and returns their texts.
@@ -167,7 +168,7 @@ fn State.amend_rows(
   )
   amend(edit draft, "jan", bulletin, Moment.epoch())
   self = draft
-  report(self, "jan")
+  reports.report(self, "jan")
 }
 
 test "a table that's as long may leave out a district or a held clinic, but not an outdated one" {

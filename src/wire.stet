@@ -8,6 +8,7 @@ import ./bulletins { Bulletin }
 import ./names { Name, Recipient }
 import ./publishing
 import ./refusals { Refusal, refusal }
+import ./reports
 import ./state { CopyNumber, database, State }
 
 pub const max_line_size = 1024
@@ -110,7 +111,7 @@ fn amend_draft(
   before = copy state
   publishing.amend(edit state, name, bulletin, started)
   guard_copies(edit tx, before, state.keeps_copies(before, amended: name))
-  publishing.report(state, name)
+  reports.report(state, name)
 }
 
 fn not_saved(failure: error.Error) -> Refusal {
