@@ -4,9 +4,8 @@ import ./holds { Hold }
 import ./names { Name, Recipient, RecipientKey }
 import ./parts
 import ./refusals { Refusal, refusal }
-import ./state {
-  CopyNumber, Made, OutcomeKey, Published, State, Subscription, WaitingCopy, WaitingKey,
-}
+import ./state { CopyNumber, Made, OutcomeKey, State, Subscription, WaitingCopy, WaitingKey }
+import ./whole_tables
 
 // Other writers wait while the copies are made, and one change has to save them all.
 const max_text_per_bulletin = 16 << 20
@@ -49,8 +48,11 @@ pub fn publish(edit state: State, name: Name, bulletin: Bulletin, started: Momen
 
   claim if succeeds { identical(state.subscriptions, old state.subscriptions) }
   claim if succeeds { covers_table(state, name, bulletin) }
-  claim if succeeds { includes_earlier_clinics(old state, name, bulletin) }
-  claim if succeeds { is_last_table(state, name, bulletin) }
+  claim if succeeds {
+    whole_tables.includes_earlier_clinics(old state, name, bulletin)
+  }
+
+  claim if succeeds { whole_tables.is_last_table(state, name, bulletin) }
 
   claim if succeeds { agrees_with_copies(old state, name, bulletin) }
   claim if succeeds { state.only_adds_to(old state, amended: none) }
@@ -61,11 +63,11 @@ pub fn publish(edit state: State, name: Name, bulletin: Bulletin, started: Momen
     made_as == name and identical(source, bulletin) and since == started
   }
 
-  check_no_clinic_is_left_out(state, name, bulletin)
+  whole_tables.check_no_clinic_is_left_out(state, name, bulletin)
 
   var budget = Budget {}
   check_earlier_copies(state, name, bulletin, edit budget)
-  state.set_last_table(name, summary_of(bulletin))
+  state.set_last_table(name, whole_tables.summary_of(bulletin))
   state.forget_holds(name)
   make_copies(edit state, name, bulletin, started, is_amendment: false, edit budget)
   hold_unsubscribed(edit state, name, bulletin)
@@ -108,8 +110,11 @@ pub fn amend(edit state: State, name: Name, bulletin: Bulletin, started: Moment)
   }
 
   claim if succeeds { identical(state.subscriptions, old state.subscriptions) }
-  claim if succeeds { includes_earlier_clinics(old state, name, bulletin) }
-  claim if succeeds { is_last_table(state, name, bulletin) }
+  claim if succeeds {
+    whole_tables.includes_earlier_clinics(old state, name, bulletin)
+  }
+
+  claim if succeeds { whole_tables.is_last_table(state, name, bulletin) }
 
   // **Agreement.** Nobody is left with a copy that disagrees with the new table.
   claim if succeeds { agrees_with_copies(state, name, bulletin) }
@@ -145,11 +150,11 @@ pub fn amend(edit state: State, name: Name, bulletin: Bulletin, started: Moment)
   }
 
   state.check_published(name)
-  check_no_clinic_is_left_out(state, name, bulletin)
+  whole_tables.check_no_clinic_is_left_out(state, name, bulletin)
 
   var budget = Budget {}
   outdate_changed_copies(edit state, name, bulletin, edit budget)
-  state.set_last_table(name, summary_of(bulletin))
+  state.set_last_table(name, whole_tables.summary_of(bulletin))
   state.forget_holds(name)
   make_copies(edit state, name, bulletin, started, is_amendment: true, edit budget)
   hold_unsubscribed(edit state, name, bulletin)
@@ -202,63 +207,6 @@ fn check_earlier_copies(state: State, name: Name, bulletin: Bulletin, edit budge
     text = text_again(bulletin, key, made) else fail changed
     if not made.has_text(text) { fail changed }
     budget.spend(made.notice_size + text.size)
-  }
-}
-
-fn summary_of(bulletin: Bulletin) -> Published {
-  Published { row_count: bulletin.row_count, clinics: bulletin.clinics() }
-}
-
-// Whether this table is the one that the next will be compared with.
-spec fn is_last_table(state: State, name: Name, bulletin: Bulletin) -> Bool {
-  state.bulletins.row(name) is some(last)
-    and last.row_count == bulletin.row_count
-    and every clinic: Name {
-      last.clinics.has(clinic) == bulletin.has_rows_for(Recipient { level: :clinic, name: clinic })
-    }
-}
-
-// **Whole tables.** The table has every clinic that has had a copy. If it has fewer rows than the
-// last one, it has all of that one's clinics too.
-spec fn includes_earlier_clinics(state: State, name: Name, bulletin: Bulletin) -> Bool {
-  (every clinic: Recipient {
-    if clinic.level is :clinic
-        and state.outcomes.row((name, clinic.key()))?.corrections() is not none {
-      bulletin.has_rows_for(clinic)
-    }
-  })
-    and if state.bulletins.row(name) is some(last) and bulletin.row_count < last.row_count {
-      every clinic in last.clinics {
-        bulletin.has_rows_for(Recipient { level: :clinic, name: clinic })
-      }
-    }
-}
-
-// Such a table is probably just the rows that changed, and every district's sum would be short.
-fn check_no_clinic_is_left_out(state: State, name: Name, bulletin: Bulletin) fails Refusal {
-  claim if succeeds { includes_earlier_clinics(state, name, bulletin) }
-
-  earlier = state.outcomes.all().under(name).to_list()
-  for ((_, key), outcome) in earlier {
-    recipient = key.recipient()
-    if recipient.level is :clinic and outcome is not :held(_) and not bulletin.includes(recipient) {
-      fail refusal(
-        :changed,
-        "clinic {key.name} has had a copy of {name}, so the table has to include it",
-      )
-    }
-  }
-
-  // A table that's no shorter may just have mended a misspelled name.
-  last = state.bulletins.get(name) else return
-  if bulletin.row_count >= last.row_count { return }
-  for clinic in last.clinics {
-    if not bulletin.includes(Recipient { level: :clinic, name: clinic }) {
-      fail refusal(
-        :changed,
-        "clinic {clinic} was in the last table of {name}, so a table with fewer rows has to include it",
-      )
-    }
   }
 }
 
