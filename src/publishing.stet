@@ -192,6 +192,19 @@ spec fn reads_the_same(bulletin: Bulletin, key: RecipientKey, made: Made) -> Boo
   text_again(bulletin, key, made) is some(text) and made.has_text(text)
 }
 
+fn text_again(bulletin: Bulletin, key: RecipientKey, made: Made) -> Text? {
+  bulletin.text_for(key.recipient(), made.language) catch _ { return none }
+}
+
+// An earlier copy stands if it reads the same from this bulletin. This returns what it then costs
+// the budget, with the notice that it was sent with, and otherwise none.
+fn cost_if_unchanged(bulletin: Bulletin, key: RecipientKey, made: Made) -> Int? {
+  claim (result is not none) == reads_the_same(bulletin, key, made)
+
+  text = try text_again(bulletin, key, made)
+  if made.has_text(text) { made.notice_size + text.size } else { none }
+}
+
 fn check_earlier_copies(state: State, name: Name, bulletin: Bulletin, edit budget: Budget)
     fails Refusal {
   claim if succeeds { agrees_with_copies(state, name, bulletin) }
@@ -203,10 +216,9 @@ fn check_earlier_copies(state: State, name: Name, bulletin: Bulletin, edit budge
     }
 
     :made(made) = outcome else continue
-    changed = refusal(:changed, "{key.level} {key.name} already has a different copy of {name}")
-    text = text_again(bulletin, key, made) else fail changed
-    if not made.has_text(text) { fail changed }
-    budget.spend(made.notice_size + text.size)
+    cost = cost_if_unchanged(bulletin, key, made)
+      else fail refusal(:changed, "{key.level} {key.name} already has a different copy of {name}")
+    budget.spend(cost)
   }
 }
 
@@ -260,18 +272,12 @@ fn outdate_changed_copies(edit state: State, name: Name, bulletin: Bulletin, edi
       }
     }
 
-    if outcome is :made(made)
-        and text_again(bulletin, key, made) is some(text)
-        and made.has_text(text) {
-      budget.spend(made.notice_size + text.size)
+    if outcome is :made(made) and cost_if_unchanged(bulletin, key, made) is some(cost) {
+      budget.spend(cost)
     } else if outcome is not :held(_) {
       state.outdate(name, key, :not_subscribed)
     }
   }
-}
-
-fn text_again(bulletin: Bulletin, key: RecipientKey, made: Made) -> Text? {
-  bulletin.text_for(key.recipient(), made.language) catch _ { return none }
 }
 
 fn make_copies(
