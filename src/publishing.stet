@@ -144,7 +144,6 @@ pub fn amend(edit state: State, name: Name, bulletin: Bulletin, started: Moment)
 
   claim if succeeds { state.has_new_numbers_since(old state, started) }
   claim never uses State.queue_copy except [make_copy]
-  claim never uses State.queue_correction except [make_correction]
   claim before make_copies(_, made_as, source, since) {
     made_as == name and identical(source, bulletin) and since == started
   }
@@ -297,12 +296,10 @@ fn make_copies(
         == subscription
   }
 
-  claim before make_correction(_, made_as, source, subscription, number) {
-    is_amendment
-      and made_as == name
-      and identical(source, bulletin)
-      and (old state).subscriptions.entries().get(number - (old state).last_number(started) - 1)?.1
-        == subscription
+  // Someone who has an outcome gets a copy only by an amendment, and only if they're outdated.
+  claim before make_copy(current, _, _, subscription) {
+    earlier = current.outcomes.row((name, subscription.recipient.key()))
+    earlier is none or (is_amendment and earlier is some(:outdated(_, _)))
   }
 
   claim if succeeds {
@@ -329,25 +326,20 @@ fn make_copies(
 
     number = state.new_copy_number(started)
     key = subscription.recipient.key()
-    if not state.outcomes.has((name, key)) {
-      make_copy(edit state, name, bulletin, subscription, number, edit budget) catch Hold(reason) {
-        state.hold_copy(name, subscription.recipient, reason)
-      }
-    } else if is_amendment and state.outcomes.get((name, key)) is some(:outdated(_, _)) {
-      make_correction(
-        edit state,
-        name,
-        bulletin,
-        subscription,
-        number,
-        edit budget,
-      ) catch Hold(reason) {
+    is_correction = is_amendment and state.outcomes.get((name, key)) is some(:outdated(_, _))
+    if state.outcomes.has((name, key)) and not is_correction { continue }
+
+    make_copy(edit state, name, bulletin, subscription, number, edit budget) catch Hold(reason) {
+      if is_correction {
         state.outdate(name, key, reason)
+      } else {
+        state.hold_copy(name, subscription.recipient, reason)
       }
     }
   }
 }
 
+// Makes a subscriber's first copy, or its correction if it's outdated.
 fn make_copy(
   edit state: State,
   name: Name,
@@ -356,49 +348,38 @@ fn make_copy(
   number: CopyNumber,
   edit budget: Budget,
 ) fails Hold | Refusal {
-  // What's queued for a subscriber is its own text, in its own language, divided for its gateway.
-  claim before State.queue_copy(_, whose, queued_number, queued) {
-    queued.bulletin == name
-      and whose == subscription
-      and queued_number == number
-      and bulletin.text_for(subscription.recipient, subscription.language) returns made
-      and queued.text() == made
-      and subscription.gateway.is_sent(queued.bodies.join(""), made)
-      and parts.divide(made, subscription.gateway) returns divided
-      and queued.bodies == divided
-  }
-
-  text = bulletin.text_for(subscription.recipient, subscription.language)
-  budget.spend(text.size)
-  state.queue_copy(subscription, number, WaitingCopy(name, text, subscription.gateway))
-}
-
-fn make_correction(
-  edit state: State,
-  name: Name,
-  bulletin: Bulletin,
-  subscription: Subscription,
-  number: CopyNumber,
-  edit budget: Budget,
-) fails Hold | Refusal {
-  // **Corrections.** What's queued is the notice, a line break and the subscriber's own whole text,
-  // both in its own language, divided for its gateway.
-  claim before State.queue_correction(_, whose, queued_number, queued, compared) {
+  // What's queued for a subscriber is its own whole text, in its own language.
+  claim before State.queue_copy(_, whose, queued_number, queued, compared) {
     queued.bulletin == name
       and whose == subscription
       and queued_number == number
       and bulletin.text_for(subscription.recipient, subscription.language) returns made
       and compared == made
-      and bulletin.template.notices.get(subscription.language) is some(notice)
-      and queued.text() == notice + "\n" + made
-      and bulletin.with_notice(made, subscription.language) returns noticed
-      and subscription.gateway.is_sent(queued.bodies.join(""), noticed)
-      and parts.divide(noticed, subscription.gateway) returns divided
+  }
+
+  // **Corrections.** A first copy has nothing else. A correction begins with the notice in that
+  // language and a line break.
+  claim before State.queue_copy(current, _, _, queued, compared) {
+    if current.outcomes.row((name, subscription.recipient.key())) is none {
+      queued.text() == compared
+    } else {
+      bulletin.template.notices.get(subscription.language) is some(notice)
+        and queued.text() == notice + "\n" + compared
+        and bulletin.with_notice(compared, subscription.language) returns noticed
+        and queued.text() == noticed
+    }
+  }
+
+  // Either is divided for the subscriber's gateway.
+  claim before State.queue_copy(_, _, _, queued) {
+    subscription.gateway.is_sent(queued.bodies.join(""), queued.text())
+      and parts.divide(queued.text(), subscription.gateway) returns divided
       and queued.bodies == divided
   }
 
   text = bulletin.text_for(subscription.recipient, subscription.language)
-  whole = bulletin.with_notice(text, subscription.language)
+  is_correction = state.outcomes.has((name, subscription.recipient.key()))
+  whole: Text = if is_correction { bulletin.with_notice(text, subscription.language) } else { text }
   budget.spend(whole.size)
-  state.queue_correction(subscription, number, WaitingCopy(name, whole, subscription.gateway), text)
+  state.queue_copy(subscription, number, WaitingCopy(name, whole, subscription.gateway), text)
 }

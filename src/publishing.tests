@@ -1,6 +1,7 @@
 import ./gateways { Gateway }
 import ./names { Level }
 import ./reports
+import ./state { Published }
 
 const wordings =
   "[clinic en]\n\{boxes} boxes\n[clinic fr]\n\{boxes} cartons\n[district en]\n\{boxes} in all\n"
@@ -145,7 +146,7 @@ test "however it's mended, nobody gets two copies and the district's is the clin
 
 test "withdrawing a bulletin makes room for another" {
   var state = State.new()
-  for number in 0..10_000 { state.set_last_table("b{number}", state.Published {}) }
+  for number in 0..10_000 { state.set_last_table("b{number}", Published {}) }
   expect state.publish_rows("a,n,5") fails Refusal { code: :full, .. }
   expect state.publish_rows("a,n,5", "b7").size == 2
   state.withdraw("b7")

@@ -417,39 +417,9 @@ pub fn State.new_copy_number(edit self, started: Moment) -> CopyNumber fails Ref
   @copies_made
 }
 
+// Queues a first copy for someone who has no outcome, or a correction for someone who is outdated.
+// `waiting` has a correction's notice, and then `text`.
 pub fn State.queue_copy(
-  edit self,
-  subscription: Subscription,
-  number: CopyNumber,
-  take waiting: WaitingCopy,
-) fails Hold {
-  spec waiting_key = (subscription.recipient.key(), number)
-  spec outcome_key = ((old waiting).bulletin, subscription.recipient.key())
-  claim if fails { identical(self, old self) }
-  claim if succeeds {
-    old @waiting.row(waiting_key) is none
-      and @waiting.differs_only_at(old @waiting, waiting_key)
-      and @waiting.row(waiting_key) == old waiting
-  }
-
-  claim if succeeds {
-    old @outcomes.row(outcome_key) is none
-      and @outcomes.differs_only_at(old @outcomes, outcome_key)
-      and @outcomes.row(outcome_key) is some(:made(made))
-      and made.number == number
-      and made.language == subscription.language
-      and made.corrections == 0
-      and made.has_text((old waiting).text())
-  }
-
-  (bulletin, key) = (waiting.bulletin, subscription.recipient.key())
-  made = Made { number, language: subscription.language, digest: sha256.sha256(waiting.text()) }
-  @enqueue(key, number, waiting)
-  @outcomes.insert((bulletin, key), :made(made))
-}
-
-// Queues a correction for someone who is outdated. `waiting` has its notice and then `text`.
-pub fn State.queue_correction(
   edit self,
   subscription: Subscription,
   number: CopyNumber,
@@ -466,35 +436,36 @@ pub fn State.queue_correction(
   }
 
   claim if succeeds {
-    old @outcomes.row(outcome_key) is some(:outdated(count, _))
-      and @outcomes.differs_only_at(old @outcomes, outcome_key)
+    @outcomes.differs_only_at(old @outcomes, outcome_key)
       and @outcomes.row(outcome_key) is some(:made(made))
       and made.number == number
       and made.language == subscription.language
-      and made.corrections == count + 1
       and made.has_text(text)
+      and match old @outcomes.row(outcome_key) {
+        none => made.corrections == 0
+        some(:outdated(count, _)) => made.corrections == count + 1
+        some(:made(_) | :held(_)) => false
+      }
   }
 
   (bulletin, key) = (waiting.bulletin, subscription.recipient.key())
-  some(:outdated(earlier, _)) =
-    @outcomes.get((bulletin, key)) else panic("only someone who is outdated gets a correction")
+  corrections = match @outcomes.get((bulletin, key)) {
+    none => 0
+    some(:outdated(earlier, _)) => earlier + 1
+    some(:made(_) | :held(_)) => panic("a copy can replace no outcome but an outdated one")
+  }
 
+  if @waiting.count_under(key) >= max_waiting_per_recipient { fail Hold.backlog }
   made = Made {
     number,
     language: subscription.language,
     digest: sha256.sha256(text),
-    corrections: earlier + 1,
+    corrections,
     notice_size: waiting.text().size - text.size,
   }
 
-  @enqueue(key, number, waiting)
+  @waiting.insert((key, number), waiting)
   @outcomes.put((bulletin, key), :made(made))
-}
-
-fn State.enqueue(edit self, recipient: RecipientKey, number: CopyNumber, take waiting: WaitingCopy)
-    fails Hold {
-  if @waiting.count_under(recipient) >= max_waiting_per_recipient { fail Hold.backlog }
-  @waiting.insert((recipient, number), waiting)
 }
 
 // ## Delivery

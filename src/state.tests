@@ -10,14 +10,15 @@ fn terms(recipient: Recipient) -> Subscription {
 
 fn State.queue_for(edit self, recipient: Recipient) {
   number = @new_copy_number(Moment.epoch())
-  @queue_copy(terms(recipient), number, WaitingCopy { bulletin: "jan", bodies: ["5 boxes"] })
+  first = WaitingCopy { bulletin: "jan", bodies: ["5 boxes"] }
+  @queue_copy(terms(recipient), number, first, "5 boxes")
 }
 
 fn State.correct_for(edit self, recipient: Recipient) {
   @outdate("jan", recipient.key(), :not_subscribed)
   number = @new_copy_number(Moment.epoch())
   correction = WaitingCopy { bulletin: "jan", bodies: ["NEW:\n6 boxes"] }
-  @queue_correction(terms(recipient), number, correction, "6 boxes")
+  @queue_copy(terms(recipient), number, correction, "6 boxes")
 }
 
 // Ann's copy of jan is waiting, as number 1.
