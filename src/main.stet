@@ -9,24 +9,24 @@ import server/config
 import server/listener
 import server/saved_state
 import ./access
+import ./saving
 import ./state { database }
 import ./office as office_session
 import ./subscriber
 import ./talk
-import ./wire
 
-// Everything is saved through wire.stet. Only a subscriber's session confirms a copy, and only an
+// Everything is saved through saving.stet. Only a subscriber's session confirms a copy, and only an
 // office's withdraws or amends one.
 claim never uses saved_state.Database.change except [
-  wire.change,
-  wire.confirm,
-  wire.withdraw,
-  wire.amend,
+  saving.change,
+  saving.confirm,
+  saving.withdraw,
+  saving.amend,
 ]
 
-claim never uses wire.confirm except [subscriber.Session.run]
-claim never uses wire.withdraw except [office_session.run]
-claim never uses wire.amend except [office_session.run]
+claim never uses saving.confirm except [subscriber.Session.run]
+claim never uses saving.withdraw except [office_session.run]
+claim never uses saving.amend except [office_session.run]
 
 data Options is cli.Cli {
   listen: net.Address,  // where clients connect

@@ -6,6 +6,7 @@ import ./names { Name }
 import ./publishing
 import ./refusals { Refusal, refusal }
 import ./reports
+import ./saving
 import ./state { database }
 import ./wire
 
@@ -58,8 +59,8 @@ pub fn serve(edit connection: listener.Connection, started: Moment) {
 }
 
 fn run(edit connection: listener.Connection, command: Command, started: Moment) -> Text {
-  claim before wire.withdraw(name) { command == :withdraw(name) }
-  claim before wire.amend(name, _, _, is_trial) {
+  claim before saving.withdraw(name) { command == :withdraw(name) }
+  claim before saving.amend(name, _, _, is_trial) {
     command is :amend(which, _, asked) and which == name and asked == is_trial
   }
 
@@ -69,16 +70,16 @@ fn run(edit connection: listener.Connection, command: Command, started: Moment) 
 
       // The copies are made inside the change, so that they suit the subscriptions as they are
       // then.
-      listing(wire.change(state => {
+      listing(saving.change(state => {
         publishing.publish(edit state, name, bulletin, started)
         reports.report(state, name)
       }))
     }
     :amend(name, upload, is_trial) =>
-      listing(wire.amend(name, read_bulletin(edit connection, upload), started, is_trial))
+      listing(saving.amend(name, read_bulletin(edit connection, upload), started, is_trial))
     :report(name) => listing(reports.report(database.state(), name))
     :withdraw(name) => {
-      wire.withdraw(name)
+      saving.withdraw(name)
       "OK\n"
     }
     :list => listing(database.state().bulletins.all().keys().map(name => "{name}"))

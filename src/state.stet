@@ -216,7 +216,7 @@ pub fn may_follow(was: Outcome?, now: Outcome?) -> Bool {
 
 // Whether every copy that waited in `before` still waits, with the same text, and everyone who had
 // had a copy has the same outcome. That's asked of every bulletin but the one that's `amended`.
-// This isn't among `State.rules`, which can't tell which command made a change. wire.stet applies
+// This isn't among `State.rules`, which can't tell which command made a change. saving.stet applies
 // it.
 pub fn State.keeps_copies(self, before: State, amended: Name? = none) -> Bool {
   still_wait = @waiting.all_changes(before.waiting, (_, was, now) => {

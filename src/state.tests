@@ -85,7 +85,7 @@ test "a copy can't be reported as delivered before it was queued" {
   }) == "a copy that's reported as made is queued"
 }
 
-// What wire.change asks of an edit.
+// What saving.change asks of an edit.
 fn is_kept_by<E>(apply: fn(edit State) fails E) -> Bool {
   before = state_with_a_copy()
   var after = copy before

@@ -7,6 +7,7 @@ import ./gateways { Gateway, MessageSize, Unit }
 import ./names { Name, Recipient }
 import ./parts
 import ./refusals { Refusal, refusal }
+import ./saving
 import ./state { CopyNumber, database, State, Subscription, WaitingCopy }
 import ./wire
 
@@ -49,7 +50,7 @@ pub fn serve(edit connection: listener.Connection, recipient: Recipient) {
   claim before State.oldest_waiting(_, whose) { whose == recipient }
   claim before State.subscribe(_, subscription) { subscription.recipient == recipient }
   claim before State.unsubscribe(_, whose) { whose == recipient }
-  claim before wire.confirm(whose, _) { whose == recipient }
+  claim before saving.confirm(whose, _) { whose == recipient }
 
   var session = Session { recipient }
   loop {
@@ -108,7 +109,7 @@ fn copy_lines(number: CopyNumber, waiting: WaitingCopy) -> Text {
 }
 
 fn Session.run(edit self, command: Command) -> Text {
-  claim before wire.confirm(whose, number) {
+  claim before saving.confirm(whose, number) {
     whose == old @recipient and command == :confirm(number)
   }
 
@@ -119,11 +120,11 @@ fn Session.run(edit self, command: Command) -> Text {
   recipient = @recipient
   match command {
     :subscribe(language, gateway) => {
-      wire.change(state => state.subscribe(Subscription { recipient, language, gateway }))
+      saving.change(state => state.subscribe(Subscription { recipient, language, gateway }))
       "OK\n"
     }
     :unsubscribe => {
-      wire.change(state => state.unsubscribe(recipient))
+      saving.change(state => state.unsubscribe(recipient))
       "OK\n"
     }
     :status => status_of(recipient)
@@ -133,7 +134,7 @@ fn Session.run(edit self, command: Command) -> Text {
       "OK\n"
     }
     :confirm(number) => {
-      wire.confirm(recipient, number)
+      saving.confirm(recipient, number)
       "OK\n"
     }
   }
