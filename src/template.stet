@@ -15,26 +15,30 @@ pub data Template { wordings: Map<(Level, Name), Wording>, notices: Map<Name, Wo
 type Purpose = wording(Level, Locale) | notice
 
 // `line` is the heading's. The body's lines are already joined, at the offsets in `joins`.
+// `is_mid_line` is whether the next line will follow something that a reader can see. So it's false
+// after a lone backslash, which joins the next line to nothing.
 data Section {
   purpose: Purpose,
   language: Name,
   line: Int,
   body: Text = "",
   joins: List<Size> = [],
+  is_mid_line: Bool = false,
 }
 
-// Returns whether the line is joined to the next.
-fn Section.add_line(edit self, line: Str) -> Bool {
+fn Section.add_line(edit self, line: Str) {
   // Two backslashes stand for one, so only an odd one at the end joins.
   backslashes = line.size - (line.bytes.find_last_where(byte => byte != '\\') else -1) - 1
   if backslashes % 2 == 0 {
     @body.add("{line}\n")
-    return false
+    @is_mid_line = false
+    return
   }
 
-  @body.add(line.trim_suffix(`\`))
+  start = line.trim_suffix(`\`)
+  @body.add(start)
   @joins.push(@body.size)
-  true
+  @is_mid_line = @is_mid_line or start.chars.any(c => texts.is_visible(c))
 }
 
 // The template's line, as the office wrote it, that has this mistake.
@@ -105,21 +109,16 @@ fn Template.add_notice(edit self, section: Section) {
 fn problem(line: Int, message: Str) -> Refusal { refusal(:template, "line {line}: {message}") }
 
 fn split_sections(text: Str) -> List<Section> {
-  var sections = List<Section>(), is_mid_line = false
+  var sections = List<Section>()
   for index, line in text.lines() {
     if line.chars.any(c => c != '\t' and unicode.category(c) is :control) {
       fail problem(index + 1, "it has a control character")
     }
 
-    // Any line that looks like a heading has to be one. Otherwise a misspelled heading would put a
-    // district's wording at the end of a clinic's. So would a stray backslash before a heading.
-    seen = unicode.trim_where(line, c => not texts.is_visible(c))
-    if seen.starts_with("[") and (not is_mid_line or names_a_section(seen)) {
-      sections.push(parse_heading(line.trim(), index + 1))
-      is_mid_line = false
+    if is_meant_as_heading(line, is_mid_line: sections.last()?.is_mid_line else false) {
+      sections.push(begin_section(line.trim(), index + 1))
     } else if not sections.is_empty() {
-      is_joined = sections[sections.size - 1].add_line(line)
-      is_mid_line = is_joined and (is_mid_line or seen != `\`)
+      sections[sections.size - 1].add_line(line)
     } else if not line.is_blank() {
       fail problem(index + 1, "expected a heading such as [clinic en]")
     }
@@ -128,27 +127,38 @@ fn split_sections(text: Str) -> List<Section> {
   sections
 }
 
-// Whether the line is in brackets, and begins as a heading does.
-fn names_a_section(line: Str) -> Bool {
-  inside = line.strip_prefix("[")?.strip_suffix("]") else return false
-  inside.words().first() is some("clinic" | "district" | "correction")
+// Any line that looks like a heading has to be one. Otherwise a misspelled heading would put a
+// district's wording at the end of a clinic's. So would a stray backslash before a heading, but in
+// the middle of a line, any other bracket is just text.
+fn is_meant_as_heading(line: Str, is_mid_line: Bool) -> Bool {
+  seen = unicode.trim_where(line, c => not texts.is_visible(c))
+  if is_mid_line { split_heading(seen) is not none } else { seen.starts_with("[") }
 }
 
-fn parse_heading(heading: Str, line: Int) -> Section {
+// A notice's heading has no `level`. `rest` is the words after the first.
+data Heading { level: Level?, rest: List<Str> }
+
+// This is none unless the line is in brackets, and begins with one of a heading's first words.
+fn split_heading(line: Str) -> Heading? {
+  var words = (try line.strip_prefix("[")?.strip_suffix("]")).words()
+  first = try words.next()
+  level: Level? = if first == "correction" { none } else { try Level.from_name(first) }
+  Heading { level, rest: words.list() }
+}
+
+fn begin_section(text: Str, line: Int) -> Section {
   bad_heading = problem(line, `expected a heading such as [clinic en], or else write \[`)
-  inside = heading.strip_prefix("[")?.strip_suffix("]") else fail bad_heading
-  (kind, language, like) = match inside.words().list() {
-    [kind, language] => (kind, language, language)
-    [kind, language, "like", like] => (kind, language, like)
+  heading = split_heading(text) else fail bad_heading
+  (language, like) = match heading.rest {
+    [language] => (language, language)
+    [language, "like", like] => (language, like)
     else => fail bad_heading
   }
 
   name = names.parse(language) else fail bad_heading
 
   // A notice has no numbers or plurals, so its language needn't be built in.
-  if kind == "correction" { return Section { purpose: :notice, language: name, line } }
-
-  level = Level.from_name(kind) else fail bad_heading
+  level = heading.level else return Section { purpose: :notice, language: name, line }
   locale = Locale.from_name(like.lower_ascii())
     else fail problem(line, "{like} isn't built in, so write it as in [clinic lg like sw]")
   Section { purpose: :wording(level, locale), language: name, line }
