@@ -54,36 +54,19 @@ pub fn parse(text: Str) -> Figures fails Refusal {
 
   {
     var reader = csv.named_reader(text, ',', max_columns)
-    check_one_line(reader.names, reader.line)
-    columns = parse_header(reader.names)
-    clinic_at = find_owner_column(columns, :clinic)
-    district_at = find_owner_column(columns, :district)
-    without_kind = columns.filter(column => {
-      not reader.names[column.at].has(':') and Level.from_name(column.name) is none
-    })
-
+    header = parse_header(reader.names, reader.line)
     var rows = List<Frozen<Row>>()
     while next_row(edit reader) {
-      line = reader.line
-      if rows.size == max_rows { fail problem(line, "a table may have {max_rows} rows") }
-      if is_heading(reader.row[clinic_at], columns)
-          and is_heading(reader.row[district_at], columns) {
-        fail problem(line, "this looks like a second header")
+      if rows.size == max_rows {
+        fail problem(reader.line, "a table may have {max_rows} rows")
       }
 
-      clinic = parse_owner(reader.row[clinic_at], :clinic, line)
-      district = parse_owner(reader.row[district_at], :district, line)
-      check_no_numbers(reader.row, without_kind, line)
-      var cells = List.filled_by(columns.size, at => parse_cell(reader.row[at], columns[at].kind))
-      spellings = find_spellings(reader.row, cells)
-      cells[clinic_at] = :text(clinic)
-      cells[district_at] = :text(district)
-      rows.push(Frozen.of(Row { line, clinic, district, cells, spellings }))
+      rows.push(Frozen.of(header.parse_row(reader.row, reader.line)))
     }
 
     if rows.is_empty() { fail problem(1, "the table has no rows") }
     check_clinics(rows)
-    Figures { columns, rows }
+    Figures { columns: header.columns, rows }
   } catch csv.ParseError(e) {
     fail problem(e.line, "{e.kind.message()}")
   }
@@ -110,7 +93,29 @@ fn check_one_line(cells: [Text], line: Size) {
   }
 }
 
-fn parse_header(headings: [Text]) -> List<Column> {
+// ## The header
+
+// `without_kind` has the columns whose headings give no kind, apart from `clinic` and `district`.
+data Header {
+  columns: List<Column>,
+  clinic_at: Size,
+  district_at: Size,
+  without_kind: List<Column>,
+}
+
+fn parse_header(headings: [Text], line: Size) -> Header {
+  check_one_line(headings, line)
+  columns = parse_columns(headings)
+  clinic_at = find_owner_column(columns, :clinic)
+  district_at = find_owner_column(columns, :district)
+  without_kind = columns.filter(column => {
+    not headings[column.at].has(':') and Level.from_name(column.name) is none
+  })
+
+  Header { columns, clinic_at, district_at, without_kind }
+}
+
+fn parse_columns(headings: [Text]) -> List<Column> {
   var columns = List<Column>()
   for at, heading in headings {
     column = parse_heading(at, heading.trim().lower_ascii())
@@ -135,6 +140,43 @@ fn parse_heading(at: Size, heading: Str) -> Column? {
 fn find_owner_column(columns: [Column], level: Level) -> Size {
   columns.find_where(column => column.name == level.name and column.kind is :text)
     else fail problem(1, "there has to be a text column named {level.name}")
+}
+
+// ## Rows
+
+// A row with several mistakes is refused for the first that's looked for here.
+fn Header.parse_row(self, written: [Text], line: Size) -> Row {
+  @check_not_repeated(written, line)
+  clinic = parse_owner(written[@clinic_at], :clinic, line)
+  district = parse_owner(written[@district_at], :district, line)
+  check_no_numbers(written, @without_kind, line)
+  @build_row(written, line, clinic, district)
+}
+
+fn Header.build_row(
+  self,
+  written: [Text],
+  line: Size,
+  take clinic: Name,
+  take district: Name,
+) -> Row {
+  var cells = List.filled_by(@columns.size, at => parse_cell(written[at], @columns[at].kind))
+  spellings = find_spellings(written, cells)
+  cells[@clinic_at] = name_cell(clinic)
+  cells[@district_at] = name_cell(district)
+  Row { line, clinic, district, cells, spellings }
+}
+
+fn name_cell(name: Name) -> Cell {
+  // allow(slow-guard): Every name is canonical, and checking that reads at most 64 bytes.
+  :text(name)
+}
+
+// The rows after a second header may have their columns in another order.
+fn Header.check_not_repeated(self, written: [Text], line: Size) {
+  if is_heading(written[@clinic_at], @columns) and is_heading(written[@district_at], @columns) {
+    fail problem(line, "this looks like a second header")
+  }
 }
 
 // Whether the cell names one of the columns, with or without a kind.
@@ -166,6 +208,8 @@ fn looks_like_number(cell: Str) -> Bool {
 }
 
 fn is_unseen(c: Char) -> Bool { texts.is_space(c) or texts.is_invisible(c) }
+
+// ## Cells
 
 fn words_in(cell: Str) -> Words? { Words.of(unicode.nfc(unicode.trim(cell))) }
 
@@ -209,6 +253,8 @@ pub fn parse_number(text: Str) -> Hundredths? {
 
   Hundredths.of((try Figure.read(text)).units)
 }
+
+// ## The rows together
 
 pub spec fn has_one_district_per_clinic(rows: [Frozen<Row>]) -> Bool {
   every a in rows {
